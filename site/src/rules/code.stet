@@ -1,0 +1,54 @@
+// The sample fire code. Its figures are made up for teaching, and the inspector can edit them all.
+import json { Json }
+
+pub type Tenths = Decimal(1)
+pub type Hundredths = Decimal(2)
+
+// Square meters for each person.
+pub type Density = Hundredths where 0.2 <= it <= 100, "Give an area from 0.2 to 100 m²."
+
+// Millimeters of width for each person.
+pub type WidthEach = Tenths where 1 <= it <= 50, "Give a width from 1 to 50 mm."
+pub type DoorWidth = Int where 300 <= it <= 6000, "Give a width from 300 to 6000 mm."
+pub type Distance = Tenths where 1 <= it <= 500, "Give a distance from 1 to 500 m."
+pub type Allowance = Int where 0 <= it <= 1000, "Give a whole number from 0 to 1000."
+
+pub table Use | label: Str       | examples: Str {
+  standing    | "Standing crowd" | "Dances, gigs, bars"
+  seated      | "Rows of chairs" | "Talks, plays, worship"
+  tables      | "Tables"         | "Meals, meetings"
+  classroom   | "Classroom"      | "Lessons, playgroups"
+  workplace   | "Workplace"      | "Offices, kitchens"
+  storage     | "Storage"        | "Stores, plant rooms"
+  corridor    | "Corridor"       | "Passages, lobbies"
+}
+
+pub data Code is Json {
+  standing_area: Density = 0.5,
+  seated_area: Density = 0.75,
+  tables_area: Density = 1.5,
+  classroom_area: Density = 2,
+  workplace_area: Density = 6,
+  storage_area: Density = 30,
+  door_width_each: WidthEach = 5,
+  corridor_width_each: WidthEach = 5,
+  narrowest_door: DoorWidth = 750,
+  // Up to this many people may depend on a single doorway.
+  single_exit_allowance: Allowance = 60,
+  longest_walk: Distance = 45,
+  // The longest walk to the outside, or to a place that has two independent routes.
+  longest_dead_end: Distance = 18,
+}
+
+// A corridor has none, since people only pass through it.
+pub fn Code.area_each(self, use: Use) -> Density? {
+  match use {
+    :standing => @standing_area
+    :seated => @seated_area
+    :tables => @tables_area
+    :classroom => @classroom_area
+    :workplace => @workplace_area
+    :storage => @storage_area
+    :corridor => none
+  }
+}

@@ -1,0 +1,110 @@
+// A floor as the inspector has recorded it: its rooms and corridors, and the doors between them.
+import json { Json }
+import ./code { DoorWidth, Tenths, Use }
+
+// The headcount tries every group of spaces, so each extra space doubles its work.
+pub const max_spaces = 12
+
+// Each door is known by a letter.
+pub const max_doors = 26
+
+pub type Side = Tenths where 0.5 <= it <= 200, "Give a length from 0.5 to 200 m."
+pub type Letter = Int where 0 <= it < max_doors
+
+// A room or a corridor. Its sides are in meters.
+pub data Space { name: Text, use: Use, length: Side, width: Side }
+
+// What's on the far side of a door.
+pub type Beyond = outside | space(Int) | unexplored
+
+// `from` is the space where the door was found. People can go through it either way.
+pub data Door { letter: Letter, from: Int, to: Beyond, width: DoorWidth, is_locked: Bool = false }
+
+pub fn Door.name(self) -> Text { "{Char(u8('A') + u8(@letter))}" }
+
+pub fn Door.touches(self, space: Int) -> Bool { @from == space or @to == :space(space) }
+
+// Whether the door's ends are different places, on a floor with this many spaces.
+pub fn Door.fits(self, space_count: Int) -> Bool {
+  if @to is :space(other) and (other == @from or not 0 <= other < space_count) { return false }
+  0 <= @from < space_count
+}
+
+pub type Floor { pub readonly spaces: List<Space> = [], pub readonly doors: List<Door> = [] }
+  claim @spaces.size <= max_spaces and @doors.size <= max_doors
+  claim every door in @doors { door.fits(@spaces.size) }
+
+pub Floor is Json
+
+pub fn Floor.new() -> Floor { Floor {} }
+
+pub fn Floor.can_add_space(self) -> Bool { @spaces.size < max_spaces }
+pub fn Floor.can_add_door(self) -> Bool { @doors.size < max_doors }
+
+// Returns the new space's index.
+pub fn Floor.add_space(edit self, take space: Space) -> ignorable Int {
+  require @can_add_space()
+
+  @spaces.push(space)
+  @spaces.size - 1
+}
+
+pub fn Floor.set_space(edit self, index: Int, take space: Space) { @spaces[index] = space }
+
+// The letter that the next door will get. A door keeps its letter when others are removed.
+pub fn Floor.free_letter(self) -> Letter? {
+  for letter in 0..max_doors {
+    if not @doors.any(door => door.letter == letter) { return letter }
+  }
+
+  none
+}
+
+// Returns the new door's index.
+pub fn Floor.add_door(
+  edit self,
+  from: Int,
+  to: Beyond,
+  width: DoorWidth,
+  is_locked: Bool = false,
+) -> ignorable Int {
+  require @can_add_door()
+
+  letter = @free_letter() else panic("there are as many letters as doors")
+  door = Door { letter, from, to, width, is_locked }
+  if not door.fits(@spaces.size) { panic("a door has to join two places on the floor") }
+  @doors.push(door)
+  @doors.size - 1
+}
+
+pub fn Floor.set_door(edit self, index: Int, door: Door) {
+  require door.fits(@spaces.size)
+
+  @doors[index] = door
+}
+
+pub fn Floor.remove_door(edit self, index: Int) { _ = @doors.remove(index) }
+
+// A door that joined the space to another stays with that one, and becomes unexplored.
+pub fn Floor.remove_space(edit self, index: Int) {
+  require 0 <= index < @spaces.size
+
+  @doors = @doors.filter_map(door => door.without_space(index))
+  _ = @spaces.remove(index)
+}
+
+fn Door.without_space(self, removed: Int) -> Door? {
+  (from, to) = match @to {
+    :space(other) if @from == removed => (other, Beyond.unexplored)
+    :space(other) if other == removed => (@from, Beyond.unexplored)
+    :space(other) => (@from, Beyond.space(renumbered(other, removed)))
+    else => (@from, @to)
+  }
+
+  if from == removed { return none }
+  Door { ..self, from: renumbered(from, removed), to }
+}
+
+fn renumbered(space: Int, removed: Int) -> Int {
+  if space > removed { space - 1 } else { space }
+}
