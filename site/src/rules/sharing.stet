@@ -1,0 +1,136 @@
+// Shares people among spaces so that the total is as large as the caps allow. Filling the spaces
+// one by one won't do, since one more person here can cost a place in each of two others.
+import ./ceiling
+import ./groups { Cap, inside, is_at_most, respects }
+import ./simplex
+
+// No space has fewer than none or more than its `room`, and every cap is kept.
+pub spec fn fits(caps: [Cap], room: [Int], people: [Int]) -> Bool {
+  (every count in people { count >= 0 }) and is_at_most(people, room) and respects(caps, people)
+}
+
+pub fn fullest(caps: [Cap], room: [Int]) -> List<Int> {
+  proved require (every cap in caps { cap.most >= 0 }) and every most in room { most >= 0 }
+  claim fits(caps, room, result)
+  claim every people: List<Int> {
+    if fits(caps, room, people) { people.sum() <= result.sum() }
+  }
+
+  nobody = List.filled(room.size, 0)
+  var best = copy nobody
+  prove every cap in caps { inside(cap.group, nobody) == 0 }
+
+  // The search keeps the first answer that it can't beat, so an even one wins any tie.
+  consider(caps, room, evenly_filled(caps, room), edit best)
+  search(caps, room, nobody, room, edit best)
+  best
+}
+
+// Branch and bound: afterward, nothing with from `low` to `high` people in each space beats `best`.
+fn search(caps: [Cap], room: [Int], low: [Int], high: [Int], edit best: List<Int>) {
+  proved require fits(caps, room, best) and (every count in low { count >= 0 })
+  proved require is_at_most(low, high) and is_at_most(high, room)
+  claim fits(caps, room, best) and best.sum() >= (old best).sum()
+  claim every people: List<Int> {
+    if is_at_most(low, people) and is_at_most(people, high) and respects(caps, people) {
+      people.sum() <= best.sum()
+    }
+  }
+
+  if not groups.is_within(caps, low) {
+    prove every people: List<Int> {
+      if is_at_most(low, people) { not respects(caps, people) }
+    } by {
+      prove every cap in caps { inside(cap.group, low) <= inside(cap.group, people) } by {
+        groups.fewer_fit(cap.group, low, people)
+      }
+    }
+
+    return
+  }
+
+  hint = simplex.solve(caps, low, high)
+  consider(caps, room, topped_up(caps, high, hint.people.map(whole_people)), edit best)
+  if ceiling.of(caps, hint.prices, low, high) <= best.sum() { return }
+
+  space = space_to_split(hint.people, low, high) else {
+    consider(caps, room, low, edit best)
+    prove every people: List<Int> {
+      if is_at_most(low, people) and is_at_most(people, high) { people == low }
+    }
+
+    return
+  }
+
+  split = whole_people(hint.people[space]).clamp(low[space], high[space] - 1)
+  search(caps, room, with_count(copy low, space, split + 1), high, edit best)
+  search(caps, room, low, with_count(copy high, space, split), edit best)
+}
+
+// Takes a proposal if it fits and holds more. Whatever made it needs no proof.
+fn consider(caps: [Cap], room: [Int], proposal: [Int], edit best: List<Int>) {
+  proved require fits(caps, room, best)
+  claim fits(caps, room, best) and best.sum() >= (old best).sum()
+  claim if fits(caps, room, proposal) { best.sum() >= proposal.sum() }
+
+  if proposal.size != room.size or proposal.sum() <= best.sum() { return }
+  for space, count in proposal {
+    if not 0 <= count <= room[space] { return }
+  }
+
+  if groups.is_within(caps, proposal) { best = proposal }
+}
+
+// The space whose hint is furthest from a whole number, among those that aren't settled yet.
+fn space_to_split(hinted: [F64], low: [Int], high: [Int]) -> Int? {
+  claim match result {
+    some(space) => 0 <= space < low.size and low[space] < high[space]
+    none => every space in 0..low.size { low[space] >= high[space] }
+  }
+
+  var chosen: Int? = none, furthest = 0.0
+  for space in 0..low.size {
+    if low[space] >= high[space] { continue }
+    gap = (hinted[space] - hinted[space].round()).abs()
+    if chosen is none or gap > furthest { (chosen, furthest) = (space, gap) }
+  }
+
+  chosen
+}
+
+fn whole_people(hinted: F64) -> Int { (hinted + 0.000_01).floor().to_int_clamped(0, 1 << 30) }
+
+fn with_count(take people: List<Int>, space: Int, count: Int) -> List<Int> {
+  people[space] = count
+  people
+}
+
+// Fills all the spaces together, a twentieth of each at a time, so that those that share a cap get
+// shares in proportion to their sizes.
+fn evenly_filled(caps: [Cap], room: [Int]) -> List<Int> {
+  var people = List.filled(room.size, 0)
+  for step in 1..=20 {
+    people = topped_up(caps, room.map(most => most * step / 20), people)
+  }
+
+  people
+}
+
+// Adds to each space in turn as many as the caps let in, up to its target.
+fn topped_up(caps: [Cap], targets: [Int], take people: List<Int>) -> List<Int> {
+  var slack = caps.map(cap => cap.most - groups.count_inside(cap.group, people))
+  for space, target in targets {
+    var extra = target - people[space]
+    for index, cap in caps {
+      if groups.has(cap.group, space) { extra = min(extra, slack[index]) }
+    }
+
+    if extra <= 0 { continue }
+    people[space] += extra
+    for index, cap in caps {
+      if groups.has(cap.group, space) { slack[index] -= extra }
+    }
+  }
+
+  people
+}
