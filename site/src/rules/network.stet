@@ -1,0 +1,123 @@
+// A floor as a code sees it: nothing but whole people and distances.
+import ./code { Code, DoorWidth }
+import ./floor { Door, Floor, Space, max_spaces }
+
+// The most is for the largest space, at the closest packing that a code can allow.
+pub type People = Int where 0 <= it <= 200_000
+pub type Decimeters = Int where 0 <= it <= 10_000
+
+pub data Place {
+  // How many people its floor area has room for.
+  load: People,
+  // How many can escape along it, if it's a corridor.
+  throughput: People?,
+  // The longest walk across it, which is from corner to corner.
+  crossing: Decimeters,
+}
+
+// A door. One that's locked, unexplored or too narrow has no capacity.
+pub data Link { from: Int, to: Int, capacity: People }
+
+// The places and links are numbered as the floor's spaces and doors are. The outside comes after
+// the last place.
+pub type Network {
+  pub readonly places: List<Place>,
+  pub readonly links: List<Link>,
+  pub readonly allowance: People,
+  pub readonly longest_walk: Decimeters,
+  pub readonly longest_dead_end: Decimeters,
+}
+  claim @places.size <= max_spaces
+  claim every link in @links {
+    0 <= link.from < @places.size and 0 <= link.to <= @places.size
+  }
+
+pub fn Network.of(floor: Floor, code: Code) -> Network {
+  claim result.places == floor.spaces.map(space => place_for(space, code))
+  claim result.links == floor.doors.map(door => link_for(door, floor.spaces.size, code))
+
+  Network {
+    places: floor.spaces.map(space => place_for(space, code)),
+    links: floor.doors.map(door => link_for(door, floor.spaces.size, code)),
+    allowance: code.single_exit_allowance,
+    longest_walk: code.longest_walk.units,
+    longest_dead_end: code.longest_dead_end.units,
+  }
+}
+
+pub fn Network.outside(self) -> Size { @places.size }
+
+// How many of the people who arrive at a place, or outside, can go on through it.
+pub fn Network.lets_through(self, place: Int, arriving: Int) -> Int {
+  if @places.get(place)?.throughput is some(most) { min(arriving, most) } else { arriving }
+}
+
+fn place_for(space: Space, code: Code) -> Place {
+  (length, width) = (space.length.units, space.width.units)
+  Place {
+    load: floor_load(space, code),
+    throughput: if space.use == :corridor { corridor_capacity(space, code) } else { none },
+    crossing: diagonal(length, width),
+  }
+}
+
+// As many whole people as each get the code's area. Both areas are in hundredths of a square meter.
+pub fn floor_load(space: Space, code: Code) -> People {
+  spec area = space.length.units * space.width.units
+  claim match code.area_each(space.use) {
+    some(each) => result * each.units <= area < (result + 1) * each.units
+    none => result == 0
+  }
+
+  each = code.area_each(space.use) else return 0
+  space.length.units * space.width.units / each.units
+}
+
+// It goes by the shorter side, whichever of the two was given as the width.
+pub fn corridor_capacity(space: Space, code: Code) -> People {
+  tenths_of_a_millimeter = min(space.length.units, space.width.units) * 1000
+  tenths_of_a_millimeter / code.corridor_width_each.units
+}
+
+// Rounded up, so that a walk is never reported shorter than it is.
+fn diagonal(length: Int, width: Int) -> Decimeters {
+  square = length * length + width * width
+  root = square.isqrt()
+  if root * root == square { root } else { root + 1 }
+}
+
+fn link_for(door: Door, outside: Int, code: Code) -> Link {
+  to = if door.to is :space(other) { other } else { outside }
+  Link { from: door.from, to, capacity: door_capacity(door, code) }
+}
+
+pub fn door_capacity(door: Door, code: Code) -> People {
+  claim if door.is_locked or door.to == :unexplored { result == 0 }
+
+  if door.is_locked or door.to == :unexplored { 0 } else { width_capacity(door.width, code) }
+}
+
+// As many whole people as each get the code's width.
+pub fn width_capacity(width: DoorWidth, code: Code) -> People {
+  spec each = code.door_width_each.units
+  claim if width < code.narrowest_door {
+    result == 0
+  } else {
+    result * each <= width * 10 < (result + 1) * each
+  }
+
+  if width < code.narrowest_door { 0 } else { width * 10 / code.door_width_each.units }
+}
+
+test "loads and capacities round down, and walks round up" {
+  code = Code {}
+  room = Space { name: "", use: :tables, length: 5, width: 4 }
+  expect place_for(room, code) == Place { load: 13, throughput: none, crossing: 65 }
+  corridor = Space { name: "", use: :corridor, length: 1.2, width: 1.6 }
+  expect place_for(corridor, code) == Place { load: 0, throughput: 240, crossing: 20 }
+  expect [749, 750, 904].map(width => Int(width_capacity(width, code))) == [0, 150, 180]
+}
+
+test "any space has a place, under any code" (space: Space, code: Code) {
+  expect place_for(space, code).crossing >= max(space.length.units, space.width.units)
+}

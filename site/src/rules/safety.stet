@@ -1,0 +1,45 @@
+// What it means for a crowd to be safe on a floor. None of this runs: it's the definition that the
+// headcount is proved against, so it's written to be read and not to be quick.
+import ./groups { Group, has, inside }
+import ./network { Link, Network }
+
+// Stands for the test in which every door is open.
+pub const none_lost = -1
+
+// Whether a door goes from within the group to a place that's not in it.
+pub spec fn leads(link: Link, group: Group, place: Int) -> Bool {
+  not has(group, place)
+    and (has(group, link.from) and link.to == place or has(group, link.to) and link.from == place)
+}
+
+// How many people one door takes from the group to a place, in the test where `lost` is lost.
+pub spec fn carried(network: Network, group: Group, place: Int, lost: Int, door: Int) -> Int {
+  link = network.links.get(door) else return 0
+  if door != lost and leads(link, group, place) { link.capacity } else { 0 }
+}
+
+pub spec fn arriving(network: Network, group: Group, place: Int, lost: Int) -> Int {
+  range_list(0, network.links.size).sum(door => carried(network, group, place, lost, door))
+}
+
+// All the doors that open onto one corridor share its capacity.
+pub spec fn passing(network: Network, group: Group, place: Int, lost: Int) -> Int {
+  count = arriving(network, group, place, lost)
+  if network.places.get(place)?.throughput is some(most) { min(count, most) } else { count }
+}
+
+// How many people can get out of the group.
+pub spec fn outflow(network: Network, group: Group, lost: Int) -> Int {
+  range_list(0, network.places.size + 1).sum(place => passing(network, group, place, lost))
+}
+
+// They all get out, and unless they're few enough to depend on one doorway, they still do whichever
+// door is lost.
+pub spec fn can_leave(network: Network, group: Group, count: Int) -> Bool {
+  count <= outflow(network, group, none_lost)
+    and (count <= network.allowance
+      or every lost in 0..network.links.size { count <= outflow(network, group, lost) })
+}
+
+// Whether the group has only spaces that are on this floor.
+pub spec fn is_group(network: Network, group: Group) -> Bool { group < 1 << network.places.size }
