@@ -1,6 +1,7 @@
 // A floor as a code sees it: nothing but whole people and distances.
 import ./code { Code, DoorWidth }
 import ./floor { Door, Floor, Space, max_spaces }
+import ./groups { Group }
 
 // The most is for the largest space, at the closest packing that a code can allow.
 pub type People = Int where 0 <= it <= 200_000
@@ -46,6 +47,9 @@ pub fn Network.of(floor: Floor, code: Code) -> Network {
 }
 
 pub fn Network.outside(self) -> Size { @places.size }
+
+// The groups of spaces are numbered from 0 up to this.
+pub fn Network.group_count(self) -> Group { 1 << @places.size }
 
 // How many of the people who arrive at a place, or outside, can go on through it.
 pub fn Network.lets_through(self, place: Int, arriving: Int) -> Int {

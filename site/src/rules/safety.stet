@@ -43,3 +43,56 @@ pub spec fn can_leave(network: Network, group: Group, count: Int) -> Bool {
 
 // Whether the group has only spaces that are on this floor.
 pub spec fn is_group(network: Network, group: Group) -> Bool { group < 1 << network.places.size }
+
+pub spec fn is_way_out(link: Link, group: Group) -> Bool {
+  link.capacity > 0 and has(group, link.from) != has(group, link.to)
+}
+
+// A space has two routes that share no doorway just when every group that it's in has two ways out.
+// That's Menger's theorem.
+pub spec fn has_two_routes(network: Network, space: Int) -> Bool {
+  every group: Group {
+    if is_group(network, group) and has(group, space) {
+      network.links.count(link => is_way_out(link, group)) >= 2
+    }
+  }
+}
+
+// Whether someone in the farthest corner of a place can reach a goal, within this distance and this
+// number of doors. `goals` has a flag for each place, and for the outside.
+pub spec fn can_walk(
+  network: Network,
+  goals: [Bool],
+  place: Int,
+  distance: Int,
+  doors: Int,
+) -> Bool {
+  decreases doors
+
+  if distance < 0 { return false }
+  if goals.get(place) == true { return true }
+  if doors <= 0 or not 0 <= place < network.places.size { return false }
+  left = distance - network.places[place].crossing
+  any link in network.links {
+    link.capacity > 0
+      and (link.from == place and can_walk(network, goals, link.to, left, doors - 1)
+        or link.to == place and can_walk(network, goals, link.from, left, doors - 1))
+  }
+}
+
+pub spec fn the_outside(network: Network) -> List<Bool> {
+  range_list(0, network.places.size + 1).map(place => place == network.places.size)
+}
+
+// A dead end stops outside, or at the first place that has two routes.
+pub spec fn ends_of_dead_ends(network: Network) -> List<Bool> {
+  range_list(0, network.places.size + 1)
+    .map(place => place == network.places.size or has_two_routes(network, place))
+}
+
+// The shortest route never needs more doors than there are places.
+pub spec fn is_near_enough(network: Network, space: Int) -> Bool {
+  doors = network.places.size
+  can_walk(network, the_outside(network), space, network.longest_walk, doors)
+    and can_walk(network, ends_of_dead_ends(network), space, network.longest_dead_end, doors)
+}
