@@ -96,3 +96,19 @@ pub spec fn is_near_enough(network: Network, space: Int) -> Bool {
   can_walk(network, the_outside(network), space, network.longest_walk, doors)
     and can_walk(network, ends_of_dead_ends(network), space, network.longest_dead_end, doors)
 }
+
+pub spec fn all_can_leave(network: Network, people: [Int]) -> Bool {
+  every group: Group {
+    if is_group(network, group) { can_leave(network, group, inside(group, people)) }
+  }
+}
+
+// Nobody is crowded or too far from an exit, and every group of spaces has enough ways out.
+pub spec fn is_safe(network: Network, people: [Int]) -> Bool {
+  people.size == network.places.size
+    and (every space in 0..people.size {
+      0 <= people[space] <= network.places[space].load
+        and (people[space] == 0 or is_near_enough(network, space))
+    })
+    and all_can_leave(network, people)
+}

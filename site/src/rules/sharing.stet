@@ -1,6 +1,7 @@
 // Shares people among spaces so that the total is as large as the caps allow. Filling the spaces
 // one by one won't do, since one more person here can cost a place in each of two others.
 import ./ceiling
+import ./filling
 import ./groups { Cap, inside, is_at_most, respects }
 import ./simplex
 
@@ -21,7 +22,7 @@ pub fn fullest(caps: [Cap], room: [Int]) -> List<Int> {
   prove every cap in caps { inside(cap.group, nobody) == 0 }
 
   // The search keeps the first answer that it can't beat, so an even one wins any tie.
-  consider(caps, room, evenly_filled(caps, room), edit best)
+  consider(caps, room, filling.evenly(caps, room), edit best)
   search(caps, room, nobody, room, edit best)
   best
 }
@@ -50,7 +51,7 @@ fn search(caps: [Cap], room: [Int], low: [Int], high: [Int], edit best: List<Int
   }
 
   hint = simplex.solve(caps, low, high)
-  consider(caps, room, topped_up(caps, high, hint.people.map(whole_people)), edit best)
+  consider(caps, room, filling.topped_up(caps, high, hint.people.map(whole_people)), edit best)
   if ceiling.of(caps, hint.prices, low, high) <= best.sum() { return }
 
   space = space_to_split(hint.people, low, high) else {
@@ -102,35 +103,5 @@ fn whole_people(hinted: F64) -> Int { (hinted + 0.000_01).floor().to_int_clamped
 
 fn with_count(take people: List<Int>, space: Int, count: Int) -> List<Int> {
   people[space] = count
-  people
-}
-
-// Fills all the spaces together, a twentieth of each at a time, so that those that share a cap get
-// shares in proportion to their sizes.
-fn evenly_filled(caps: [Cap], room: [Int]) -> List<Int> {
-  var people = List.filled(room.size, 0)
-  for step in 1..=20 {
-    people = topped_up(caps, room.map(most => most * step / 20), people)
-  }
-
-  people
-}
-
-// Adds to each space in turn as many as the caps let in, up to its target.
-fn topped_up(caps: [Cap], targets: [Int], take people: List<Int>) -> List<Int> {
-  var slack = caps.map(cap => cap.most - groups.count_inside(cap.group, people))
-  for space, target in targets {
-    var extra = target - people[space]
-    for index, cap in caps {
-      if groups.has(cap.group, space) { extra = min(extra, slack[index]) }
-    }
-
-    if extra <= 0 { continue }
-    people[space] += extra
-    for index, cap in caps {
-      if groups.has(cap.group, space) { slack[index] -= extra }
-    }
-  }
-
   people
 }

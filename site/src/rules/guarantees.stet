@@ -1,0 +1,94 @@
+// The brief's rules, and the harms that must never happen, each proved for every floor and code.
+import ./code { Code }
+import ./floor { Door, Floor }
+import ./groups { Group, has, inside }
+import ./headcount { largest_crowd, limit }
+import ./network { Link, Network }
+import ./safety {
+  arriving, can_leave, can_walk, carried, has_two_routes, is_group, is_safe, is_way_out, leads,
+  none_lost, outflow, passing,
+}
+
+part guarantees_lemmas
+
+spec fn is_shut(door: Door) -> Bool { door.is_locked or door.to == :unexplored }
+
+// The floors have the same spaces, and each door that was open is still open and no narrower.
+spec fn is_opened_up(before: Floor, after: Floor) -> Bool {
+  before.spaces == after.spaces
+    and before.doors.size == after.doors.size
+    and every index, door in before.doors {
+      wider = after.doors[index]
+      is_shut(door) or (wider == Door { ..door, width: wider.width } and wider.width >= door.width)
+    }
+}
+
+// Widening doors never lowers the limit, and nor does unlocking or exploring them.
+pub proof fn widening_never_lowers_the_limit(before: Floor, after: Floor, code: Code) {
+  require is_opened_up(before, after)
+  claim if limit(before, code) returns was {
+    if limit(after, code) returns now { was <= now }
+  }
+
+  (narrow, wide) = (Network.of(before, code), Network.of(after, code))
+  prove is_no_worse(narrow, wide)
+  prove every people: List<Int> {
+    if is_safe(narrow, people) { is_safe(wide, people) }
+  } by {
+    stays_safe(narrow, wide, people)
+  }
+}
+
+// It makes no difference how wide a locked or unexplored door is, or where it leads.
+pub proof fn shut_doors_contribute_nothing(one: Floor, other: Floor, code: Code) {
+  require one.spaces == other.spaces and one.doors.size == other.doors.size
+  require every index, door in one.doors {
+    door == other.doors[index] or is_shut(door) and is_shut(other.doors[index])
+  }
+
+  claim if limit(one, code) returns first {
+    if limit(other, code) returns second { first == second }
+  }
+
+  widening_never_lowers_the_limit(one, other, code)
+  widening_never_lowers_the_limit(other, one, code)
+}
+
+// Nobody is allowed into a part of the floor that has no usable door out of it.
+pub proof fn nobody_is_shut_in(network: Network, group: Group) {
+  require is_group(network, group) and every link in network.links { not is_way_out(link, group) }
+  claim inside(group, largest_crowd(network)) <= 0
+
+  nothing_flows(network, group, none_lost)
+}
+
+// If every route from some spaces passes through one doorway, they have one way out, however many
+// doors lead up to it. Between them, they hold no more than may depend on a single exit.
+pub proof fn one_doorway_is_one_route(network: Network, group: Group, doorway: Int) {
+  require is_group(network, group) and 0 <= doorway < network.links.size
+  require every door, link in network.links { door == doorway or not is_way_out(link, group) }
+  claim inside(group, largest_crowd(network)) <= network.allowance
+  claim every space in 0..network.places.size {
+    if has(group, space) { not has_two_routes(network, space) }
+  }
+
+  nothing_flows(network, group, doorway)
+}
+
+// Rooms whose only ways out are into one corridor hold no more between them than it carries.
+pub proof fn a_corridor_is_shared(network: Network, group: Group, corridor: Int, capacity: Int) {
+  require is_group(network, group) and 0 <= corridor < network.places.size
+  require network.places[corridor].throughput is some(most) and most == capacity
+  require every link in network.links {
+    if is_way_out(link, group) { leads(link, group, corridor) }
+  }
+
+  claim inside(group, largest_crowd(network)) <= capacity
+
+  places = range_list(0, network.places.size + 1)
+  prove every place in places {
+    place == corridor or arriving(network, group, place, none_lost) == 0
+  }
+
+  sum_differs_at(places, corridor, place => passing(network, group, place, none_lost), place => 0)
+}

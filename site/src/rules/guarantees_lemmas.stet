@@ -1,0 +1,126 @@
+part of guarantees
+
+// Every usable door of the first network is in the second, with at least its capacity.
+spec fn is_no_worse(narrow: Network, wide: Network) -> Bool {
+  narrow.places == wide.places
+    and narrow.allowance == wide.allowance
+    and narrow.longest_walk == wide.longest_walk
+    and narrow.longest_dead_end == wide.longest_dead_end
+    and narrow.links.size == wide.links.size
+    and every door in 0..narrow.links.size { is_no_narrower(narrow.links[door], wide.links[door]) }
+}
+
+spec fn is_no_narrower(narrow: Link, wide: Link) -> Bool {
+  narrow.capacity == 0
+    or narrow.from == wide.from and narrow.to == wide.to and narrow.capacity <= wide.capacity
+}
+
+proof fn stays_safe(narrow: Network, wide: Network, people: [Int]) {
+  require is_no_worse(narrow, wide) and is_safe(narrow, people)
+  claim is_safe(wide, people)
+
+  prove every space in 0..people.size {
+    if safety.is_near_enough(narrow, space) { safety.is_near_enough(wide, space) }
+  } by {
+    stays_near_enough(narrow, wide, space)
+  }
+
+  prove every group: Group {
+    if is_group(narrow, group) { can_leave(wide, group, inside(group, people)) }
+  } by {
+    prove every lost in none_lost..narrow.links.size {
+      outflow(narrow, group, lost) <= outflow(wide, group, lost)
+    } by {
+      outflow_grows(narrow, wide, group, lost)
+    }
+  }
+}
+
+proof fn outflow_grows(narrow: Network, wide: Network, group: Group, lost: Int) {
+  require is_no_worse(narrow, wide)
+  claim outflow(narrow, group, lost) <= outflow(wide, group, lost)
+
+  prove every place in 0..=narrow.places.size {
+    arriving(narrow, group, place, lost) <= arriving(wide, group, place, lost)
+  } by {
+    sum_le(
+      range_list(0, narrow.links.size),
+      door => carried(narrow, group, place, lost, door),
+      door => carried(wide, group, place, lost, door),
+    )
+  }
+
+  sum_le(
+    range_list(0, narrow.places.size + 1),
+    place => passing(narrow, group, place, lost),
+    place => passing(wide, group, place, lost),
+  )
+}
+
+proof fn stays_near_enough(narrow: Network, wide: Network, space: Int) {
+  require is_no_worse(narrow, wide) and safety.is_near_enough(narrow, space)
+  claim safety.is_near_enough(wide, space)
+
+  prove every group: Group {
+    narrow.links.count(link => is_way_out(link, group))
+      <= wide.links.count(link => is_way_out(link, group))
+  } by {
+    ways_out_grow(narrow.links, wide.links, group)
+  }
+
+  doors = narrow.places.size
+  (few, many) = (safety.ends_of_dead_ends(narrow), safety.ends_of_dead_ends(wide))
+  walks_remain(narrow, wide, few, many, space, narrow.longest_dead_end, doors)
+  walks_remain(
+    narrow,
+    wide,
+    safety.the_outside(narrow),
+    safety.the_outside(wide),
+    space,
+    narrow.longest_walk,
+    doors,
+  )
+}
+
+proof fn ways_out_grow(narrow: [Link], wide: [Link], group: Group) {
+  require narrow.size == wide.size
+  require every door in 0..narrow.size { is_no_narrower(narrow[door], wide[door]) }
+  claim narrow.count(link => is_way_out(link, group)) <= wide.count(link => is_way_out(link, group))
+
+  if narrow.size > 0 { ways_out_grow(narrow[1..], wide[1..], group) }
+}
+
+proof fn walks_remain(
+  narrow: Network,
+  wide: Network,
+  few: [Bool],
+  many: [Bool],
+  place: Int,
+  distance: Int,
+  doors: Int,
+) {
+  require is_no_worse(narrow, wide) and few.size == many.size
+  require every goal in 0..few.size {
+    if few[goal] { many[goal] }
+  }
+
+  decreases doors
+  claim if can_walk(narrow, few, place, distance, doors) {
+    can_walk(wide, many, place, distance, doors)
+  }
+
+  if doors <= 0 or not 0 <= place < narrow.places.size { return }
+  left = distance - narrow.places[place].crossing
+  prove every next in 0..=narrow.places.size {
+    if can_walk(narrow, few, next, left, doors - 1) { can_walk(wide, many, next, left, doors - 1) }
+  } by {
+    walks_remain(narrow, wide, few, many, next, left, doors - 1)
+  }
+}
+
+proof fn nothing_flows(network: Network, group: Group, lost: Int) {
+  require every door, link in network.links { door == lost or not is_way_out(link, group) }
+  claim outflow(network, group, lost) == 0
+
+  prove every place in 0..=network.places.size { arriving(network, group, place, lost) == 0 }
+}

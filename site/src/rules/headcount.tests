@@ -1,0 +1,66 @@
+import ./helpers { Sketch, floor_of }
+
+fn crowd_of(floor: Floor) -> List<Int> { largest_crowd(Network.of(floor, Code {})) }
+
+test "a hall's limit is what its doors carry once the widest is lost" {
+  floor =
+    floor_of([(:standing, 20, 12)], [(0, :outside, 1500), (0, :outside, 900), (0, :outside, 800)])
+  expect crowd_of(floor) == [180 + 160]
+}
+
+test "with doors to spare, the floor area is the limit" {
+  expect crowd_of(floor_of([(:tables, 20, 12)], [(0, :outside, 900), (0, :outside, 900)])) == [160]
+}
+
+test "rooms that share a corridor share its capacity, in whole people" {
+  floor = floor_of(
+    [(:standing, 10, 10), (:standing, 10, 10), (:corridor, 10, 1.1)],
+    [
+      (0, :space(2), 1200), (0, :space(2), 1200), (1, :space(2), 1200), (1, :space(2), 1200),
+      (2, :outside, 1800), (2, :outside, 1800),
+    ],
+  )
+
+  expect crowd_of(floor) == [110, 110, 0]
+  expect largest_crowd(Network.of(floor, Code { corridor_width_each: 7 })) == [79, 78, 0]
+}
+
+test "rooms behind one doorway share its allowance, however many doors lead to it" {
+  floor = floor_of(
+    [(:standing, 8, 5), (:standing, 8, 5), (:corridor, 4, 3)],
+    [(0, :space(2), 900), (0, :space(2), 900), (1, :space(2), 900), (2, :outside, 3000)],
+  )
+
+  expect crowd_of(floor) == [30, 30, 0]
+}
+
+// Losing any one door still lets 540 out, but no one crowd of 540 survives every loss.
+test "each room keeps its own spare exit" {
+  floor = floor_of(
+    [(:standing, 20, 12), (:standing, 20, 12)],
+    [(0, :outside, 900), (0, :outside, 900), (1, :outside, 900), (1, :outside, 900)],
+  )
+
+  expect crowd_of(floor) == [180, 180]
+}
+
+test "a walk may be just as long as the code allows, and no longer" {
+  floor = floor_of([(:standing, 16, 12)], [(0, :outside, 900)])
+  expect limit(floor, Code { longest_dead_end: 20, longest_walk: 20 }) == 60
+  expect limit(floor, Code { longest_dead_end: 19.9, longest_walk: 20 }) == 0
+  expect limit(floor, Code { longest_dead_end: 20, longest_walk: 19.9 }) == 0
+}
+
+test "a floor with no spaces, or no doors, holds nobody" {
+  expect limit(Floor(), Code {}) == 0
+  expect limit(floor_of([(:standing, 5, 5)], []), Code {}) == 0
+}
+
+test "a locked or unexplored door is as good as a wall" (sketch: Sketch) {
+  var walled = sketch.floor()
+  for index, door in reverse sketch.floor().doors {
+    if door.is_locked or door.to == :unexplored { walled.remove_door(index) }
+  }
+
+  expect crowd_of(walled) == crowd_of(sketch.floor())
+}
