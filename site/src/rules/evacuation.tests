@@ -1,0 +1,72 @@
+import ./code { Code }
+import ./floor { Door }
+import ./headcount { largest_crowd }
+import ./helpers { Sketch, floor_of }
+import ./routes
+
+test "people take the doors that are left, and the rest are stranded" {
+  floor = floor_of(
+    [(:standing, 20, 12), (:corridor, 10, 1)],
+    [(0, :outside, 900), (1, :space(0), 1500), (1, :outside, 1500)],
+  )
+
+  network = Network.of(floor, Code {})
+  expect Evacuation.of(network, [480, 0], none)
+    == Evacuation { escaped: 380, through: [180, -200, 200], stranded: [100, 0] }
+  expect Evacuation.of(network, [480, 0], 2)
+    == Evacuation { escaped: 180, through: [180, 0, 0], stranded: [300, 0] }
+}
+
+test "a crowd spreads over two like doors" {
+  floor = floor_of([(:standing, 20, 12)], [(0, :outside, 800), (0, :outside, 800)])
+  expect Evacuation.of(Network.of(floor, Code {}), [120], none).through == [60, 60]
+}
+
+fn most_stranded(network: Network, people: [Int]) -> Int {
+  var most = Evacuation.of(network, people, none).stranded.sum()
+  for door in 0..network.links.size {
+    most = max(most, Evacuation.of(network, people, door).stranded.sum())
+  }
+
+  most
+}
+
+test "at the limit all get out, and a lost door strands at most the allowance" (sketch: Sketch) {
+  network = Network.of(sketch.floor(), Code {})
+  people = largest_crowd(network)
+  expect Evacuation.of(network, people, none).escaped == people.sum()
+  expect most_stranded(network, people) <= 60
+}
+
+test "with no allowance nobody is stranded, but one more person would be" (sketch: Sketch) {
+  code = Code {
+    single_exit_allowance: 0,
+    longest_walk: 500,
+    longest_dead_end: 500,
+    door_width_each: 13,
+  }
+
+  network = Network.of(sketch.floor(), code)
+  people = largest_crowd(network)
+  expect most_stranded(network, people) == 0
+  for space, place in network.places {
+    if people[space] == place.load { continue }
+    var more = copy people
+    more[space] += 1
+    expect most_stranded(network, more) == 1
+  }
+}
+
+test "a space's independent routes are as many as can be walked with no door used twice" (
+  sketch: Sketch,
+) {
+  // Under this code, each door carries six people.
+  var floor = sketch.floor()
+  for index, door in sketch.floor().doors { floor.set_door(index, Door { ..door, width: 300 }) }
+  network =
+    Network.of(floor, Code { narrowest_door: 300, door_width_each: 50, corridor_width_each: 1 })
+  for space, found in routes.of_each_space(network) {
+    people = List.filled_by(network.places.size, other => if other == space { 100 } else { 0 })
+    expect Evacuation.of(network, people, none).escaped == 6 * found.count
+  }
+}
