@@ -32,7 +32,8 @@ fn most_stranded(network: Network, people: [Int]) -> Int {
 }
 
 test "at the limit all get out, and a lost door strands at most the allowance" (sketch: Sketch) {
-  network = Network.of(sketch.floor(), Code {})
+  code = Code { door_width_each: each(5, 12, 30), corridor_width_each: 20 }
+  network = Network.of(sketch.floor(), code)
   people = largest_crowd(network)
   expect Evacuation.of(network, people, none).escaped == people.sum()
   expect most_stranded(network, people) <= 60

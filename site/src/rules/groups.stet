@@ -5,6 +5,13 @@ pub type Group = u16
 
 pub fn has(group: Group, space: Int) -> Bool { 0 <= space < 16 and (group >> space) & 1 == 1 }
 
+pub fn only(space: Int) -> Group {
+  require 0 <= space < 16
+  claim every other in 0..16 { has(result, other) == (other == space) }
+
+  1 << space
+}
+
 pub fn members(group: Group) -> List<Int> {
   var found = List<Int>()
   for space in 0..16 {

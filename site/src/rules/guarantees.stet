@@ -5,8 +5,8 @@ import ./groups { Group, has, inside }
 import ./headcount { largest_crowd, limit }
 import ./network { Link, Network }
 import ./safety {
-  arriving, can_leave, can_walk, carried, has_two_routes, is_group, is_safe, is_way_out, leads,
-  none_lost, outflow, passing,
+  Trial, arriving, can_leave, can_walk, carried, has_two_routes, is_group, is_safe, is_way_out,
+  leads, outflow, passing,
 }
 
 part guarantees_lemmas
@@ -59,7 +59,7 @@ pub proof fn nobody_is_shut_in(network: Network, group: Group) {
   require is_group(network, group) and every link in network.links { not is_way_out(link, group) }
   claim inside(group, largest_crowd(network)) <= 0
 
-  nothing_flows(network, group, none_lost)
+  nothing_flows(network, group, :all_open)
 }
 
 // If every route from some spaces passes through one doorway, they have one way out, however many
@@ -72,7 +72,8 @@ pub proof fn one_doorway_is_one_route(network: Network, group: Group, doorway: I
     if has(group, space) { not has_two_routes(network, space) }
   }
 
-  nothing_flows(network, group, doorway)
+  nothing_flows(network, group, :without(doorway))
+  one_ration(network, group, doorway)
 }
 
 // Rooms whose only ways out are into one corridor hold no more between them than it carries.
@@ -87,8 +88,25 @@ pub proof fn a_corridor_is_shared(network: Network, group: Group, corridor: Int,
 
   places = range_list(0, network.places.size + 1)
   prove every place in places {
-    place == corridor or arriving(network, group, place, none_lost) == 0
+    place == corridor or arriving(network, group, place, :all_open) == 0
   }
 
-  sum_differs_at(places, corridor, place => passing(network, group, place, none_lost), place => 0)
+  sum_differs_at(places, corridor, place => passing(network, group, place, :all_open), place => 0)
+}
+
+// A room with more people than the allowance can lose any one door, and still get them all out.
+pub proof fn a_crowded_room_has_a_spare_exit(network: Network, room: Int, lost: Int) {
+  require 0 <= room < network.places.size and 0 <= lost < network.links.size
+  claim if largest_crowd(network) returns crowd {
+    crowd[room] <= network.allowance
+      or crowd[room] <= outflow(network, groups.only(room), :without(lost))
+  }
+
+  alone(room, network.places.map(place => Int(min(place.load, network.allowance))))
+  prove is_group(network, groups.only(room))
+  prove every crowd: List<Int> {
+    if is_safe(network, crowd) { can_leave(network, groups.only(room), crowd[room]) }
+  } by {
+    alone(room, crowd)
+  }
 }

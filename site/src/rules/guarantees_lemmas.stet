@@ -28,32 +28,30 @@ proof fn stays_safe(narrow: Network, wide: Network, people: [Int]) {
   prove every group: Group {
     if is_group(narrow, group) { can_leave(wide, group, inside(group, people)) }
   } by {
-    prove every lost in none_lost..narrow.links.size {
-      outflow(narrow, group, lost) <= outflow(wide, group, lost)
-    } by {
-      outflow_grows(narrow, wide, group, lost)
+    prove every trial: Trial { outflow(narrow, group, trial) <= outflow(wide, group, trial) } by {
+      outflow_grows(narrow, wide, group, trial)
     }
   }
 }
 
-proof fn outflow_grows(narrow: Network, wide: Network, group: Group, lost: Int) {
+proof fn outflow_grows(narrow: Network, wide: Network, group: Group, trial: Trial) {
   require is_no_worse(narrow, wide)
-  claim outflow(narrow, group, lost) <= outflow(wide, group, lost)
+  claim outflow(narrow, group, trial) <= outflow(wide, group, trial)
 
   prove every place in 0..=narrow.places.size {
-    arriving(narrow, group, place, lost) <= arriving(wide, group, place, lost)
+    arriving(narrow, group, place, trial) <= arriving(wide, group, place, trial)
   } by {
     sum_le(
       range_list(0, narrow.links.size),
-      door => carried(narrow, group, place, lost, door),
-      door => carried(wide, group, place, lost, door),
+      door => carried(narrow, group, place, trial, door),
+      door => carried(wide, group, place, trial, door),
     )
   }
 
   sum_le(
     range_list(0, narrow.places.size + 1),
-    place => passing(narrow, group, place, lost),
-    place => passing(wide, group, place, lost),
+    place => passing(narrow, group, place, trial),
+    place => passing(wide, group, place, trial),
   )
 }
 
@@ -118,9 +116,46 @@ proof fn walks_remain(
   }
 }
 
-proof fn nothing_flows(network: Network, group: Group, lost: Int) {
-  require every door, link in network.links { door == lost or not is_way_out(link, group) }
-  claim outflow(network, group, lost) == 0
+proof fn nothing_flows(network: Network, group: Group, trial: Trial) {
+  require every door, link in network.links {
+    trial == :without(door) or not is_way_out(link, group)
+  }
 
-  prove every place in 0..=network.places.size { arriving(network, group, place, lost) == 0 }
+  claim outflow(network, group, trial) == 0
+
+  prove every place in 0..=network.places.size { arriving(network, group, place, trial) == 0 }
+}
+
+proof fn one_ration(network: Network, group: Group, doorway: Int) {
+  require 0 <= doorway < network.links.size
+  require every door, link in network.links { door == doorway or not is_way_out(link, group) }
+  claim outflow(network, group, :rationed) <= network.allowance
+
+  link = network.links[doorway]
+  beyond = if has(group, link.from) { link.to } else { link.from }
+  places = range_list(0, network.places.size + 1)
+  prove every place in places {
+    arriving(network, group, place, :rationed) == carried(network, group, place, :rationed, doorway)
+  } by {
+    sum_differs_at(
+      range_list(0, network.links.size),
+      doorway,
+      door => carried(network, group, place, :rationed, door),
+      door => 0,
+    )
+  }
+
+  sum_differs_at(places, beyond, place => passing(network, group, place, :rationed), place => 0)
+}
+
+proof fn alone(space: Int, people: [Int]) {
+  require 0 <= space < people.size <= 16
+  claim inside(groups.only(space), people) == people[space]
+
+  sum_differs_at(
+    range_list(0, people.size),
+    space,
+    other => if has(groups.only(space), other) { people[other] } else { 0 },
+    other => 0,
+  )
 }

@@ -1,4 +1,6 @@
-import ./helpers { Sketch, floor_of }
+import ./code { Use }
+import ./floor { Side }
+import ./helpers { Sketch, floor_of, largest_floor }
 
 fn crowd_of(floor: Floor) -> List<Int> { largest_crowd(Network.of(floor, Code {})) }
 
@@ -63,4 +65,19 @@ test "a locked or unexplored door is as good as a wall" (sketch: Sketch) {
   }
 
   expect crowd_of(walled) == crowd_of(sketch.floor())
+}
+
+test "separate rooms each have their own allowance, but one room can't claim two" {
+  narrow = Code { door_width_each: 10 }
+  rooms: List<(Use, Side, Side)> = [(:standing, 10, 10), (:standing, 10, 10)]
+  expect limit(floor_of(rooms, [(0, :outside, 900), (1, :outside, 900)]), narrow) == 60 + 60
+  expect limit(floor_of(rooms, [(0, :outside, 900), (0, :outside, 900)]), narrow) == 90
+}
+
+// If every dead end had to share one allowance, some of these would take minutes to settle.
+test "the largest floors are settled quickly, even with narrow doors" {
+  for seed in 0..24 {
+    code = Code { door_width_each: 23, single_exit_allowance: 49, longest_dead_end: 100 }
+    expect limit(largest_floor(seed, 14 + seed / 2), code) > 0
+  }
 }

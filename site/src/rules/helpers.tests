@@ -1,6 +1,7 @@
 // Floors for the tests of the rules.
+import random
 import ./code { DoorWidth, Tenths, Use }
-import ./floor { Beyond, Floor, Side, Space }
+import ./floor { Beyond, Floor, Side, Space, max_spaces }
 
 // Under the sample code, a door carries a fifth of its width in millimeters.
 pub fn floor_of(spaces: [(Use, Side, Side)], doors: [(Int, Beyond, DoorWidth)]) -> Floor {
@@ -40,3 +41,24 @@ pub fn Sketch.floor(self) -> Floor {
 }
 
 fn side(steps: Steps) -> Side { Tenths.units(145 - steps * 15) }
+
+// A floor with as many spaces as there can be. Its rooms are large and its doors are of odd widths,
+// which makes for the longest search.
+pub fn largest_floor(seed: Int, door_count: Int) -> Floor {
+  var rng = random.new(u64(seed))
+  var floor = floor_of(
+    List.filled_by(max_spaces, _ => (Use.standing, side(rng.below(6)), side(rng.below(6)))),
+    [],
+  )
+  for door in 0..door_count {
+    from = door % max_spaces
+    other = (from + 1 + rng.below(max_spaces - 1)) % max_spaces
+    floor.add_door(
+      from,
+      if rng.below(2) == 0 { :outside } else { :space(other) },
+      750 + rng.below(900),
+    )
+  }
+
+  floor
+}

@@ -3,8 +3,8 @@
 import ./groups { Group, has, inside }
 import ./network { Link, Network }
 
-// Stands for the test in which every door is open.
-pub const none_lost = -1
+// In the trial that's `rationed`, every door is open, but takes no more people than the allowance.
+pub type Trial = all_open | without(door: Int) | rationed
 
 // Whether a door goes from within the group to a place that's not in it.
 pub spec fn leads(link: Link, group: Group, place: Int) -> Bool {
@@ -12,33 +12,39 @@ pub spec fn leads(link: Link, group: Group, place: Int) -> Bool {
     and (has(group, link.from) and link.to == place or has(group, link.to) and link.from == place)
 }
 
-// How many people one door takes from the group to a place, in the test where `lost` is lost.
-pub spec fn carried(network: Network, group: Group, place: Int, lost: Int, door: Int) -> Int {
+// How many people one door takes from the group to a place.
+pub spec fn carried(network: Network, group: Group, place: Int, trial: Trial, door: Int) -> Int {
   link = network.links.get(door) else return 0
-  if door != lost and leads(link, group, place) { link.capacity } else { 0 }
+  if trial == :without(door) or not leads(link, group, place) { return 0 }
+  if trial == :rationed { min(link.capacity, network.allowance) } else { link.capacity }
 }
 
-pub spec fn arriving(network: Network, group: Group, place: Int, lost: Int) -> Int {
-  range_list(0, network.links.size).sum(door => carried(network, group, place, lost, door))
+pub spec fn arriving(network: Network, group: Group, place: Int, trial: Trial) -> Int {
+  range_list(0, network.links.size).sum(door => carried(network, group, place, trial, door))
 }
 
 // All the doors that open onto one corridor share its capacity.
-pub spec fn passing(network: Network, group: Group, place: Int, lost: Int) -> Int {
-  count = arriving(network, group, place, lost)
+pub spec fn passing(network: Network, group: Group, place: Int, trial: Trial) -> Int {
+  count = arriving(network, group, place, trial)
   if network.places.get(place)?.throughput is some(most) { min(count, most) } else { count }
 }
 
 // How many people can get out of the group.
-pub spec fn outflow(network: Network, group: Group, lost: Int) -> Int {
-  range_list(0, network.places.size + 1).sum(place => passing(network, group, place, lost))
+pub spec fn outflow(network: Network, group: Group, trial: Trial) -> Int {
+  range_list(0, network.places.size + 1).sum(place => passing(network, group, place, trial))
 }
 
-// They all get out, and unless they're few enough to depend on one doorway, they still do whichever
-// door is lost.
+// A crowd needs no spare exit if it's within the allowance for each doorway and for each room.
+pub spec fn is_small(network: Network, group: Group, count: Int) -> Bool {
+  small_crowds = network.places.map(place => Int(min(place.load, network.allowance)))
+  count <= outflow(network, group, :rationed) and count <= inside(group, small_crowds)
+}
+
+// They all get out, and unless they're a small crowd, they still do whichever door is lost.
 pub spec fn can_leave(network: Network, group: Group, count: Int) -> Bool {
-  count <= outflow(network, group, none_lost)
-    and (count <= network.allowance
-      or every lost in 0..network.links.size { count <= outflow(network, group, lost) })
+  count <= outflow(network, group, :all_open)
+    and (is_small(network, group, count)
+      or every door in 0..network.links.size { count <= outflow(network, group, :without(door)) })
 }
 
 // Whether the group has only spaces that are on this floor.
