@@ -1,6 +1,8 @@
 // The sample fire code. Its figures are made up for teaching, and the inspector can edit them all.
 import json { Json }
 
+pub const widest_door = 6000
+
 pub type Tenths = Decimal(1)
 pub type Hundredths = Decimal(2)
 
@@ -9,7 +11,7 @@ pub type Density = Hundredths where 0.2 <= it <= 100, "Give an area from 0.2 to 
 
 // Millimeters of width for each person.
 pub type WidthEach = Tenths where 1 <= it <= 50, "Give a width from 1 to 50 mm."
-pub type DoorWidth = Int where 300 <= it <= 6000, "Give a width from 300 to 6000 mm."
+pub type DoorWidth = Int where 300 <= it <= widest_door, "Give a width from 300 to 6000 mm."
 pub type Distance = Tenths where 1 <= it <= 500, "Give a distance from 1 to 500 m."
 pub type Allowance = Int where 0 <= it <= 1000, "Give a whole number from 0 to 1000."
 
