@@ -12,7 +12,14 @@ pub type Side = Tenths where 0.5 <= it <= 200, "Give a length from 0.5 to 200 m.
 pub type Letter = Int where 0 <= it < max_doors
 
 // A room or a corridor. Its sides are in meters.
-pub data Space { name: Text, use: Use, length: Side, width: Side }
+pub data Space {
+  name: Text,
+  use: Use,
+  length: Side,
+  width: Side,
+  // Whether the inspector has yet to say that all of its doors are recorded.
+  may_have_more_doors: Bool = false,
+}
 
 // What's on the far side of a door.
 pub type Beyond = outside | space(Int) | unexplored
@@ -47,6 +54,17 @@ pub fn Floor.add_space(edit self, take space: Space) -> ignorable Int {
 
   @spaces.push(space)
   @spaces.size - 1
+}
+
+// The name itself, or else with a number after it, so that it tells a space from all the others.
+pub fn Floor.unused_name(self, name: Str, ignoring: Int? = none) -> Text {
+  var candidate: Text = name, number = 1
+  while @spaces.find_where(space => space.name == candidate) is some(other) and ignoring != other {
+    number += 1
+    candidate = "{name} {number}"
+  }
+
+  candidate
 }
 
 pub fn Floor.set_space(edit self, index: Int, take space: Space) { @spaces[index] = space }

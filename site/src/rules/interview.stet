@@ -1,0 +1,153 @@
+// The walk-through. It follows each door as it's found, and comes back for the rest afterward.
+import ./code { DoorWidth, Use }
+import ./floor { Beyond, Door, Floor, Side, Space }
+
+// `via` is the door that led to a new space. The first space has none.
+pub type Question =
+  | use(via: Int?)
+  | size(via: Int?, use: Use)
+  | more_doors(space: Int)
+  | door_width(space: Int)
+  | destination(door: Int)
+  | seen_before(door: Int, space: Int)
+  | finished
+
+pub type Answer =
+  | use(Use)
+  | size(name: Text, length: Side, width: Side)
+  | another_door
+  | no_more_doors
+  | door(width: DoorWidth, is_locked: Bool)
+  | leads_to(Beyond)
+  | somewhere_new
+  | same_door(Int)
+  | different_door
+  | back
+
+// Whether the question makes sense of this floor, and there's room to record its answer.
+pub fn Question.fits(self, floor: Floor) -> Bool {
+  match self {
+    :use(via) | :size(via, _) =>
+      floor.can_add_space() and 0 <= (via else 0) and (via else -1) < floor.doors.size
+    :more_doors(space) => 0 <= space < floor.spaces.size
+    :door_width(space) => 0 <= space < floor.spaces.size and floor.can_add_door()
+    :destination(door) => 0 <= door < floor.doors.size
+    :seen_before(door, space) =>
+      0 <= door < floor.doors.size and can_lead_to(floor, door, :space(space))
+    :finished => true
+  }
+}
+
+// The door that's being followed.
+pub fn Question.door(self) -> Int? {
+  match self {
+    :use(via) | :size(via, _) => via
+    :destination(door) | :seen_before(door, _) => door
+    else => none
+  }
+}
+
+// Where the inspector is, unless that's somewhere not yet on the floor.
+pub fn Question.space(self, floor: Floor) -> Int? {
+  match self {
+    :more_doors(space) | :door_width(space) => space
+    :destination(door) | :seen_before(door, _) => floor.doors[door].from
+    else => none
+  }
+}
+
+// Goes back to the latest space that may have more doors.
+pub fn next_question(floor: Floor) -> Question {
+  claim result.fits(floor)
+
+  if floor.spaces.is_empty() { return :use(none) }
+  space = floor.spaces.find_last_where(space => space.may_have_more_doors) else return :finished
+  :more_doors(space)
+}
+
+// Records an answer, and returns what to ask next. An answer to some other question is ignored.
+pub fn answer(edit floor: Floor, question: Question, given: Answer) -> Question {
+  require question.fits(floor)
+
+  match (question, given) {
+    (:use(via), :use(use)) => :size(via, use)
+    (:use(some(door)), :back) => :destination(door)
+    (:size(via, use), :size(name, length, width)) => {
+      space = Space { name: floor.unused_name(name), use, length, width, may_have_more_doors: true }
+      enter(edit floor, space, via)
+    }
+    (:size(via, _), :back) => :use(via)
+    (:more_doors(space), :another_door) if floor.can_add_door() => :door_width(space)
+    (:more_doors(space), :no_more_doors) => {
+      floor.set_space(space, Space { ..floor.spaces[space], may_have_more_doors: false })
+      next_question(floor)
+    }
+    (:door_width(space), :door(width, is_locked)) =>
+      :destination(floor.add_door(space, :unexplored, width, is_locked: is_locked))
+    (:door_width(space), :back) => :more_doors(space)
+    (:destination(door), :somewhere_new) if floor.can_add_space() => :use(door)
+    (:destination(door), :leads_to(beyond)) if can_lead_to(floor, door, beyond) => {
+      if beyond is :space(space) and not possible_twins(floor, door, space).is_empty() {
+        return :seen_before(door, space)
+      }
+
+      connect(edit floor, door, beyond)
+    }
+    (:seen_before(door, space), :same_door(twin)) if possible_twins(floor, door, space).has(twin) =>
+      merge(edit floor, door, twin, space)
+    (:seen_before(door, space), :different_door) => connect(edit floor, door, :space(space))
+    (:seen_before(door, _), :back) => :destination(door)
+    else => question
+  }
+}
+
+// The doors that this one might be, if it leads to this space. They either join the same two spaces
+// or were left unexplored from the other side. One doorway recorded twice would pass for two
+// routes.
+pub fn possible_twins(floor: Floor, door: Int, space: Int) -> List<Int> {
+  here = floor.doors[door].from
+  var twins = List<Int>()
+  for index, other in floor.doors {
+    if index == door or not other.touches(space) { continue }
+    if other.to == :unexplored or other.touches(here) { twins.push(index) }
+  }
+
+  twins
+}
+
+fn can_lead_to(floor: Floor, door: Int, to: Beyond) -> Bool {
+  Door { ..floor.doors[door], to }.fits(floor.spaces.size)
+}
+
+fn enter(edit floor: Floor, take space: Space, via: Int?) -> Question {
+  index = floor.add_space(space)
+  if via is some(door) {
+    floor.set_door(door, Door { ..floor.doors[door], to: :space(index) })
+  }
+
+  :more_doors(index)
+}
+
+fn connect(edit floor: Floor, door: Int, to: Beyond) -> Question {
+  floor.set_door(door, Door { ..floor.doors[door], to })
+  carry_on(floor, floor.doors[door].from)
+}
+
+// Where the two sightings of a door disagree, the worse is kept.
+fn merge(edit floor: Floor, door: Int, twin: Int, space: Int) -> Question {
+  (again, first) = (copy floor.doors[door], copy floor.doors[twin])
+  merged = Door {
+    ..first,
+    to: :space(if first.from == space { again.from } else { space }),
+    width: min(first.width, again.width),
+    is_locked: first.is_locked or again.is_locked,
+  }
+
+  floor.set_door(twin, merged)
+  floor.remove_door(door)
+  carry_on(floor, again.from)
+}
+
+fn carry_on(floor: Floor, space: Int) -> Question {
+  if floor.spaces[space].may_have_more_doors { :more_doors(space) } else { next_question(floor) }
+}

@@ -1,0 +1,55 @@
+fn walked(answers: [Answer]) -> (Floor, Question) {
+  var floor = Floor(), question = next_question(Floor())
+  for given in answers { question = answer(edit floor, question, given) }
+  (floor, question)
+}
+
+const hall: List<Answer> = [:use(:standing), :size("Hall", 10, 10)]
+const new_door: List<Answer> = [:another_door, :door(900, false)]
+const into_lobby: List<Answer> = [:somewhere_new, :use(:corridor), :size("Lobby", 5, 2)]
+
+test "it follows a door to the outside, and then comes back for the rest" {
+  outward = hall + new_door + into_lobby + new_door + [:leads_to(:outside)]
+  (floor, question) = walked(outward)
+  expect floor.doors.map(door => (door.from, door.to)) == [(0, :space(1)), (1, :outside)]
+  expect question == :more_doors(1)
+  expect walked(outward + [:no_more_doors]).1 == :more_doors(0)
+  expect walked(outward + [:no_more_doors, :no_more_doors]).1 == :finished
+}
+
+test "a doorway that's seen from both sides is recorded once, at its worst" {
+  looking_back =
+    hall + new_door + into_lobby + [:another_door, :door(850, true), :leads_to(:space(0))]
+  expect walked(looking_back).1 == :seen_before(1, 0)
+  expect walked(looking_back + [:same_door(0)]).0.doors
+    == [Door { letter: 0, from: 0, to: :space(1), width: 850, is_locked: true }]
+  expect walked(looking_back + [:different_door]).0.doors.size == 2
+}
+
+test "an unexplored door is explored by reaching its other side" {
+  skipped = hall + new_door + [:leads_to(:unexplored)]
+  (floor, _) =
+    walked(skipped + new_door + into_lobby + new_door + [:leads_to(:space(0)), :same_door(0)])
+  expect floor.doors.map(door => (door.name(), door.to)) == [("A", :space(1)), ("B", :space(1))]
+}
+
+test "two spaces never get the same name" {
+  (floor, _) = walked(hall + new_door + [:somewhere_new] + hall)
+  expect floor.spaces.map(space => space.name) == ["Hall", "Hall 2"]
+}
+
+test "an answer that's given twice is recorded once" {
+  expect walked(hall + new_door + [:door(900, false)]) == walked(hall + new_door)
+}
+
+test "the interview stops adding when the floor is as large as it can be" {
+  var answers = copy hall
+  for _ in 0..30 { answers += new_door + into_lobby + [:leads_to(:outside)] }
+  (floor, question) = walked(answers)
+  expect (floor.spaces.size, floor.doors.size, question) == (12, 26, :more_doors(11))
+}
+
+test "whatever is answered, the next question fits the floor" (answers: List<Answer>) {
+  (floor, question) = walked(hall + new_door + into_lobby + new_door + answers)
+  expect question.fits(floor)
+}
