@@ -1,0 +1,67 @@
+// One inspection: all that's saved, and all that Undo takes back.
+import json { Json }
+import ./advice { Change }
+import ./code { Code }
+import ./floor { Door, Floor, Space }
+import ./interview { Answer, Question, next_question }
+
+pub type Survey {
+  pub title: Text,
+  pub code: Code,
+  pub readonly floor: Floor,
+  pub readonly question: Question,
+}
+  // However the floor is corrected, the interview never asks about a door or a space that has gone.
+  claim @question.fits(@floor)
+
+pub Survey is Json
+
+pub fn Survey.new(title: Str, take floor: Floor, code: Code) -> Survey {
+  Survey { title, code, question: next_question(floor), floor }
+}
+
+pub fn Survey.answer(edit self, given: Answer) {
+  next = interview.answer(edit @floor, @question, given)
+  @question = fitting(next, @floor)
+}
+
+pub fn Survey.follow_door(edit self, door: Int) { @question = fitting(:destination(door), @floor) }
+
+pub fn Survey.look_for_doors(edit self, space: Int) {
+  @floor.set_space(space, Space { ..@floor.spaces[space], may_have_more_doors: true })
+  @question = fitting(:more_doors(space), @floor)
+}
+
+pub fn Survey.correct_space(edit self, index: Int, space: Space) {
+  @floor.set_space(index, Space { ..space, name: @floor.unused_name(space.name, ignoring: index) })
+  @question = fitting(@question, @floor)
+}
+
+// Saying where a door leads also answers the interview, if it was asking just that.
+pub fn Survey.correct_door(edit self, index: Int, door: Door) {
+  is_answered = @question.door() == index and door.to != @floor.doors[index].to
+  @floor.set_door(index, door)
+  @question = if is_answered { next_question(@floor) } else { fitting(@question, @floor) }
+}
+
+// A removal renumbers what's left, so a question that's half answered is dropped.
+pub fn Survey.remove_space(edit self, index: Int) {
+  @floor.remove_space(index)
+  @question = next_question(@floor)
+}
+
+pub fn Survey.remove_door(edit self, index: Int) {
+  @floor.remove_door(index)
+  @question = next_question(@floor)
+}
+
+pub fn Survey.try_out(edit self, change: Change) {
+  @floor = change.made_to(copy @floor)
+  @question = fitting(@question, @floor)
+}
+
+fn fitting(question: Question, floor: Floor) -> Question {
+  claim result.fits(floor)
+
+  if question.fits(floor) { question } else { next_question(floor) }
+}

@@ -1,0 +1,42 @@
+import ./headcount
+import ./samples { Sample }
+
+fn village_hall() -> Survey { Survey("Hall", Sample.village_hall.floor(), Code {}) }
+
+// The hall loses its front doors, and is left with 180 and 160. The studios share a corridor of
+// 240. The club has one exit.
+expect Sample.all.map(sample => headcount.limit(sample.floor(), Code {})) == [340, 240, 60]
+
+test "removing the door that's being followed moves the interview on" {
+  var survey = village_hall()
+  survey.follow_door(7)
+  survey.answer(:somewhere_new)
+  survey.remove_door(7)
+  expect survey.question == :finished
+}
+
+test "correcting a door's width keeps the question, and saying where it leads answers it" {
+  var survey = village_hall()
+  survey.look_for_doors(4)
+  survey.answer(:another_door)
+  survey.answer(:door(900, false))
+  survey.correct_door(8, Door { ..survey.floor.doors[8], width: 1000 })
+  expect survey.question == :destination(8)
+  survey.correct_door(8, Door { ..survey.floor.doors[8], to: :outside })
+  expect survey.question == :more_doors(4)
+}
+
+test "a space can keep its name, but can't take another's" {
+  var survey = village_hall()
+  survey.correct_space(1, Space { ..survey.floor.spaces[1], length: 6 })
+  survey.correct_space(2, Space { ..survey.floor.spaces[2], name: "Foyer" })
+  expect survey.floor.spaces[1..3].map(space => space.name) == ["Foyer", "Foyer 2"]
+}
+
+test "a survey reads back from JSON in the middle of a question" {
+  var survey = village_hall()
+  survey.follow_door(2)
+  survey.answer(:somewhere_new)
+  survey.answer(:use(:storage))
+  expect json.try_decode<Survey>(json.encode(survey)) == survey
+}
