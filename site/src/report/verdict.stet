@@ -1,0 +1,86 @@
+// The three answers: the limit, the bottleneck and the best door change.
+import icons { Icon }
+import widgets/toasts
+import ../inspection
+import ../rules/advice { Suggestion }
+import ./wording
+
+live full_house = inspection.findings.full_house().sum()
+
+pub view Verdict() {
+  <section class="verdict" aria-label="Findings">
+    <Limit/>
+    <WorstBottleneck/>
+    <BestChanges/>
+  </section>
+}
+
+view Limit() {
+  live limit = inspection.findings.limit
+
+  <article class="limit" role="status">
+    <h2>
+      if inspection.current.question == :finished { "Headcount limit" } else { "Limit so far" }
+    </h2>
+    <p class="figure">{@limit.with_commas()}</p>
+    <p class="basis">"The floor area has room for {@full_house.with_commas()}"</p>
+  </article>
+}
+
+view WorstBottleneck() {
+  live bottlenecks = inspection.findings.bottlenecks
+
+  <article class="bottleneck" class.is-clear={@bottlenecks.is_empty()}>
+    <h2><Icon name={icons.hourglass}/>"Bottleneck"</h2>
+    if @bottlenecks.first() is some(worst) {
+      <h3>{wording.headline(worst, inspection.floor)}</h3>
+      <p>{wording.explanation(worst, inspection.floor, inspection.findings)}</p>
+      <p class="cost">
+        "That keeps out {wording.people(worst.kept_out)}."
+        if @bottlenecks.size > 1 { " The rooms below show what keeps out the rest." }
+      </p>
+    } else if @full_house == 0 {
+      <h3>"Nothing yet"</h3>
+      <p>"There's no room here that holds anyone."</p>
+    } else {
+      <h3>"Only the floor area"</h3>
+      <p>"There are enough ways out for every room to be full."</p>
+    }
+  </article>
+}
+
+view BestChanges() {
+  <article class="changes">
+    <h2><Icon name={icons.wrench}/>"Best door change"</h2>
+    if not inspection.suggestions.is_empty() {
+      <ol tabindex="-1">
+        for rank, suggestion in inspection.suggestions key rank {
+          <Advice suggestion={suggestion}/>
+        }
+      </ol>
+    } else if inspection.findings.bottlenecks.is_empty() {
+      <h3>"None needed"</h3>
+      <p>"No door is holding the limit down."</p>
+    } else {
+      <h3>"No one door would help"</h3>
+      <p>"It would take two changes at once, or a change to a room or a corridor."</p>
+    }
+  </article>
+}
+
+view Advice(suggestion: Suggestion) {
+  live instruction = wording.instruction(suggestion.change, inspection.floor)
+
+  fn try_out() {
+    toasts.show(
+      "{@instruction}: the limit is now {suggestion.limit.with_commas()}. Undo takes it back."
+    )
+    inspection.change(survey => survey.try_out(suggestion.change))
+  }
+
+  <li>
+    <span class="instruction">{@instruction}</span>
+    <span class="gain">"+{(suggestion.limit - inspection.findings.limit).with_commas()}"</span>
+    <button class="small" aria-label="Try it: {@instruction}" on.click={try_out()}>"Try it"</button>
+  </li>
+}

@@ -1,0 +1,89 @@
+// Puts the findings into an inspector's words.
+import ../rules/advice { Change }
+import ../rules/findings { Bottleneck, Findings, Squeeze, Way }
+import ../rules/floor { Door, Floor }
+import ../rules/groups
+
+pub fn people(count: Int) -> Text {
+  "{count.with_commas()} {if count == 1 { "person" } else { "people" }}"
+}
+
+pub fn meters(decimeters: Int) -> Text { "{decimeters / 10}.{decimeters % 10} m" }
+
+// As in "A, B and C".
+pub fn listed(items: [Text]) -> Text {
+  last = items.last() else return ""
+  if items.size == 1 { last } else { "{items[..items.size - 1].join(", ")} and {last}" }
+}
+
+pub fn destination(door: Door, floor: Floor) -> Text {
+  match door.to {
+    :outside => "outside"
+    :unexplored => "unexplored"
+    :space(space) => floor.spaces[space].name
+  }
+}
+
+pub fn route(door: Door, floor: Floor) -> Text {
+  "{floor.spaces[door.from].name} → {destination(door, floor)}"
+}
+
+pub fn headline(bottleneck: Bottleneck, floor: Floor) -> Text {
+  rooms = names_of(bottleneck.rooms, floor)
+  match bottleneck.cause {
+    :no_way_out => "No way out of {rooms}"
+    :long_walk => "The walk from {rooms}"
+    :long_dead_end => "The dead end at {rooms}"
+    :squeeze(squeeze) => {
+      ways = listed(squeeze.ways.map(way => way_name(way, floor)))
+      match squeeze.trial {
+        :all_open => "The width of {ways}"
+        :without(lost) => "Losing door {floor.doors[lost].name()}"
+        :rationed if squeeze.ways.size == 1 => "Only one way out, by {ways}"
+        :rationed => "No spare exit"
+      }
+    }
+  }
+}
+
+pub fn explanation(bottleneck: Bottleneck, floor: Floor, findings: Findings) -> Text {
+  (routes, network) = (findings.routes[bottleneck.rooms[0]], findings.network)
+  match bottleneck.cause {
+    :no_way_out => "No route reaches the outside. Locked, unexplored and narrow doors don't count."
+    :long_walk => "The nearest exit is {meters(routes.walk else panic("it has a route"))} away, and the code allows {meters(network.longest_walk)}."
+    :long_dead_end => "It's {meters(routes.dead_end else panic("it has a route"))} to an exit or a choice of routes, and the code allows {meters(network.longest_dead_end)}."
+    :squeeze(squeeze) => squeeze_explanation(squeeze, floor, findings)
+  }
+}
+
+fn squeeze_explanation(squeeze: Squeeze, floor: Floor, findings: Findings) -> Text {
+  network = findings.network
+  rooms =
+    names_of(groups.members(squeeze.group).filter(space => network.places[space].load > 0), floor)
+  ways = listed(squeeze.ways.map(way => "{way_name(way, floor)} ({people(way.capacity(network))})"))
+  match squeeze.trial {
+    :all_open => "Everyone in {rooms} has to get out by {ways}."
+    :without(_) => "Everyone in {rooms} then has to get out by {ways}."
+    :rationed if squeeze.ways.size == 1 => "Every route from {rooms} goes that way, and only {people(network.allowance)} may depend on one doorway."
+    :rationed => "The ways out of {rooms} can't cover for each other, so each doorway and each room is held to {people(network.allowance)}."
+  }
+}
+
+fn names_of(spaces: [Int], floor: Floor) -> Text {
+  listed(spaces.map(space => copy floor.spaces[space].name))
+}
+
+fn way_name(way: Way, floor: Floor) -> Text {
+  match way {
+    :door(door) => "door {floor.doors[door].name()}"
+    :corridor(space) => floor.spaces[space].name
+  }
+}
+
+pub fn instruction(change: Change, floor: Floor) -> Text {
+  match change {
+    :unlock(door) => "Unlock door {floor.doors[door].name()}"
+    :widen(door, width) => "Widen door {floor.doors[door].name()} to {width} mm"
+    :add_exit(space, width) => "Add an exit of {width} mm to {floor.spaces[space].name}"
+  }
+}

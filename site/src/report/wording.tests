@@ -1,0 +1,32 @@
+import ../rules/code { Code }
+import ../rules/helpers { floor_of }
+
+fn told(floor: Floor, code: Code) -> List<Text> {
+  findings = Findings.of(floor, code)
+  findings.bottlenecks.map(
+    found => "{headline(found, floor)}. {explanation(found, floor, findings)}"
+  )
+}
+
+test "each reason for keeping a room empty gives its figures" {
+  floor = floor_of(
+    [(:standing, 5, 5), (:standing, 16, 12), (:storage, 48, 14)],
+    [(1, :outside, 900), (2, :outside, 900), (2, :outside, 900)],
+  )
+
+  expect told(floor, Code {}) == [
+    "The dead end at Space 1. It's 20.0 m to an exit or a choice of routes, and the code allows 18.0 m.",
+    "No way out of Space 0. No route reaches the outside. Locked, unexplored and narrow doors don't count.",
+    "The walk from Space 2. The nearest exit is 50.0 m away, and the code allows 45.0 m.",
+  ]
+}
+
+test "two doors that are too narrow to cover for each other" {
+  floor = floor_of([(:standing, 8, 8)], [(0, :outside, 900), (0, :outside, 900)])
+  expect told(floor, Code { door_width_each: 20 }) == [
+    "No spare exit. The ways out of Space 0 can't cover for each other, so each doorway and each room is held to 60 people.",
+  ]
+}
+
+expect [people(1), people(1200)] == ["1 person", "1,200 people"]
+expect listed(["A", "B", "C"]) == "A, B and C"
