@@ -10,6 +10,8 @@
 
 body { background: light-dark(#f4f2ec, #141512); }
 
+:where(h1, h2, h3, p) { margin: 0; }
+
 .page { max-width: 1640px; margin: 0 auto; padding: 0 1.25rem 2rem; }
 
 .page > main {
@@ -19,7 +21,7 @@ body { background: light-dark(#f4f2ec, #141512); }
   gap: 0.75rem;
 }
 
-.results { display: grid; grid-template-columns: minmax(0, 1fr); gap: 0.75rem; }
+.results { grid-column: -2; display: grid; grid-template-columns: minmax(0, 1fr); gap: 0.75rem; }
 
 .page > footer { margin-top: 1.5rem; color: var(--muted-foreground); font-size: 0.85rem; text-align: center; }
 

@@ -1,6 +1,7 @@
 import widgets/dialog
 import widgets/toasts
 import widgets/tooltips
+import ./map/panel { MapPanel }
 import ./report/verdict { Verdict }
 import ./toolbar { Toolbar }
 
@@ -8,7 +9,7 @@ view Page() {
   <div class="page">
     <Toolbar/>
     <main>
-      <div class="results"><Verdict/></div>
+      <div class="results"><Verdict/><MapPanel/></div>
     </main>
     <footer>
       "The code here is a made-up sample. This page is no substitute for a real fire code or a fire risk assessment."

@@ -1,5 +1,6 @@
 // Puts the findings into an inspector's words.
 import ../rules/advice { Change }
+import ../rules/code { Code }
 import ../rules/findings { Bottleneck, Findings, Squeeze, Way }
 import ../rules/floor { Door, Floor }
 import ../rules/groups
@@ -86,4 +87,17 @@ pub fn instruction(change: Change, floor: Floor) -> Text {
     :widen(door, width) => "Widen door {floor.doors[door].name()} to {width} mm"
     :add_exit(space, width) => "Add an exit of {width} mm to {floor.spaces[space].name}"
   }
+}
+
+pub fn why_unusable(door: Door, code: Code) -> Text? {
+  if door.is_locked { return "locked" }
+  if door.to == :unexplored { return "unexplored" }
+  if door.width < code.narrowest_door { "too narrow" } else { none }
+}
+
+pub fn drill_outcome(lost: Door?, crowd: Int, escaped: Int) -> Text {
+  trial = if lost is some(door) { "With door {door.name()} lost" } else { "With no door lost" }
+  if crowd == 0 { return "Nobody can be let in yet." }
+  if escaped == crowd { return "{trial}, everyone gets out: {people(crowd)}." }
+  "{trial}, {escaped.with_commas()} of {people(crowd)} get out, leaving {(crowd - escaped).with_commas()} behind."
 }

@@ -1,4 +1,3 @@
-import ../rules/code { Code }
 import ../rules/helpers { floor_of }
 
 fn told(floor: Floor, code: Code) -> List<Text> {

@@ -1,0 +1,174 @@
+// Draws the floor's spaces and doors, with the drill's crowd moving through them.
+import icons { Icon }
+import ../inspection
+import ../report/wording
+import ../rules/findings { Way }
+import ../rules/floor { Door, Space }
+import ./drill
+import ./layout { Frame, Layout, Line, Point, box_width, sign_width }
+
+// A small floor gets margins, so that it isn't blown up to fill the panel.
+const least_width = 940
+const least_height = 330
+
+const dot_pitch = 11
+const dots_across = 12
+const longest_label = 17
+
+live plan = Layout.of(inspection.floor)
+
+live pinch_points: List<Way> = match inspection.findings.bottlenecks.first()?.cause {
+  some(:squeeze(squeeze)) => squeeze.ways
+  else => []
+}
+
+pub view Diagram() {
+  live width = max(@plan.width, least_width)
+  live height = max(@plan.height, least_height)
+
+  <svg
+    class="diagram"
+    viewBox="{(@plan.width - @width) / 2} {(@plan.height - @height) / 2} {@width} {@height}"
+    role="group"
+    aria-label="Escape routes"
+  >
+    for index, line in @plan.lines key index { <Passage index={index} line={line}/> }
+    for index, frame in @plan.frames key index { <SpaceBox index={index} frame={frame}/> }
+    for index, line in @plan.lines key index { <DoorBadge index={index} at={line.badge}/> }
+  </svg>
+}
+
+view SpaceBox(index: Int, frame: Frame) {
+  space = inspection.floor.spaces.get(index) else return
+  place = inspection.findings.network.places[index]
+
+  <g
+    class="space"
+    class.corridor={space.use == :corridor}
+    class.pinch={@pinch_points.has(:corridor(index))}
+    class.here={inspection.current.question.space(inspection.floor) == index}
+    transform="translate({frame.x} {frame.y})"
+  >
+    <rect width={box_width} height={frame.height} rx="6"/>
+    <text class="name" x="12" y="22">{shortened(space.name)}</text>
+    if place.throughput is some(most) {
+      <text class="count" x="12" y="40">"carries {most.with_commas()}"</text>
+      <line
+        class="centerline"
+        x1={box_width / 2}
+        x2={box_width / 2}
+        y1="54"
+        y2={frame.height - 10}
+      />
+    } else {
+      stranded = drill.outcome.stranded[index]
+      if stranded > 0 {
+        <text class="count stranded" x="12" y="40">"{stranded.with_commas()} left behind"</text>
+      } else {
+        <text class="count" x="12" y="40">
+          "{drill.crowd[index].with_commas()} of {place.load.with_commas()}"
+        </text>
+      }
+      <Crowd
+        load={place.load}
+        present={drill.crowd[index]}
+        stranded={stranded}
+        height={frame.height}
+      />
+    }
+  </g>
+}
+
+fn shortened(name: Str) -> Text {
+  if name.size <= longest_label { name } else { "{name.first_bytes(longest_label - 1)}…" }
+}
+
+// There's a dot for each person that the floor area has room for, or for several in a large room.
+view Crowd(load: Int, present: Int, stranded: Int, height: Int) {
+  dots = min(load, dots_across * ((height - 50) / dot_pitch))
+
+  for dot in 0..dots {
+    person = dot * load / dots
+    <circle
+      class={
+        if person < stranded {
+          "dot stranded"
+        } else if person < present {
+          "dot present"
+        } else {
+          "dot"
+        }
+      }
+      cx={15 + dot % dots_across * dot_pitch}
+      cy={53 + dot / dots_across * dot_pitch}
+      r="3.2"
+    />
+  }
+}
+
+// A door's line is as thick as its capacity, and the people on it are as thick as their number.
+view Passage(index: Int, line: Line) {
+  door = inspection.floor.doors.get(index) else return
+  capacity = inspection.findings.network.links[index].capacity
+  through = drill.outcome.through[index]
+  points = line.points.map(point => "{point.x},{point.y}").join(" ")
+
+  <g
+    class="passage"
+    class.shut={capacity == 0}
+    class.lost={drill.lost == index}
+    class.pinch={@pinch_points.has(:door(index))}
+  >
+    <polyline class="pipe" points={points} stroke-width={thickness(capacity) + 3.0}/>
+    if through != 0 {
+      <polyline
+        class="people"
+        class.backward={through < 0}
+        points={points}
+        stroke-width={thickness(through.abs()) * 0.55 + 1.5}
+      />
+    }
+    if door.to is not :space(_) {
+      <Sign is_exit={door.to == :outside} at={line.points[1]}/>
+    }
+  </g>
+}
+
+fn thickness(people: Int) -> F64 { min(F64(people).sqrt() * 0.7, 16.0) }
+
+view Sign(is_exit: Bool, at: Point) {
+  <g class="sign" class.exit={is_exit} transform="translate({at.x} {at.y})">
+    <rect y="-15" width={sign_width} height="30" rx="5"/>
+    <text x={sign_width / 2} y="5.5">
+      if is_exit { "EXIT" } else { "?" }
+    </text>
+  </g>
+}
+
+view DoorBadge(index: Int, at: Point) {
+  door = inspection.floor.doors.get(index) else return
+  is_lost = drill.lost == index
+
+  <g
+    class="door"
+    class.lost={is_lost}
+    class.pinch={@pinch_points.has(:door(index))}
+    class.here={inspection.current.question.door() == index}
+    transform="translate({at.x} {at.y})"
+  >
+    <circle r="14"/>
+    <text class="letter" y="5">{door.name()}</text>
+    <text class="width" y="-20">"{door.width} mm"</text>
+    <text class="traffic" y="30">{traffic(door, index)}</text>
+    if is_lost {
+      <Icon name={icons.flame} class="flame" x="13" y="-15" width="26" height="26"/>
+    }
+  </g>
+}
+
+fn traffic(door: Door, index: Int) -> Text {
+  if drill.lost == index { return "lost" }
+  if wording.why_unusable(door, inspection.code) is some(reason) { return reason }
+  capacity = inspection.findings.network.links[index].capacity
+  "{drill.outcome.through[index].abs()} of {capacity}"
+}

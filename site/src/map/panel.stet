@@ -1,0 +1,84 @@
+// The map, with the controls for its fire drill.
+import icons { Icon }
+import extra/zoomable { Zoomable }
+import ../inspection
+import ../report/wording
+import ./diagram { Diagram }
+import ./drill
+
+pub view MapPanel() {
+  <section class="map dark" aria-label="Map">
+    <header>
+      <h2>{inspection.current.title}</h2>
+      <div class="segmented" role="group" aria-label="Crowd">
+        <button
+          class="small"
+          aria-pressed={not drill.is_full_house}
+          on.click={drill.set_full_house(false)}
+        >
+          "At the limit"
+        </button>
+        <button
+          class="small"
+          aria-pressed={drill.is_full_house}
+          on.click={drill.set_full_house(true)}
+        >
+          "Full house"
+        </button>
+      </div>
+    </header>
+    if inspection.floor.spaces.is_empty() {
+      <div class="blank">
+        <Icon name={icons.footprints}/>
+        <p>"The map grows as you answer, one door at a time."</p>
+      </div>
+    } else {
+      <Zoomable label="Map of the escape routes" most={5.0}><Diagram/></Zoomable>
+      <footer>
+        if not drill.usable_doors.is_empty() { <DrillControls/> }
+        <Outcome/>
+      </footer>
+    }
+  </section>
+}
+
+view DrillControls() {
+  <div class="drill" role="group" aria-label="Lose a door">
+    <span class="prompt"><Icon name={icons.flame}/>"Lose a door"</span>
+    for door in drill.usable_doors {
+      name = inspection.floor.doors[door].name()
+      is_lost = drill.lost == door
+      <button
+        class="plain letter"
+        aria-label="Lose door {name}"
+        aria-pressed={is_lost}
+        on.click={drill.lose(if is_lost { none } else { door })}
+      >
+        {name}
+      </button>
+    }
+    if drill.lose_each_in_turn.running {
+      <button class="small" on.click={drill.lose(none)}><Icon name={icons.square}/>"Stop"</button>
+    } else {
+      <button class="small" on.click={drill.lose_each_in_turn()}>
+        <Icon name={icons.play}/>"Each in turn"
+      </button>
+    }
+  </div>
+}
+
+view Outcome() {
+  live crowd = drill.crowd.sum()
+  live is_short = drill.outcome.escaped < @crowd
+
+  <p class="outcome" class.is-short={@is_short} role="status">
+    {wording.drill_outcome(
+      drill.lost.map(door => inspection.floor.doors[door]),
+      @crowd,
+      drill.outcome.escaped,
+    )}
+    if @is_short and not drill.is_full_house {
+      " The code lets up to {inspection.code.single_exit_allowance} depend on one doorway."
+    }
+  </p>
+}
