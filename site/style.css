@@ -3,12 +3,18 @@
 @palette { color: #0a7a47; gray: warm }
 
 :root {
+  --paper: #f4f2ec;
+  --here: #1668a8;
   --exit-green: #0a7a47;
   --panel-radius: 14px;
   --eyebrow: 700 0.72rem/1.4 var(--font-sans);
 }
 
-body { background: light-dark(#f4f2ec, #141512); }
+@media screen and (prefers-color-scheme: dark) {
+  :root { --paper: #121310; --here: #7cc7ff; }
+}
+
+html, body { background: var(--paper); }
 
 :where(h1, h2, h3, p) { margin: 0; }
 
@@ -21,7 +27,16 @@ body { background: light-dark(#f4f2ec, #141512); }
   gap: 0.75rem;
 }
 
-.results { grid-column: -2; display: grid; grid-template-columns: minmax(0, 1fr); gap: 0.75rem; }
+.clipboard {
+  display: grid;
+  gap: 1rem;
+  padding: 0.6rem 1.1rem 1.2rem;
+  border: 1px solid var(--border);
+  border-radius: var(--panel-radius);
+  background: var(--card);
+}
+
+.results { display: grid; grid-template-columns: minmax(0, 1fr); gap: 0.75rem; }
 
 .page > footer { margin-top: 1.5rem; color: var(--muted-foreground); font-size: 0.85rem; text-align: center; }
 
@@ -42,4 +57,9 @@ body { background: light-dark(#f4f2ec, #141512); }
 @media (max-width: 900px) {
   .page { padding-inline: 0.75rem; }
   .page > main { grid-template-columns: minmax(0, 1fr); }
+}
+
+/* The question stays in view while the findings scroll. */
+@media screen and (min-width: 901px) {
+  .clipboard { position: sticky; top: 0.75rem; max-height: calc(100dvh - 1.5rem); overflow-y: auto; }
 }

@@ -4,11 +4,13 @@ import widgets/tooltips
 import ./map/panel { MapPanel }
 import ./report/verdict { Verdict }
 import ./toolbar { Toolbar }
+import ./walk/walk_through { WalkThrough }
 
 view Page() {
   <div class="page">
     <Toolbar/>
     <main>
+      <aside class="clipboard"><WalkThrough/></aside>
       <div class="results"><Verdict/><MapPanel/></div>
     </main>
     <footer>

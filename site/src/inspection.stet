@@ -23,6 +23,7 @@ pub live floor = @current.floor
 pub live code = @current.code
 pub live findings = Findings.of(@floor, @code)
 pub live suggestions = advice.suggestions(@floor, @code)
+pub live is_sample = Sample.all.any(sample => sample.floor() == @floor)
 pub live can_undo = @history.can_undo()
 pub live can_redo = @history.can_redo()
 

@@ -13,3 +13,21 @@ pub fn open_example(tab: BrowserTab, title: Str) {
   tab.click("Examples")
   tab.click(css("[role=menuitem]", text: title))
 }
+
+// Answers the two questions about a new space.
+pub fn describe(tab: BrowserTab, use: Str, name: Str, length: Str, width: Str) {
+  tab.click(use)
+  tab.type("Length (m)", length)
+  tab.type("Width (m)", width)
+  tab.type("Name", name)
+  tab.click("Next")
+}
+
+pub fn record_door(tab: BrowserTab, width: Str, destination: Str) {
+  tab.click("Yes, measure it")
+  tab.type("Clear width (mm)", width)
+  tab.click("Next")
+  tab.click(destination)
+}
+
+pub fn question(tab: BrowserTab) -> List<Text> { tab.texts(css(".question .place, .question h2")) }

@@ -7,21 +7,19 @@ import ./rules/floor { Floor }
 import ./rules/samples { Sample }
 import ./rules/survey { Survey }
 
-// Whether replacing the floor would lose something that was entered by hand.
-live has_own_work = not inspection.floor.spaces.is_empty()
-  and not Sample.all.any(sample => sample.floor() == inspection.floor)
+pub fn start_new_floor() { start_over("Untitled floor", Floor()) }
 
 // Every survey that starts here keeps the code as it has been edited.
-pub action start_over(title: Text, floor: Floor) {
+action start_over(title: Text, floor: Floor) {
   skip if running
 
-  if await may_replace() {
-    inspection.change(survey => survey = Survey(title, copy floor, survey.code))
-  }
+  if not await may_replace() { return }
+  inspection.change(survey => survey = Survey(title, copy floor, survey.code))
+  if floor.spaces.is_empty() { Window.focus("question") }
 }
 
 fn may_replace() -> Bool {
-  if not @has_own_work { return true }
+  if inspection.is_sample or inspection.floor.spaces.is_empty() { return true }
   await dialog.confirm(
     "Replace “{inspection.current.title}”?",
     detail: "This browser keeps one floor at a time. Undo can bring it back until you close the page.",
@@ -59,6 +57,7 @@ pub view Toolbar() {
           </menus.MenuItem>
         }
       </menus.Menu>
+      <button on.click={start_new_floor()}><Icon name={icons.plus}/>"New floor"</button>
     </div>
   </header>
 }

@@ -1,4 +1,4 @@
-.diagram { display: block; width: 100%; max-height: 72vh; user-select: none; }
+.diagram { display: block; width: 100%; user-select: none; }
 text { fill: var(--dim); font-size: 13px; font-variant-numeric: tabular-nums; }
 
 .space rect { fill: #16322a; stroke: var(--wall); stroke-width: 2; }

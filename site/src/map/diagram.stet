@@ -7,10 +7,6 @@ import ../rules/floor { Door, Space }
 import ./drill
 import ./layout { Frame, Layout, Line, Point, box_width, sign_width }
 
-// A small floor gets margins, so that it isn't blown up to fill the panel.
-const least_width = 940
-const least_height = 330
-
 const dot_pitch = 11
 const dots_across = 12
 const longest_label = 17
@@ -23,12 +19,11 @@ live pinch_points: List<Way> = match inspection.findings.bottlenecks.first()?.ca
 }
 
 pub view Diagram() {
-  live width = max(@plan.width, least_width)
-  live height = max(@plan.height, least_height)
-
+  // The limit on its height keeps a small floor from being blown up to fill the panel.
   <svg
     class="diagram"
-    viewBox="{(@plan.width - @width) / 2} {(@plan.height - @height) / 2} {@width} {@height}"
+    viewBox="0 0 {@plan.width} {@plan.height}"
+    style.max-height="min(72vh, {@plan.height * 5 / 4}px)"
     role="group"
     aria-label="Escape routes"
   >

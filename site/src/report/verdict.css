@@ -2,6 +2,7 @@
   display: grid;
   grid-template-columns: 13rem 1fr 1.1fr;
   gap: 0.75rem;
+  min-height: 10.25rem;
 }
 
 article {

@@ -58,6 +58,9 @@ view BestChanges() {
           <Advice suggestion={suggestion}/>
         }
       </ol>
+    } else if @full_house == 0 {
+      <h3>"Nothing yet"</h3>
+      <p>"Each door will be tried wider, or unlocked."</p>
     } else if inspection.findings.bottlenecks.is_empty() {
       <h3>"None needed"</h3>
       <p>"No door is holding the limit down."</p>

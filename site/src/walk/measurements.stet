@@ -1,0 +1,57 @@
+// The fields for a space and for a door, which the interview and the corrections share. Each says
+// what the code makes of the figures as they're typed.
+import ../inspection
+import ../report/wording
+import ../rules/code { DoorWidth, Use }
+import ../rules/floor { Side, Space }
+import ../rules/network
+
+const usual_widths: List<DoorWidth> = [750, 900, 1200, 1500, 1800]
+
+pub view SizeFields(use: Use, edit length: Side?, edit width: Side?) {
+  <div class="sides">
+    <label>"Length (m)" <input inputmode="decimal" required autofocus value={edit @length}/></label>
+    <label>"Width (m)" <input inputmode="decimal" required value={edit @width}/></label>
+  </div>
+  <p class="preview">
+    if @length is some(length) and @width is some(width) {
+      space = Space { name: "", use, length, width }
+      if use == :corridor {
+        "It carries {wording.people(network.corridor_capacity(space, inspection.code))}."
+      } else {
+        "Its area has room for {wording.people(network.floor_load(space, inspection.code))}."
+      }
+    } else if use == :corridor {
+      "Measure the width where it's narrowest."
+    } else {
+      "If it isn't a rectangle, give one of about the same area."
+    }
+  </p>
+}
+
+pub view DoorFields(edit width: DoorWidth?, edit is_locked: Bool) {
+  <div class="usual-widths" role="group" aria-label="Usual widths">
+    for usual in usual_widths {
+      <button type="button" aria-pressed={@width == usual} on.click={@width = usual}>
+        "{usual}"
+      </button>
+    }
+  </div>
+  <label>
+    "Clear width (mm)" <input inputmode="numeric" required autofocus value={edit @width}/>
+  </label>
+  <label><input type="checkbox" role="switch" checked={edit @is_locked}/>"Locked or blocked"</label>
+  <p class="preview">
+    if @is_locked {
+      "A locked door counts for nothing."
+    } else if @width is some(width) {
+      if width < inspection.code.narrowest_door {
+        "A door under {inspection.code.narrowest_door} mm counts for nothing."
+      } else {
+        "It carries {wording.people(network.width_capacity(width, inspection.code))}."
+      }
+    } else {
+      "Measure the opening with the door wide open."
+    }
+  </p>
+}

@@ -1,0 +1,120 @@
+import test_tabs { BrowserTab, css, open_tab }
+import ../steps { bottleneck, describe, limit, question, record_door }
+
+with test_tabs
+
+// A hall of 10 by 9.5 meters has room for 190 to stand.
+fn in_a_hall() -> BrowserTab {
+  tab = open_tab("/")
+  tab.click("Start a walk-through")
+  describe(tab, "Standing crowd", "", "10", "9.5")
+  tab
+}
+
+test "the limit grows as each door is followed to the outside" {
+  tab = in_a_hall()
+  expect limit(tab) == "0" and bottleneck(tab)[0] == "No way out of Main hall"
+  record_door(tab, "900", "Outside")
+  expect limit(tab) == "60" and tab.is_visible("Limit so far")
+  record_door(tab, "1200", "Somewhere new")
+  expect question(tab) == ["Through door B", "What's this space used for?"]
+  describe(tab, "Corridor", "Lobby", "4", "2")
+  expect limit(tab) == "60" and tab.texts(css(".known-doors li")) == ["B 1200 mm, to Main hall"]
+  record_door(tab, "850", "Outside")
+  expect limit(tab) == "170" and tab.texts(css(".space.here .name")) == ["Lobby"]
+  tab.click("No more doors here")
+  expect question(tab) == ["In Main hall", "Is there another door here?"]
+  tab.click("No more doors here")
+  expect question(tab) == ["2 spaces, 3 doors", "The walk-through is done"]
+  expect tab.is_visible("Headcount limit")
+}
+
+test "an unexplored door counts for nothing until it's followed" {
+  tab = in_a_hall()
+  record_door(tab, "900", "Outside")
+  record_door(tab, "900", "I can't tell yet")
+  tab.click("No more doors here")
+  expect limit(tab) == "60" and question(tab)[1] == "Done, but for 1 unexplored door"
+  tab.click("Follow door B")
+  tab.click("Outside")
+  expect limit(tab) == "180" and question(tab)[1] == "The walk-through is done"
+}
+
+test "a locked door counts for nothing" {
+  tab = in_a_hall()
+  tab.click("Yes, measure it")
+  tab.click("1200")
+  expect tab.is_visible("It carries 240 people.")
+  tab.click("Locked or blocked")
+  tab.click("Next")
+  tab.click("Outside")
+  expect limit(tab) == "0"
+    and tab.texts(css(".known-doors li")) == ["A 1200 mm, to outside, locked"]
+}
+
+test "a doorway that's met again from its other side isn't a second route" {
+  tab = in_a_hall()
+  record_door(tab, "900", "Somewhere new")
+  describe(tab, "Corridor", "Lobby", "3", "2")
+  record_door(tab, "900", "Outside")
+  record_door(tab, "900", "Outside")
+  record_door(tab, "900", "Into Main hall")
+  tab.click("Yes, it's door A")
+  expect limit(tab) == "60" and tab.texts(css(".door .letter")) == ["A", "B", "C"]
+  record_door(tab, "900", "Into Main hall")
+  tab.click("No, it's a different doorway")
+  expect limit(tab) == "180"
+}
+
+test "a size that's missing or impossible isn't taken" {
+  tab = open_tab("/")
+  tab.click("New floor")
+  tab.click("Tables")
+  tab.type("Length (m)", "10")
+  for width in ["", "0", "-3", "wide", "201"] {
+    tab.type("Width (m)", width)
+    tab.click("Next")
+    expect question(tab)[1] == "How big is it?"
+  }
+
+  tab.type("Width (m)", "6")
+  expect tab.is_visible("Its area has room for 40 people.")
+}
+
+test "Back and Undo retrace the questions, and a reload keeps the place" {
+  tab = in_a_hall()
+  record_door(tab, "900", "Somewhere new")
+  tab.click("Storage")
+  tab.reload()
+  tab.click("Back")
+  tab.click("Back")
+  expect question(tab) == ["In Main hall", "Where does door A lead?"]
+  tab.click("Outside")
+  tab.click("Undo")
+  expect question(tab)[1] == "Where does door A lead?" and limit(tab) == "0"
+}
+
+test "each question takes the focus" {
+  tab = in_a_hall()
+  expect tab.is_focused(css("#question"))
+  tab.click("Yes, measure it")
+  expect tab.is_focused("Clear width (mm)")
+}
+
+test "a double click answers only one question" {
+  tab = in_a_hall()
+  record_door(tab, "900", "Somewhere new")
+  describe(tab, "Storage", "", "3", "2")
+  tab.double_click("No more doors here")
+  expect question(tab) == ["In Main hall", "Is there another door here?"]
+}
+
+test "a finished floor can be named, but not with nothing" {
+  tab = in_a_hall()
+  tab.click("No more doors here")
+  for title in [" Scout hut ", " "] {
+    tab.type("Name of this floor", title)
+    tab.press("enter")
+    expect tab.texts(css(".map h2")) == ["Scout hut"]
+  }
+}
