@@ -4,6 +4,7 @@ import widgets/tooltips
 import ./map/panel { MapPanel }
 import ./report/verdict { Verdict }
 import ./toolbar { Toolbar }
+import ./walk/corrections { Corrections }
 import ./walk/walk_through { WalkThrough }
 
 view Page() {
@@ -16,6 +17,7 @@ view Page() {
     <footer>
       "The code here is a made-up sample. This page is no substitute for a real fire code or a fire risk assessment."
     </footer>
+    <Corrections/>
     <dialog.ConfirmDialog/>
     <toasts.ToastList/>
     <tooltips.Tooltips/>

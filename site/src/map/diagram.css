@@ -42,6 +42,11 @@ polyline { fill: none; stroke-linejoin: round; }
 .door:is(.pinch, .lost) .letter { fill: var(--night); }
 .flame { color: var(--fire); }
 
+[role="button"] { cursor: pointer; outline: none; }
+.space:hover rect { fill: #1e4237; }
+.door:hover circle { stroke: #fff; stroke-width: 4; }
+.diagram [role="button"]:focus-visible :is(rect, circle:not(.dot)) { stroke: #fff; stroke-width: 5; }
+
 /* This marks what the interview is asking about. */
 .space.here rect, .door.here circle { stroke: #7cc7ff; stroke-width: 3; filter: drop-shadow(0 0 8px #7cc7ff); }
 

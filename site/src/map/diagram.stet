@@ -4,6 +4,7 @@ import ../inspection
 import ../report/wording
 import ../rules/findings { Way }
 import ../rules/floor { Door, Space }
+import ../walk/corrections { Subject }
 import ./drill
 import ./layout { Frame, Layout, Line, Point, box_width, sign_width }
 
@@ -33,11 +34,26 @@ pub view Diagram() {
   </svg>
 }
 
+view Pickable(subject: Subject, children: view(), ...g) {
+  <g
+    role="button"
+    tabindex="0"
+    on.click={corrections.open(subject)}
+    on.keydown.enter.prevent={corrections.open(subject)}
+    on.keydown.space.prevent={corrections.open(subject)}
+    ...
+  >
+    children()
+  </g>
+}
+
 view SpaceBox(index: Int, frame: Frame) {
   space = inspection.floor.spaces.get(index) else return
   place = inspection.findings.network.places[index]
 
-  <g
+  <Pickable
+    subject={:space(index)}
+    aria-label="Edit {space.name}"
     class="space"
     class.corridor={space.use == :corridor}
     class.pinch={@pinch_points.has(:corridor(index))}
@@ -71,7 +87,7 @@ view SpaceBox(index: Int, frame: Frame) {
         height={frame.height}
       />
     }
-  </g>
+  </Pickable>
 }
 
 fn shortened(name: Str) -> Text {
@@ -144,7 +160,9 @@ view DoorBadge(index: Int, at: Point) {
   door = inspection.floor.doors.get(index) else return
   is_lost = drill.lost == index
 
-  <g
+  <Pickable
+    subject={:door(index)}
+    aria-label="Edit door {door.name()}"
     class="door"
     class.lost={is_lost}
     class.pinch={@pinch_points.has(:door(index))}
@@ -158,7 +176,7 @@ view DoorBadge(index: Int, at: Point) {
     if is_lost {
       <Icon name={icons.flame} class="flame" x="13" y="-15" width="26" height="26"/>
     }
-  </g>
+  </Pickable>
 }
 
 fn traffic(door: Door, index: Int) -> Text {
