@@ -27,7 +27,7 @@ html, body { background: var(--paper); }
   gap: 0.75rem;
 }
 
-.clipboard {
+.sidebar {
   display: grid;
   gap: 1rem;
   padding: 0.6rem 1.1rem 1.2rem;
@@ -61,5 +61,5 @@ html, body { background: var(--paper); }
 
 /* The question stays in view while the findings scroll. */
 @media screen and (min-width: 901px) {
-  .clipboard { position: sticky; top: 0.75rem; max-height: calc(100dvh - 1.5rem); overflow-y: auto; }
+  .sidebar { position: sticky; top: 0.75rem; max-height: calc(100dvh - 1.5rem); overflow-y: auto; }
 }

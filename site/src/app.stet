@@ -3,15 +3,15 @@ import widgets/toasts
 import widgets/tooltips
 import ./map/panel { MapPanel }
 import ./report/verdict { Verdict }
+import ./sidebar { Sidebar }
 import ./toolbar { Toolbar }
 import ./walk/corrections { Corrections }
-import ./walk/walk_through { WalkThrough }
 
 view Page() {
   <div class="page">
     <Toolbar/>
     <main>
-      <aside class="clipboard"><WalkThrough/></aside>
+      <Sidebar/>
       <div class="results"><Verdict/><MapPanel/></div>
     </main>
     <footer>

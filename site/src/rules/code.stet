@@ -54,3 +54,23 @@ pub fn Code.area_each(self, use: Use) -> Density? {
     :corridor => none
   }
 }
+
+pub fn Code.set_area_each(edit self, use: Use, area: Density) {
+  claim every other: Use {
+    if other == use and use != :corridor {
+      @area_each(other) == area
+    } else {
+      @area_each(other) == old @area_each(other)
+    }
+  }
+
+  match use {
+    :standing => @standing_area = area
+    :seated => @seated_area = area
+    :tables => @tables_area = area
+    :classroom => @classroom_area = area
+    :workplace => @workplace_area = area
+    :storage => @storage_area = area
+    :corridor => {}
+  }
+}

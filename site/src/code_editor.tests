@@ -1,0 +1,66 @@
+import test_tabs { BrowserTab, open_tab }
+import ./steps { bottleneck, limit, open_example, question }
+
+with test_tabs
+
+fn enter(tab: BrowserTab, label: Str, figure: Str) {
+  tab.type(label, figure)
+  tab.press("enter")
+}
+
+test "each figure changes the limit, and the sample figures can be restored" {
+  tab = open_tab("/")
+  tab.click("Sample code")
+  cases = [
+    // Doors C and H carry 112 and 100.
+    ("Door width per person (mm)", "8", "212"),
+    // With door C lost, the foyer carries 150 and the passage 70.
+    ("Corridor width per person (mm)", "20", "220"),
+    // Door H no longer counts, which leaves door C.
+    ("Narrowest door that counts (mm)", "801", "180"),
+    // No door needs a spare, and with all of them open there is room for everyone.
+    ("May depend on one doorway (people)", "500", "520"),
+    // The hall is 23.4 m across, which leaves the meeting room and the kitchen.
+    ("Longest walk to an exit (m)", "23", "40"),
+    ("Standing crowd (m²)", "2", "160"),
+  ]
+
+  for (label, figure, expected) in cases {
+    enter(tab, label, figure)
+    expect limit(tab) == expected
+    tab.click("Restore the sample figures")
+    expect limit(tab) == "340"
+  }
+}
+
+test "the code is kept for the next floor" {
+  tab = open_tab("/")
+  tab.click("Sample code")
+  enter(tab, "Longest dead end (m)", "16.5")
+  open_example(tab, "The Cellar Club")
+  expect bottleneck(tab)[..2] == [
+    "The dead end at Dance floor",
+    "It's 16.6 m to an exit or a choice of routes, and the code allows 16.5 m.",
+  ]
+}
+
+test "a figure that makes no sense changes nothing" {
+  tab = open_tab("/")
+  tab.click("Sample code")
+  for figure in ["0", "", "lots", "-5"] { enter(tab, "Door width per person (mm)", figure) }
+  expect limit(tab) == "340" and tab.is_disabled("Undo")
+}
+
+test "a new floor shows its first question, and a look at the code keeps a half-typed answer" {
+  tab = open_tab("/")
+  tab.click("Sample code")
+  tab.click("New floor")
+  expect question(tab)[1] == "What's this space used for?"
+  tab.click("Tables")
+  tab.type("Length (m)", "12")
+  tab.click("Sample code")
+  enter(tab, "Tables (m²)", "1")
+  tab.click("Walk-through")
+  tab.type("Width (m)", "5")
+  expect tab.is_visible("Its area has room for 60 people.")
+}
