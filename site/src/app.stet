@@ -2,6 +2,7 @@ import widgets/dialog
 import widgets/toasts
 import widgets/tooltips
 import ./map/panel { MapPanel }
+import ./report/tables { DoorsTable, RoomsTable }
 import ./report/verdict { Verdict }
 import ./sidebar { Sidebar }
 import ./toolbar { Toolbar }
@@ -12,7 +13,7 @@ view Page() {
     <Toolbar/>
     <main>
       <Sidebar/>
-      <div class="results"><Verdict/><MapPanel/></div>
+      <div class="results"><Verdict/><MapPanel/><RoomsTable/><DoorsTable/></div>
     </main>
     <footer>
       "The code here is a made-up sample. This page is no substitute for a real fire code or a fire risk assessment."

@@ -1,0 +1,82 @@
+// The rows of the report's two tables.
+import fields
+import ../rules/code { Code, Tenths }
+import ../rules/evacuation { Evacuation }
+import ../rules/findings { Findings }
+import ../rules/floor { Floor }
+import ./wording
+
+pub data RoomRow {
+  index: Int,
+  name: Text,
+  description: Text,
+  routes: Int,
+  walk: Tenths?,
+  load: Int,
+  allowed: Int,
+  limited_by: Text,
+  // It's left out for the worst bottleneck, which the verdict has already explained.
+  explanation: Text?,
+}
+
+pub RoomRow is fields.Fields
+
+// The last two are how many are left behind if the door is lost, and are none if it's unusable.
+pub data DoorRow {
+  index: Int,
+  name: Text,
+  route: Text,
+  width: Int,
+  capacity: Int,
+  problem: Text?,
+  left_at_limit: Int?,
+  left_when_full: Int?,
+}
+
+pub DoorRow is fields.Fields
+
+pub fn rooms(floor: Floor, findings: Findings) -> List<RoomRow> {
+  var rows = List<RoomRow>()
+  for index, space in floor.spaces {
+    if space.use == :corridor { continue }
+    bottleneck = findings.bottlenecks.first_where(found => found.rooms.has(index))
+    rows.push(RoomRow {
+      index,
+      name: space.name,
+      description: "{space.use.label}, {space.length} × {space.width} m",
+      routes: findings.routes[index].count,
+      walk: findings.routes[index].walk.map(decimeters => Tenths.units(decimeters)),
+      load: findings.network.places[index].load,
+      allowed: findings.allowed[index],
+      limited_by: bottleneck.map(found => wording.headline(found, floor)) else "Its floor area",
+      explanation: match bottleneck {
+        some(found) if found != findings.bottlenecks[0] =>
+          wording.explanation(found, floor, findings)
+        else => none
+      },
+    })
+  }
+
+  rows
+}
+
+pub fn doors(floor: Floor, code: Code, findings: Findings) -> List<DoorRow> {
+  List.filled_by(floor.doors.size, index => {
+    door = floor.doors[index]
+    DoorRow {
+      index,
+      name: door.name(),
+      route: wording.route(door, floor),
+      width: door.width,
+      capacity: findings.network.links[index].capacity,
+      problem: wording.why_unusable(door, code),
+      left_at_limit: left_behind(findings, findings.allowed, index),
+      left_when_full: left_behind(findings, findings.full_house(), index),
+    }
+  })
+}
+
+fn left_behind(findings: Findings, crowd: [Int], lost: Int) -> Int? {
+  if findings.network.links[lost].capacity == 0 { return none }
+  Evacuation.of(findings.network, crowd, lost).stranded.sum()
+}

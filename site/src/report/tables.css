@@ -1,0 +1,15 @@
+.schedule {
+  --background: var(--card);
+  display: grid;
+  grid-template-columns: minmax(0, 1fr);
+  gap: 0.3rem;
+  padding: 1rem 1.1rem;
+  border: 1px solid var(--border);
+  border-radius: var(--panel-radius);
+  background: var(--card);
+}
+
+h2 { font-size: 1.15rem; }
+p { margin-bottom: 0.4rem; color: var(--muted-foreground); font-size: 0.9rem; }
+small { display: block; color: var(--muted-foreground); font-weight: 400; }
+.link { font-weight: 600; }
