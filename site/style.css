@@ -40,8 +40,8 @@ html, body { background: var(--paper); }
 
 .page > footer { margin-top: 1.5rem; color: var(--muted-foreground); font-size: 0.85rem; text-align: center; }
 
-.toolbar { display: flex; flex-wrap: wrap; align-items: center; justify-content: space-between; gap: 0.5rem; padding: 0.75rem 0; }
-.toolbar h1 { display: flex; align-items: center; gap: 0.6rem; font-size: 1.3rem; font-weight: 800; letter-spacing: -0.02em; }
+.toolbar { display: flex; flex-wrap: wrap; align-items: center; gap: 0.5rem; padding: 0.75rem 0; }
+.toolbar h1 { flex: 1 0 auto; display: flex; align-items: center; gap: 0.6rem; font-size: 1.3rem; font-weight: 800; letter-spacing: -0.02em; }
 .toolbar .actions { display: flex; flex-wrap: wrap; align-items: center; gap: 0.25rem; }
 
 .logo {
@@ -54,7 +54,7 @@ html, body { background: var(--paper); }
   color: white;
 }
 
-@media (max-width: 900px) {
+@media screen and (max-width: 900px) {
   .page { padding-inline: 0.75rem; }
   .page > main { grid-template-columns: minmax(0, 1fr); }
 }
@@ -62,4 +62,23 @@ html, body { background: var(--paper); }
 /* The question stays in view while the findings scroll. */
 @media screen and (min-width: 901px) {
   .sidebar { position: sticky; top: 0.75rem; max-height: calc(100dvh - 1.5rem); overflow-y: auto; }
+}
+
+@media screen and (max-width: 640px) {
+  .toolbar { justify-content: space-between; gap: 0.5rem 0; }
+  .toolbar h1 { flex-basis: 100%; }
+  .toolbar .actions { gap: 0; }
+  .toolbar .icon { width: 1.9rem; min-width: 0; }
+}
+
+@media screen {
+  .print-only { display: none; }
+}
+
+@media print {
+  :root { --paper: white; }
+  .page { padding: 0; }
+  .page > main { display: block; }
+  .sidebar, .toolbar .actions { display: none; }
+  .logo { print-color-adjust: exact; }
 }

@@ -1,9 +1,11 @@
 import widgets/dialog
 import widgets/toasts
 import widgets/tooltips
+import ./inspection
 import ./map/panel { MapPanel }
 import ./report/tables { DoorsTable, RoomsTable }
 import ./report/verdict { Verdict }
+import ./report/wording
 import ./sidebar { Sidebar }
 import ./toolbar { Toolbar }
 import ./walk/corrections { Corrections }
@@ -16,7 +18,10 @@ view Page() {
       <div class="results"><Verdict/><MapPanel/><RoomsTable/><DoorsTable/></div>
     </main>
     <footer>
-      "The code here is a made-up sample. This page is no substitute for a real fire code or a fire risk assessment."
+      <p class="print-only">{wording.code_summary(inspection.code)}</p>
+      <p>
+        "The sample code is made up. This page is no substitute for a real fire code or a fire risk assessment."
+      </p>
     </footer>
     <Corrections/>
     <dialog.ConfirmDialog/>

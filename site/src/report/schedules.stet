@@ -2,7 +2,7 @@
 import fields
 import ../rules/code { Code, Tenths }
 import ../rules/evacuation { Evacuation }
-import ../rules/findings { Findings }
+import ../rules/findings { Bottleneck, Findings }
 import ../rules/floor { Floor }
 import ./wording
 
@@ -39,7 +39,7 @@ pub fn rooms(floor: Floor, findings: Findings) -> List<RoomRow> {
   var rows = List<RoomRow>()
   for index, space in floor.spaces {
     if space.use == :corridor { continue }
-    bottleneck = findings.bottlenecks.first_where(found => found.rooms.has(index))
+    bottleneck: read Bottleneck? = findings.bottlenecks.first_where(found => found.rooms.has(index))
     rows.push(RoomRow {
       index,
       name: space.name,

@@ -1,6 +1,6 @@
 // Puts the findings into an inspector's words.
 import ../rules/advice { Change }
-import ../rules/code { Code }
+import ../rules/code { Code, Use }
 import ../rules/findings { Bottleneck, Findings, Squeeze, Way }
 import ../rules/floor { Door, Floor }
 import ../rules/groups
@@ -100,4 +100,13 @@ pub fn drill_outcome(lost: Door?, crowd: Int, escaped: Int) -> Text {
   if crowd == 0 { return "Nobody can be let in yet." }
   if escaped == crowd { return "{trial}, everyone gets out: {people(crowd)}." }
   "{trial}, {escaped.with_commas()} of {people(crowd)} get out, leaving {(crowd - escaped).with_commas()} behind."
+}
+
+// For the printed report, which has to say what it was tested against.
+pub fn code_summary(code: Code) -> Text {
+  areas = Use.all.filter_map(use => "{use.label.lower_ascii()} {try code.area_each(use)} m²")
+  "Each person needs {code.door_width_each} mm of door and {code.corridor_width_each} mm of corridor. "
+    + "A door counts from {code.narrowest_door} mm, and {people(code.single_exit_allowance)} may depend on one. "
+    + "Walks may be {code.longest_walk} m, and dead ends {code.longest_dead_end} m. "
+    + "Floor area per person: {listed(areas)}."
 }

@@ -29,3 +29,9 @@ test "two doors that are too narrow to cover for each other" {
 
 expect [people(1), people(1200)] == ["1 person", "1,200 people"]
 expect listed(["A", "B", "C"]) == "A, B and C"
+
+test "the summary of the code has each of its figures" {
+  code = Code { corridor_width_each: 4, single_exit_allowance: 49 }
+  expect code_summary(code)
+    == "Each person needs 5.0 mm of door and 4.0 mm of corridor. A door counts from 750 mm, and 49 people may depend on one. Walks may be 45.0 m, and dead ends 18.0 m. Floor area per person: standing crowd 0.50 m², rows of chairs 0.75 m², tables 1.50 m², classroom 2.00 m², workplace 6.00 m² and storage 30.00 m²."
+}

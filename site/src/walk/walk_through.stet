@@ -1,7 +1,7 @@
 // Shows the interview's question, or what's left to do when it has none.
 import icons { Icon }
 import ../inspection
-import ../toolbar
+import ../starting_over
 import ./door_questions {
   DestinationQuestion, MoreDoorsQuestion, SeenBeforeQuestion, WidthQuestion,
 }
@@ -32,7 +32,7 @@ view Welcome() {
       " It's tested against door widths, walking distances and the loss of each exit."
     </li>
   </ol>
-  <button class="primary start" on.click={toolbar.start_new_floor()}>
+  <button class="primary start" on.click={starting_over.with_new_floor()}>
     "Start a walk-through"<Icon name={icons.arrow_right}/>
   </button>
   <UnexploredDoors/>
@@ -60,7 +60,7 @@ view Finished() {
   <p class="muted">
     "To correct something, or to add a door that you missed, pick a room or a door on the map."
   </p>
-  <button on.click={toolbar.start_new_floor()}>"Start another walk-through"</button>
+  <button on.click={starting_over.with_new_floor()}>"Start another walk-through"</button>
 }
 
 fn rename(title: Str) {

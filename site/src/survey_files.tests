@@ -1,0 +1,30 @@
+import test_tabs { css, open_tab }
+import ./steps { limit, open_example }
+
+with test_tabs
+
+test "a saved floor opens again in another browser" {
+  tab = open_tab("/")
+  open_example(tab, "The Cellar Club")
+  tab.click("Try it: Unlock door E")
+  tab.click("Save to a file")
+  saved = tab.downloads()[0]
+  expect saved.name == "The Cellar Club.json"
+
+  other = open_tab("/", browser: "office")
+  other.add_file("club.json", "application/json", saved.body)
+  other.type(css("input[type=file]"), "club.json")
+  expect limit(other) == "230" and other.is_visible("The Cellar Club")
+}
+
+test "a file that isn't a floor, or has a door from nowhere, changes nothing" {
+  tab = open_tab("/")
+  tab.click("Save to a file")
+  damaged = tab.downloads()[0].body.replace(`"from":4`, `"from":9`)
+  for index, bytes in [damaged, "[1, 2]".bytes] {
+    tab.add_file("{index}.json", "application/json", bytes)
+    tab.type(css("input[type=file]"), "{index}.json")
+    expect tab.count(css(".toast[data-kind=error]")) > 0
+    expect limit(tab) == "340" and tab.is_disabled("Undo")
+  }
+}
