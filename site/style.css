@@ -20,6 +20,8 @@ html, body { background: var(--paper); }
 
 .page { max-width: 1640px; margin: 0 auto; padding: 0 1.25rem 2rem; }
 
+.page > .alert { margin-bottom: 0.75rem; }
+
 .page > main {
   display: grid;
   grid-template-columns: 23rem minmax(0, 1fr);

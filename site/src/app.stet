@@ -13,6 +13,11 @@ import ./walk/corrections { Corrections }
 view Page() {
   <div class="page">
     <Toolbar/>
+    if inspection.was_unreadable {
+      <p class="alert warning" role="alert">
+        "The floor that was saved here couldn't be read, so this is an example."
+      </p>
+    }
     <main>
       <Sidebar/>
       <div class="results"><Verdict/><MapPanel/><RoomsTable/><DoorsTable/></div>

@@ -1,4 +1,9 @@
-import test_tabs { css, open_tab }
+import json
+import test_tabs { BrowserTab, css, open_tab }
+import ./rules/code { Code }
+import ./rules/floor { Floor }
+import ./rules/helpers { largest_floor }
+import ./rules/survey { Survey }
 import ./steps { advice, bottleneck, limit, open_example }
 
 with test_tabs
@@ -77,4 +82,48 @@ test "Undo doesn't take back another tab's work" {
   tab.click("Try it: Unlock door G")
   other.click("Try it: Widen door C to 1200 mm")
   expect limit(tab) == "520" and tab.is_disabled("Undo")
+}
+
+fn tab_showing(floor: Floor) -> BrowserTab {
+  tab = open_tab("/")
+  tab.store(:local, "survey", json.encode(Survey("Stored", copy floor, Code {})))
+  tab
+}
+
+test "the largest floor is shown in full" {
+  tab = tab_showing(largest_floor(1, 26))
+  expect tab.count(css(".space")) == 12 and tab.count(css(".doors tbody tr")) == 26
+  expect advice(tab).size > 0
+  tab.click("Lose door Z")
+  expect tab.texts(css(".door.lost .letter")) == ["Z"]
+}
+
+test "saved text that can't be read is reported, and the page still works" {
+  tab = open_tab("/")
+  tab.store(:local, "survey", "not a survey")
+  tab.reload()
+  expect tab.has_text(css(".page > .alert"), "couldn't be read")
+  tab.click("Try it: Unlock door G")
+  expect limit(tab) == "460" and tab.count(css(".page > .alert")) == 0
+}
+
+test "the inspection goes on when the browser won't save it" {
+  tab = open_tab("/")
+  tab.set_storage_full(true)
+  tab.click("Try it: Unlock door G")
+  expect limit(tab) == "460"
+}
+
+test "it fits a phone" {
+  tab = open_tab("/")
+  tab.resize(360, 740)
+  expect not tab.overflows_horizontally(css("html"))
+  tab.click("Sample code")
+  expect not tab.overflows_horizontally(css("html"))
+}
+
+test "random use never breaks the page" {
+  set_time_limit(120s)
+  tab = open_tab("/")
+  tab.run_random_steps(60)
 }

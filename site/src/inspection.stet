@@ -24,6 +24,7 @@ pub live code = @current.code
 pub live findings = Findings.of(@floor, @code)
 pub live suggestions = advice.suggestions(@floor, @code)
 pub live is_sample = Sample.all.any(sample => sample.floor() == @floor)
+pub live was_unreadable = @store.is_unreadable
 pub live can_undo = @history.can_undo()
 pub live can_redo = @history.can_redo()
 
