@@ -26,6 +26,13 @@ pub live crowd = if @is_full_house {
 
 pub live outcome = Evacuation.of(inspection.findings.network, @crowd, @lost)
 
+// A new door mustn't turn out to be lost just because it has the letter of one that was.
+task follow_the_doors {
+  restart on @usable_doors
+
+  if lose_each_in_turn.running or @lost is none { lose(none) }
+}
+
 pub fn set_full_house(is_full: Bool) { @is_full_house = is_full }
 
 pub fn lose(door: Int?) {

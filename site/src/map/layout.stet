@@ -32,7 +32,9 @@ pub fn Layout.of(floor: Floor) -> Layout {
 
   grid.place_arrivals()
   frames = grid.slots.map(slot => slot.frame())
-  lines = List.filled_by(floor.doors.size, door => grid.line(door))
+  var lines = List<Line>()
+  for door in 0..floor.doors.size { lines.push(grid.line(door, lines)) }
+
   right_edges = frames.map(frame => frame.x + box_width)
     + lines.flat_map(line => line.points.map(point => point.x + sign_width))
 
@@ -122,7 +124,7 @@ fn Grid.opening(self, door: Int, space: Int, is_on_left: Bool) -> Point {
   }
 }
 
-fn Grid.line(self, door: Int) -> Line {
+fn Grid.line(self, door: Int, earlier: [Line]) -> Line {
   from = @floor.doors[door].from
   :space(to) = @floor.doors[door].to else {
     start = @opening(door, from, false)
@@ -140,7 +142,8 @@ fn Grid.line(self, door: Int) -> Line {
   }
 
   // A door that closes a loop turns in one of three lanes, so that such lines seldom overlap.
-  x = left.x + gap_width - 8 - door % 3 * 9
+  lane = earlier.count(line => line.points.size > 2 and line.badge.x == badge_beside(left).x) % 3
+  x = left.x + gap_width - 12 - lane * 11
   Line {
     points: [start, Point { x, y: start.y }, Point { x, y: end.y }, end],
     badge: badge_beside(left),

@@ -22,9 +22,14 @@ header, footer {
   padding: 0.7rem 1.1rem;
 }
 
-h2 { min-width: 0; color: inherit; font-size: 1.05rem; overflow-wrap: anywhere; }
+h2 { flex: 1 1 12rem; min-width: 0; color: inherit; font-size: 1.05rem; overflow-wrap: anywhere; }
 footer { border-top: 1px solid rgb(255 255 255 / 0.1); }
 .map :global(.zoomable-frame) { border-radius: 0; background: none; }
+
+.key { display: flex; gap: 0.9rem; color: var(--dim); font-size: 0.8rem; }
+.key span::before { content: "● "; }
+.key .crowd::before { color: var(--glow); }
+.key .pinch::before { color: var(--amber); }
 
 .blank { display: grid; place-content: center; justify-items: center; gap: 0.75rem; min-height: 22rem; padding: 1rem; color: var(--dim); }
 .blank :global(svg) { width: 3rem; height: 3rem; }

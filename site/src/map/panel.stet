@@ -10,6 +10,7 @@ pub view MapPanel() {
   <section class="map dark" aria-label="Map">
     <header>
       <h2>{inspection.current.title}</h2>
+      <p class="key"><span class="crowd">"People"</span><span class="pinch">"Bottleneck"</span></p>
       <div class="segmented" role="group" aria-label="Crowd">
         <button
           class="small"

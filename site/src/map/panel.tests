@@ -1,5 +1,5 @@
 import test_tabs { BrowserTab, css, open_tab, wait }
-import ../steps { open_example }
+import ../steps { describe, open_example, record_door }
 
 with test_tabs
 
@@ -64,4 +64,13 @@ test "a corridor that's the bottleneck is marked, and an unexplored door leads n
   open_example(tab, "Chapel Street Studios")
   expect tab.texts(css(".space.pinch .name")) == ["Long corridor"]
   expect tab.texts(css(".sign text")) == ["EXIT", "?", "EXIT"]
+}
+
+test "a new floor's first door isn't lost because the last floor's was" {
+  tab = open_tab("/")
+  tab.click("Lose door A")
+  tab.click("New floor")
+  describe(tab, "Tables", "", "6", "5")
+  record_door(tab, "900", "Outside")
+  expect outcome(tab) == "With no door lost, everyone gets out: 20 people."
 }

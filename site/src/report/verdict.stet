@@ -66,7 +66,9 @@ view BestChanges() {
       <p>"No door is holding the limit down."</p>
     } else {
       <h3>"No one door would help"</h3>
-      <p>"It would take two changes at once, or a change to a room or a corridor."</p>
+      <p>
+        "Each was tried unlocked or wider. It may take two changes at once, or a wider corridor."
+      </p>
     }
   </article>
 }

@@ -40,6 +40,10 @@ pub fn Door.fits(self, space_count: Int) -> Bool {
 pub type Floor { pub readonly spaces: List<Space> = [], pub readonly doors: List<Door> = [] }
   claim @spaces.size <= max_spaces and @doors.size <= max_doors
   claim every door in @doors { door.fits(@spaces.size) }
+  // allow(slow-guard): The first claim keeps the list short.
+  claim every later, door in @doors {
+    every earlier in 0..later { @doors[earlier].letter != door.letter }
+  }
 
 pub Floor is Json
 
@@ -96,7 +100,7 @@ pub fn Floor.add_door(
 }
 
 pub fn Floor.set_door(edit self, index: Int, door: Door) {
-  require door.fits(@spaces.size)
+  require door.fits(@spaces.size) and door.letter == @doors[index].letter
 
   @doors[index] = door
 }

@@ -32,8 +32,9 @@ test "doors keep their letters, and a new one takes the first that's free" {
   expect floor.doors.map(door => door.name()) == ["A", "C", "D", "B"]
 }
 
-test "a floor reads back from JSON, unless a door leads to a space that isn't there" {
+test "a floor reads back from JSON, unless a door leads nowhere or has another's letter" {
   text = json.encode(three_in_a_row())
   expect json.try_decode<Floor>(text) == three_in_a_row()
   expect json.try_decode<Floor>(text.replace(`"space":2`, `"space":3`)) is none
+  expect json.try_decode<Floor>(text.replace(`"letter":2`, `"letter":0`)) is none
 }

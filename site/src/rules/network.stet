@@ -79,6 +79,10 @@ pub fn floor_load(space: Space, code: Code) -> People {
 
 // It goes by the shorter side, whichever of the two was given as the width.
 pub fn corridor_capacity(space: Space, code: Code) -> People {
+  spec width = min(space.length.units, space.width.units) * 1000
+  spec each = code.corridor_width_each.units
+  claim result * each <= width < (result + 1) * each
+
   tenths_of_a_millimeter = min(space.length.units, space.width.units) * 1000
   tenths_of_a_millimeter / code.corridor_width_each.units
 }
