@@ -24,13 +24,7 @@ pub view RoomsTable() {
   <section class="schedule rooms">
     <h2>"Room by room"</h2>
     <p>"The rooms can all hold these numbers at the same time."</p>
-    <data_table.Table
-      table={@table}
-      label="Rooms"
-      empty="There are no rooms yet."
-      class="in-pane"
-      cell={RoomCell}
-    />
+    <data_table.Table table={@table} label="Rooms" empty="There are no rooms yet." cell={RoomCell}/>
   </section>
 }
 
@@ -69,13 +63,7 @@ pub view DoorsTable() {
     <p>
       "In a full house, every room holds all that its area has room for. At the limit, no more than {inspection.code.single_exit_allowance} may depend on any one doorway."
     </p>
-    <data_table.Table
-      table={@table}
-      label="Doors"
-      empty="There are no doors yet."
-      class="in-pane"
-      cell={DoorCell}
-    />
+    <data_table.Table table={@table} label="Doors" empty="There are no doors yet." cell={DoorCell}/>
   </section>
 }
 
