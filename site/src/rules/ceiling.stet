@@ -17,14 +17,8 @@ pub fn of(caps: [Cap], prices: [F64], low: [Int], high: [Int]) -> Int {
   // Each cap pays its price for every person that it allows. `unpaid` is what's left to pay for a
   // person in each space.
   var paid = 0, unpaid = List.filled(low.size, parts)
-  prove every people: List<Int> {
-    if people.size == low.size { worth(unpaid, people, people.size) == parts * people.sum() }
-  } by {
-    worth_is_even(unpaid, people, people.size)
-  }
 
   for index, cap in caps {
-    invariant unpaid.size == low.size
     invariant every people: List<Int> {
       if people.size == low.size and respects(caps, people) {
         parts * people.sum() <= paid + worth(unpaid, people, people.size)
@@ -82,23 +76,10 @@ fn greatest_worth(rates: [Int], low: [Int], high: [Int]) -> Int {
 
   var total = 0
   for space, rate in rates {
-    invariant every people: List<Int> {
-      if is_at_most(low, people) and is_at_most(people, high) {
-        worth(rates, people, space) <= total
-      }
-    }
-
     total += rate * if rate > 0 { high[space] } else { low[space] }
   }
 
   total
-}
-
-proof fn worth_is_even(rates: [Int], people: [Int], count: Int) {
-  require 0 <= count <= people.size == rates.size and every rate in rates { rate == parts }
-  claim worth(rates, people, count) == parts * people[..count].sum()
-
-  if count > 0 { worth_is_even(rates, people, count - 1) }
 }
 
 proof fn discount_adds_up(

@@ -28,16 +28,11 @@ pub fn Exits.of(network: Network, group: Group) -> Exits {
   var exits = Exits { all_open, worst_loss: none, after_worst_loss: all_open }
   for door, link in network.links {
     invariant exits.all_open == all_open and exits.after_worst_loss <= all_open
-    invariant exits.after_worst_loss == outflow(network, group, exits.worst_trial())
-    invariant every done in 0..door {
-      exits.after_worst_loss <= outflow(network, group, :without(done))
-    }
 
     proof losing_one_door(network, group, door)
     place = far_side(link, group) else continue
     cost = network.lets_through(place, arrivals[place])
       - network.lets_through(place, arrivals[place] - link.capacity)
-    prove all_open - cost == outflow(network, group, :without(door))
     if all_open - cost < exits.after_worst_loss {
       (exits.worst_loss, exits.after_worst_loss) = (door, all_open - cost)
     }
@@ -100,7 +95,6 @@ fn total_passing(network: Network, group: Group, trial: Trial, arrivals: [Int]) 
   for place, count in arrivals {
     invariant total == range_list(0, place).sum(done => passing(network, group, done, trial))
 
-    prove network.lets_through(place, count) == passing(network, group, place, trial)
     total += network.lets_through(place, count)
   }
 

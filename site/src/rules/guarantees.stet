@@ -87,9 +87,6 @@ pub proof fn a_corridor_is_shared(network: Network, group: Group, corridor: Int,
   claim inside(group, largest_crowd(network)) <= capacity
 
   places = range_list(0, network.places.size + 1)
-  prove every place in places {
-    place == corridor or arriving(network, group, place, :all_open) == 0
-  }
 
   sum_differs_at(places, corridor, place => passing(network, group, place, :all_open), place => 0)
 }
@@ -103,10 +100,7 @@ pub proof fn a_crowded_room_has_a_spare_exit(network: Network, room: Int, lost: 
   }
 
   alone(room, network.places.map(place => Int(min(place.load, network.allowance))))
-  prove is_group(network, groups.only(room))
   prove every crowd: List<Int> {
     if is_safe(network, crowd) { can_leave(network, groups.only(room), crowd[room]) }
-  } by {
-    alone(room, crowd)
   }
 }

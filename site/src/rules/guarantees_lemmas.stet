@@ -47,12 +47,6 @@ proof fn outflow_grows(narrow: Network, wide: Network, group: Group, trial: Tria
       door => carried(wide, group, place, trial, door),
     )
   }
-
-  sum_le(
-    range_list(0, narrow.places.size + 1),
-    place => passing(narrow, group, place, trial),
-    place => passing(wide, group, place, trial),
-  )
 }
 
 proof fn stays_near_enough(narrow: Network, wide: Network, space: Int) {

@@ -28,6 +28,8 @@ pub fn largest_crowd(network: Network) -> List<Int> {
 
   room = room_for_people(network)
   caps = caps_that_matter(network, room)
+
+  // Between them, the room and the caps say exactly what's safe.
   prove every people: List<Int> { is_safe(network, people) == sharing.fits(caps, room, people) }
 
   sharing.fullest(caps, room)
@@ -58,7 +60,6 @@ fn caps_that_matter(network: Network, room: [Int]) -> List<Cap> {
 
   var caps = List<Cap>()
   for group in 0..network.group_count() {
-    invariant every cap in caps { cap.most >= 0 }
     invariant every people: List<Int> {
       if is_at_most(people, room) {
         respects(caps, people) == every done: Group {
@@ -73,8 +74,6 @@ fn caps_that_matter(network: Network, room: [Int]) -> List<Cap> {
         inside(group, people) <= inside(group, room)
           and can_leave(network, group, inside(group, people)) == (inside(group, people) <= most)
       }
-    } by {
-      groups.fewer_fit(group, people, room)
     }
 
     if most < groups.count_inside(group, room) { caps.push(Cap { group, most }) }

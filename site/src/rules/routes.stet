@@ -45,7 +45,6 @@ fn independent_routes(network: Network) -> List<Int> {
 
   var counts = List.filled(network.places.size, Int.max_value())
   for group in 0..network.group_count() {
-    invariant counts.size == network.places.size
     invariant every space in 0..counts.size {
       (counts[space] >= 2) == every done: Group {
         if done < group and has(done, space) {
@@ -93,6 +92,7 @@ fn shortest_walks(network: Network, goals: [Bool]) -> List<Int?> {
 
   var walks: List<Int?> = goals.map(is_goal => if is_goal { 0 } else { none })
   for doors in 0..network.places.size {
+    // So far, only the walks of up to this many doors have been found.
     invariant are_shortest(network, goals, walks, doors)
 
     var next = List<Int?>()

@@ -19,7 +19,6 @@ pub fn fullest(caps: [Cap], room: [Int]) -> List<Int> {
 
   nobody = List.filled(room.size, 0)
   var best = copy nobody
-  prove every cap in caps { inside(cap.group, nobody) == 0 }
 
   // The search keeps the first answer that it can't beat, so an even one wins any tie.
   consider(caps, room, filling.evenly(caps, room), edit best)
@@ -41,10 +40,6 @@ fn search(caps: [Cap], room: [Int], low: [Int], high: [Int], edit best: List<Int
   if not groups.is_within(caps, low) {
     prove every people: List<Int> {
       if is_at_most(low, people) { not respects(caps, people) }
-    } by {
-      prove every cap in caps { inside(cap.group, low) <= inside(cap.group, people) } by {
-        groups.fewer_fit(cap.group, low, people)
-      }
     }
 
     return
