@@ -70,6 +70,8 @@ tested. The largest floors take about half a second after each change.
   also what the map shows.
 - That the interview records what was answered, and records a doorway once when it's told that it
   has been seen from both sides. The page has to take the inspector's word for that.
+- That each of the code's figures reaches the rule that uses it, and that a group's number is read as
+  the right spaces. The definition and the calculation share both.
 - The length of a space's diagonal, and the walks and the numbers of routes that are shown.
 - The bottleneck, the door changes, and how the limit is shared among rooms.
 - That removing a locked or unexplored door changes nothing.

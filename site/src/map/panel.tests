@@ -74,3 +74,10 @@ test "a new floor's first door isn't lost because the last floor's was" {
   record_door(tab, "900", "Outside")
   expect outcome(tab) == "With no door lost, everyone gets out: 20 people."
 }
+
+test "each door shows its width, and a small room has a dot for each person" {
+  tab = open_tab("/")
+  open_example(tab, "The Cellar Club")
+  expect tab.texts(css(".door .width")) == ["1200 mm", "1400 mm", "1500 mm", "900 mm", "1200 mm"]
+  expect tab.count(css(".dot")) == 230 and tab.count(css(".dot.present")) == 60
+}

@@ -10,6 +10,7 @@ fn column_of(tab: BrowserTab, table: Str, number: Int) -> List<Text> {
 test "each room's routes, walk and share" {
   tab = open_tab("/")
   expect tab.texts(css(".rooms tbody .link")) == ["Main hall", "Meeting room", "Kitchen"]
+  expect tab.texts(css(".rooms tbody small"))[1] == "Tables, 9.0 × 6.0 m"
   expect column_of(tab, ".rooms", 2) == ["3", "1", "1"]
 
   // The passage adds 12.1 m to the rooms' diagonals of 10.9 m and 7.3 m.

@@ -118,3 +118,12 @@ test "a finished floor can be named, but not with nothing" {
     expect tab.texts(css(".map h2")) == ["Scout hut"]
   }
 }
+
+test "a corridor's size is read back as what it carries" {
+  tab = in_a_hall()
+  record_door(tab, "900", "Somewhere new")
+  tab.click("Corridor")
+  tab.type("Length (m)", "12")
+  tab.type("Width (m)", "1.3")
+  expect tab.is_visible("It carries 260 people.")
+}
