@@ -47,6 +47,31 @@ pub type Floor { pub readonly spaces: List<Space> = [], pub readonly doors: List
 
 pub Floor is Json
 
+// Whether two different doors join the same two spaces, whichever side each was found from.
+pub spec fn are_side_by_side(one: Door, other: Door) -> Bool {
+  one.letter != other.letter
+    and (one.from == other.from and one.to == other.to and one.to is :space(_)
+      or one.to == :space(other.from) and other.to == :space(one.from))
+}
+
+// Any two doors that join the same two spaces already did. They're matched by their letters, since
+// a removal renumbers both doors and spaces.
+pub spec fn doubles_no_doorway(before: Floor, after: Floor) -> Bool {
+  every one in after.doors {
+    every other in after.doors {
+      if are_side_by_side(one, other) { were_side_by_side(before, one.letter, other.letter) }
+    }
+  }
+}
+
+spec fn were_side_by_side(floor: Floor, first: Letter, second: Letter) -> Bool {
+  any one in floor.doors {
+    any other in floor.doors {
+      one.letter == first and other.letter == second and are_side_by_side(one, other)
+    }
+  }
+}
+
 pub fn Floor.new() -> Floor { Floor {} }
 
 pub fn Floor.can_add_space(self) -> Bool { @spaces.size < max_spaces }

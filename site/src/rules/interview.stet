@@ -1,6 +1,6 @@
 // The walk-through. It follows each door as it's found, and comes back for the rest afterward.
 import ./code { DoorWidth, Use }
-import ./floor { Beyond, Door, Floor, Side, Space }
+import ./floor { Beyond, Door, Floor, Side, Space, are_side_by_side, doubles_no_doorway }
 
 // `via` is the door that led to a new space. The first space has none.
 pub type Question =
@@ -68,6 +68,7 @@ pub fn next_question(floor: Floor) -> Question {
 // Records an answer, and returns what to ask next. An answer to some other question is ignored.
 pub fn answer(edit floor: Floor, question: Question, given: Answer) -> Question {
   require question.fits(floor)
+  claim question is :seen_before(_, _) or doubles_no_doorway(old floor, floor)
 
   match (question, given) {
     (:use(via), :use(use)) => :size(via, use)
@@ -86,13 +87,8 @@ pub fn answer(edit floor: Floor, question: Question, given: Answer) -> Question 
       :destination(floor.add_door(space, :unexplored, width, is_locked: is_locked))
     (:door_width(space), :back) => :more_doors(space)
     (:destination(door), :somewhere_new) if floor.can_add_space() => :use(door)
-    (:destination(door), :leads_to(beyond)) if can_lead_to(floor, door, beyond) => {
-      if beyond is :space(space) and not possible_twins(floor, door, space).is_empty() {
-        return :seen_before(door, space)
-      }
-
-      connect(edit floor, door, beyond)
-    }
+    (:destination(door), :leads_to(beyond)) if can_lead_to(floor, door, beyond) =>
+      question_before_joining(floor, door, beyond) else connect(edit floor, door, beyond)
     (:seen_before(door, space), :same_door(twin)) if possible_twins(floor, door, space).has(twin) =>
       merge(edit floor, door, twin, space)
     (:seen_before(door, space), :different_door) => connect(edit floor, door, :space(space))
@@ -101,10 +97,28 @@ pub fn answer(edit floor: Floor, question: Question, given: Answer) -> Question 
   }
 }
 
+// What has to be asked before a door is recorded as leading here, if anything.
+pub fn question_before_joining(floor: Floor, door: Int, to: Beyond) -> Question? {
+  require 0 <= door < floor.doors.size
+  claim every other in floor.doors {
+    if are_side_by_side(Door { ..floor.doors[door], to }, other) { result is not none }
+  }
+
+  :space(space) = to else return none
+  if possible_twins(floor, door, space).is_empty() { none } else { :seen_before(door, space) }
+}
+
 // The doors that this one might be, if it leads to this space. They either join the same two spaces
 // or were left unexplored from the other side. One doorway recorded twice would pass for two
 // routes.
 pub fn possible_twins(floor: Floor, door: Int, space: Int) -> List<Int> {
+  require 0 <= door < floor.doors.size
+  claim every index, other in floor.doors {
+    if are_side_by_side(Door { ..floor.doors[door], to: :space(space) }, other) {
+      result.has(index)
+    }
+  }
+
   here = floor.doors[door].from
   var twins = List<Int>()
   for index, other in floor.doors {

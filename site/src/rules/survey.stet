@@ -1,8 +1,8 @@
 // One inspection: all that's saved, and all that Undo takes back.
 import json { Json }
 import ./advice { Change }
-import ./code { Code }
-import ./floor { Door, Floor, Space }
+import ./code { Code, DoorWidth }
+import ./floor { Beyond, Door, Floor, Space, doubles_no_doorway }
 import ./interview { Answer, Question, next_question }
 
 pub type Survey {
@@ -13,6 +13,9 @@ pub type Survey {
 }
   // However the floor is corrected, the interview never asks about a door or a space that has gone.
   claim @question.fits(@floor)
+  // One doorway recorded twice would pass for two routes, so no correction can make a second door
+  // between two spaces. Only an answer can, and `answer` says which.
+  claim every method except [answer] { doubles_no_doorway(old @floor, @floor) }
 
 pub Survey is Json
 
@@ -21,6 +24,8 @@ pub fn Survey.new(title: Str, take floor: Floor, code: Code) -> Survey {
 }
 
 pub fn Survey.answer(edit self, given: Answer) {
+  claim old @question is :seen_before(_, _) or doubles_no_doorway(old @floor, @floor)
+
   next = interview.answer(edit @floor, @question, given)
   @question = fitting(next, @floor)
 }
@@ -37,10 +42,19 @@ pub fn Survey.correct_space(edit self, index: Int, space: Space) {
   @question = fitting(@question, @floor)
 }
 
-// Saying where a door leads also answers the interview, if it was asking just that.
-pub fn Survey.correct_door(edit self, index: Int, door: Door) {
-  is_answered = @question.door() == index and door.to != @floor.doors[index].to
+// A door that may be one that's already recorded is left unexplored, until the interview has asked.
+// Otherwise, saying where it leads also answers the interview, if it was asking just that.
+pub fn Survey.correct_door(edit self, index: Int, to: Beyond, width: DoorWidth, is_locked: Bool) {
+  door = Door { ..@floor.doors[index], to, width, is_locked }
+  is_redirected = to != @floor.doors[index].to
+  if is_redirected and interview.question_before_joining(@floor, index, to) is some(question) {
+    @floor.set_door(index, Door { ..door, to: :unexplored })
+    @question = fitting(question, @floor)
+    return
+  }
+
   @floor.set_door(index, door)
+  is_answered = is_redirected and @question.door() == index
   @question = if is_answered { next_question(@floor) } else { fitting(@question, @floor) }
 }
 

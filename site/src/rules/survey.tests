@@ -20,10 +20,23 @@ test "correcting a door's width keeps the question, and saying where it leads an
   survey.look_for_doors(4)
   survey.answer(:another_door)
   survey.answer(:door(900, false))
-  survey.correct_door(8, Door { ..survey.floor.doors[8], width: 1000 })
+  survey.correct_door(8, :unexplored, 1000, false)
   expect survey.question == :destination(8)
-  survey.correct_door(8, Door { ..survey.floor.doors[8], to: :outside })
+  survey.correct_door(8, :outside, 1000, false)
   expect survey.question == :more_doors(4)
+}
+
+test "an exit that's pointed at a space it may already join counts for nothing until it's asked" {
+  var survey = village_hall()
+  survey.correct_door(1, :space(0), 1400, false)
+  expect survey.question == :seen_before(1, 0)
+  expect survey.floor.doors[1] == Door { letter: 1, from: 1, to: :unexplored, width: 1400 }
+  survey.answer(:different_door)
+  expect survey.floor.doors[1].to == :space(0)
+
+  // Once it's known to be a different doorway, measuring it again doesn't raise the question.
+  survey.correct_door(1, :space(0), 1300, false)
+  expect survey.question == :finished and survey.floor.doors[1].to == :space(0)
 }
 
 test "a space can keep its name, but can't take another's" {

@@ -91,15 +91,10 @@ view DoorDialog(index: Int, door: Door, spaces: List<Space>) {
     else panic("it leads somewhere")
 
   fn save() {
-    corrected = Door {
-      ..door,
-      to: @places[@chosen].0,
-      width: @width else return,
-      is_locked: @is_locked,
-    }
-
-    inspection.change(survey => survey.correct_door(index, corrected))
+    (to, measured) = (@places[@chosen].0, @width else return)
+    inspection.change(survey => survey.correct_door(index, to, measured, @is_locked))
     close()
+    if inspection.current.question is :seen_before(_, _) { Window.focus("question") }
   }
 
   fn remove() {

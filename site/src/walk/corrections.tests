@@ -1,5 +1,5 @@
-import test_tabs { css, open_tab }
-import ../steps { limit, question, record_door }
+import test_tabs { BrowserTab, css, open_tab }
+import ../steps { describe, limit, question, record_door }
 
 with test_tabs
 
@@ -70,4 +70,37 @@ test "a dialog closes if another tab changes the floor" {
   other.click("Edit door A")
   other.click("Remove")
   expect not tab.is_visible("Save") and tab.count(css(".door")) == 7
+}
+
+// The hall's one door, A, has been met again from the lobby as door D, and left unexplored.
+fn pointed_back_at_the_hall() -> BrowserTab {
+  tab = open_tab("/")
+  tab.click("Start a walk-through")
+  describe(tab, "Standing crowd", "", "10", "9.5")
+  record_door(tab, "900", "Somewhere new")
+  describe(tab, "Corridor", "Lobby", "3", "2")
+  for destination in ["Outside", "Outside", "I can't tell yet"] {
+    record_door(tab, "900", destination)
+  }
+
+  tab.click("Edit door D")
+  tab.type("Leads to", "Main hall")
+  tab.click("Save")
+  tab
+}
+
+fn limit_and_routes(tab: BrowserTab) -> List<Text> {
+  [limit(tab)] + tab.texts(css(".rooms tbody td:nth-child(2)"))
+}
+
+test "a door that's pointed at a space on the map isn't a second route until that's confirmed" {
+  tab = pointed_back_at_the_hall()
+  expect limit_and_routes(tab) == ["60", "1"]
+  expect question(tab) == ["In Lobby", "Is door D one that you've already recorded?"]
+  expect tab.is_focused(css("#question"))
+  tab.click("Yes, it's door A")
+  expect limit_and_routes(tab) == ["60", "1"] and tab.texts(css(".door .letter")) == ["A", "B", "C"]
+  tab.click("Undo")
+  tab.click("No, it's a different doorway")
+  expect limit_and_routes(tab) == ["180", "2"]
 }
