@@ -13,6 +13,8 @@ pub fn only(space: Int) -> Group {
 }
 
 pub fn members(group: Group) -> List<Int> {
+  claim result == range_list(0, 16).filter(space => has(group, space))
+
   var found = List<Int>()
   for space in 0..16 {
     if has(group, space) { found.push(space) }

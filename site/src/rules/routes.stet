@@ -1,7 +1,7 @@
 // How many independent routes each space has, and how far its people have to walk.
 import ./groups { Group, has }
 import ./network { Link, Network }
-import ./safety { can_walk, has_two_routes, is_group, is_way_out }
+import ./safety { can_walk, has_routes, has_two_routes, is_group, is_way_out }
 
 pub data Routes {
   // How many routes to the outside share no doorway.
@@ -11,8 +11,21 @@ pub data Routes {
   dead_end: Int?,
 }
 
+// The count is the most routes that the space has, and each walk is the shortest that there is.
+pub spec fn Routes.are_those_of(self, network: Network, space: Int) -> Bool {
+  doors = network.places.size
+  is_most_routes(network, space, @count)
+    and is_shortest(network, safety.the_outside(network), space, @walk, doors)
+    and is_shortest(network, safety.ends_of_dead_ends(network), space, @dead_end, doors)
+}
+
+pub spec fn is_most_routes(network: Network, space: Int, most: Int) -> Bool {
+  most >= 0 and every count: Int { has_routes(network, space, count) == (count <= most) }
+}
+
 pub fn of_each_space(network: Network) -> List<Routes> {
   claim result.size == network.places.size
+  claim every space in 0..result.size { result[space].are_those_of(network, space) }
   claim every space in 0..result.size {
     (result[space].count >= 2) == has_two_routes(network, space)
       and result[space].are_short_enough(network) == safety.is_near_enough(network, space)
@@ -41,14 +54,16 @@ pub fn is_within(walk: Int?, distance: Int) -> Bool { walk is some(length) and l
 // A space has as many independent routes as the fewest ways out of any group that it's in.
 fn independent_routes(network: Network) -> List<Int> {
   claim result.size == network.places.size
-  claim every space in 0..result.size { (result[space] >= 2) == has_two_routes(network, space) }
+  claim every space in 0..result.size { is_most_routes(network, space, result[space]) }
 
   var counts = List.filled(network.places.size, Int.max_value())
   for group in 0..network.group_count() {
     invariant every space in 0..counts.size {
-      (counts[space] >= 2) == every done: Group {
-        if done < group and has(done, space) {
-          network.links.count(link => is_way_out(link, done)) >= 2
+      counts[space] >= 0 and every count: Int {
+        (count <= counts[space]) == every done: Group {
+          if done < group and has(done, space) {
+            network.links.count(link => is_way_out(link, done)) >= count
+          }
         }
       }
     }
@@ -79,7 +94,13 @@ spec fn are_shortest(network: Network, goals: [Bool], walks: [Int?], doors: Int)
     and every place in 0..walks.size { is_shortest(network, goals, place, walks[place], doors) }
 }
 
-spec fn is_shortest(network: Network, goals: [Bool], place: Int, walk: Int?, doors: Int) -> Bool {
+pub spec fn is_shortest(
+  network: Network,
+  goals: [Bool],
+  place: Int,
+  walk: Int?,
+  doors: Int,
+) -> Bool {
   (if walk is some(length) { length >= 0 }) and every distance: Int {
     is_within(walk, distance) == can_walk(network, goals, place, distance, doors)
   }

@@ -54,15 +54,17 @@ pub spec fn is_way_out(link: Link, group: Group) -> Bool {
   link.capacity > 0 and has(group, link.from) != has(group, link.to)
 }
 
-// A space has two routes that share no doorway just when every group that it's in has two ways out.
-// That's Menger's theorem.
-pub spec fn has_two_routes(network: Network, space: Int) -> Bool {
+// A space has so many routes that share no doorway just when every group that it's in has that many
+// ways out. That's Menger's theorem.
+pub spec fn has_routes(network: Network, space: Int, count: Int) -> Bool {
   every group: Group {
     if is_group(network, group) and has(group, space) {
-      network.links.count(link => is_way_out(link, group)) >= 2
+      network.links.count(link => is_way_out(link, group)) >= count
     }
   }
 }
+
+pub spec fn has_two_routes(network: Network, space: Int) -> Bool { has_routes(network, space, 2) }
 
 // Whether someone in the farthest corner of a place can reach a goal, within this distance and this
 // number of doors. `goals` has a flag for each place, and for the outside.

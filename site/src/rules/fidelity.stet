@@ -1,0 +1,112 @@
+// The proofs about crowds are about a network. These tie it to the floor and the code that the
+// inspector entered. They use none of network.stet's helpers, so that a slip there shows up here.
+import ./code { Code }
+import ./floor { Door, Floor }
+import ./groups { Group, has }
+import ./network { Network }
+import ./safety { is_group }
+
+// `count` people fit in `whole` when each needs `each`, and one more wouldn't.
+spec fn is_all_that_fit(count: Int, each: Int, whole: Int) -> Bool {
+  count * each <= whole < (count + 1) * each
+}
+
+// Whether a door is one that people can escape by.
+pub spec fn is_usable(door: Door, code: Code) -> Bool {
+  not door.is_locked and door.to != :unexplored and door.width >= code.narrowest_door
+}
+
+// Both the network's distances and a Distance's units are tenths of a meter.
+pub proof fn the_limits_are_the_codes(floor: Floor, code: Code) {
+  spec network = Network.of(floor, code)
+  claim network.allowance == code.single_exit_allowance
+  claim network.longest_walk == code.longest_walk.units
+  claim network.longest_dead_end == code.longest_dead_end.units
+  claim network.places.size == floor.spaces.size and network.links.size == floor.doors.size
+}
+
+// A usable door joins the places that it was recorded between, and carries as many whole people as
+// its width allows. Any other carries nobody. Widths are compared in tenths of a millimeter.
+pub proof fn a_door_is_as_recorded(floor: Floor, code: Code, index: Int) {
+  require 0 <= index < floor.doors.size
+
+  spec door = floor.doors[index]
+  spec link = Network.of(floor, code).links[index]
+  claim link.from == door.from
+  claim if door.to is :space(other) { link.to == other }
+  claim if door.to == :outside { link.to == floor.spaces.size }
+  claim (link.capacity > 0) == is_usable(door, code)
+  claim if is_usable(door, code) {
+    is_all_that_fit(link.capacity, code.door_width_each.units, door.width * 10)
+  }
+}
+
+// A room holds as many whole people as the code's figure for its use allows, and a corridor holds
+// nobody. Areas are compared in hundredths of a square meter.
+pub proof fn a_load_comes_from_the_area(floor: Floor, code: Code, index: Int) {
+  require 0 <= index < floor.spaces.size
+
+  spec space = floor.spaces[index]
+  spec area = space.length.units * space.width.units
+  spec load = Network.of(floor, code).places[index].load
+  claim match space.use {
+    :standing => is_all_that_fit(load, code.standing_area.units, area)
+    :seated => is_all_that_fit(load, code.seated_area.units, area)
+    :tables => is_all_that_fit(load, code.tables_area.units, area)
+    :classroom => is_all_that_fit(load, code.classroom_area.units, area)
+    :workplace => is_all_that_fit(load, code.workplace_area.units, area)
+    :storage => is_all_that_fit(load, code.storage_area.units, area)
+    :corridor => load == 0
+  }
+}
+
+// A corridor carries as many whole people as its shorter side allows, and a room has no such limit.
+// A tenth of a meter is 1000 tenths of a millimeter.
+pub proof fn a_corridor_carries_by_its_shorter_side(floor: Floor, code: Code, index: Int) {
+  require 0 <= index < floor.spaces.size
+
+  spec space = floor.spaces[index]
+  spec shorter_side = min(space.length.units, space.width.units)
+  claim match Network.of(floor, code).places[index].throughput {
+    some(most) => space.use == :corridor
+      and is_all_that_fit(most, code.corridor_width_each.units, shorter_side * 1000)
+    none => space.use != :corridor
+  }
+}
+
+// The walk across a space is its diagonal, rounded up to the next tenth of a meter.
+pub proof fn a_crossing_is_the_diagonal(floor: Floor, code: Code, index: Int) {
+  require 0 <= index < floor.spaces.size
+
+  spec length = floor.spaces[index].length.units
+  spec width = floor.spaces[index].width.units
+  spec crossing = Network.of(floor, code).places[index].crossing
+  claim (crossing - 1) * (crossing - 1) < length * length + width * width <= crossing * crossing
+}
+
+// Whichever spaces are picked, some group has just those. So a rule about every group is a rule
+// about every set of spaces.
+pub proof fn every_set_of_spaces_is_a_group(network: Network, is_picked: [Bool]) {
+  require is_picked.size == network.places.size
+  claim any group: Group {
+    is_group(network, group) and is_just(group, is_picked, is_picked.size)
+  }
+
+  prove is_group(network, group_of(is_picked, is_picked.size))
+}
+
+// Whether the group has those of the first `count` spaces that are picked, and nothing else.
+spec fn is_just(group: Group, is_picked: [Bool], count: Int) -> Bool {
+  every space in 0..16 {
+    has(group, space) == (space < count and is_picked.get(space) == true)
+  }
+}
+
+spec fn group_of(is_picked: [Bool], count: Int) -> Group {
+  require 0 <= count <= is_picked.size < 16
+  claim result < 1 << count and is_just(result, is_picked, count)
+
+  if count == 0 { return 0 }
+  others = group_of(is_picked, count - 1)
+  if is_picked[count - 1] { others | groups.only(count - 1) } else { others }
+}
