@@ -1,7 +1,11 @@
 // Sends a crowd to the outside door by door, to show who goes where. The headcount doesn't use it,
 // so the tests can check each against the other.
 import graph
+import ./exits
+import ./groups { Group }
 import ./network { Network }
+import ./routing { Routing, is_cleared, is_routing, may_strand }
+import ./safety { Trial, is_safe }
 
 // A door is split into lanes, each less inviting than the last, so that people spread over the
 // exits and don't all take the nearest. The cost is in decimeters of walking.
@@ -23,7 +27,95 @@ type Arc { from: Int, to: Int, capacity: Int, cost: Int, purpose: Purpose }
 fn way_in(place: Int) -> Int { 2 * place }
 fn way_out(place: Int) -> Int { 2 * place + 1 }
 
+pub spec fn Evacuation.routing(self) -> Routing {
+  Routing { through: @through, stranded: @stranded }
+}
+
+// The flow calculation isn't proved, so its answer is checked on every call.
 pub fn Evacuation.of(network: Network, people: [Int], lost: Int?) -> Evacuation {
+  claim is_routing(network, people, lost, result.routing())
+  claim result.escaped + result.stranded.sum() == people.sum()
+
+  // No other way of sending them leaves fewer behind.
+  claim every other: Routing {
+    if is_routing(network, people, lost, other) { result.stranded.sum() <= other.stranded.sum() }
+  }
+
+  // At the limit, all get out, and no more than the allowance depend on any one doorway.
+  claim if is_safe(network, people) { result.stranded.sum() <= may_strand(network, lost) }
+
+  (found, cut_off) = propose(network, people, lost)
+  if not found.is_possible(network, people, lost) { panic("the routing breaks a limit") }
+  if cut_off >= network.group_count()
+      or found.stranded.sum() != shortfall(network, people, lost, cut_off) {
+    panic("the routing leaves too many behind")
+  }
+
+  prove every other: Routing {
+    if is_routing(network, people, lost, other) { found.stranded.sum() <= other.stranded.sum() }
+  } by {
+    routing.a_shortfall_is_stranded(network, people, lost, other, cut_off)
+  }
+
+  prove if is_safe(network, people) { found.stranded.sum() <= may_strand(network, lost) } by {
+    routing.a_safe_crowd_falls_little_short(network, people, lost, cut_off)
+  }
+
+  found
+}
+
+fn Evacuation.is_possible(self, network: Network, people: [Int], lost: Int?) -> Bool {
+  claim if result {
+    is_routing(network, people, lost, @routing()) and @escaped + @stranded.sum() == people.sum()
+  }
+
+  if @through.size != network.links.size
+      or not network.places.size == people.size == @stranded.size {
+    return false
+  }
+
+  for door, link in network.links {
+    if @through[door].abs() > (if lost == door { 0 } else { link.capacity }) { return false }
+    if @through[door] < 0 and link.to == network.outside() { return false }
+  }
+
+  for space in 0..people.size {
+    invariant every done in 0..space { is_cleared(network, people, @routing(), done) }
+
+    (entering, leaving) = traffic(network, @through, space)
+    if not 0 <= @stranded[space] <= people[space] { return false }
+    if leaving != entering + people[space] - @stranded[space] { return false }
+    if network.lets_through(space, entering) < entering { return false }
+  }
+
+  @escaped + @stranded.sum() == people.sum()
+}
+
+// How many people enter a space, and how many leave it.
+fn traffic(network: Network, through: [Int], space: Int) -> (Int, Int) {
+  require through.size == network.links.size
+  claim result.0 == routing.entering(network, through, space)
+  claim result.1 == routing.leaving(network, through, space)
+
+  var entering = 0, leaving = 0
+  for door, link in network.links {
+    (onward, back) = (max(through[door], 0), max(-through[door], 0))
+    if link.to == space { (entering, leaving) = (entering + onward, leaving + back) }
+    if link.from == space { (entering, leaving) = (entering + back, leaving + onward) }
+  }
+
+  (entering, leaving)
+}
+
+fn shortfall(network: Network, people: [Int], lost: Int?, group: Group) -> Int {
+  claim result == routing.shortfall(network, people, lost, group)
+
+  trial: Trial = if lost is some(door) { :without(door) } else { :all_open }
+  groups.count_inside(group, people) - exits.getting_out(network, group, trial)
+}
+
+// A routing, and the group of spaces whose ways out are all full, which shows that none is better.
+fn propose(network: Network, people: [Int], lost: Int?) -> (Evacuation, Group) {
   // Nobody comes back in, so the outside's second node is free to be where everyone starts.
   (start, safety) = (way_out(network.outside()), way_in(network.outside()))
   arcs = place_arcs(network, people, start) + door_arcs(network, lost)
@@ -48,7 +140,14 @@ pub fn Evacuation.of(network: Network, people: [Int], lost: Int?) -> Evacuation 
     }
   }
 
-  Evacuation { escaped: flow.total, through, stranded }
+  var cut_off = Group(0)
+  for space in 0..people.size {
+    if flow.total < people.sum() and flow.is_source_side[way_out(space)] {
+      cut_off |= groups.only(space)
+    }
+  }
+
+  (Evacuation { escaped: flow.total, through, stranded }, cut_off)
 }
 
 fn place_arcs(network: Network, people: [Int], start: Int) -> List<Arc> {

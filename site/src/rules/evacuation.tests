@@ -22,6 +22,26 @@ test "a crowd spreads over two like doors" {
   expect Evacuation.of(Network.of(floor, Code {}), [120], none).through == [60, 60]
 }
 
+test "a routing that breaks any limit is refused" {
+  // A hall has doors of 180 to the outside and of 300 to a corridor of 200, which has an exit.
+  floor = floor_of(
+    [(:standing, 20, 12), (:corridor, 10, 1)],
+    [(0, :outside, 900), (1, :space(0), 1500), (1, :outside, 1500)],
+  )
+
+  network = Network.of(floor, Code {})
+  full = Evacuation { escaped: 380, through: [180, -200, 200], stranded: [100, 0] }
+  expect full.is_possible(network, [480, 0], none) and not full.is_possible(network, [480, 0], 0)
+  for broken in [
+    Evacuation { escaped: 381, through: [181, -200, 200], stranded: [99, 0] },
+    Evacuation { escaped: 381, through: [180, -201, 201], stranded: [99, 0] },
+    Evacuation { ..full, through: [180, -200, 199] },
+    Evacuation { ..full, escaped: 480 },
+  ] {
+    expect not broken.is_possible(network, [480, 0], none)
+  }
+}
+
 fn most_stranded(network: Network, people: [Int]) -> Int {
   var most = Evacuation.of(network, people, none).stranded.sum()
   for door in 0..network.links.size {

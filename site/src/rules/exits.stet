@@ -53,9 +53,15 @@ pub fn most_in(network: Network, group: Group) -> Int {
 fn largest_small_crowd(network: Network, group: Group) -> Int {
   claim is_small(network, group, result) and not is_small(network, group, result + 1)
 
-  by_doors = total_passing(network, group, :rationed, arrivals_from(network, group, :rationed))
+  by_doors = getting_out(network, group, :rationed)
   small_crowds = network.places.map(place => Int(min(place.load, network.allowance)))
   min(by_doors, groups.count_inside(group, small_crowds))
+}
+
+pub fn getting_out(network: Network, group: Group, trial: Trial) -> Int {
+  claim result == outflow(network, group, trial)
+
+  total_passing(network, group, trial, arrivals_from(network, group, trial))
 }
 
 // Where a door leads, if it's a way out of the group.

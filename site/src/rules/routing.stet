@@ -106,3 +106,33 @@ pub proof fn a_safe_crowd_falls_little_short(
     those_who_can_leave_fall_little_short(network, group, inside(group, people), door)
   }
 }
+
+// However a crowd is routed, it leaves behind at least as many as any group has too many. So the
+// definition never counts a door for less than it could take.
+pub proof fn a_shortfall_is_stranded(
+  network: Network,
+  people: [Int],
+  lost: Int?,
+  routing: Routing,
+  group: Group,
+) {
+  require is_routing(network, people, lost, routing) and is_group(network, group)
+  claim shortfall(network, people, lost, group) <= routing.stranded.sum()
+
+  places = range_list(0, people.size + 1)
+  prove not has(group, people.size)
+  the_cleared_go_out(network, people, lost, routing, group)
+  more_go_out_than_come_back(network, routing.through, group)
+  prove every place in places {
+    received(network, routing.through, group, place)
+      <= passing(network, group, place, trial_for(lost))
+  } by {
+    a_place_receives_what_passes(network, people, lost, routing, group, place)
+  }
+
+  sum_le(
+    places,
+    place => received(network, routing.through, group, place),
+    place => passing(network, group, place, trial_for(lost)),
+  )
+}

@@ -514,3 +514,159 @@ proof fn the_refuge_has_the_stranded(network: Network, people: [Int], lost: Int?
   prove spaces.sum(space => staying(people, space).sends_from(refuge, counts.staying[space]))
     == -counts.staying.sum()
 }
+
+// How many people one door brings to a place from the group.
+spec fn handed_over(network: Network, through: [Int], group: Group, place: Int, door: Int) -> Int {
+  link = network.links.get(door) else return 0
+  if safety.leads(link, group, place) {
+    brought_into(place, link, through.get(door) else 0)
+  } else {
+    0
+  }
+}
+
+spec fn received(network: Network, through: [Int], group: Group, place: Int) -> Int {
+  range_list(0, network.links.size).sum(door => handed_over(network, through, group, place, door))
+}
+
+// How many more people one door takes out of a place than it brings in, if that's in the group.
+spec fn taken_out(network: Network, through: [Int], group: Group, place: Int, door: Int) -> Int {
+  link = network.links.get(door) else return 0
+  count = through.get(door) else 0
+  if has(group, place) {
+    brought_into(place, link, -count) - brought_into(place, link, count)
+  } else {
+    0
+  }
+}
+
+spec fn emptied(network: Network, through: [Int], group: Group, place: Int) -> Int {
+  range_list(0, network.links.size).sum(door => taken_out(network, through, group, place, door))
+}
+
+proof fn the_cleared_go_out(
+  network: Network,
+  people: [Int],
+  lost: Int?,
+  routing: Routing,
+  group: Group,
+) {
+  require is_routing(network, people, lost, routing) and not has(group, people.size)
+  claim inside(group, people) - routing.stranded.sum()
+    <= range_list(0, people.size + 1).sum(place => emptied(network, routing.through, group, place))
+
+  prove emptied(network, routing.through, group, people.size) == 0
+  prove every space in 0..people.size {
+    (if has(group, space) { people[space] } else { 0 }) - routing.stranded[space]
+      <= emptied(network, routing.through, group, space)
+  } by {
+    prove is_cleared(network, people, routing, space)
+    prove emptied(network, routing.through, group, space)
+      == if has(group, space) {
+        leaving(network, routing.through, space) - entering(network, routing.through, space)
+      } else {
+        0
+      }
+  }
+}
+
+proof fn more_go_out_than_come_back(network: Network, through: [Int], group: Group) {
+  spec places = range_list(0, network.places.size + 1)
+  claim places.sum(place => emptied(network, through, group, place))
+    <= places.sum(place => received(network, through, group, place))
+
+  doors = range_list(0, network.links.size)
+  prove every door in doors {
+    places.sum(place => taken_out(network, through, group, place, door))
+      <= places.sum(place => handed_over(network, through, group, place, door))
+  } by {
+    a_door_hands_over_what_it_takes(network, through, group, door)
+  }
+
+  sum_by_rows_or_columns(
+    places,
+    doors,
+    (place, door) => taken_out(network, through, group, place, door),
+    place => emptied(network, through, group, place),
+    door => places.sum(place => taken_out(network, through, group, place, door)),
+  )
+  sum_by_rows_or_columns(
+    places,
+    doors,
+    (place, door) => handed_over(network, through, group, place, door),
+    place => received(network, through, group, place),
+    door => places.sum(place => handed_over(network, through, group, place, door)),
+  )
+  sum_le(
+    doors,
+    door => places.sum(place => taken_out(network, through, group, place, door)),
+    door => places.sum(place => handed_over(network, through, group, place, door)),
+  )
+}
+
+proof fn a_door_hands_over_what_it_takes(
+  network: Network,
+  through: [Int],
+  group: Group,
+  door: Int,
+) {
+  require 0 <= door < network.links.size
+
+  spec places = range_list(0, network.places.size + 1)
+  claim places.sum(place => taken_out(network, through, group, place, door))
+    <= places.sum(place => handed_over(network, through, group, place, door))
+
+  link = network.links[door]
+  sum_of_two(
+    places.size,
+    link.from,
+    link.to,
+    place => taken_out(network, through, group, place, door),
+  )
+  sum_of_two(
+    places.size,
+    link.from,
+    link.to,
+    place => handed_over(network, through, group, place, door),
+  )
+}
+
+proof fn sum_of_two(count: Int, one: Int, other: Int, f: fn(Int) -> Int) {
+  require 0 <= one < count and 0 <= other < count
+  require every index in 0..count { index == one or index == other or f(index) == 0 }
+  claim range_list(0, count).sum(f) == f(one) + if one == other { 0 } else { f(other) }
+
+  sum_differs_at(range_list(0, count), one, f, index => if index == other { f(other) } else { 0 })
+  sum_differs_at(
+    range_list(0, count),
+    other,
+    index => if index == other { f(other) } else { 0 },
+    _ => 0,
+  )
+}
+
+proof fn a_place_receives_what_passes(
+  network: Network,
+  people: [Int],
+  lost: Int?,
+  routing: Routing,
+  group: Group,
+  place: Int,
+) {
+  require is_routing(network, people, lost, routing) and 0 <= place <= people.size
+  claim received(network, routing.through, group, place)
+    <= passing(network, group, place, trial_for(lost))
+
+  (doors, through) = (range_list(0, network.links.size), routing.through)
+  sum_le(
+    doors,
+    door => handed_over(network, through, group, place, door),
+    door => carried(network, group, place, trial_for(lost), door),
+  )
+  sum_le(
+    doors,
+    door => handed_over(network, through, group, place, door),
+    door => brought_into(place, network.links[door], through[door]),
+  )
+  if place < people.size { prove is_cleared(network, people, routing, place) }
+}
