@@ -1,5 +1,6 @@
 import ./code { Use }
 import ./floor { Side }
+import ./hard_floors
 import ./helpers { Sketch, floor_of, largest_floor }
 
 fn crowd_of(floor: Floor) -> List<Int> { largest_crowd(Network.of(floor, Code {})) }
@@ -80,4 +81,9 @@ test "the largest floors are settled quickly, even with narrow doors" {
     code = Code { door_width_each: 23, single_exit_allowance: 49, longest_dead_end: 100 }
     expect limit(largest_floor(seed, 14 + seed / 2), code) > 0
   }
+}
+
+test "the floors that took longest are settled" {
+  floors = [hard_floors.half_people(), hard_floors.empty_corridors()]
+  expect floors.map(((floor, code)) => limit(floor, code)) == [1280, 566]
 }

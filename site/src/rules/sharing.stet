@@ -1,6 +1,7 @@
 // Shares people among spaces so that the total is as large as the caps allow. Filling the spaces
 // one by one won't do, since one more person here can cost a place in each of two others.
 import ./ceiling
+import ./cuts
 import ./filling
 import ./groups { Cap, inside, is_at_most, respects }
 import ./simplex
@@ -22,14 +23,21 @@ pub fn fullest(caps: [Cap], room: [Int]) -> List<Int> {
 
   // The search keeps the first answer that it can't beat, so an even one wins any tie.
   consider(caps, room, filling.evenly(caps, room), edit best)
-  search(caps, room, nobody, room, edit best)
+  search(caps, room, caps, nobody, room, edit best)
   best
 }
 
-// Branch and bound: afterward, nothing with from `low` to `high` people in each space beats `best`.
-fn search(caps: [Cap], room: [Int], low: [Int], high: [Int], edit best: List<Int>) {
+// Branch and cut: afterward, nothing with from `low` to `high` people in each space beats `best`.
+// `tight` has the caps, and any cuts that have been found for this range.
+fn search(caps: [Cap], room: [Int], tight: [Cap], low: [Int], high: [Int], edit best: List<Int>) {
   proved require fits(caps, room, best) and (every count in low { count >= 0 })
   proved require is_at_most(low, high) and is_at_most(high, room)
+  proved require every people: List<Int> {
+    if is_at_most(low, people) and is_at_most(people, high) and respects(caps, people) {
+      respects(tight, people)
+    }
+  }
+
   claim fits(caps, room, best) and best.sum() >= (old best).sum()
   claim every people: List<Int> {
     if is_at_most(low, people) and is_at_most(people, high) and respects(caps, people) {
@@ -37,17 +45,23 @@ fn search(caps: [Cap], room: [Int], low: [Int], high: [Int], edit best: List<Int
     }
   }
 
-  if not groups.is_within(caps, low) {
+  if not groups.is_within(tight, low) {
     prove every people: List<Int> {
-      if is_at_most(low, people) { not respects(caps, people) }
+      if is_at_most(low, people) { not respects(tight, people) }
     }
 
     return
   }
 
-  hint = simplex.solve(caps, low, high)
-  consider(caps, room, filling.topped_up(caps, high, hint.people.map(whole_people)), edit best)
-  if ceiling.of(caps, hint.prices, low, high) <= best.sum() { return }
+  hint = simplex.solve(tight, low, high)
+  consider(caps, room, filling.topped_up(tight, high, hint.people.map(whole_people)), edit best)
+  if ceiling.of(tight, hint.prices, low, high) <= best.sum() { return }
+
+  broken = cuts.broken_by(hint, tight, low, high)
+  if not broken.is_empty() {
+    search(caps, room, tight + broken, low, high, edit best)
+    return
+  }
 
   space = space_to_split(hint.people, low, high) else {
     consider(caps, room, low, edit best)
@@ -59,8 +73,8 @@ fn search(caps: [Cap], room: [Int], low: [Int], high: [Int], edit best: List<Int
   }
 
   split = whole_people(hint.people[space]).clamp(low[space], high[space] - 1)
-  search(caps, room, with_count(copy low, space, split + 1), high, edit best)
-  search(caps, room, low, with_count(copy high, space, split), edit best)
+  search(caps, room, tight, with_count(copy low, space, split + 1), high, edit best)
+  search(caps, room, tight, low, with_count(copy high, space, split), edit best)
 }
 
 // Takes a proposal if it fits and holds more. Whatever made it needs no proof.

@@ -49,7 +49,10 @@ fn starting_tableau(caps: [Cap], low: [Int], high: [Int]) -> Tableau {
   size = low.size
   var rows = caps.map(cap => {
     slack = cap.most - groups.count_inside(cap.group, low)
-    limit_row(size, slack, space => groups.has(cap.group, space))
+
+    // A space that can't change is left out. Otherwise each empty corridor would double the rows
+    // that tie, and the method would use up its pivots going from one to another.
+    limit_row(size, slack, space => groups.has(cap.group, space) and low[space] < high[space])
   })
 
   for space in 0..size {
