@@ -4,7 +4,7 @@ import widgets/tooltips
 import ./inspection
 import ./map/panel { MapPanel }
 import ./report/tables { DoorsTable, RoomsTable }
-import ./report/verdict { Verdict }
+import ./report/verdict { NoVerdict, Verdict }
 import ./report/wording
 import ./sidebar { Sidebar }
 import ./toolbar { Toolbar }
@@ -20,7 +20,11 @@ view Page() {
     }
     <main>
       <Sidebar/>
-      <div class="results"><Verdict/><MapPanel/><RoomsTable/><DoorsTable/></div>
+      <div class="results">
+        if inspection.is_settled { <Verdict/> } else { <NoVerdict/> }
+        <MapPanel/>
+        if inspection.is_settled { <RoomsTable/><DoorsTable/> }
+      </div>
     </main>
     <footer>
       <p class="print-only">{wording.code_summary(inspection.code)}</p>

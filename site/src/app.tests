@@ -2,6 +2,7 @@ import json
 import test_tabs { BrowserTab, css, open_tab }
 import ./rules/code { Code }
 import ./rules/floor { Floor }
+import ./rules/hard_floors
 import ./rules/helpers { largest_floor }
 import ./rules/survey { Survey }
 import ./steps { advice, bottleneck, limit, open_example }
@@ -84,9 +85,9 @@ test "Undo doesn't take back another tab's work" {
   expect limit(tab) == "520" and tab.is_disabled("Undo")
 }
 
-fn tab_showing(floor: Floor) -> BrowserTab {
+fn tab_showing(floor: Floor, code: Code = Code {}) -> BrowserTab {
   tab = open_tab("/")
-  tab.store(:local, "survey", json.encode(Survey("Stored", copy floor, Code {})))
+  tab.store(:local, "survey", json.encode(Survey("Stored", copy floor, code)))
   tab
 }
 
@@ -96,6 +97,29 @@ test "the largest floor is shown in full" {
   expect advice(tab).size > 0
   tab.click("Lose door Z")
   expect tab.texts(css(".door.lost .letter")) == ["Z"]
+}
+
+test "a floor that once froze the page is settled, with its door changes" {
+  set_time_limit(120s)
+  (floor, code) = hard_floors.half_people()
+  tab = tab_showing(floor, code: code)
+  expect limit(tab) == "1,280" and advice(tab).size == 6
+}
+
+test "if the search gives up, the page gives no limit, and the floor can still be changed" {
+  set_time_limit(120s)
+  (floor, code) = hard_floors.tangle(617)
+  tab = tab_showing(floor, code: code)
+  expect tab.has_text(css(".results > .alert"), "The limit couldn't be worked out")
+  expect tab.count(css(".limit, .schedule")) == 0 and tab.count(css(".space")) == 12
+  expect tab.texts(css(".outcome")) == ["Nobody can be let in yet."]
+
+  // The limit is then settled, but there aren't enough steps to try every door.
+  tab.click("Sample code")
+  tab.type("May depend on one doorway (people)", "619")
+  tab.press("enter")
+  expect limit(tab) == "2,340" and tab.count(css(".results > .alert")) == 0
+  expect tab.texts(css(".changes h3")) == ["Couldn't be worked out"]
 }
 
 test "saved text that can't be read is reported, and the page still works" {

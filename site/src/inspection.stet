@@ -1,7 +1,7 @@
 // The survey that's open, which is saved in the browser, and all that follows from it.
 import storage
 import extra/undo
-import ./rules/advice
+import ./rules/advice { Suggestion }
 import ./rules/code { Code }
 import ./rules/findings { Findings }
 import ./rules/samples { Sample }
@@ -21,8 +21,13 @@ var history = undo.History<Survey>.new(max_steps: 200)
 pub live current = @store.value
 pub live floor = @current.floor
 pub live code = @current.code
-pub live findings = Findings.of(@floor, @code)
-pub live suggestions = advice.suggestions(@floor, @code)
+
+// These two are none if the search gave up.
+live settled: Findings? = Findings.of(@floor, @code) catch _ { none }
+pub live suggestions: List<Suggestion>? = advice.suggestions(@floor, @code) catch _ { none }
+
+pub live is_settled = @settled is not none
+pub live findings: Findings = @settled else Findings.with_nobody(@floor, @code)
 pub live is_sample = Sample.all.any(sample => sample.floor() == @floor)
 pub live was_unreadable = @store.is_unreadable
 pub live can_undo = @history.can_undo()

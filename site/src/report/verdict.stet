@@ -15,6 +15,12 @@ pub view Verdict() {
   </section>
 }
 
+pub view NoVerdict() {
+  <p class="alert warning" role="alert">
+    "The limit couldn't be worked out, since these rooms have too many ways to share their exits. A small change to a door's width or to the code is likely to settle it."
+  </p>
+}
+
 view Limit() {
   live limit = inspection.findings.limit
 
@@ -52,9 +58,12 @@ view WorstBottleneck() {
 view BestChanges() {
   <article class="changes">
     <h2><Icon name={icons.wrench}/>"Best door change"</h2>
-    if not inspection.suggestions.is_empty() {
+    if inspection.suggestions is none {
+      <h3>"Couldn't be worked out"</h3>
+      <p>"Trying every door would take too long on this floor. Pick one on the map to try it."</p>
+    } else if inspection.suggestions is some(suggestions) and not suggestions.is_empty() {
       <ol tabindex="-1">
-        for rank, suggestion in inspection.suggestions key rank {
+        for rank, suggestion in suggestions key rank {
           <Advice suggestion={suggestion}/>
         }
       </ol>

@@ -1,12 +1,16 @@
 // Quick ways to fill spaces under some caps. Neither is sure to fit the most people.
 import ./groups { Cap }
 
+// Even the largest room is full in a few hundred rounds, and any answer will do as a proposal.
+const max_rounds = 10_000
+
 // Keeps adding to whichever space is least full, so that those that share a cap get shares in
 // proportion to their sizes. It adds several people at a time while no cap is near.
 pub fn evenly(caps: [Cap], room: [Int]) -> List<Int> {
   var crowd = Filling.of(caps, List.filled(room.size, 0))
   var open = List.filled_by(room.size, space => space).filter(space => room[space] > 0)
-  while open.min_by(space => (crowd.people[space] + 1) * 1_000_000 / room[space]) is some(space) {
+  for _ in 0..max_rounds {
+    space = open.min_by(other => (crowd.people[other] + 1) * 1_000_000 / room[other]) else break
     free = crowd.free_places(caps, space, room[space])
     if free > 0 {
       crowd.add(caps, space, max(min(free / (2 * room.size), room[space] / 20), 1))

@@ -6,7 +6,9 @@ import ./groups { Group }
 import ./headcount
 import ./network { Network }
 import ./routes { Routes }
-import ./safety { Trial }
+import ./safety { Trial, is_limit, is_safe }
+import ./sharing { Unsettled }
+import ./simplex
 
 pub data Findings {
   network: Network,
@@ -29,17 +31,27 @@ pub data Squeeze { group: Group, people: Int, trial: Trial, ways: List<Way> }
 // A corridor stands in for the doors onto it, if it carries fewer than they do.
 pub type Way = door(Int) | corridor(Int)
 
-pub fn Findings.of(floor: Floor, code: Code) -> Findings {
-  claim result.network == Network.of(floor, code)
-  claim safety.is_safe(result.network, result.allowed) and result.limit == result.allowed.sum()
-  claim every people: List<Int> {
-    if safety.is_safe(result.network, people) { people.sum() <= result.limit }
+pub fn Findings.of(floor: Floor, code: Code) -> Findings fails Unsettled {
+  claim terminates
+  claim simplex.solve.calls.size <= headcount.most_steps
+  claim if succeeds { result.network == Network.of(floor, code) }
+  claim if succeeds {
+    is_safe(result.network, result.allowed) and result.limit == result.allowed.sum()
   }
+
+  claim if succeeds { is_limit(result.network, result.limit) }
 
   network = Network.of(floor, code)
   (found, allowed) = (routes.of_each_space(network), headcount.largest_crowd(network))
   bottlenecks = find_bottlenecks(network, found, allowed)
   Findings { limit: allowed.sum(), network, routes: found, allowed, bottlenecks }
+}
+
+// Enough to draw a floor whose limit couldn't be settled.
+pub fn Findings.with_nobody(floor: Floor, code: Code) -> Findings {
+  network = Network.of(floor, code)
+  allowed = List.filled(floor.spaces.size, 0)
+  Findings { routes: routes.of_each_space(network), network, allowed, limit: 0, bottlenecks: [] }
 }
 
 // How many people the floor area alone has room for, in each space.

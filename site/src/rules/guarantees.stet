@@ -57,7 +57,7 @@ pub proof fn shut_doors_contribute_nothing(one: Floor, other: Floor, code: Code)
 // Nobody is allowed into a part of the floor that has no usable door out of it.
 pub proof fn nobody_is_shut_in(network: Network, group: Group) {
   require is_group(network, group) and every link in network.links { not is_way_out(link, group) }
-  claim inside(group, largest_crowd(network)) <= 0
+  claim if largest_crowd(network) returns crowd { inside(group, crowd) <= 0 }
 
   nothing_flows(network, group, :all_open)
 }
@@ -67,7 +67,7 @@ pub proof fn nobody_is_shut_in(network: Network, group: Group) {
 pub proof fn one_doorway_is_one_route(network: Network, group: Group, doorway: Int) {
   require is_group(network, group) and 0 <= doorway < network.links.size
   require every door, link in network.links { door == doorway or not is_way_out(link, group) }
-  claim inside(group, largest_crowd(network)) <= network.allowance
+  claim if largest_crowd(network) returns crowd { inside(group, crowd) <= network.allowance }
   claim every space in 0..network.places.size {
     if has(group, space) { not has_two_routes(network, space) }
   }
@@ -84,7 +84,7 @@ pub proof fn a_corridor_is_shared(network: Network, group: Group, corridor: Int,
     if is_way_out(link, group) { leads(link, group, corridor) }
   }
 
-  claim inside(group, largest_crowd(network)) <= capacity
+  claim if largest_crowd(network) returns crowd { inside(group, crowd) <= capacity }
 
   places = range_list(0, network.places.size + 1)
 

@@ -54,3 +54,26 @@ pub fn empty_corridors() -> (Floor, Code) {
 
   (floor, lenient_code(27.7, 229))
 }
+
+// Cuts don't help here. With an allowance of 617 it would take 591 steps, with 619 it takes 255,
+// and with 618 it takes one.
+pub fn tangle(allowance: Allowance) -> (Floor, Code) {
+  floor = floor_of(
+    [
+      (:standing, 20, 200), (:standing, 20, 41.3), (:standing, 20, 177.2), (:standing, 20, 6.1),
+      (:standing, 20, 200), (:standing, 20, 2.2), (:standing, 20, 0.5), (:standing, 20, 0.6),
+      (:standing, 20, 1), (:standing, 20, 0.7), (:standing, 20, 0.5), (:standing, 20, 0.5),
+    ],
+    [
+      (2, :space(0), 1399), (0, :outside, 4623), (1, :outside, 525), (2, :space(1), 589),
+      (0, :outside, 6000), (1, :space(0), 301), (3, :space(0), 302), (0, :outside, 305),
+      (0, :space(5), 1267), (4, :outside, 5822), (3, :space(2), 300), (4, :outside, 1366),
+      (4, :space(5), 5997), (5, :outside, 1099), (10, :space(5), 643), (9, :space(8), 3089),
+      (5, :outside, 300), (3, :space(5), 452), (11, :space(8), 448), (7, :space(1), 643),
+      (6, :space(4), 3031), (6, :space(8), 2378), (6, :space(8), 311), (6, :space(7), 1690),
+      (7, :space(6), 1211),
+    ],
+  )
+
+  (floor, Code { ..lenient_code(7.4, allowance), standing_area: 0.67 })
+}

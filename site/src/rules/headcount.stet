@@ -5,26 +5,48 @@ import ./floor { Floor }
 import ./groups { Cap, Group, inside, is_at_most, respects }
 import ./network { Network }
 import ./routes
-import ./safety { all_can_leave, can_leave, is_group, is_safe }
-import ./sharing
+import ./safety { all_can_leave, can_leave, is_group, is_limit, is_safe }
+import ./sharing { Unsettled }
+import ./simplex
 
-pub fn limit(floor: Floor, code: Code) -> Int {
-  spec network = Network.of(floor, code)
-  claim any people: List<Int> { is_safe(network, people) and people.sum() == result }
-  claim every people: List<Int> {
-    if is_safe(network, people) { people.sum() <= result }
-  }
+// Nearly every floor takes one step. The search runs on each change, and the floor is saved, so one
+// that went on and on would freeze the page every time that it was opened.
+pub const most_steps = 500
 
-  largest_crowd(Network.of(floor, code)).sum()
+pub fn limit(floor: Floor, code: Code) -> Int fails Unsettled {
+  claim if succeeds { is_limit(Network.of(floor, code), result) }
+
+  var steps_left: Size = most_steps
+  limit_within(floor, code, edit steps_left)
+}
+
+// Several searches can share their steps.
+pub fn limit_within(floor: Floor, code: Code, edit steps_left: Size) -> Int fails Unsettled {
+  claim if succeeds { is_limit(Network.of(floor, code), result) }
+  claim simplex.solve.calls.size <= old steps_left
+  claim steps_left == old steps_left - simplex.solve.calls.size
+
+  crowd_within(Network.of(floor, code), edit steps_left).sum()
 }
 
 // How many people to allow in each space. The one crowd passes every test, so it's safe whichever
 // door turns out to be lost.
-pub fn largest_crowd(network: Network) -> List<Int> {
-  claim is_safe(network, result)
-  claim every people: List<Int> {
-    if is_safe(network, people) { people.sum() <= result.sum() }
-  }
+pub fn largest_crowd(network: Network) -> List<Int> fails Unsettled {
+  claim if succeeds { is_safe(network, result) and is_limit(network, result.sum()) }
+
+  // It gives up only when it has taken all of its steps.
+  claim simplex.solve.calls.size <= most_steps
+  claim if fails { simplex.solve.calls.size == most_steps }
+
+  var steps_left: Size = most_steps
+  crowd_within(network, edit steps_left)
+}
+
+fn crowd_within(network: Network, edit steps_left: Size) -> List<Int> fails Unsettled {
+  claim if succeeds { is_safe(network, result) and is_limit(network, result.sum()) }
+  claim simplex.solve.calls.size <= old steps_left
+  claim steps_left == old steps_left - simplex.solve.calls.size
+  claim if fails { steps_left == 0 }
 
   room = room_for_people(network)
   caps = caps_that_matter(network, room)
@@ -32,7 +54,7 @@ pub fn largest_crowd(network: Network) -> List<Int> {
   // Between them, the room and the caps say exactly what's safe.
   prove every people: List<Int> { is_safe(network, people) == sharing.fits(caps, room, people) }
 
-  sharing.fullest(caps, room)
+  sharing.fullest(caps, room, edit steps_left)
 }
 
 // What each space could hold if its doors were wide enough.

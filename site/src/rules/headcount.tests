@@ -83,7 +83,29 @@ test "the largest floors are settled quickly, even with narrow doors" {
   }
 }
 
-test "the floors that took longest are settled" {
+fn steps_for(floor: Floor, code: Code) -> Int {
+  var steps_left: Size = most_steps
+  _ = limit_within(floor, code, edit steps_left)
+  most_steps - steps_left
+}
+
+test "the floors that once took longest are settled in a step or two" {
   floors = [hard_floors.half_people(), hard_floors.empty_corridors()]
   expect floors.map(((floor, code)) => limit(floor, code)) == [1280, 566]
+  expect floors.map(((floor, code)) => steps_for(floor, code)) == [2, 1]
+}
+
+// The search is proved to stop, but one that always gave up would too.
+test "the largest floors are settled in a few steps, under any code" (seed: u16, code: Code) {
+  set_time_limit(120s)
+  floor = largest_floor(seed, 14 + seed % 13)
+  expect steps_for(floor, code) <= 10
+
+  // Most codes keep most rooms empty, which leaves nothing to search.
+  expect steps_for(floor, Code {
+    ..code,
+    narrowest_door: 750,
+    longest_walk: 500,
+    longest_dead_end: 500,
+  }) <= 10
 }

@@ -120,3 +120,11 @@ pub spec fn is_safe(network: Network, people: [Int]) -> Bool {
     })
     and all_can_leave(network, people)
 }
+
+// Some safe crowd has this many people, and none has more.
+pub spec fn is_limit(network: Network, count: Int) -> Bool {
+  (any people: List<Int> { is_safe(network, people) and people.sum() == count })
+    and every people: List<Int> {
+      if is_safe(network, people) { people.sum() <= count }
+    }
+}

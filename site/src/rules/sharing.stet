@@ -11,25 +11,43 @@ pub spec fn fits(caps: [Cap], room: [Int], people: [Int]) -> Bool {
   (every count in people { count >= 0 }) and is_at_most(people, room) and respects(caps, people)
 }
 
-pub fn fullest(caps: [Cap], room: [Int]) -> List<Int> {
+// The search ran out of steps before it could tell which sharing holds the most.
+pub data Unsettled {}
+
+// Each step is one use of the simplex method, and is taken from `steps_left`.
+pub fn fullest(caps: [Cap], room: [Int], edit steps_left: Size) -> List<Int> fails Unsettled {
   proved require (every cap in caps { cap.most >= 0 }) and every most in room { most >= 0 }
-  claim fits(caps, room, result)
-  claim every people: List<Int> {
-    if fits(caps, room, people) { people.sum() <= result.sum() }
+  claim if succeeds { fits(caps, room, result) }
+  claim if succeeds {
+    every people: List<Int> {
+      if fits(caps, room, people) { people.sum() <= result.sum() }
+    }
   }
+
+  claim simplex.solve.calls.size <= old steps_left
+  claim steps_left == old steps_left - simplex.solve.calls.size
+  claim if fails { steps_left == 0 }
 
   nobody = List.filled(room.size, 0)
   var best = copy nobody
 
   // The search keeps the first answer that it can't beat, so an even one wins any tie.
   consider(caps, room, filling.evenly(caps, room), edit best)
-  search(caps, room, caps, nobody, room, edit best)
+  search(caps, room, caps, nobody, room, edit best, edit steps_left)
   best
 }
 
 // Branch and cut: afterward, nothing with from `low` to `high` people in each space beats `best`.
 // `tight` has the caps, and any cuts that have been found for this range.
-fn search(caps: [Cap], room: [Int], tight: [Cap], low: [Int], high: [Int], edit best: List<Int>) {
+fn search(
+  caps: [Cap],
+  room: [Int],
+  tight: [Cap],
+  low: [Int],
+  high: [Int],
+  edit best: List<Int>,
+  edit steps_left: Size,
+) fails Unsettled {
   proved require fits(caps, room, best) and (every count in low { count >= 0 })
   proved require is_at_most(low, high) and is_at_most(high, room)
   proved require every people: List<Int> {
@@ -39,11 +57,19 @@ fn search(caps: [Cap], room: [Int], tight: [Cap], low: [Int], high: [Int], edit 
   }
 
   claim fits(caps, room, best) and best.sum() >= (old best).sum()
-  claim every people: List<Int> {
-    if is_at_most(low, people) and is_at_most(people, high) and respects(caps, people) {
-      people.sum() <= best.sum()
+  claim if succeeds {
+    every people: List<Int> {
+      if is_at_most(low, people) and is_at_most(people, high) and respects(caps, people) {
+        people.sum() <= best.sum()
+      }
     }
   }
+
+  claim simplex.solve.calls.size <= old steps_left
+  claim steps_left == old steps_left - simplex.solve.calls.size
+  claim if fails { steps_left == 0 }
+  claim steps_left <= old steps_left
+  decreases steps_left
 
   if not groups.is_within(tight, low) {
     prove every people: List<Int> {
@@ -53,13 +79,16 @@ fn search(caps: [Cap], room: [Int], tight: [Cap], low: [Int], high: [Int], edit 
     return
   }
 
+  if steps_left == 0 { fail Unsettled {} }
+  steps_left -= 1
   hint = simplex.solve(tight, low, high)
   consider(caps, room, filling.topped_up(tight, high, hint.people.map(whole_people)), edit best)
   if ceiling.of(tight, hint.prices, low, high) <= best.sum() { return }
 
+  // One cut alone takes off less than a person, so it can't lower the ceiling.
   broken = cuts.broken_by(hint, tight, low, high)
-  if not broken.is_empty() {
-    search(caps, room, tight + broken, low, high, edit best)
+  if broken.size > 1 {
+    search(caps, room, tight + broken, low, high, edit best, edit steps_left)
     return
   }
 
@@ -73,8 +102,16 @@ fn search(caps: [Cap], room: [Int], tight: [Cap], low: [Int], high: [Int], edit 
   }
 
   split = whole_people(hint.people[space]).clamp(low[space], high[space] - 1)
-  search(caps, room, tight, with_count(copy low, space, split + 1), high, edit best)
-  search(caps, room, tight, low, with_count(copy high, space, split), edit best)
+  search(
+    caps,
+    room,
+    tight,
+    with_count(copy low, space, split + 1),
+    high,
+    edit best,
+    edit steps_left,
+  )
+  search(caps, room, tight, low, with_count(copy high, space, split), edit best, edit steps_left)
 }
 
 // Takes a proposal if it fits and holds more. Whatever made it needs no proof.
