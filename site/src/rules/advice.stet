@@ -1,9 +1,14 @@
 // Tries each change that could be made to one door, to find those that would help most.
 import ./code { Code, DoorWidth, widest_door }
 import ./floor { Door, Floor }
+import ./guarantees
 import ./headcount
-import ./network
+import ./network { Network }
+import ./safety { holds_at_most, is_limit, is_safe }
 import ./sharing { Unsettled }
+import ./simplex
+
+part advice_lemmas
 
 // A change adds at most one ordinary door's width, unless it takes more to make a door count.
 pub const one_leaf = 900
@@ -18,7 +23,53 @@ pub type Change =
 // `limit` is the headcount limit once the change has been made.
 pub data Suggestion { change: Change, limit: Int }
 
+// Whether the second floor is the first with this change, and no other.
+pub spec fn Change.turns(self, before: Floor, after: Floor) -> Bool {
+  after.spaces == before.spaces and match self {
+    :unlock(index) => before.doors.get(index) is some(door)
+      and after.doors == before.doors.with_item_at(index, Door { ..door, is_locked: false })
+    :widen(index, width) => before.doors.get(index) is some(door)
+      and after.doors == before.doors.with_item_at(index, Door { ..door, width })
+    :add_exit(from, width) => after.doors.last() is some(added)
+      and after.doors == before.doors + [Door { letter: added.letter, from, to: :outside, width }]
+  }
+}
+
+// The changes that the advice answers for: unlocking any door, widening any by up to one leaf, and
+// adding an exit of up to one leaf. The last two may go wider if a door needs that to count.
+// The figures are README.md's, written out so that a change to the constants doesn't change this.
+pub spec fn Change.is_modest(self, floor: Floor, code: Code) -> Bool {
+  match self {
+    :unlock(index) => 0 <= index < floor.doors.size
+    :widen(index, width) => floor.doors.get(index) is some(door)
+      and door.width <= width <= max(door.width + 900, code.narrowest_door)
+    :add_exit(space, width) => 0 <= space < floor.spaces.size
+      and floor.doors.size < 26
+      and width <= max(900, code.narrowest_door)
+  }
+}
+
+// The change is a modest one, and the floor then has this limit.
+pub spec fn Suggestion.is_true_of(self, floor: Floor, code: Code) -> Bool {
+  @change.is_modest(floor, code) and any after: Floor {
+    @change.turns(floor, after) and is_limit(Network.of(after, code), @limit)
+  }
+}
+
+// No modest change makes room for a safe crowd that's larger than this.
+pub spec fn cannot_be_beaten(floor: Floor, code: Code, most: Int) -> Bool {
+  every change: Change {
+    every after: Floor {
+      if change.is_modest(floor, code) and change.turns(floor, after) {
+        holds_at_most(Network.of(after, code), most)
+      }
+    }
+  }
+}
+
 pub fn Change.made_to(self, take floor: Floor) -> Floor {
+  claim @turns(old floor, result)
+
   match self {
     :unlock(door) => floor.set_door(door, Door { ..floor.doors[door], is_locked: false })
     :widen(door, width) => floor.set_door(door, Door { ..floor.doors[door], width })
@@ -31,50 +82,104 @@ pub fn Change.made_to(self, take floor: Floor) -> Floor {
 // The changes that raise the limit most. Of those that tie, the least work comes first.
 pub fn suggestions(floor: Floor, code: Code) -> List<Suggestion> fails Unsettled {
   claim terminates
+  claim simplex.solve.calls.size <= headcount.most_steps
+
+  // Each gives the limit that it says, which is more than the floor holds now.
+  claim if succeeds {
+    every found in result {
+      found.is_true_of(floor, code) and holds_at_most(Network.of(floor, code), found.limit - 1)
+    }
+  }
+
+  // No change does better than the first. If there's none, no change raises the limit.
+  claim if succeeds and result.first() is some(best) { cannot_be_beaten(floor, code, best.limit) }
+  claim if succeeds and result.is_empty() {
+    any limit: Int {
+      is_limit(Network.of(floor, code), limit) and cannot_be_beaten(floor, code, limit)
+    }
+  }
 
   var steps_left: Size = headcount.most_steps
   limit = headcount.limit_within(floor, code, edit steps_left)
-  if limit == floor.spaces.sum(space => network.floor_load(space, code)) { return [] }
-
-  var helpful = List<Suggestion>()
-  for change in changes_to_doors(floor, code) {
-    found = tried(change, floor, code, edit steps_left)
-    if found.limit > limit { helpful.push(found) }
+  if limit == floor.spaces.sum(space => network.floor_load(space, code)) {
+    proof a_full_floor_cannot_be_beaten(floor, code, limit)
+    return []
   }
 
-  // A new exit does much the same wherever it goes, so only the best is worth listing.
-  exits = new_exits(floor, code).map(change => tried(change, floor, code, edit steps_left))
-  if exits.min_by(found => -found.limit) is some(best) and best.limit > limit { helpful.push(best) }
-
-  helpful.sort_by(found => (-found.limit, found.change.effort()))
-  helpful.truncate(most_suggestions)
-  helpful.map(found => trimmed(found, floor, code, edit steps_left))
+  trials = try_each(boldest_changes(floor, code), floor, code, edit steps_left)
+  best = most_helpful(trials, limit)
+  proof the_boldest_cannot_be_beaten(floor, code, trials, limit, best.first()?.limit else limit)
+  trim_each(best, floor, code, edit steps_left)
 }
 
-fn tried(change: Change, floor: Floor, code: Code, edit steps_left: Size) -> Suggestion {
+// Each modest change that might help, taken as far as it may go.
+fn boldest_changes(floor: Floor, code: Code) -> List<Change> {
+  claim every change in result { change.is_modest(floor, code) }
+  claim are_boldest(floor, code, result)
+
+  var changes = List<Change>()
+  for index, door in floor.doors {
+    if door.to != :unexplored { changes.push(boldest_for(index, door, code)) }
+  }
+
+  if not floor.can_add_door() { return changes }
+  for space in 0..floor.spaces.size {
+    changes.push(:add_exit(space, max(one_leaf, code.narrowest_door)))
+  }
+
+  changes
+}
+
+fn boldest_for(index: Int, door: Door, code: Code) -> Change {
+  if door.is_locked { return :unlock(index) }
+  :widen(index, min(max(door.width + one_leaf, code.narrowest_door), widest_door))
+}
+
+fn try_each(changes: [Change], floor: Floor, code: Code, edit steps_left: Size) -> List<Suggestion>
+    fails Unsettled {
+  proved require every change in changes { change.is_modest(floor, code) }
+  claim if succeeds { result.map(found => found.change) == changes }
+  claim if succeeds {
+    every found in result { found.is_true_of(floor, code) }
+  }
+
+  claim simplex.solve.calls.size <= old steps_left
+  claim steps_left == old steps_left - simplex.solve.calls.size
+
+  var trials = List<Suggestion>()
+  for change in changes { trials.push(tried(change, floor, code, edit steps_left)) }
+  trials
+}
+
+fn tried(change: Change, floor: Floor, code: Code, edit steps_left: Size) -> Suggestion
+    fails Unsettled {
+  proved require change.is_modest(floor, code)
+  claim if succeeds { result.change == change and result.is_true_of(floor, code) }
+  claim simplex.solve.calls.size <= old steps_left
+  claim steps_left == old steps_left - simplex.solve.calls.size
+
   Suggestion {
     change,
     limit: headcount.limit_within(change.made_to(copy floor), code, edit steps_left),
   }
 }
 
-fn changes_to_doors(floor: Floor, code: Code) -> List<Change> {
-  var changes = List<Change>()
-  for index, door in floor.doors {
-    if door.to == :unexplored { continue }
-    width = min(max(door.width + one_leaf, code.narrowest_door), widest_door)
-    changes.push(if door.is_locked { :unlock(index) } else { :widen(index, width) })
+fn most_helpful(trials: [Suggestion], limit: Int) -> List<Suggestion> {
+  claim every found in result { trials.has(found) and found.limit > limit }
+  claim every found in trials { found.limit <= (result.first()?.limit else limit) }
+
+  var ranked = trials.filter(found => found.limit > limit)
+  ranked.sort_by(found => (-found.limit, found.change.effort()))
+
+  // A new exit does much the same wherever it goes, so only the best is worth listing.
+  var best = List<Suggestion>()
+  for found in ranked {
+    is_another_exit =
+      found.change is :add_exit(_, _) and best.any(other => other.change is :add_exit(_, _))
+    if best.size < most_suggestions and not is_another_exit { best.push(found) }
   }
 
-  changes
-}
-
-fn new_exits(floor: Floor, code: Code) -> List<Change> {
-  if not floor.can_add_door() { return [] }
-  List.filled_by(
-    floor.spaces.size,
-    space => Change.add_exit(space, max(one_leaf, code.narrowest_door)),
-  )
+  best
 }
 
 table Change.effort(self) -> Int {
@@ -83,16 +188,76 @@ table Change.effort(self) -> Int {
   :add_exit(_, _) => 2
 }
 
+fn trim_each(
+  best: [Suggestion],
+  floor: Floor,
+  code: Code,
+  edit steps_left: Size,
+) -> List<Suggestion> fails Unsettled {
+  proved require every found in best { found.is_true_of(floor, code) }
+  claim if succeeds {
+    result.size == best.size and every index, found in result {
+      found.limit == best[index].limit and found.is_true_of(floor, code)
+    }
+  }
+
+  claim simplex.solve.calls.size <= old steps_left
+  claim steps_left == old steps_left - simplex.solve.calls.size
+
+  var done = List<Suggestion>()
+  for found in best { done.push(trimmed(found, floor, code, edit steps_left)) }
+  done
+}
+
 // Widens a door no more than it takes. Halving finds that width, since a wider door is never worse.
-fn trimmed(found: Suggestion, floor: Floor, code: Code, edit steps_left: Size) -> Suggestion {
+fn trimmed(found: Suggestion, floor: Floor, code: Code, edit steps_left: Size) -> Suggestion
+    fails Unsettled {
+  proved require found.is_true_of(floor, code)
+  claim if succeeds {
+    result.limit == found.limit and result.is_true_of(floor, code)
+  }
+
+  claim simplex.solve.calls.size <= old steps_left
+  claim steps_left == old steps_left - simplex.solve.calls.size
+
   :widen(door, widest) = found.change else return found
-  start = floor.doors[door].width.round_down(width_step) + width_step
-  widths = List.filled_by(
-    (widest - start).ceil_div(width_step).to_size_clamped(),
-    step => start + step * width_step,
-  )
-  enough = widths.partition_point(
-    width => tried(:widen(door, width), floor, code, edit steps_left).limit < found.limit
-  )
-  Suggestion { ..found, change: :widen(door, widths.get(enough) else widest) }
+
+  // These are counted in steps of width.
+  var too_narrow = floor.doors[door].width / width_step, enough = widest.ceil_div(width_step)
+  var narrowest = found
+  while too_narrow + 1 < enough {
+    middle = (too_narrow + enough) / 2
+    narrower = tried(:widen(door, middle * width_step), floor, code, edit steps_left)
+    if narrower.limit == found.limit {
+      (narrowest, enough) = (narrower, middle)
+    } else {
+      too_narrow = middle
+    }
+  }
+
+  narrowest
+}
+
+// "Try it" makes the change, and the limit that's then shown is the one that was promised.
+pub proof fn trying_it_gives_the_limit(
+  floor: Floor,
+  code: Code,
+  found: Suggestion,
+  after: Floor,
+  limit: Int,
+) {
+  require found.is_true_of(floor, code) and found.change.turns(floor, after)
+  require is_limit(Network.of(after, code), limit)
+  claim limit == found.limit
+
+  prove every other: Floor {
+    if found.change.turns(floor, other) and is_limit(Network.of(other, code), found.limit) {
+      limit == found.limit
+    }
+  } by {
+    bolder_is_no_worse(floor, code, found.change, after, found.change, other)
+    bolder_is_no_worse(floor, code, found.change, other, found.change, after)
+    holds_no_more(Network.of(after, code), Network.of(other, code), found.limit)
+    holds_no_more(Network.of(other, code), Network.of(after, code), limit)
+  }
 }

@@ -44,3 +44,12 @@ test "each suggestion does what it says, and no door can do better than the firs
     }
   }
 }
+
+test "under any code, a door is widened no more than it takes" (sketch: Sketch, code: Code) {
+  (floor, lenient) = (sketch.floor(), Code { ..code, longest_walk: 500, longest_dead_end: 500 })
+  for found in suggestions(floor, lenient) {
+    :widen(door, width) = found.change else continue
+    narrower = Change.widen(door, max((width - 1).round_down(50), floor.doors[door].width))
+    expect headcount.limit(narrower.made_to(copy floor), lenient) < found.limit
+  }
+}

@@ -116,6 +116,9 @@ pub fn Floor.add_door(
   is_locked: Bool = false,
 ) -> ignorable Int {
   require @can_add_door()
+  claim @spaces == old @spaces and result == old @doors.size
+  claim @doors.last() is some(added)
+    and @doors == old @doors + [Door { letter: added.letter, from, to, width, is_locked }]
 
   letter = @free_letter() else panic("there are as many letters as doors")
   door = Door { letter, from, to, width, is_locked }

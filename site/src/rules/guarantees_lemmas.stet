@@ -1,7 +1,7 @@
 part of guarantees
 
 // Every usable door of the first network is in the second, with at least its capacity.
-spec fn is_no_worse(narrow: Network, wide: Network) -> Bool {
+pub spec fn is_no_worse(narrow: Network, wide: Network) -> Bool {
   narrow.places == wide.places
     and narrow.allowance == wide.allowance
     and narrow.longest_walk == wide.longest_walk
@@ -15,7 +15,8 @@ spec fn is_no_narrower(narrow: Link, wide: Link) -> Bool {
     or narrow.from == wide.from and narrow.to == wide.to and narrow.capacity <= wide.capacity
 }
 
-proof fn stays_safe(narrow: Network, wide: Network, people: [Int]) {
+// A crowd that's safe stays safe when doors are opened up.
+pub proof fn stays_safe(narrow: Network, wide: Network, people: [Int]) {
   require is_no_worse(narrow, wide) and is_safe(narrow, people)
   claim is_safe(wide, people)
 

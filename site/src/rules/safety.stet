@@ -121,10 +121,14 @@ pub spec fn is_safe(network: Network, people: [Int]) -> Bool {
     and all_can_leave(network, people)
 }
 
+pub spec fn holds_at_most(network: Network, count: Int) -> Bool {
+  every people: List<Int> {
+    if is_safe(network, people) { people.sum() <= count }
+  }
+}
+
 // Some safe crowd has this many people, and none has more.
 pub spec fn is_limit(network: Network, count: Int) -> Bool {
-  (any people: List<Int> { is_safe(network, people) and people.sum() == count })
-    and every people: List<Int> {
-      if is_safe(network, people) { people.sum() <= count }
-    }
+  holds_at_most(network, count)
+    and any people: List<Int> { is_safe(network, people) and people.sum() == count }
 }

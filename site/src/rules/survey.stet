@@ -70,6 +70,8 @@ pub fn Survey.remove_door(edit self, index: Int) {
 }
 
 pub fn Survey.try_out(edit self, change: Change) {
+  claim change.turns(old @floor, @floor) and @code == old @code
+
   @floor = change.made_to(copy @floor)
   @question = fitting(@question, @floor)
 }
