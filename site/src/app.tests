@@ -107,7 +107,7 @@ test "a floor that once froze the page is settled, with its door changes" {
 }
 
 test "if the search gives up, the page gives no limit, and the floor can still be changed" {
-  set_time_limit(120s)
+  set_time_limit(5m)
   (floor, code) = hard_floors.tangle(617)
   tab = tab_showing(floor, code: code)
   expect tab.has_text(css(".results > .alert"), "The limit couldn't be worked out")

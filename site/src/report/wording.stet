@@ -40,7 +40,7 @@ pub fn headline(bottleneck: Bottleneck, floor: Floor) -> Text {
       match squeeze.trial {
         :all_open => "The width of {ways}"
         :without(lost) => "Losing door {floor.doors[lost].name()}"
-        :rationed if squeeze.ways.size == 1 => "Only one way out, by {ways}"
+        :rationed if squeeze.ways is [:door(_)] => "Only one way out, by {ways}"
         :rationed => "No spare exit"
       }
     }
@@ -65,7 +65,7 @@ fn squeeze_explanation(squeeze: Squeeze, floor: Floor, findings: Findings) -> Te
   match squeeze.trial {
     :all_open => "Everyone in {rooms} has to get out by {ways}."
     :without(_) => "Everyone in {rooms} then has to get out by {ways}."
-    :rationed if squeeze.ways.size == 1 => "Every route from {rooms} goes that way, and only {people(network.allowance)} may depend on one doorway."
+    :rationed if squeeze.ways is [:door(_)] => "Every route from {rooms} goes that way, and only {people(network.allowance)} may depend on one doorway."
     :rationed => "The ways out of {rooms} can't cover for each other, so each doorway and each room is held to {people(network.allowance)}."
   }
 }

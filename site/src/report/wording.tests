@@ -1,4 +1,4 @@
-import ../rules/helpers { floor_of }
+import ../rules/helpers { Sketch, floor_of }
 
 fn told(floor: Floor, code: Code) -> List<Text> {
   findings = Findings.of(floor, code)
@@ -25,6 +25,37 @@ test "two doors that are too narrow to cover for each other" {
   expect told(floor, Code { door_width_each: 20 }) == [
     "No spare exit. The ways out of Space 0 can't cover for each other, so each doorway and each room is held to 60 people.",
   ]
+}
+
+test "a corridor isn't called a doorway" {
+  floor = floor_of(
+    [(:standing, 8, 8), (:corridor, 4, 0.5)],
+    [(0, :space(1), 900), (0, :space(1), 900), (1, :outside, 3000), (1, :outside, 3000)],
+  )
+
+  expect told(floor, Code { door_width_each: 16.3 }) == [
+    "No spare exit. The ways out of Space 0 can't cover for each other, so each doorway and each room is held to 60 people.",
+  ]
+}
+
+test "a code with no allowance still names the one way out" {
+  floor = floor_of([(:standing, 8, 8)], [(0, :outside, 900)])
+  expect told(floor, Code { single_exit_allowance: 0 }) == [
+    "Only one way out, by door A. Every route from Space 0 goes that way, and only 0 people may depend on one doorway.",
+  ]
+}
+
+test "under any code, every bottleneck can be told, and a squeeze names a way out" (
+  sketch: Sketch,
+  code: Code,
+) {
+  floor = sketch.floor()
+  for varied in [
+    code,
+    Code { ..code, narrowest_door: 750, longest_walk: 500, longest_dead_end: 500 },
+  ] {
+    expect told(floor, varied).all(text => not text.contains(" ."))
+  }
 }
 
 expect [people(1), people(1200)] == ["1 person", "1,200 people"]

@@ -99,7 +99,7 @@ fn Squeeze.of(network: Network, group: Group) -> Squeeze {
   (found, people) = (Exits.of(network, group), exits.most_in(network, group))
   trial: Trial = match found.worst_loss {
     _ if people == found.all_open => :all_open
-    some(door) if people == found.after_worst_loss => :without(door)
+    some(door) if people == found.after_worst_loss and people > 0 => :without(door)
     else => :rationed
   }
 
