@@ -1,12 +1,13 @@
 // What an inspection finds: the limit, each room's share of it, and what holds it down.
+import ./causes { empty_places, holds_back, is_bottleneck }
 import ./code { Code }
 import ./exits { Exits }
 import ./floor { Floor }
-import ./groups { Group }
+import ./groups { Group, has, inside }
 import ./headcount
 import ./network { Network }
 import ./routes { Routes }
-import ./safety { Trial, is_limit, is_safe }
+import ./safety { Trial, can_leave, is_group, is_limit, is_safe }
 import ./sharing { Unsettled }
 import ./simplex
 
@@ -40,6 +41,10 @@ pub fn Findings.of(floor: Floor, code: Code) -> Findings fails Unsettled {
   }
 
   claim if succeeds { is_limit(result.network, result.limit) }
+  claim if succeeds { are_routes(result.network, result.routes) }
+  claim if succeeds {
+    are_bottlenecks(result.network, result.allowed, result.bottlenecks)
+  }
 
   network = Network.of(floor, code)
   (found, allowed) = (routes.of_each_space(network), headcount.largest_crowd(network))
@@ -57,13 +62,38 @@ pub fn Findings.with_nobody(floor: Floor, code: Code) -> Findings {
 // How many people the floor area alone has room for, in each space.
 pub fn Findings.full_house(self) -> List<Int> { @network.places.map(place => Int(place.load)) }
 
-fn find_bottlenecks(network: Network, found: [Routes], allowed: [Int]) -> List<Bottleneck> {
+spec fn are_routes(network: Network, found: [Routes]) -> Bool {
+  found.size == network.places.size
+    and every space in 0..found.size { found[space].are_those_of(network, space) }
+}
+
+// Each is rightly named, the worst is first, and between them they account for every empty place.
+spec fn are_bottlenecks(network: Network, allowed: [Int], bottlenecks: [Bottleneck]) -> Bool {
+  (every found in bottlenecks {
+    is_bottleneck(network, allowed, found) and found.kept_out <= bottlenecks[0].kept_out
+  })
+    and bottlenecks.sum(found => found.kept_out)
+      == range_list(0, allowed.size).sum(space => empty_places(network, allowed, space))
+}
+
+fn find_bottlenecks(network: Network, found: [Routes], allowed: List<Int>) -> List<Bottleneck> {
+  proved require is_safe(network, allowed) and safety.holds_at_most(network, allowed.sum())
+  proved require are_routes(network, found)
+  claim are_bottlenecks(network, allowed, result)
+
   full = full_groups(network, allowed)
   var bottlenecks = List<Bottleneck>()
   for room, place in network.places {
+    invariant every done in bottlenecks {
+      is_bottleneck(network, allowed, done) and every other in done.rooms { other < room }
+    }
+
+    invariant bottlenecks.sum(done => done.kept_out)
+      == range_list(0, room).sum(space => empty_places(network, allowed, space))
+
     kept_out = place.load - allowed[room]
     if kept_out == 0 { continue }
-    cause = cause_for(network, room, found[room], full)
+    cause = cause_for(network, allowed, room, found[room], full)
     if cause is :squeeze(_)
         and bottlenecks.find_where(other => other.cause == cause) is some(shared) {
       bottlenecks[shared].rooms.push(room)
@@ -76,27 +106,60 @@ fn find_bottlenecks(network: Network, found: [Routes], allowed: [Int]) -> List<B
   bottlenecks.sorted_by(bottleneck => -bottleneck.kept_out)
 }
 
+spec fn is_full(network: Network, allowed: [Int], group: Group) -> Bool {
+  is_group(network, group) and not can_leave(network, group, inside(group, allowed) + 1)
+}
+
 // The groups that can't take one more person, with the smallest first.
 fn full_groups(network: Network, allowed: [Int]) -> List<Group> {
+  proved require is_safe(network, allowed)
+  claim every group: Group { result.has(group) == is_full(network, allowed, group) }
+
   var full = List<Group>()
   for group in 0..network.group_count() {
+    invariant every done: Group {
+      full.has(done) == (done < group and is_full(network, allowed, done))
+    }
+
     if groups.count_inside(group, allowed) == exits.most_in(network, group) { full.push(group) }
   }
 
   full.sorted_by(group => group.count_ones())
 }
 
-fn cause_for(network: Network, room: Int, found: Routes, full: [Group]) -> Cause {
+fn cause_for(
+  network: Network,
+  allowed: List<Int>,
+  room: Int,
+  found: Routes,
+  full: [Group],
+) -> Cause {
+  proved require is_safe(network, allowed) and safety.holds_at_most(network, allowed.sum())
+  proved require 0 <= room < allowed.size and empty_places(network, allowed, room) > 0
+  proved require found.are_those_of(network, room)
+  proved require every group: Group { full.has(group) == is_full(network, allowed, group) }
+  claim holds_back(network, allowed, result, room)
+
   if found.count == 0 { return :no_way_out }
   if not routes.is_within(found.walk, network.longest_walk) { return :long_walk }
   if not routes.is_within(found.dead_end, network.longest_dead_end) { return :long_dead_end }
+
+  // So the panic below can't happen.
+  proof causes.a_short_room_is_in_a_full_group(network, allowed, room)
+  prove any group in full { has(group, room) }
+
   group = full.first_where(group => groups.has(group, room))
     else panic("the largest crowd would have had one more in this room")
   :squeeze(Squeeze.of(network, group))
 }
 
 fn Squeeze.of(network: Network, group: Group) -> Squeeze {
+  proved require is_group(network, group)
+  claim result.group == group and can_leave(network, group, result.people)
+  claim causes.is_squeeze(network, result)
+
   (found, people) = (Exits.of(network, group), exits.most_in(network, group))
+  proof causes.nobody_is_a_small_crowd(network, group)
   trial: Trial = match found.worst_loss {
     _ if people == found.all_open => :all_open
     some(door) if people == found.after_worst_loss and people > 0 => :without(door)
@@ -107,9 +170,15 @@ fn Squeeze.of(network: Network, group: Group) -> Squeeze {
 }
 
 fn ways_out(network: Network, group: Group, trial: Trial) -> List<Way> {
+  claim causes.are_the_ways(network, group, trial, result)
+
   arrivals = exits.arrivals_from(network, group, trial)
   var ways = List<Way>()
   for door, link in network.links {
+    invariant every way: Way {
+      ways.has(way) == any done in 0..door { causes.way_by(network, group, trial, done) == way }
+    }
+
     place = exits.far_side(link, group) else continue
     if link.capacity == 0 or trial == :without(door) { continue }
     is_pinched = network.lets_through(place, arrivals[place]) < arrivals[place]

@@ -111,7 +111,7 @@ proof fn walks_remain(
   }
 }
 
-proof fn nothing_flows(network: Network, group: Group, trial: Trial) {
+pub proof fn nothing_flows(network: Network, group: Group, trial: Trial) {
   require every door, link in network.links {
     trial == :without(door) or not is_way_out(link, group)
   }
