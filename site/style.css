@@ -78,7 +78,7 @@ html, body { background: var(--paper); }
 }
 
 @media print {
-  :root { --paper: white; }
+  :root { --paper: white; color-scheme: light; }
   .page { padding: 0; }
   .page > main { display: block; }
   .sidebar, .toolbar .actions { display: none; }

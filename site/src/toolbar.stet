@@ -3,6 +3,7 @@ import icons { Icon }
 import uploads
 import widgets/menus
 import ./inspection
+import ./map/panel
 import ./rules/samples { Sample }
 import ./starting_over
 import ./survey_files
@@ -34,7 +35,7 @@ pub view Toolbar() {
         <Icon name={icons.folder_open}/>
       </uploads.FileButton>
       <Tool label="Save to a file" icon={icons.download} on.click={survey_files.save()}/>
-      <Tool label="Print the report" icon={icons.printer} on.click={Window.print()}/>
+      <Tool label="Print the report" icon={icons.printer} on.click={print_report()}/>
     </div>
     <div class="actions">
       <menus.Menu class="ghost">
@@ -50,6 +51,15 @@ pub view Toolbar() {
       </button>
     </div>
   </header>
+}
+
+// The page can't be drawn again once it has asked to print, so the map is reset first.
+action print_report() {
+  skip if running
+
+  panel.reset_for_printing()
+  await next_draw()
+  Window.print()
 }
 
 view Tool(label: Str, icon: icons.Drawing, ...button) {

@@ -62,5 +62,5 @@ footer { border-top: 1px solid rgb(255 255 255 / 0.1); }
 
 @media print {
   .map { print-color-adjust: exact; }
-  .drill, .segmented { display: none; }
+  .drill, .segmented, .map :global(button) { display: none; }
 }

@@ -1,10 +1,27 @@
 // The map, with the controls for its fire drill.
 import icons { Icon }
-import extra/zoomable { Zoomable }
+import extra/zoomable { Zoom, Zoomable }
 import ../inspection
 import ../report/wording
 import ./diagram { Diagram }
 import ./drill
+
+var zoom = Zoom.new()
+
+// A printout has no controls to show that its map is of a full house, or of only a part of the
+// floor.
+pub fn reset_for_printing() {
+  drill.set_full_house(false)
+  drill.lose(none)
+  @zoom = Zoom.new()
+}
+
+task hear_the_browser_print {
+  loop {
+    await Window.wait_for(["beforeprint"])
+    reset_for_printing()
+  }
+}
 
 pub view MapPanel() {
   <section class="map dark" aria-label="Map">
@@ -34,7 +51,7 @@ pub view MapPanel() {
         <p>"The map grows as you answer, one door at a time."</p>
       </div>
     } else {
-      <Zoomable label="Map of the escape routes" most={5.0}><Diagram/></Zoomable>
+      <Zoomable label="Map of the escape routes" most={5.0} zoom={edit @zoom}><Diagram/></Zoomable>
       <footer>
         if not drill.usable_doors.is_empty() { <DrillControls/> }
         <Outcome/>

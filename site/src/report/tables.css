@@ -13,3 +13,10 @@ h2 { font-size: 1.15rem; }
 p { margin-bottom: 0.4rem; color: var(--muted-foreground); font-size: 0.9rem; }
 small { display: block; color: var(--muted-foreground); font-weight: 400; }
 .link { font-weight: 600; }
+
+/* Paper can't be scrolled, so whatever is too wide for the sheet has to wrap. */
+@media print {
+  .schedule :global(:is(th, th button)) { white-space: normal; }
+  .schedule :global(th svg) { display: none; }
+  .schedule :global(td.wrap) { min-width: 7rem; overflow-wrap: anywhere; }
+}

@@ -1,0 +1,110 @@
+// The report that the inspector hands over.
+import json
+import test_tabs { BrowserTab, css, open_tab, wait }
+import ./rules/code { Code }
+import ./rules/floor { Space }
+import ./rules/helpers { largest_floor }
+import ./rules/survey { Survey }
+import ./steps { advice, bottleneck, describe, limit, record_door }
+
+with test_tabs
+
+// A sheet of A4, less margins of a centimeter.
+const sheet_width = 718
+
+fn print(tab: BrowserTab) {
+  tab.resize(sheet_width, 1047)
+  tab.set_printing(true)
+}
+
+fn fits_the_sheet(tab: BrowserTab) -> Bool {
+  not tab.overflows_horizontally(css("html, .verdict article, .schedule"))
+    and tab.bounding_boxes(css("table, .diagram"))
+      .all(box => box.x >= 0.0 and box.x + box.width <= F64(sheet_width))
+}
+
+test "the printout has the floor's name, the findings, and every room and door" {
+  tab = open_tab("/")
+  print(tab)
+  expect tab.texts(css(".map h2, .limit h2")) == ["Headcount limit", "Alder Green Village Hall"]
+  expect limit(tab) == "340" and bottleneck(tab)[0] == "Losing door A"
+  expect advice(tab)[..2] == ["Add an exit of 900 mm to Main hall", "+180"]
+  expect tab.texts(css(".rooms tbody tr")) == [
+    "Main hall Standing crowd, 20.0 × 12.0 m 3 23.4 m 480 315 Losing door A",
+    "Meeting room Tables, 9.0 × 6.0 m 1 23.0 m 36 23 Losing door A",
+    "Kitchen Workplace, 6.0 × 4.0 m 1 19.4 m 4 2 Losing door A",
+  ]
+  expect tab.texts(css(".doors tbody tr"))[4..7] == [
+    "Door E Side passage → Meeting room 850 mm 170 23 depend on it 36 left behind",
+    "Door F Side passage → Kitchen 800 mm 160 2 depend on it 4 left behind",
+    "Door G Kitchen → outside 750 mm locked – –",
+  ]
+  expect tab.texts(css(".doors tbody tr")).size == 8 and fits_the_sheet(tab)
+}
+
+test "it says which figures it was tested against, and leaves out the controls" {
+  tab = open_tab("/")
+  tab.click("Sample code")
+  tab.type("Door width per person (mm)", "8")
+  tab.press("enter")
+  controls = [
+    ".sidebar",
+    ".toolbar button",
+    ".changes button",
+    ".map header button",
+    ".drill button",
+    ".map [aria-label='Zoom in']",
+  ]
+  expect controls.all(control => tab.is_visible(css(control)))
+    and not tab.is_visible(css(".print-only"))
+  print(tab)
+  expect not controls.any(control => tab.is_visible(css(control)))
+  expect limit(tab) == "212"
+    and tab.has_text(css(".print-only"), "Each person needs 8.0 mm of door")
+  expect tab.has_text(css(".page > footer"), "no substitute for a real fire code")
+}
+
+test "it shows the whole map at the limit, whatever drill was on the screen" {
+  tab = open_tab("/")
+  for _ in 0..2 {
+    tab.click("Full house")
+    tab.click("Each in turn")
+    tab.click("Zoom in")
+    print(tab)
+    wait(3s)
+    expect tab.texts(css(".outcome")) == ["With no door lost, everyone gets out: 340 people."]
+    expect tab.texts(css(".space .count"))[0] == "315 of 480" and fits_the_sheet(tab)
+    tab.set_printing(false)
+  }
+}
+
+test "the page's own button resets the drill too" {
+  tab = open_tab("/")
+  tab.click("Full house")
+  tab.click("Lose door A")
+  tab.click("Print the report")
+  expect tab.texts(css(".outcome")) == ["With no door lost, everyone gets out: 340 people."]
+}
+
+test "a walk-through that isn't finished doesn't print as if it were" {
+  tab = open_tab("/")
+  tab.click("New floor")
+  describe(tab, "Standing crowd", "", "10", "9.5")
+  record_door(tab, "900", "Outside")
+  print(tab)
+  expect tab.texts(css(".limit h2, .limit .figure")) == ["Limit so far", "60"]
+}
+
+test "the largest floor fits the sheet, even with the longest names" {
+  var floor = largest_floor(1, 26)
+  for index, space in largest_floor(1, 26).spaces {
+    floor.set_space(index, Space { ..space, name: "{"W".repeat(38)}{index}" })
+  }
+
+  tab = open_tab("/")
+  tab.store(:local, "survey", json.encode(Survey("W".repeat(60), floor, Code {})))
+  print(tab)
+  expect tab.texts(css(".rooms tbody tr")).size == 12
+    and tab.texts(css(".doors tbody tr")).size == 26
+  expect fits_the_sheet(tab)
+}
