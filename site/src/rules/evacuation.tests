@@ -59,6 +59,23 @@ test "at the limit all get out, and a lost door strands at most the allowance" (
   expect most_stranded(network, people) <= 60
 }
 
+// This would panic if the flow calculation's answer ever failed its check.
+test "under any code, a full house can be drilled, and loses no fewer than the limit's crowd" (
+  sketch: Sketch,
+  code: Code,
+) {
+  network = Network.of(sketch.floor(), Code {
+    ..code,
+    narrowest_door: 750,
+    longest_walk: 500,
+    longest_dead_end: 500,
+  })
+
+  at_the_limit = most_stranded(network, largest_crowd(network))
+  expect at_the_limit <= code.single_exit_allowance
+  expect most_stranded(network, network.places.map(place => Int(place.load))) >= at_the_limit
+}
+
 test "with no allowance nobody is stranded, but one more person would be" (sketch: Sketch) {
   code = Code {
     single_exit_allowance: 0,

@@ -65,10 +65,28 @@ pub fn next_question(floor: Floor) -> Question {
   :more_doors(space)
 }
 
+pub spec fn settles_a_twin(question: Question, given: Answer) -> Bool {
+  question is :seen_before(_, _) and given is :same_door(_) | :different_door
+}
+
 // Records an answer, and returns what to ask next. An answer to some other question is ignored.
 pub fn answer(edit floor: Floor, question: Question, given: Answer) -> Question {
   require question.fits(floor)
-  claim question is :seen_before(_, _) or doubles_no_doorway(old floor, floor)
+
+  // A second door comes between two spaces only when the inspector has said which doorway it is.
+  claim doubles_no_doorway(old floor, floor) or settles_a_twin(question, given)
+
+  // A doorway that's said to be one that's already recorded is then recorded once, at its worst.
+  claim if question is :seen_before(door, _) and given is :same_door(twin) and floor != old floor {
+    (again, first) = ((old floor).doors[door], (old floor).doors[twin])
+    floor.doors.size == (old floor).doors.size - 1 and every kept in floor.doors {
+      kept.letter != again.letter
+        and if kept.letter == first.letter {
+          kept.width == min(first.width, again.width)
+            and kept.is_locked == (first.is_locked or again.is_locked)
+        }
+    }
+  }
 
   match (question, given) {
     (:use(via), :use(use)) => :size(via, use)

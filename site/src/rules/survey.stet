@@ -24,7 +24,7 @@ pub fn Survey.new(title: Str, take floor: Floor, code: Code) -> Survey {
 }
 
 pub fn Survey.answer(edit self, given: Answer) {
-  claim old @question is :seen_before(_, _) or doubles_no_doorway(old @floor, @floor)
+  claim doubles_no_doorway(old @floor, @floor) or interview.settles_a_twin(old @question, given)
 
   next = interview.answer(edit @floor, @question, given)
   @question = fitting(next, @floor)
