@@ -249,15 +249,4 @@ pub proof fn trying_it_gives_the_limit(
   require found.is_true_of(floor, code) and found.change.turns(floor, after)
   require is_limit(Network.of(after, code), limit)
   claim limit == found.limit
-
-  prove every other: Floor {
-    if found.change.turns(floor, other) and is_limit(Network.of(other, code), found.limit) {
-      limit == found.limit
-    }
-  } by {
-    bolder_is_no_worse(floor, code, found.change, after, found.change, other)
-    bolder_is_no_worse(floor, code, found.change, other, found.change, after)
-    holds_no_more(Network.of(after, code), Network.of(other, code), found.limit)
-    holds_no_more(Network.of(other, code), Network.of(after, code), limit)
-  }
 }

@@ -84,10 +84,7 @@ proof fn the_boldest_cannot_be_beaten(
     }
   } by {
     match stand_in(change, floor, code) {
-      none => {
-        an_idle_change_is_no_better(floor, code, change, after)
-        holds_no_more(Network.of(after, code), Network.of(floor, code), most)
-      }
+      none => an_idle_change_is_no_better(floor, code, change, after)
       some(bolder) => {
         prove change.is_no_bolder_than(bolder) and trials.map(found => found.change).has(bolder)
         prove every found in trials {
@@ -130,16 +127,4 @@ proof fn a_bolder_trial_answers_for_it(
 proof fn a_full_floor_cannot_be_beaten(floor: Floor, code: Code, limit: Int) {
   require limit == floor.spaces.sum(space => network.floor_load(space, code))
   claim cannot_be_beaten(floor, code, limit)
-
-  prove every after: Floor {
-    if after.spaces == floor.spaces { holds_at_most(Network.of(after, code), limit) }
-  } by {
-    prove every people: List<Int> {
-      if is_safe(Network.of(after, code), people) { people.sum() <= limit }
-    } by {
-      prove every space in 0..people.size {
-        people[space] <= network.floor_load(floor.spaces[space], code)
-      }
-    }
-  }
 }

@@ -107,10 +107,8 @@ pub proof fn a_bottleneck_holds_every_crowd_down(
 
   count = network.places.size
   rooms_are_behind(network, allowed, bottleneck, bottleneck.rooms.size, count)
-  prove holds_back(network, allowed, bottleneck.cause, bottleneck.rooms[0])
   if bottleneck.cause is :squeeze(squeeze) {
     prove can_leave(network, squeeze.group, inside(squeeze.group, other))
-    prove inside(squeeze.group, other) <= inside(squeeze.group, allowed)
     prove empty_behind(network, other, bottleneck, count) + inside(squeeze.group, other)
       == empty_behind(network, allowed, bottleneck, count) + inside(squeeze.group, allowed)
   } else {
@@ -165,7 +163,6 @@ proof fn a_room_with_no_route_is_empty(network: Network, people: [Int], room: In
     }
   } by {
     guarantees.nothing_flows(network, group, :all_open)
-    prove can_leave(network, group, inside(group, people))
     sum_differs_at(
       range_list(0, people.size),
       room,
@@ -188,7 +185,6 @@ pub proof fn a_short_room_is_in_a_full_group(network: Network, allowed: List<Int
   }
 
   more = allowed.with_item_at(room, allowed[room] + 1)
-  prove more.sum() == allowed.sum() + 1 and not is_safe(network, more)
   prove every group: Group {
     inside(group, more) == inside(group, allowed) + if has(group, room) { 1 } else { 0 }
   } by {

@@ -19,12 +19,6 @@ pub fn broken_by(hint: Hint, caps: [Cap], low: [Int], high: [Int]) -> List<Cap> 
 
   var found = List<Cap>()
   for group in separate_parts(caps, hint.prices) {
-    invariant every people: List<Int> {
-      if is_at_most(low, people) and is_at_most(people, high) and respects(caps, people) {
-        respects(found, people)
-      }
-    }
-
     most = ceiling_of(group, caps, hint.prices, low, high)
     if F64(most) + tolerance < hinted_in(group, hint) { found.push(Cap { group, most }) }
   }
@@ -87,7 +81,6 @@ fn ceiling_of(group: Group, caps: [Cap], prices: [F64], low: [Int], high: [Int])
     }
 
     prove is_at_most(own_low, staying) and is_at_most(staying, own_high) and respects(caps, staying)
-    prove staying.sum() == inside(group, people)
   }
 
   most

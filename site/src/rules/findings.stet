@@ -144,8 +144,9 @@ fn cause_for(
   if not routes.is_within(found.walk, network.longest_walk) { return :long_walk }
   if not routes.is_within(found.dead_end, network.longest_dead_end) { return :long_dead_end }
 
-  // So the panic below can't happen.
   proof causes.a_short_room_is_in_a_full_group(network, allowed, room)
+
+  // So the panic below can't happen.
   prove any group in full { has(group, room) }
 
   group = full.first_where(group => groups.has(group, room))

@@ -137,7 +137,6 @@ proof fn a_move_leaves_enough(arcs: [Arc], waiting: [Int], goal: Int, index: Int
     }
   } by {
     one_is_moved(waiting, arc, set)
-    sum_with(arcs, index, used[index], other => other.capacity_out_of(set))
   }
 }
 
@@ -236,10 +235,7 @@ proof fn full_sets_surround(arcs: [Arc], waiting: [Int], goal: Int, node: Int, c
 
   claim is_surrounded(arcs, waiting, goal, node, count)
 
-  if count == 0 {
-    prove is_full(arcs, waiting, goal, 0) and surrounds(arcs, node, 0, 0)
-    return
-  }
+  if count == 0 { return }
 
   full_sets_surround(arcs, waiting, goal, node, count - 1)
   arc = arcs[count - 1]
@@ -257,8 +253,9 @@ proof fn full_sets_surround(arcs: [Arc], waiting: [Int], goal: Int, node: Int, c
       }
     } by {
       sets_add_up(arcs, waiting, earlier, entered)
+
+      // Their intersection can't be overfull, so their union has nothing to spare.
       prove is_full(arcs, waiting, goal, earlier | entered)
-      prove surrounds(arcs, node, count, earlier | entered)
     }
   }
 }

@@ -120,7 +120,6 @@ pub proof fn a_shortfall_is_stranded(
   claim shortfall(network, people, lost, group) <= routing.stranded.sum()
 
   places = range_list(0, people.size + 1)
-  prove not has(group, people.size)
   the_cleared_go_out(network, people, lost, routing, group)
   more_go_out_than_come_back(network, routing.through, group)
   prove every place in places {
@@ -129,10 +128,4 @@ pub proof fn a_shortfall_is_stranded(
   } by {
     a_place_receives_what_passes(network, people, lost, routing, group, place)
   }
-
-  sum_le(
-    places,
-    place => received(network, routing.through, group, place),
-    place => passing(network, group, place, trial_for(lost)),
-  )
 }

@@ -51,7 +51,6 @@ proof fn sum_le_but_one(count: Int, at: Int, f: fn(Int) -> Int, g: fn(Int) -> In
   claim range_list(0, count).sum(f) - f(at) <= range_list(0, count).sum(g) - g(at)
 
   sum_differs_at(range_list(0, count), at, f, index => if index == at { g(at) } else { f(index) })
-  sum_le(range_list(0, count), index => if index == at { g(at) } else { f(index) }, g)
 }
 
 // The floor as nodes and arcs. Each place is the node with its own number. A corridor also has a
@@ -138,7 +137,6 @@ proof fn sum_by_kinds(
       + range_list(0, spaces).sum(fourth)
       + term(2 * doors + 2 * spaces)
 
-  sum_goes_on(0, doors, term, first)
   sum_goes_on(doors, doors, term, second)
   sum_goes_on(2 * doors, spaces, term, third)
   sum_goes_on(2 * doors + spaces, spaces, term, fourth)
@@ -381,7 +379,6 @@ proof fn a_flow_is_a_routing(
   claim routing.stranded.sum() <= may_strand(network, lost)
 
   counts = counts_of(flow, network.links.size, people.size)
-  prove counts.fit(network, people, lost)
   prove every node in 0..flows.node_count {
     node == people.size
       or counts.send_from(network, people, lost, node) == (people.get(node) else 0)
@@ -597,11 +594,6 @@ proof fn more_go_out_than_come_back(network: Network, through: [Int], group: Gro
     place => received(network, through, group, place),
     door => places.sum(place => handed_over(network, through, group, place, door)),
   )
-  sum_le(
-    doors,
-    door => places.sum(place => taken_out(network, through, group, place, door)),
-    door => places.sum(place => handed_over(network, through, group, place, door)),
-  )
 }
 
 proof fn a_door_hands_over_what_it_takes(
@@ -661,12 +653,6 @@ proof fn a_place_receives_what_passes(
   sum_le(
     doors,
     door => handed_over(network, through, group, place, door),
-    door => carried(network, group, place, trial_for(lost), door),
-  )
-  sum_le(
-    doors,
-    door => handed_over(network, through, group, place, door),
     door => brought_into(place, network.links[door], through[door]),
   )
-  if place < people.size { prove is_cleared(network, people, routing, place) }
 }

@@ -71,13 +71,7 @@ fn search(
   claim steps_left <= old steps_left
   decreases steps_left
 
-  if not groups.is_within(tight, low) {
-    prove every people: List<Int> {
-      if is_at_most(low, people) { not respects(tight, people) }
-    }
-
-    return
-  }
+  if not groups.is_within(tight, low) { return }
 
   if steps_left == 0 { fail Unsettled {} }
   steps_left -= 1
