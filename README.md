@@ -43,11 +43,19 @@ The brief leaves some things open, and they were decided like this.
   exit of 900 mm. It goes wider only if the code needs that for a door to count. It can't know
   which spaces have an outside wall.
 - A floor has at most 12 spaces and 26 doors, since every group of spaces is tried.
+- If a door may be one that's already recorded, the page asks, whether the door was followed or
+  corrected on the map. Until that's answered, it's unexplored.
+- The search for the limit has 500 steps, and those for the door changes share another 500. If they
+  run out, the page says so, and gives no figure that it hasn't settled.
+- Printing resets the map to the whole floor, at the limit, with no door lost.
 
 ## What's proved
 
-[safety.stet](site/src/rules/safety.stet) defines a safe crowd, and
-[guarantees.stet](site/src/rules/guarantees.stet) has the brief's rules. For every floor and code:
+These hold for every floor and code. Those about the limit and the door changes hold whenever the
+page gives an answer. The proofs end at the figures, and say nothing of how they're worded or drawn.
+
+**The limit.** [safety.stet](site/src/rules/safety.stet) defines a safe crowd, and
+[guarantees.stet](site/src/rules/guarantees.stet) has the brief's rules.
 
 - The rooms' limits are safe together, and no safe crowd is larger than the headcount limit.
 - Widening a door never lowers the limit. Nor does unlocking or exploring one.
@@ -58,30 +66,72 @@ The brief leaves some things open, and they were decided like this.
   the allowance between them.
 - A room that holds more than the allowance can lose any one door, and its other doors still carry
   everyone in it.
-- Loads and capacities are whole people, rounded down.
 
-The proofs are about the calculations that finish. That the search finishes, and how soon, is only
-tested. The largest floors take about half a second after each change.
+**What was entered** ([fidelity.stet](site/src/rules/fidelity.stet),
+[routes.stet](site/src/rules/routes.stet)).
+
+- The allowance and both walking limits are the code's. A usable door joins the places that it was
+  recorded between. Loads, door capacities and corridor capacities are as many whole people as the
+  code's figures allow, and a space's crossing is its diagonal, rounded up to 0.1 m.
+- Each walk is the shortest there is. A space's number of routes is the fewest doorways out of any
+  set of spaces that it's in, and every set is considered.
+
+**Getting out** ([routing.stet](site/src/rules/routing.stet)).
+
+- A safe crowd can be sent outside, in whole people, with no door or corridor over its capacity.
+  With every door open nobody is left behind, and whichever door is lost, at most the allowance are.
+
+**The bottleneck** ([causes.stet](site/src/rules/causes.stet)).
+
+- The cause that's named applies to each of its rooms. If it's a squeeze, those spaces are as full as
+  their ways out allow, and the doors and corridors that are named are exactly those ways.
+- Any safe crowd leaves at least as many places empty there as it's said to keep out. The one that
+  keeps out most comes first, and together they add up to all the empty places.
+- That doesn't say that mending it alone would raise the limit, since another may be just as tight.
+
+**The door changes** ([advice.stet](site/src/rules/advice.stet)).
+
+- Each raises the limit, to just the figure that "Try it" then gives.
+- Of all the unlockings, widenings and new exits that are described above, none does better than the
+  first. If none is listed, none raises the limit.
+
+**One doorway** ([survey.stet](site/src/rules/survey.stet)).
+
+- No correction, removal or door change puts a second door between two spaces. Only an answer to
+  "Is it one that you've already recorded?" can. A door that's said to be the same is kept once, at
+  the narrower width, and locked if either sighting was.
+- The page takes the inspector's word for that answer, and for an exit or a room that's entered
+  twice. It also takes a file as it finds it.
+
+**The search** ends, within its steps. A step is one use of the simplex method. That's a count, and
+not a time.
+
+## What's checked on every call
+
+The map's drill and the doors table come from a flow calculation that isn't proved. Each answer is
+checked, and the page panics if it fails. One that passes is proved to keep every capacity, and to
+leave as few behind as any routing could.
 
 ## What's only tested
 
-- That a safe crowd can really be routed to the outside. The definition compares each group's people
-  with its ways out, so generated floors are checked against a separate flow calculation, which is
-  also what the map shows.
-- That the interview records what was answered, and records a doorway once when it's told that it
-  has been seen from both sides. The page has to take the inspector's word for that.
-- That each of the code's figures reaches the rule that uses it, and that a group's number is read as
-  the right spaces. The definition and the calculation share both.
-- The length of a space's diagonal, and the walks and the numbers of routes that are shown.
-- The bottleneck, the door changes, and how the limit is shared among rooms.
+- That the search settles, and how soon. Generated floors of the largest size take ten steps at most,
+  under generated codes, and nearly all take one. Timed by hand in Chromium, the largest floors take
+  from half a second to a second and a half after each change. A floor that was bred to be hard
+  (`hard_floors.tests`) can use up the steps, in about ten seconds.
+- That a space's number of routes is also how many can be walked with no doorway used twice.
+- That the interview otherwise records what was answered.
+- How the limit is shared among rooms, which bottleneck is named when several apply, the order of the
+  second and third door changes, and that a door is widened no more than it takes.
 - That removing a locked or unexplored door changes nothing.
-- All that's drawn, and saving, files and Undo. The printed layout has no test.
+- All that's worded and drawn, and saving, files and Undo.
+- The printed report: what's on it, and that it fits the width of A4. Where the sheets break has no
+  test.
 
 ## The code
 
 - `site/src/rules` has no vars or views. `headcount.stet` turns a floor into caps on groups of
-  spaces, and `sharing.stet` fills them by branch and bound. An unproved simplex method gives it
-  hints, which `ceiling.stet` turns into proved bounds.
+  spaces, and `sharing.stet` fills them by branch and cut. An unproved simplex method gives it
+  hints, which `ceiling.stet` and `cuts.stet` turn into proved bounds.
 - `site/src/walk` is the interview, `map` is the diagram and its drill, and `report` is the findings.
   `inspection.stet` holds the state.
 
