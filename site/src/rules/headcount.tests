@@ -75,6 +75,16 @@ test "separate rooms each have their own allowance, but one room can't claim two
   expect limit(floor_of(rooms, [(0, :outside, 900), (0, :outside, 900)]), narrow) == 90
 }
 
+// Each of the hall's exits carries 90. The back room is too long a dead end to hold anyone.
+test "a hall can't borrow the allowance of the room behind it" {
+  floor = floor_of(
+    [(:standing, 10, 10), (:standing, 18, 5)],
+    [(0, :outside, 900), (0, :outside, 900), (0, :space(1), 900)],
+  )
+
+  expect largest_crowd(Network.of(floor, Code { door_width_each: 10 })) == [90, 0]
+}
+
 // If every dead end had to share one allowance, some of these would take minutes to settle.
 test "the largest floors are settled quickly, even with narrow doors" {
   for seed in 0..24 {
