@@ -59,6 +59,15 @@ test "at the limit all get out, and a lost door strands at most the allowance" (
   expect most_stranded(network, people) <= 60
 }
 
+test "the rooms that hold more than the allowance can be emptied, whichever door is lost" (
+  sketch: Sketch,
+) {
+  code = Code { door_width_each: each(12, 20, 30), single_exit_allowance: each(30, 60) }
+  network = Network.of(sketch.floor(), code)
+  crowded = largest_crowd(network).map(count => if count > network.allowance { count } else { 0 })
+  expect most_stranded(network, crowded) == 0
+}
+
 // This would panic if the flow calculation's answer ever failed its check.
 test "under any code, a full house can be drilled, and loses no fewer than the limit's crowd" (
   sketch: Sketch,

@@ -91,16 +91,18 @@ pub proof fn a_corridor_is_shared(network: Network, group: Group, corridor: Int,
   sum_differs_at(places, corridor, place => passing(network, group, place, :all_open), place => 0)
 }
 
-// A room with more people than the allowance can lose any one door, and still get them all out.
-pub proof fn a_crowded_room_has_a_spare_exit(network: Network, room: Int, lost: Int) {
-  require 0 <= room < network.places.size and 0 <= lost < network.links.size
+// Rooms that each have more people than the allowance can lose any one door, and there's still a
+// way for all of them out of any group that they're in. So a door that leads nowhere is no spare.
+pub proof fn crowded_rooms_have_a_spare_exit(
+  network: Network,
+  rooms: Group,
+  group: Group,
+  lost: Int,
+) {
+  require is_group(network, group) and rooms & group == rooms and 0 <= lost < network.links.size
   claim if largest_crowd(network) returns crowd {
-    crowd[room] <= network.allowance
-      or crowd[room] <= outflow(network, groups.only(room), :without(lost))
-  }
-
-  alone(room, network.places.map(place => Int(min(place.load, network.allowance))))
-  prove every crowd: List<Int> {
-    if is_safe(network, crowd) { can_leave(network, groups.only(room), crowd[room]) }
+    if every room in 0..crowd.size { not has(rooms, room) or crowd[room] > network.allowance } {
+      inside(rooms, crowd) <= outflow(network, group, :without(lost))
+    }
   }
 }

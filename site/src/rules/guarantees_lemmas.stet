@@ -142,15 +142,3 @@ proof fn one_ration(network: Network, group: Group, doorway: Int) {
 
   sum_differs_at(places, beyond, place => passing(network, group, place, :rationed), place => 0)
 }
-
-proof fn alone(space: Int, people: [Int]) {
-  require 0 <= space < people.size <= 16
-  claim inside(groups.only(space), people) == people[space]
-
-  sum_differs_at(
-    range_list(0, people.size),
-    space,
-    other => if has(groups.only(space), other) { people[other] } else { 0 },
-    other => 0,
-  )
-}
