@@ -27,9 +27,10 @@ brackets are the sample code's.
 - **Walking.** A room stays empty if its nearest exit is too far (45 m), or if it's too far to an
   exit or a place with two independent routes (18 m). Routes are independent only if they share no
   doorway.
-- **Losing an exit.** Every group of spaces has to get its people out, and still do so when any one
+- **Losing an exit.** Every set of rooms has to get its people outside, and still do so when any one
   door is lost, indoors or out. A small crowd is excused from the loss: one that's within the
-  allowance (60) for each doorway out, and for each room.
+  allowance (60) for each doorway out, and for each room in the set. The rooms that it passes, or
+  that lie behind it, add nothing to that.
 
 The brief leaves some things open, and they were decided like this.
 
@@ -64,8 +65,8 @@ page gives an answer. The proofs end at the figures, and say nothing of how they
 - Rooms whose only ways out are into one corridor hold no more between them than it carries.
 - Spaces whose routes all pass through one doorway never count as having two, and hold no more than
   the allowance between them.
-- A room that holds more than the allowance can lose any one door, and its other doors still carry
-  everyone in it.
+- Rooms that each hold more than the allowance can lose any one door, and whichever spaces they then
+  pass through, the doors that are left carry everyone in them.
 
 **What was entered** ([fidelity.stet](site/src/rules/fidelity.stet),
 [routes.stet](site/src/rules/routes.stet)).

@@ -103,12 +103,12 @@ test "a floor that once froze the page is settled, with its door changes" {
   set_time_limit(120s)
   (floor, code) = hard_floors.half_people()
   tab = tab_showing(floor, code: code)
-  expect limit(tab) == "1,280" and advice(tab).size == 6
+  expect limit(tab) == "1,249" and advice(tab).size == 6
 }
 
 test "if the search gives up, the page gives no limit, and the floor can still be changed" {
   set_time_limit(5m)
-  (floor, code) = hard_floors.tangle(617)
+  (floor, code) = hard_floors.tangle(717)
   tab = tab_showing(floor, code: code)
   expect tab.has_text(css(".results > .alert"), "The limit couldn't be worked out")
   expect tab.count(css(".limit, .schedule")) == 0 and tab.count(css(".space")) == 12
@@ -116,9 +116,9 @@ test "if the search gives up, the page gives no limit, and the floor can still b
 
   // The limit is then settled, but there aren't enough steps to try every door.
   tab.click("Sample code")
-  tab.type("May depend on one doorway (people)", "619")
+  tab.type("May depend on one doorway (people)", "713")
   tab.press("enter")
-  expect limit(tab) == "2,340" and tab.count(css(".results > .alert")) == 0
+  expect limit(tab) == "4,647" and tab.count(css(".results > .alert")) == 0
   expect tab.texts(css(".changes h3")) == ["Couldn't be worked out"]
 }
 

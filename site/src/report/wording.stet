@@ -60,13 +60,13 @@ pub fn explanation(bottleneck: Bottleneck, floor: Floor, findings: Findings) -> 
 fn squeeze_explanation(squeeze: Squeeze, floor: Floor, findings: Findings) -> Text {
   network = findings.network
   rooms =
-    names_of(groups.members(squeeze.group).filter(space => network.places[space].load > 0), floor)
+    names_of(groups.members(squeeze.rooms).filter(space => network.places[space].load > 0), floor)
   ways = listed(squeeze.ways.map(way => "{way_name(way, floor)} ({people(way.capacity(network))})"))
   match squeeze.trial {
     :all_open => "Everyone in {rooms} has to get out by {ways}."
     :without(_) => "Everyone in {rooms} then has to get out by {ways}."
     :rationed if squeeze.ways is [:door(_)] => "Every route from {rooms} goes that way, and only {people(network.allowance)} may depend on one doorway."
-    :rationed => "The ways out of {rooms} can't cover for each other, so each doorway and each room is held to {people(network.allowance)}."
+    :rationed => "The ways out of {rooms} can't cover for each other, so the limit there is {people(squeeze.people)}. That allows {network.allowance} for each doorway and for each room."
   }
 }
 

@@ -1,3 +1,5 @@
+import ../rules/code { DoorWidth }
+import ../rules/floor { Beyond }
 import ../rules/helpers { Sketch, floor_of }
 
 fn told(floor: Floor, code: Code) -> List<Text> {
@@ -23,7 +25,19 @@ test "each reason for keeping a room empty gives its figures" {
 test "two doors that are too narrow to cover for each other" {
   floor = floor_of([(:standing, 8, 8)], [(0, :outside, 900), (0, :outside, 900)])
   expect told(floor, Code { door_width_each: 20 }) == [
-    "No spare exit. The ways out of Space 0 can't cover for each other, so each doorway and each room is held to 60 people.",
+    "No spare exit. The ways out of Space 0 can't cover for each other, so the limit there is 60 people. That allows 60 for each doorway and for each room.",
+  ]
+}
+
+test "a hall with a room behind it is told its own limit, and the one that they share" {
+  doors: List<(Int, Beyond, DoorWidth)> = [
+    (0, :outside, 900), (0, :outside, 900), (0, :space(1), 900),
+  ]
+  narrow = Code { door_width_each: 10 }
+  expect told(floor_of([(:standing, 10, 10), (:standing, 18, 5)], doors), narrow)[1]
+    == "Losing door A. Everyone in Space 0 then has to get out by door B (90 people)."
+  expect told(floor_of([(:standing, 10, 10), (:tables, 10, 9)], doors), narrow) == [
+    "No spare exit. The ways out of Space 0 and Space 1 can't cover for each other, so the limit there is 120 people. That allows 60 for each doorway and for each room.",
   ]
 }
 
@@ -34,7 +48,7 @@ test "a corridor isn't called a doorway" {
   )
 
   expect told(floor, Code { door_width_each: 16.3 }) == [
-    "No spare exit. The ways out of Space 0 can't cover for each other, so each doorway and each room is held to 60 people.",
+    "No spare exit. The ways out of Space 0 can't cover for each other, so the limit there is 60 people. That allows 60 for each doorway and for each room.",
   ]
 }
 

@@ -5,8 +5,8 @@ import ./groups { Group, has, inside }
 import ./guarantees
 import ./network { Network }
 import ./safety {
-  Trial, arriving, can_leave, can_walk, has_routes, is_group, is_safe, is_small, is_way_out,
-  outflow,
+  Trial, arriving, can_escape, can_leave, can_walk, has_routes, is_group, is_safe, is_small,
+  is_way_out, outflow,
 }
 
 // How many more a space's area has room for.
@@ -43,21 +43,22 @@ pub spec fn holds_back(network: Network, allowed: [Int], cause: findings.Cause, 
       network.longest_dead_end,
       doors,
     )
-    :squeeze(squeeze) => has(squeeze.group, room)
+    :squeeze(squeeze) => has(squeeze.rooms, room)
       and is_squeeze(network, squeeze)
-      and inside(squeeze.group, allowed) == squeeze.people
+      and inside(squeeze.rooms, allowed) == squeeze.people
   }
 }
 
-// One more person couldn't leave the group, and it's this trial, by these ways, that sets the
-// number.
+// One more person in its rooms couldn't leave the group, and it's this trial, by these ways, that
+// sets the number.
 pub spec fn is_squeeze(network: Network, squeeze: Squeeze) -> Bool {
-  (group, people, trial) = (squeeze.group, squeeze.people, squeeze.trial)
+  (rooms, group, people, trial) = (squeeze.rooms, squeeze.group, squeeze.people, squeeze.trial)
   is_group(network, group)
-    and not can_leave(network, group, people + 1)
+    and groups.is_part(rooms, group)
+    and not can_leave(network, rooms, group, people + 1)
     and are_the_ways(network, group, trial, squeeze.ways)
     and if trial == :rationed {
-      is_small(network, group, people) and not is_small(network, group, people + 1)
+      is_small(network, rooms, group, people) and not is_small(network, rooms, group, people + 1)
     } else {
       people == outflow(network, group, trial)
     }
@@ -87,7 +88,7 @@ pub spec fn way_by(network: Network, group: Group, trial: Trial, door: Int) -> W
 // The spaces that a bottleneck bears on: those behind a squeeze, and otherwise just its rooms.
 pub spec fn bears_on(bottleneck: Bottleneck, space: Int) -> Bool {
   if bottleneck.cause is :squeeze(squeeze) {
-    has(squeeze.group, space)
+    has(squeeze.rooms, space)
   } else {
     bottleneck.rooms.has(space)
   }
@@ -108,9 +109,9 @@ pub proof fn a_bottleneck_holds_every_crowd_down(
   count = network.places.size
   rooms_are_behind(network, allowed, bottleneck, bottleneck.rooms.size, count)
   if bottleneck.cause is :squeeze(squeeze) {
-    prove can_leave(network, squeeze.group, inside(squeeze.group, other))
-    prove empty_behind(network, other, bottleneck, count) + inside(squeeze.group, other)
-      == empty_behind(network, allowed, bottleneck, count) + inside(squeeze.group, allowed)
+    prove can_leave(network, squeeze.rooms, squeeze.group, inside(squeeze.rooms, other))
+    prove empty_behind(network, other, bottleneck, count) + inside(squeeze.rooms, other)
+      == empty_behind(network, allowed, bottleneck, count) + inside(squeeze.rooms, allowed)
   } else {
     prove every room in bottleneck.rooms { other[room] == 0 } by {
       if bottleneck.cause == :no_way_out { a_room_with_no_route_is_empty(network, other, room) }
@@ -181,7 +182,7 @@ pub proof fn a_short_room_is_in_a_full_group(network: Network, allowed: List<Int
   claim any group: Group {
     is_group(network, group)
       and has(group, room)
-      and not can_leave(network, group, inside(group, allowed) + 1)
+      and not can_escape(network, group, inside(group, allowed) + 1)
   }
 
   more = allowed.with_item_at(room, allowed[room] + 1)
@@ -197,8 +198,8 @@ pub proof fn a_short_room_is_in_a_full_group(network: Network, allowed: List<Int
   }
 }
 
-pub proof fn nobody_is_a_small_crowd(network: Network, group: Group) {
-  claim is_small(network, group, 0)
+pub proof fn nobody_is_a_small_crowd(network: Network, rooms: Group, group: Group) {
+  claim is_small(network, rooms, group, 0)
 
   prove every place in 0..=network.places.size { arriving(network, group, place, :rationed) >= 0 }
 }

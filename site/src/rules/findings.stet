@@ -3,11 +3,11 @@ import ./causes { empty_places, holds_back, is_bottleneck }
 import ./code { Code }
 import ./exits { Exits }
 import ./floor { Floor }
-import ./groups { Group, has, inside }
+import ./groups { Group, has, inside, is_part }
 import ./headcount
 import ./network { Network }
 import ./routes { Routes }
-import ./safety { Trial, can_leave, is_group, is_limit, is_safe }
+import ./safety { Trial, can_escape, can_leave, is_group, is_limit, is_safe }
 import ./sharing { Unsettled }
 import ./simplex
 
@@ -26,8 +26,9 @@ pub data Bottleneck { cause: Cause, rooms: List<Int>, kept_out: Int }
 
 pub type Cause = no_way_out | long_walk | long_dead_end | squeeze(Squeeze)
 
-// A group of spaces that has as many people as its ways out can take, in one of the trials.
-pub data Squeeze { group: Group, people: Int, trial: Trial, ways: List<Way> }
+// Some or all of a group's rooms, which have as many people as the ways out of that group can take
+// in one of the trials.
+pub data Squeeze { rooms: Group, group: Group, people: Int, trial: Trial, ways: List<Way> }
 
 // A corridor stands in for the doors onto it, if it carries fewer than they do.
 pub type Way = door(Int) | corridor(Int)
@@ -106,25 +107,27 @@ fn find_bottlenecks(network: Network, found: [Routes], allowed: List<Int>) -> Li
   bottlenecks.sorted_by(bottleneck => -bottleneck.kept_out)
 }
 
-spec fn is_full(network: Network, allowed: [Int], group: Group) -> Bool {
-  is_group(network, group) and not can_leave(network, group, inside(group, allowed) + 1)
+spec fn is_full(network: Network, allowed: [Int], rooms: Group) -> Bool {
+  is_group(network, rooms) and not can_escape(network, rooms, inside(rooms, allowed) + 1)
 }
 
-// The groups that can't take one more person, with the smallest first.
+// The sets of rooms that can't take one more person. Those that fill their own ways out come first,
+// since they take in everyone who shares those ways, and then the smallest.
 fn full_groups(network: Network, allowed: [Int]) -> List<Group> {
   proved require is_safe(network, allowed)
   claim every group: Group { result.has(group) == is_full(network, allowed, group) }
 
+  most = exits.most_in_each(network)
   var full = List<Group>()
   for group in 0..network.group_count() {
     invariant every done: Group {
       full.has(done) == (done < group and is_full(network, allowed, done))
     }
 
-    if groups.count_inside(group, allowed) == exits.most_in(network, group) { full.push(group) }
+    if groups.count_inside(group, allowed) == most[group] { full.push(group) }
   }
 
-  full.sorted_by(group => group.count_ones())
+  full.sorted_by(group => (most[group] < exits.most_in(network, group, group), group.count_ones()))
 }
 
 fn cause_for(
@@ -149,25 +152,39 @@ fn cause_for(
   // So the panic below can't happen.
   prove any group in full { has(group, room) }
 
-  group = full.first_where(group => groups.has(group, room))
+  rooms = full.first_where(group => groups.has(group, room))
     else panic("the largest crowd would have had one more in this room")
-  :squeeze(Squeeze.of(network, group))
+  group = tightest_group(network, rooms, groups.count_inside(rooms, allowed))
+  :squeeze(Squeeze.of(network, rooms, group))
 }
 
-fn Squeeze.of(network: Network, group: Group) -> Squeeze {
-  proved require is_group(network, group)
-  claim result.group == group and can_leave(network, group, result.people)
-  claim causes.is_squeeze(network, result)
+// The first group whose ways out hold these rooms to this many people.
+fn tightest_group(network: Network, rooms: Group, people: Int) -> Group {
+  proved require can_escape(network, rooms, people) and not can_escape(network, rooms, people + 1)
+  claim is_group(network, result) and is_part(rooms, result)
+  claim not can_leave(network, rooms, result, people + 1)
 
-  (found, people) = (Exits.of(network, group), exits.most_in(network, group))
-  proof causes.nobody_is_a_small_crowd(network, group)
+  for group in 0..network.group_count() {
+    if is_part(rooms, group) and exits.most_in(network, rooms, group) == people { return group }
+  }
+
+  panic("one more person could have escaped")
+}
+
+fn Squeeze.of(network: Network, rooms: Group, group: Group) -> Squeeze {
+  proved require is_group(network, group) and is_part(rooms, group)
+  claim result.rooms == rooms and result.group == group
+  claim can_leave(network, rooms, group, result.people) and causes.is_squeeze(network, result)
+
+  (found, people) = (Exits.of(network, group), exits.most_in(network, rooms, group))
+  proof causes.nobody_is_a_small_crowd(network, rooms, group)
   trial: Trial = match found.worst_loss {
     _ if people == found.all_open => :all_open
     some(door) if people == found.after_worst_loss and people > 0 => :without(door)
     else => :rationed
   }
 
-  Squeeze { group, people, trial, ways: ways_out(network, group, trial) }
+  Squeeze { rooms, group, people, trial, ways: ways_out(network, group, trial) }
 }
 
 fn ways_out(network: Network, group: Group, trial: Trial) -> List<Way> {

@@ -5,7 +5,14 @@ fn bottlenecks_of(floor: Floor) -> List<Bottleneck> { Findings.of(floor, Code {}
 test "the bottleneck is the doors that are left after the worst loss" {
   floor =
     floor_of([(:standing, 20, 12)], [(0, :outside, 900), (0, :outside, 1500), (0, :outside, 800)])
-  squeeze = Squeeze { group: 1, people: 340, trial: :without(1), ways: [:door(0), :door(2)] }
+  squeeze = Squeeze {
+    rooms: 1,
+    group: 1,
+    people: 340,
+    trial: :without(1),
+    ways: [:door(0), :door(2)],
+  }
+
   expect bottlenecks_of(floor)
     == [Bottleneck { cause: :squeeze(squeeze), rooms: [0], kept_out: 140 }]
 }
@@ -19,7 +26,14 @@ test "rooms that share a narrow corridor have one bottleneck" {
     ],
   )
 
-  squeeze = Squeeze { group: 0b11, people: 220, trial: :all_open, ways: [:corridor(2)] }
+  squeeze = Squeeze {
+    rooms: 0b11,
+    group: 0b11,
+    people: 220,
+    trial: :all_open,
+    ways: [:corridor(2)],
+  }
+
   expect bottlenecks_of(floor)
     == [Bottleneck { cause: :squeeze(squeeze), rooms: [0, 1], kept_out: 180 }]
 }
@@ -30,7 +44,7 @@ test "each room gets its own reason, and the one that keeps most people out come
     [(0, :outside, 900), (2, :outside, 900), (3, :outside, 900), (3, :outside, 900)],
   )
 
-  single_exit = Squeeze { group: 1, people: 60, trial: :rationed, ways: [:door(0)] }
+  single_exit = Squeeze { rooms: 1, group: 1, people: 60, trial: :rationed, ways: [:door(0)] }
   expect bottlenecks_of(floor).map(found => (found.cause, found.kept_out))
     == [(:long_dead_end, 400), (:no_way_out, 50), (:squeeze(single_exit), 40), (:long_walk, 20)]
 }
@@ -41,7 +55,7 @@ test "the bottlenecks account for everyone who's kept out, and their ways add up
     == findings.full_house().sum()
   for found in findings.bottlenecks {
     :squeeze(squeeze) = found.cause else continue
-    expect squeeze.people == groups.count_inside(squeeze.group, findings.allowed)
+    expect squeeze.people == groups.count_inside(squeeze.rooms, findings.allowed)
     if squeeze.trial == :rationed { continue }
     expect squeeze.ways.sum(way => way.capacity(findings.network)) == squeeze.people
   }

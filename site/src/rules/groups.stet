@@ -12,6 +12,8 @@ pub fn only(space: Int) -> Group {
   1 << space
 }
 
+pub fn is_part(part: Group, group: Group) -> Bool { part & group == part }
+
 pub fn members(group: Group) -> List<Int> {
   claim result == range_list(0, 16).filter(space => has(group, space))
 
@@ -21,6 +23,65 @@ pub fn members(group: Group) -> List<Int> {
   }
 
   found
+}
+
+// There's a value for each group of these spaces. This gives each group the least value of all the
+// groups that it's part of.
+pub fn least_around(values: [Int], spaces: Int) -> List<Int> {
+  proved require 0 <= spaces < 16 and values.size == 1 << spaces
+  claim result.size == values.size
+  claim every inner: Group {
+    if inner < values.size { is_least_around(values, inner, spaces, result[inner]) }
+  }
+
+  var least: List<Int> = values
+  for space in 0..spaces {
+    invariant least.size == values.size and every inner: Group {
+      if inner < values.size { is_least_around(values, inner, space, least[inner]) }
+    }
+
+    prove every inner: Group {
+      if inner < values.size {
+        is_least_around(values, inner, space + 1, min(least[inner], least[inner | only(space)]))
+      }
+    } by {
+      one_more_space(values, inner, space, least[inner], least[inner | only(space)])
+    }
+
+    least =
+      List.filled_by(least.size, group => min(least[group], least[Group(group) | only(space)]))
+  }
+
+  least
+}
+
+// The outer group is the inner one, with any of the first `spaces` spaces added.
+pub spec fn is_around(inner: Group, outer: Group, spaces: Int) -> Bool {
+  require 0 <= spaces < 16
+
+  is_part(inner, outer) and outer >> spaces == inner >> spaces
+}
+
+pub spec fn is_least_around(values: [Int], inner: Group, spaces: Int, least: Int) -> Bool {
+  require 0 <= spaces < 16
+
+  (any outer: Group {
+    is_around(inner, outer, spaces) and values.get(outer) == least
+  })
+    and every outer: Group {
+      if is_around(inner, outer, spaces) and outer < values.size { least <= values[outer] }
+    }
+}
+
+proof fn one_more_space(values: [Int], inner: Group, space: Int, without: Int, within: Int) {
+  require 0 <= space < 15 and is_least_around(values, inner, space, without)
+  require is_least_around(values, inner | only(space), space, within)
+  claim is_least_around(values, inner, space + 1, min(without, within))
+
+  prove every outer: Group {
+    is_around(inner, outer, space + 1)
+      == (is_around(inner, outer, space) or is_around(inner | only(space), outer, space))
+  }
 }
 
 pub data Cap { group: Group, most: Int }
@@ -55,6 +116,12 @@ pub fn is_within(caps: [Cap], people: [Int]) -> Bool {
   caps.all(cap => count_inside(cap.group, people) <= cap.most)
 }
 
+// A larger group has everyone that's in a part of it.
+pub proof fn a_part_has_fewer(part: Group, group: Group, people: [Int]) {
+  require is_part(part, group) and every count in people { count >= 0 }
+  claim inside(part, people) <= inside(group, people)
+}
+
 // Sending people home never breaks a cap.
 pub proof fn fewer_fit(group: Group, fewer: [Int], more: [Int]) {
   require is_at_most(fewer, more)
@@ -62,4 +129,5 @@ pub proof fn fewer_fit(group: Group, fewer: [Int], more: [Int]) {
 }
 
 expect members(0b1010) == [1, 3]
+expect least_around([9, 5, 8, 7], 2) == [5, 5, 7, 7]
 expect count_inside(0b101, [1, 20, 300]) == 301

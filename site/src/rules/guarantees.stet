@@ -88,7 +88,15 @@ pub proof fn a_corridor_is_shared(network: Network, group: Group, corridor: Int,
 
   places = range_list(0, network.places.size + 1)
 
+  prove every crowd: List<Int> {
+    if is_safe(network, crowd) { can_leave(network, group, group, inside(group, crowd)) }
+  }
+
   sum_differs_at(places, corridor, place => passing(network, group, place, :all_open), place => 0)
+}
+
+spec fn are_crowded(network: Network, rooms: Group, crowd: [Int]) -> Bool {
+  every room in 0..crowd.size { not has(rooms, room) or crowd[room] > network.allowance }
 }
 
 // Rooms that each have more people than the allowance can lose any one door, and there's still a
@@ -99,10 +107,21 @@ pub proof fn crowded_rooms_have_a_spare_exit(
   group: Group,
   lost: Int,
 ) {
-  require is_group(network, group) and rooms & group == rooms and 0 <= lost < network.links.size
+  require is_group(network, group)
+    and groups.is_part(rooms, group)
+    and 0 <= lost < network.links.size
   claim if largest_crowd(network) returns crowd {
-    if every room in 0..crowd.size { not has(rooms, room) or crowd[room] > network.allowance } {
+    if are_crowded(network, rooms, crowd) {
       inside(rooms, crowd) <= outflow(network, group, :without(lost))
     }
+  }
+
+  prove every crowd: List<Int> {
+    if is_safe(network, crowd) and are_crowded(network, rooms, crowd) {
+      inside(rooms, crowd) <= outflow(network, group, :without(lost))
+    }
+  } by {
+    crowded_rooms_are_not_small(network, rooms, crowd)
+    prove can_leave(network, rooms, group, inside(rooms, crowd))
   }
 }

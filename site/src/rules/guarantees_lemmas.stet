@@ -27,11 +27,9 @@ pub proof fn stays_safe(narrow: Network, wide: Network, people: [Int]) {
   }
 
   prove every group: Group {
-    if is_group(narrow, group) { can_leave(wide, group, inside(group, people)) }
+    every trial: Trial { outflow(narrow, group, trial) <= outflow(wide, group, trial) }
   } by {
-    prove every trial: Trial { outflow(narrow, group, trial) <= outflow(wide, group, trial) } by {
-      outflow_grows(narrow, wide, group, trial)
-    }
+    outflow_grows(narrow, wide, group, trial)
   }
 }
 
@@ -141,4 +139,9 @@ proof fn one_ration(network: Network, group: Group, doorway: Int) {
   }
 
   sum_differs_at(places, beyond, place => passing(network, group, place, :rationed), place => 0)
+}
+
+proof fn crowded_rooms_are_not_small(network: Network, rooms: Group, crowd: [Int]) {
+  require crowd.size == network.places.size and are_crowded(network, rooms, crowd)
+  claim inside(rooms, crowd) == 0 or inside(rooms, crowd) > safety.allowance_of(network, rooms)
 }

@@ -55,23 +55,23 @@ pub fn empty_corridors() -> (Floor, Code) {
   (floor, lenient_code(27.7, 229))
 }
 
-// Cuts don't help here. With an allowance of 617 it would take 591 steps, with 619 it takes 255,
-// and with 618 it takes one.
+// Cuts don't help here. With an allowance of 717 it runs out of steps, with 713 it takes 445, and
+// with 714 it takes one.
 pub fn tangle(allowance: Allowance) -> (Floor, Code) {
   floor = floor_of(
     [
-      (:standing, 20, 200), (:standing, 20, 41.3), (:standing, 20, 177.2), (:standing, 20, 6.1),
-      (:standing, 20, 200), (:standing, 20, 2.2), (:standing, 20, 0.5), (:standing, 20, 0.6),
-      (:standing, 20, 1), (:standing, 20, 0.7), (:standing, 20, 0.5), (:standing, 20, 0.5),
+      (:standing, 20, 19), (:corridor, 20, 128.4), (:standing, 20, 18.2), (:standing, 20, 13.7),
+      (:standing, 20, 25.2), (:standing, 20, 84.7), (:standing, 20, 3.1), (:standing, 20, 9.7),
+      (:standing, 20, 191.5), (:corridor, 20, 14.4), (:standing, 20, 14.5), (:standing, 20, 169.1),
     ],
     [
-      (2, :space(0), 1399), (0, :outside, 4623), (1, :outside, 525), (2, :space(1), 589),
-      (0, :outside, 6000), (1, :space(0), 301), (3, :space(0), 302), (0, :outside, 305),
-      (0, :space(5), 1267), (4, :outside, 5822), (3, :space(2), 300), (4, :outside, 1366),
-      (4, :space(5), 5997), (5, :outside, 1099), (10, :space(5), 643), (9, :space(8), 3089),
-      (5, :outside, 300), (3, :space(5), 452), (11, :space(8), 448), (7, :space(1), 643),
-      (6, :space(4), 3031), (6, :space(8), 2378), (6, :space(8), 311), (6, :space(7), 1690),
-      (7, :space(6), 1211),
+      (3, :space(11), 3727), (1, :outside, 2445), (11, :space(6), 1385), (8, :space(3), 3727),
+      (9, :space(3), 5819), (6, :space(4), 5522), (6, :space(5), 1444), (0, :outside, 360),
+      (8, :space(1), 2589), (5, :outside, 1795), (8, :outside, 2923), (9, :outside, 4980),
+      (10, :space(6), 3119), (8, :outside, 5830), (10, :outside, 4965), (1, :space(2), 2349),
+      (9, :space(1), 3387), (6, :space(11), 3730), (1, :outside, 772), (3, :outside, 3154),
+      (1, :outside, 3192), (6, :space(0), 4169), (5, :outside, 2965), (8, :outside, 4813),
+      (7, :outside, 1199),
     ],
   )
 

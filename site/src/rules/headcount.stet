@@ -5,7 +5,7 @@ import ./floor { Floor }
 import ./groups { Cap, Group, inside, is_at_most, respects }
 import ./network { Network }
 import ./routes
-import ./safety { all_can_leave, can_leave, is_group, is_limit, is_safe }
+import ./safety { all_can_escape, can_escape, is_group, is_limit, is_safe }
 import ./sharing { Unsettled }
 import ./simplex
 
@@ -73,33 +73,80 @@ fn room_for_people(network: Network) -> List<Int> {
   })
 }
 
-// A cap for each group of spaces that can't get everyone out when it's full.
+// A cap for each set of rooms that can't get everyone out when it's full.
 fn caps_that_matter(network: Network, room: [Int]) -> List<Cap> {
   claim every cap in result { cap.most >= 0 }
   claim every people: List<Int> {
-    if is_at_most(people, room) { respects(result, people) == all_can_leave(network, people) }
+    if is_within_room(people, room) { respects(result, people) == all_can_escape(network, people) }
   }
 
+  most = exits.most_in_each(network)
   var caps = List<Cap>()
-  for group in 0..network.group_count() {
+  for group in reverse 0..network.group_count() {
+    invariant every cap in caps { cap.group < most.size and cap.most == most[cap.group] }
     invariant every people: List<Int> {
-      if is_at_most(people, room) {
-        respects(caps, people) == every done: Group {
-          if done < group { can_leave(network, done, inside(done, people)) }
-        }
+      if is_within_room(people, room) and respects(caps, people) {
+        are_kept_above(most, people, group)
       }
     }
 
-    most = exits.most_in(network, group)
+    spec before = caps
+    if matters(network, most, room, group) { caps.push(Cap { group, most: most[group] }) }
     prove every people: List<Int> {
-      if is_at_most(people, room) {
-        inside(group, people) <= inside(group, room)
-          and can_leave(network, group, inside(group, people)) == (inside(group, people) <= most)
+      if is_within_room(people, room) and respects(caps, people) {
+        are_kept_above(most, people, Int(group) - 1)
+      }
+    } by {
+      prove respects(before, people)
+      prove are_kept_above(most, people, group) and inside(group, people) <= most[group]
+    }
+  }
+
+  prove every people: List<Int> {
+    all_can_escape(network, people) == are_kept_above(most, people, -1)
+  } by {
+    prove every rooms: Group {
+      if is_group(network, rooms) {
+        can_escape(network, rooms, inside(rooms, people)) == (inside(rooms, people) <= most[rooms])
       }
     }
-
-    if most < groups.count_inside(group, room) { caps.push(Cap { group, most }) }
   }
 
   caps
+}
+
+spec fn is_within_room(people: [Int], room: [Int]) -> Bool {
+  (every count in people { count >= 0 }) and is_at_most(people, room)
+}
+
+// No group with a higher number than this has more people than its most.
+spec fn are_kept_above(most: [Int], people: [Int], number: Int) -> Bool {
+  every group: Group {
+    if number < group < most.size { inside(group, people) <= most[group] }
+  }
+}
+
+// A group needs no cap if a larger one may hold no more. Thousands can tie in that way, and the
+// simplex method would use up its pivots going from one to another.
+fn matters(network: Network, most: [Int], room: [Int], group: Group) -> Bool {
+  proved require group < most.size == network.group_count()
+  claim result or every people: List<Int> {
+    if is_within_room(people, room) and are_kept_above(most, people, group) {
+      inside(group, people) <= most[group]
+    }
+  }
+
+  for space in 0..network.places.size {
+    larger = group | groups.only(space)
+    if larger == group or most[larger] > most[group] { continue }
+    prove every people: List<Int> {
+      if is_within_room(people, room) { inside(group, people) <= inside(larger, people) }
+    } by {
+      groups.a_part_has_fewer(group, larger, people)
+    }
+
+    return false
+  }
+
+  most[group] < groups.count_inside(group, room)
 }

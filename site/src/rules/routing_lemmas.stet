@@ -6,7 +6,7 @@ proof fn those_who_can_leave_fall_little_short(
   count: Int,
   lost: Int,
 ) {
-  require can_leave(network, group, count)
+  require can_leave(network, group, group, count)
   claim count <= outflow(network, group, :without(lost)) + network.allowance
 
   if 0 <= lost < network.links.size {

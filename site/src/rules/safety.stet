@@ -1,6 +1,6 @@
 // What it means for a crowd to be safe on a floor. None of this runs: it's the definition that the
 // headcount is proved against, so it's written to be read and not to be quick.
-import ./groups { Group, has, inside }
+import ./groups { Group, has, inside, is_part }
 import ./network { Link, Network }
 
 // In the trial that's `rationed`, every door is open, but takes no more people than the allowance.
@@ -34,17 +34,33 @@ pub spec fn outflow(network: Network, group: Group, trial: Trial) -> Int {
   range_list(0, network.places.size + 1).sum(place => passing(network, group, place, trial))
 }
 
-// A crowd needs no spare exit if it's within the allowance for each doorway and for each room.
-pub spec fn is_small(network: Network, group: Group, count: Int) -> Bool {
-  small_crowds = network.places.map(place => Int(min(place.load, network.allowance)))
-  count <= outflow(network, group, :rationed) and count <= inside(group, small_crowds)
+// The most people that these rooms can hold within the allowance for each.
+pub spec fn allowance_of(network: Network, rooms: Group) -> Int {
+  inside(rooms, network.places.map(place => Int(min(place.load, network.allowance))))
 }
 
-// They all get out, and unless they're a small crowd, they still do whichever door is lost.
-pub spec fn can_leave(network: Network, group: Group, count: Int) -> Bool {
+// A crowd needs no spare exit if it's within the allowance for each doorway out of the group, and
+// for each of the rooms that it's in.
+pub spec fn is_small(network: Network, rooms: Group, group: Group, count: Int) -> Bool {
+  count <= outflow(network, group, :rationed) and count <= allowance_of(network, rooms)
+}
+
+// This many people, from some of a group's rooms, all get out of the group. Unless they're a small
+// crowd, they still do whichever door is lost.
+pub spec fn can_leave(network: Network, rooms: Group, group: Group, count: Int) -> Bool {
   count <= outflow(network, group, :all_open)
-    and (is_small(network, group, count)
+    and (is_small(network, rooms, group, count)
       or every door in 0..network.links.size { count <= outflow(network, group, :without(door)) })
+}
+
+// To get outside they have to leave every group that their rooms are part of. The other rooms that
+// are in it don't make them a smaller crowd.
+pub spec fn can_escape(network: Network, rooms: Group, count: Int) -> Bool {
+  every group: Group {
+    if is_group(network, group) and is_part(rooms, group) {
+      can_leave(network, rooms, group, count)
+    }
+  }
 }
 
 // Whether the group has only spaces that are on this floor.
@@ -105,20 +121,20 @@ pub spec fn is_near_enough(network: Network, space: Int) -> Bool {
     and can_walk(network, ends_of_dead_ends(network), space, network.longest_dead_end, doors)
 }
 
-pub spec fn all_can_leave(network: Network, people: [Int]) -> Bool {
-  every group: Group {
-    if is_group(network, group) { can_leave(network, group, inside(group, people)) }
+pub spec fn all_can_escape(network: Network, people: [Int]) -> Bool {
+  every rooms: Group {
+    if is_group(network, rooms) { can_escape(network, rooms, inside(rooms, people)) }
   }
 }
 
-// Nobody is crowded or too far from an exit, and every group of spaces has enough ways out.
+// Nobody is crowded or too far from an exit, and every set of rooms has enough ways out.
 pub spec fn is_safe(network: Network, people: [Int]) -> Bool {
   people.size == network.places.size
     and (every space in 0..people.size {
       0 <= people[space] <= network.places[space].load
         and (people[space] == 0 or is_near_enough(network, space))
     })
-    and all_can_leave(network, people)
+    and all_can_escape(network, people)
 }
 
 pub spec fn holds_at_most(network: Network, count: Int) -> Bool {
