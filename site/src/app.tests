@@ -40,6 +40,12 @@ test "a change raises the limit as it said it would, and can be undone and redon
   expect limit(tab) == "460"
 }
 
+test "a double click tries only the change that was clicked" {
+  tab = open_tab("/")
+  tab.double_click("Try it: Unlock door G")
+  expect limit(tab) == "460" and tab.count(css(".door")) == 8
+}
+
 test "with enough ways out, the floor area is the limit" {
   tab = open_tab("/")
   tab.click("Try it: Add an exit of 900 mm to Main hall")
