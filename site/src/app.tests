@@ -1,9 +1,10 @@
 import json
-import test_tabs { BrowserTab, css, open_tab }
+import test_tabs { BrowserTab, css, open_tab, wait }
 import ./rules/code { Code }
 import ./rules/floor { Floor }
 import ./rules/hard_floors
-import ./rules/helpers { largest_floor }
+import ./rules/helpers { floor_of, largest_floor }
+import ./rules/samples { Sample }
 import ./rules/survey { Survey }
 import ./steps { advice, bottleneck, limit, open_example }
 
@@ -95,6 +96,61 @@ fn tab_showing(floor: Floor, code: Code = Code {}) -> BrowserTab {
   tab = open_tab("/")
   tab.store(:local, "survey", json.encode(Survey("Stored", copy floor, code)))
   tab
+}
+
+// What's saved after a press, which is then undone.
+fn saved_after(tab: BrowserTab, press: fn()) -> Text? {
+  press()
+  wait(1s)
+  saved = tab.stored(:local, "survey")
+  tab.click("Undo")
+  wait(1s)
+  saved
+}
+
+fn expect_one_change(tab: BrowserTab, target: Str) {
+  before = tab.stored(:local, "survey")
+  once = saved_after(tab, () => tab.click(target))
+  expect once != before and saved_after(tab, () => tab.double_click(target)) == once
+  expect tab.stored(:local, "survey") == before
+}
+
+// In the first hall, the best change is a new exit both before and after it's made.
+test "a double click on any door change does what one click does" {
+  set_time_limit(120s)
+  tab = tab_showing(
+    each(
+      floor_of(
+        [(:standing, 20, 20)],
+        [(0, :outside, 3000), (0, :outside, 3000), (0, :outside, 3000)],
+      ),
+      Sample.village_hall.floor(),
+      Sample.cellar.floor(),
+    ),
+    code: Code { door_width_each: 10 },
+  )
+  expect advice(tab).size > 0
+  for instruction in tab.texts(css(".changes .instruction")) {
+    expect_one_change(tab, "Try it: {instruction}")
+  }
+}
+
+test "a double click on any answer does what one click does" {
+  set_time_limit(120s)
+  tab = tab_showing(
+    floor_of(
+      [(:standing, 10, 10), (:tables, 5, 5)],
+      [(0, :unexplored, 900), (1, :unexplored, 900), (1, :unexplored, 900)],
+    )
+  )
+  for answer in [
+    "Follow door A", "Into Space 1", "Yes, it's door B", "Follow door C", "Somewhere new",
+    "Storage", "Back", "Back", "Outside",
+  ] {
+    expect_one_change(tab, answer)
+    tab.click(answer)
+    wait(1s)
+  }
 }
 
 test "the largest floor is shown in full" {
