@@ -63,9 +63,8 @@ view BestChanges() {
       <p>"Trying every door would take too long on this floor. Pick one on the map to try it."</p>
     } else if inspection.suggestions is some(suggestions) and not suggestions.is_empty() {
       <ol tabindex="-1">
-        for rank, suggestion in suggestions key rank {
-          <Advice suggestion={suggestion}/>
-        }
+        // Each gets a button of its own, so that a double click can't go on to try the next.
+        for suggestion in suggestions key suggestion { <Advice suggestion={suggestion}/> }
       </ol>
     } else if @full_house == 0 {
       <h3>"Nothing yet"</h3>
