@@ -28,6 +28,23 @@ test "rooms that share a corridor share its capacity, in whole people" {
   expect largest_crowd(Network.of(floor, Code { corridor_width_each: 7 })) == [79, 78, 0]
 }
 
+// The first four spaces hold most if they share unevenly, and no door joins them to the rest.
+test "an uneven split in one wing doesn't upset the shares in another" {
+  floor = floor_of(
+    [
+      (:standing, 14, 9), (:workplace, 8, 11), (:standing, 9, 9), (:standing, 14, 5),
+      (:standing, 10, 10), (:standing, 10, 10), (:corridor, 10, 1.1),
+    ],
+    [
+      (0, :space(1), 1800), (0, :space(2), 800), (2, :space(3), 850), (0, :outside, 1800),
+      (3, :outside, 1500), (4, :space(6), 1200), (4, :space(6), 1200), (5, :space(6), 1200),
+      (5, :space(6), 1200), (6, :outside, 1800), (6, :outside, 1800),
+    ],
+  )
+
+  expect crowd_of(floor)[4..] == [110, 110, 0]
+}
+
 test "rooms behind one doorway share its allowance, however many doors lead to it" {
   floor = floor_of(
     [(:standing, 8, 5), (:standing, 8, 5), (:corridor, 4, 3)],
