@@ -36,3 +36,24 @@ test "it finds as many as trying every way does" (pairs: List<(FewSpaces, Few)>,
 
   expect shared(caps, room.map(most => Int(most))).sum() == most_found
 }
+
+type Many = Int where 0 <= it <= 300
+type SixSpaces = Group where it < 64
+
+test "no place could be handed to a room that would still be the emptier of the two" (
+  pairs: List<(SixSpaces, Many)>,
+  sizes: [Many; 6],
+) {
+  (caps, room) =
+    (caps_of(pairs.map(((group, most)) => (Group(group), Int(most)))), sizes.map(most => Int(most)))
+  people = shared(caps, room)
+  for giver in 0..6 {
+    for taker in 0..6 {
+      var moved = copy people
+      moved[giver] -= 1
+      moved[taker] += 1
+      is_fairer = moved[taker] * room[giver] < people[giver] * room[taker]
+      expect not (is_fairer and groups.is_within(caps, moved))
+    }
+  }
+}
