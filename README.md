@@ -36,7 +36,8 @@ The brief leaves some things open, and they were decided like this.
 
 - One set of room limits has to survive every loss. That's stricter than taking the worst loss by
   itself, which would let one room's spare exit count for another. Rooms that compete get shares in
-  proportion to their loads, unless an uneven split holds more.
+  proportion to their loads, as far as the doors allow and the limit doesn't fall. No room keeps a
+  place that could safely be handed to an emptier one.
 - The page doesn't ask where a door is in its wall, so each space on a route is crossed from corner
   to corner. The walk is to the nearest exit with every door open, and isn't measured again after a
   loss. Doors work in both directions, and a route may pass through another room.

@@ -1,4 +1,4 @@
-// Quick ways to fill spaces under some caps. Neither is sure to fit the most people.
+// Quick ways to fill spaces under some caps. None is sure to fit the most people.
 import ./groups { Cap }
 
 // Even the largest room is full in a few hundred rounds, and any answer will do as a proposal.
@@ -29,6 +29,22 @@ pub fn topped_up(caps: [Cap], room: [Int], take people: List<Int>) -> List<Int> 
   crowd.people
 }
 
+// Hands places from fuller spaces to emptier ones for as long as the caps allow. The total stays
+// the same.
+pub fn leveled(caps: [Cap], room: [Int], take people: List<Int>) -> List<Int> {
+  var crowd = Filling.of(caps, people)
+  for _ in 0..max_rounds {
+    before = copy crowd.people
+    for giver in 0..room.size {
+      for taker in 0..room.size { crowd.hand_over(caps, room, giver, taker) }
+    }
+
+    if crowd.people == before { break }
+  }
+
+  crowd.people
+}
+
 // `slack` is how many more each cap allows.
 type Filling { people: List<Int>, slack: List<Int> }
 
@@ -50,4 +66,21 @@ fn Filling.add(edit self, caps: [Cap], space: Int, count: Int) {
   for index, cap in caps {
     if groups.has(cap.group, space) { @slack[index] -= count }
   }
+}
+
+// Moves as many as would leave the two spaces about as full as each other.
+fn Filling.hand_over(edit self, caps: [Cap], room: [Int], giver: Int, taker: Int) {
+  lead = @people[giver] * room[taker] - @people[taker] * room[giver]
+  if lead <= room[giver] { return }
+
+  var count = max(lead / (room[giver] + room[taker]), 1)
+  for index, cap in caps {
+    if groups.has(cap.group, taker) and not groups.has(cap.group, giver) {
+      count = min(count, @slack[index])
+      if count == 0 { return }
+    }
+  }
+
+  @add(caps, giver, -count)
+  @add(caps, taker, count)
 }

@@ -34,7 +34,12 @@ pub fn fullest(caps: [Cap], room: [Int], edit steps_left: Size) -> List<Int> fai
   // The search keeps the first answer that it can't beat, so an even one wins any tie.
   consider(caps, room, filling.evenly(caps, room), edit best)
   search(caps, room, caps, nobody, room, edit best, edit steps_left)
-  best
+
+  // Any other answer may be uneven even where that gains nothing. Leveled, it wins the tie too.
+  var shared = copy nobody
+  consider(caps, room, filling.leveled(caps, room, copy best), edit shared)
+  consider(caps, room, best, edit shared)
+  shared
 }
 
 // Branch and cut: afterward, nothing with from `low` to `high` people in each space beats `best`.
