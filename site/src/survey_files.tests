@@ -1,4 +1,4 @@
-import test_tabs { css, open_tab }
+import test_tabs { BrowserTab, css, open_tab }
 import ./steps { limit, open_example }
 
 with test_tabs
@@ -27,4 +27,26 @@ test "a file that isn't a floor, or has a door from nowhere, changes nothing" {
     expect tab.count(css(".toast[data-kind=error]")) > 0
     expect limit(tab) == "340" and tab.is_disabled("Undo")
   }
+}
+
+fn with_a_file_to_open() -> BrowserTab {
+  tab = open_tab("/")
+  tab.click("Save to a file")
+  tab.add_file("hall.json", "application/json", tab.downloads()[0].body)
+  tab
+}
+
+fn edit_the_code(tab: BrowserTab) {
+  tab.click("Sample code")
+  tab.type("Door width per person (mm)", "8")
+  tab.press("enter")
+}
+
+test "it asks before a file replaces a code that was edited" {
+  tab = with_a_file_to_open()
+  edit_the_code(tab)
+  tab.type(css("input[type=file]"), "hall.json")
+  expect limit(tab) == "212" and tab.has_text(css("dialog"), "its own code")
+  tab.click("Replace")
+  expect limit(tab) == "340"
 }
