@@ -50,3 +50,23 @@ test "it asks before a file replaces a code that was edited" {
   tab.click("Replace")
   expect limit(tab) == "340"
 }
+
+test "whatever replaces the survey, it asks just when the floor or the code would be lost" {
+  (has_own_floor, has_own_code) = (each(false, true), each(false, true))
+  way = each("file", "example", "new floor")
+  tab = with_a_file_to_open()
+  if has_own_floor { tab.click("Try it: Unlock door G") }
+  if has_own_code { edit_the_code(tab) }
+  match way {
+    "file" => tab.type(css("input[type=file]"), "hall.json")
+    "example" => open_example(tab, "The Cellar Club")
+    else => tab.click("New floor")
+  }
+
+  warning = tab.texts(css("dialog")).join("")
+  if not warning.is_empty() { tab.click("Replace") }
+  tab.click("Sample code")
+  has_lost_code = has_own_code and tab.value("Door width per person (mm)") != "8.0"
+  expect warning.contains("one floor at a time") == has_own_floor
+  expect warning.contains("its own code") == has_lost_code
+}
