@@ -49,6 +49,8 @@ The brief leaves some things open, and they were decided like this.
   corrected on the map. Until that's answered, it's unexplored.
 - The search for the limit has 500 steps, and those for the door changes share another 500. If they
   run out, the page says so, and gives no figure that it hasn't settled.
+- A file brings its own code, and a new floor or an example keeps the one that's open. The page asks
+  before it replaces a floor or a code that isn't the sample.
 - Printing resets the map to the whole floor, at the limit, with no door lost.
 
 ## What's proved

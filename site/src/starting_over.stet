@@ -1,6 +1,7 @@
 // Replaces the survey that's open, asking first if that would lose someone's work.
 import widgets/dialog
 import ./inspection
+import ./rules/code { Code }
 import ./rules/floor { Floor }
 import ./rules/samples { Sample }
 import ./rules/survey { Survey }
@@ -13,16 +14,25 @@ pub fn with_sample(sample: Sample) { with_floor(sample.title, sample.floor()) }
 action with_floor(title: Text, floor: Floor) {
   skip if running
 
-  if not await may_replace() { return }
+  if not await may_replace(copy inspection.code) { return }
   inspection.change(survey => survey = Survey(title, copy floor, survey.code))
   if floor.spaces.is_empty() { Window.focus("question") }
 }
 
-pub fn may_replace() -> Bool {
-  if inspection.is_sample or inspection.floor.spaces.is_empty() { return true }
+pub fn may_replace(next_code: Code) -> Bool {
+  var losses = List<Text>()
+  if not inspection.is_sample and not inspection.floor.spaces.is_empty() {
+    losses.push("This browser keeps one floor at a time.")
+  }
+
+  if inspection.code != Code {} and inspection.code != next_code {
+    losses.push("The file brings its own code, in place of the one that you have now.")
+  }
+
+  if losses.is_empty() { return true }
   await dialog.confirm(
     "Replace “{inspection.current.title}”?",
-    detail: "This browser keeps one floor at a time. Undo can bring it back until you close the page.",
+    detail: "{losses.join(" ")} Undo can bring it back until you close the page.",
     accept: "Replace",
   )
 }

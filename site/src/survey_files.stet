@@ -23,5 +23,7 @@ pub action open(file: File) {
     return
   }
 
-  if await starting_over.may_replace() { inspection.change(survey => survey = copy opened) }
+  if await starting_over.may_replace(opened.code) {
+    inspection.change(survey => survey = copy opened)
+  }
 }

@@ -65,6 +65,7 @@ test "whatever replaces the survey, it asks just when the floor or the code woul
 
   warning = tab.texts(css("dialog")).join("")
   if not warning.is_empty() { tab.click("Replace") }
+  tab.reload()
   tab.click("Sample code")
   has_lost_code = has_own_code and tab.value("Door width per person (mm)") != "8.0"
   expect warning.contains("one floor at a time") == has_own_floor
