@@ -153,6 +153,35 @@ test "a double click on any answer does what one click does" {
   }
 }
 
+// A hall has one exit, and all its other doors are unexplored.
+fn hall_with_doors(count: Int) -> Floor {
+  var floor = floor_of([(:standing, 10, 10)], [(0, :outside, 900)])
+  for _ in 1..count { floor.add_door(0, :unexplored, 900) }
+  floor
+}
+
+test "it doesn't say that no door would help when it couldn't try a new exit" {
+  expect advice(tab_showing(hall_with_doors(25))) == ["Add an exit of 900 mm to Space 0", "+120"]
+  tab = tab_showing(hall_with_doors(26))
+  expect tab.has_text(css(".changes"), "A new exit wasn't tried")
+}
+
+// The doors carry 60, 15 and 15, so it takes 1,550 mm more to make up for losing the first.
+test "nor when a door would help if it were made wider than it tried" {
+  floor =
+    floor_of([(:standing, 10, 10)], [(0, :outside, 3000), (0, :outside, 750), (0, :outside, 750)])
+  tab = tab_showing(floor, code: Code { door_width_each: 50 })
+  expect limit(tab) == "60"
+    and tab.texts(css(".changes h3, .changes p")) == [
+      "None found",
+      "It wouldn't help to unlock one door, to make one up to 900 mm wider, or to add one exit of 900 mm. It may take a bigger change, two at once, or a wider corridor.",
+    ]
+  tab.click("Edit door B")
+  tab.type("Clear width (mm)", "2300")
+  tab.click("Save")
+  expect limit(tab) == "61"
+}
+
 test "the largest floor is shown in full" {
   tab = tab_showing(largest_floor(1, 26))
   expect tab.count(css(".space")) == 12 and tab.count(css(".doors tbody tr")) == 26
