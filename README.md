@@ -43,7 +43,8 @@ The brief leaves some things open, and they were decided like this.
   loss. Doors work in both directions, and a route may pass through another room.
 - The door changes that it tries are unlocking a door, widening one by up to 900 mm, and adding one
   exit of 900 mm. It goes wider only if the code needs that for a door to count. It can't know
-  which spaces have an outside wall.
+  which spaces have an outside wall. On a floor that has all of its 26 doors, it tries no new exit,
+  and says so.
 - A floor has at most 12 spaces and 26 doors, since every group of spaces is tried.
 - If a door may be one that's already recorded, the page asks, whether the door was followed or
   corrected on the map. Until that's answered, it's unexplored.

@@ -57,7 +57,7 @@ test "with enough ways out, the floor area is the limit" {
 test "rooms that share a corridor share its capacity" {
   tab = open_tab("/")
   open_example(tab, "Chapel Street Studios")
-  expect limit(tab) == "240" and tab.is_visible("No one door would help")
+  expect limit(tab) == "240" and tab.is_visible("None found")
   expect bottleneck(tab)[..2] == [
     "The width of Long corridor",
     "Everyone in Large studio and Small studio has to get out by Long corridor (240 people).",
@@ -163,7 +163,10 @@ fn hall_with_doors(count: Int) -> Floor {
 test "it doesn't say that no door would help when it couldn't try a new exit" {
   expect advice(tab_showing(hall_with_doors(25))) == ["Add an exit of 900 mm to Space 0", "+120"]
   tab = tab_showing(hall_with_doors(26))
-  expect tab.has_text(css(".changes"), "A new exit wasn't tried")
+  expect tab.texts(css(".changes p")) == [
+    "It wouldn't help to unlock one door, or to make one up to 900 mm wider. It may take a bigger change, two at once, or a wider corridor.",
+    "A new exit wasn't tried, since a floor can have 26 doors at most.",
+  ]
 }
 
 // The doors carry 60, 15 and 15, so it takes 1,550 mm more to make up for losing the first.
@@ -185,7 +188,7 @@ test "nor when a door would help if it were made wider than it tried" {
 test "the largest floor is shown in full" {
   tab = tab_showing(largest_floor(1, 26))
   expect tab.count(css(".space")) == 12 and tab.count(css(".doors tbody tr")) == 26
-  expect advice(tab).size > 0
+  expect advice(tab).size > 0 and tab.has_text(css(".changes"), "A new exit wasn't tried")
   tab.click("Lose door Z")
   expect tab.texts(css(".door.lost .letter")) == ["Z"]
 }

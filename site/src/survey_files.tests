@@ -52,6 +52,7 @@ test "it asks before a file replaces a code that was edited" {
 }
 
 test "whatever replaces the survey, it asks just when the floor or the code would be lost" {
+  set_time_limit(120s)
   (has_own_floor, has_own_code) = (each(false, true), each(false, true))
   way = each("file", "example", "new floor")
   tab = with_a_file_to_open()

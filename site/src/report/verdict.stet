@@ -3,6 +3,7 @@ import icons { Icon }
 import widgets/toasts
 import ../inspection
 import ../rules/advice { Suggestion }
+import ../rules/floor { max_doors }
 import ./wording
 
 live full_house = inspection.findings.full_house().sum()
@@ -73,10 +74,11 @@ view BestChanges() {
       <h3>"None needed"</h3>
       <p>"No door is holding the limit down."</p>
     } else {
-      <h3>"No one door would help"</h3>
-      <p>
-        "Each was tried unlocked or wider. It may take two changes at once, or a wider corridor."
-      </p>
+      <h3>"None found"</h3>
+      <p>{wording.fruitless_changes(inspection.floor)}</p>
+    }
+    if not inspection.floor.can_add_door() and not inspection.findings.bottlenecks.is_empty() {
+      <p>"A new exit wasn't tried, since a floor can have {max_doors} doors at most."</p>
     }
   </article>
 }

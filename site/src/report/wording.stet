@@ -1,5 +1,5 @@
 // Puts the findings into an inspector's words.
-import ../rules/advice { Change }
+import ../rules/advice { Change, one_leaf }
 import ../rules/code { Code, Use }
 import ../rules/findings { Bottleneck, Findings, Squeeze, Way }
 import ../rules/floor { Door, Floor }
@@ -87,6 +87,17 @@ pub fn instruction(change: Change, floor: Floor) -> Text {
     :widen(door, width) => "Widen door {floor.doors[door].name()} to {width} mm"
     :add_exit(space, width) => "Add an exit of {width} mm to {floor.spaces[space].name}"
   }
+}
+
+// What was tried, when nothing raised the limit.
+pub fn fruitless_changes(floor: Floor) -> Text {
+  tried = if floor.can_add_door() {
+    "unlock one door, to make one up to {one_leaf} mm wider, or to add one exit of {one_leaf} mm"
+  } else {
+    "unlock one door, or to make one up to {one_leaf} mm wider"
+  }
+
+  "It wouldn't help to {tried}. It may take a bigger change, two at once, or a wider corridor."
 }
 
 pub fn why_unusable(door: Door, code: Code) -> Text? {
