@@ -204,10 +204,6 @@ proof fn the_exits_decide(network: Network, rooms: Group, group: Group, exits: E
     if can_leave(network, rooms, group, count) {
       count <= exits.after_worst_loss or safety.is_small(network, rooms, group, count)
     }
-  } by {
-    if exits.worst_loss is some(door) {
-      prove exits.after_worst_loss == outflow(network, group, :without(door))
-    }
   }
 }
 

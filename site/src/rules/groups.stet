@@ -116,12 +116,6 @@ pub fn is_within(caps: [Cap], people: [Int]) -> Bool {
   caps.all(cap => count_inside(cap.group, people) <= cap.most)
 }
 
-// A larger group has everyone that's in a part of it.
-pub proof fn a_part_has_fewer(part: Group, group: Group, people: [Int]) {
-  require is_part(part, group) and every count in people { count >= 0 }
-  claim inside(part, people) <= inside(group, people)
-}
-
 // Sending people home never breaks a cap.
 pub proof fn fewer_fit(group: Group, fewer: [Int], more: [Int]) {
   require is_at_most(fewer, more)

@@ -74,6 +74,11 @@ pub proof fn one_doorway_is_one_route(network: Network, group: Group, doorway: I
 
   nothing_flows(network, group, :without(doorway))
   one_ration(network, group, doorway)
+
+  // The group's own ways out are the ones that hold it down.
+  prove every crowd: List<Int> {
+    if is_safe(network, crowd) { can_leave(network, group, group, inside(group, crowd)) }
+  }
 }
 
 // Rooms whose only ways out are into one corridor hold no more between them than it carries.

@@ -138,14 +138,7 @@ fn matters(network: Network, most: [Int], room: [Int], group: Group) -> Bool {
 
   for space in 0..network.places.size {
     larger = group | groups.only(space)
-    if larger == group or most[larger] > most[group] { continue }
-    prove every people: List<Int> {
-      if is_within_room(people, room) { inside(group, people) <= inside(larger, people) }
-    } by {
-      groups.a_part_has_fewer(group, larger, people)
-    }
-
-    return false
+    if larger != group and most[larger] <= most[group] { return false }
   }
 
   most[group] < groups.count_inside(group, room)
