@@ -14,6 +14,21 @@ to correct it, **Lose a door** to watch the crowd find another way, and edit the
 The sample code is made up, and the page is no substitute for a real code or a risk assessment.
 It's written in Stet, whose pages are experimental, and has been tried only in Chromium.
 
+## Open questions
+
+The brief doesn't settle these. In the first four, the limit may be higher than an inspector expects.
+
+- **Should a distant exit count?** Only the nearest has to be within the walking limit. A hall whose
+  near exit carries 180 may hold 480, if its other exits are down a corridor of 150 m.
+- **Should a tried change be marked?** "Try it" changes the saved floor. After a reload Undo is gone,
+  and the report prints an exit that was only tried as if it had been found.
+- **Should a room limit those who pass through it?** Only a corridor does. A passage 0.5 m wide
+  carries 100 as a corridor, and all that its doors carry if it's entered as a store.
+- **Should the page ask whether an exit or a room is already recorded?** A hall's one exit of 900 mm,
+  entered twice, raises its limit from 60 to 180.
+- **Should lengths go finer than 0.1 m?** A corridor of 1.05 m is refused with only "This isn't
+  valid", and so is a code's 5.08 mm. The inspector has to round, and may round the unsafe way.
+
 ## The rules
 
 The limit is the size of the largest crowd that passes all of these tests at once. The figures in
@@ -49,7 +64,8 @@ The brief leaves some things open, and they were decided like this.
 - If a door may be one that's already recorded, the page asks, whether the door was followed or
   corrected on the map. Until that's answered, it's unexplored.
 - The search for the limit has 500 steps, and those for the door changes share another 500. If they
-  run out, the page says so, and gives no figure that it hasn't settled.
+  run out, the page says so, and gives no limit or no door changes. With no limit, the map shows
+  every room empty.
 - A file brings its own code, and a new floor or an example keeps the one that's open. The page asks
   before it replaces a floor or a code that isn't the sample.
 - Printing resets the map to the whole floor, at the limit, with no door lost.
@@ -69,8 +85,8 @@ page gives an answer. The proofs end at the figures, and say nothing of how they
 - Rooms whose only ways out are into one corridor hold no more between them than it carries.
 - Spaces whose routes all pass through one doorway never count as having two, and hold no more than
   the allowance between them.
-- Rooms that each hold more than the allowance can lose any one door, and whichever spaces they then
-  pass through, the doors that are left carry everyone in them.
+- Rooms that each hold more than the allowance can lose any one door, and the doors that are left are
+  wide enough for their people, all the way to the outside. That counts only those rooms' people.
 
 **What was entered** ([fidelity.stet](site/src/rules/fidelity.stet),
 [routes.stet](site/src/rules/routes.stet)).
@@ -88,7 +104,7 @@ page gives an answer. The proofs end at the figures, and say nothing of how they
 
 **The bottleneck** ([causes.stet](site/src/rules/causes.stet)).
 
-- The cause that's named applies to each of its rooms. If it's a squeeze, those spaces are as full as
+- The cause that's named applies to each of its rooms. If it's a squeeze, those rooms are as full as
   their ways out allow, and the doors and corridors that are named are exactly those ways.
 - Any safe crowd leaves at least as many places empty there as it's said to keep out. The one that
   keeps out most comes first, and together they add up to all the empty places.
@@ -98,7 +114,7 @@ page gives an answer. The proofs end at the figures, and say nothing of how they
 
 - Each raises the limit, to just the figure that "Try it" then gives.
 - Of all the unlockings, widenings and new exits that are described above, none does better than the
-  first. If none is listed, none raises the limit.
+  first. If none is listed, none of those raises the limit. A bigger change still might.
 
 **One doorway** ([survey.stet](site/src/rules/survey.stet)).
 
@@ -122,8 +138,9 @@ leave as few behind as any routing could.
 - That the search settles, and how soon. Generated floors of the largest size take ten steps at most,
   under generated codes, and nearly all take one. Timed by hand in Chromium, the largest floors take
   from half a second to a second and a half after each change. A floor that was bred to be hard
-  (`hard_floors.tests`) can use up the steps, in about ten seconds.
+  (`hard_floors.tests`) can use up the steps, in a few seconds.
 - That a space's number of routes is also how many can be walked with no doorway used twice.
+- That the rooms which hold more than the allowance can really be routed outside after any loss.
 - That the interview otherwise records what was answered.
 - How the limit is shared among rooms, which bottleneck is named when several apply, the order of the
   second and third door changes, and that a door is widened no more than it takes.
