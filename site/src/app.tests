@@ -1,12 +1,10 @@
-import json
 import test_tabs { BrowserTab, css, open_tab, wait }
 import ./rules/code { Code }
 import ./rules/floor { Floor }
 import ./rules/hard_floors
-import ./rules/helpers { floor_of, largest_floor }
+import ./rules/helpers { floor_of, hall_and_passage, largest_floor }
 import ./rules/samples { Sample }
-import ./rules/survey { Survey }
-import ./steps { advice, bottleneck, limit, open_example }
+import ./steps { advice, bottleneck, limit, open_example, tab_showing }
 
 with test_tabs
 
@@ -64,6 +62,26 @@ test "rooms that share a corridor share its capacity" {
   ]
 }
 
+test "a store limits those who pass through it, as a corridor does" {
+  tab = tab_showing(hall_and_passage(:storage, 0.9))
+  expect limit(tab) == "180" and tab.texts(css(".space.pinch .name")) == ["Passage"]
+  expect bottleneck(tab)[..2]
+    == ["The width of Passage", "Everyone in Hall has to get out by Passage (180 people)."]
+
+  // Wider doors would add nothing to the passage, and a new exit would have to survive its own
+  // loss.
+  expect tab.texts(css(".changes h3")) == ["None found"]
+  tab.click("Full house")
+  expect tab.texts(css(".outcome"))
+    == ["With no door lost, 180 of 480 people get out, leaving 300 behind."]
+}
+
+test "a room's own people don't count against its width" {
+  tab = tab_showing(hall_and_passage(:standing, 0.9))
+  expect limit(tab) == "190" and tab.texts(css(".space .count")) == ["180 of 480", "10 of 10"]
+  expect tab.texts(css(".outcome")) == ["With no door lost, everyone gets out: 190 people."]
+}
+
 test "two routes through one doorway are one way out" {
   tab = open_tab("/")
   open_example(tab, "The Cellar Club")
@@ -90,12 +108,6 @@ test "Undo doesn't take back another tab's work" {
   tab.click("Try it: Unlock door G")
   other.click("Try it: Widen door C to 1200 mm")
   expect limit(tab) == "520" and tab.is_disabled("Undo")
-}
-
-fn tab_showing(floor: Floor, code: Code = Code {}) -> BrowserTab {
-  tab = open_tab("/")
-  tab.store(:local, "survey", json.encode(Survey("Stored", copy floor, code)))
-  tab
 }
 
 // What's saved after a press, which is then undone.

@@ -1,5 +1,15 @@
 // What the page tests do and read.
-import test_tabs { BrowserTab, css }
+import json
+import test_tabs { BrowserTab, css, open_tab }
+import ./rules/code { Code }
+import ./rules/floor { Floor }
+import ./rules/survey { Survey }
+
+pub fn tab_showing(floor: Floor, code: Code = Code {}) -> BrowserTab {
+  tab = open_tab("/")
+  tab.store(:local, "survey", json.encode(Survey("Stored", copy floor, code)))
+  tab
+}
 
 pub fn limit(tab: BrowserTab) -> Text { tab.texts(css(".limit .figure"))[0] }
 

@@ -14,6 +14,16 @@ pub fn floor_of(spaces: [(Use, Side, Side)], doors: [(Int, Beyond, DoorWidth)]) 
   floor
 }
 
+// The hall has room for 480. Its only way out is through the passage, whose doors carry 360 each.
+pub fn hall_and_passage(use: Use, width: Side) -> Floor {
+  var floor = Floor()
+  hall = floor.add_space(Space { name: "Hall", use: :standing, length: 20, width: 12 })
+  passage = floor.add_space(Space { name: "Passage", use, length: 6, width })
+  for _ in 0..2 { floor.add_door(hall, :space(passage), 1800) }
+  for _ in 0..2 { floor.add_door(passage, :outside, 1800) }
+  floor
+}
+
 pub type SpaceNumber = Int where 0 <= it < 5
 pub type Steps = Int where 0 <= it < 10
 pub type DoorEnd = outside | also_outside | space(SpaceNumber) | unexplored
