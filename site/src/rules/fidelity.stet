@@ -4,6 +4,7 @@ import ./code { Code }
 import ./floor { Door, Floor }
 import ./groups { Group, has }
 import ./network { Network }
+import ./routing { Routing, entering, is_routing }
 import ./safety { is_group }
 
 // `count` people fit in `whole` when each needs `each`, and one more wouldn't.
@@ -72,6 +73,25 @@ pub proof fn a_corridor_carries_by_its_shorter_side(floor: Floor, code: Code, in
       and is_all_that_fit(most, code.corridor_width_each.units, shorter_side * 1000)
     none => space.use != :corridor
   }
+}
+
+// Whatever a space is used for, everyone who passes through it has the code's width. That goes for
+// the routing that a safe crowd is proved to have, and for every drill.
+pub proof fn no_space_passes_more_than_its_width_carries(
+  floor: Floor,
+  code: Code,
+  people: [Int],
+  lost: Int?,
+  routing: Routing,
+  index: Int,
+) {
+  require 0 <= index < floor.spaces.size
+  require is_routing(Network.of(floor, code), people, lost, routing)
+
+  spec space = floor.spaces[index]
+  spec passers = entering(Network.of(floor, code), routing.through, index)
+  spec needed = passers * code.corridor_width_each.units
+  claim needed <= space.width.units * 1000 and needed <= space.length.units * 1000
 }
 
 // The walk across a space is its diagonal, rounded up to the next tenth of a meter.
