@@ -16,14 +16,12 @@ It's written in Stet, whose pages are experimental, and has been tried only in C
 
 ## Open questions
 
-The brief doesn't settle these. In the first four, the limit may be higher than an inspector expects.
+The brief doesn't settle these. In the first three, the limit may be higher than an inspector expects.
 
 - **Should a distant exit count?** Only the nearest has to be within the walking limit. A hall whose
   near exit carries 180 may hold 480, if its other exits are down a corridor of 150 m.
 - **Should a tried change be marked?** "Try it" changes the saved floor. After a reload Undo is gone,
   and the report prints an exit that was only tried as if it had been found.
-- **Should a room limit those who pass through it?** Only a corridor does. A passage 0.5 m wide
-  carries 100 as a corridor, and all that its doors carry if it's entered as a store.
 - **Should the page ask whether an exit or a room is already recorded?** A hall's one exit of 900 mm,
   entered twice, raises its limit from 60 to 180.
 - **Should lengths go finer than 0.1 m?** A corridor of 1.05 m is refused with only "This isn't
@@ -37,8 +35,8 @@ brackets are the sample code's.
 - **Area.** No room holds more whole people than its use allows. A corridor holds nobody.
 - **Doors.** A door carries one person for each so much width (5 mm). One that's locked, unexplored
   or too narrow (under 750 mm) carries nobody, and isn't a route.
-- **Corridors.** A corridor carries people by its shorter side (5 mm each), and every door onto it
-  shares that.
+- **Passing through.** A corridor or a room carries people by its shorter side (5 mm each), and every
+  door into it shares that. A room's own people don't count against it.
 - **Walking.** A room stays empty if its nearest exit is too far (45 m), or if it's too far to an
   exit or a place with two independent routes (18 m). Routes are independent only if they share no
   doorway.
@@ -82,7 +80,8 @@ page gives an answer. The proofs end at the figures, and say nothing of how they
 - Widening a door never lowers the limit. Nor does unlocking or exploring one.
 - A locked or unexplored door carries nobody, and neither its width nor where it leads changes the
   limit. Nobody is allowed into a part of the floor with no usable door out.
-- Rooms whose only ways out are into one corridor hold no more between them than it carries.
+- Rooms whose only ways out are into one corridor, or one other room, hold no more between them than
+  it carries.
 - Spaces whose routes all pass through one doorway never count as having two, and hold no more than
   the allowance between them.
 - Rooms that each hold more than the allowance can lose any one door, and the doors that are left are
@@ -92,20 +91,22 @@ page gives an answer. The proofs end at the figures, and say nothing of how they
 [routes.stet](site/src/rules/routes.stet)).
 
 - The allowance and both walking limits are the code's. A usable door joins the places that it was
-  recorded between. Loads, door capacities and corridor capacities are as many whole people as the
+  recorded between. Loads, and what each door and space carries, are as many whole people as the
   code's figures allow, and a space's crossing is its diagonal, rounded up to 0.1 m.
 - Each walk is the shortest there is. A space's number of routes is the fewest doorways out of any
   set of spaces that it's in, and every set is considered.
 
 **Getting out** ([routing.stet](site/src/rules/routing.stet)).
 
-- A safe crowd can be sent outside, in whole people, with no door or corridor over its capacity.
+- A safe crowd can be sent outside, in whole people, with no door or space over its capacity.
   With every door open nobody is left behind, and whichever door is lost, at most the allowance are.
+- Neither that routing nor a drill sends more people through a space than its shorter side carries,
+  whatever its use.
 
 **The bottleneck** ([causes.stet](site/src/rules/causes.stet)).
 
 - The cause that's named applies to each of its rooms. If it's a squeeze, those rooms are as full as
-  their ways out allow, and the doors and corridors that are named are exactly those ways.
+  their ways out allow, and the doors and spaces that are named are exactly those ways.
 - Any safe crowd leaves at least as many places empty there as it's said to keep out. The one that
   keeps out most comes first, and together they add up to all the empty places.
 - That doesn't say that mending it alone would raise the limit, since another may be just as tight.

@@ -176,7 +176,7 @@ test "it doesn't say that no door would help when it couldn't try a new exit" {
   expect advice(tab_showing(hall_with_doors(25))) == ["Add an exit of 900 mm to Space 0", "+120"]
   tab = tab_showing(hall_with_doors(26))
   expect tab.texts(css(".changes p")) == [
-    "It wouldn't help to unlock one door, or to make one up to 900 mm wider. It may take a bigger change, two at once, or a wider corridor.",
+    "It wouldn't help to unlock one door, or to make one up to 900 mm wider. It may take a bigger change, two at once, or a wider corridor or room.",
     "A new exit wasn't tried, since a floor can have 26 doors at most.",
   ]
 }
@@ -189,7 +189,7 @@ test "nor when a door would help if it were made wider than it tried" {
   expect limit(tab) == "60"
     and tab.texts(css(".changes h3, .changes p")) == [
       "None found",
-      "It wouldn't help to unlock one door, to make one up to 900 mm wider, or to add one exit of 900 mm. It may take a bigger change, two at once, or a wider corridor.",
+      "It wouldn't help to unlock one door, to make one up to 900 mm wider, or to add one exit of 900 mm. It may take a bigger change, two at once, or a wider corridor or room.",
     ]
   tab.click("Edit door B")
   tab.type("Clear width (mm)", "2300")

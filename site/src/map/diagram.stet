@@ -56,14 +56,14 @@ view SpaceBox(index: Int, frame: Frame) {
     aria-label="Edit {space.name}"
     class="space"
     class.corridor={space.use == :corridor}
-    class.pinch={@pinch_points.has(:corridor(index))}
+    class.pinch={@pinch_points.has(:space(index))}
     class.here={inspection.current.question.space(inspection.floor) == index}
     transform="translate({frame.x} {frame.y})"
   >
     <rect width={box_width} height={frame.height} rx="6"/>
     <text class="name" x="12" y="22">{shortened(space.name)}</text>
-    if place.throughput is some(most) {
-      <text class="count" x="12" y="40">"carries {most.with_commas()}"</text>
+    if space.use == :corridor {
+      <text class="count" x="12" y="40">"carries {place.throughput.with_commas()}"</text>
       <line
         class="centerline"
         x1={box_width / 2}

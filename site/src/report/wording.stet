@@ -77,7 +77,7 @@ fn names_of(spaces: [Int], floor: Floor) -> Text {
 fn way_name(way: Way, floor: Floor) -> Text {
   match way {
     :door(door) => "door {floor.doors[door].name()}"
-    :corridor(space) => floor.spaces[space].name
+    :space(space) => floor.spaces[space].name
   }
 }
 
@@ -97,7 +97,7 @@ pub fn fruitless_changes(floor: Floor) -> Text {
     "unlock one door, or to make one up to {one_leaf} mm wider"
   }
 
-  "It wouldn't help to {tried}. It may take a bigger change, two at once, or a wider corridor."
+  "It wouldn't help to {tried}. It may take a bigger change, two at once, or a wider corridor or room."
 }
 
 pub fn why_unusable(door: Door, code: Code) -> Text? {

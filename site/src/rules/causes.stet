@@ -72,14 +72,14 @@ pub spec fn are_the_ways(network: Network, group: Group, trial: Trial, ways: [Wa
   }
 }
 
-// A door stands for itself, unless the corridor beyond it carries fewer than arrive there.
+// A door stands for itself, unless the space beyond it carries fewer than arrive there.
 pub spec fn way_by(network: Network, group: Group, trial: Trial, door: Int) -> Way? {
   link = try network.links.get(door)
   if not is_way_out(link, group) or trial == :without(door) { return none }
   beyond = if has(group, link.from) { link.to } else { link.from }
   count = arriving(network, group, beyond, trial)
   if network.places.get(beyond)?.throughput is some(most) and most < count {
-    Way.corridor(beyond)
+    Way.space(beyond)
   } else {
     Way.door(door)
   }

@@ -23,7 +23,8 @@ pub data Evacuation {
 type Purpose = leaving(Int) | forward(Int) | backward(Int) | crossing
 type Arc { from: Int, to: Int, capacity: Int, cost: Int, purpose: Purpose }
 
-// Each place is two nodes, with its throughput on the arc between them.
+// Each place is two nodes, with its throughput on the arc between them. Its own people start at the
+// second, so they use none of that.
 fn way_in(place: Int) -> Int { 2 * place }
 fn way_out(place: Int) -> Int { 2 * place + 1 }
 
@@ -153,17 +154,9 @@ fn propose(network: Network, people: [Int], lost: Int?) -> (Evacuation, Group) {
 fn place_arcs(network: Network, people: [Int], start: Int) -> List<Arc> {
   var arcs = List<Arc>()
   for space, place in network.places {
-    (from, to) = (way_in(space), way_out(space))
-    capacity = network.lets_through(space, people.sum())
-    arcs.push(Arc {
-      from: start,
-      to: from,
-      capacity: people[space],
-      cost: 0,
-      purpose: :leaving(space),
-    })
-
-    arcs.push(Arc { from, to, capacity, cost: place.crossing, purpose: :crossing })
+    (to, cost) = (way_out(space), place.crossing)
+    arcs.push(Arc { from: start, to, capacity: people[space], cost, purpose: :leaving(space) })
+    arcs.push(Arc { from: way_in(space), to, capacity: place.throughput, cost, purpose: :crossing })
   }
 
   arcs

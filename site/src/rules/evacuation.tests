@@ -1,7 +1,7 @@
 import ./code { Code }
 import ./floor { Door }
 import ./headcount { largest_crowd }
-import ./helpers { Sketch, floor_of }
+import ./helpers { Sketch, floor_of, hall_and_passage }
 import ./routes
 
 test "people take the doors that are left, and the rest are stranded" {
@@ -15,6 +15,11 @@ test "people take the doors that are left, and the rest are stranded" {
     == Evacuation { escaped: 380, through: [180, -200, 200], stranded: [100, 0] }
   expect Evacuation.of(network, [480, 0], 2)
     == Evacuation { escaped: 180, through: [180, 0, 0], stranded: [300, 0] }
+}
+
+test "a room lets through as many as its width carries, and its own people as well" {
+  network = Network.of(hall_and_passage(:standing, 0.9), Code {})
+  expect Evacuation.of(network, [480, 10], none).stranded == [300, 0]
 }
 
 test "a crowd spreads over two like doors" {

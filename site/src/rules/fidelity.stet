@@ -61,18 +61,15 @@ pub proof fn a_load_comes_from_the_area(floor: Floor, code: Code, index: Int) {
   }
 }
 
-// A corridor carries as many whole people as its shorter side allows, and a room has no such limit.
+// A space carries as many whole people as its shorter side allows, whatever it's used for.
 // A tenth of a meter is 1000 tenths of a millimeter.
-pub proof fn a_corridor_carries_by_its_shorter_side(floor: Floor, code: Code, index: Int) {
+pub proof fn a_space_carries_by_its_shorter_side(floor: Floor, code: Code, index: Int) {
   require 0 <= index < floor.spaces.size
 
   spec space = floor.spaces[index]
   spec shorter_side = min(space.length.units, space.width.units)
-  claim match Network.of(floor, code).places[index].throughput {
-    some(most) => space.use == :corridor
-      and is_all_that_fit(most, code.corridor_width_each.units, shorter_side * 1000)
-    none => space.use != :corridor
-  }
+  spec throughput = Network.of(floor, code).places[index].throughput
+  claim is_all_that_fit(throughput, code.corridor_width_each.units, shorter_side * 1000)
 }
 
 // Whatever a space is used for, everyone who passes through it has the code's width. That goes for

@@ -30,8 +30,8 @@ pub type Cause = no_way_out | long_walk | long_dead_end | squeeze(Squeeze)
 // in one of the trials.
 pub data Squeeze { rooms: Group, group: Group, people: Int, trial: Trial, ways: List<Way> }
 
-// A corridor stands in for the doors onto it, if it carries fewer than they do.
-pub type Way = door(Int) | corridor(Int)
+// A space stands in for the doors onto it, if it carries fewer than they do.
+pub type Way = door(Int) | space(Int)
 
 pub fn Findings.of(floor: Floor, code: Code) -> Findings fails Unsettled {
   claim terminates
@@ -200,7 +200,7 @@ fn ways_out(network: Network, group: Group, trial: Trial) -> List<Way> {
     place = exits.far_side(link, group) else continue
     if link.capacity == 0 or trial == :without(door) { continue }
     is_pinched = network.lets_through(place, arrivals[place]) < arrivals[place]
-    way: Way = if is_pinched { :corridor(place) } else { :door(door) }
+    way: Way = if is_pinched { :space(place) } else { :door(door) }
     if not ways.has(way) { ways.push(way) }
   }
 
@@ -210,6 +210,6 @@ fn ways_out(network: Network, group: Group, trial: Trial) -> List<Way> {
 pub fn Way.capacity(self, network: Network) -> Int {
   match self {
     :door(door) => network.links[door].capacity
-    :corridor(space) => network.places[space].throughput else panic("only a corridor can pinch")
+    :space(space) => network.places[space].throughput
   }
 }

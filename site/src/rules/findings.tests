@@ -26,13 +26,7 @@ test "rooms that share a narrow corridor have one bottleneck" {
     ],
   )
 
-  squeeze = Squeeze {
-    rooms: 0b11,
-    group: 0b11,
-    people: 220,
-    trial: :all_open,
-    ways: [:corridor(2)],
-  }
+  squeeze = Squeeze { rooms: 0b11, group: 0b11, people: 220, trial: :all_open, ways: [:space(2)] }
 
   expect bottlenecks_of(floor)
     == [Bottleneck { cause: :squeeze(squeeze), rooms: [0, 1], kept_out: 180 }]

@@ -81,15 +81,17 @@ pub proof fn one_doorway_is_one_route(network: Network, group: Group, doorway: I
   }
 }
 
-// Rooms whose only ways out are into one corridor hold no more between them than it carries.
-pub proof fn a_corridor_is_shared(network: Network, group: Group, corridor: Int, capacity: Int) {
+// Rooms whose only ways out are into one corridor, or one other room, hold no more between them
+// than it carries.
+pub proof fn a_corridor_is_shared(network: Network, group: Group, corridor: Int) {
   require is_group(network, group) and 0 <= corridor < network.places.size
-  require network.places[corridor].throughput is some(most) and most == capacity
   require every link in network.links {
     if is_way_out(link, group) { leads(link, group, corridor) }
   }
 
-  claim if largest_crowd(network) returns crowd { inside(group, crowd) <= capacity }
+  claim if largest_crowd(network) returns crowd {
+    inside(group, crowd) <= network.places[corridor].throughput
+  }
 
   places = range_list(0, network.places.size + 1)
 
@@ -97,7 +99,12 @@ pub proof fn a_corridor_is_shared(network: Network, group: Group, corridor: Int,
     if is_safe(network, crowd) { can_leave(network, group, group, inside(group, crowd)) }
   }
 
+  prove every place in places {
+    place == corridor or arriving(network, group, place, :all_open) == 0
+  }
+
   sum_differs_at(places, corridor, place => passing(network, group, place, :all_open), place => 0)
+  prove outflow(network, group, :all_open) <= network.places[corridor].throughput
 }
 
 spec fn are_crowded(network: Network, rooms: Group, crowd: [Int]) -> Bool {

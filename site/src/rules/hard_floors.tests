@@ -75,5 +75,5 @@ pub fn tangle(allowance: Allowance) -> (Floor, Code) {
     ],
   )
 
-  (floor, Code { ..lenient_code(7.4, allowance), standing_area: 0.67 })
+  (floor, Code { ..lenient_code(7.4, allowance), standing_area: 0.67, corridor_width_each: 1 })
 }

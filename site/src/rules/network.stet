@@ -10,8 +10,8 @@ pub type Decimeters = Int where 0 <= it <= 10_000
 pub data Place {
   // How many people its floor area has room for.
   load: People,
-  // How many can escape along it, if it's a corridor.
-  throughput: People?,
+  // How many can pass through it from elsewhere. Its own people don't count against that.
+  throughput: People,
   // The longest walk across it, which is from corner to corner.
   crossing: Decimeters,
 }
@@ -60,7 +60,7 @@ fn place_for(space: Space, code: Code) -> Place {
   (length, width) = (space.length.units, space.width.units)
   Place {
     load: floor_load(space, code),
-    throughput: if space.use == :corridor { corridor_capacity(space, code) } else { none },
+    throughput: space_capacity(space, code),
     crossing: diagonal(length, width),
   }
 }
@@ -77,8 +77,8 @@ pub fn floor_load(space: Space, code: Code) -> People {
   space.length.units * space.width.units / each.units
 }
 
-// It goes by the shorter side, whichever of the two was given as the width.
-pub fn corridor_capacity(space: Space, code: Code) -> People {
+// A room carries people as a corridor does: by its shorter side, whichever was given as the width.
+pub fn space_capacity(space: Space, code: Code) -> People {
   spec width = min(space.length.units, space.width.units) * 1000
   spec each = code.corridor_width_each.units
   claim result * each <= width < (result + 1) * each
@@ -120,7 +120,7 @@ pub fn width_capacity(width: DoorWidth, code: Code) -> People {
 test "loads and capacities round down, and walks round up" {
   code = Code {}
   room = Space { name: "", use: :tables, length: 5, width: 4 }
-  expect place_for(room, code) == Place { load: 13, throughput: none, crossing: 65 }
+  expect place_for(room, code) == Place { load: 13, throughput: 800, crossing: 65 }
   corridor = Space { name: "", use: :corridor, length: 1.2, width: 1.6 }
   expect place_for(corridor, code) == Place { load: 0, throughput: 240, crossing: 20 }
   expect [749, 750, 904].map(width => Int(width_capacity(width, code))) == [0, 150, 180]

@@ -37,7 +37,7 @@ pub spec fn may_take(network: Network, lost: Int?, door: Int, count: Int) -> Boo
 }
 
 // Whoever enters a space leaves it again, and so do all of its own people who aren't stranded. No
-// more enter a corridor than it carries.
+// more enter it than it carries.
 pub spec fn is_cleared(network: Network, people: [Int], routing: Routing, space: Int) -> Bool {
   require routing.through.size == network.links.size
   require network.places.size == people.size == routing.stranded.size and 0 <= space < people.size
@@ -46,7 +46,7 @@ pub spec fn is_cleared(network: Network, people: [Int], routing: Routing, space:
   0 <= routing.stranded[space] <= people[space]
     and leaving(network, routing.through, space)
       == visitors + people[space] - routing.stranded[space]
-    and if network.places[space].throughput is some(most) { visitors <= most }
+    and visitors <= network.places[space].throughput
 }
 
 pub spec fn is_routing(network: Network, people: [Int], lost: Int?, routing: Routing) -> Bool {

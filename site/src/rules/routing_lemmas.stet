@@ -53,7 +53,7 @@ proof fn sum_le_but_one(count: Int, at: Int, f: fn(Int) -> Int, g: fn(Int) -> In
   sum_differs_at(range_list(0, count), at, f, index => if index == at { g(at) } else { f(index) })
 }
 
-// The floor as nodes and arcs. Each place is the node with its own number. A corridor also has a
+// The floor as nodes and arcs. Each place is the node with its own number. A space also has a
 // threshold, where its doors let people in, and from which one arc has its throughput. Those who
 // are stranded go to the refuge, whose one arc to the outside has room for as many as may be.
 const refuge = 31
@@ -61,7 +61,7 @@ const refuge = 31
 spec fn threshold(space: Int) -> Int { 16 + space }
 
 spec fn way_into(network: Network, place: Int) -> Int {
-  if network.places.get(place)?.throughput is none { place } else { threshold(place) }
+  if 0 <= place < network.places.size { threshold(place) } else { place }
 }
 
 spec fn forward(network: Network, lost: Int?, door: Int) -> Arc {
@@ -490,7 +490,7 @@ proof fn doors_add_up(
   spec entered = doors.sum(door => brought_into(space, network.links[door], through[door]))
   spec left = doors.sum(door => brought_into(space, network.links[door], -through[door]))
   claim left - entered == from_space + from_threshold
-  claim network.places[space].throughput is none or entered <= -from_threshold
+  claim entered <= -from_threshold
 
   if count > 0 {
     doors_add_up(network, people, lost, counts, space, count - 1)

@@ -23,7 +23,7 @@ pub spec fn arriving(network: Network, group: Group, place: Int, trial: Trial) -
   range_list(0, network.links.size).sum(door => carried(network, group, place, trial, door))
 }
 
-// All the doors that open onto one corridor share its capacity.
+// All the doors that open onto one space share its capacity. Only the outside has no limit.
 pub spec fn passing(network: Network, group: Group, place: Int, trial: Trial) -> Int {
   count = arriving(network, group, place, trial)
   if network.places.get(place)?.throughput is some(most) { min(count, most) } else { count }

@@ -17,14 +17,14 @@ pub view SizeFields(use: Use, edit length: Side?, edit width: Side?) {
     if @length is some(length) and @width is some(width) {
       space = Space { name: "", use, length, width }
       if use == :corridor {
-        "It carries {wording.people(network.corridor_capacity(space, inspection.code))}."
+        "It carries {wording.people(network.space_capacity(space, inspection.code))}."
       } else {
         "Its area has room for {wording.people(network.floor_load(space, inspection.code))}."
       }
     } else if use == :corridor {
       "Measure the width where it's narrowest."
     } else {
-      "If it isn't a rectangle, give one of about the same area."
+      "If it isn't a rectangle, give one of about the same area. Its shorter side limits how many can pass through."
     }
   </p>
 }
