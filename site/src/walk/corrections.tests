@@ -104,3 +104,17 @@ test "a door that's pointed at a space on the map isn't a second route until tha
   tab.click("No, it's a different doorway")
   expect limit_and_routes(tab) == ["180", "2"]
 }
+
+test "nor is one that's pointed outside, from a space that has an exit" {
+  tab = open_tab("/")
+  tab.click("Edit door F")
+  tab.type("Leads to", "Outside")
+  tab.click("Save")
+  expect question(tab) == ["In Side passage", "Is door F one that you've already recorded?"]
+  expect tab.is_focused(css("#question")) and limit(tab) == "340"
+  expect tab.texts(css(".choice strong")) == ["Yes, it's door H", "No, it's a different doorway"]
+
+  // Without door A, the hall then has door C's 180, and 240 by door D. The meeting room has 36.
+  tab.click("No, it's a different doorway")
+  expect limit(tab) == "456"
+}

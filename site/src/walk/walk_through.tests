@@ -66,6 +66,43 @@ test "a doorway that's met again from its other side isn't a second route" {
   expect limit(tab) == "180"
 }
 
+fn with_an_exit_entered_again() -> BrowserTab {
+  tab = open_tab("/")
+  tab.click("Start a walk-through")
+  describe(tab, "Standing crowd", "Hall", "12", "10")
+  record_door(tab, "900", "Outside")
+  record_door(tab, "850", "Outside")
+  tab
+}
+
+test "an exit that's entered again isn't a second route until that's confirmed" {
+  tab = with_an_exit_entered_again()
+  expect question(tab) == ["In Hall", "Is door B one that you've already recorded?"]
+  expect tab.texts(css(".limit h2, .limit .figure")) == ["Limit so far", "60"]
+  tab.reload()
+  tab.click("Back")
+  expect question(tab)[1] == "Where does door B lead?" and limit(tab) == "60"
+  tab.click("Outside")
+  tab.click("No, it's a different doorway")
+  expect limit(tab) == "170"
+}
+
+test "an exit that's said to be the same is kept once, at the narrower width" {
+  tab = with_an_exit_entered_again()
+  tab.click("Yes, it's door A")
+  expect limit(tab) == "60" and tab.texts(css(".known-doors li")) == ["A 850 mm, to outside"]
+}
+
+test "wherever a door is measured, it says that double doors are one doorway" {
+  tab = in_a_hall()
+  tab.click("Yes, measure it")
+  tab.click("900")
+  expect tab.has_text(css(".question"), "Double doors are one doorway")
+  tab.click("Next")
+  tab.click("Edit door A")
+  expect tab.has_text(css("dialog"), "Double doors are one doorway")
+}
+
 test "a size that's missing or impossible isn't taken" {
   tab = open_tab("/")
   tab.click("New floor")
