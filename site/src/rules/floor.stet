@@ -47,14 +47,15 @@ pub type Floor { pub readonly spaces: List<Space> = [], pub readonly doors: List
 
 pub Floor is Json
 
-// Whether two different doors join the same two spaces, whichever side each was found from.
+// Whether two different doors join the same two places, whichever side each was found from. The
+// outside is one place.
 pub spec fn are_side_by_side(one: Door, other: Door) -> Bool {
   one.letter != other.letter
-    and (one.from == other.from and one.to == other.to and one.to is :space(_)
+    and (one.from == other.from and one.to == other.to and one.to != :unexplored
       or one.to == :space(other.from) and other.to == :space(one.from))
 }
 
-// Any two doors that join the same two spaces already did. They're matched by their letters, since
+// Any two doors that join the same two places already did. They're matched by their letters, since
 // a removal renumbers both doors and spaces.
 pub spec fn doubles_no_doorway(before: Floor, after: Floor) -> Bool {
   every one in after.doors {

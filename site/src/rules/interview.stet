@@ -73,7 +73,7 @@ pub spec fn settles_a_twin(question: Question, given: Answer) -> Bool {
 pub fn answer(edit floor: Floor, question: Question, given: Answer) -> Question {
   require question.fits(floor)
 
-  // A second door comes between two spaces only when the inspector has said which doorway it is.
+  // A second door comes between two places only when the inspector has said which doorway it is.
   claim doubles_no_doorway(old floor, floor) or settles_a_twin(question, given)
 
   // A doorway that's said to be one that's already recorded is then recorded once, at its worst.

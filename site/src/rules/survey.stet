@@ -14,8 +14,8 @@ pub type Survey {
   // However the floor is corrected, the interview never asks about a door or a space that has gone.
   claim @question.fits(@floor)
   // One doorway recorded twice would pass for two routes, so no correction can make a second door
-  // between two spaces. Only an answer can, and `answer` says which.
-  claim every method except [answer] { doubles_no_doorway(old @floor, @floor) }
+  // between two places. Only an answer or a new exit can, and those two methods say when.
+  claim every method except [answer, try_out] { doubles_no_doorway(old @floor, @floor) }
 
 pub Survey is Json
 
@@ -71,6 +71,7 @@ pub fn Survey.remove_door(edit self, index: Int) {
 
 pub fn Survey.try_out(edit self, change: Change) {
   claim change.turns(old @floor, @floor) and @code == old @code
+  claim doubles_no_doorway(old @floor, @floor) or change is :add_exit(_, _)
 
   @floor = change.made_to(copy @floor)
   @question = fitting(@question, @floor)
