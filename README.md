@@ -16,14 +16,12 @@ It's written in Stet, whose pages are experimental, and has been tried only in C
 
 ## Open questions
 
-The brief doesn't settle these. In the first three, the limit may be higher than an inspector expects.
+The brief doesn't settle these. In the first two, the limit may be higher than an inspector expects.
 
 - **Should a distant exit count?** Only the nearest has to be within the walking limit. A hall whose
   near exit carries 180 may hold 480, if its other exits are down a corridor of 150 m.
 - **Should a tried change be marked?** "Try it" changes the saved floor. After a reload Undo is gone,
   and the report prints an exit that was only tried as if it had been found.
-- **Should the page ask whether an exit or a room is already recorded?** A hall's one exit of 900 mm,
-  entered twice, raises its limit from 60 to 180.
 - **Should lengths go finer than 0.1 m?** A corridor of 1.05 m is refused with only "This isn't
   valid", and so is a code's 5.08 mm. The inspector has to round, and may round the unsafe way.
 
@@ -60,7 +58,10 @@ The brief leaves some things open, and they were decided like this.
   and says so.
 - A floor has at most 12 spaces and 26 doors, since every group of spaces is tried.
 - If a door may be one that's already recorded, the page asks, whether the door was followed or
-  corrected on the map. Until that's answered, it's unexplored.
+  corrected on the map. That includes a second exit from one space. Until it's answered, the door is
+  unexplored. Double doors are one doorway.
+- A room that's entered twice, and a file, are taken on trust. Either can make one doorway count as
+  two routes.
 - The search for the limit has 500 steps, and those for the door changes share another 500. If they
   run out, the page says so, and gives no limit or no door changes. With no limit, the map shows
   every room empty.
@@ -119,11 +120,11 @@ page gives an answer. The proofs end at the figures, and say nothing of how they
 
 **One doorway** ([survey.stet](site/src/rules/survey.stet)).
 
-- No correction, removal or door change puts a second door between two spaces. Only an answer to
-  "Is it one that you've already recorded?" can. A door that's said to be the same is kept once, at
-  the narrower width, and locked if either sighting was.
-- The page takes the inspector's word for that answer, and for an exit or a room that's entered
-  twice. It also takes a file as it finds it.
+- No correction or removal puts a second door between two spaces, or gives a space a second exit.
+  Only an answer to "Is it one that you've already recorded?" can, or a door change that adds an
+  exit. A door that's said to be the same is kept once, at the narrower width, and locked if either
+  sighting was.
+- The page takes the inspector's word for that answer.
 
 **The search** ends, within its steps. A step is one use of the simplex method. That's a count, and
 not a time.

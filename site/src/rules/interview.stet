@@ -10,6 +10,7 @@ pub type Question =
   | door_width(space: Int)
   | destination(door: Int)
   | seen_before(door: Int, space: Int)
+  | exit_seen_before(door: Int)
   | finished
 
 pub type Answer =
@@ -31,7 +32,7 @@ pub fn Question.fits(self, floor: Floor) -> Bool {
       floor.can_add_space() and 0 <= (via else 0) and (via else -1) < floor.doors.size
     :more_doors(space) => 0 <= space < floor.spaces.size
     :door_width(space) => 0 <= space < floor.spaces.size and floor.can_add_door()
-    :destination(door) => 0 <= door < floor.doors.size
+    :destination(door) | :exit_seen_before(door) => 0 <= door < floor.doors.size
     :seen_before(door, space) =>
       0 <= door < floor.doors.size and can_lead_to(floor, door, :space(space))
     :finished => true
@@ -42,7 +43,16 @@ pub fn Question.fits(self, floor: Floor) -> Bool {
 pub fn Question.door(self) -> Int? {
   match self {
     :use(via) | :size(via, _) => via
-    :destination(door) | :seen_before(door, _) => door
+    :destination(door) | :seen_before(door, _) | :exit_seen_before(door) => door
+    else => none
+  }
+}
+
+// The door that may be one that's already recorded, and where it was said to lead.
+pub fn Question.doubt(self) -> (Int, Beyond)? {
+  match self {
+    :seen_before(door, space) => (door, Beyond.space(space))
+    :exit_seen_before(door) => (door, Beyond.outside)
     else => none
   }
 }
@@ -51,7 +61,7 @@ pub fn Question.door(self) -> Int? {
 pub fn Question.space(self, floor: Floor) -> Int? {
   match self {
     :more_doors(space) | :door_width(space) => space
-    :destination(door) | :seen_before(door, _) => floor.doors[door].from
+    :destination(door) | :seen_before(door, _) | :exit_seen_before(door) => floor.doors[door].from
     else => none
   }
 }
@@ -66,7 +76,7 @@ pub fn next_question(floor: Floor) -> Question {
 }
 
 pub spec fn settles_a_twin(question: Question, given: Answer) -> Bool {
-  question is :seen_before(_, _) and given is :same_door(_) | :different_door
+  question.doubt() is not none and given is :same_door(_) | :different_door
 }
 
 // Records an answer, and returns what to ask next. An answer to some other question is ignored.
@@ -77,7 +87,9 @@ pub fn answer(edit floor: Floor, question: Question, given: Answer) -> Question 
   claim doubles_no_doorway(old floor, floor) or settles_a_twin(question, given)
 
   // A doorway that's said to be one that's already recorded is then recorded once, at its worst.
-  claim if question is :seen_before(door, _) and given is :same_door(twin) and floor != old floor {
+  claim if question.doubt() is some((door, _))
+      and given is :same_door(twin)
+      and floor != old floor {
     (again, first) = ((old floor).doors[door], (old floor).doors[twin])
     floor.doors.size == (old floor).doors.size - 1 and every kept in floor.doors {
       kept.letter != again.letter
@@ -107,10 +119,11 @@ pub fn answer(edit floor: Floor, question: Question, given: Answer) -> Question 
     (:destination(door), :somewhere_new) if floor.can_add_space() => :use(door)
     (:destination(door), :leads_to(beyond)) if can_lead_to(floor, door, beyond) =>
       question_before_joining(floor, door, beyond) else connect(edit floor, door, beyond)
-    (:seen_before(door, space), :same_door(twin)) if possible_twins(floor, door, space).has(twin) =>
-      merge(edit floor, door, twin, space)
-    (:seen_before(door, space), :different_door) => connect(edit floor, door, :space(space))
-    (:seen_before(door, _), :back) => :destination(door)
+    (_, :same_door(twin))
+      if question.doubt() is some((door, to)) and possible_twins(floor, door, to).has(twin) =>
+        merge(edit floor, door, twin, to)
+    (_, :different_door) if question.doubt() is some((door, to)) => connect(edit floor, door, to)
+    (_, :back) if question.doubt() is some((door, _)) => :destination(door)
     else => question
   }
 }
@@ -122,26 +135,29 @@ pub fn question_before_joining(floor: Floor, door: Int, to: Beyond) -> Question?
     if are_side_by_side(Door { ..floor.doors[door], to }, other) { result is not none }
   }
 
-  :space(space) = to else return none
-  if possible_twins(floor, door, space).is_empty() { none } else { :seen_before(door, space) }
+  if possible_twins(floor, door, to).is_empty() { return none }
+  if to is :space(space) { :seen_before(door, space) } else { :exit_seen_before(door) }
 }
 
-// The doors that this one might be, if it leads to this space. They either join the same two spaces
+// The doors that this one might be, if it leads here. They either join the same two places
 // or were left unexplored from the other side. One doorway recorded twice would pass for two
 // routes.
-pub fn possible_twins(floor: Floor, door: Int, space: Int) -> List<Int> {
+pub fn possible_twins(floor: Floor, door: Int, to: Beyond) -> List<Int> {
   require 0 <= door < floor.doors.size
   claim every index, other in floor.doors {
-    if are_side_by_side(Door { ..floor.doors[door], to: :space(space) }, other) {
-      result.has(index)
-    }
+    if are_side_by_side(Door { ..floor.doors[door], to }, other) { result.has(index) }
   }
 
   here = floor.doors[door].from
   var twins = List<Int>()
   for index, other in floor.doors {
-    if index == door or not other.touches(space) { continue }
-    if other.to == :unexplored or other.touches(here) { twins.push(index) }
+    is_alike = match to {
+      :space(space) => other.touches(space) and (other.to == :unexplored or other.touches(here))
+      :outside => other.from == here and other.to == :outside
+      :unexplored => false
+    }
+
+    if is_alike and index != door { twins.push(index) }
   }
 
   twins
@@ -166,11 +182,11 @@ fn connect(edit floor: Floor, door: Int, to: Beyond) -> Question {
 }
 
 // Where the two sightings of a door disagree, the worse is kept.
-fn merge(edit floor: Floor, door: Int, twin: Int, space: Int) -> Question {
+fn merge(edit floor: Floor, door: Int, twin: Int, to: Beyond) -> Question {
   (again, first) = (copy floor.doors[door], copy floor.doors[twin])
   merged = Door {
     ..first,
-    to: :space(if first.from == space { again.from } else { space }),
+    to: if to == :space(first.from) { :space(again.from) } else { to },
     width: min(first.width, again.width),
     is_locked: first.is_locked or again.is_locked,
   }

@@ -26,6 +26,20 @@ test "a doorway that's seen from both sides is recorded once, at its worst" {
   expect walked(looking_back + [:different_door]).0.doors.size == 2
 }
 
+test "so is an exit, even if it was locked when it was first seen" {
+  again =
+    hall + [:another_door, :door(850, true), :leads_to(:outside)] + new_door + [:leads_to(:outside)]
+  expect walked(again).1 == :exit_seen_before(1) and walked(again).0.doors[1].to == :unexplored
+  expect walked(again + [:same_door(0)]).0.doors
+    == [Door { letter: 0, from: 0, to: :outside, width: 850, is_locked: true }]
+  expect walked(again + [:different_door]).0.doors.map(door => door.to) == [:outside, :outside]
+}
+
+test "another space's exit can't be the same doorway" {
+  exit = new_door + [:leads_to(:outside)]
+  expect walked(hall + exit + new_door + into_lobby + exit).1 == :more_doors(1)
+}
+
 test "an unexplored door is explored by reaching its other side" {
   skipped = hall + new_door + [:leads_to(:unexplored)]
   (floor, _) =
@@ -44,7 +58,10 @@ test "an answer that's given twice is recorded once" {
 
 test "the interview stops adding when the floor is as large as it can be" {
   var answers = copy hall
-  for _ in 0..30 { answers += new_door + into_lobby + [:leads_to(:outside)] }
+  for _ in 0..30 {
+    answers += new_door + into_lobby + [:leads_to(:outside), :different_door]
+  }
+
   (floor, question) = walked(answers)
   expect (floor.spaces.size, floor.doors.size, question) == (12, 26, :more_doors(11))
 }

@@ -17,13 +17,13 @@ test "removing the door that's being followed moves the interview on" {
 
 test "correcting a door's width keeps the question, and saying where it leads answers it" {
   var survey = village_hall()
-  survey.look_for_doors(4)
+  survey.look_for_doors(3)
   survey.answer(:another_door)
   survey.answer(:door(900, false))
   survey.correct_door(8, :unexplored, 1000, false)
   expect survey.question == :destination(8)
   survey.correct_door(8, :outside, 1000, false)
-  expect survey.question == :more_doors(4)
+  expect survey.question == :more_doors(3)
 }
 
 test "an exit that's pointed at a space it may already join counts for nothing until it's asked" {

@@ -94,7 +94,7 @@ view DoorDialog(index: Int, door: Door, spaces: List<Space>) {
     (to, measured) = (@places[@chosen].0, @width else return)
     inspection.change(survey => survey.correct_door(index, to, measured, @is_locked))
     close()
-    if inspection.current.question is :seen_before(_, _) { Window.focus("question") }
+    if inspection.current.question.doubt() is not none { Window.focus("question") }
   }
 
   fn remove() {

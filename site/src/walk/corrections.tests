@@ -79,10 +79,9 @@ fn pointed_back_at_the_hall() -> BrowserTab {
   describe(tab, "Standing crowd", "", "10", "9.5")
   record_door(tab, "900", "Somewhere new")
   describe(tab, "Corridor", "Lobby", "3", "2")
-  for destination in ["Outside", "Outside", "I can't tell yet"] {
-    record_door(tab, "900", destination)
-  }
-
+  for _ in 0..2 { record_door(tab, "900", "Outside") }
+  tab.click("No, it's a different doorway")
+  record_door(tab, "900", "I can't tell yet")
   tab.click("Edit door D")
   tab.type("Leads to", "Main hall")
   tab.click("Save")

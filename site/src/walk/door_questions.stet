@@ -3,7 +3,7 @@ import icons
 import ../inspection
 import ../report/wording
 import ../rules/code { DoorWidth }
-import ../rules/floor { Door, max_doors, max_spaces }
+import ../rules/floor { Beyond, Door, max_doors, max_spaces }
 import ../rules/interview
 import ./measurements { DoorFields }
 import ./parts { BackButton, Choice, Prompt, reply }
@@ -102,7 +102,7 @@ pub view DestinationQuestion(index: Int) {
   </div>
 }
 
-pub view SeenBeforeQuestion(index: Int, space: Int) {
+pub view SeenBeforeQuestion(index: Int, to: Beyond) {
   door = inspection.floor.doors.get(index) else return
 
   <Prompt place={within(door.from)}>
@@ -110,7 +110,7 @@ pub view SeenBeforeQuestion(index: Int, space: Int) {
   </Prompt>
   <p class="muted">"One doorway counts once, whichever side you see it from."</p>
   <div class="choices">
-    for twin in interview.possible_twins(inspection.floor, index, space) {
+    for twin in interview.possible_twins(inspection.floor, index, to) {
       other = inspection.floor.doors[twin]
       <Choice
         label="Yes, it's door {other.name()}"

@@ -40,6 +40,7 @@ pub view DoorFields(edit width: DoorWidth?, edit is_locked: Bool) {
   <label>
     "Clear width (mm)" <input inputmode="numeric" required autofocus value={edit @width}/>
   </label>
+  <p class="preview">"Double doors are one doorway, so measure across both leaves."</p>
   <label><input type="checkbox" role="switch" checked={edit @is_locked}/>"Locked or blocked"</label>
   <p class="preview">
     if @is_locked {

@@ -16,7 +16,8 @@ pub view WalkThrough() {
       :more_doors(space) => <MoreDoorsQuestion space={space}/>
       :door_width(space) => <WidthQuestion space={space}/>
       :destination(door) => <DestinationQuestion index={door}/>
-      :seen_before(door, space) => <SeenBeforeQuestion index={door} space={space}/>
+      :seen_before(door, space) => <SeenBeforeQuestion index={door} to={:space(space)}/>
+      :exit_seen_before(door) => <SeenBeforeQuestion index={door} to={:outside}/>
       :finished => if inspection.is_sample { <Welcome/> } else { <Finished/> }
     }
   </div>

@@ -37,6 +37,7 @@ test "an unexplored door counts for nothing until it's followed" {
   expect limit(tab) == "60" and question(tab)[1] == "Done, but for 1 unexplored door"
   tab.click("Follow door B")
   tab.click("Outside")
+  tab.click("No, it's a different doorway")
   expect limit(tab) == "180" and question(tab)[1] == "The walk-through is done"
 }
 
@@ -58,6 +59,7 @@ test "a doorway that's met again from its other side isn't a second route" {
   describe(tab, "Corridor", "Lobby", "3", "2")
   record_door(tab, "900", "Outside")
   record_door(tab, "900", "Outside")
+  tab.click("No, it's a different doorway")
   record_door(tab, "900", "Into Main hall")
   tab.click("Yes, it's door A")
   expect limit(tab) == "60" and tab.texts(css(".door .letter")) == ["A", "B", "C"]
