@@ -17,6 +17,27 @@ test "a saved floor opens again in another browser" {
   expect limit(other) == "230" and other.is_visible("The Cellar Club")
 }
 
+// These were saved when sides and widths had one decimal.
+const old_village_hall: [u8] = embed "old_files/village_hall.json"
+const old_chapel: [u8] = embed "old_files/chapel.json"
+const old_cellar: [u8] = embed "old_files/cellar.json"
+
+test "a floor that an earlier version saved still opens, from a file or from the browser" {
+  (saved, expected) = each((old_village_hall, "340"), (old_chapel, "240"), (old_cellar, "60"))
+  tab = open_tab("/")
+  tab.click("New floor")
+  if each("file", "browser") == "file" {
+    tab.add_file("old.json", "application/json", saved)
+    tab.type(css("input[type=file]"), "old.json")
+  } else {
+    tab.store(:local, "survey", saved.utf8_lossy())
+    tab.reload()
+  }
+
+  expect limit(tab) == expected and tab.count(css(".alert")) == 0
+  expect tab.is_visible("This floor is an example")
+}
+
 test "a file that isn't a floor, or has a door from nowhere, changes nothing" {
   tab = open_tab("/")
   tab.click("Save to a file")
