@@ -16,14 +16,12 @@ It's written in Stet, whose pages are experimental, and has been tried only in C
 
 ## Open questions
 
-The brief doesn't settle these. In the first two, the limit may be higher than an inspector expects.
+The brief doesn't settle these. In both, the limit may be higher than an inspector expects.
 
 - **Should a distant exit count?** Only the nearest has to be within the walking limit. A hall whose
   near exit carries 180 may hold 480, if its other exits are down a corridor of 150 m.
 - **Should a tried change be marked?** "Try it" changes the saved floor. After a reload Undo is gone,
   and the report prints an exit that was only tried as if it had been found.
-- **Should lengths go finer than 0.1 m?** A corridor of 1.05 m is refused with only "This isn't
-  valid", and so is a code's 5.08 mm. The inspector has to round, and may round the unsafe way.
 
 ## The rules
 
@@ -56,6 +54,9 @@ The brief leaves some things open, and they were decided like this.
   exit of 900 mm. It goes wider only if the code needs that for a door to count. It can't know
   which spaces have an outside wall. On a floor that has all of its 26 doors, it tries no new exit,
   and says so.
+- A space's sides, the areas and the two widths per person take two decimals, the walking limits take
+  one, and the rest are whole numbers. Anything finer is refused, with a sentence that says what's
+  allowed. Floors that were saved with one decimal still open.
 - A floor has at most 12 spaces and 26 doors, since every group of spaces is tried.
 - If a door may be one that's already recorded, the page asks, whether the door was followed or
   corrected on the map. That includes a second exit from one space. Until it's answered, the door is

@@ -1,4 +1,6 @@
 // The sample code's figures. Each takes effect as soon as it's entered.
+import ./figure_fields { LiveFigure }
+import ./figures
 import ./inspection
 import ./rules/code { Code, Use }
 
@@ -14,34 +16,38 @@ pub view CodeEditor() {
     <fieldset>
       <legend>"Doors and corridors"</legend>
       <Row label="Door width per person" unit="mm">
-        <input
+        <LiveFigure
           inputmode="decimal"
-          value={code.door_width_each}
-          on.change={amend(it => it.door_width_each = value)}
+          kind={figures.width_each}
+          figure={code.door_width_each}
+          on.enter={amend(it => it.door_width_each = value)}
         />
       </Row>
       <Row label="Corridor width per person" unit="mm">
-        <input
+        <LiveFigure
           inputmode="decimal"
-          value={code.corridor_width_each}
-          on.change={amend(it => it.corridor_width_each = value)}
+          kind={figures.width_each}
+          figure={code.corridor_width_each}
+          on.enter={amend(it => it.corridor_width_each = value)}
         />
       </Row>
       <Row label="Narrowest door that counts" unit="mm">
-        <input
+        <LiveFigure
           inputmode="numeric"
-          value={code.narrowest_door}
-          on.change={amend(it => it.narrowest_door = value)}
+          kind={figures.door_width}
+          figure={code.narrowest_door}
+          on.enter={amend(it => it.narrowest_door = value)}
         />
       </Row>
     </fieldset>
     <fieldset>
       <legend>"Losing an exit"</legend>
       <Row label="May depend on one doorway" unit="people">
-        <input
+        <LiveFigure
           inputmode="numeric"
-          value={code.single_exit_allowance}
-          on.change={amend(it => it.single_exit_allowance = value)}
+          kind={figures.allowance}
+          figure={code.single_exit_allowance}
+          on.enter={amend(it => it.single_exit_allowance = value)}
         />
       </Row>
       <small>"Any larger crowd has to get out whichever door is lost."</small>
@@ -49,17 +55,19 @@ pub view CodeEditor() {
     <fieldset>
       <legend>"Walking"</legend>
       <Row label="Longest walk to an exit" unit="m">
-        <input
+        <LiveFigure
           inputmode="decimal"
-          value={code.longest_walk}
-          on.change={amend(it => it.longest_walk = value)}
+          kind={figures.distance}
+          figure={code.longest_walk}
+          on.enter={amend(it => it.longest_walk = value)}
         />
       </Row>
       <Row label="Longest dead end" unit="m">
-        <input
+        <LiveFigure
           inputmode="decimal"
-          value={code.longest_dead_end}
-          on.change={amend(it => it.longest_dead_end = value)}
+          kind={figures.distance}
+          figure={code.longest_dead_end}
+          on.enter={amend(it => it.longest_dead_end = value)}
         />
       </Row>
       <small>
@@ -71,10 +79,11 @@ pub view CodeEditor() {
       for use in Use.all {
         area = code.area_each(use) else continue
         <Row label={use.label} unit="m²">
-          <input
+          <LiveFigure
             inputmode="decimal"
-            value={area}
-            on.change={amend(it => it.set_area_each(use, value))}
+            kind={figures.density}
+            figure={area}
+            on.enter={amend(it => it.set_area_each(use, value))}
           />
         </Row>
       }

@@ -1,4 +1,4 @@
-import test_tabs { BrowserTab, css, open_tab }
+import test_tabs { BrowserTab, css, open_blank_tab, wait }
 import ./rules/helpers { hall_and_passage }
 import ./steps { limit, tab_showing }
 
@@ -29,6 +29,18 @@ test "a third decimal is refused, with a sentence that asks for two" {
   set_passage_width(tab, "1.055")
   expect tab.has_text(css("dialog"), "Give a length from 0.5 to 200 m, with two decimals at most.")
   expect limit(tab) == "180"
+}
+
+test "the second decimal is shown unless it's zero, and the inspector's own decimal mark is read" {
+  tab = open_blank_tab()
+  tab.set_language("fr")
+  tab.visit("/")
+  tab.click("Edit Kitchen")
+  tab.type("Width (m)", "4,05")
+  tab.click("Save")
+  expect tab.texts(css(".rooms tbody small"))[2] == "Workplace, 6.0 × 4.05 m"
+  tab.click("Edit Kitchen")
+  expect [tab.value("Length (m)"), tab.value("Width (m)")] == ["6.0", "4.05"]
 }
 
 // Figures that a field takes, and figures that are just beyond its range or too fine for it.
@@ -63,7 +75,10 @@ test "every field takes its whole range, and says what's allowed when it refuses
     rule = rule_for(label)
     for figure in "{rule.refused} {rule.taken}".words() {
       is_refused = rule.refused.words().list().has(figure)
-      tab.reload()
+
+      // This closes a dialog that refused the last figure, and lets a toast go.
+      tab.press("escape")
+      wait(15s)
       before = tab.stored(:local, "survey")
       tab.click(opener)
       tab.type(label, figure)

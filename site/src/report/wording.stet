@@ -1,6 +1,6 @@
 // Puts the findings into an inspector's words.
 import ../rules/advice { Change, one_leaf }
-import ../rules/code { Code, Use }
+import ../rules/code { Code, Hundredths, Use }
 import ../rules/findings { Bottleneck, Findings, Squeeze, Way }
 import ../rules/floor { Door, Floor }
 import ../rules/groups
@@ -10,6 +10,12 @@ pub fn people(count: Int) -> Text {
 }
 
 pub fn meters(decimeters: Int) -> Text { "{decimeters / 10}.{decimeters % 10} m" }
+
+// As in "1.05" and "1.1": the second decimal is shown unless it's zero.
+pub fn decimals(figure: Hundredths) -> Text {
+  full = "{figure}"
+  full.strip_suffix("0") else full
+}
 
 // As in "A, B and C".
 pub fn listed(items: [Text]) -> Text {
@@ -116,7 +122,7 @@ pub fn drill_outcome(lost: Door?, crowd: Int, escaped: Int) -> Text {
 // For the printed report, which has to say what it was tested against.
 pub fn code_summary(code: Code) -> Text {
   areas = Use.all.filter_map(use => "{use.label.lower_ascii()} {try code.area_each(use)} m²")
-  "Each person needs {code.door_width_each} mm of door and {code.corridor_width_each} mm of corridor. "
+  "Each person needs {decimals(code.door_width_each)} mm of door and {decimals(code.corridor_width_each)} mm of corridor. "
     + "A door counts from {code.narrowest_door} mm, and {people(code.single_exit_allowance)} may depend on one. "
     + "Walks may be {code.longest_walk} m, and dead ends {code.longest_dead_end} m. "
     + "Floor area per person: {listed(areas)}."

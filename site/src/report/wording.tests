@@ -73,6 +73,7 @@ test "under any code, every bottleneck can be told, and a squeeze names a way ou
 }
 
 expect [people(1), people(1200)] == ["1 person", "1,200 people"]
+expect [decimals(20), decimals(1.1), decimals(1.05)] == ["20.0", "1.1", "1.05"]
 expect listed(["A", "B", "C"]) == "A, B and C"
 
 test "the summary of the code has each of its figures" {

@@ -7,13 +7,13 @@ pub type Tenths = Decimal(1)
 pub type Hundredths = Decimal(2)
 
 // Square meters for each person.
-pub type Density = Hundredths where 0.2 <= it <= 100, "Give an area from 0.2 to 100 m²."
+pub type Density = Hundredths where 0.2 <= it <= 100
 
 // Millimeters of width for each person.
-pub type WidthEach = Tenths where 1 <= it <= 50, "Give a width from 1 to 50 mm."
-pub type DoorWidth = Int where 300 <= it <= widest_door, "Give a width from 300 to 6000 mm."
-pub type Distance = Tenths where 1 <= it <= 500, "Give a distance from 1 to 500 m."
-pub type Allowance = Int where 0 <= it <= 1000, "Give a whole number from 0 to 1000."
+pub type WidthEach = Hundredths where 1 <= it <= 50
+pub type DoorWidth = Int where 300 <= it <= widest_door
+pub type Distance = Tenths where 1 <= it <= 500
+pub type Allowance = Int where 0 <= it <= 1000
 
 pub table Use | label: Str       | examples: Str {
   standing    | "Standing crowd" | "Dances, gigs, bars"
@@ -25,7 +25,7 @@ pub table Use | label: Str       | examples: Str {
   corridor    | "Corridor"       | "Passages, lobbies"
 }
 
-pub data Code is Json {
+pub data Code {
   standing_area: Density = 0.5,
   seated_area: Density = 0.75,
   tables_area: Density = 1.5,
@@ -41,6 +41,49 @@ pub data Code is Json {
   // The longest walk to the outside, or to a place that has two independent routes.
   longest_dead_end: Distance = 18,
 }
+
+pub Code is Json {
+  version = 2
+
+  fn upgrade(take old: CodeV1) -> Code {
+    Code {
+      standing_area: old.standing_area,
+      seated_area: old.seated_area,
+      tables_area: old.tables_area,
+      classroom_area: old.classroom_area,
+      workplace_area: old.workplace_area,
+      storage_area: old.storage_area,
+      door_width_each: in_hundredths(old.door_width_each),
+      corridor_width_each: in_hundredths(old.corridor_width_each),
+      narrowest_door: old.narrowest_door,
+      single_exit_allowance: old.single_exit_allowance,
+      longest_walk: old.longest_walk,
+      longest_dead_end: old.longest_dead_end,
+    }
+  }
+}
+
+// A code as it was saved when its widths had one decimal.
+data CodeV1 {
+  standing_area: Density = 0.5,
+  seated_area: Density = 0.75,
+  tables_area: Density = 1.5,
+  classroom_area: Density = 2,
+  workplace_area: Density = 6,
+  storage_area: Density = 30,
+  door_width_each: WidthEachV1 = 5,
+  corridor_width_each: WidthEachV1 = 5,
+  narrowest_door: DoorWidth = 750,
+  single_exit_allowance: Allowance = 60,
+  longest_walk: Distance = 45,
+  longest_dead_end: Distance = 18,
+}
+
+pub CodeV1 is Json
+
+type WidthEachV1 = Tenths where 1 <= it <= 50
+
+pub fn in_hundredths(figure: Tenths) -> Hundredths { Hundredths.units(figure.units * 10) }
 
 // A corridor has none, since people only pass through it.
 pub fn Code.area_each(self, use: Use) -> Density? {

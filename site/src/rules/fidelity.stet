@@ -27,7 +27,7 @@ pub proof fn the_limits_are_the_codes(floor: Floor, code: Code) {
 }
 
 // A usable door joins the places that it was recorded between, and carries as many whole people as
-// its width allows. Any other carries nobody. Widths are compared in tenths of a millimeter.
+// its width allows. Any other carries nobody. Widths are compared in hundredths of a millimeter.
 pub proof fn a_door_is_as_recorded(floor: Floor, code: Code, index: Int) {
   require 0 <= index < floor.doors.size
 
@@ -38,12 +38,12 @@ pub proof fn a_door_is_as_recorded(floor: Floor, code: Code, index: Int) {
   claim if door.to == :outside { link.to == floor.spaces.size }
   claim (link.capacity > 0) == is_usable(door, code)
   claim if is_usable(door, code) {
-    is_all_that_fit(link.capacity, code.door_width_each.units, door.width * 10)
+    is_all_that_fit(link.capacity, code.door_width_each.units, door.width * 100)
   }
 }
 
 // A room holds as many whole people as the code's figure for its use allows, and a corridor holds
-// nobody. Areas are compared in hundredths of a square meter.
+// nobody. Areas are compared in square centimeters.
 pub proof fn a_load_comes_from_the_area(floor: Floor, code: Code, index: Int) {
   require 0 <= index < floor.spaces.size
 
@@ -51,18 +51,18 @@ pub proof fn a_load_comes_from_the_area(floor: Floor, code: Code, index: Int) {
   spec area = space.length.units * space.width.units
   spec load = Network.of(floor, code).places[index].load
   claim match space.use {
-    :standing => is_all_that_fit(load, code.standing_area.units, area)
-    :seated => is_all_that_fit(load, code.seated_area.units, area)
-    :tables => is_all_that_fit(load, code.tables_area.units, area)
-    :classroom => is_all_that_fit(load, code.classroom_area.units, area)
-    :workplace => is_all_that_fit(load, code.workplace_area.units, area)
-    :storage => is_all_that_fit(load, code.storage_area.units, area)
+    :standing => is_all_that_fit(load, code.standing_area.units * 100, area)
+    :seated => is_all_that_fit(load, code.seated_area.units * 100, area)
+    :tables => is_all_that_fit(load, code.tables_area.units * 100, area)
+    :classroom => is_all_that_fit(load, code.classroom_area.units * 100, area)
+    :workplace => is_all_that_fit(load, code.workplace_area.units * 100, area)
+    :storage => is_all_that_fit(load, code.storage_area.units * 100, area)
     :corridor => load == 0
   }
 }
 
 // A space carries as many whole people as its shorter side allows, whatever it's used for.
-// A tenth of a meter is 1000 tenths of a millimeter.
+// A hundredth of a meter is 1000 hundredths of a millimeter.
 pub proof fn a_space_carries_by_its_shorter_side(floor: Floor, code: Code, index: Int) {
   require 0 <= index < floor.spaces.size
 
@@ -91,14 +91,15 @@ pub proof fn no_space_passes_more_than_its_width_carries(
   claim needed <= space.width.units * 1000 and needed <= space.length.units * 1000
 }
 
-// The walk across a space is its diagonal, rounded up to the next tenth of a meter.
+// The walk across a space is its diagonal, rounded up to the next tenth of a meter. Lengths are
+// compared in centimeters.
 pub proof fn a_crossing_is_the_diagonal(floor: Floor, code: Code, index: Int) {
   require 0 <= index < floor.spaces.size
 
   spec length = floor.spaces[index].length.units
   spec width = floor.spaces[index].width.units
-  spec crossing = Network.of(floor, code).places[index].crossing
-  claim (crossing - 1) * (crossing - 1) < length * length + width * width <= crossing * crossing
+  spec crossing = Network.of(floor, code).places[index].crossing * 10
+  claim (crossing - 10) * (crossing - 10) < length * length + width * width <= crossing * crossing
 }
 
 // Whichever spaces are picked, some group has just those. So a rule about every group is a rule

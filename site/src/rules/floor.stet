@@ -1,6 +1,6 @@
 // A floor as the inspector has recorded it: its rooms and corridors, and the doors between them.
 import json { Json }
-import ./code { DoorWidth, Tenths, Use }
+import ./code { DoorWidth, Hundredths, Tenths, Use, in_hundredths }
 
 // The headcount tries every group of spaces, so each extra space doubles its work.
 pub const max_spaces = 12
@@ -8,7 +8,7 @@ pub const max_spaces = 12
 // Each door is known by a letter.
 pub const max_doors = 26
 
-pub type Side = Tenths where 0.5 <= it <= 200, "Give a length from 0.5 to 200 m."
+pub type Side = Hundredths where 0.5 <= it <= 200
 pub type Letter = Int where 0 <= it < max_doors
 
 // A room or a corridor. Its sides are in meters.
@@ -20,6 +20,33 @@ pub data Space {
   // Whether the inspector has yet to say that all of its doors are recorded.
   may_have_more_doors: Bool = false,
 }
+
+pub Space is Json {
+  version = 2
+
+  fn upgrade(take old: SpaceV1) -> Space {
+    Space {
+      name: old.name,
+      use: old.use,
+      length: in_hundredths(old.length),
+      width: in_hundredths(old.width),
+      may_have_more_doors: old.may_have_more_doors,
+    }
+  }
+}
+
+// A space as it was saved when its sides had one decimal.
+data SpaceV1 {
+  name: Text,
+  use: Use,
+  length: SideV1,
+  width: SideV1,
+  may_have_more_doors: Bool = false,
+}
+
+pub SpaceV1 is Json
+
+type SideV1 = Tenths where 0.5 <= it <= 200
 
 // What's on the far side of a door.
 pub type Beyond = outside | space(Int) | unexplored

@@ -1,6 +1,6 @@
 // Floors for the tests of the rules.
 import random
-import ./code { DoorWidth, Tenths, Use }
+import ./code { DoorWidth, Hundredths, Use }
 import ./floor { Beyond, Floor, Side, Space, max_spaces }
 
 // Under the sample code, a door carries a fifth of its width in millimeters.
@@ -50,7 +50,7 @@ pub fn Sketch.floor(self) -> Floor {
   floor
 }
 
-fn side(steps: Steps) -> Side { Tenths.units(145 - steps * 15) }
+fn side(steps: Steps) -> Side { Hundredths.units(1450 - steps * 150) }
 
 // A floor with as many spaces as there can be. Its rooms are large and its doors are of odd widths,
 // which makes for the longest search.

@@ -65,16 +65,16 @@ fn place_for(space: Space, code: Code) -> Place {
   }
 }
 
-// As many whole people as each get the code's area. Both areas are in hundredths of a square meter.
+// As many whole people as each get the code's area. Both areas are in square centimeters.
 pub fn floor_load(space: Space, code: Code) -> People {
   spec area = space.length.units * space.width.units
   claim match code.area_each(space.use) {
-    some(each) => result * each.units <= area < (result + 1) * each.units
+    some(each) => result * each.units * 100 <= area < (result + 1) * each.units * 100
     none => result == 0
   }
 
   each = code.area_each(space.use) else return 0
-  space.length.units * space.width.units / each.units
+  space.length.units * space.width.units / (each.units * 100)
 }
 
 // A room carries people as a corridor does: by its shorter side, whichever was given as the width.
@@ -83,15 +83,17 @@ pub fn space_capacity(space: Space, code: Code) -> People {
   spec each = code.corridor_width_each.units
   claim result * each <= width < (result + 1) * each
 
-  tenths_of_a_millimeter = min(space.length.units, space.width.units) * 1000
-  tenths_of_a_millimeter / code.corridor_width_each.units
+  hundredths_of_a_millimeter = min(space.length.units, space.width.units) * 1000
+  hundredths_of_a_millimeter / code.corridor_width_each.units
 }
 
-// Rounded up, so that a walk is never reported shorter than it is.
+// The sides are in centimeters. It's rounded up, so that a walk is never reported shorter than it
+// is.
 fn diagonal(length: Int, width: Int) -> Decimeters {
   square = length * length + width * width
   root = square.isqrt()
-  if root * root == square { root } else { root + 1 }
+  centimeters = if root * root == square { root } else { root + 1 }
+  centimeters.ceil_div(10)
 }
 
 fn link_for(door: Door, outside: Int, code: Code) -> Link {
@@ -111,10 +113,10 @@ pub fn width_capacity(width: DoorWidth, code: Code) -> People {
   claim if width < code.narrowest_door {
     result == 0
   } else {
-    result * each <= width * 10 < (result + 1) * each
+    result * each <= width * 100 < (result + 1) * each
   }
 
-  if width < code.narrowest_door { 0 } else { width * 10 / code.door_width_each.units }
+  if width < code.narrowest_door { 0 } else { width * 100 / code.door_width_each.units }
 }
 
 test "loads and capacities round down, and walks round up" {
@@ -123,9 +125,12 @@ test "loads and capacities round down, and walks round up" {
   expect place_for(room, code) == Place { load: 13, throughput: 800, crossing: 65 }
   corridor = Space { name: "", use: :corridor, length: 1.2, width: 1.6 }
   expect place_for(corridor, code) == Place { load: 0, throughput: 240, crossing: 20 }
+  fine = Space { name: "", use: :standing, length: 4, width: 3.01 }
+  expect place_for(fine, code) == Place { load: 24, throughput: 602, crossing: 51 }
+  expect width_capacity(900, Code { door_width_each: 5.08 }) == 177
   expect [749, 750, 904].map(width => Int(width_capacity(width, code))) == [0, 150, 180]
 }
 
 test "any space has a place, under any code" (space: Space, code: Code) {
-  expect place_for(space, code).crossing >= max(space.length.units, space.width.units)
+  expect place_for(space, code).crossing * 10 >= max(space.length.units, space.width.units)
 }

@@ -17,7 +17,7 @@ pub type Survey {
   // between two places. Only an answer or a new exit can, and those two methods say when.
   claim every method except [answer, try_out] { doubles_no_doorway(old @floor, @floor) }
 
-pub Survey is Json
+pub Survey is Json { is_saved = true }
 
 pub fn Survey.new(title: Str, take floor: Floor, code: Code) -> Survey {
   Survey { title, code, question: next_question(floor), floor }

@@ -53,3 +53,44 @@ test "a survey reads back from JSON in the middle of a question" {
   survey.answer(:use(:storage))
   expect json.try_decode<Survey>(json.encode(survey)) == survey
 }
+
+test "one that was saved with one decimal keeps each of its figures, and its question" {
+  saved = json.decode<Survey>(
+    `{"title":"Hut","code":{"standing_area":0.31,"seated_area":0.32,"tables_area":0.33,`
+      + `"classroom_area":0.34,"workplace_area":0.35,"storage_area":0.36,"door_width_each":5.3,`
+      + `"corridor_width_each":49.9,"narrowest_door":801,"single_exit_allowance":49,`
+      + `"longest_walk":30.5,"longest_dead_end":12.5},"floor":{"spaces":[`
+      + `{"name":"Hall","use":"seated","length":200.0,"width":0.5,"may_have_more_doors":true},`
+      + `{"name":"Lobby","use":"corridor","length":3.1,"width":1.4,"may_have_more_doors":false}],`
+      + `"doors":[{"letter":0,"from":1,"to":"unexplored","width":900,"is_locked":false}]},`
+      + `"question":{"seen_before":[0,0]}}`
+  )
+
+  expect saved.code == Code {
+    standing_area: 0.31,
+    seated_area: 0.32,
+    tables_area: 0.33,
+    classroom_area: 0.34,
+    workplace_area: 0.35,
+    storage_area: 0.36,
+    door_width_each: 5.3,
+    corridor_width_each: 49.9,
+    narrowest_door: 801,
+    single_exit_allowance: 49,
+    longest_walk: 30.5,
+    longest_dead_end: 12.5,
+  }
+
+  expect saved.floor.spaces == [
+    Space { name: "Hall", use: :seated, length: 200, width: 0.5, may_have_more_doors: true },
+    Space { name: "Lobby", use: :corridor, length: 3.1, width: 1.4 },
+  ]
+  expect saved.question == :seen_before(0, 0)
+}
+
+test "any space and code read back as they were saved" (space: Space, code: Code) {
+  var floor = Floor()
+  floor.add_space(copy space)
+  survey = Survey("Hut", floor, code)
+  expect json.try_decode<Survey>(json.encode(survey)) == survey
+}

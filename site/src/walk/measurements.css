@@ -1,5 +1,4 @@
 .sides { display: grid; grid-template-columns: 1fr 1fr; gap: 0.75rem; }
-.sides input { width: 100%; min-width: 0; }
 .preview { color: var(--muted-foreground); font-size: 0.9rem; }
 .usual-widths { display: grid; grid-template-columns: repeat(5, 1fr); gap: 0.35rem; }
 .usual-widths button { min-width: 0; padding-inline: 0; }

@@ -1,5 +1,7 @@
 // The fields for a space and for a door, which the interview and the corrections share. Each says
 // what the code makes of the figures as they're typed.
+import ../figure_fields { FormFigure }
+import ../figures
 import ../inspection
 import ../report/wording
 import ../rules/code { DoorWidth, Use }
@@ -10,8 +12,14 @@ const usual_widths: List<DoorWidth> = [750, 900, 1200, 1500, 1800]
 
 pub view SizeFields(use: Use, edit length: Side?, edit width: Side?) {
   <div class="sides">
-    <label>"Length (m)" <input inputmode="decimal" required autofocus value={edit @length}/></label>
-    <label>"Width (m)" <input inputmode="decimal" required value={edit @width}/></label>
+    <FormFigure
+      label="Length (m)"
+      kind={figures.side}
+      figure={edit @length}
+      inputmode="decimal"
+      autofocus
+    />
+    <FormFigure label="Width (m)" kind={figures.side} figure={edit @width} inputmode="decimal"/>
   </div>
   <p class="preview">
     if @length is some(length) and @width is some(width) {
@@ -37,9 +45,13 @@ pub view DoorFields(edit width: DoorWidth?, edit is_locked: Bool) {
       </button>
     }
   </div>
-  <label>
-    "Clear width (mm)" <input inputmode="numeric" required autofocus value={edit @width}/>
-  </label>
+  <FormFigure
+    label="Clear width (mm)"
+    kind={figures.door_width}
+    figure={edit @width}
+    inputmode="numeric"
+    autofocus
+  />
   <p class="preview">"Double doors are one doorway, so measure across both leaves."</p>
   <label><input type="checkbox" role="switch" checked={edit @is_locked}/>"Locked or blocked"</label>
   <p class="preview">
