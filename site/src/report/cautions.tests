@@ -1,5 +1,9 @@
 import test_tabs { BrowserTab, css }
+import ../rules/code { Code, Tenths }
+import ../rules/findings { Findings }
 import ../rules/floor { Floor, Side, Space }
+import ../rules/helpers { largest_floor }
+import ../rules/network { Network }
 import ../steps { limit, tab_showing }
 
 with test_tabs
@@ -33,4 +37,55 @@ test "an exit at 45.1 m is distant, and one at 45.0 m is near" {
   tab.type("Length (m)", "21.3")
   tab.click("Save")
   expect limit(tab) == "480" and tab.count(css(".cautions")) == 0
+}
+
+// Tries every walk from a space that's no longer than `left`, and marks the exits that it finds.
+fn find_exits(network: Network, space: Int, left: Int, edit found: Set<Int>) {
+  beyond = left - network.places[space].crossing
+  if beyond < 0 { return }
+  for door, link in network.links {
+    if link.capacity == 0 or (link.from != space and link.to != space) { continue }
+    if link.to == network.outside() {
+      found.add(door)
+    } else {
+      find_exits(network, link.from + link.to - space, beyond, edit found)
+    }
+  }
+}
+
+fn expected_cautions(floor: Floor, code: Code) -> List<Text> {
+  findings = Findings.of(floor, code)
+  var expected = List<Text>()
+  for room, allowed in findings.allowed {
+    var near = Set<Int>(), carried = 0
+    find_exits(findings.network, room, code.longest_walk.units, edit near)
+    for door in near { carried += findings.network.links[door].capacity }
+    if allowed <= carried { continue }
+    expected.push(
+      "Space {room} may hold {allowed}, but its exits within {code.longest_walk} m carry {carried}."
+    )
+  }
+
+  expected
+}
+
+test "just those rooms get a caution that may hold more than their near exits carry" {
+  set_time_limit(120s)
+  var seen = 0
+  for seed in 0..8 {
+    floor = largest_floor(seed, 26)
+    code = Code {
+      standing_area: 0.2,
+      single_exit_allowance: 500,
+      longest_walk: Tenths.units(180 + seed * 30),
+    }
+
+    expected = expected_cautions(floor, code)
+    tab = tab_showing(floor, code: code)
+    expect cautions(tab) == expected
+    tab.close()
+    seen += expected.size
+  }
+
+  expect seen >= 10
 }
