@@ -16,10 +16,8 @@ It's written in Stet, whose pages are experimental, and has been tried only in C
 
 ## Open questions
 
-The brief doesn't settle these. In both, the limit may be higher than an inspector expects.
+The brief doesn't settle this, and the limit may be higher than an inspector expects.
 
-- **Should a distant exit count?** Only the nearest has to be within the walking limit. A hall whose
-  near exit carries 180 may hold 480, if its other exits are down a corridor of 150 m.
 - **Should a tried change be marked?** "Try it" changes the saved floor. After a reload Undo is gone,
   and the report prints an exit that was only tried as if it had been found.
 
@@ -50,6 +48,10 @@ The brief leaves some things open, and they were decided like this.
 - The page doesn't ask where a door is in its wall, so each space on a route is crossed from corner
   to corner. The walk is to the nearest exit with every door open, and isn't measured again after a
   loss. Doors work in both directions, and a route may pass through another room.
+- Only a room's nearest exit has to be within the walking limit, and distant ones count too. Its near
+  exits are the usable doors to the outside that it can reach within that limit. If it may hold more
+  than those doors carry between them, the report gives a caution. That judges each room alone, with
+  every door open, so it doesn't notice rooms that share a near exit, or a narrow place on the way.
 - The door changes that it tries are unlocking a door, widening one by up to 900 mm, and adding one
   exit of 900 mm. It goes wider only if the code needs that for a door to count. It can't know
   which spaces have an outside wall. On a floor that has all of its 26 doors, it tries no new exit,
@@ -112,6 +114,10 @@ page gives an answer. The proofs end at the figures, and say nothing of how they
 - Any safe crowd leaves at least as many places empty there as it's said to keep out. The one that
   keeps out most comes first, and together they add up to all the empty places.
 - That doesn't say that mending it alone would raise the limit, since another may be just as tight.
+
+**The cautions** ([cautions.stet](site/src/rules/cautions.stet)).
+
+- A room gets one just when it may hold more than its near exits carry, and it has those two figures.
 
 **The door changes** ([advice.stet](site/src/rules/advice.stet)).
 

@@ -4,7 +4,7 @@ import widgets/tooltips
 import ./inspection
 import ./map/panel { MapPanel }
 import ./report/tables { DoorsTable, RoomsTable }
-import ./report/verdict { NoVerdict, Verdict }
+import ./report/verdict { Cautions, NoVerdict, Verdict }
 import ./report/wording
 import ./sidebar { Sidebar }
 import ./toolbar { Toolbar }
@@ -21,7 +21,7 @@ view Page() {
     <main>
       <Sidebar/>
       <div class="results">
-        if inspection.is_settled { <Verdict/> } else { <NoVerdict/> }
+        if inspection.is_settled { <Verdict/><Cautions/> } else { <NoVerdict/> }
         <MapPanel/>
         if inspection.is_settled { <RoomsTable/><DoorsTable/> }
       </div>

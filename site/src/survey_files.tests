@@ -34,7 +34,7 @@ test "a floor that an earlier version saved still opens, from a file or from the
     tab.reload()
   }
 
-  expect limit(tab) == expected and tab.count(css(".alert")) == 0
+  expect limit(tab) == expected and tab.count(css(".alert, .cautions")) == 0
   expect tab.is_visible("This floor is an example")
 }
 

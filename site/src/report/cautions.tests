@@ -1,14 +1,17 @@
-import test_tabs { BrowserTab, css }
+import test_tabs { BrowserTab, css, open_tab }
+import ../rules/cautions { of_crowd }
 import ../rules/code { Code, Tenths }
 import ../rules/findings { Findings }
 import ../rules/floor { Floor, Side, Space }
 import ../rules/helpers { largest_floor }
 import ../rules/network { Network }
-import ../steps { limit, tab_showing }
+import ../rules/samples { Sample }
+import ../steps { limit, open_example, tab_showing }
+import ./wording
 
 with test_tabs
 
-fn cautions(tab: BrowserTab) -> List<Text> { tab.texts(css(".cautions li")) }
+fn shown_cautions(tab: BrowserTab) -> List<Text> { tab.texts(css(".cautions li")) }
 
 // The hall is 23.4 m across, and its own exit carries 180.
 fn hall_and_corridor(length: Side) -> Floor {
@@ -26,17 +29,23 @@ test "a room that relies on distant exits keeps its limit, with a caution on scr
   for is_printing in [false, true] {
     tab.set_printing(is_printing)
     expect limit(tab) == "480"
-    expect cautions(tab) == ["Hall may hold 480, but its exits within 45.0 m carry 180."]
+    expect shown_cautions(tab) == ["Hall may hold 480, but its exits within 45.0 m carry 180."]
   }
 }
 
 test "an exit at 45.1 m is distant, and one at 45.0 m is near" {
   tab = tab_showing(hall_and_corridor(21.4))
-  expect cautions(tab) == ["Hall may hold 480, but its exits within 45.0 m carry 180."]
+  expect shown_cautions(tab) == ["Hall may hold 480, but its exits within 45.0 m carry 180."]
   tab.click("Edit Corridor")
   tab.type("Length (m)", "21.3")
   tab.click("Save")
   expect limit(tab) == "480" and tab.count(css(".cautions")) == 0
+}
+
+test "none of the examples has a caution" {
+  tab = open_tab("/")
+  open_example(tab, each(Sample.all).title)
+  expect tab.count(css(".cautions")) == 0
 }
 
 // Tries every walk from a space that's no longer than `left`, and marks the exits that it finds.
@@ -62,30 +71,34 @@ fn expected_cautions(floor: Floor, code: Code) -> List<Text> {
     for door in near { carried += findings.network.links[door].capacity }
     if allowed <= carried { continue }
     expected.push(
-      "Space {room} may hold {allowed}, but its exits within {code.longest_walk} m carry {carried}."
+      "Space {room} may hold {allowed.with_commas()}, but its exits within {code.longest_walk} m carry {carried.with_commas()}."
     )
   }
 
   expected
 }
 
+fn large_case(seed: Int) -> (Floor, Code) {
+  longest_walk = Tenths.units(180 + seed * 30)
+  (largest_floor(seed, 26), Code { standing_area: 0.2, single_exit_allowance: 500, longest_walk })
+}
+
 test "just those rooms get a caution that may hold more than their near exits carry" {
-  set_time_limit(120s)
   var seen = 0
   for seed in 0..8 {
-    floor = largest_floor(seed, 26)
-    code = Code {
-      standing_area: 0.2,
-      single_exit_allowance: 500,
-      longest_walk: Tenths.units(180 + seed * 30),
-    }
-
-    expected = expected_cautions(floor, code)
-    tab = tab_showing(floor, code: code)
-    expect cautions(tab) == expected
-    tab.close()
-    seen += expected.size
+    (floor, code) = large_case(seed)
+    findings = Findings.of(floor, code)
+    found = of_crowd(findings.network, findings.allowed)
+    expect found.map(one => wording.caution(one, floor, code)) == expected_cautions(floor, code)
+    seen += found.size
   }
 
   expect seen >= 10
+}
+
+test "the page lists each of them" {
+  set_time_limit(120s)
+  (floor, code) = large_case(0)
+  shown = shown_cautions(tab_showing(floor, code: code))
+  expect shown.size == 5 and shown == expected_cautions(floor, code)
 }

@@ -5,7 +5,7 @@
   min-height: 10.25rem;
 }
 
-article {
+article, .cautions {
   display: flex;
   flex-direction: column;
   gap: 0.3rem;
@@ -47,12 +47,12 @@ p { font-size: 0.9rem; line-height: 1.4; }
 .figure { font-size: 3.6rem; font-weight: 800; line-height: 1.05; letter-spacing: -0.03em; white-space: nowrap; }
 .basis { font-size: 0.85rem; }
 
-.bottleneck h2 { color: var(--warning); }
+.bottleneck h2, .cautions h2 { color: var(--warning); }
 .bottleneck.is-clear h2, .changes h2 { color: var(--primary-text); }
 
 ol { display: grid; margin: 0; padding: 0; list-style: none; outline: none; }
 
-li {
+.changes li {
   display: grid;
   grid-template-columns: 1fr auto auto;
   align-items: center;
@@ -63,9 +63,13 @@ li {
   line-height: 1.25;
 }
 
-li + li { border-top: 1px solid var(--border); }
-li:first-child { font-size: 1.02rem; font-weight: 650; }
+.changes li + li { border-top: 1px solid var(--border); }
+.changes li:first-child { font-size: 1.02rem; font-weight: 650; }
 .gain { color: var(--success); font-weight: 650; font-variant-numeric: tabular-nums; }
+
+.cautions { border-color: var(--warning); }
+ul { margin: 0; padding-inline-start: 1.2rem; font-size: 0.95rem; }
+ul li { margin: 0; }
 
 @media (max-width: 1180px) {
   .verdict { grid-template-columns: 11rem 1fr; }

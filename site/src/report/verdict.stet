@@ -3,6 +3,7 @@ import icons { Icon }
 import widgets/toasts
 import ../inspection
 import ../rules/advice { Suggestion }
+import ../rules/cautions
 import ../rules/floor { max_doors }
 import ./wording
 
@@ -14,6 +15,21 @@ pub view Verdict() {
     <WorstBottleneck/>
     <BestChanges/>
   </section>
+}
+
+pub view Cautions() {
+  live found = cautions.of_crowd(inspection.findings.network, inspection.findings.allowed)
+
+  if not @found.is_empty() {
+    <section class="cautions" aria-label="Cautions">
+      <h2><Icon name={icons.triangle_alert}/>"Caution: distant exits"</h2>
+      <ul>
+        for caution in @found key caution.room {
+          <li>{wording.caution(caution, inspection.floor, inspection.code)}</li>
+        }
+      </ul>
+    </section>
+  }
 }
 
 pub view NoVerdict() {

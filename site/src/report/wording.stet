@@ -1,5 +1,6 @@
 // Puts the findings into an inspector's words.
 import ../rules/advice { Change, one_leaf }
+import ../rules/cautions { Caution }
 import ../rules/code { Code, Hundredths, Use }
 import ../rules/findings { Bottleneck, Findings, Squeeze, Way }
 import ../rules/floor { Door, Floor }
@@ -85,6 +86,10 @@ fn way_name(way: Way, floor: Floor) -> Text {
     :door(door) => "door {floor.doors[door].name()}"
     :space(space) => floor.spaces[space].name
   }
+}
+
+pub fn caution(found: Caution, floor: Floor, code: Code) -> Text {
+  "{floor.spaces[found.room].name} may hold {found.allowed.with_commas()}, but its exits within {code.longest_walk} m carry {found.carried.with_commas()}."
 }
 
 pub fn instruction(change: Change, floor: Floor) -> Text {

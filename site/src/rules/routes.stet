@@ -89,7 +89,7 @@ fn ways_out(network: Network, group: Group) -> Int {
 }
 
 // Each walk is the shortest of those that take at most this many doors.
-spec fn are_shortest(network: Network, goals: [Bool], walks: [Int?], doors: Int) -> Bool {
+pub spec fn are_shortest(network: Network, goals: [Bool], walks: [Int?], doors: Int) -> Bool {
   walks.size == goals.size
     and every place in 0..walks.size { is_shortest(network, goals, place, walks[place], doors) }
 }
@@ -107,8 +107,8 @@ pub spec fn is_shortest(
 }
 
 // The Bellman-Ford method, which allows one more door in each round.
-fn shortest_walks(network: Network, goals: [Bool]) -> List<Int?> {
-  proved require goals.size == network.places.size + 1 and goals[network.places.size]
+pub fn shortest_walks(network: Network, goals: [Bool]) -> List<Int?> {
+  proved require goals.size == network.places.size + 1
   claim are_shortest(network, goals, result, network.places.size)
 
   var walks: List<Int?> = goals.map(is_goal => if is_goal { 0 } else { none })
@@ -131,11 +131,12 @@ fn shortest_walks(network: Network, goals: [Bool]) -> List<Int?> {
 }
 
 fn walk_from(network: Network, goals: [Bool], place: Int, walks: [Int?], doors: Size) -> Int? {
-  proved require goals.size == network.places.size + 1 and goals[network.places.size]
+  proved require goals.size == network.places.size + 1
   proved require 0 <= place < goals.size and are_shortest(network, goals, walks, doors)
   claim is_shortest(network, goals, place, result, doors + 1)
 
   if goals[place] { return 0 }
+  if place == network.outside() { return none }
   network.places[place].crossing + try nearest_neighbor(network, place, walks)
 }
 
