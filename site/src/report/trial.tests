@@ -1,6 +1,7 @@
 import json
 import test_tabs { BrowserTab, css, open_tab }
 import ../rules/survey { Survey }
+import ../steps { open_example, record_door }
 
 with test_tabs
 
@@ -59,4 +60,52 @@ test "It's been done records them all, as one step for Undo" {
   if is_reloaded { return }
   tab.click("Undo")
   expect is_as_found(tab)
+}
+
+// What an inspector might do after a try, short of saying that it's been done.
+type Step = save_door_c | save_door_g | add_door | remove_door | edit_code | open_example | reload
+
+fn take_step(tab: BrowserTab, step: Step) {
+  match step {
+    :save_door_c | :save_door_g => {
+      tab.click(if step == :save_door_c { "Edit door C" } else { "Edit door G" })
+      tab.click("Save")
+    }
+    :add_door => {
+      tab.click("Edit Main hall")
+      tab.click("Save, and add a door here")
+      record_door(tab, "800", "I can't tell yet")
+    }
+    :remove_door => {
+      tab.click("Edit door F")
+      tab.click("Remove")
+    }
+    :edit_code => {
+      tab.click("Sample code")
+      tab.type("Door width per person (mm)", "6")
+      tab.press("enter")
+    }
+    :open_example => open_example(tab, "Alder Green Village Hall")
+    :reload => tab.reload()
+  }
+}
+
+// The two browsers take the same step, but only one has tried a change first.
+test "after any other step, nothing that's saved or shown tells that a change was tried" {
+  set_time_limit(120s)
+  (tab, control) = (open_tab("/"), open_tab("/", browser: "control"))
+  tab.click(
+    "Try it: {each("Unlock door G", "Widen door C to 1500 mm", "Add an exit of 900 mm to Main hall")}"
+  )
+  step = each(Step.all)
+  for one in [tab, control] { take_step(one, step) }
+  for button in ["Undo", "Redo"] {
+    expect tab.stored(:local, "survey") == control.stored(:local, "survey")
+    expect tab.screen() == control.screen()
+    for one in [tab, control] {
+      if one.is_enabled(button) { one.click(button) }
+    }
+  }
+
+  expect tab.screen() == control.screen()
 }
