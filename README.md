@@ -14,13 +14,6 @@ to correct it, **Lose a door** to watch the crowd find another way, and edit the
 The sample code is made up, and the page is no substitute for a real code or a risk assessment.
 It's written in Stet, whose pages are experimental, and has been tried only in Chromium.
 
-## Open questions
-
-The brief doesn't settle this, and the limit may be higher than an inspector expects.
-
-- **Should a tried change be marked?** "Try it" changes the saved floor. After a reload Undo is gone,
-  and the report prints an exit that was only tried as if it had been found.
-
 ## The rules
 
 The limit is the size of the largest crowd that passes all of these tests at once. The figures in
@@ -56,6 +49,12 @@ The brief leaves some things open, and they were decided like this.
   exit of 900 mm. It goes wider only if the code needs that for a door to count. It can't know
   which spaces have an outside wall. On a floor that has all of its 26 doors, it tries no new exit,
   and says so.
+- **Try it** starts a trial, and further tries add to it. The limit is then headed "Limit if changed",
+  a notice lists the changes and gives the limit as found, and the tried doors are marked. **Put it
+  back** or Undo drops them all, and Redo doesn't bring them back. **It's been done** records them
+  all, as one step for Undo. Nothing else saves them.
+- The interview and the dialogs work on the floor as found, so a tried exit can't be corrected. Any
+  other change drops the trial, from any tab. That includes an answer, or a new name for the floor.
 - A space's sides, the areas and the two widths per person take two decimals, the walking limits take
   one, and the rest are whole numbers. Anything finer is refused, with a sentence that says what's
   allowed. Floors that were saved with one decimal still open.

@@ -5,13 +5,14 @@
 :root {
   --paper: #f4f2ec;
   --here: #1668a8;
+  --tried: #6d3fc0;
   --exit-green: #0a7a47;
   --panel-radius: 14px;
   --eyebrow: 700 0.72rem/1.4 var(--font-sans);
 }
 
 @media screen and (prefers-color-scheme: dark) {
-  :root { --paper: #121310; --here: #7cc7ff; }
+  :root { --paper: #121310; --here: #7cc7ff; --tried: #c9adff; }
 }
 
 html, body { background: var(--paper); }

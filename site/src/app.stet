@@ -4,7 +4,7 @@ import widgets/tooltips
 import ./inspection
 import ./map/panel { MapPanel }
 import ./report/tables { DoorsTable, RoomsTable }
-import ./report/verdict { Cautions, NoVerdict, Verdict }
+import ./report/verdict { Cautions, NoVerdict, TrialNotice, Verdict }
 import ./report/wording
 import ./sidebar { Sidebar }
 import ./toolbar { Toolbar }
@@ -21,7 +21,9 @@ view Page() {
     <main>
       <Sidebar/>
       <div class="results">
-        if inspection.is_settled { <Verdict/><Cautions/> } else { <NoVerdict/> }
+        if inspection.is_settled { <Verdict/> } else { <NoVerdict/> }
+        <TrialNotice/>
+        <Cautions/>
         <MapPanel/>
         if inspection.is_settled { <RoomsTable/><DoorsTable/> }
       </div>

@@ -4,7 +4,7 @@ import ./rules/floor { Floor }
 import ./rules/hard_floors
 import ./rules/helpers { floor_of, hall_and_passage, largest_floor }
 import ./rules/samples { Sample }
-import ./steps { advice, bottleneck, limit, open_example, tab_showing }
+import ./steps { advice, bottleneck, carry_out, limit, open_example, tab_showing }
 
 with test_tabs
 
@@ -30,7 +30,7 @@ test "the first screen has a limit, its bottleneck and the changes that would he
 
 test "a change raises the limit as it said it would, and can be undone and redone" {
   tab = open_tab("/")
-  tab.click("Try it: Widen door C to 1500 mm")
+  carry_out(tab, "Widen door C to 1500 mm")
   expect limit(tab) == "460"
   tab.click("Undo")
   expect limit(tab) == "340" and tab.is_disabled("Undo")
@@ -94,7 +94,7 @@ test "two routes through one doorway are one way out" {
 
 test "it asks before an example replaces someone's own work" {
   tab = open_tab("/")
-  tab.click("Try it: Unlock door G")
+  carry_out(tab, "Unlock door G")
   open_example(tab, "The Cellar Club")
   tab.click("Cancel")
   expect limit(tab) == "460"
@@ -105,26 +105,30 @@ test "it asks before an example replaces someone's own work" {
 
 test "Undo doesn't take back another tab's work" {
   (tab, other) = (open_tab("/"), open_tab("/"))
-  tab.click("Try it: Unlock door G")
-  other.click("Try it: Widen door C to 1200 mm")
+  carry_out(tab, "Unlock door G")
+  carry_out(other, "Widen door C to 1200 mm")
   expect limit(tab) == "520" and tab.is_disabled("Undo")
 }
 
-// What's saved after a press, which is then undone.
-fn saved_after(tab: BrowserTab, press: fn()) -> Text? {
+fn saved_and_tried(tab: BrowserTab) -> (Text?, List<Text>) {
+  (tab.stored(:local, "survey"), tab.texts(css(".trial li")))
+}
+
+// What's saved and tried after a press, which is then undone.
+fn state_after(tab: BrowserTab, press: fn()) -> (Text?, List<Text>) {
   press()
   wait(1s)
-  saved = tab.stored(:local, "survey")
+  state = saved_and_tried(tab)
   tab.click("Undo")
   wait(1s)
-  saved
+  state
 }
 
 fn expect_one_change(tab: BrowserTab, target: Str) {
-  before = tab.stored(:local, "survey")
-  once = saved_after(tab, () => tab.click(target))
-  expect once != before and saved_after(tab, () => tab.double_click(target)) == once
-  expect tab.stored(:local, "survey") == before
+  before = saved_and_tried(tab)
+  once = state_after(tab, () => tab.click(target))
+  expect once != before and state_after(tab, () => tab.double_click(target)) == once
+  expect saved_and_tried(tab) == before
 }
 
 // In the first hall, the best change is a new exit both before and after it's made.
@@ -233,14 +237,14 @@ test "saved text that can't be read is reported, and the page still works" {
   tab.store(:local, "survey", "not a survey")
   tab.reload()
   expect tab.has_text(css(".page > .alert"), "couldn't be read")
-  tab.click("Try it: Unlock door G")
+  carry_out(tab, "Unlock door G")
   expect limit(tab) == "460" and tab.count(css(".page > .alert")) == 0
 }
 
 test "the inspection goes on when the browser won't save it" {
   tab = open_tab("/")
   tab.set_storage_full(true)
-  tab.click("Try it: Unlock door G")
+  carry_out(tab, "Unlock door G")
   expect limit(tab) == "460"
 }
 

@@ -19,6 +19,12 @@ pub fn advice(tab: BrowserTab) -> List<Text> {
   tab.texts(css(".changes .instruction, .changes .gain"))
 }
 
+// Tries a door change, and records it.
+pub fn carry_out(tab: BrowserTab, instruction: Str) {
+  tab.click("Try it: {instruction}")
+  tab.click("It's been done")
+}
+
 pub fn open_example(tab: BrowserTab, title: Str) {
   tab.click("Examples")
   tab.click(css("[role=menuitem]", text: title))

@@ -1,12 +1,12 @@
 import test_tabs { BrowserTab, css, open_tab }
-import ./steps { limit, open_example }
+import ./steps { carry_out, limit, open_example }
 
 with test_tabs
 
 test "a saved floor opens again in another browser" {
   tab = open_tab("/")
   open_example(tab, "The Cellar Club")
-  tab.click("Try it: Unlock door E")
+  carry_out(tab, "Unlock door E")
   tab.click("Save to a file")
   saved = tab.downloads()[0]
   expect saved.name == "The Cellar Club.json"
@@ -77,7 +77,7 @@ test "whatever replaces the survey, it asks just when the floor or the code woul
   (has_own_floor, has_own_code) = (each(false, true), each(false, true))
   way = each("file", "example", "new floor")
   tab = with_a_file_to_open()
-  if has_own_floor { tab.click("Try it: Unlock door G") }
+  if has_own_floor { carry_out(tab, "Unlock door G") }
   if has_own_code { edit_the_code(tab) }
   match way {
     "file" => tab.type(css("input[type=file]"), "hall.json")

@@ -35,6 +35,8 @@ polyline { fill: none; stroke-linejoin: round; }
 .door .letter { fill: #fff; font-size: 14px; font-weight: 750; }
 .door .width { font-size: 12px; }
 .door .traffic { fill: var(--wall); }
+.door.tried circle { stroke: var(--tried); stroke-dasharray: 4 3; }
+.door.tried .width { fill: var(--tried); }
 .door.pinch circle { fill: var(--amber); stroke: var(--amber); }
 .door.pinch .traffic { fill: var(--amber); }
 .door.lost circle { fill: var(--fire); stroke: var(--fire); }

@@ -12,7 +12,7 @@ const dot_pitch = 11
 const dots_across = 12
 const longest_label = 17
 
-live plan = Layout.of(inspection.floor)
+live plan = Layout.of(inspection.shown_floor)
 
 live pinch_points: List<Way> = match inspection.findings.bottlenecks.first()?.cause {
   some(:squeeze(squeeze)) => squeeze.ways
@@ -48,7 +48,7 @@ view Pickable(subject: Subject, children: view(), ...g) {
 }
 
 view SpaceBox(index: Int, frame: Frame) {
-  space = inspection.floor.spaces.get(index) else return
+  space = inspection.shown_floor.spaces.get(index) else return
   place = inspection.findings.network.places[index]
 
   <Pickable
@@ -57,7 +57,7 @@ view SpaceBox(index: Int, frame: Frame) {
     class="space"
     class.corridor={space.use == :corridor}
     class.pinch={@pinch_points.has(:space(index))}
-    class.here={inspection.current.question.space(inspection.floor) == index}
+    class.here={inspection.current.question.space(inspection.shown_floor) == index}
     transform="translate({frame.x} {frame.y})"
   >
     <rect width={box_width} height={frame.height} rx="6"/>
@@ -119,7 +119,7 @@ view Crowd(load: Int, present: Int, stranded: Int, height: Int) {
 
 // A door's line is as thick as its capacity, and the people on it are as thick as their number.
 view Passage(index: Int, line: Line) {
-  door = inspection.floor.doors.get(index) else return
+  door = inspection.shown_floor.doors.get(index) else return
   capacity = inspection.findings.network.links[index].capacity
   through = drill.outcome.through[index]
   points = line.points.map(point => "{point.x},{point.y}").join(" ")
@@ -157,21 +157,22 @@ view Sign(is_exit: Bool, at: Point) {
 }
 
 view DoorBadge(index: Int, at: Point) {
-  door = inspection.floor.doors.get(index) else return
-  is_lost = drill.lost == index
+  door = inspection.shown_floor.doors.get(index) else return
+  (is_lost, is_tried) = (drill.lost == index, inspection.is_tried(index))
 
   <Pickable
     subject={:door(index)}
     aria-label="Edit door {door.name()}"
     class="door"
     class.lost={is_lost}
+    class.tried={is_tried}
     class.pinch={@pinch_points.has(:door(index))}
     class.here={inspection.current.question.door() == index}
     transform="translate({at.x} {at.y})"
   >
     <circle r="14"/>
     <text class="letter" y="5">{door.name()}</text>
-    <text class="width" y="-20">"{door.width} mm"</text>
+    <text class="width" y="-20">"{door.width} mm{if is_tried { " (tried)" } else { "" }}"</text>
     <text class="traffic" y="30">{traffic(door, index)}</text>
     if is_lost {
       <Icon name={icons.flame} class="flame" x="13" y="-15" width="26" height="26"/>

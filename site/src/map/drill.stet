@@ -12,11 +12,11 @@ var lost_letter: Letter? = none
 
 // The doors that people could use, which are the ones worth losing.
 pub live usable_doors = List
-  .filled_by(inspection.floor.doors.size, door => door)
+  .filled_by(inspection.shown_floor.doors.size, door => door)
   .filter(door => inspection.findings.network.links[door].capacity > 0)
 
 pub live lost =
-  @usable_doors.first_where(door => @lost_letter == inspection.floor.doors[door].letter)
+  @usable_doors.first_where(door => @lost_letter == inspection.shown_floor.doors[door].letter)
 
 pub live crowd = if @is_full_house {
   inspection.findings.full_house()
@@ -37,13 +37,13 @@ pub fn set_full_house(is_full: Bool) { @is_full_house = is_full }
 
 pub fn lose(door: Int?) {
   lose_each_in_turn.stop()
-  @lost_letter = door.map(index => inspection.floor.doors[index].letter)
+  @lost_letter = door.map(index => inspection.shown_floor.doors[index].letter)
 }
 
 pub action lose_each_in_turn() {
   restart if running
 
-  for letter in @usable_doors.map(door => inspection.floor.doors[door].letter) {
+  for letter in @usable_doors.map(door => inspection.shown_floor.doors[door].letter) {
     @lost_letter = letter
     await sleep(time_for_each_door)
   }

@@ -6,6 +6,7 @@
   --glow: #4ff0a4;
   --amber: #ffc24b;
   --fire: #ff7059;
+  --tried: #c9adff;
   overflow: hidden;
   border-radius: var(--panel-radius);
   background: var(--night);

@@ -45,7 +45,7 @@ pub view MapPanel() {
         </button>
       </div>
     </header>
-    if inspection.floor.spaces.is_empty() {
+    if inspection.shown_floor.spaces.is_empty() {
       <div class="blank">
         <Icon name={icons.footprints}/>
         <p>"The map grows as you answer, one door at a time."</p>
@@ -64,7 +64,7 @@ view DrillControls() {
   <div class="drill" role="group" aria-label="Lose a door">
     <span class="prompt"><Icon name={icons.flame}/>"Lose a door"</span>
     for door in drill.usable_doors {
-      name = inspection.floor.doors[door].name()
+      name = inspection.shown_floor.doors[door].name()
       is_lost = drill.lost == door
       <button
         class="plain letter"
@@ -91,7 +91,7 @@ view Outcome() {
 
   <p class="outcome" class.is-short={@is_short} role="status">
     {wording.drill_outcome(
-      drill.lost.map(door => inspection.floor.doors[door]),
+      drill.lost.map(door => inspection.shown_floor.doors[door]),
       @crowd,
       drill.outcome.escaped,
     )}

@@ -12,6 +12,7 @@
 h2 { font-size: 1.15rem; }
 p { margin-bottom: 0.4rem; color: var(--muted-foreground); font-size: 0.9rem; }
 small { display: block; color: var(--muted-foreground); font-weight: 400; }
+.tried { color: var(--tried); font-weight: 600; }
 .link { font-weight: 600; }
 
 /* Paper can't be scrolled, so whatever is too wide for the sheet has to wrap. */

@@ -17,13 +17,19 @@ pub view RoomsTable() {
     column("allowed", "May hold"),
     column("limited_by", "Limited by", cell_class: "wrap"),
   ]
-  live rows = schedules.rooms(inspection.floor, inspection.findings)
+  live rows = schedules.rooms(inspection.shown_floor, inspection.findings)
   live table =
     data_table.table(@rows, row => "{row.index}", @columns, @query, on.query: @query = value)
 
   <section class="schedule rooms">
     <h2>"Room by room"</h2>
-    <p>"The rooms can all hold these numbers at the same time."</p>
+    <p>
+      if inspection.trial is none {
+        "The rooms can all hold these numbers at the same time."
+      } else {
+        "If the tried changes were made, the rooms could all hold these numbers at the same time."
+      }
+    </p>
     <data_table.Table table={@table} label="Rooms" empty="There are no rooms yet." cell={RoomCell}/>
   </section>
 }
@@ -54,7 +60,7 @@ pub view DoorsTable() {
     column("left_at_limit", "If lost at the limit"),
     column("left_when_full", "If lost in a full house"),
   ]
-  live rows = schedules.doors(inspection.floor, inspection.code, inspection.findings)
+  live rows = schedules.doors(inspection.shown_floor, inspection.code, inspection.findings)
   live table =
     data_table.table(@rows, row => "{row.index}", @columns, @query, on.query: @query = value)
 
@@ -71,6 +77,7 @@ view DoorCell(row: DoorRow, field: Text) {
   match field {
     "name" => {
       <button class="link" on.click={corrections.open(:door(row.index))}>"Door {row.name}"</button>
+      if inspection.is_tried(row.index) { " " <span class="tried">"(tried)"</span> }
       <small>{row.route}</small>
     }
     "width" => "{row.width} mm"

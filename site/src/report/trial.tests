@@ -1,7 +1,7 @@
 import json
 import test_tabs { BrowserTab, css, open_tab }
 import ../rules/survey { Survey }
-import ../steps { open_example, record_door }
+import ../steps { carry_out, describe, open_example, record_door }
 
 with test_tabs
 
@@ -60,6 +60,65 @@ test "It's been done records them all, as one step for Undo" {
   if is_reloaded { return }
   tab.click("Undo")
   expect is_as_found(tab)
+}
+
+test "the map and the tables mark what's tried, and the interview leaves it out" {
+  tab = with_both_tried()
+  expect tab.texts(css(".door.tried .width")) == ["750 mm (tried)", "900 mm (tried)"]
+  expect tab.texts(css(".doors td:has(.tried)"))
+    == ["Door G (tried) Kitchen → outside", "Door I (tried) Main hall → outside"]
+  expect tab.has_text(css(".rooms"), "If the tried changes were made")
+  tab.click("Edit door I")
+  expect tab.count(css("dialog")) == 0 and tab.has_text(css(".toast"), "only being tried")
+  tab.click("Door G")
+  expect tab.is_checked("Locked or blocked") and tab.has_text(css("dialog"), "as it was found")
+  tab.click("Cancel")
+  expect placard(tab) == ["Limit if changed", "520"]
+}
+
+test "in the middle of a walk-through, a tried exit needs no question and isn't listed as recorded" {
+  tab = open_tab("/")
+  tab.click("New floor")
+  describe(tab, "Standing crowd", "Hall", "12", "10")
+  record_door(tab, "900", "Outside")
+  tab.click("Try it: Add an exit of 900 mm to Hall")
+  expect placard(tab) == ["Limit if changed", "180"] and tab.count(css(".known-doors li")) == 1
+  expect tab.texts(css(".trial p")) == ["As found, the limit so far is 60."]
+  tab.click("It's been done")
+  expect placard(tab) == ["Limit so far", "180"] and tab.count(css(".known-doors li")) == 2
+}
+
+test "Undo drops a trial and no more, and Redo drops one too" {
+  tab = open_tab("/")
+  carry_out(tab, "Unlock door G")
+  tab.click("Try it: Add an exit of 900 mm to Main hall")
+  tab.click("Undo")
+  expect placard(tab) == ["Headcount limit", "460"]
+  tab.click("Undo")
+  tab.click("Try it: Add an exit of 900 mm to Main hall")
+  tab.click("Redo")
+  expect placard(tab) == ["Headcount limit", "460"] and tab.count(css(".door")) == 8
+}
+
+test "a double click on either of the notice's buttons does what one click does" {
+  tab = with_both_tried()
+  (button, expected) = each(("Put it back", "340"), ("It's been done", "520"))
+  tab.double_click(button)
+  expect placard(tab) == ["Headcount limit", expected] and tab.count(css("dialog")) == 0
+}
+
+test "two tabs each have their own trial, until one of them changes the floor or the code" {
+  set_time_limit(120s)
+  (tab, other) = (with_both_tried(), open_tab("/"))
+  other.click("Try it: Widen door C to 1500 mm")
+  expect placard(tab)[1] == "520" and placard(other)[1] == "460"
+  match each("done", "floor", "code") {
+    "done" => other.click("It's been done")
+    "floor" => take_step(other, :remove_door)
+    else => take_step(other, :edit_code)
+  }
+
+  expect tab.count(css(".trial, .tried")) == 0 and placard(tab) == placard(other)
 }
 
 // What an inspector might do after a try, short of saying that it's been done.

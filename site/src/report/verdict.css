@@ -5,7 +5,7 @@
   min-height: 10.25rem;
 }
 
-article, .cautions {
+article, .trial, .cautions {
   display: flex;
   flex-direction: column;
   gap: 0.3rem;
@@ -43,6 +43,9 @@ p { font-size: 0.9rem; line-height: 1.4; }
   print-color-adjust: exact;
 }
 
+/* A limit that the building doesn't have mustn't look like that placard. */
+.limit.is-tried { border: 2px dashed var(--tried); outline: none; background: var(--card); color: var(--tried); }
+
 .limit h2 { color: inherit; }
 .figure { font-size: 3.6rem; font-weight: 800; line-height: 1.05; letter-spacing: -0.03em; white-space: nowrap; }
 .basis { font-size: 0.85rem; }
@@ -67,6 +70,10 @@ ol { display: grid; margin: 0; padding: 0; list-style: none; outline: none; }
 .changes li:first-child { font-size: 1.02rem; font-weight: 650; }
 .gain { color: var(--success); font-weight: 650; font-variant-numeric: tabular-nums; }
 
+.trial { border: 2px dashed var(--tried); }
+.trial h2 { color: var(--tried); }
+.trial footer { display: flex; flex-wrap: wrap; align-items: center; gap: 0.5rem; }
+.trial p { flex: 1 1 18rem; font-size: 1.02rem; font-weight: 650; }
 .cautions { border-color: var(--warning); }
 ul { margin: 0; padding-inline-start: 1.2rem; font-size: 0.95rem; }
 ul li { margin: 0; }

@@ -1,12 +1,12 @@
 // The three answers: the limit, the bottleneck and the best door change.
 import icons { Icon }
-import widgets/toasts
 import ../inspection
 import ../rules/advice { Suggestion }
 import ../rules/cautions
 import ../rules/floor { max_doors }
 import ./wording
 
+live is_finished = inspection.current.question == :finished
 live full_house = inspection.findings.full_house().sum()
 
 pub view Verdict() {
@@ -17,6 +17,26 @@ pub view Verdict() {
   </section>
 }
 
+pub view TrialNotice() {
+  if inspection.trial is some(trial) {
+    <section class="trial" aria-label="Tried changes">
+      <h2><Icon name={icons.flask_conical}/>"Only tried, and not yet done"</h2>
+      <ul>
+        for index, change in trial.changes key index {
+          <li>{wording.instruction(change, trial.floor)}</li>
+        }
+      </ul>
+      <footer>
+        <p>
+          "As found, the limit{if @is_finished { "" } else { " so far" }} is {trial.limit_as_found.with_commas()}."
+        </p>
+        <button class="small" on.click={inspection.drop_trial()}>"Put it back"</button>
+        <button class="small" on.click={inspection.record_trial()}>"It's been done"</button>
+      </footer>
+    </section>
+  }
+}
+
 pub view Cautions() {
   live found = cautions.of_crowd(inspection.findings.network, inspection.findings.allowed)
 
@@ -25,7 +45,7 @@ pub view Cautions() {
       <h2><Icon name={icons.triangle_alert}/>"Caution: distant exits"</h2>
       <ul>
         for caution in @found key caution.room {
-          <li>{wording.caution(caution, inspection.floor, inspection.code)}</li>
+          <li>{wording.caution(caution, inspection.shown_floor, inspection.code)}</li>
         }
       </ul>
     </section>
@@ -41,9 +61,15 @@ pub view NoVerdict() {
 view Limit() {
   live limit = inspection.findings.limit
 
-  <article class="limit" role="status">
+  <article class="limit" class.is-tried={inspection.trial is not none} role="status">
     <h2>
-      if inspection.current.question == :finished { "Headcount limit" } else { "Limit so far" }
+      if inspection.trial is not none {
+        "Limit if changed"
+      } else if @is_finished {
+        "Headcount limit"
+      } else {
+        "Limit so far"
+      }
     </h2>
     <p class="figure">{@limit.with_commas()}</p>
     <p class="basis">"The floor area has room for {@full_house.with_commas()}"</p>
@@ -56,8 +82,8 @@ view WorstBottleneck() {
   <article class="bottleneck" class.is-clear={@bottlenecks.is_empty()}>
     <h2><Icon name={icons.hourglass}/>"Bottleneck"</h2>
     if @bottlenecks.first() is some(worst) {
-      <h3>{wording.headline(worst, inspection.floor)}</h3>
-      <p>{wording.explanation(worst, inspection.floor, inspection.findings)}</p>
+      <h3>{wording.headline(worst, inspection.shown_floor)}</h3>
+      <p>{wording.explanation(worst, inspection.shown_floor, inspection.findings)}</p>
       <p class="cost">
         "That keeps out {wording.people(worst.kept_out)}."
         if @bottlenecks.size > 1 { " The rooms below show what keeps out the rest." }
@@ -91,27 +117,27 @@ view BestChanges() {
       <p>"No door is holding the limit down."</p>
     } else {
       <h3>"None found"</h3>
-      <p>{wording.fruitless_changes(inspection.floor)}</p>
+      <p>{wording.fruitless_changes(inspection.shown_floor)}</p>
     }
-    if not inspection.floor.can_add_door() and not inspection.findings.bottlenecks.is_empty() {
+    if not inspection.shown_floor.can_add_door()
+        and not inspection.findings.bottlenecks.is_empty() {
       <p>"A new exit wasn't tried, since a floor can have {max_doors} doors at most."</p>
     }
   </article>
 }
 
 view Advice(suggestion: Suggestion) {
-  live instruction = wording.instruction(suggestion.change, inspection.floor)
-
-  fn try_out() {
-    toasts.show(
-      "{@instruction}: the limit is now {suggestion.limit.with_commas()}. Undo takes it back."
-    )
-    inspection.change(survey => survey.try_out(suggestion.change))
-  }
+  live instruction = wording.instruction(suggestion.change, inspection.shown_floor)
 
   <li>
     <span class="instruction">{@instruction}</span>
     <span class="gain">"+{(suggestion.limit - inspection.findings.limit).with_commas()}"</span>
-    <button class="small" aria-label="Try it: {@instruction}" on.click={try_out()}>"Try it"</button>
+    <button
+      class="small"
+      aria-label="Try it: {@instruction}"
+      on.click={inspection.try_change(suggestion.change)}
+    >
+      "Try it"
+    </button>
   </li>
 }

@@ -28,10 +28,13 @@ spec fn near_capacity(network: Network, room: Int) -> Int {
 pub fn of_crowd(network: Network, allowed: [Int]) -> List<Caution> {
   require allowed.size == network.places.size
   claim every room in 0..allowed.size {
-    (any caution in result { caution.room == room }) == (allowed[room] > near_capacity(network, room))
+    (any caution in result { caution.room == room })
+      == (allowed[room] > near_capacity(network, room))
   }
+
   claim every caution in result {
-    allowed.get(caution.room) == caution.allowed and caution.carried == near_capacity(network, caution.room)
+    allowed.get(caution.room) == caution.allowed
+      and caution.carried == near_capacity(network, caution.room)
   }
 
   var found = List<Caution>()

@@ -15,7 +15,7 @@ pub type Survey {
   claim @question.fits(@floor)
   // One doorway recorded twice would pass for two routes, so no correction can make a second door
   // between two places. Only an answer or a new exit can, and those two methods say when.
-  claim every method except [answer, try_out] { doubles_no_doorway(old @floor, @floor) }
+  claim every method except [answer, carry_out] { doubles_no_doorway(old @floor, @floor) }
 
 pub Survey is Json { is_saved = true }
 
@@ -69,7 +69,7 @@ pub fn Survey.remove_door(edit self, index: Int) {
   @question = next_question(@floor)
 }
 
-pub fn Survey.try_out(edit self, change: Change) {
+pub fn Survey.carry_out(edit self, change: Change) {
   claim change.turns(old @floor, @floor) and @code == old @code
   claim doubles_no_doorway(old @floor, @floor) or change is :add_exit(_, _)
 

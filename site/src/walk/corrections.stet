@@ -1,5 +1,6 @@
 // Dialogs that correct a space or a door after it has been recorded.
 import widgets/dialog
+import widgets/toasts
 import ../inspection
 import ../rules/code { DoorWidth, Use }
 import ../rules/floor { Beyond, Door, Floor, Side, Space }
@@ -10,7 +11,15 @@ pub type Subject = space(Int) | door(Int)
 // The floor is kept too, since the subject's number may mean something else on any other.
 var opened: (Subject, Floor)? = none
 
-pub fn open(subject: Subject) { @opened = (subject, copy inspection.floor) }
+// A dialog is of the floor as it was found, so that saving it can't record a change that was tried.
+pub fn open(subject: Subject) {
+  if subject is :door(index) and index >= inspection.floor.doors.size {
+    toasts.show("That exit is only being tried. It can be corrected once it's been done.")
+    return
+  }
+
+  @opened = (subject, copy inspection.floor)
+}
 
 fn close() { @opened = none }
 
@@ -129,6 +138,9 @@ fn destinations(door: Door, spaces: [Space]) -> List<(Beyond, Text)> {
 }
 
 view Buttons(on.remove) {
+  if inspection.trial is not none {
+    <p class="muted">"This is as it was found. Saving or removing it drops the tried changes."</p>
+  }
   <footer>
     <button type="button" class="ghost remove" on.click={on.remove()}>"Remove"</button>
     <button type="button" on.click={close()}>"Cancel"</button>
