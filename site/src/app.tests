@@ -222,7 +222,9 @@ test "if the search gives up, the page gives no limit, and the floor can still b
   tab = tab_showing(floor, code: code)
   expect tab.has_text(css(".results > .alert"), "The limit couldn't be worked out")
   expect tab.count(css(".limit, .schedule")) == 0 and tab.count(css(".space")) == 12
-  expect tab.texts(css(".outcome")) == ["Nobody can be let in yet."]
+  expect tab.texts(css(".outcome")) == ["No limit was found, so the rooms are shown empty."]
+  tab.click("Full house")
+  expect tab.has_text(css(".outcome"), "With no door lost")
 
   // The limit is then settled, but there aren't enough steps to try every door.
   tab.click("Sample code")

@@ -81,3 +81,10 @@ test "each door shows its width, and a small room has a dot for each person" {
   expect tab.texts(css(".door .width")) == ["1200 mm", "1400 mm", "1500 mm", "900 mm", "1200 mm"]
   expect tab.count(css(".dot")) == 230 and tab.count(css(".dot.present")) == 60
 }
+
+test "a floor whose limit really is nobody says so" {
+  tab = open_tab("/")
+  tab.click("New floor")
+  describe(tab, "Tables", "", "6", "5")
+  expect outcome(tab) == "Nobody can be let in yet."
+}
