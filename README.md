@@ -65,8 +65,8 @@ The brief leaves some things open, and they were decided like this.
 - A room that's entered twice, and a file, are taken on trust. Either can make one doorway count as
   two routes.
 - The search for the limit has 500 steps, and those for the door changes share another 500. If they
-  run out, the page says so, and gives no limit or no door changes. With no limit, the map shows
-  every room empty.
+  run out, the page says so, and gives no limit or no door changes. With no limit, the map says that
+  none was found, and shows every room empty.
 - A file brings its own code, and a new floor or an example keeps the one that's open. The page asks
   before it replaces a floor or a code that isn't the sample.
 - Printing resets the map to the whole floor, at the limit, with no door lost.

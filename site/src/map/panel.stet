@@ -90,11 +90,17 @@ view Outcome() {
   live is_short = drill.outcome.escaped < @crowd
 
   <p class="outcome" class.is-short={@is_short} role="status">
-    {wording.drill_outcome(
-      drill.lost.map(door => inspection.shown_floor.doors[door]),
-      @crowd,
-      drill.outcome.escaped,
-    )}
+    if inspection.is_settled or drill.is_full_house {
+      {
+        wording.drill_outcome(
+          drill.lost.map(door => inspection.shown_floor.doors[door]),
+          @crowd,
+          drill.outcome.escaped,
+        )
+      }
+    } else {
+      "No limit was found, so the rooms are shown empty."
+    }
     if @is_short and not drill.is_full_house {
       " The code lets up to {inspection.code.single_exit_allowance} depend on one doorway."
     }
