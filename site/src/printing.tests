@@ -3,9 +3,10 @@ import json
 import test_tabs { BrowserTab, css, open_tab, wait }
 import ./rules/code { Code }
 import ./rules/floor { Space }
-import ./rules/helpers { largest_floor }
+import ./rules/helpers { floor_of, largest_floor }
+import ./rules/samples { Sample }
 import ./rules/survey { Survey }
-import ./steps { advice, bottleneck, describe, limit, record_door }
+import ./steps { advice, bottleneck, describe, limit, record_door, tab_showing }
 
 with test_tabs
 
@@ -40,6 +41,13 @@ test "the printout has the floor's name, the findings, and every room and door" 
     "Door G Kitchen → outside 750 mm locked – –",
   ]
   expect tab.texts(css(".doors tbody tr")).size == 8 and fits_the_sheet(tab)
+}
+
+test "the floor's name comes before the findings, so that it's on the first sheet" {
+  tab = open_tab("/")
+  print(tab)
+  name = tab.bounding_boxes(css("h2", text: "Alder Green Village Hall"))[0]
+  expect name.y + name.height <= tab.bounding_box(css(".verdict")).y
 }
 
 test "it says which figures it was tested against, and leaves out the controls" {
@@ -107,4 +115,40 @@ test "the largest floor fits the sheet, even with the longest names" {
   expect tab.texts(css(".rooms tbody tr")).size == 12
     and tab.texts(css(".doors tbody tr")).size == 26
   expect fits_the_sheet(tab)
+}
+
+fn count_units(texts: [Text]) -> Int {
+  var count = 0, follows_digit = false
+  for word in texts.join(" ").replace(".", "").replace(",", "").replace(")", "").words() {
+    if follows_digit and word is "m" | "mm" | "m²" | "person" | "people" { count += 1 }
+    follows_digit = word[word.size - 1].is_digit()
+  }
+
+  count
+}
+
+// Between them, these floors have each kind of sentence that gives a figure with its unit.
+test "no figure can be parted from its unit" {
+  set_time_limit(120s)
+  floor = each(
+    Sample.village_hall.floor(),
+    Sample.chapel.floor(),
+    floor_of(
+      [(:standing, 20, 12), (:corridor, 150, 3), (:standing, 16, 12), (:storage, 48, 14)],
+      [
+        (0, :outside, 900), (0, :space(1), 2400), (0, :space(1), 2400), (1, :outside, 2400),
+        (1, :outside, 2400), (2, :outside, 900), (3, :outside, 900), (3, :outside, 900),
+      ],
+    ),
+  )
+
+  tab = tab_showing(floor)
+  if tab.count(css(".changes li")) > 0 { tab.click(css(".changes li:last-child button")) }
+  print(tab)
+
+  // The map's own labels are drawn, and can't wrap.
+  printed = tab.texts(css(".results > :not(.map), .outcome, .page > footer"))
+  expect count_units(printed) > 20
+    and count_units(tab.texts(css(".unbroken"))) == count_units(printed)
+  expect tab.bounding_boxes(css(".unbroken")).all(box => box.height < 25.0)
 }
