@@ -69,7 +69,8 @@ The brief leaves some things open, and they were decided like this.
   none was found, and shows every room empty.
 - A file brings its own code, and a new floor or an example keeps the one that's open. The page asks
   before it replaces a floor or a code that isn't the sample.
-- Printing resets the map to the whole floor, at the limit, with no door lost.
+- Printing resets the map to the whole floor, at the limit, with no door lost. The floor's name heads
+  the first sheet. No row is split across sheets, and no figure is parted from its unit.
 
 ## What's proved
 

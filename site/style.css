@@ -81,7 +81,11 @@ html, body { background: var(--paper); }
 @media print {
   :root { --paper: white; color-scheme: light; }
   .page { padding: 0; }
-  .page > main { display: block; }
+  /* A grid that's split across sheets doesn't grow when a row moves to the next one. */
+  .page > main, .results { display: block; }
+  .results > * + * { margin-top: 0.75rem; }
+  .results > h2 { overflow-wrap: anywhere; }
+  tr, li, article, .page > footer { break-inside: avoid; }
   .sidebar, .toolbar .actions { display: none; }
   .logo { print-color-adjust: exact; }
 }

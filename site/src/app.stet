@@ -3,6 +3,7 @@ import widgets/toasts
 import widgets/tooltips
 import ./inspection
 import ./map/panel { MapPanel }
+import ./report/prose { Prose }
 import ./report/tables { DoorsTable, RoomsTable }
 import ./report/verdict { Cautions, NoVerdict, TrialNotice, Verdict }
 import ./report/wording
@@ -21,6 +22,7 @@ view Page() {
     <main>
       <Sidebar/>
       <div class="results">
+        <h2 class="print-only">{inspection.current.title}</h2>
         if inspection.is_settled { <Verdict/> } else { <NoVerdict/> }
         <TrialNotice/>
         <Cautions/>
@@ -29,7 +31,7 @@ view Page() {
       </div>
     </main>
     <footer>
-      <p class="print-only">{wording.code_summary(inspection.code)}</p>
+      <p class="print-only"><Prose text={wording.code_summary(inspection.code)}/></p>
       <p>
         "The sample code is made up. This page is no substitute for a real fire code or a fire risk assessment."
       </p>

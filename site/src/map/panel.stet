@@ -2,6 +2,7 @@
 import icons { Icon }
 import extra/zoomable { Zoom, Zoomable }
 import ../inspection
+import ../report/prose { Prose }
 import ../report/wording
 import ./diagram { Diagram }
 import ./drill
@@ -91,13 +92,13 @@ view Outcome() {
 
   <p class="outcome" class.is-short={@is_short} role="status">
     if inspection.is_settled or drill.is_full_house {
-      {
-        wording.drill_outcome(
+      <Prose
+        text={wording.drill_outcome(
           drill.lost.map(door => inspection.shown_floor.doors[door]),
           @crowd,
           drill.outcome.escaped,
-        )
-      }
+        )}
+      />
     } else {
       "No limit was found, so the rooms are shown empty."
     }

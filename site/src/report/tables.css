@@ -17,6 +17,7 @@ small { display: block; color: var(--muted-foreground); font-weight: 400; }
 
 /* Paper can't be scrolled, so whatever is too wide for the sheet has to wrap. */
 @media print {
+  .schedule { display: block; }
   .schedule :global(:is(th, th button)) { white-space: normal; }
   .schedule :global(th svg) { display: none; }
   .schedule :global(td.wrap) { min-width: 7rem; overflow-wrap: anywhere; }

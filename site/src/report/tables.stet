@@ -2,6 +2,7 @@
 import extra/data_table { column }
 import ../inspection
 import ../walk/corrections
+import ./prose { Prose }
 import ./schedules { DoorRow, RoomRow }
 
 // A page has room for every door that a floor can have.
@@ -38,15 +39,15 @@ view RoomCell(row: RoomRow, field: Text) {
   match field {
     "name" => {
       <button class="link" on.click={corrections.open(:space(row.index))}>{row.name}</button>
-      <small>{row.description}</small>
+      <small><Prose text={row.description}/></small>
     }
     "routes" => "{row.routes}"
-    "walk" => if row.walk is some(walk) { "{walk} m" } else { "none" }
+    "walk" => if row.walk is some(walk) { <Prose text="{walk} m"/> } else { "none" }
     "load" => "{row.load.with_commas()}"
     "allowed" => <strong>{row.allowed.with_commas()}</strong>
     else => {
       <span>{row.limited_by}</span>
-      if row.explanation is some(explanation) { <small>{explanation}</small> }
+      if row.explanation is some(explanation) { <small><Prose text={explanation}/></small> }
     }
   }
 }
@@ -80,7 +81,7 @@ view DoorCell(row: DoorRow, field: Text) {
       if inspection.is_tried(row.index) { " " <span class="tried">"(tried)"</span> }
       <small>{row.route}</small>
     }
-    "width" => "{row.width} mm"
+    "width" => <Prose text="{row.width} mm"/>
     "capacity" => if row.problem is some(problem) {
       <span class="badge">{problem}</span>
     } else {

@@ -4,6 +4,7 @@ import ../inspection
 import ../rules/advice { Suggestion }
 import ../rules/cautions
 import ../rules/floor { max_doors }
+import ./prose { Prose }
 import ./wording
 
 live is_finished = inspection.current.question == :finished
@@ -23,7 +24,7 @@ pub view TrialNotice() {
       <h2><Icon name={icons.flask_conical}/>"Only tried, and not yet done"</h2>
       <ul>
         for index, change in trial.changes key index {
-          <li>{wording.instruction(change, trial.floor)}</li>
+          <li><Prose text={wording.instruction(change, trial.floor)}/></li>
         }
       </ul>
       <footer>
@@ -45,7 +46,7 @@ pub view Cautions() {
       <h2><Icon name={icons.triangle_alert}/>"Caution: distant exits"</h2>
       <ul>
         for caution in @found key caution.room {
-          <li>{wording.caution(caution, inspection.shown_floor, inspection.code)}</li>
+          <li><Prose text={wording.caution(caution, inspection.shown_floor, inspection.code)}/></li>
         }
       </ul>
     </section>
@@ -83,9 +84,9 @@ view WorstBottleneck() {
     <h2><Icon name={icons.hourglass}/>"Bottleneck"</h2>
     if @bottlenecks.first() is some(worst) {
       <h3>{wording.headline(worst, inspection.shown_floor)}</h3>
-      <p>{wording.explanation(worst, inspection.shown_floor, inspection.findings)}</p>
+      <p><Prose text={wording.explanation(worst, inspection.shown_floor, inspection.findings)}/></p>
       <p class="cost">
-        "That keeps out {wording.people(worst.kept_out)}."
+        <Prose text="That keeps out {wording.people(worst.kept_out)}."/>
         if @bottlenecks.size > 1 { " The rooms below show what keeps out the rest." }
       </p>
     } else if @full_house == 0 {
@@ -117,7 +118,7 @@ view BestChanges() {
       <p>"No door is holding the limit down."</p>
     } else {
       <h3>"None found"</h3>
-      <p>{wording.fruitless_changes(inspection.shown_floor)}</p>
+      <p><Prose text={wording.fruitless_changes(inspection.shown_floor)}/></p>
     }
     if not inspection.shown_floor.can_add_door()
         and not inspection.findings.bottlenecks.is_empty() {
@@ -130,7 +131,7 @@ view Advice(suggestion: Suggestion) {
   live instruction = wording.instruction(suggestion.change, inspection.shown_floor)
 
   <li>
-    <span class="instruction">{@instruction}</span>
+    <span class="instruction"><Prose text={@instruction}/></span>
     <span class="gain">"+{(suggestion.limit - inspection.findings.limit).with_commas()}"</span>
     <button
       class="small"
