@@ -15,7 +15,8 @@ pub view RoomsTable() {
     column("routes", "Independent routes"),
     column("walk", "Walk to an exit"),
     column("load", "Has room for"),
-    column("allowed", "May hold"),
+    // The headings are printed on every sheet, and the trial's notice only on the first.
+    column("allowed", if inspection.trial is none { "May hold" } else { "May hold if changed" }),
     column("limited_by", "Limited by", cell_class: "wrap"),
   ]
   live rows = schedules.rooms(inspection.shown_floor, inspection.findings)

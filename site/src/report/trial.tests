@@ -68,6 +68,7 @@ test "the map and the tables mark what's tried, and the interview leaves it out"
   expect tab.texts(css(".doors td:has(.tried)"))
     == ["Door G (tried) Kitchen → outside", "Door I (tried) Main hall → outside"]
   expect tab.has_text(css(".rooms"), "If the tried changes were made")
+  expect tab.texts(css(".rooms th"))[4] == "May hold if changed"
   tab.click("Edit door I")
   expect tab.count(css("dialog")) == 0 and tab.has_text(css(".toast"), "only being tried")
   tab.click("Door G")
