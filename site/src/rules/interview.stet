@@ -76,7 +76,7 @@ pub fn next_question(floor: Floor) -> Question {
 }
 
 pub spec fn settles_a_twin(question: Question, given: Answer) -> Bool {
-  question.doubt() is not none and given is :same_door(_) | :different_door
+  question is :seen_before(_, _) | :exit_seen_before(_) and given is :same_door(_) | :different_door
 }
 
 // Records an answer, and returns what to ask next. An answer to some other question is ignored.
@@ -87,7 +87,7 @@ pub fn answer(edit floor: Floor, question: Question, given: Answer) -> Question 
   claim doubles_no_doorway(old floor, floor) or settles_a_twin(question, given)
 
   // A doorway that's said to be one that's already recorded is then recorded once, at its worst.
-  claim if question.doubt() is some((door, _))
+  claim if question is :seen_before(door, _) | :exit_seen_before(door)
       and given is :same_door(twin)
       and floor != old floor {
     (again, first) = ((old floor).doors[door], (old floor).doors[twin])
