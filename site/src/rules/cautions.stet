@@ -64,7 +64,6 @@ fn is_near(network: Network, room: Int, link: Link) -> Bool {
 
   if link.to != network.outside() { return false }
   goals = List.filled_by(network.outside() + 1, place => place == link.from)
-  prove goals == the_space(network, link.from)
 
   left = network.longest_walk - network.places[link.from].crossing
   routes.is_within(routes.shortest_walks(network, goals)[room], left)

@@ -103,7 +103,6 @@ pub proof fn a_corridor_is_shared(network: Network, group: Group, corridor: Int)
     place == corridor or arriving(network, group, place, :all_open) == 0
   }
 
-  sum_differs_at(places, corridor, place => passing(network, group, place, :all_open), place => 0)
   prove outflow(network, group, :all_open) <= network.places[corridor].throughput
 }
 

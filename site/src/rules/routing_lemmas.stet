@@ -557,7 +557,6 @@ proof fn the_cleared_go_out(
     (if has(group, space) { people[space] } else { 0 }) - routing.stranded[space]
       <= emptied(network, routing.through, group, space)
   } by {
-    prove is_cleared(network, people, routing, space)
     prove emptied(network, routing.through, group, space)
       == if has(group, space) {
         leaving(network, routing.through, space) - entering(network, routing.through, space)
