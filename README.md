@@ -41,10 +41,10 @@ The brief leaves some things open, and they were decided like this.
 - The page doesn't ask where a door is in its wall, so each space on a route is crossed from corner
   to corner. The walk is to the nearest exit with every door open, and isn't measured again after a
   loss. Doors work in both directions, and a route may pass through another room.
-- Only a room's nearest exit has to be within the walking limit, and distant ones count too. Its near
-  exits are the usable doors to the outside that it can reach within that limit. If it may hold more
-  than those doors carry between them, the report gives a caution. That judges each room alone, with
-  every door open, so it doesn't notice rooms that share a near exit, or a narrow place on the way.
+- Only a room's nearest exit has to be within the walking limit, and distant ones count too. Its
+  near exits are the usable doors to the outside that it can reach within that limit. If it may hold
+  more than those doors carry between them, the report gives a caution. That judges each room alone,
+  with every door open. It doesn't notice rooms that share a near exit, or a narrow way to one.
 - The door changes that it tries are unlocking a door, widening one by up to 900 mm, and adding one
   exit of 900 mm. It goes wider only if the code needs that for a door to count. It can't know
   which spaces have an outside wall. On a floor that has all of its 26 doors, it tries no new exit,
@@ -71,6 +71,11 @@ The brief leaves some things open, and they were decided like this.
   before it replaces a floor or a code that isn't the sample.
 - Printing resets the map to the whole floor, at the limit, with no door lost. The floor's name heads
   the first sheet. No row is split across sheets, and no figure is parted from its unit.
+
+Two things must always hold.
+
+- A change that was only tried is never saved, or shown as found.
+- No space lets more people pass through than its width carries, whatever its use.
 
 ## What's proved
 
@@ -154,9 +159,12 @@ leave as few behind as any routing could.
 - How the limit is shared among rooms, which bottleneck is named when several apply, the order of the
   second and third door changes, and that a door is widened no more than it takes.
 - That removing a locked or unexplored door changes nothing.
-- All that's worded and drawn, and saving, files and Undo.
+- That a tried change is never saved or shown as found. The compiler checks only that "Try it" itself
+  stores nothing.
+- All that's worded and drawn, how a typed figure is read, and saving, files and Undo. That includes
+  opening what an earlier version saved.
 - The printed report: what's on it, and that it fits the width of A4. Where the sheets break has no
-  test.
+  test, and was checked by hand in PDFs from Chromium.
 
 ## The code
 
@@ -164,7 +172,7 @@ leave as few behind as any routing could.
   spaces, and `sharing.stet` fills them by branch and cut. An unproved simplex method gives it
   hints, which `ceiling.stet` and `cuts.stet` turn into proved bounds.
 - `site/src/walk` is the interview, `map` is the diagram and its drill, and `report` is the findings.
-  `inspection.stet` holds the state.
+  `inspection.stet` holds the survey and the trial, and `figures.stet` reads what's typed.
 
 It uses Stet's look, tables, zooming, undo, dialogs, menus, tabs, toasts, tooltips, icons and file
 button. It leaves out extra/panes, since the question's column needs no resizing and stacks on a

@@ -39,6 +39,7 @@ pub view CodeEditor() {
           on.enter={amend(it => it.narrowest_door = value)}
         />
       </Row>
+      <small>"A room needs the corridor width too, for each person who passes through it."</small>
     </fieldset>
     <fieldset>
       <legend>"Losing an exit"</legend>
