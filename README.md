@@ -8,7 +8,7 @@ reports a headcount limit, the bottleneck, and the door changes that would help 
     stet release        # writes the site to site/dist
 
 It opens on an example. **Start a walk-through** begins your own. Pick a room or a door on the map
-to correct it, **Lose a door** to watch the crowd find another way, and edit the figures under
+to correct or place it, **Lose a door** to watch the crowd find another way, and edit the figures under
 **Sample code**. The floor is kept in the browser, and can be saved to a file or printed.
 
 The sample code is made up, and the page is no substitute for a real code or a risk assessment.
@@ -38,26 +38,48 @@ The brief leaves some things open, and they were decided like this.
   itself, which would let one room's spare exit count for another. Rooms that compete get shares in
   proportion to their loads, as far as the doors allow and the limit doesn't fall. No room keeps a
   place that could safely be handed to an emptier one.
-- The page doesn't ask where a door is in its wall, so each space on a route is crossed from corner
-  to corner. The walk is to the nearest exit with every door open, and isn't measured again after a
-  loss. Doors work in both directions, and a route may pass through another room.
+- A door may have a spot in each space that it touches: a wall, and the distance along it to the
+  door's middle. The top and bottom walls run along the length and are measured from the left, and
+  the other two from the top. The page doesn't check that spaces fit together.
+- The interview asks for a door's spot once it's measured, and for the one on its far side once it's
+  known to be a new doorway. Either can be skipped. The door's dialog gives, moves or clears them.
+  Both show the space's plan, and the report has the plan of each space with a placed door.
+- A spot is forgotten when its door no longer touches that space, or when a resize leaves it beyond
+  its wall, and then the page names the doors. Two sightings of one doorway keep the spots of both.
+  If both have one in the same space, that of the door which was recorded first stays, whichever
+  letter is kept.
+- A walk goes in straight legs between usable doors, each rounded up to 0.1 m. A leg to or from a
+  door with no spot in that space is the space's diagonal. A room is cut into 20 by 20 tiles, each
+  takes its own shortest walk, from its corner that's farthest from the first door, and the longest
+  of those is the room's. A dead end is measured likewise, until it enters a space with two routes.
+- The walk is to the nearest exit with every door open, and isn't measured again after a loss. Doors
+  work in both directions, and a route may pass through another room.
+- While any usable door on the floor lacks a spot, a walk or a dead end that empties a room adds
+  "Placing the doors may shorten this", under Bottleneck or in that room's row.
 - Only a room's nearest exit has to be within the walking limit, and distant ones count too. Its
-  near exits are the usable doors to the outside that it can reach within that limit. If it may hold
-  more than those doors carry between them, the report gives a caution. That judges each room alone,
-  with every door open. It doesn't notice rooms that share a near exit, or a narrow way to one.
+  near exits are the usable doors to the outside that are within that limit of its middle. If it may
+  hold more than those doors carry between them, the report gives a caution. That judges each room
+  alone, with every door open. It doesn't notice rooms that share a near exit, or a narrow way to one.
+- A room's ways out are its usable doors that reach the outside without coming back through it. It
+  gets a caution if it may hold more than the allowance, and has two or more, all placed in it, with
+  every pair less than half its diagonal apart. Both lengths are rounded as legs are, before halving.
+  Neither caution changes the limit.
 - The door changes that it tries are unlocking a door, widening one by up to 900 mm, and adding one
   exit of 900 mm. It goes wider only if the code needs that for a door to count. It can't know
   which spaces have an outside wall. On a floor that has all of its 26 doors, it tries no new exit,
   and says so.
+- In a space with a placed door, even a locked one, the new exit is tried in the middle of each wall,
+  rounded down to 0.01 m, and keeps that spot. Of walls that tie, it takes the one whose middle is
+  farthest from its nearest placed door, with no rounding, and then top, right, bottom, left.
 - **Try it** starts a trial, and further tries add to it. The limit is then headed "Limit if changed",
   a notice lists the changes and gives the limit as found, and the tried doors are marked. **Put it
   back** or Undo drops them all, and Redo doesn't bring them back. **It's been done** records them
   all, as one step for Undo. Nothing else saves them.
 - The interview and the dialogs work on the floor as found, so a tried exit can't be corrected. Any
   other change drops the trial, from any tab. That includes an answer, or a new name for the floor.
-- A space's sides, the areas and the two widths per person take two decimals, the walking limits take
-  one, and the rest are whole numbers. Anything finer is refused, with a sentence that says what's
-  allowed. Floors that were saved with one decimal still open.
+- A space's sides, a spot's distance, the areas and the two widths per person take two decimals, the
+  walking limits take one, and the rest are whole numbers. Anything finer is refused, with a sentence
+  that says what's allowed. Floors that were saved with one decimal, or with no spots, still open.
 - A floor has at most 12 spaces and 26 doors, since every group of spaces is tried.
 - If a door may be one that's already recorded, the page asks, whether the door was followed or
   corrected on the map. That includes a second exit from one space. Until it's answered, the door is
@@ -69,13 +91,18 @@ The brief leaves some things open, and they were decided like this.
   none was found, and shows every room empty.
 - A file brings its own code, and a new floor or an example keeps the one that's open. The page asks
   before it replaces a floor or a code that isn't the sample.
+- On a phone the map opens large enough to read, and is dragged to see the rest.
 - Printing resets the map to the whole floor, at the limit, with no door lost. The floor's name heads
   the first sheet. No row is split across sheets, and no figure is parted from its unit.
 
-Two things must always hold.
+These must always hold.
 
 - A change that was only tried is never saved, or shown as found.
 - No space lets more people pass through than its width carries, whatever its use.
+- No walk is shorter than the real one in straight legs, from anywhere in the room, wherever its
+  unplaced doors are.
+- Placing a door that had no spot never lowers the limit.
+- A floor with no spots, however old its file, gets the figures that it did before there were spots.
 
 ## What's proved
 
