@@ -1,6 +1,7 @@
 // A floor as the inspector has recorded it: its rooms and corridors, and the doors between them.
 import json { Json }
 import ./code { DoorWidth, Hundredths, Tenths, Use, in_hundredths }
+import ./spots { Spot, Wall }
 
 // The headcount tries every group of spaces, so each extra space doubles its work.
 pub const max_spaces = 12
@@ -48,15 +49,53 @@ pub SpaceV1 is Json
 
 type SideV1 = Tenths where 0.5 <= it <= 200
 
+pub fn Space.wall_length(self, wall: Wall) -> Side {
+  if wall.is_lengthwise() { @length } else { @width }
+}
+
+// Whether the spot is within its wall.
+pub fn Space.has(self, spot: Spot) -> Bool { spot.along <= @wall_length(spot.wall) }
+
 // What's on the far side of a door.
 pub type Beyond = outside | space(Int) | unexplored
 
 // `from` is the space where the door was found. People can go through it either way.
-pub data Door { letter: Letter, from: Int, to: Beyond, width: DoorWidth, is_locked: Bool = false }
+pub data Door {
+  letter: Letter,
+  from: Int,
+  to: Beyond,
+  width: DoorWidth,
+  is_locked: Bool = false,
+  // Where it is in each of those two spaces, if it has been placed there.
+  from_spot: Spot? = none,
+  to_spot: Spot? = none,
+}
 
 pub fn Door.name(self) -> Text { "{Char(u8('A') + u8(@letter))}" }
 
 pub fn Door.touches(self, space: Int) -> Bool { @from == space or @to == :space(space) }
+
+pub fn Door.spot_in(self, space: Int) -> Spot? {
+  if @from == space { @from_spot } else if @to == :space(space) { @to_spot } else { none }
+}
+
+// A space that the door doesn't touch gives it no spot.
+pub fn Door.placed(self, space: Int, spot: Spot?) -> Door {
+  if @from == space { return Door { ..self, from_spot: spot } }
+  if @to == :space(space) { Door { ..self, to_spot: spot } } else { self }
+}
+
+// It forgets its spot in a space that it no longer touches.
+pub fn Door.leading(self, to: Beyond) -> Door {
+  if to == @to { self } else { Door { ..self, to, to_spot: none } }
+}
+
+// Whether each of its spots is within a wall of a space that it touches.
+pub fn Door.is_in_the_walls(self, spaces: [Space]) -> Bool {
+  if @from_spot is some(spot) and spaces.get(@from)?.has(spot) != true { return false }
+  spot = @to_spot else return true
+  @to is :space(other) and spaces.get(other)?.has(spot) == true
+}
 
 // Whether the door's ends are different places, on a floor with this many spaces.
 pub fn Door.fits(self, space_count: Int) -> Bool {
@@ -67,6 +106,7 @@ pub fn Door.fits(self, space_count: Int) -> Bool {
 pub type Floor { pub readonly spaces: List<Space> = [], pub readonly doors: List<Door> = [] }
   claim @spaces.size <= max_spaces and @doors.size <= max_doors
   claim every door in @doors { door.fits(@spaces.size) }
+  claim every door in @doors { door.is_in_the_walls(@spaces) }
   // allow(slow-guard): The first claim keeps the list short.
   claim every later, door in @doors {
     every earlier in 0..later { @doors[earlier].letter != door.letter }
@@ -124,7 +164,22 @@ pub fn Floor.unused_name(self, name: Str, ignoring: Int? = none) -> Text {
   candidate
 }
 
-pub fn Floor.set_space(edit self, index: Int, take space: Space) { @spaces[index] = space }
+// A spot that's now beyond its wall is forgotten.
+pub fn Floor.set_space(edit self, index: Int, take space: Space) {
+  claim @doors.size == old @doors.size and every number, door in old @doors {
+    is_beyond = door.spot_in(index) is some(spot) and not @spaces[index].has(spot)
+    @doors[number] == if is_beyond { door.placed(index, none) } else { door }
+  }
+
+  @doors =
+    @doors.map(door => if door.is_beyond(index, space) { door.placed(index, none) } else { door })
+  @spaces[index] = space
+}
+
+// Whether its spot in a space would be beyond its wall, if that space were like this.
+pub fn Door.is_beyond(self, index: Int, space: Space) -> Bool {
+  @spot_in(index) is some(spot) and not space.has(spot)
+}
 
 // The letter that the next door will get. A door keeps its letter when others are removed.
 pub fn Floor.free_letter(self) -> Letter? {
@@ -157,8 +212,14 @@ pub fn Floor.add_door(
 
 pub fn Floor.set_door(edit self, index: Int, door: Door) {
   require door.fits(@spaces.size) and door.letter == @doors[index].letter
+  require door.is_in_the_walls(@spaces)
 
   @doors[index] = door
+}
+
+// Gives, moves or clears a door's spot in one space.
+pub fn Floor.place_door(edit self, index: Int, space: Int, spot: Spot?) {
+  @set_door(index, @doors[index].placed(space, spot))
 }
 
 pub fn Floor.remove_door(edit self, index: Int) { _ = @doors.remove(index) }
@@ -180,7 +241,13 @@ fn Door.without_space(self, removed: Int) -> Door? {
   }
 
   if from == removed { return none }
-  Door { ..self, from: renumbered(from, removed), to }
+  Door {
+    ..self,
+    from: renumbered(from, removed),
+    to,
+    from_spot: @spot_in(from),
+    to_spot: if to is :space(_) { @to_spot } else { none },
+  }
 }
 
 fn renumbered(space: Int, removed: Int) -> Int {

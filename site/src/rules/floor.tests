@@ -38,3 +38,54 @@ test "a floor reads back from JSON, unless a door leads nowhere or has another's
   expect json.try_decode<Floor>(text.replace(`"space":2`, `"space":3`)) is none
   expect json.try_decode<Floor>(text.replace(`"letter":2`, `"letter":0`)) is none
 }
+
+// Door A is at right 1 in West and left 2 in Middle, and door C at top 5 in Middle and bottom 3 in
+// East.
+fn with_spots() -> Floor {
+  var floor = three_in_a_row()
+  floor.place_door(0, 0, Spot { wall: :right, along: 1 })
+  floor.place_door(0, 1, Spot { wall: :left, along: 2 })
+  floor.place_door(2, 1, Spot { wall: :top, along: 5 })
+  floor.place_door(2, 2, Spot { wall: :bottom, along: 3 })
+  floor
+}
+
+fn spots_of(floor: Floor) -> List<Text> {
+  var found = List<Text>()
+  for door in floor.doors {
+    for index, space in floor.spaces {
+      spot = door.spot_in(index) else continue
+      found.push("{door.name()} {space.name} {spot.wall.name} {spot.along}")
+    }
+  }
+
+  found
+}
+
+test "removing a space forgets the spots in it, and keeps those on the other side" {
+  (removed, left) = each(
+    (0, "A Middle left 2.00, C Middle top 5.00, C East bottom 3.00"),
+    (1, "A West right 1.00, C East bottom 3.00"),
+    (2, "A West right 1.00, A Middle left 2.00, C Middle top 5.00"),
+  )
+  var floor = with_spots()
+  floor.remove_space(removed)
+  expect spots_of(floor).join(", ") == left
+}
+
+test "a resize forgets just the spots that are beyond their walls" {
+  var floor = with_spots()
+  floor.set_space(1, Space { ..floor.spaces[1], width: 2 })
+  expect floor.doors == with_spots().doors
+  floor.set_space(1, Space { ..floor.spaces[1], length: 4.99 })
+  expect spots_of(floor) == ["A West right 1.00", "A Middle left 2.00", "C East bottom 3.00"]
+  floor.set_space(1, Space { ..floor.spaces[1], length: 5, width: 1.99 })
+  expect spots_of(floor) == ["A West right 1.00", "C East bottom 3.00"]
+}
+
+test "spots read back from JSON, unless one is beyond its wall or in no space" {
+  text = json.encode(with_spots())
+  expect json.try_decode<Floor>(text) == with_spots()
+  expect json.try_decode<Floor>(text.replace(`"along":5.00`, `"along":5.01`)) is none
+  expect json.try_decode<Floor>(text.replace(`{"space":2}`, `"outside"`)) is none
+}

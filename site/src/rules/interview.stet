@@ -1,6 +1,7 @@
 // The walk-through. It follows each door as it's found, and comes back for the rest afterward.
 import ./code { DoorWidth, Use }
 import ./floor { Beyond, Door, Floor, Side, Space, are_side_by_side, doubles_no_doorway }
+import ./spots { Spot }
 
 // `via` is the door that led to a new space. The first space has none.
 pub type Question =
@@ -79,6 +80,19 @@ pub spec fn settles_a_twin(question: Question, given: Answer) -> Bool {
   question is :seen_before(_, _) | :exit_seen_before(_) and given is :same_door(_) | :different_door
 }
 
+spec fn has_spots_of_both(kept: Door, earlier: Door, later: Door) -> Bool {
+  every space: Int {
+    if kept.touches(space) {
+      kept.spot_in(space)
+        == if earlier.spot_in(space) is none {
+          later.spot_in(space)
+        } else {
+          earlier.spot_in(space)
+        }
+    }
+  }
+}
+
 // Records an answer, and returns what to ask next. An answer to some other question is ignored.
 pub fn answer(edit floor: Floor, question: Question, given: Answer) -> Question {
   require question.fits(floor)
@@ -96,6 +110,11 @@ pub fn answer(edit floor: Floor, question: Question, given: Answer) -> Question 
         and if kept.letter == first.letter {
           kept.width == min(first.width, again.width)
             and kept.is_locked == (first.is_locked or again.is_locked)
+            and if twin < door {
+              has_spots_of_both(kept, first, again)
+            } else {
+              has_spots_of_both(kept, again, first)
+            }
         }
     }
   }
@@ -170,30 +189,38 @@ fn can_lead_to(floor: Floor, door: Int, to: Beyond) -> Bool {
 fn enter(edit floor: Floor, take space: Space, via: Int?) -> Question {
   index = floor.add_space(space)
   if via is some(door) {
-    floor.set_door(door, Door { ..floor.doors[door], to: :space(index) })
+    floor.set_door(door, floor.doors[door].leading(:space(index)))
   }
 
   :more_doors(index)
 }
 
 fn connect(edit floor: Floor, door: Int, to: Beyond) -> Question {
-  floor.set_door(door, Door { ..floor.doors[door], to })
+  floor.set_door(door, floor.doors[door].leading(to))
   carry_on(floor, floor.doors[door].from)
 }
 
-// Where the two sightings of a door disagree, the worse is kept.
+// Where the two sightings of a door disagree, the worse is kept, and the earlier door's spot.
 fn merge(edit floor: Floor, door: Int, twin: Int, to: Beyond) -> Question {
   (again, first) = (copy floor.doors[door], copy floor.doors[twin])
+  (earlier, later) = if twin < door { (first, again) } else { (again, first) }
+  beyond: Beyond = if to == :space(first.from) { :space(again.from) } else { to }
   merged = Door {
     ..first,
-    to: if to == :space(first.from) { :space(again.from) } else { to },
+    to: beyond,
     width: min(first.width, again.width),
     is_locked: first.is_locked or again.is_locked,
+    from_spot: either_spot(earlier, later, first.from),
+    to_spot: if beyond is :space(other) { either_spot(earlier, later, other) } else { none },
   }
 
   floor.set_door(twin, merged)
   floor.remove_door(door)
   carry_on(floor, again.from)
+}
+
+fn either_spot(earlier: Door, later: Door, space: Int) -> Spot? {
+  if earlier.spot_in(space) is some(spot) { spot } else { later.spot_in(space) }
 }
 
 fn carry_on(floor: Floor, space: Int) -> Question {

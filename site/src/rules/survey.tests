@@ -1,5 +1,6 @@
 import ./headcount
 import ./samples { Sample }
+import ./spots { Spot }
 
 fn village_hall() -> Survey { Survey("Hall", Sample.village_hall.floor(), Code {}) }
 
@@ -93,4 +94,43 @@ test "any space and code read back as they were saved" (space: Space, code: Code
   floor.add_space(copy space)
   survey = Survey("Hut", floor, code)
   expect json.try_decode<Survey>(json.encode(survey)) == survey
+}
+
+const right_6 = Spot { wall: :right, along: 6 }
+const right_5 = Spot { wall: :right, along: 5 }
+const left_1 = Spot { wall: :left, along: 1 }
+
+test "a door that's pointed elsewhere forgets its spot in the space that it left" {
+  var floor = Sample.village_hall.floor()
+  floor.place_door(0, 0, right_6)
+  floor.place_door(0, 1, left_1)
+  var survey = Survey("Hall", floor, Code {})
+  survey.correct_door(0, :space(1), 1000, true)
+  expect survey.floor.doors[0].to_spot == left_1
+  survey.correct_door(0, each(Beyond.outside, :unexplored, :space(2), :space(3)), 1000, true)
+  survey.correct_door(0, :space(1), 1000, true)
+  expect survey.floor.doors[0].from_spot == right_6 and survey.floor.doors[0].to_spot is none
+}
+
+// One door was found in the hall and left unexplored. The other leads there from the foyer.
+test "two sightings keep the spots of both, and the earlier door's where both have one" {
+  var floor = Floor()
+  for space in Sample.village_hall.floor().spaces[..2] { floor.add_space(copy space) }
+  (unexplored, joined) = each((0, 1), (1, 0))
+  for index in 0..2 {
+    if index == joined {
+      floor.add_door(1, :space(0), 900)
+    } else {
+      floor.add_door(0, :unexplored, 900)
+    }
+  }
+
+  floor.place_door(unexplored, 0, right_6)
+  floor.place_door(joined, 0, right_5)
+  floor.place_door(joined, 1, left_1)
+  var survey = Survey("Hall", floor, Code {})
+  survey.correct_door(unexplored, :space(1), 900, false)
+  survey.answer(:same_door(joined))
+  expect survey.floor.doors.map(door => (door.spot_in(0), door.spot_in(1)))
+    == [(some(if unexplored == 0 { right_6 } else { right_5 }), some(left_1))]
 }
