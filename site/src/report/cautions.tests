@@ -3,7 +3,7 @@ import ../rules/cautions { of_crowd }
 import ../rules/code { Code, Tenths }
 import ../rules/findings { Findings }
 import ../rules/floor { Floor, Side, Space }
-import ../rules/helpers { largest_floor }
+import ../rules/helpers { largest_floor, spot }
 import ../rules/network { Network }
 import ../rules/samples { Sample }
 import ../steps { limit, open_example, tab_showing }
@@ -40,6 +40,19 @@ test "an exit at 45.1 m is distant, and one at 45.0 m is near" {
   tab.type("Length (m)", "21.3")
   tab.click("Save")
   expect limit(tab) == "480" and tab.count(css(".cautions")) == 0
+}
+
+test "the first leg to an exit is from the room's middle" {
+  (along, expected) = each(
+    (spot(:top, 35), ""),
+    (spot(:top, 35.01), "Hall may hold 480, but its exits within 45.0 m carry 180."),
+  )
+  var floor = hall_and_corridor(150)
+  floor.place_door(1, 0, spot(:right, 6))
+  floor.place_door(1, 1, spot(:top, 0))
+  floor.place_door(3, 1, along)
+  tab = tab_showing(floor)
+  expect limit(tab) == "480" and shown_cautions(tab).join("") == expected
 }
 
 test "none of the examples has a caution" {

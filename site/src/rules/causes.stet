@@ -31,18 +31,11 @@ pub spec fn is_bottleneck(network: Network, allowed: [Int], bottleneck: Bottlene
 }
 
 pub spec fn holds_back(network: Network, allowed: [Int], cause: findings.Cause, room: Int) -> Bool {
-  doors = network.places.size
   match cause {
     :no_way_out => not has_routes(network, room, 1)
-    :long_walk =>
-      not can_walk(network, safety.the_outside(network), room, network.longest_walk, doors)
-    :long_dead_end => not can_walk(
-      network,
-      safety.ends_of_dead_ends(network),
-      room,
-      network.longest_dead_end,
-      doors,
-    )
+    :long_walk => not can_walk(network, safety.the_outside(network), room, network.longest_walk)
+    :long_dead_end =>
+      not can_walk(network, safety.ends_of_dead_ends(network), room, network.longest_dead_end)
     :squeeze(squeeze) => has(squeeze.rooms, room)
       and is_squeeze(network, squeeze)
       and inside(squeeze.rooms, allowed) == squeeze.people

@@ -1,28 +1,33 @@
 // Only a room's nearest exit has to be within the walking limit, so its share may rest on others
 // that are far away. This finds those rooms, judging each alone and with every door open.
-import ./network { Link, Network }
-import ./routes
-import ./safety { can_walk }
+import ./network { Network }
+import ./safety { can_walk_from }
+import ./walks { Walks }
 
 // The room may hold `allowed`, but its near exits carry only `carried` between them.
 pub data Caution { room: Int, allowed: Int, carried: Int }
 
-spec fn the_space(network: Network, space: Int) -> List<Bool> {
-  range_list(0, network.places.size + 1).map(place => place == space)
-}
-
-// Whether a door leads outside, within the longest walk of a room. That walk also crosses the space
-// that the door is in.
-spec fn is_near_exit(network: Network, room: Int, link: Link) -> Bool {
-  last = network.places.get(link.from) else return false
-  left = network.longest_walk - last.crossing
-  link.to == network.places.size
-    and can_walk(network, the_space(network, link.from), room, left, network.places.size)
+// Whether someone in the middle of a room could get outside by this door, within the longest walk.
+spec fn is_near_exit(network: Network, room: Int, door: Int) -> Bool {
+  outline = network.places.get(room)?.outline else return false
+  network.links.get(door)?.to == network.places.size
+    and can_walk_from(
+      network.with_only_exit(door),
+      safety.the_outside(network),
+      room,
+      outline.middle(),
+      network.longest_walk,
+      network.links.size,
+    )
 }
 
 // A door that can't be used has no capacity, and so adds nothing.
 spec fn near_capacity(network: Network, room: Int) -> Int {
-  network.links.sum(link => if is_near_exit(network, room, link) { Int(link.capacity) } else { 0 })
+  range_list(0, network.links.size).sum(door => if is_near_exit(network, room, door) {
+    Int(network.links[door].capacity)
+  } else {
+    0
+  })
 }
 
 pub fn of_crowd(network: Network, allowed: [Int]) -> List<Caution> {
@@ -37,34 +42,48 @@ pub fn of_crowd(network: Network, allowed: [Int]) -> List<Caution> {
       and caution.carried == near_capacity(network, caution.room)
   }
 
+  carried = carried_nearby(network)
   var found = List<Caution>()
   for room, count in allowed {
-    carried = carried_nearby(network, room)
-    if count > carried { found.push(Caution { room, allowed: count, carried }) }
+    if count > carried[room] {
+      found.push(Caution { room, allowed: count, carried: carried[room] })
+    }
   }
 
   found
 }
 
-fn carried_nearby(network: Network, room: Int) -> Int {
-  proved require 0 <= room < network.places.size
-  claim result == near_capacity(network, room)
+// What each room's near exits carry between them.
+fn carried_nearby(network: Network) -> List<Int> {
+  claim result.size == network.places.size
+  claim every room in 0..result.size { result[room] == near_capacity(network, room) }
 
-  var carried = 0
-  for link in network.links {
-    if is_near(network, room, link) { carried += link.capacity }
-  }
+  is_near = List.filled_by(network.links.size, door => rooms_near(network, door))
+  List.filled_by(network.places.size, room => {
+    var carried = 0
+    for door, link in network.links {
+      if is_near[door][room] { carried += link.capacity }
+    }
 
-  carried
+    carried
+  })
 }
 
-fn is_near(network: Network, room: Int, link: Link) -> Bool {
-  proved require 0 <= room < network.places.size and 0 <= link.from < network.places.size
-  claim result == is_near_exit(network, room, link)
+// Whether this door is a near exit, for each room.
+fn rooms_near(network: Network, door: Int) -> List<Bool> {
+  proved require 0 <= door < network.links.size
+  claim result.size == network.places.size
+  claim every room in 0..result.size { result[room] == is_near_exit(network, room, door) }
 
-  if link.to != network.outside() { return false }
-  goals = List.filled_by(network.outside() + 1, place => place == link.from)
-
-  left = network.longest_walk - network.places[link.from].crossing
-  routes.is_within(routes.shortest_walks(network, goals)[room], left)
+  outside = network.outside()
+  if network.links[door].to != outside { return List.filled(outside, false) }
+  alone = network.with_only_exit(door)
+  to_it = Walks.to(alone, List.filled_by(outside + 1, place => place == outside))
+  List.filled_by(
+    outside,
+    room => walks.is_within(
+      to_it.from(alone, room, network.places[room].outline.middle()),
+      network.longest_walk,
+    ),
+  )
 }

@@ -10,6 +10,7 @@ import ./routes { Routes }
 import ./safety { Trial, can_escape, can_leave, is_group, is_limit, is_safe }
 import ./sharing { Unsettled }
 import ./simplex
+import ./walks
 
 pub data Findings {
   network: Network,
@@ -144,8 +145,8 @@ fn cause_for(
   claim holds_back(network, allowed, result, room)
 
   if found.count == 0 { return :no_way_out }
-  if not routes.is_within(found.walk, network.longest_walk) { return :long_walk }
-  if not routes.is_within(found.dead_end, network.longest_dead_end) { return :long_dead_end }
+  if not walks.is_within(found.walk, network.longest_walk) { return :long_walk }
+  if not walks.is_within(found.dead_end, network.longest_dead_end) { return :long_dead_end }
 
   proof causes.a_short_room_is_in_a_full_group(network, allowed, room)
 

@@ -5,8 +5,8 @@ import ./groups { Group, has, inside }
 import ./headcount { largest_crowd, limit }
 import ./network { Link, Network }
 import ./safety {
-  Trial, arriving, can_leave, can_walk, carried, has_two_routes, is_group, is_safe, is_way_out,
-  leads, outflow, passing,
+  Trial, arriving, can_leave, can_walk, can_walk_from, carried, has_two_routes, is_group, is_safe,
+  is_way_out, leads, outflow, passing,
 }
 
 part guarantees_lemmas

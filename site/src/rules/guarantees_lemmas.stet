@@ -12,7 +12,7 @@ pub spec fn is_no_worse(narrow: Network, wide: Network) -> Bool {
 
 spec fn is_no_narrower(narrow: Link, wide: Link) -> Bool {
   narrow.capacity == 0
-    or narrow.from == wide.from and narrow.to == wide.to and narrow.capacity <= wide.capacity
+    or wide == Link { ..narrow, capacity: wide.capacity } and narrow.capacity <= wide.capacity
 }
 
 // A crowd that's safe stays safe when doors are opened up.
@@ -59,18 +59,10 @@ proof fn stays_near_enough(narrow: Network, wide: Network, space: Int) {
     ways_out_grow(narrow.links, wide.links, group)
   }
 
-  doors = narrow.places.size
   (few, many) = (safety.ends_of_dead_ends(narrow), safety.ends_of_dead_ends(wide))
-  walks_remain(narrow, wide, few, many, space, narrow.longest_dead_end, doors)
-  walks_remain(
-    narrow,
-    wide,
-    safety.the_outside(narrow),
-    safety.the_outside(wide),
-    space,
-    narrow.longest_walk,
-    doors,
-  )
+  walks_remain(narrow, wide, few, many, space, narrow.longest_dead_end)
+  outside = safety.the_outside(narrow)
+  walks_remain(narrow, wide, outside, outside, space, narrow.longest_walk)
 }
 
 proof fn ways_out_grow(narrow: [Link], wide: [Link], group: Group) {
@@ -86,27 +78,15 @@ proof fn walks_remain(
   wide: Network,
   few: [Bool],
   many: [Bool],
-  place: Int,
+  space: Int,
   distance: Int,
-  doors: Int,
 ) {
   require is_no_worse(narrow, wide) and few.size == many.size
   require every goal in 0..few.size {
     if few[goal] { many[goal] }
   }
 
-  decreases doors
-  claim if can_walk(narrow, few, place, distance, doors) {
-    can_walk(wide, many, place, distance, doors)
-  }
-
-  if doors <= 0 or not 0 <= place < narrow.places.size { return }
-  left = distance - narrow.places[place].crossing
-  prove every next in 0..=narrow.places.size {
-    if can_walk(narrow, few, next, left, doors - 1) { can_walk(wide, many, next, left, doors - 1) }
-  } by {
-    walks_remain(narrow, wide, few, many, next, left, doors - 1)
-  }
+  claim if can_walk(narrow, few, space, distance) { can_walk(wide, many, space, distance) }
 }
 
 pub proof fn nothing_flows(network: Network, group: Group, trial: Trial) {

@@ -2,6 +2,7 @@
 import random
 import ./code { DoorWidth, Hundredths, Use }
 import ./floor { Beyond, Floor, Side, Space, max_spaces }
+import ./spots { Along, Spot, Wall }
 
 // Under the sample code, a door carries a fifth of its width in millimeters.
 pub fn floor_of(spaces: [(Use, Side, Side)], doors: [(Int, Beyond, DoorWidth)]) -> Floor {
@@ -21,6 +22,63 @@ pub fn hall_and_passage(use: Use, width: Side) -> Floor {
   passage = floor.add_space(Space { name: "Passage", use, length: 6, width })
   for _ in 0..2 { floor.add_door(hall, :space(passage), 1800) }
   for _ in 0..2 { floor.add_door(passage, :outside, 1800) }
+  floor
+}
+
+pub fn spot(wall: Wall, along: Along) -> Spot { Spot { wall, along } }
+
+// A hall whose exits are all of one width.
+pub fn hall_of(use: Use, length: Side, width: Side, exit_width: DoorWidth, exits: [Spot]) -> Floor {
+  var floor = Floor()
+  hall = floor.add_space(Space { name: "Hall", use, length, width })
+  for exit in exits {
+    floor.place_door(floor.add_door(hall, :outside, exit_width), hall, exit)
+  }
+
+  floor
+}
+
+const thirds: List<Along> = [5, 20, 35]
+
+// Its exits A to C are along the top, and D to F along the bottom.
+pub fn sports_hall() -> Floor {
+  exits = thirds.map(along => spot(:top, along)) + thirds.map(along => spot(:bottom, along))
+  hall_of(:standing, 40, 22, 1800, exits)
+}
+
+// Six classrooms, with doors C to H, are on a corridor that has an exit at each end.
+pub fn school() -> Floor {
+  var floor = Floor()
+  corridor = floor.add_space(Space { name: "Corridor", use: :corridor, length: 42, width: 2.4 })
+  for end in [Wall.left, :right] {
+    floor.place_door(floor.add_door(corridor, :outside, 1200), corridor, spot(end, 1.2))
+  }
+
+  for index in 0..6 {
+    room =
+      floor.add_space(Space { name: "Class {index + 1}", use: :classroom, length: 8, width: 7 })
+    door = floor.add_door(corridor, :space(room), 900)
+    along = Hundredths.units(700 + index % 3 * 1400)
+    floor.place_door(door, corridor, spot(if index < 3 { :top } else { :bottom }, along))
+    floor.place_door(door, room, spot(:top, 1))
+  }
+
+  floor
+}
+
+// Gives a random spot to about this many in every four of the door ends that have none.
+pub fn with_spots(take floor: Floor, seed: Int, in_four: Int) -> Floor {
+  var rng = random.new(u64(seed))
+  for index, door in copy floor.doors {
+    for number, space in copy floor.spaces {
+      if not door.touches(number) or door.spot_in(number) is not none { continue }
+      wall = Wall.all[rng.below(4)]
+      most = space.wall_length(wall).units
+      along = Hundredths.units([0, most, rng.below(most), rng.below(most)][rng.below(4)])
+      if rng.below(4) < in_four { floor.place_door(index, number, spot(wall, along)) }
+    }
+  }
+
   floor
 }
 

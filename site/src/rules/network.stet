@@ -2,10 +2,10 @@
 import ./code { Code, DoorWidth }
 import ./floor { Door, Floor, Space, max_spaces }
 import ./groups { Group }
+import ./patches { Decimeters, Outline, Patch }
 
 // The most is for the largest space, at the closest packing that a code can allow.
 pub type People = Int where 0 <= it <= 200_000
-pub type Decimeters = Int where 0 <= it <= 10_000
 
 pub data Place {
   // How many people its floor area has room for.
@@ -14,10 +14,26 @@ pub data Place {
   throughput: People,
   // The longest walk across it, which is from corner to corner.
   crossing: Decimeters,
+  outline: Outline,
+}
+
+// A straight leg of a walk. A door with no spot could be anywhere, so it's the whole crossing away.
+pub fn Place.leg(self, from: Patch?, to: Patch?) -> Decimeters {
+  if from is some(start) and to is some(end) { patches.apart(start, end) } else { @crossing }
 }
 
 // A door. One that's locked, unexplored or too narrow has no capacity.
-pub data Link { from: Int, to: Int, capacity: People }
+pub data Link { from: Int, to: Int, capacity: People, from_spot: Patch?, to_spot: Patch? }
+
+// Where it takes someone who's in this place, if they can use it.
+pub fn Link.beyond(self, place: Int) -> Int? {
+  if @capacity == 0 { return none }
+  if @from == place { @to } else if @to == place { @from } else { none }
+}
+
+pub fn Link.spot_in(self, place: Int) -> Patch? {
+  if @from == place { @from_spot } else { @to_spot }
+}
 
 // The places and links are numbered as the floor's spaces and doors are. The outside comes after
 // the last place.
@@ -35,15 +51,31 @@ pub type Network {
 
 pub fn Network.of(floor: Floor, code: Code) -> Network {
   claim result.places == floor.spaces.map(space => place_for(space, code))
-  claim result.links == floor.doors.map(door => link_for(door, floor.spaces.size, code))
+  claim result.links == floor.doors.map(door => link_for(door, floor.spaces, code))
 
   Network {
     places: floor.spaces.map(space => place_for(space, code)),
-    links: floor.doors.map(door => link_for(door, floor.spaces.size, code)),
+    links: floor.doors.map(door => link_for(door, floor.spaces, code)),
     allowance: code.single_exit_allowance,
     longest_walk: code.longest_walk.units,
     longest_dead_end: code.longest_dead_end.units,
   }
+}
+
+// The same network, but with every door to the outside shut except this one.
+pub fn Network.with_only_exit(self, door: Int) -> Network {
+  claim result.places == @places and result.links.size == @links.size
+  claim every other, link in @links {
+    is_shut = other != door and link.to == @places.size
+    result.links[other] == if is_shut { Link { ..link, capacity: 0 } } else { link }
+  }
+
+  var links = copy @links
+  for other, edit link in links {
+    if other != door and link.to == @outside() { link.capacity = 0 }
+  }
+
+  Network { ..self, links }
 }
 
 pub fn Network.outside(self) -> Size { @places.size }
@@ -57,11 +89,12 @@ pub fn Network.lets_through(self, place: Int, arriving: Int) -> Int {
 }
 
 fn place_for(space: Space, code: Code) -> Place {
-  (length, width) = (space.length.units, space.width.units)
+  outline = Outline { length: space.length.units, width: space.width.units }
   Place {
     load: floor_load(space, code),
     throughput: space_capacity(space, code),
-    crossing: diagonal(length, width),
+    crossing: patches.apart(outline.whole(), outline.whole()),
+    outline,
   }
 }
 
@@ -87,18 +120,15 @@ pub fn space_capacity(space: Space, code: Code) -> People {
   hundredths_of_a_millimeter / code.corridor_width_each.units
 }
 
-// The sides are in centimeters. It's rounded up, so that a walk is never reported shorter than it
-// is.
-fn diagonal(length: Int, width: Int) -> Decimeters {
-  square = length * length + width * width
-  root = square.isqrt()
-  centimeters = if root * root == square { root } else { root + 1 }
-  centimeters.ceil_div(10)
-}
-
-fn link_for(door: Door, outside: Int, code: Code) -> Link {
-  to = if door.to is :space(other) { other } else { outside }
-  Link { from: door.from, to, capacity: door_capacity(door, code) }
+fn link_for(door: Door, spaces: [Space], code: Code) -> Link {
+  to = if door.to is :space(other) { other } else { spaces.size }
+  Link {
+    from: door.from,
+    to,
+    capacity: door_capacity(door, code),
+    from_spot: door.from_spot.map(spot => Patch.of_spot(spot, spaces[door.from])),
+    to_spot: door.to_spot.map(spot => Patch.of_spot(spot, spaces[to])),
+  }
 }
 
 pub fn door_capacity(door: Door, code: Code) -> People {
@@ -122,11 +152,11 @@ pub fn width_capacity(width: DoorWidth, code: Code) -> People {
 test "loads and capacities round down, and walks round up" {
   code = Code {}
   room = Space { name: "", use: :tables, length: 5, width: 4 }
-  expect place_for(room, code) == Place { load: 13, throughput: 800, crossing: 65 }
+  expect place_for(room, code) is Place { load: 13, throughput: 800, crossing: 65, .. }
   corridor = Space { name: "", use: :corridor, length: 1.2, width: 1.6 }
-  expect place_for(corridor, code) == Place { load: 0, throughput: 240, crossing: 20 }
+  expect place_for(corridor, code) is Place { load: 0, throughput: 240, crossing: 20, .. }
   fine = Space { name: "", use: :standing, length: 4, width: 3.01 }
-  expect place_for(fine, code) == Place { load: 24, throughput: 602, crossing: 51 }
+  expect place_for(fine, code) is Place { load: 24, throughput: 602, crossing: 51, .. }
   expect width_capacity(900, Code { door_width_each: 5.08 }) == 177
   expect [749, 750, 904].map(width => Int(width_capacity(width, code))) == [0, 150, 180]
 }

@@ -1,7 +1,8 @@
 // How many independent routes each space has, and how far its people have to walk.
 import ./groups { Group, has }
-import ./network { Link, Network }
-import ./safety { can_walk, has_routes, has_two_routes, is_group, is_way_out }
+import ./network { Network }
+import ./safety { has_routes, has_two_routes, is_way_out }
+import ./walks { Walks, is_shortest, is_within }
 
 pub data Routes {
   // How many routes to the outside share no doorway.
@@ -13,10 +14,9 @@ pub data Routes {
 
 // The count is the most routes that the space has, and each walk is the shortest that there is.
 pub spec fn Routes.are_those_of(self, network: Network, space: Int) -> Bool {
-  doors = network.places.size
   is_most_routes(network, space, @count)
-    and is_shortest(network, safety.the_outside(network), space, @walk, doors)
-    and is_shortest(network, safety.ends_of_dead_ends(network), space, @dead_end, doors)
+    and is_shortest(network, safety.the_outside(network), space, @walk)
+    and is_shortest(network, safety.ends_of_dead_ends(network), space, @dead_end)
 }
 
 pub spec fn is_most_routes(network: Network, space: Int, most: Int) -> Bool {
@@ -37,19 +37,17 @@ pub fn of_each_space(network: Network) -> List<Routes> {
   choices = List.filled_by(outside + 1, place => place == outside or counts[place] >= 2)
   prove exits == safety.the_outside(network) and choices == safety.ends_of_dead_ends(network)
 
-  (walks, dead_ends) = (shortest_walks(network, exits), shortest_walks(network, choices))
+  (to_exits, to_choices) = (Walks.to(network, exits), Walks.to(network, choices))
   List.filled_by(outside, space => Routes {
     count: counts[space],
-    walk: walks[space],
-    dead_end: dead_ends[space],
+    walk: to_exits.longest_in(network, space),
+    dead_end: to_choices.longest_in(network, space),
   })
 }
 
 pub fn Routes.are_short_enough(self, network: Network) -> Bool {
   is_within(@walk, network.longest_walk) and is_within(@dead_end, network.longest_dead_end)
 }
-
-pub fn is_within(walk: Int?, distance: Int) -> Bool { walk is some(length) and length <= distance }
 
 // A space has as many independent routes as the fewest ways out of any group that it's in.
 fn independent_routes(network: Network) -> List<Int> {
@@ -86,84 +84,4 @@ fn ways_out(network: Network, group: Group) -> Int {
   claim result == network.links.count(link => is_way_out(link, group))
 
   network.links.count(link => link.capacity > 0 and has(group, link.from) != has(group, link.to))
-}
-
-// Each walk is the shortest of those that take at most this many doors.
-pub spec fn are_shortest(network: Network, goals: [Bool], walks: [Int?], doors: Int) -> Bool {
-  walks.size == goals.size
-    and every place in 0..walks.size { is_shortest(network, goals, place, walks[place], doors) }
-}
-
-pub spec fn is_shortest(
-  network: Network,
-  goals: [Bool],
-  place: Int,
-  walk: Int?,
-  doors: Int,
-) -> Bool {
-  (if walk is some(length) { length >= 0 }) and every distance: Int {
-    is_within(walk, distance) == can_walk(network, goals, place, distance, doors)
-  }
-}
-
-// The Bellman-Ford method, which allows one more door in each round.
-pub fn shortest_walks(network: Network, goals: [Bool]) -> List<Int?> {
-  proved require goals.size == network.places.size + 1
-  claim are_shortest(network, goals, result, network.places.size)
-
-  var walks: List<Int?> = goals.map(is_goal => if is_goal { 0 } else { none })
-  for doors in 0..network.places.size {
-    // So far, only the walks of up to this many doors have been found.
-    invariant are_shortest(network, goals, walks, doors)
-
-    var next = List<Int?>()
-    for place in 0..goals.size {
-      invariant next.size == place
-      invariant every done in 0..place { is_shortest(network, goals, done, next[done], doors + 1) }
-
-      next.push(walk_from(network, goals, place, walks, doors))
-    }
-
-    walks = next
-  }
-
-  walks
-}
-
-fn walk_from(network: Network, goals: [Bool], place: Int, walks: [Int?], doors: Size) -> Int? {
-  proved require goals.size == network.places.size + 1
-  proved require 0 <= place < goals.size and are_shortest(network, goals, walks, doors)
-  claim is_shortest(network, goals, place, result, doors + 1)
-
-  if goals[place] { return 0 }
-  if place == network.outside() { return none }
-  network.places[place].crossing + try nearest_neighbor(network, place, walks)
-}
-
-// The shortest walk that begins just beyond one of a place's doors.
-fn nearest_neighbor(network: Network, place: Int, walks: [Int?]) -> Int? {
-  claim every link in network.links {
-    if walk_beyond(link, place, walks) is some(length) { is_within(result, length) }
-  }
-
-  claim result is none or any link in network.links { walk_beyond(link, place, walks) == result }
-
-  var nearest: Int? = none
-  for link in network.links {
-    length = walk_beyond(link, place, walks) else continue
-    if not is_within(nearest, length) { nearest = length }
-  }
-
-  nearest
-}
-
-fn walk_beyond(link: Link, place: Int, walks: [Int?]) -> Int? {
-  if link.capacity == 0 { return none }
-  if link.from == place {
-    walks[link.to]
-  } else if link.to == place {
-    walks[link.from]
-  } else {
-    none
-  }
 }

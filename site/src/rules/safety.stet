@@ -2,6 +2,7 @@
 // headcount is proved against, so it's written to be read and not to be quick.
 import ./groups { Group, has, inside, is_part }
 import ./network { Link, Network }
+import ./patches { Patch }
 
 // In the trial that's `rationed`, every door is open, but takes no more people than the allowance.
 pub type Trial = all_open | without(door: Int) | rationed
@@ -82,12 +83,14 @@ pub spec fn has_routes(network: Network, space: Int, count: Int) -> Bool {
 
 pub spec fn has_two_routes(network: Network, space: Int) -> Bool { has_routes(network, space, 2) }
 
-// Whether someone in the farthest corner of a place can reach a goal, within this distance and this
-// number of doors. `goals` has a flag for each place, and for the outside.
-pub spec fn can_walk(
+// Whether someone at `start` in a place can reach a goal, within this distance and this number of
+// doors. `goals` has a flag for each place, and for the outside. `start` is none for someone who
+// has come in by a door with no spot.
+pub spec fn can_walk_from(
   network: Network,
   goals: [Bool],
   place: Int,
+  start: Patch?,
   distance: Int,
   doors: Int,
 ) -> Bool {
@@ -96,11 +99,20 @@ pub spec fn can_walk(
   if distance < 0 { return false }
   if goals.get(place) == true { return true }
   if doors <= 0 or not 0 <= place < network.places.size { return false }
-  left = distance - network.places[place].crossing
   any link in network.links {
-    link.capacity > 0
-      and (link.from == place and can_walk(network, goals, link.to, left, doors - 1)
-        or link.to == place and can_walk(network, goals, link.from, left, doors - 1))
+    left = distance - network.places[place].leg(start, link.spot_in(place))
+    link.beyond(place) is some(next)
+      and can_walk_from(network, goals, next, link.spot_in(next), left, doors - 1)
+  }
+}
+
+// Whether there's such a walk from each of a space's tiles. The shortest never takes a door twice.
+pub spec fn can_walk(network: Network, goals: [Bool], space: Int, distance: Int) -> Bool {
+  outline = network.places.get(space)?.outline else return false
+  every column in 0..20 {
+    every row in 0..20 {
+      can_walk_from(network, goals, space, outline.tile(column, row), distance, network.links.size)
+    }
   }
 }
 
@@ -114,11 +126,9 @@ pub spec fn ends_of_dead_ends(network: Network) -> List<Bool> {
     .map(place => place == network.places.size or has_two_routes(network, place))
 }
 
-// The shortest route never needs more doors than there are places.
 pub spec fn is_near_enough(network: Network, space: Int) -> Bool {
-  doors = network.places.size
-  can_walk(network, the_outside(network), space, network.longest_walk, doors)
-    and can_walk(network, ends_of_dead_ends(network), space, network.longest_dead_end, doors)
+  can_walk(network, the_outside(network), space, network.longest_walk)
+    and can_walk(network, ends_of_dead_ends(network), space, network.longest_dead_end)
 }
 
 pub spec fn all_can_escape(network: Network, people: [Int]) -> Bool {
