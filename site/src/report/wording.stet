@@ -58,10 +58,19 @@ pub fn explanation(bottleneck: Bottleneck, floor: Floor, findings: Findings) -> 
   (routes, network) = (findings.routes[bottleneck.rooms[0]], findings.network)
   match bottleneck.cause {
     :no_way_out => "No route reaches the outside. Locked, unexplored and narrow doors don't count."
-    :long_walk => "The nearest exit is {meters(routes.walk else panic("it has a route"))} away, and the code allows {meters(network.longest_walk)}."
-    :long_dead_end => "It's {meters(routes.dead_end else panic("it has a route"))} to an exit or a choice of routes, and the code allows {meters(network.longest_dead_end)}."
+    :long_walk => "The nearest exit is {meters(routes.walk else panic("it has a route"))} away, and the code allows {meters(network.longest_walk)}.{placing_hint(floor, findings)}"
+    :long_dead_end => "It's {meters(routes.dead_end else panic("it has a route"))} to an exit or a choice of routes, and the code allows {meters(network.longest_dead_end)}.{placing_hint(floor, findings)}"
     :squeeze(squeeze) => squeeze_explanation(squeeze, floor, findings)
   }
+}
+
+fn placing_hint(floor: Floor, findings: Findings) -> Text {
+  for index, door in floor.doors {
+    is_usable = findings.network.links[index].capacity > 0
+    if is_usable and door.lacks_a_spot() { return " Placing the doors may shorten this." }
+  }
+
+  ""
 }
 
 fn squeeze_explanation(squeeze: Squeeze, floor: Floor, findings: Findings) -> Text {

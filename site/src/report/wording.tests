@@ -1,6 +1,6 @@
 import ../rules/code { DoorWidth }
 import ../rules/floor { Beyond }
-import ../rules/helpers { Sketch, floor_of }
+import ../rules/helpers { Sketch, floor_of, hall_of, school, spot }
 
 fn told(floor: Floor, code: Code) -> List<Text> {
   findings = Findings.of(floor, code)
@@ -16,10 +16,24 @@ test "each reason for keeping a room empty gives its figures" {
   )
 
   expect told(floor, Code {}) == [
-    "The dead end at Space 1. It's 20.0 m to an exit or a choice of routes, and the code allows 18.0 m.",
+    "The dead end at Space 1. It's 20.0 m to an exit or a choice of routes, and the code allows 18.0 m. Placing the doors may shorten this.",
     "No way out of Space 0. No route reaches the outside. Locked, unexplored and narrow doors don't count.",
-    "The walk from Space 2. The nearest exit is 50.0 m away, and the code allows 45.0 m.",
+    "The walk from Space 2. The nearest exit is 50.0 m away, and the code allows 45.0 m. Placing the doors may shorten this.",
   ]
+}
+
+test "placing the doors is suggested just when a usable one lacks a spot" {
+  var hall = hall_of(:tables, 16, 10, 900, [spot(:top, 1.03)])
+  hall.add_door(0, :outside, 900, is_locked: true)
+  hall.add_door(0, :outside, 700)
+  hall.add_door(0, :unexplored, 900)
+  expect told(hall, Code {}) == [
+    "The dead end at Hall. It's 18.1 m to an exit or a choice of routes, and the code allows 18.0 m.",
+  ]
+
+  var floor = school()
+  floor.place_door(3, each(0, 2), none)
+  expect told(floor, Code { longest_walk: 31 })[0].ends_with("Placing the doors may shorten this.")
 }
 
 test "two doors that are too narrow to cover for each other" {

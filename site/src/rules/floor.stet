@@ -79,6 +79,8 @@ pub fn Door.spot_in(self, space: Int) -> Spot? {
   if @from == space { @from_spot } else if @to == :space(space) { @to_spot } else { none }
 }
 
+pub fn Door.lacks_a_spot(self) -> Bool { @from_spot is none or @to is :space(_) and @to_spot is none }
+
 // A space that the door doesn't touch gives it no spot.
 pub fn Door.placed(self, space: Int, spot: Spot?) -> Door {
   if @from == space { return Door { ..self, from_spot: spot } }
