@@ -3,6 +3,7 @@ import icons { Icon }
 import ../inspection
 import ../rules/advice { Suggestion }
 import ../rules/cautions
+import ../rules/close_doors
 import ../rules/floor { max_doors }
 import ./prose { Prose }
 import ./wording
@@ -39,15 +40,21 @@ pub view TrialNotice() {
 }
 
 pub view Cautions() {
-  live found = cautions.of_crowd(inspection.findings.network, inspection.findings.allowed)
+  live distant = cautions.of_crowd(inspection.findings.network, inspection.findings.allowed)
+    .map(found => wording.caution(found, inspection.shown_floor, inspection.code))
+  live close = close_doors.of_crowd(inspection.findings.network, inspection.findings.allowed)
+    .map(found => wording.ways_out_are_close(found, inspection.shown_floor))
 
-  if not @found.is_empty() {
-    <section class="cautions" aria-label="Cautions">
-      <h2><Icon name={icons.triangle_alert}/>"Caution: distant exits"</h2>
+  <CautionList subject="distant exits" sentences={@distant}/>
+  <CautionList subject="doors close together" sentences={@close}/>
+}
+
+view CautionList(subject: Str, sentences: List<Text>) {
+  if not sentences.is_empty() {
+    <section class="cautions" aria-label="Cautions: {subject}">
+      <h2><Icon name={icons.triangle_alert}/>"Caution: {subject}"</h2>
       <ul>
-        for caution in @found key caution.room {
-          <li><Prose text={wording.caution(caution, inspection.shown_floor, inspection.code)}/></li>
-        }
+        for index, sentence in sentences key index { <li><Prose text={sentence}/></li> }
       </ul>
     </section>
   }

@@ -1,6 +1,7 @@
 // Puts the findings into an inspector's words.
 import ../rules/advice { Change, one_leaf }
 import ../rules/cautions { Caution }
+import ../rules/close_doors { CloseDoors }
 import ../rules/code { Code, Hundredths, Use }
 import ../rules/findings { Bottleneck, Findings, Squeeze, Way }
 import ../rules/floor { Door, Floor }
@@ -99,6 +100,10 @@ fn way_name(way: Way, floor: Floor) -> Text {
 
 pub fn caution(found: Caution, floor: Floor, code: Code) -> Text {
   "{floor.spaces[found.room].name} may hold {found.allowed.with_commas()}, but its exits within {code.longest_walk} m carry {found.carried.with_commas()}."
+}
+
+pub fn ways_out_are_close(found: CloseDoors, floor: Floor) -> Text {
+  "{floor.spaces[found.room].name} may hold {found.allowed.with_commas()}, but its ways out are at most {meters(found.apart)} apart."
 }
 
 pub fn instruction(change: Change, floor: Floor) -> Text {

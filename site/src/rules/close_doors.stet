@@ -1,0 +1,111 @@
+// One fire could cut off all of a room's ways out, if they're close together. This finds the rooms
+// where that's so.
+import ./network { Link, Network }
+
+// The room may hold `allowed`, but no two of its ways out are more than `apart` decimeters apart.
+pub data CloseDoors { room: Int, allowed: Int, apart: Int }
+
+// Whether someone in this place can get outside by this many doors, and never enter the room.
+spec fn can_avoid(network: Network, room: Int, place: Int, doors: Int) -> Bool {
+  decreases doors
+
+  if place == room { return false }
+  if place == network.places.size { return true }
+  doors > 0 and any link in network.links {
+    link.beyond(place) is some(next) and can_avoid(network, room, next, doors - 1)
+  }
+}
+
+// The shortest route never needs more doors than there are places.
+spec fn is_way_out_of(network: Network, room: Int, link: Link) -> Bool {
+  link.beyond(room) is some(next) and can_avoid(network, room, next, network.places.size)
+}
+
+spec fn ways_out_of(network: Network, room: Int) -> List<Link> {
+  network.links.filter(link => is_way_out_of(network, room, link))
+}
+
+spec fn leg_between(network: Network, room: Int, one: Link, other: Link) -> Int {
+  place = network.places.get(room) else return 0
+  place.leg(one.spot_in(room), other.spot_in(room))
+}
+
+spec fn are_close(network: Network, room: Int) -> Bool {
+  place = network.places.get(room) else return false
+  ways = ways_out_of(network, room)
+  ways.size >= 2 and every one in ways {
+    one.spot_in(room) is not none
+      and every other in ways { 2 * leg_between(network, room, one, other) < place.crossing }
+  }
+}
+
+spec fn is_farthest(network: Network, room: Int, ways: [Link], apart: Int) -> Bool {
+  (every one in ways {
+    every other in ways { leg_between(network, room, one, other) <= apart }
+  })
+    and any one in ways {
+      any other in ways { leg_between(network, room, one, other) == apart }
+    }
+}
+
+pub fn of_crowd(network: Network, allowed: [Int]) -> List<CloseDoors> {
+  require allowed.size == network.places.size
+  claim every room in 0..allowed.size {
+    (any caution in result { caution.room == room })
+      == (allowed[room] > network.allowance and are_close(network, room))
+  }
+
+  claim every caution in result {
+    allowed.get(caution.room) == caution.allowed
+      and is_farthest(network, caution.room, ways_out_of(network, caution.room), caution.apart)
+  }
+
+  var found = List<CloseDoors>()
+  for room, count in allowed {
+    if count > network.allowance and spread_if_close(network, room) is some(apart) {
+      found.push(CloseDoors { room, allowed: count, apart })
+    }
+  }
+
+  found
+}
+
+fn spread_if_close(network: Network, room: Int) -> Int? {
+  proved require 0 <= room < network.places.size
+  claim (result is not none) == are_close(network, room)
+  claim if result is some(apart) { is_farthest(network, room, ways_out_of(network, room), apart) }
+
+  is_clear = places_with_a_way_round(network, room)
+  ways = network.links.filter(link => link.beyond(room) is some(next) and is_clear[next])
+  if ways.size < 2 or ways.any(way => way.spot_in(room) is none) { return none }
+
+  place = network.places[room]
+  var apart = 0
+  for one in ways {
+    for other in ways { apart = max(apart, place.leg(one.spot_in(room), other.spot_in(room))) }
+  }
+
+  if 2 * apart < place.crossing { apart } else { none }
+}
+
+// Whether each place reaches the outside without passing through the room.
+fn places_with_a_way_round(network: Network, room: Int) -> List<Bool> {
+  proved require 0 <= room < network.places.size
+  claim result.size == network.places.size + 1
+  claim every place in 0..result.size {
+    result[place] == can_avoid(network, room, place, network.places.size)
+  }
+
+  outside = network.outside()
+  var is_clear = List.filled_by(outside + 1, place => place == outside)
+  for doors in 0..outside {
+    invariant is_clear.size == outside + 1 and every place in 0..is_clear.size {
+      is_clear[place] == can_avoid(network, room, place, doors)
+    }
+
+    is_clear = List.filled_by(outside + 1, place => place == outside
+      or place != room and network.links.any(link => link.beyond(place) is some(next) and is_clear[next]))
+  }
+
+  is_clear
+}
