@@ -11,6 +11,12 @@ pub fn tab_showing(floor: Floor, code: Code = Code {}) -> BrowserTab {
   tab
 }
 
+pub fn saved_floor(tab: BrowserTab) -> Floor {
+  json.decode<Survey>(tab.stored(:local, "survey") else panic("nothing has been saved")).floor
+}
+
+pub fn walks(tab: BrowserTab) -> List<Text> { tab.texts(css(".rooms tbody td:nth-child(3)")) }
+
 pub fn limit(tab: BrowserTab) -> Text { tab.texts(css(".limit .figure"))[0] }
 
 pub fn bottleneck(tab: BrowserTab) -> List<Text> { tab.texts(css(".bottleneck h3, .bottleneck p")) }

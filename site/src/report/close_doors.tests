@@ -5,7 +5,7 @@ import ../rules/findings { Findings }
 import ../rules/floor { Door, Floor, Space }
 import ../rules/helpers { hall_of, sports_hall, spot }
 import ../rules/spots { Along }
-import ../steps { limit, tab_showing }
+import ../steps { limit, tab_showing, walks }
 import ./wording
 
 with test_tabs
@@ -78,7 +78,7 @@ test "locked exits don't count, and the figure is for the pair that's farthest a
   }
 
   tab = tab_showing(floor)
-  expect limit(tab) == "360" and tab.texts(css(".rooms tbody td:nth-child(3)")) == ["36.7 m"]
+  expect limit(tab) == "360" and walks(tab) == ["36.7 m"]
   expect shown_cautions(tab) == ["Hall may hold 360, but its ways out are at most 22.0 m apart."]
   expect told(hall_of(:standing, 20, 12, 900, [spot(:top, 4), spot(:top, 9), spot(:top, 6)]))
     == ["Hall may hold 360, but its ways out are at most 5.0 m apart."]

@@ -1,7 +1,10 @@
 import json
 import test_tabs { BrowserTab, css, open_tab }
+import ../rules/helpers { hall_of, spot }
 import ../rules/survey { Survey }
-import ../steps { carry_out, describe, open_example, record_door }
+import ../steps {
+  advice, carry_out, describe, open_example, record_door, saved_floor, tab_showing, walks,
+}
 
 with test_tabs
 
@@ -87,6 +90,17 @@ test "in the middle of a walk-through, a tried exit needs no question and isn't 
   expect tab.texts(css(".trial p")) == ["As found, the limit so far is 60."]
   tab.click("It's been done")
   expect placard(tab) == ["Limit so far", "180"] and tab.count(css(".known-doors li")) == 2
+}
+
+test "a new exit keeps its spot when it's tried, and when it's recorded" {
+  tab = tab_showing(hall_of(:tables, 16, 10, 900, [spot(:top, 1.03)]))
+  change = "Add an exit of 900 mm to Hall, in the middle of the right wall"
+  expect placard(tab)[1] == "0" and advice(tab) == [change, "+106"]
+  tab.click("Try it: {change}")
+  expect placard(tab) == ["Limit if changed", "106"] and walks(tab) == ["11.4 m"]
+  expect tab.texts(css(".trial li")) == [change] and saved_floor(tab).doors.size == 1
+  tab.click("It's been done")
+  expect saved_floor(tab).doors[1].from_spot == spot(:right, 5) and walks(tab) == ["11.4 m"]
 }
 
 test "Undo drops a trial and no more, and Redo drops one too" {

@@ -110,7 +110,10 @@ pub fn instruction(change: Change, floor: Floor) -> Text {
   match change {
     :unlock(door) => "Unlock door {floor.doors[door].name()}"
     :widen(door, width) => "Widen door {floor.doors[door].name()} to {width} mm"
-    :add_exit(space, width) => "Add an exit of {width} mm to {floor.spaces[space].name}"
+    :add_exit(space, width, spot) => {
+      exit = "Add an exit of {width} mm to {floor.spaces[space].name}"
+      if spot is some(middle) { "{exit}, in the middle of the {middle.wall.name} wall" } else { exit }
+    }
   }
 }
 

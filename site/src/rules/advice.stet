@@ -1,12 +1,14 @@
 // Tries each change that could be made to one door, to find those that would help most.
-import ./code { Code, DoorWidth, widest_door }
-import ./floor { Door, Floor }
+import ./code { Code, DoorWidth, Hundredths, widest_door }
+import ./floor { Door, Floor, Space }
 import ./guarantees
 import ./headcount
 import ./network { Network }
+import ./patches { Patch }
 import ./safety { holds_at_most, is_limit, is_safe }
 import ./sharing { Unsettled }
 import ./simplex
+import ./spots { Spot, Wall }
 
 part advice_lemmas
 
@@ -18,7 +20,7 @@ const most_suggestions = 3
 pub type Change =
   | unlock(door: Int)
   | widen(door: Int, width: DoorWidth)
-  | add_exit(space: Int, width: DoorWidth)
+  | add_exit(space: Int, width: DoorWidth, spot: Spot?)
 
 // `limit` is the headcount limit once the change has been made.
 pub data Suggestion { change: Change, limit: Int }
@@ -30,8 +32,9 @@ pub spec fn Change.turns(self, before: Floor, after: Floor) -> Bool {
       and after.doors == before.doors.with_item_at(index, Door { ..door, is_locked: false })
     :widen(index, width) => before.doors.get(index) is some(door)
       and after.doors == before.doors.with_item_at(index, Door { ..door, width })
-    :add_exit(from, width) => after.doors.last() is some(added)
-      and after.doors == before.doors + [Door { letter: added.letter, from, to: :outside, width }]
+    :add_exit(from, width, from_spot) => after.doors.last() is some(added)
+      and after.doors
+        == before.doors + [Door { letter: added.letter, from, to: :outside, width, from_spot }]
   }
 }
 
@@ -43,10 +46,20 @@ pub spec fn Change.is_modest(self, floor: Floor, code: Code) -> Bool {
     :unlock(index) => 0 <= index < floor.doors.size
     :widen(index, width) => floor.doors.get(index) is some(door)
       and door.width <= width <= max(door.width + 900, code.narrowest_door)
-    :add_exit(space, width) => 0 <= space < floor.spaces.size
+    :add_exit(space, width, spot) => is_place_for_an_exit(floor, space, spot)
       and floor.doors.size < 26
       and width <= max(900, code.narrowest_door)
   }
+}
+
+// In a space with a placed door, a new exit goes in the middle of a wall, rounded down to a
+// centimeter. In any other it has no spot.
+spec fn is_place_for_an_exit(floor: Floor, index: Int, spot: Spot?) -> Bool {
+  space = floor.spaces.get(index) else return false
+  has_placed_door = any door in floor.doors { door.spot_in(index) is not none }
+  middle = spot else return not has_placed_door
+  side = if middle.wall is :top | :bottom { space.length } else { space.width }
+  has_placed_door and middle.along.units == side.units / 2
 }
 
 // The change is a modest one, and the floor then has this limit.
@@ -73,7 +86,7 @@ pub fn Change.made_to(self, take floor: Floor) -> Floor {
   match self {
     :unlock(door) => floor.set_door(door, Door { ..floor.doors[door], is_locked: false })
     :widen(door, width) => floor.set_door(door, Door { ..floor.doors[door], width })
-    :add_exit(space, width) => floor.add_door(space, :outside, width)
+    :add_exit(space, width, spot) => floor.add_door(space, :outside, width, from_spot: spot)
   }
 
   floor
@@ -124,10 +137,34 @@ fn boldest_changes(floor: Floor, code: Code) -> List<Change> {
 
   if not floor.can_add_door() { return changes }
   for space in 0..floor.spaces.size {
-    changes.push(:add_exit(space, max(one_leaf, code.narrowest_door)))
+    for spot in places_for_an_exit(floor, space) {
+      changes.push(:add_exit(space, max(one_leaf, code.narrowest_door), spot))
+    }
   }
 
   changes
+}
+
+// The one that's farthest from its nearest placed door comes first, and so wins a tie.
+fn places_for_an_exit(floor: Floor, index: Int) -> List<Spot?> {
+  proved require 0 <= index < floor.spaces.size
+  claim every spot: Spot? { result.has(spot) == is_place_for_an_exit(floor, index, spot) }
+
+  (space, placed) = (floor.spaces[index], floor.doors.filter_map(door => door.spot_in(index)))
+  if placed.is_empty() { return [none] }
+  walls = Wall.all.sorted_by(wall => -clearance(middle_of(wall, space), placed, space))
+  walls.map(wall => some(middle_of(wall, space)))
+}
+
+fn middle_of(wall: Wall, space: Space) -> Spot {
+  Spot { wall, along: Hundredths.units(space.wall_length(wall).units / 2) }
+}
+
+// The square of the distance to the nearest of the others.
+fn clearance(spot: Spot, others: [Spot], space: Space) -> Int {
+  here = Patch.of_spot(spot, space)
+  others.map(other => patches.square_apart(here, Patch.of_spot(other, space))).min()
+    else panic("the space has a placed door")
 }
 
 fn boldest_for(index: Int, door: Door, code: Code) -> Change {
@@ -171,11 +208,11 @@ fn most_helpful(trials: [Suggestion], limit: Int) -> List<Suggestion> {
   var ranked = trials.filter(found => found.limit > limit)
   ranked.sort_by(found => (-found.limit, found.change.effort()))
 
-  // A new exit does much the same wherever it goes, so only the best is worth listing.
+  // New exits would otherwise crowd out the other changes, so only the best is listed.
   var best = List<Suggestion>()
   for found in ranked {
     is_another_exit =
-      found.change is :add_exit(_, _) and best.any(other => other.change is :add_exit(_, _))
+      found.change is :add_exit(_, _, _) and best.any(other => other.change is :add_exit(_, _, _))
     if best.size < most_suggestions and not is_another_exit { best.push(found) }
   }
 
@@ -183,9 +220,9 @@ fn most_helpful(trials: [Suggestion], limit: Int) -> List<Suggestion> {
 }
 
 table Change.effort(self) -> Int {
-  :unlock(_)      => 0
-  :widen(_, _)    => 1
-  :add_exit(_, _) => 2
+  :unlock(_)         => 0
+  :widen(_, _)       => 1
+  :add_exit(_, _, _) => 2
 }
 
 fn trim_each(

@@ -5,8 +5,10 @@ spec fn are_boldest(floor: Floor, code: Code, changes: [Change]) -> Bool {
     door.to == :unexplored or changes.has(boldest_for(index, door, code))
   })
     and every space in 0..floor.spaces.size {
-      if floor.can_add_door() {
-        changes.has(:add_exit(space, max(one_leaf, code.narrowest_door)))
+      every spot: Spot? {
+        if floor.can_add_door() and is_place_for_an_exit(floor, space, spot) {
+          changes.has(:add_exit(space, max(one_leaf, code.narrowest_door), spot))
+        }
       }
     }
 }
@@ -15,7 +17,8 @@ spec fn Change.is_no_bolder_than(self, bolder: Change) -> Bool {
   match (self, bolder) {
     (:unlock(door), :unlock(other)) => door == other
     (:widen(door, width), :widen(other, wider)) => door == other and width <= wider
-    (:add_exit(space, width), :add_exit(other, wider)) => space == other and width <= wider
+    (:add_exit(space, width, spot), :add_exit(other, wider, same)) =>
+      space == other and spot == same and width <= wider
     else => false
   }
 }
@@ -60,7 +63,7 @@ spec fn stand_in(change: Change, floor: Floor, code: Code) -> Change? {
         none
       }
     }
-    :add_exit(space, _) => Change.add_exit(space, max(one_leaf, code.narrowest_door))
+    :add_exit(space, _, spot) => Change.add_exit(space, max(one_leaf, code.narrowest_door), spot)
   }
 }
 

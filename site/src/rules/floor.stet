@@ -199,15 +199,17 @@ pub fn Floor.add_door(
   to: Beyond,
   width: DoorWidth,
   is_locked: Bool = false,
+  from_spot: Spot? = none,
 ) -> ignorable Int {
   require @can_add_door()
   claim @spaces == old @spaces and result == old @doors.size
   claim @doors.last() is some(added)
-    and @doors == old @doors + [Door { letter: added.letter, from, to, width, is_locked }]
+    and @doors == old @doors + [Door { letter: added.letter, from, to, width, is_locked, from_spot }]
 
   letter = @free_letter() else panic("there are as many letters as doors")
-  door = Door { letter, from, to, width, is_locked }
+  door = Door { letter, from, to, width, is_locked, from_spot }
   if not door.fits(@spaces.size) { panic("a door has to join two places on the floor") }
+  if not door.is_in_the_walls(@spaces) { panic("a spot has to be within its wall") }
   @doors.push(door)
   @doors.size - 1
 }

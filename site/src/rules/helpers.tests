@@ -32,7 +32,7 @@ pub fn hall_of(use: Use, length: Side, width: Side, exit_width: DoorWidth, exits
   var floor = Floor()
   hall = floor.add_space(Space { name: "Hall", use, length, width })
   for exit in exits {
-    floor.place_door(floor.add_door(hall, :outside, exit_width), hall, exit)
+    floor.add_door(hall, :outside, exit_width, from_spot: exit)
   }
 
   floor
@@ -51,7 +51,7 @@ pub fn school() -> Floor {
   var floor = Floor()
   corridor = floor.add_space(Space { name: "Corridor", use: :corridor, length: 42, width: 2.4 })
   for end in [Wall.left, :right] {
-    floor.place_door(floor.add_door(corridor, :outside, 1200), corridor, spot(end, 1.2))
+    floor.add_door(corridor, :outside, 1200, from_spot: spot(end, 1.2))
   }
 
   for index in 0..6 {

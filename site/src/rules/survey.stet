@@ -71,7 +71,7 @@ pub fn Survey.remove_door(edit self, index: Int) {
 
 pub fn Survey.carry_out(edit self, change: Change) {
   claim change.turns(old @floor, @floor) and @code == old @code
-  claim doubles_no_doorway(old @floor, @floor) or change is :add_exit(_, _)
+  claim doubles_no_doorway(old @floor, @floor) or change is :add_exit(_, _, _)
 
   @floor = change.made_to(copy @floor)
   @question = fitting(@question, @floor)
