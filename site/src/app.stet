@@ -3,6 +3,7 @@ import widgets/toasts
 import widgets/tooltips
 import ./inspection
 import ./map/panel { MapPanel }
+import ./plans/plan { Plans }
 import ./report/prose { Prose }
 import ./report/tables { DoorsTable, RoomsTable }
 import ./report/verdict { Cautions, NoVerdict, TrialNotice, Verdict }
@@ -28,6 +29,7 @@ view Page() {
         <Cautions/>
         <MapPanel/>
         if inspection.is_settled { <RoomsTable/><DoorsTable/> }
+        <Plans/>
       </div>
     </main>
     <footer>

@@ -43,7 +43,7 @@ pub fn rooms(floor: Floor, findings: Findings) -> List<RoomRow> {
     rows.push(RoomRow {
       index,
       name: space.name,
-      description: "{space.use.label}, {wording.decimals(space.length)} × {wording.decimals(space.width)} m",
+      description: "{space.use.label}, {wording.sides(space)}",
       routes: findings.routes[index].count,
       walk: findings.routes[index].walk.map(decimeters => Tenths.units(decimeters)),
       load: findings.network.places[index].load,

@@ -4,8 +4,9 @@ import ../rules/cautions { Caution }
 import ../rules/close_doors { CloseDoors }
 import ../rules/code { Code, Hundredths, Use }
 import ../rules/findings { Bottleneck, Findings, Squeeze, Way }
-import ../rules/floor { Door, Floor }
+import ../rules/floor { Door, Floor, Space }
 import ../rules/groups
+import ../rules/spots { Spot }
 
 pub fn people(count: Int) -> Text {
   "{count.with_commas()} {if count == 1 { "person" } else { "people" }}"
@@ -18,6 +19,10 @@ pub fn decimals(figure: Hundredths) -> Text {
   full = "{figure}"
   full.strip_suffix("0") else full
 }
+
+pub fn sides(space: Space) -> Text { "{decimals(space.length)} × {decimals(space.width)} m" }
+
+pub fn position(at: Spot) -> Text { "{at.wall.name} {decimals(at.along)} m" }
 
 // As in "A, B and C".
 pub fn listed(items: [Text]) -> Text {
@@ -110,9 +115,9 @@ pub fn instruction(change: Change, floor: Floor) -> Text {
   match change {
     :unlock(door) => "Unlock door {floor.doors[door].name()}"
     :widen(door, width) => "Widen door {floor.doors[door].name()} to {width} mm"
-    :add_exit(space, width, spot) => {
+    :add_exit(space, width, place) => {
       exit = "Add an exit of {width} mm to {floor.spaces[space].name}"
-      if spot is some(middle) { "{exit}, in the middle of the {middle.wall.name} wall" } else { exit }
+      if place is some(middle) { "{exit}, in the middle of the {middle.wall.name} wall" } else { exit }
     }
   }
 }
