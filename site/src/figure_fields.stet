@@ -2,8 +2,9 @@
 import widgets/toasts
 import ./figures { Kind }
 
-// For a form, whose figure is none for as long as the text isn't one.
-pub view FormFigure<T: Copy + Owned + Equal>(label: Str, kind: Kind<T>, edit figure: T?, ...input) {
+// For a form, whose figure is none for as long as the text isn't one. The form may refuse
+// one too, if its limit depends on another field.
+pub view FormFigure<T: Copy + Owned + Equal>(label: Str, kind: Kind<T>, edit figure: T?, is_too_large: Bool = false, ...input) {
   var typed = ""
 
   // Nearly every figure is out of range while it's half typed, so it isn't marked until it's
@@ -16,7 +17,7 @@ pub view FormFigure<T: Copy + Owned + Equal>(label: Str, kind: Kind<T>, edit fig
   } else {
     copy @typed
   }
-  live is_refused = @figure is none and not @text.is_empty()
+  live is_refused = (@figure is none or is_too_large) and not @text.is_empty()
 
   fn hear(text: Str) {
     (@typed, @is_entered) = (text, false)

@@ -4,6 +4,7 @@ import unicode
 import ./report/wording
 import ./rules/code { Allowance, Density, Distance, DoorWidth, Hundredths, Tenths, WidthEach }
 import ./rules/floor { Side }
+import ./rules/spots { Along }
 
 // `parse` is given ASCII digits. `allowed` is what to say if it returns none.
 pub data Kind<T> { parse: fn(Str) -> T?, text: fn(T) -> Text, allowed: Text }
@@ -44,6 +45,15 @@ pub const allowance = Kind<Allowance> {
   allowed: "Give a whole number from 0 to 1000.",
 }
 
+// It reads any distance that a wall could have, since another wall may be picked afterward.
+pub fn along(wall_length: Side) -> Kind<Along> {
+  Kind<Along> {
+    parse: parse_along,
+    text: wording.decimals,
+    allowed: "Give a distance from 0 to {wording.decimals(wall_length)} m, with two decimals at most.",
+  }
+}
+
 // The inspector may use the digits of their own language.
 pub fn Kind.read<T: Owned>(self, typed: Str) -> T? {
   var plain = ""
@@ -55,6 +65,7 @@ pub fn Kind.read<T: Owned>(self, typed: Str) -> T? {
 }
 
 fn parse_side(text: Str) -> Side? { Side.of(try parse_decimal<Hundredths>(text)) }
+fn parse_along(text: Str) -> Along? { Along.of(try parse_decimal<Hundredths>(text)) }
 fn parse_width_each(text: Str) -> WidthEach? { WidthEach.of(try parse_decimal<Hundredths>(text)) }
 fn parse_density(text: Str) -> Density? { Density.of(try parse_decimal<Hundredths>(text)) }
 fn parse_distance(text: Str) -> Distance? { Distance.of(try parse_decimal<Tenths>(text)) }

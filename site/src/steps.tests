@@ -52,4 +52,11 @@ pub fn record_door(tab: BrowserTab, width: Str, destination: Str) {
   tab.click(destination)
 }
 
+// Fills in the fields for a spot such as "Top 4".
+pub fn enter_spot(tab: BrowserTab, space: Str, spot: Str) {
+  (wall, along) = spot.cut(' ')
+  tab.type("Wall in {space}", wall)
+  tab.type("Distance in {space} (m)", along else panic("a spot has a distance"))
+}
+
 pub fn question(tab: BrowserTab) -> List<Text> { tab.texts(css(".question .place, .question h2")) }

@@ -42,6 +42,15 @@ pub fn route(door: Door, floor: Floor) -> Text {
   "{floor.spaces[door.from].name} → {destination(door, floor)}"
 }
 
+pub fn lost_spots(doors: [Door], space: Space) -> Text {
+  names = listed(doors.map(door => door.name()))
+  if doors.size == 1 {
+    "Door {names} lost its spot in {space.name}, whose wall is now too short for it."
+  } else {
+    "Doors {names} lost their spots in {space.name}, whose walls are now too short for them."
+  }
+}
+
 pub fn headline(bottleneck: Bottleneck, floor: Floor) -> Text {
   rooms = names_of(bottleneck.rooms, floor)
   match bottleneck.cause {

@@ -4,6 +4,7 @@ import ./advice { Change }
 import ./code { Code, DoorWidth }
 import ./floor { Beyond, Door, Floor, Space, doubles_no_doorway }
 import ./interview { Answer, Question, next_question }
+import ./spots { Spot }
 
 pub type Survey {
   pub title: Text,
@@ -56,6 +57,10 @@ pub fn Survey.correct_door(edit self, index: Int, to: Beyond, width: DoorWidth, 
   @floor.set_door(index, door)
   is_answered = is_redirected and @question.door() == index
   @question = if is_answered { next_question(@floor) } else { fitting(@question, @floor) }
+}
+
+pub fn Survey.place_door(edit self, index: Int, space: Int, spot: Spot?) {
+  @floor.place_door(index, space, spot)
 }
 
 // A removal renumbers what's left, so a question that's half answered is dropped.

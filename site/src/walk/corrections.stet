@@ -2,9 +2,12 @@
 import widgets/dialog
 import widgets/toasts
 import ../inspection
+import ../report/wording
 import ../rules/code { DoorWidth, Use }
 import ../rules/floor { Beyond, Door, Floor, Side, Space }
+import ../rules/interview
 import ./measurements { DoorFields, SizeFields }
+import ./placing { Draft, SpotFields }
 
 pub type Subject = space(Int) | door(Int)
 
@@ -54,8 +57,16 @@ view SpaceDialog(index: Int, space: Space) {
       width: @width else return,
     }
 
+    displaced = inspection.floor.doors.filter(door => door.is_beyond(index, corrected))
     inspection.change(survey => survey.correct_space(index, corrected))
     close()
+    if not displaced.is_empty() {
+      toasts.show(
+        wording.lost_spots(displaced, inspection.floor.spaces[index]),
+        kind: :warning,
+        duration: 15s,
+      )
+    }
   }
 
   fn remove() {
@@ -98,10 +109,28 @@ view DoorDialog(index: Int, door: Door, spaces: List<Space>) {
   live places = destinations(door, spaces)
   var chosen: Int = destinations(door, spaces).find_where(((to, _)) => to == door.to)
     else panic("it leads somewhere")
+  live to = @places[@chosen].0
+
+  // There's one for each space, so that a spot never moves to another when the door does.
+  var drafts = List.filled_by(spaces.size, space => Draft.of(door.spot_in(space)))
+
+  // A door that may be one that's already recorded gets no far side until the interview has asked.
+  live sides: List<Int> = if @to is :space(other)
+      and (@to == door.to or is_new_doorway(index, @to)) {
+    [door.from, other]
+  } else {
+    [door.from]
+  }
 
   fn save() {
-    (to, measured) = (@places[@chosen].0, @width else return)
-    inspection.change(survey => survey.correct_door(index, to, measured, @is_locked))
+    (beyond, measured) = (@to, @width else return)
+    if @sides.any(side => @drafts[side].is_refused(spaces[side])) { return }
+    spots = @sides.map(side => (side, @drafts[side].spot_in(spaces[side])))
+    inspection.change(survey => {
+      survey.correct_door(index, beyond, measured, @is_locked)
+      for (side, spot) in spots { survey.place_door(index, side, spot) }
+    })
+
     close()
     if inspection.current.question.doubt() is not none { Window.focus("question") }
   }
@@ -123,9 +152,17 @@ view DoorDialog(index: Int, door: Door, spaces: List<Space>) {
           }
         </select>
       </label>
+      for side in @sides {
+        <SpotFields door={door.leading(@to)} index={side} draft={edit @drafts[side]}/>
+      }
       <Buttons on.remove={remove()}/>
     </form>
   </dialog.Dialog>
+}
+
+fn is_new_doorway(index: Int, to: Beyond) -> Bool {
+  index < inspection.floor.doors.size
+    and interview.question_before_joining(inspection.floor, index, to) is none
 }
 
 fn destinations(door: Door, spaces: [Space]) -> List<(Beyond, Text)> {
