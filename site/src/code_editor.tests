@@ -40,7 +40,7 @@ test "the code is kept for the next floor" {
   open_example(tab, "The Cellar Club")
   expect bottleneck(tab)[..2] == [
     "The dead end at Dance floor",
-    "It's 16.6 m to an exit or a choice of routes, and the code allows 16.5 m.",
+    "It's 16.6 m to an exit or a choice of routes, and the code allows 16.5 m. Placing the doors may shorten this.",
   ]
 }
 

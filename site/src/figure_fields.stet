@@ -4,7 +4,13 @@ import ./figures { Kind }
 
 // For a form, whose figure is none for as long as the text isn't one. The form may refuse
 // one too, if its limit depends on another field.
-pub view FormFigure<T: Copy + Owned + Equal>(label: Str, kind: Kind<T>, edit figure: T?, is_too_large: Bool = false, ...input) {
+pub view FormFigure<T: Copy + Owned + Equal>(
+  label: Str,
+  kind: Kind<T>,
+  edit figure: T?,
+  is_too_large: Bool = false,
+  ...input,
+) {
   var typed = ""
 
   // Nearly every figure is out of range while it's half typed, so it isn't marked until it's

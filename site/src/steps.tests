@@ -36,20 +36,30 @@ pub fn open_example(tab: BrowserTab, title: Str) {
   tab.click(css("[role=menuitem]", text: title))
 }
 
-// Answers the two questions about a new space.
-pub fn describe(tab: BrowserTab, use: Str, name: Str, length: Str, width: Str) {
+// Answers the two questions about a new space. `spot` is for the door that led there, if any did.
+pub fn describe(tab: BrowserTab, use: Str, name: Str, length: Str, width: Str, spot: Str = "") {
+  is_through_a_door = question(tab)[0].starts_with("Through")
   tab.click(use)
   tab.type("Length (m)", length)
   tab.type("Width (m)", width)
   tab.type("Name", name)
   tab.click("Next")
+  if is_through_a_door { answer_spot(tab, spot) }
 }
 
-pub fn record_door(tab: BrowserTab, width: Str, destination: Str) {
+pub fn record_door(tab: BrowserTab, width: Str, destination: Str, spot: Str = "") {
   tab.click("Yes, measure it")
   tab.type("Clear width (mm)", width)
   tab.click("Next")
+  answer_spot(tab, spot)
   tab.click(destination)
+}
+
+// An empty spot is skipped.
+pub fn answer_spot(tab: BrowserTab, spot: Str) {
+  if spot.is_empty() { return tab.click("Skip") }
+  enter_spot(tab, tab.texts(css(".question figcaption b"))[0], spot)
+  tab.click("Next")
 }
 
 // Fills in the fields for a spot such as "Top 4".

@@ -126,7 +126,11 @@ pub fn instruction(change: Change, floor: Floor) -> Text {
     :widen(door, width) => "Widen door {floor.doors[door].name()} to {width} mm"
     :add_exit(space, width, place) => {
       exit = "Add an exit of {width} mm to {floor.spaces[space].name}"
-      if place is some(middle) { "{exit}, in the middle of the {middle.wall.name} wall" } else { exit }
+      if place is some(middle) {
+        "{exit}, in the middle of the {middle.wall.name} wall"
+      } else {
+        exit
+      }
     }
   }
 }

@@ -73,7 +73,9 @@ pub fn of_crowd(network: Network, allowed: [Int]) -> List<CloseDoors> {
 fn spread_if_close(network: Network, room: Int) -> Int? {
   proved require 0 <= room < network.places.size
   claim (result is not none) == are_close(network, room)
-  claim if result is some(apart) { is_farthest(network, room, ways_out_of(network, room), apart) }
+  claim if result is some(apart) {
+    is_farthest(network, room, ways_out_of(network, room), apart)
+  }
 
   is_clear = places_with_a_way_round(network, room)
   ways = network.links.filter(link => link.beyond(room) is some(next) and is_clear[next])
@@ -82,7 +84,9 @@ fn spread_if_close(network: Network, room: Int) -> Int? {
   place = network.places[room]
   var apart = 0
   for one in ways {
-    for other in ways { apart = max(apart, place.leg(one.spot_in(room), other.spot_in(room))) }
+    for other in ways {
+      apart = max(apart, place.leg(one.spot_in(room), other.spot_in(room)))
+    }
   }
 
   if 2 * apart < place.crossing { apart } else { none }
@@ -103,8 +107,12 @@ fn places_with_a_way_round(network: Network, room: Int) -> List<Bool> {
       is_clear[place] == can_avoid(network, room, place, doors)
     }
 
-    is_clear = List.filled_by(outside + 1, place => place == outside
-      or place != room and network.links.any(link => link.beyond(place) is some(next) and is_clear[next]))
+    is_clear = List.filled_by(
+      outside + 1,
+      place => place == outside
+        or place != room
+          and network.links.any(link => link.beyond(place) is some(next) and is_clear[next]),
+    )
   }
 
   is_clear

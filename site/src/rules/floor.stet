@@ -79,7 +79,9 @@ pub fn Door.spot_in(self, space: Int) -> Spot? {
   if @from == space { @from_spot } else if @to == :space(space) { @to_spot } else { none }
 }
 
-pub fn Door.lacks_a_spot(self) -> Bool { @from_spot is none or @to is :space(_) and @to_spot is none }
+pub fn Door.lacks_a_spot(self) -> Bool {
+  @from_spot is none or @to is :space(_) and @to_spot is none
+}
 
 // A space that the door doesn't touch gives it no spot.
 pub fn Door.placed(self, space: Int, spot: Spot?) -> Door {
@@ -204,7 +206,8 @@ pub fn Floor.add_door(
   require @can_add_door()
   claim @spaces == old @spaces and result == old @doors.size
   claim @doors.last() is some(added)
-    and @doors == old @doors + [Door { letter: added.letter, from, to, width, is_locked, from_spot }]
+    and @doors
+      == old @doors + [Door { letter: added.letter, from, to, width, is_locked, from_spot }]
 
   letter = @free_letter() else panic("there are as many letters as doors")
   door = Door { letter, from, to, width, is_locked, from_spot }

@@ -31,9 +31,7 @@ pub fn spot(wall: Wall, along: Along) -> Spot { Spot { wall, along } }
 pub fn hall_of(use: Use, length: Side, width: Side, exit_width: DoorWidth, exits: [Spot]) -> Floor {
   var floor = Floor()
   hall = floor.add_space(Space { name: "Hall", use, length, width })
-  for exit in exits {
-    floor.add_door(hall, :outside, exit_width, from_spot: exit)
-  }
+  for exit in exits { floor.add_door(hall, :outside, exit_width, from_spot: exit) }
 
   floor
 }

@@ -3,7 +3,9 @@ import ./code { DoorWidth, Use }
 import ./floor { Beyond, Door, Floor, Side, Space, are_side_by_side, doubles_no_doorway }
 import ./spots { Spot }
 
-// `via` is the door that led to a new space. The first space has none.
+// `via` is the door that led to a new space. The first space has none. `near_spot` asks where a
+// door is in the space that it was found in, and `far_spot` where it is in the one that it leads
+// to.
 pub type Question =
   | use(via: Int?)
   | size(via: Int?, use: Use)
@@ -12,6 +14,8 @@ pub type Question =
   | destination(door: Int)
   | seen_before(door: Int, space: Int)
   | exit_seen_before(door: Int)
+  | near_spot(door: Int)
+  | far_spot(door: Int, carry_on_in: Int)
   | finished
 
 pub type Answer =
@@ -20,6 +24,8 @@ pub type Answer =
   | another_door
   | no_more_doors
   | door(width: DoorWidth, is_locked: Bool)
+  | spot(Spot)
+  | skip
   | leads_to(Beyond)
   | somewhere_new
   | same_door(Int)
@@ -33,7 +39,9 @@ pub fn Question.fits(self, floor: Floor) -> Bool {
       floor.can_add_space() and 0 <= (via else 0) and (via else -1) < floor.doors.size
     :more_doors(space) => 0 <= space < floor.spaces.size
     :door_width(space) => 0 <= space < floor.spaces.size and floor.can_add_door()
-    :destination(door) | :exit_seen_before(door) => 0 <= door < floor.doors.size
+    :destination(door) | :exit_seen_before(door) | :near_spot(door) => 0 <= door < floor.doors.size
+    :far_spot(door, space) =>
+      floor.doors.get(door)?.to is some(:space(_)) and 0 <= space < floor.spaces.size
     :seen_before(door, space) =>
       0 <= door < floor.doors.size and can_lead_to(floor, door, :space(space))
     :finished => true
@@ -45,6 +53,16 @@ pub fn Question.door(self) -> Int? {
   match self {
     :use(via) | :size(via, _) => via
     :destination(door) | :seen_before(door, _) | :exit_seen_before(door) => door
+    :near_spot(door) | :far_spot(door, _) => door
+    else => none
+  }
+}
+
+// The door whose spot is asked for, and the space that it's asked for in.
+pub fn Question.placing(self, floor: Floor) -> (Int, Int)? {
+  match self {
+    :near_spot(door) => (door, floor.doors[door].from)
+    :far_spot(door, _) if floor.doors[door].to is :space(space) => (door, space)
     else => none
   }
 }
@@ -63,7 +81,7 @@ pub fn Question.space(self, floor: Floor) -> Int? {
   match self {
     :more_doors(space) | :door_width(space) => space
     :destination(door) | :seen_before(door, _) | :exit_seen_before(door) => floor.doors[door].from
-    else => none
+    else => @placing(floor)?.1
   }
 }
 
@@ -133,8 +151,14 @@ pub fn answer(edit floor: Floor, question: Question, given: Answer) -> Question 
       next_question(floor)
     }
     (:door_width(space), :door(width, is_locked)) =>
-      :destination(floor.add_door(space, :unexplored, width, is_locked: is_locked))
+      :near_spot(floor.add_door(space, :unexplored, width, is_locked: is_locked))
     (:door_width(space), :back) => :more_doors(space)
+    (_, :spot(spot))
+        if question.placing(floor) is some((door, space)) and floor.spaces[space].has(spot) => {
+      floor.place_door(door, space, spot)
+      after_placing(floor, question)
+    }
+    (_, :skip) => after_placing(floor, question)
     (:destination(door), :somewhere_new) if floor.can_add_space() => :use(door)
     (:destination(door), :leads_to(beyond)) if can_lead_to(floor, door, beyond) =>
       question_before_joining(floor, door, beyond) else connect(edit floor, door, beyond)
@@ -188,16 +212,23 @@ fn can_lead_to(floor: Floor, door: Int, to: Beyond) -> Bool {
 
 fn enter(edit floor: Floor, take space: Space, via: Int?) -> Question {
   index = floor.add_space(space)
-  if via is some(door) {
-    floor.set_door(door, floor.doors[door].leading(:space(index)))
-  }
-
-  :more_doors(index)
+  door = via else return :more_doors(index)
+  floor.set_door(door, floor.doors[door].leading(:space(index)))
+  :far_spot(door, index)
 }
 
 fn connect(edit floor: Floor, door: Int, to: Beyond) -> Question {
   floor.set_door(door, floor.doors[door].leading(to))
-  carry_on(floor, floor.doors[door].from)
+  here = floor.doors[door].from
+  if to is :space(_) { :far_spot(door, here) } else { carry_on(floor, here) }
+}
+
+fn after_placing(floor: Floor, question: Question) -> Question {
+  match question {
+    :near_spot(door) => :destination(door)
+    :far_spot(_, space) => carry_on(floor, space)
+    else => question
+  }
 }
 
 // Where the two sightings of a door disagree, the worse is kept, and the earlier door's spot.

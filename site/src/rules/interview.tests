@@ -5,8 +5,8 @@ fn walked(answers: [Answer]) -> (Floor, Question) {
 }
 
 const hall: List<Answer> = [:use(:standing), :size("Hall", 10, 10)]
-const new_door: List<Answer> = [:another_door, :door(900, false)]
-const into_lobby: List<Answer> = [:somewhere_new, :use(:corridor), :size("Lobby", 5, 2)]
+const new_door: List<Answer> = [:another_door, :door(900, false), :skip]
+const into_lobby: List<Answer> = [:somewhere_new, :use(:corridor), :size("Lobby", 5, 2), :skip]
 
 test "it follows a door to the outside, and then comes back for the rest" {
   outward = hall + new_door + into_lobby + new_door + [:leads_to(:outside)]
@@ -19,7 +19,7 @@ test "it follows a door to the outside, and then comes back for the rest" {
 
 test "a doorway that's seen from both sides is recorded once, at its worst" {
   looking_back =
-    hall + new_door + into_lobby + [:another_door, :door(850, true), :leads_to(:space(0))]
+    hall + new_door + into_lobby + [:another_door, :door(850, true), :skip, :leads_to(:space(0))]
   expect walked(looking_back).1 == :seen_before(1, 0)
   expect walked(looking_back + [:same_door(0)]).0.doors
     == [Door { letter: 0, from: 0, to: :space(1), width: 850, is_locked: true }]
@@ -27,8 +27,10 @@ test "a doorway that's seen from both sides is recorded once, at its worst" {
 }
 
 test "so is an exit, even if it was locked when it was first seen" {
-  again =
-    hall + [:another_door, :door(850, true), :leads_to(:outside)] + new_door + [:leads_to(:outside)]
+  again = hall
+    + [:another_door, :door(850, true), :skip, :leads_to(:outside)]
+    + new_door
+    + [:leads_to(:outside)]
   expect walked(again).1 == :exit_seen_before(1) and walked(again).0.doors[1].to == :unexplored
   expect walked(again + [:same_door(0)]).0.doors
     == [Door { letter: 0, from: 0, to: :outside, width: 850, is_locked: true }]
@@ -47,13 +49,31 @@ test "an unexplored door is explored by reaching its other side" {
   expect floor.doors.map(door => (door.name(), door.to)) == [("A", :space(1)), ("B", :space(1))]
 }
 
+test "each side of a door is asked for, and a spot beyond its wall isn't taken" {
+  (near, far) = (Spot { wall: :right, along: 10 }, Spot { wall: :left, along: 2 })
+  entered = hall + [:another_door, :door(900, false), :spot(near)] + into_lobby[..3]
+  expect walked(entered).1 == :far_spot(0, 1)
+  expect walked(entered + [:spot(near)]) == walked(entered)
+  (floor, question) = walked(entered + [:spot(far)])
+  expect floor.doors[0].from_spot == near and floor.doors[0].to_spot == far
+  expect question == :more_doors(1)
+
+  // A door into a space that's already known leaves the inspector where they were.
+  back = entered + [:skip] + new_door + [:leads_to(:space(0)), :different_door]
+  expect walked(back).1 == :far_spot(1, 1)
+  expect walked(back + [:spot(near)]).0.doors[1].spot_in(0) == near
+  expect walked(back + [:spot(near)]).1 == :more_doors(1)
+}
+
 test "two spaces never get the same name" {
   (floor, _) = walked(hall + new_door + [:somewhere_new] + hall)
   expect floor.spaces.map(space => space.name) == ["Hall", "Hall 2"]
 }
 
 test "an answer that's given twice is recorded once" {
-  expect walked(hall + new_door + [:door(900, false)]) == walked(hall + new_door)
+  measured = hall + [:another_door, :door(900, false)]
+  expect walked(measured + [:door(900, false)]) == walked(measured)
+  expect walked(hall + new_door + [:skip]) == walked(hall + new_door)
 }
 
 test "the interview stops adding when the floor is as large as it can be" {

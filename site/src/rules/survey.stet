@@ -59,8 +59,10 @@ pub fn Survey.correct_door(edit self, index: Int, to: Beyond, width: DoorWidth, 
   @question = if is_answered { next_question(@floor) } else { fitting(@question, @floor) }
 }
 
+// Giving a spot also answers the interview, if it was asking for just that one.
 pub fn Survey.place_door(edit self, index: Int, space: Int, spot: Spot?) {
   @floor.place_door(index, space, spot)
+  if spot is not none and @question.placing(@floor) == (index, space) { @answer(:skip) }
 }
 
 // A removal renumbers what's left, so a question that's half answered is dropped.

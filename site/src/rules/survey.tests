@@ -21,6 +21,7 @@ test "correcting a door's width keeps the question, and saying where it leads an
   survey.look_for_doors(3)
   survey.answer(:another_door)
   survey.answer(:door(900, false))
+  survey.answer(:skip)
   survey.correct_door(8, :unexplored, 1000, false)
   expect survey.question == :destination(8)
   survey.correct_door(8, :outside, 1000, false)
@@ -33,7 +34,8 @@ test "an exit that's pointed at a space it may already join counts for nothing u
   expect survey.question == :seen_before(1, 0)
   expect survey.floor.doors[1] == Door { letter: 1, from: 1, to: :unexplored, width: 1400 }
   survey.answer(:different_door)
-  expect survey.floor.doors[1].to == :space(0)
+  expect survey.floor.doors[1].to == :space(0) and survey.question == :far_spot(1, 1)
+  survey.answer(:skip)
 
   // Once it's known to be a different doorway, measuring it again doesn't raise the question.
   survey.correct_door(1, :space(0), 1300, false)
@@ -110,6 +112,18 @@ test "a door that's pointed elsewhere forgets its spot in the space that it left
   survey.correct_door(0, each(Beyond.outside, :unexplored, :space(2), :space(3)), 1000, true)
   survey.correct_door(0, :space(1), 1000, true)
   expect survey.floor.doors[0].from_spot == right_6 and survey.floor.doors[0].to_spot is none
+}
+
+test "giving the spot that the interview is asking for answers it" {
+  var survey = village_hall()
+  survey.look_for_doors(0)
+  survey.answer(:another_door)
+  survey.answer(:door(900, false))
+  survey.place_door(8, 0, none)
+  survey.place_door(2, 0, right_5)
+  expect survey.question == :near_spot(8)
+  survey.place_door(8, 0, right_6)
+  expect survey.question == :destination(8) and survey.floor.doors[8].from_spot == right_6
 }
 
 // One door was found in the hall and left unexplored. The other leads there from the foyer.

@@ -7,6 +7,7 @@ import ../rules/floor { Beyond, Door, max_doors, max_spaces }
 import ../rules/interview
 import ./measurements { DoorFields }
 import ./parts { BackButton, Choice, Prompt, reply }
+import ./placing { Draft, SpotFields }
 import ./space_questions { icon_for }
 
 fn within(space: Int) -> Text { "In {inspection.floor.spaces[space].name}" }
@@ -56,6 +57,22 @@ pub view WidthQuestion(space: Int) {
   <form on.submit={reply(:door(@width else return, @is_locked))}>
     <DoorFields width={edit @width} is_locked={edit @is_locked}/>
     <footer><BackButton/><button class="primary">"Next"</button></footer>
+  </form>
+}
+
+pub view SpotQuestion() {
+  var draft = Draft.of(none)
+
+  (index, space) = inspection.current.question.placing(inspection.floor) else return
+  door = inspection.floor.doors[index]
+
+  <Prompt place={within(space)}>"Where is door {door.name()} on the plan?"</Prompt>
+  <form on.submit={reply(:spot(@draft.spot_in(inspection.floor.spaces[space]) else return))}>
+    <SpotFields door={door} index={space} draft={edit @draft}/>
+    <footer>
+      <button type="button" on.click={reply(:skip)}>"Skip"</button>
+      <button class="primary" disabled={@draft.wall is none}>"Next"</button>
+    </footer>
   </form>
 }
 

@@ -1,6 +1,9 @@
-import test_tabs { BrowserTab, css }
+import test_tabs { BrowserTab, css, open_tab }
 import ../rules/helpers { hall_of, school, sports_hall, spot }
-import ../steps { bottleneck, enter_spot, limit, saved_floor, tab_showing, walks }
+import ../steps {
+  answer_spot, bottleneck, describe, enter_spot, limit, question, record_door, saved_floor,
+  tab_showing, walks,
+}
 
 with test_tabs
 
@@ -106,4 +109,102 @@ test "a resize says which doors lost their spots, and one Undo brings them back"
   expect limit(tab) == "1,320" and walks(tab) == ["14.9 m"]
   tab.click("Undo")
   expect saved_floor(tab) == sports_hall()
+}
+
+fn walk_through_the_school(tab: BrowserTab, is_placing: Bool) {
+  spots = [
+    "Left 1.2", "Right 1.2", "Top 7", "Top 21", "Top 35", "Bottom 7", "Bottom 21", "Bottom 35",
+  ]
+  tab.click("New floor")
+  describe(tab, "Corridor", "Corridor", "42", "2.4")
+  for index, along in spots {
+    in_corridor = if is_placing { along } else { "" }
+    if index < 2 {
+      record_door(tab, "1200", "Outside", spot: in_corridor)
+      if index == 1 { tab.click("No, it's a different doorway") }
+      continue
+    }
+
+    record_door(tab, "900", "Somewhere new", spot: in_corridor)
+    describe(
+      tab,
+      "Classroom",
+      "Class {index - 1}",
+      "8",
+      "7",
+      spot: if is_placing { "Top 1" } else { "" },
+    )
+    tab.click("No more doors here")
+  }
+
+  tab.click("No more doors here")
+}
+
+test "the interview places each door, and a reload and a file keep the spots" {
+  set_time_limit(120s)
+  tab = open_tab("/")
+  walk_through_the_school(tab, true)
+  expect saved_floor(tab) == school()
+  tab.reload()
+  tab.click("Save to a file")
+  other = open_tab("/", browser: "office")
+  other.add_file("school.json", "application/json", tab.downloads()[0].body)
+  other.type(css("input[type=file]"), "school.json")
+  for one in [tab, other] {
+    expect limit(one) == "168" and one.count(css(".plans .plan")) == 7
+    expect walks(one) == ["17.1 m", "31.0 m", "17.1 m", "17.1 m", "31.0 m", "17.1 m"]
+  }
+}
+
+test "with every spot skipped, each space is crossed from corner to corner" {
+  set_time_limit(120s)
+  tab = open_tab("/")
+  walk_through_the_school(tab, false)
+  expect limit(tab) == "0" and walks(tab) == List.filled(6, "52.8 m")
+}
+
+fn just_measured_a_door() -> BrowserTab {
+  tab = open_tab("/")
+  tab.click("New floor")
+  describe(tab, "Standing crowd", "Hall", "20", "12")
+  record_door(tab, "900", "Outside", spot: "Top 4")
+  tab.click("Yes, measure it")
+  tab.click("900")
+  tab.click("Next")
+  tab
+}
+
+test "the interview shows the plan while it asks, and waits for a spot that's allowed" {
+  tab = just_measured_a_door()
+  tab.reload()
+  expect question(tab) == ["In Hall", "Where is door B on the plan?"] and tab.is_disabled("Next")
+  answer_spot(tab, "Left 12.01")
+  expect tab.has_text(css(".question"), "Give a distance from 0 to 12.0 m")
+  expect tab.texts(css(".question .plan text")) == ["A"]
+  enter_spot(tab, "Hall", "Left 12")
+  expect tab.texts(css(".question .plan text")) == ["A", "B"]
+  tab.click("Next")
+  expect question(tab)[1] == "Where does door B lead?"
+  tab.click("Undo")
+  expect saved_floor(tab).doors[1].from_spot is none and tab.is_visible("Skip")
+}
+
+test "a doorway that's seen twice keeps both spots, until it leads somewhere else" {
+  tab = open_tab("/")
+  tab.click("New floor")
+  describe(tab, "Standing crowd", "Hall", "20", "12")
+  record_door(tab, "900", "Somewhere new", spot: "Right 6")
+  describe(tab, "Corridor", "Lobby", "4", "3")
+  record_door(tab, "900", "Into Hall", spot: "Left 1.5")
+  tab.click("Yes, it's door A")
+  expect saved_floor(tab).doors.map(door => (door.spot_in(0), door.spot_in(1)))
+    == [(some(spot(:right, 6)), some(spot(:left, 1.5)))]
+  for destination in ["Outside", "Lobby"] {
+    tab.click("Edit door A")
+    tab.type("Leads to", destination)
+    tab.click("Save")
+  }
+
+  door = saved_floor(tab).doors[0]
+  expect door.to == :space(1) and door.spot_in(0) == spot(:right, 6) and door.spot_in(1) is none
 }

@@ -3,7 +3,7 @@ import icons { Icon }
 import ../inspection
 import ../starting_over
 import ./door_questions {
-  DestinationQuestion, MoreDoorsQuestion, SeenBeforeQuestion, WidthQuestion,
+  DestinationQuestion, MoreDoorsQuestion, SeenBeforeQuestion, SpotQuestion, WidthQuestion,
 }
 import ./parts { Choice, Prompt }
 import ./space_questions { SizeQuestion, UseQuestion }
@@ -15,6 +15,7 @@ pub view WalkThrough() {
       :size(via, use) => <SizeQuestion via={via} use={use}/>
       :more_doors(space) => <MoreDoorsQuestion space={space}/>
       :door_width(space) => <WidthQuestion space={space}/>
+      :near_spot(_) | :far_spot(_, _) => <SpotQuestion/>
       :destination(door) => <DestinationQuestion index={door}/>
       :seen_before(door, space) => <SeenBeforeQuestion index={door} to={:space(space)}/>
       :exit_seen_before(door) => <SeenBeforeQuestion index={door} to={:outside}/>

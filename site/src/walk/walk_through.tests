@@ -48,6 +48,7 @@ test "a locked door counts for nothing" {
   expect tab.is_visible("It carries 240 people.")
   tab.click("Locked or blocked")
   tab.click("Next")
+  tab.click("Skip")
   tab.click("Outside")
   expect limit(tab) == "0"
     and tab.texts(css(".known-doors li")) == ["A 1200 mm, to outside, locked"]
