@@ -52,11 +52,6 @@ polyline { fill: none; stroke-linejoin: round; }
 /* This marks what the interview is asking about. */
 .space.here rect, .door.here circle { stroke: #7cc7ff; stroke-width: 3; filter: drop-shadow(0 0 8px #7cc7ff); }
 
-/* This leaves room for the zoom buttons, which would cover much of a small map. */
-@media (max-width: 600px) {
-  .diagram { margin-bottom: 3rem; }
-}
-
 @keyframes walk { to { stroke-dashoffset: -14; } }
 
 @media (prefers-reduced-motion: reduce) {

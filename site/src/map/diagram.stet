@@ -12,7 +12,7 @@ const dot_pitch = 11
 const dots_across = 12
 const longest_label = 17
 
-live plan = Layout.of(inspection.shown_floor)
+pub live plan = Layout.of(inspection.shown_floor)
 
 live pinch_points: List<Way> = match inspection.findings.bottlenecks.first()?.cause {
   some(:squeeze(squeeze)) => squeeze.ways

@@ -1,20 +1,17 @@
 // The map, with the controls for its fire drill.
 import icons { Icon }
-import extra/zoomable { Zoom, Zoomable }
 import ../inspection
 import ../report/prose { Prose }
 import ../report/wording
-import ./diagram { Diagram }
 import ./drill
-
-var zoom = Zoom.new()
+import ./viewport { Viewport }
 
 // A printout has no controls to show that its map is of a full house, or of only a part of the
 // floor.
 pub fn reset_for_printing() {
   drill.set_full_house(false)
   drill.lose(none)
-  @zoom = Zoom.new()
+  viewport.show_all_for_printing()
 }
 
 task hear_the_browser_print {
@@ -52,7 +49,7 @@ pub view MapPanel() {
         <p>"The map grows as you answer, one door at a time."</p>
       </div>
     } else {
-      <Zoomable label="Map of the escape routes" most={5.0} zoom={edit @zoom}><Diagram/></Zoomable>
+      <Viewport/>
       <footer>
         if not drill.usable_doors.is_empty() { <DrillControls/> }
         <Outcome/>
