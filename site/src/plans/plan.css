@@ -15,7 +15,7 @@ rect { fill: var(--selected); stroke: var(--muted-foreground); stroke-width: 1.5
 .chosen text { fill: var(--card); }
 .tried circle { stroke-dasharray: 4 3; }
 
-ul { display: flex; flex-wrap: wrap; gap: 0 0.9rem; margin: 0; padding: 0; list-style: none; }
+ul { display: flex; flex-wrap: wrap; gap: 0 0.9rem; min-height: 1.5rem; margin: 0; padding: 0; list-style: none; }
 li { margin: 0; color: var(--muted-foreground); font-size: 0.85rem; }
 
 .plans {

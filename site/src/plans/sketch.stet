@@ -40,7 +40,8 @@ pub fn Sketch.of(space: Space, index: Int, doors: [Door]) -> Sketch {
     })
   }
 
-  var top = 0.0, bottom = far.y
+  // There's always room for a row of letters, so that the plan doesn't jump as a door is placed.
+  var top = -letter_pitch, bottom = far.y + letter_pitch
   for mark in marks {
     (top, bottom) = (min(top, mark.letter.y), max(bottom, mark.letter.y))
   }

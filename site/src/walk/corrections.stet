@@ -124,7 +124,10 @@ view DoorDialog(index: Int, door: Door, spaces: List<Space>) {
 
   fn save() {
     (beyond, measured) = (@to, @width else return)
-    if @sides.any(side => @drafts[side].is_refused(spaces[side])) { return }
+    if @sides.first_where(side => @drafts[side].is_refused(spaces[side])) is some(side) {
+      return placing.focus_distance(side)
+    }
+
     spots = @sides.map(side => (side, @drafts[side].spot_in(spaces[side])))
     inspection.change(survey => {
       survey.correct_door(index, beyond, measured, @is_locked)

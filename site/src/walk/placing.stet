@@ -28,6 +28,9 @@ table wall_label(wall: Wall) -> Str {
   :left   => "Left"
 }
 
+// Brings a distance that was refused back into view.
+pub fn focus_distance(space: Int) { Window.focus("distance-{space}") }
+
 // `door` is as it would be if the form were saved.
 pub view SpotFields(door: Door, index: Int, edit draft: Draft) {
   space = inspection.floor.spaces.get(index) else return
@@ -50,6 +53,7 @@ pub view SpotFields(door: Door, index: Int, edit draft: Draft) {
         kind={figures.along(space.wall_length(wall))}
         figure={edit @draft.along}
         is_too_large={@draft.is_refused(space)}
+        id="distance-{index}"
         inputmode="decimal"
       />
       <p>

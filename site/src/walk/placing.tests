@@ -57,7 +57,15 @@ test "a spot that's off its wall or too fine is refused, with what's allowed" {
   tab.click("Save")
   expect tab.texts(css("dialog [role=alert]"))
     == ["Give a distance from 0 to {most} m, with two decimals at most."]
-  expect tab.is_disabled("Undo")
+  expect tab.is_disabled("Undo") and tab.is_focused("Distance in Hall (m)")
+}
+
+test "on a phone, Save is in view however long the dialog is" {
+  tab = tab_showing(school())
+  tab.resize(390, 700)
+  tab.click("Door D")
+  save = tab.bounding_box("Save")
+  expect save.y + save.height < 700.0 and not tab.overflows_horizontally(css("dialog"))
 }
 
 test "either end of a wall is allowed, and a distance is judged again when the wall changes" {
