@@ -1,5 +1,5 @@
 import test_tabs { BrowserTab, css, open_tab }
-import ./steps { carry_out, limit, open_example }
+import ./steps { advice, carry_out, limit, open_example, walks }
 
 with test_tabs
 
@@ -22,8 +22,29 @@ const old_village_hall: [u8] = embed "old_files/village_hall.json"
 const old_chapel: [u8] = embed "old_files/chapel.json"
 const old_cellar: [u8] = embed "old_files/cellar.json"
 
+// These were saved with two decimals, before doors had spots.
+const village_hall_2: [u8] = embed "old_files/village_hall_2.json"
+const chapel_2: [u8] = embed "old_files/chapel_2.json"
+const cellar_2: [u8] = embed "old_files/cellar_2.json"
+
 test "a floor that an earlier version saved still opens, from a file or from the browser" {
-  (saved, expected) = each((old_village_hall, "340"), (old_chapel, "240"), (old_cellar, "60"))
+  set_time_limit(120s)
+  (versions, expected, expected_walks, expected_advice) = each(
+    (
+      [old_village_hall, village_hall_2],
+      "340",
+      "23.4 m, 23.0 m, 19.4 m",
+      "Add an exit of 900 mm to Main hall +180 Unlock door G +120 Widen door C to 1500 mm +120",
+    ),
+    ([old_chapel, chapel_2], "240", "35.1 m, 32.9 m", ""),
+    (
+      [old_cellar, cellar_2],
+      "60",
+      "16.6 m, 12.4 m",
+      "Unlock door E +170 Add an exit of 900 mm to Dance floor +120",
+    ),
+  )
+  saved = versions[each(0, 1)]
   tab = open_tab("/")
   tab.click("New floor")
   if each("file", "browser") == "file" {
@@ -35,6 +56,7 @@ test "a floor that an earlier version saved still opens, from a file or from the
   }
 
   expect limit(tab) == expected and tab.count(css(".alert, .cautions")) == 0
+  expect walks(tab).join(", ") == expected_walks and advice(tab).join(" ") == expected_advice
   expect tab.is_visible("This floor is an example")
 }
 
