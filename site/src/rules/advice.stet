@@ -64,6 +64,7 @@ spec fn is_place_for_an_exit(floor: Floor, index: Int, spot: Spot?) -> Bool {
 
 // The change is a modest one, and the floor then has this limit.
 pub spec fn Suggestion.is_true_of(self, floor: Floor, code: Code) -> Bool {
+  opaque
   @change.is_modest(floor, code) and any after: Floor {
     @change.turns(floor, after) and is_limit(Network.of(after, code), @limit)
   }

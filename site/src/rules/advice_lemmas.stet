@@ -35,6 +35,8 @@ proof fn bolder_is_no_worse(
     and change.turns(floor, after)
     and bolder.turns(floor, further)
   claim guarantees.is_no_worse(Network.of(after, code), Network.of(further, code))
+
+  network.a_floor_is_to_scale(further, code)
 }
 
 proof fn holds_no_more(narrow: Network, wide: Network, most: Int) {
@@ -103,6 +105,8 @@ proof fn the_boldest_cannot_be_beaten(
 proof fn an_idle_change_is_no_better(floor: Floor, code: Code, change: Change, after: Floor) {
   require stand_in(change, floor, code) is none and change.turns(floor, after)
   claim guarantees.is_no_worse(Network.of(after, code), Network.of(floor, code))
+
+  network.a_floor_is_to_scale(floor, code)
 }
 
 proof fn a_bolder_trial_answers_for_it(

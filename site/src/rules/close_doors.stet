@@ -79,17 +79,20 @@ fn spread_if_close(network: Network, room: Int) -> Int? {
 
   is_clear = places_with_a_way_round(network, room)
   ways = network.links.filter(link => link.beyond(room) is some(next) and is_clear[next])
+  prove ways == ways_out_of(network, room)
   if ways.size < 2 or ways.any(way => way.spot_in(room) is none) { return none }
 
-  place = network.places[room]
-  var apart = 0
-  for one in ways {
-    for other in ways {
-      apart = max(apart, place.leg(one.spot_in(room), other.spot_in(room)))
-    }
-  }
+  apart = farthest_apart(network, room, ways)
+  if 2 * apart < network.places[room].crossing { apart } else { none }
+}
 
-  if 2 * apart < place.crossing { apart } else { none }
+fn farthest_apart(network: Network, room: Int, ways: [Link]) -> Int {
+  proved require 0 <= room < network.places.size and ways.size > 0
+  claim is_farthest(network, room, ways, result)
+
+  place = network.places[room]
+  legs = ways.flat_map(one => ways.map(other => place.leg(one.spot_in(room), other.spot_in(room))))
+  legs.max() else panic("there's a way out")
 }
 
 // Whether each place reaches the outside without passing through the room.

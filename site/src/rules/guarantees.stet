@@ -3,10 +3,11 @@ import ./code { Code }
 import ./floor { Door, Floor }
 import ./groups { Group, has, inside }
 import ./headcount { largest_crowd, limit }
-import ./network { Link, Network }
+import ./network { Link, Network, a_floor_is_to_scale }
+import ./patches { Patch }
 import ./safety {
-  Trial, arriving, can_leave, can_walk, can_walk_from, carried, has_two_routes, is_group, is_safe,
-  is_way_out, leads, outflow, passing,
+  Trial, arriving, can_leave, can_walk, can_walk_by, can_walk_from, carried, has_two_routes,
+  is_group, is_safe, is_way_out, leads, outflow, passing,
 }
 
 part guarantees_lemmas
@@ -31,11 +32,39 @@ pub proof fn widening_never_lowers_the_limit(before: Floor, after: Floor, code: 
   }
 
   (narrow, wide) = (Network.of(before, code), Network.of(after, code))
+  a_floor_is_to_scale(after, code)
   prove is_no_worse(narrow, wide)
   prove every people: List<Int> {
     if is_safe(narrow, people) { is_safe(wide, people) }
   } by {
     stays_safe(narrow, wide, people)
+  }
+}
+
+// The second floor is the first, with spots given to any doors that had none.
+pub spec fn is_placed_further(before: Floor, after: Floor) -> Bool {
+  before.spaces == after.spaces
+    and before.doors.size == after.doors.size
+    and every index, door in before.doors {
+      placed = after.doors[index]
+      placed == Door { ..door, from_spot: placed.from_spot, to_spot: placed.to_spot }
+        and (door.from_spot is none or placed.from_spot == door.from_spot)
+        and (door.to_spot is none or placed.to_spot == door.to_spot)
+    }
+}
+
+pub proof fn placing_never_lowers_the_limit(before: Floor, after: Floor, code: Code) {
+  require is_placed_further(before, after)
+  claim if limit(before, code) returns was {
+    if limit(after, code) returns now { was <= now }
+  }
+
+  (vague, exact) = (Network.of(before, code), Network.of(after, code))
+  placing_is_no_worse(before, after, code)
+  prove every people: List<Int> {
+    if is_safe(vague, people) { is_safe(exact, people) }
+  } by {
+    stays_safe(vague, exact, people)
   }
 }
 

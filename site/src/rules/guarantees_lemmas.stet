@@ -1,8 +1,10 @@
 part of guarantees
 
-// Every usable door of the first network is in the second, with at least its capacity.
+// Every usable door of the first network is in the second, with at least its capacity, and with
+// any spots that it had.
 pub spec fn is_no_worse(narrow: Network, wide: Network) -> Bool {
   narrow.places == wide.places
+    and wide.is_to_scale()
     and narrow.allowance == wide.allowance
     and narrow.longest_walk == wide.longest_walk
     and narrow.longest_dead_end == wide.longest_dead_end
@@ -12,7 +14,20 @@ pub spec fn is_no_worse(narrow: Network, wide: Network) -> Bool {
 
 spec fn is_no_narrower(narrow: Link, wide: Link) -> Bool {
   narrow.capacity == 0
-    or wide == Link { ..narrow, capacity: wide.capacity } and narrow.capacity <= wide.capacity
+    or narrow.from == wide.from
+      and narrow.to == wide.to
+      and narrow.capacity <= wide.capacity
+      and is_kept(narrow.from_spot, wide.from_spot)
+      and is_kept(narrow.to_spot, wide.to_spot)
+}
+
+spec fn is_kept(spot: Patch?, later: Patch?) -> Bool { spot is none or later == spot }
+
+pub proof fn placing_is_no_worse(before: Floor, after: Floor, code: Code) {
+  require is_placed_further(before, after)
+  claim is_no_worse(Network.of(before, code), Network.of(after, code))
+
+  a_floor_is_to_scale(after, code)
 }
 
 // A crowd that's safe stays safe when doors are opened up.
@@ -73,7 +88,7 @@ proof fn ways_out_grow(narrow: [Link], wide: [Link], group: Group) {
   if narrow.size > 0 { ways_out_grow(narrow[1..], wide[1..], group) }
 }
 
-proof fn walks_remain(
+pub proof fn walks_remain(
   narrow: Network,
   wide: Network,
   few: [Bool],
@@ -87,6 +102,88 @@ proof fn walks_remain(
   }
 
   claim if can_walk(narrow, few, space, distance) { can_walk(wide, many, space, distance) }
+
+  if not 0 <= space < narrow.places.size { return }
+  (outline, doors) = (narrow.places[space].outline, narrow.links.size)
+  prove every column in 0..20 {
+    every row in 0..20 {
+      if can_walk_from(narrow, few, space, outline.tile(column, row), distance, doors) {
+        can_walk_from(wide, many, space, outline.tile(column, row), distance, doors)
+      }
+    }
+  } by {
+    tile = outline.tile(column, row)
+    a_walk_remains(narrow, wide, few, many, space, tile, tile, distance, distance, doors)
+  }
+}
+
+proof fn a_walk_remains(
+  narrow: Network,
+  wide: Network,
+  few: [Bool],
+  many: [Bool],
+  place: Int,
+  start: Patch?,
+  placed: Patch?,
+  distance: Int,
+  spare: Int,
+  doors: Int,
+) {
+  require is_no_worse(narrow, wide) and few.size == many.size
+  require every goal in 0..few.size {
+    if few[goal] { many[goal] }
+  }
+
+  require is_kept(start, placed) and distance <= spare
+  require if 0 <= place < wide.places.size { wide.places[place].holds(placed) }
+  decreases doors
+  claim if can_walk_from(narrow, few, place, start, distance, doors) {
+    can_walk_from(wide, many, place, placed, spare, doors)
+  }
+
+  if doors <= 0 or not 0 <= place < narrow.places.size { return }
+  prove every door in 0..narrow.links.size {
+    if can_walk_by(narrow, few, place, start, door, distance, doors) {
+      can_walk_by(wide, many, place, placed, door, spare, doors)
+    }
+  } by {
+    (link, wider) = (narrow.links[door], wide.links[door])
+    if link.beyond(place) is some(next) {
+      no_leg_is_longer_than_the_crossing(wide, place, placed, door)
+      left = distance - narrow.places[place].leg(start, link.spot_in(place))
+      more = spare - wide.places[place].leg(placed, wider.spot_in(place))
+      a_walk_remains(
+        narrow,
+        wide,
+        few,
+        many,
+        next,
+        link.spot_in(next),
+        wider.spot_in(next),
+        left,
+        more,
+        doors - 1,
+      )
+    }
+  }
+}
+
+proof fn no_leg_is_longer_than_the_crossing(
+  network: Network,
+  place: Int,
+  start: Patch?,
+  door: Int,
+) {
+  require network.is_to_scale()
+    and 0 <= place < network.places.size
+    and 0 <= door < network.links.size
+  require network.places[place].holds(start) and network.links[door].beyond(place) is not none
+  claim network.places[place].leg(start, network.links[door].spot_in(place))
+    <= network.places[place].crossing
+
+  if start is some(one) and network.links[door].spot_in(place) is some(other) {
+    patches.parts_are_no_farther(network.places[place].outline.whole(), one, other)
+  }
 }
 
 pub proof fn nothing_flows(network: Network, group: Group, trial: Trial) {

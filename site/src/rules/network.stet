@@ -49,6 +49,27 @@ pub type Network {
     0 <= link.from < @places.size and 0 <= link.to <= @places.size
   }
 
+// Whether a spot is in this place. One that isn't given may be anywhere in it.
+pub spec fn Place.holds(self, spot: Patch?) -> Bool {
+  if spot is some(patch) { @outline.whole().holds(patch) }
+}
+
+// Each crossing is its place's diagonal, and each door's spots are in the places that it joins.
+pub spec fn Network.is_to_scale(self) -> Bool {
+  opaque
+  (every place in @places {
+    place.crossing == patches.apart(place.outline.whole(), place.outline.whole())
+  })
+    and every link in @links {
+      @places[link.from].holds(link.from_spot)
+        and if link.to < @places.size { @places[link.to].holds(link.to_spot) }
+    }
+}
+
+pub proof fn a_floor_is_to_scale(floor: Floor, code: Code) {
+  claim Network.of(floor, code).is_to_scale()
+}
+
 pub fn Network.of(floor: Floor, code: Code) -> Network {
   claim result.places == floor.spaces.map(space => place_for(space, code))
   claim result.links == floor.doors.map(door => link_for(door, floor.spaces, code))
@@ -121,6 +142,9 @@ pub fn space_capacity(space: Space, code: Code) -> People {
 }
 
 fn link_for(door: Door, spaces: [Space], code: Code) -> Link {
+  require door.fits(spaces.size) and door.is_in_the_walls(spaces)
+  claim never panics
+
   to = if door.to is :space(other) { other } else { spaces.size }
   Link {
     from: door.from,

@@ -45,6 +45,10 @@ pub fn Outline.tile(self, column: Int, row: Int) -> Patch {
   Patch { left, top, right: left + @length, bottom: top + @width }
 }
 
+pub spec fn Patch.holds(self, inner: Patch) -> Bool {
+  @left <= inner.left and inner.right <= @right and @top <= inner.top and inner.bottom <= @bottom
+}
+
 // The square of the distance between their farthest corners.
 pub fn square_apart(one: Patch, other: Patch) -> Int {
   across = max(one.right - other.left, other.right - one.left)
@@ -54,9 +58,31 @@ pub fn square_apart(one: Patch, other: Patch) -> Int {
 
 // It's rounded up, so that a walk is never reported shorter than it is.
 pub fn apart(one: Patch, other: Patch) -> Decimeters {
+  claim square_apart(one, other) <= (result * 200) * (result * 200)
+  claim result == 0 or (result * 200 - 200) * (result * 200 - 200) < square_apart(one, other)
+
   square = square_apart(one, other)
   root = square.isqrt()
   (if root * root == square { root } else { root + 1 }).ceil_div(per_decimeter)
+}
+
+// No two parts of a patch are farther apart than its own corners.
+pub proof fn parts_are_no_farther(whole: Patch, one: Patch, other: Patch) {
+  require whole.holds(one) and whole.holds(other)
+  claim apart(one, other) <= apart(whole, whole)
+
+  (across, down) = (whole.right - whole.left, whole.bottom - whole.top)
+  squares_grow(max(one.right - other.left, other.right - one.left), across)
+  squares_grow(max(one.bottom - other.top, other.bottom - one.top), down)
+  prove square_apart(one, other) <= square_apart(whole, whole)
+  if apart(one, other) > apart(whole, whole) {
+    squares_grow(apart(whole, whole) * 200, apart(one, other) * 200 - 200)
+  }
+}
+
+pub proof fn squares_grow(less: Int, more: Int) {
+  require -more <= less <= more
+  claim less * less <= more * more
 }
 
 test "a door is as far from a patch as the patch's farthest corner, rounded up" {

@@ -106,6 +106,23 @@ pub spec fn can_walk_from(
   }
 }
 
+// Whether there's such a walk that begins with this door.
+pub spec fn can_walk_by(
+  network: Network,
+  goals: [Bool],
+  place: Int,
+  start: Patch?,
+  door: Int,
+  distance: Int,
+  doors: Int,
+) -> Bool {
+  link = network.links.get(door) else return false
+  here = network.places.get(place) else return false
+  left = distance - here.leg(start, link.spot_in(place))
+  link.beyond(place) is some(next)
+    and can_walk_from(network, goals, next, link.spot_in(next), left, doors - 1)
+}
+
 // Whether there's such a walk from each of a space's tiles. The shortest never takes a door twice.
 pub spec fn can_walk(network: Network, goals: [Bool], space: Int, distance: Int) -> Bool {
   outline = network.places.get(space)?.outline else return false
