@@ -4,6 +4,7 @@ import ./code { Code }
 import ./floor { Door, Floor }
 import ./groups { Group, has }
 import ./network { Network }
+import ./patches { Patch }
 import ./routing { Routing, entering, is_routing }
 import ./safety { is_group }
 
@@ -100,6 +101,22 @@ pub proof fn a_crossing_is_the_diagonal(floor: Floor, code: Code, index: Int) {
   spec width = floor.spaces[index].width.units
   spec crossing = Network.of(floor, code).places[index].crossing * 10
   claim (crossing - 10) * (crossing - 10) < length * length + width * width <= crossing * crossing
+}
+
+// A leg to or from a door with no spot is that diagonal.
+pub proof fn an_unplaced_door_is_a_crossing_away(
+  floor: Floor,
+  code: Code,
+  index: Int,
+  space: Int,
+  other: Patch?,
+) {
+  require 0 <= index < floor.doors.size and floor.doors[index].touches(space)
+  require floor.doors[index].spot_in(space) is none
+
+  spec place = Network.of(floor, code).places[space]
+  spec spot = Network.of(floor, code).links[index].spot_in(space)
+  claim place.leg(spot, other) == place.crossing and place.leg(other, spot) == place.crossing
 }
 
 // Whichever spaces are picked, some group has just those. So a rule about every group is a rule
