@@ -46,6 +46,10 @@ pub fn Survey.correct_space(edit self, index: Int, space: Space) {
 // A door that may be one that's already recorded is left unexplored, until the interview has asked.
 // Otherwise, saying where it leads also answers the interview, if it was asking just that.
 pub fn Survey.correct_door(edit self, index: Int, to: Beyond, width: DoorWidth, is_locked: Bool) {
+  spec was = old @floor.doors.get(index)
+  claim @floor.doors[index].from_spot == was?.from_spot
+  claim @floor.doors[index].to_spot == if was?.to == to { was?.to_spot } else { none }
+
   door = Door { ..@floor.doors[index].leading(to), width, is_locked }
   is_redirected = to != @floor.doors[index].to
   if is_redirected and interview.question_before_joining(@floor, index, to) is some(question) {
