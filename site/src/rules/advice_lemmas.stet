@@ -105,8 +105,6 @@ proof fn the_boldest_cannot_be_beaten(
 proof fn an_idle_change_is_no_better(floor: Floor, code: Code, change: Change, after: Floor) {
   require stand_in(change, floor, code) is none and change.turns(floor, after)
   claim guarantees.is_no_worse(Network.of(after, code), Network.of(floor, code))
-
-  network.a_floor_is_to_scale(floor, code)
 }
 
 proof fn a_bolder_trial_answers_for_it(

@@ -26,8 +26,6 @@ spec fn is_kept(spot: Patch?, later: Patch?) -> Bool { spot is none or later == 
 pub proof fn placing_is_no_worse(before: Floor, after: Floor, code: Code) {
   require is_placed_further(before, after)
   claim is_no_worse(Network.of(before, code), Network.of(after, code))
-
-  a_floor_is_to_scale(after, code)
 }
 
 // A crowd that's safe stays safe when doors are opened up.

@@ -74,10 +74,6 @@ pub proof fn parts_are_no_farther(whole: Patch, one: Patch, other: Patch) {
   (across, down) = (whole.right - whole.left, whole.bottom - whole.top)
   squares_grow(max(one.right - other.left, other.right - one.left), across)
   squares_grow(max(one.bottom - other.top, other.bottom - one.top), down)
-  prove square_apart(one, other) <= square_apart(whole, whole)
-  if apart(one, other) > apart(whole, whole) {
-    squares_grow(apart(whole, whole) * 200, apart(one, other) * 200 - 200)
-  }
 }
 
 pub proof fn squares_grow(less: Int, more: Int) {

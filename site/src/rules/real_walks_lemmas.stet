@@ -27,7 +27,6 @@ proof fn a_rooms_walk_is_real(
   guarantees.walks_remain(Network.of(recorded, code), exact, goals, goals, room, distance)
   outline = exact.places[room].outline
   tile = outline.tile(tile_at(point.x, outline.length), tile_at(point.y, outline.width))
-  prove is_in(point, tile)
   a_walk_is_real(real, code, goals, room, tile, point, distance, real.doors.size)
 }
 
@@ -82,7 +81,6 @@ proof fn a_walk_is_real(
         and from is some(here)
         and door_in(floor, door, space) is some(there) {
       a_leg_is_long_enough(one, other, here, there)
-      prove is_within_reach(here, there, leg)
     }
   }
 }
@@ -108,6 +106,7 @@ proof fn a_leg_is_long_enough(one: Patch, other: Patch, from: Point, to: Point) 
   require is_in(from, one) and is_in(to, other)
   claim is_within_reach(from, to, patches.apart(one, other))
 
+  // Neither across nor down are the points farther apart than the patches' farthest edges.
   patches.squares_grow(from.x - to.x, max(one.right - other.left, other.right - one.left))
   patches.squares_grow(from.y - to.y, max(one.bottom - other.top, other.bottom - one.top))
 }

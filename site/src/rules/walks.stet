@@ -71,6 +71,7 @@ pub fn Walks.to(network: Network, goals: List<Bool>) -> Walks {
 
   var walks = Walks { goals, openings: List.filled(network.places.size, []), doors: 0 }
   for doors in 0..network.links.size {
+    // So far, only the walks of up to this many doors have been found.
     invariant walks.are_those_to(network, goals, doors)
 
     openings = List.filled_by(network.places.size, place => walks.openings_of(network, place))
@@ -178,11 +179,6 @@ fn Walks.longest_in_column(self, network: Network, space: Int, column: Int) -> I
 
   var longest = 0
   for row in 0..tiles_across {
-    invariant longest >= 0 and every distance: Int {
-      (longest <= distance)
-        == (distance >= 0 and can_walk_from_tiles(network, @goals, space, column, row, distance))
-    }
-
     tile = network.places[space].outline.tile(column, row)
     longest = max(longest, try @from(network, space, tile))
   }
