@@ -65,3 +65,19 @@ test "a phone prints the whole map, and then shows it at full size again" {
 test "a wider screen opens on the whole map" {
   expect is_in_frame(tab_showing(twelve_in_a_row()), ".space, .sign")
 }
+
+test "on a phone, the map can be dragged to a room that's out of view, and that can be picked" {
+  tab = on_a_phone(Sample.village_hall.floor())
+  kitchen = ".space[aria-label='Edit Kitchen']"
+  expect not is_in_frame(tab, kitchen)
+  for _ in 0..2 {
+    tab.finger_down(css(".map .zoomable-frame"), 300, 10)
+    for x in [200.0, 100.0] { tab.finger_move(css(".map .zoomable-frame"), x, 10) }
+    tab.finger_up()
+    wait(2s)
+  }
+
+  expect is_in_frame(tab, kitchen)
+  tab.tap("Edit Kitchen")
+  expect tab.value("Name") == "Kitchen"
+}

@@ -60,7 +60,7 @@ view Finished() {
     <input maxlength="60" value={inspection.current.title} on.change={rename(value)}/>
   </label>
   <p class="muted">
-    "To correct something, or to add a door that you missed, pick a room or a door on the map."
+    "To correct something, to place a door or to add one that you missed, pick a room or a door on the map."
   </p>
   <button on.click={starting_over.with_new_floor()}>"Start another walk-through"</button>
 }
