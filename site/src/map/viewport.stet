@@ -59,9 +59,12 @@ pub view Viewport() {
       fills={@frame is not none}
       zoom={edit @zoom}
     >
-      <div style.width={if @whole_width is some(width) { "{width}px" } else { "auto" }}>
+      // Only a bare picture is widened to fill the frame.
+      if @whole_width is some(width) {
+        <div style.width="{width}px"><Diagram/></div>
+      } else {
         <Diagram/>
-      </div>
+      }
     </Zoomable>
   </div>
 }

@@ -62,8 +62,12 @@ test "a phone prints the whole map, and then shows it at full size again" {
   expect is_full_size(tab)
 }
 
-test "a wider screen opens on the whole map" {
-  expect is_in_frame(tab_showing(twelve_in_a_row()), ".space, .sign")
+test "a wider screen opens on the whole map, and there and in print it's as wide as its frame" {
+  tab = tab_showing(twelve_in_a_row())
+  tab.set_printing(each(false, true))
+  expect is_in_frame(tab, ".space, .sign")
+  expect tab.bounding_box(css(".diagram")).width
+    == tab.bounding_box(css(".map .zoomable-frame")).width
 }
 
 test "on a phone, the map can be dragged to a room that's out of view, and that can be picked" {
