@@ -2,7 +2,7 @@ import test_tabs { BrowserTab, css, open_tab, wait }
 import ./rules/code { Code }
 import ./rules/floor { Floor }
 import ./rules/hard_floors
-import ./rules/helpers { floor_of, hall_and_passage, largest_floor }
+import ./rules/helpers { floor_of, hall_and_passage, largest_floor, school, with_spots }
 import ./rules/samples { Sample }
 import ./steps { advice, bottleneck, carry_out, limit, open_example, tab_showing }
 
@@ -209,6 +209,13 @@ test "the largest floor is shown in full" {
   expect tab.texts(css(".door.lost .letter")) == ["Z"]
 }
 
+test "so is one with every door placed, where each wall is tried" {
+  set_time_limit(120s)
+  tab = tab_showing(with_spots(largest_floor(1, 25), 1, 4))
+  expect tab.count(css(".plans .plan")) == 12 and advice(tab).size > 0
+  expect advice(tab).count(text => text.starts_with("Add an exit") and text.ends_with("wall")) == 1
+}
+
 test "a floor that once froze the page is settled, with its door changes" {
   set_time_limit(120s)
   (floor, code) = hard_floors.half_people()
@@ -262,4 +269,9 @@ test "random use never breaks the page" {
   set_time_limit(120s)
   tab = open_tab("/")
   tab.run_random_steps(60)
+}
+
+test "nor does random use of a floor whose doors are placed" {
+  set_time_limit(120s)
+  tab_showing(school()).run_random_steps(60)
 }

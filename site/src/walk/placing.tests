@@ -216,3 +216,9 @@ test "a doorway that's seen twice keeps both spots, until it leads somewhere els
   door = saved_floor(tab).doors[0]
   expect door.to == :space(1) and door.spot_in(0) == spot(:right, 6) and door.spot_in(1) is none
 }
+
+test "a double click on Skip answers only that question" {
+  tab = just_measured_a_door()
+  tab.double_click("Skip")
+  expect question(tab)[1] == "Where does door B lead?"
+}
