@@ -59,7 +59,8 @@ The brief leaves some things open, and they were decided like this.
 - Only a room's nearest exit has to be within the walking limit, and distant ones count too. Its
   near exits are the usable doors to the outside that are within that limit of its middle. If it may
   hold more than those doors carry between them, the report gives a caution. That judges each room
-  alone, with every door open. It doesn't notice rooms that share a near exit, or a narrow way to one.
+  alone, with every door open. It doesn't notice rooms that share a near exit, or a narrow way to
+  one.
 - A room's ways out are its usable doors that reach the outside without coming back through it. It
   gets a caution if it may hold more than the allowance, and has two or more, all placed in it, with
   every pair less than half its diagonal apart. Both lengths are rounded as legs are, before halving.
@@ -71,10 +72,10 @@ The brief leaves some things open, and they were decided like this.
 - In a space with a placed door, even a locked one, the new exit is tried in the middle of each wall,
   rounded down to 0.01 m, and keeps that spot. Of walls that tie, it takes the one whose middle is
   farthest from its nearest placed door, with no rounding, and then top, right, bottom, left.
-- **Try it** starts a trial, and further tries add to it. The limit is then headed "Limit if changed",
-  a notice lists the changes and gives the limit as found, and the tried doors are marked. **Put it
-  back** or Undo drops them all, and Redo doesn't bring them back. **It's been done** records them
-  all, as one step for Undo. Nothing else saves them.
+- **Try it** starts a trial, and further tries add to it. The limit is then headed "Limit if
+  changed", a notice lists the changes and gives the limit as found, and the tried doors are marked.
+  **Put it back** or Undo drops them all, and Redo doesn't bring them back. **It's been done**
+  records them all, as one step for Undo. Nothing else saves them.
 - The interview and the dialogs work on the floor as found, so a tried exit can't be corrected. Any
   other change drops the trial, from any tab. That includes an answer, or a new name for the floor.
 - A space's sides, a spot's distance, the areas and the two widths per person take two decimals, the
@@ -113,7 +114,8 @@ page gives an answer. The proofs end at the figures, and say nothing of how they
 [guarantees.stet](site/src/rules/guarantees.stet) has the brief's rules.
 
 - The rooms' limits are safe together, and no safe crowd is larger than the headcount limit.
-- Widening a door never lowers the limit. Nor does unlocking or exploring one.
+- Widening a door never lowers the limit. Nor does unlocking or exploring one, or placing one where
+  it had no spot.
 - A locked or unexplored door carries nobody, and neither its width nor where it leads changes the
   limit. Nobody is allowed into a part of the floor with no usable door out.
 - Rooms whose only ways out are into one corridor, or one other room, hold no more between them than
@@ -129,8 +131,17 @@ page gives an answer. The proofs end at the figures, and say nothing of how they
 - The allowance and both walking limits are the code's. A usable door joins the places that it was
   recorded between. Loads, and what each door and space carries, are as many whole people as the
   code's figures allow, and a space's crossing is its diagonal, rounded up to 0.1 m.
-- Each walk is the shortest there is. A space's number of routes is the fewest doorways out of any
-  set of spaces that it's in, and every set is considered.
+- A space's number of routes is the fewest doorways out of any set of spaces that it's in, and every
+  set is considered.
+
+**The walks** ([walks.stet](site/src/rules/walks.stet),
+[real_walks.stet](site/src/rules/real_walks.stet)).
+
+- No walk or dead end is shorter than a real one in straight legs, wherever the unplaced doors are.
+  That's from any point in the room, to the half millimeter.
+- A leg to or from a door with no spot is the space's crossing. Each tile's walk is the shortest of
+  those that take no more doors than the floor has, and the room's is the longest of its tiles'.
+  That the tiles and the legs are no larger than the rules say is only tested.
 
 **Getting out** ([routing.stet](site/src/rules/routing.stet)).
 
@@ -147,15 +158,21 @@ page gives an answer. The proofs end at the figures, and say nothing of how they
   keeps out most comes first, and together they add up to all the empty places.
 - That doesn't say that mending it alone would raise the limit, since another may be just as tight.
 
-**The cautions** ([cautions.stet](site/src/rules/cautions.stet)).
+**The cautions** ([cautions.stet](site/src/rules/cautions.stet),
+[close_doors.stet](site/src/rules/close_doors.stet)).
 
-- A room gets one just when it may hold more than its near exits carry, and it has those two figures.
+- A room gets one about distant exits just when it may hold more than its near exits carry, and it
+  has those two figures. That they're measured from the room's very middle is only tested.
+- It gets one about close doors just when the rule above says so, and the figure is the longest leg
+  between two of its ways out.
 
 **The door changes** ([advice.stet](site/src/rules/advice.stet)).
 
 - Each raises the limit, to just the figure that "Try it" then gives.
 - Of all the unlockings, widenings and new exits that are described above, none does better than the
-  first. If none is listed, none of those raises the limit. A bigger change still might.
+  first. If none is listed, none of those raises the limit. A bigger change still might, and so might
+  an exit that isn't in the middle of its wall.
+- A new exit is in the middle of a wall just when its space has a placed door, and keeps that spot.
 
 **One doorway** ([survey.stet](site/src/rules/survey.stet)).
 
@@ -164,6 +181,13 @@ page gives an answer. The proofs end at the figures, and say nothing of how they
   exit. A door that's said to be the same is kept once, at the narrower width, and locked if either
   sighting was.
 - The page takes the inspector's word for that answer.
+
+**Spots** ([floor.stet](site/src/rules/floor.stet), [interview.stet](site/src/rules/interview.stet)).
+
+- Every spot is within a wall of a space that its door touches, and a file that says otherwise is
+  refused. A resize forgets just those that are then beyond their walls, and pointing a door
+  elsewhere on the map forgets just its far one.
+- A doorway that's seen twice keeps the spots of both sightings, and the earlier one's if they clash.
 
 **The search** ends, within its steps. A step is one use of the simplex method. That's a count, and
 not a time.
@@ -176,15 +200,20 @@ leave as few behind as any routing could.
 
 ## What's only tested
 
-- That the search settles, and how soon. Generated floors of the largest size take ten steps at most,
-  under generated codes, and nearly all take one. Timed by hand in Chromium, the largest floors take
-  from half a second to a second and a half after each change. A floor that was bred to be hard
-  (`hard_floors.tests`) can use up the steps, in a few seconds.
+- That the search settles, and how soon. Generated floors of the largest size take ten steps at
+  most, under generated codes, and nearly all take one. Timed by hand in Chromium, the largest
+  floors take about 0.4 s after each change, or 0.7 s with every door placed, since each wall is
+  then tried. A floor that was bred to be hard (`hard_floors.tests`) can use up the steps, in a few
+  seconds.
 - That a space's number of routes is also how many can be walked with no doorway used twice.
 - That the rooms which hold more than the allowance can really be routed outside after any loss.
-- That the interview otherwise records what was answered.
-- How the limit is shared among rooms, which bottleneck is named when several apply, the order of the
-  second and third door changes, and that a door is widened no more than it takes.
+- That walks are exactly those of a slow model, and that a floor with no spots gets the walks that it
+  used to, from corner to corner.
+- That the interview otherwise records what was answered, and that removing a space keeps the spots
+  in the others.
+- How the limit is shared among rooms, which bottleneck is named when several apply, the order of
+  the second and third door changes, which wall wins a tie, and that a door is widened no more than
+  it takes.
 - That removing a locked or unexplored door changes nothing.
 - That a tried change is never saved or shown as found. The compiler checks only that "Try it" itself
   stores nothing.
@@ -198,9 +227,11 @@ leave as few behind as any routing could.
 - `site/src/rules` has no vars or views. `headcount.stet` turns a floor into caps on groups of
   spaces, and `sharing.stet` fills them by branch and cut. An unproved simplex method gives it
   hints, which `ceiling.stet` and `cuts.stet` turn into proved bounds.
-- `site/src/walk` is the interview, `map` is the diagram and its drill, and `report` is the findings.
-  `inspection.stet` holds the survey and the trial, and `figures.stet` reads what's typed.
+- `site/src/walk` is the interview, `map` is the diagram and its drill, `plans` draws each space,
+  and `report` is the findings. `inspection.stet` holds the survey and the trial, and `figures.stet`
+  reads what's typed.
 
 It uses Stet's look, tables, zooming, undo, dialogs, menus, tabs, toasts, tooltips, icons and file
 button. It leaves out extra/panes, since the question's column needs no resizing and stacks on a
-phone, and widgets/shortcuts, since it has no keys of its own.
+phone, and widgets/shortcuts, since it has no keys of its own. A plan isn't zoomable, since its
+letters are always drawn at full size.
