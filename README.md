@@ -10,6 +10,7 @@ reports a headcount limit, the bottleneck, and the door changes that would help 
 It opens on an example. **Start a walk-through** begins your own. Pick a room or a door on the map
 to correct or place it, **Lose a door** to watch the crowd find another way, and edit the figures under
 **Sample code**. The floor is kept in the browser, and can be saved to a file or printed.
+**Door notices** gives a sheet to post at each room's door.
 
 The sample code is made up, and the page is no substitute for a real code or a risk assessment.
 It's written in Stet, whose pages are experimental, and has been tried only in Chromium.
@@ -44,6 +45,8 @@ The brief leaves some things open, and they were decided like this.
 - The interview asks for a door's spot once it's measured, and for the one on its far side once it's
   known to be a new doorway. Either can be skipped. The door's dialog gives, moves or clears them.
   Both show the space's plan, and the report has the plan of each space with a placed door.
+- Every plan crosses out a door that isn't usable, and gives the doors table's reason. In a door's
+  dialog, that follows the form before it's saved.
 - A spot is forgotten when its door no longer touches that space, or when a resize leaves it beyond
   its wall, and then the page names the doors. Two sightings of one doorway keep the spots of both.
   If both have one in the same space, that of the door which was recorded first stays, whichever
@@ -95,6 +98,17 @@ The brief leaves some things open, and they were decided like this.
 - On a phone the map opens large enough to read, and is dragged to see the rest.
 - Printing resets the map to the whole floor, at the limit, with no door lost. The floor's name heads
   the first sheet. No row is split across sheets, and no figure is parted from its unit.
+- Each room whose area has room for anyone gets a door notice, in the order recorded. It has the
+  floor's name and the room's, what the room may hold, its ways out in letter order, and the warning
+  that the code is made up. A room that may hold 0 reads "Not to be occupied", and lists no doors.
+- The notices are shown in place of the report, and follow the floor and the code. Printing then
+  gives only them, one to an A4 sheet, in black on white. Showing them saves nothing, and is no step
+  for Undo.
+- There are no notices while the interview has a question, when no limit was found, or when no room
+  would get one. The report then comes back, and stays until they're asked for again. A door that
+  was left unexplored doesn't hold them up.
+- The notices are always of the floor as found, since one that's posted would pass a tried change
+  off as done. During a trial a line above them says so, on screen only, and the trial is kept.
 
 These must always hold.
 
@@ -104,6 +118,8 @@ These must always hold.
   unplaced doors are.
 - Placing a door that had no spot never lowers the limit.
 - A floor with no spots, however old its file, gets the figures that it did before there were spots.
+- The notices' figures add up to the floor's headcount limit.
+- Every door on a notice is usable, and reaches the outside without coming back through that room.
 
 ## What's proved
 
