@@ -15,6 +15,11 @@ rect { fill: var(--selected); stroke: var(--muted-foreground); stroke-width: 1.5
 .chosen text { fill: var(--card); }
 .tried circle { stroke-dasharray: 4 3; }
 
+/* It differs in shape, so that it's plain in black and white. The gap keeps its letter readable. */
+.unusable:not(.chosen) { color: var(--foreground); }
+.unusable line { stroke-width: 2; }
+circle + .cross line { stroke-dasharray: 8 15; }
+
 ul { display: flex; flex-wrap: wrap; gap: 0 0.9rem; min-height: 1.5rem; margin: 0; padding: 0; list-style: none; }
 li { margin: 0; color: var(--muted-foreground); font-size: 0.85rem; }
 

@@ -1,9 +1,9 @@
-// Draws the plan of a space, with its placed doors lettered.
+// Draws the plan of a space, with its placed doors lettered, and crossed out if they can't be used.
 import ../inspection
 import ../report/prose { Prose }
 import ../report/wording
 import ../rules/floor { Door, Letter, Space }
-import ./sketch { Mark, Sketch, letter_radius }
+import ./sketch { Mark, Point, Sketch, letter_radius }
 
 // `chosen` is the door that's being placed, and `tried` are those that aren't as they were found.
 pub view Plan(
@@ -37,6 +37,7 @@ pub view Plan(
           mark={mark}
           is_chosen={chosen == mark.door.letter}
           is_tried={tried.has(mark.door.letter)}
+          is_unusable={wording.why_unusable(mark.door, inspection.code) is not none}
         />
       }
     </svg>
@@ -46,6 +47,7 @@ pub view Plan(
           <b>{mark.door.name()}</b>
           " "
           <Prose text={wording.position(mark.spot)}/>
+          if wording.why_unusable(mark.door, inspection.code) is some(reason) { " ({reason})" }
           if tried.has(mark.door.letter) { " " <span class="tried">"(tried)"</span> }
         </li>
       }
@@ -53,11 +55,21 @@ pub view Plan(
   </figure>
 }
 
-view DoorMark(mark: Mark, is_chosen: Bool, is_tried: Bool) {
-  <g class="mark" class.chosen={is_chosen} class.tried={is_tried}>
+view DoorMark(mark: Mark, is_chosen: Bool, is_tried: Bool, is_unusable: Bool) {
+  <g class="mark" class.chosen={is_chosen} class.tried={is_tried} class.unusable={is_unusable}>
     <line x1={mark.start.x} y1={mark.start.y} x2={mark.end.x} y2={mark.end.y}/>
+    if is_unusable { <Cross at={mark.middle} reach={6.0}/> }
     <circle cx={mark.letter.x} cy={mark.letter.y} r={letter_radius}/>
+    // The letter is crossed too, since several doors can be drawn at one place on the wall.
+    if is_unusable { <Cross at={mark.letter} reach={letter_radius}/> }
     <text x={mark.letter.x} y={mark.letter.y + 5.0}>{mark.door.name()}</text>
+  </g>
+}
+
+view Cross(at: Point, reach: F64) {
+  <g class="cross">
+    <line x1={at.x - reach} y1={at.y - reach} x2={at.x + reach} y2={at.y + reach}/>
+    <line x1={at.x - reach} y1={at.y + reach} x2={at.x + reach} y2={at.y - reach}/>
   </g>
 }
 

@@ -1,7 +1,7 @@
 // Floors for the tests of the rules.
 import random
 import ./code { DoorWidth, Hundredths, Use }
-import ./floor { Beyond, Floor, Side, Space, max_spaces }
+import ./floor { Beyond, Door, Floor, Side, Space, max_spaces }
 import ./spots { Along, Spot, Wall }
 
 // Under the sample code, a door carries a fifth of its width in millimeters.
@@ -42,6 +42,13 @@ const thirds: List<Along> = [5, 20, 35]
 pub fn sports_hall() -> Floor {
   exits = thirds.map(along => spot(:top, along)) + thirds.map(along => spot(:bottom, along))
   hall_of(:standing, 40, 22, 1800, exits)
+}
+
+// All but A and D are locked.
+pub fn sports_hall_with_two_unlocked() -> Floor {
+  var floor = sports_hall()
+  for index in [1, 2, 4, 5] { floor.set_door(index, Door { ..floor.doors[index], is_locked: true }) }
+  floor
 }
 
 // Six classrooms, with doors C to H, are on a corridor that has an exit at each end.

@@ -110,6 +110,7 @@ view DoorDialog(index: Int, door: Door, spaces: List<Space>) {
   var chosen: Int = destinations(door, spaces).find_where(((to, _)) => to == door.to)
     else panic("it leads somewhere")
   live to = @places[@chosen].0
+  live entered = Door { ..door.leading(@to), width: @width else door.width, is_locked: @is_locked }
 
   // There's one for each space, so that a spot never moves to another when the door does.
   var drafts = List.filled_by(spaces.size, space => Draft.of(door.spot_in(space)))
@@ -156,7 +157,7 @@ view DoorDialog(index: Int, door: Door, spaces: List<Space>) {
         </select>
       </label>
       for side in @sides {
-        <SpotFields door={door.leading(@to)} index={side} draft={edit @drafts[side]}/>
+        <SpotFields door={@entered} index={side} draft={edit @drafts[side]}/>
       }
       <Buttons on.remove={remove()}/>
     </form>
