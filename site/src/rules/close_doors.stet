@@ -96,7 +96,7 @@ fn farthest_apart(network: Network, room: Int, ways: [Link]) -> Int {
 }
 
 // Whether each place reaches the outside without passing through the room.
-fn places_with_a_way_round(network: Network, room: Int) -> List<Bool> {
+pub fn places_with_a_way_round(network: Network, room: Int) -> List<Bool> {
   proved require 0 <= room < network.places.size
   claim result.size == network.places.size + 1
   claim every place in 0..result.size {
