@@ -40,6 +40,7 @@ html, body { background: var(--paper); }
 }
 
 .results { display: grid; grid-template-columns: minmax(0, 1fr); gap: 0.75rem; }
+.results[hidden] { display: none; }
 
 .page > footer { margin-top: 1.5rem; color: var(--muted-foreground); font-size: 0.85rem; text-align: center; }
 

@@ -3,6 +3,7 @@ import widgets/toasts
 import widgets/tooltips
 import ./inspection
 import ./map/panel { MapPanel }
+import ./notices/door_notices { Notices }
 import ./plans/plan { Plans }
 import ./report/prose { Prose }
 import ./report/tables { DoorsTable, RoomsTable }
@@ -22,7 +23,9 @@ view Page() {
     }
     <main>
       <Sidebar/>
-      <div class="results">
+      if door_notices.are_shown { <Notices/> }
+      // It's only hidden, so that its tables stay in the order that they were put in.
+      <div class="results" hidden={door_notices.are_shown}>
         <h2 class="print-only">{inspection.current.title}</h2>
         if inspection.is_settled { <Verdict/> } else { <NoVerdict/> }
         <TrialNotice/>
@@ -34,9 +37,7 @@ view Page() {
     </main>
     <footer>
       <p class="print-only"><Prose text={wording.code_summary(inspection.code)}/></p>
-      <p>
-        "The sample code is made up. This page is no substitute for a real fire code or a fire risk assessment."
-      </p>
+      <p>{wording.made_up_warning}</p>
     </footer>
     <Corrections/>
     <dialog.ConfirmDialog/>

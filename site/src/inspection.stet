@@ -29,15 +29,16 @@ pub data Trial { changes: List<Change>, floor: Floor, limit_as_found: Int }
 // It's no part of the survey, so nothing that saves the survey can save it.
 pub var trial: Trial? = none
 
-// The interview and the corrections work on `floor`, which is as it was found. The map and the
-// report are of `shown_floor`.
+// The interview, the corrections and the door notices work on `floor`, which is as it was found.
+// The map and the report are of `shown_floor`.
 pub live current = @store.value
 pub live floor = @current.floor
 pub live shown_floor = if @trial is some(trial) { trial.floor } else { @floor }
 pub live code = @current.code
 
-// These two are none if the search gave up.
-live settled: Findings? = Findings.of(@shown_floor, @code) catch _ { none }
+// These three are none if the search gave up.
+pub live as_found = findings_of(@floor, @code)
+live settled = if @trial is some(trial) { findings_of(trial.floor, @code) } else { @as_found }
 pub live suggestions: List<Suggestion>? = advice.suggestions(@shown_floor, @code) catch _ { none }
 
 pub live is_settled = @settled is not none
@@ -46,6 +47,8 @@ pub live is_sample = Sample.all.any(sample => sample.floor() == @floor)
 pub live was_unreadable = @store.is_unreadable
 pub live can_undo = @trial is not none or @history.can_undo()
 pub live can_redo = @history.can_redo()
+
+fn findings_of(surveyed: Floor, applied: Code) -> Findings? { Findings.of(surveyed, applied) catch _ { none } }
 
 // Makes a change as one step for Undo.
 pub fn change(make_change: fn(edit Survey)) {

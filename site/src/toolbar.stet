@@ -4,6 +4,7 @@ import uploads
 import widgets/menus
 import ./inspection
 import ./map/panel
+import ./notices/door_notices { NoticesButton }
 import ./rules/samples { Sample }
 import ./starting_over
 import ./survey_files
@@ -38,6 +39,7 @@ pub view Toolbar() {
       <Tool label="Print the report" icon={icons.printer} on.click={print_report()}/>
     </div>
     <div class="actions">
+      <NoticesButton/>
       <menus.Menu class="ghost">
         view label() { "Examples" <Icon name={icons.chevron_down}/> }
         for sample in Sample.all {

@@ -8,9 +8,11 @@ import ../rules/floor { Door, Floor, Space }
 import ../rules/groups
 import ../rules/spots { Spot }
 
-pub fn people(count: Int) -> Text {
-  "{count.with_commas()} {if count == 1 { "person" } else { "people" }}"
-}
+pub const made_up_warning = "The sample code is made up. This page is no substitute for a real fire code or a fire risk assessment."
+
+pub fn people(count: Int) -> Text { "{count.with_commas()} {person_or_people(count)}" }
+
+pub fn person_or_people(count: Int) -> Str { if count == 1 { "person" } else { "people" } }
 
 pub fn meters(decimeters: Int) -> Text { "{decimeters / 10}.{decimeters % 10} m" }
 
@@ -40,6 +42,13 @@ pub fn destination(door: Door, floor: Floor) -> Text {
 
 pub fn route(door: Door, floor: Floor) -> Text {
   "{floor.spaces[door.from].name} → {destination(door, floor)}"
+}
+
+// The door may have been recorded from its other side.
+pub fn way_out(door: Door, room: Int, floor: Floor) -> Text {
+  if door.to == :outside { return "Door {door.name()}, to the outside" }
+  beyond = if door.from == room { destination(door, floor) } else { copy floor.spaces[door.from].name }
+  "Door {door.name()}, to {beyond}"
 }
 
 pub fn lost_spots(doors: [Door], space: Space) -> Text {

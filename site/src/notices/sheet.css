@@ -1,0 +1,28 @@
+/* It's black on white whatever the device's theme, as it will be on the door. */
+.notice {
+  container-type: inline-size;
+  display: flex;
+  flex-direction: column;
+  gap: 1rem;
+  padding: 1.25rem;
+  border: 3px solid black;
+  background: white;
+  color: black;
+  line-height: 1.25;
+  text-align: center;
+  overflow-wrap: anywhere;
+}
+
+.notice :is(p, h3, h4, ul, li, small) { margin: 0; color: inherit; line-height: inherit; }
+h3 { font-size: 1.75rem; font-weight: 800; }
+
+.maximum { font-size: 6cqw; font-weight: 700; }
+.maximum span { display: block; white-space: nowrap; }
+.maximum strong { font-weight: 800; line-height: 1; }
+.closed { padding-block: 1rem; font-size: 16cqw; font-weight: 800; }
+
+.ways-out { padding-top: 0.75rem; border-top: 2px solid; text-align: start; }
+h4 { padding-bottom: 0.25em; font-size: 1.1rem; font-weight: 800; }
+ul { padding: 0; list-style: none; }
+
+.notice > small { margin-top: auto; font-size: 0.75rem; }
