@@ -89,4 +89,5 @@ html, body { background: var(--paper); }
   tr, li, article, .page > footer { break-inside: avoid; }
   .sidebar, .toolbar .actions { display: none; }
   .logo { print-color-adjust: exact; }
+  .page:has(.notices) > :not(main) { display: none; }
 }

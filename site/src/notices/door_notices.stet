@@ -43,6 +43,9 @@ pub view Notices() {
     <header>
       <h2 id="door-notices" tabindex="-1">{@current.size.with_noun("door notice")}</h2>
       <button on.click={go_back()}><Icon name={icons.arrow_left}/>"Back to the report"</button>
+      <button class="primary" on.click={Window.print()}>
+        <Icon name={icons.printer}/>"Print the notices"
+      </button>
       if inspection.trial is not none {
         <p class="alert warning">
           "These are for the floor as found. They leave out the changes that are only being tried."

@@ -26,3 +26,20 @@ h4 { padding-bottom: 0.25em; font-size: 1.1rem; font-weight: 800; }
 ul { padding: 0; list-style: none; }
 
 .notice > small { margin-top: auto; font-size: 0.75rem; }
+
+/* The page has a name, so that the report's paper is still the printer's choice. */
+@page notice { size: A4 portrait; margin: 12mm; }
+
+@media print {
+  .notice { page: notice; break-inside: avoid; min-height: 250mm; gap: 4mm; padding: 6mm; }
+  .notice + .notice { break-before: page; }
+  hgroup p { font-size: 14pt; }
+  h3 { font-size: 30pt; }
+  .notice :is(.maximum, .closed) { margin-top: auto; }
+  h4 { font-size: 20pt; }
+  .in-large { font-size: 20pt; }
+  .in-two_columns { columns: 2; column-gap: 4mm; font-size: 14pt; }
+  .in-medium { font-size: 14pt; }
+  .in-small { font-size: 9pt; }
+  .notice > small { font-size: 9pt; }
+}
