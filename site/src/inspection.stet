@@ -48,7 +48,9 @@ pub live was_unreadable = @store.is_unreadable
 pub live can_undo = @trial is not none or @history.can_undo()
 pub live can_redo = @history.can_redo()
 
-fn findings_of(surveyed: Floor, applied: Code) -> Findings? { Findings.of(surveyed, applied) catch _ { none } }
+fn findings_of(surveyed: Floor, applied: Code) -> Findings? {
+  Findings.of(surveyed, applied) catch _ { none }
+}
 
 // Makes a change as one step for Undo.
 pub fn change(make_change: fn(edit Survey)) {

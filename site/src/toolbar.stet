@@ -36,7 +36,11 @@ pub view Toolbar() {
         <Icon name={icons.folder_open}/>
       </uploads.FileButton>
       <Tool label="Save to a file" icon={icons.download} on.click={survey_files.save()}/>
-      <Tool label={if door_notices.are_shown { "Print" } else { "Print the report" }} icon={icons.printer} on.click={print_report()}/>
+      <Tool
+        label={if door_notices.are_shown { "Print" } else { "Print the report" }}
+        icon={icons.printer}
+        on.click={print_report()}
+      />
     </div>
     <div class="actions">
       <NoticesButton/>

@@ -12,7 +12,9 @@ pub const made_up_warning = "The sample code is made up. This page is no substit
 
 pub fn people(count: Int) -> Text { "{count.with_commas()} {person_or_people(count)}" }
 
-pub fn person_or_people(count: Int) -> Str { if count == 1 { "person" } else { "people" } }
+pub fn person_or_people(count: Int) -> Str {
+  if count == 1 { "person" } else { "people" }
+}
 
 pub fn meters(decimeters: Int) -> Text { "{decimeters / 10}.{decimeters % 10} m" }
 
@@ -47,7 +49,12 @@ pub fn route(door: Door, floor: Floor) -> Text {
 // The door may have been recorded from its other side.
 pub fn way_out(door: Door, room: Int, floor: Floor) -> Text {
   if door.to == :outside { return "Door {door.name()}, to the outside" }
-  beyond = if door.from == room { destination(door, floor) } else { copy floor.spaces[door.from].name }
+  beyond = if door.from == room {
+    destination(door, floor)
+  } else {
+    copy floor.spaces[door.from].name
+  }
+
   "Door {door.name()}, to {beyond}"
 }
 

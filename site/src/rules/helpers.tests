@@ -47,7 +47,10 @@ pub fn sports_hall() -> Floor {
 // All but A and D are locked.
 pub fn sports_hall_with_two_unlocked() -> Floor {
   var floor = sports_hall()
-  for index in [1, 2, 4, 5] { floor.set_door(index, Door { ..floor.doors[index], is_locked: true }) }
+  for index in [1, 2, 4, 5] {
+    floor.set_door(index, Door { ..floor.doors[index], is_locked: true })
+  }
+
   floor
 }
 
