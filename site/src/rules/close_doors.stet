@@ -6,7 +6,7 @@ import ./network { Link, Network }
 pub data CloseDoors { room: Int, allowed: Int, apart: Int }
 
 // Whether someone in this place can get outside by this many doors, and never enter the room.
-spec fn can_avoid(network: Network, room: Int, place: Int, doors: Int) -> Bool {
+pub spec fn can_avoid(network: Network, room: Int, place: Int, doors: Int) -> Bool {
   decreases doors
 
   if place == room { return false }
@@ -17,7 +17,7 @@ spec fn can_avoid(network: Network, room: Int, place: Int, doors: Int) -> Bool {
 }
 
 // The shortest route never needs more doors than there are places.
-spec fn is_way_out_of(network: Network, room: Int, link: Link) -> Bool {
+pub spec fn is_way_out_of(network: Network, room: Int, link: Link) -> Bool {
   link.beyond(room) is some(next) and can_avoid(network, room, next, network.places.size)
 }
 

@@ -1,16 +1,44 @@
 // What's posted at each room's door: how many it may hold, and its ways out.
-import ./close_doors
+import ./close_doors { can_avoid, is_way_out_of }
+import ./code { Code }
+import ./fidelity { is_usable }
 import ./findings { Findings }
 import ./floor { Door, Floor }
 import ./network { Network }
+import ./safety { is_safe }
 
 // A room that may hold nobody lists no doors.
 pub data Notice { room: Int, allowed: Int, ways_out: List<Door> }
+
+// The doors are just the room's ways out, as the caution about close doors has them, in letter
+// order.
+spec fn are_the_ways_out(floor: Floor, network: Network, room: Int, doors: [Door]) -> Bool {
+  (every door: Door {
+    doors.has(door) == any index, link in network.links {
+      floor.doors.get(index) == door and is_way_out_of(network, room, link)
+    }
+  }) and every at in 1..doors.size { doors[at - 1].letter <= doors[at].letter }
+}
+
+spec fn is_true_of(notice: Notice, floor: Floor, findings: Findings) -> Bool {
+  findings.allowed.get(notice.room) == notice.allowed
+    and if notice.allowed == 0 {
+      notice.ways_out.is_empty()
+    } else {
+      are_the_ways_out(floor, findings.network, notice.room, notice.ways_out)
+    }
+}
 
 // `findings` are those of this floor.
 pub fn of_floor(floor: Floor, findings: Findings) -> List<Notice> {
   require findings.allowed.size == findings.network.places.size
   require findings.network.links.size == floor.doors.size
+  claim result.map(notice => notice.room)
+    == range_list(0, findings.allowed.size).filter(room => findings.network.places[room].load > 0)
+  claim every notice in result { is_true_of(notice, floor, findings) }
+  claim if is_safe(findings.network, findings.allowed) {
+    result.sum(notice => notice.allowed) == findings.allowed.sum()
+  }
 
   var notices = List<Notice>()
   for room, allowed in findings.allowed {
@@ -25,6 +53,9 @@ pub fn of_floor(floor: Floor, findings: Findings) -> List<Notice> {
 
 // A new door may take the letter of one that was removed, so the floor's own order won't do.
 fn doors_out(floor: Floor, network: Network, room: Int) -> List<Door> {
+  proved require 0 <= room < network.places.size and network.links.size == floor.doors.size
+  claim are_the_ways_out(floor, network, room, result)
+
   is_clear = close_doors.places_with_a_way_round(network, room)
   var doors = List<Door>()
   for index, link in network.links {
@@ -32,4 +63,87 @@ fn doors_out(floor: Floor, network: Network, room: Int) -> List<Door> {
   }
 
   doors.sorted_by(door => door.letter)
+}
+
+pub proof fn the_figures_add_up_to_the_limit(floor: Floor, code: Code) {
+  claim if Findings.of(floor, code) returns findings {
+    of_floor(floor, findings).sum(notice => notice.allowed) == findings.limit
+  }
+}
+
+// Whether this usable door of a space begins a route to the outside that never enters the room, and
+// takes at most this many more doors. It's defined from the floor alone, so that a slip in the
+// network shows up.
+spec fn leads_outside(
+  floor: Floor,
+  code: Code,
+  room: Int,
+  space: Int,
+  door: Door,
+  more: Int,
+) -> Bool {
+  decreases more
+
+  if not is_usable(door, code) or not (door.from == space or door.to == :space(space)) {
+    return false
+  }
+
+  :space(far_side) = door.to else return true
+  next = if door.from == space { far_side } else { door.from }
+  next != room
+    and more > 0
+    and any onward in floor.doors { leads_outside(floor, code, room, next, onward, more - 1) }
+}
+
+pub proof fn every_door_on_a_notice_leads_outside(floor: Floor, code: Code) {
+  claim if Findings.of(floor, code) returns findings {
+    every notice in of_floor(floor, findings) {
+      every door in notice.ways_out {
+        floor.doors.has(door)
+          and is_usable(door, code)
+          and leads_outside(floor, code, notice.room, notice.room, door, floor.spaces.size)
+      }
+    }
+  }
+
+  network = Network.of(floor, code)
+  prove every room in 0..floor.spaces.size {
+    every index, link in network.links {
+      if is_way_out_of(network, room, link) {
+        leads_outside(floor, code, room, room, floor.doors[index], floor.spaces.size)
+      }
+    }
+  } by {
+    a_link_leads_as_its_door_does(floor, code, room, room, index, floor.spaces.size)
+  }
+}
+
+proof fn a_link_leads_as_its_door_does(
+  floor: Floor,
+  code: Code,
+  room: Int,
+  space: Int,
+  index: Int,
+  more: Int,
+) {
+  spec network = Network.of(floor, code)
+
+  require 0 <= index < floor.doors.size and 0 <= space < floor.spaces.size
+  decreases more
+
+  claim if network.links[index].beyond(space) is some(next)
+      and can_avoid(network, room, next, more) {
+    leads_outside(floor, code, room, space, floor.doors[index], more)
+  }
+
+  fidelity.a_door_is_as_recorded(floor, code, index)
+  next = network.links[index].beyond(space) else return
+  if more <= 0 or next == floor.spaces.size { return }
+  prove every onward, link in network.links {
+    if link.beyond(next) is some(after) and can_avoid(network, room, after, more - 1) {
+      leads_outside(floor, code, room, next, floor.doors[onward], more - 1)
+    }
+  } by {
+    a_link_leads_as_its_door_does(floor, code, room, next, onward, more - 1)
+  }
 }
