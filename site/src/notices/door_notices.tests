@@ -151,6 +151,20 @@ test "a change that's only tried is on no notice until it's been done, and the t
   expect tab.count(css(".notices .alert")) == 0
 }
 
+test "a double click on Back to the report doesn't go on to try a change" {
+  tab = open_tab("/")
+  tab.click("Door notices")
+  tab.double_click("Back to the report")
+  expect limit(tab) == "340" and tab.is_disabled("Undo")
+}
+
+test "random use that starts at the notices never breaks the page" {
+  set_time_limit(120s)
+  tab = open_tab("/")
+  tab.click("Door notices")
+  tab.run_random_steps(40)
+}
+
 test "on a phone they come into view, and the map is as it was afterward" {
   tab = open_tab("/")
   tab.resize(390, 500)
