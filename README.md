@@ -102,8 +102,8 @@ The brief leaves some things open, and they were decided like this.
   floor's name and the room's, what the room may hold, its ways out in letter order, and the warning
   that the code is made up. A room that may hold 0 reads "Not to be occupied", and lists no doors.
 - The notices are shown in place of the report, and follow the floor and the code. Printing then
-  gives only them, one to an A4 sheet, in black on white. Showing them saves nothing, and is no step
-  for Undo.
+  gives only them, from any button or the browser's menu, one to an A4 sheet, in black on white. A
+  long list of doors gets smaller type. Showing them saves nothing, and is no step for Undo.
 - There are no notices while the interview has a question, when no limit was found, or when no room
   would get one. The report then comes back, and stays until they're asked for again. A door that
   was left unexplored doesn't hold them up.
@@ -182,6 +182,15 @@ page gives an answer. The proofs end at the figures, and say nothing of how they
 - It gets one about close doors just when the rule above says so, and the figure is the longest leg
   between two of its ways out.
 
+**The door notices** ([notices.stet](site/src/rules/notices.stet)).
+
+- There's one for each space whose area has room for anyone, in the order recorded, with what it may
+  hold. The figures add up to the headcount limit.
+- Every door on one is usable, and begins a route of usable doors that reaches the outside without
+  coming back through that room.
+- A room that may hold 0 lists no doors. Any other lists just its ways out, as the caution has them,
+  in letter order.
+
 **The door changes** ([advice.stet](site/src/rules/advice.stet)).
 
 - Each raises the limit, to just the figure that "Try it" then gives.
@@ -231,12 +240,17 @@ leave as few behind as any routing could.
   the second and third door changes, which wall wins a tie, and that a door is widened no more than
   it takes.
 - That removing a locked or unexplored door changes nothing.
-- That a tried change is never saved or shown as found. The compiler checks only that "Try it" itself
-  stores nothing.
+- That a tried change is never saved or shown as found, on a notice or elsewhere. The compiler checks
+  only that "Try it" itself stores nothing.
+- When there are notices, that a room which may hold anyone has a door on its notice, and that no
+  door is listed twice.
 - All that's worded and drawn, how a typed figure is read, and saving, files and Undo. That includes
   opening what an earlier version saved.
 - The printed report: what's on it, and that it fits the width of A4. Where the sheets break has no
   test, and was checked by hand in PDFs from Chromium.
+- That each notice takes one A4 sheet, with up to 26 doors and the longest names that can be typed.
+  `test/sheets.mjs` counts the sheets in PDFs from Chromium. A file can bring longer names, which may
+  run on to another sheet.
 
 ## The code
 
@@ -244,8 +258,8 @@ leave as few behind as any routing could.
   spaces, and `sharing.stet` fills them by branch and cut. An unproved simplex method gives it
   hints, which `ceiling.stet` and `cuts.stet` turn into proved bounds.
 - `site/src/walk` is the interview, `map` is the diagram and its drill, `plans` draws each space,
-  and `report` is the findings. `inspection.stet` holds the survey and the trial, and `figures.stet`
-  reads what's typed.
+  `report` is the findings, and `notices` shows and prints the door notices. `inspection.stet` holds
+  the survey and the trial, and `figures.stet` reads what's typed.
 
 It uses Stet's look, tables, zooming, undo, dialogs, menus, tabs, toasts, tooltips, icons and file
 button. It leaves out extra/panes, since the question's column needs no resizing and stacks on a
