@@ -4,7 +4,8 @@
 import assert from "node:assert/strict";
 import { spawn } from "node:child_process";
 import { once } from "node:events";
-import { mkdtempSync, readFile, rmSync, writeFileSync } from "node:fs";
+import { mkdtempSync, readFile, writeFileSync } from "node:fs";
+import { rm } from "node:fs/promises";
 import { createServer } from "node:http";
 import { tmpdir } from "node:os";
 import { extname, join } from "node:path";
@@ -28,6 +29,7 @@ const chromium = spawn(
   { stdio: ["ignore", "ignore", "ignore", "pipe", "pipe"], timeout: 120_000 },
 );
 
+const stopped = once(chromium, "exit");
 const waiting = [];
 let unread = "", sessionId;
 chromium.on("exit", () => waiting.forEach((call) => call.reject(new Error("Chromium stopped"))));
@@ -120,6 +122,8 @@ try {
 } finally {
   server.close();
   server.closeAllConnections();
-  if (chromium.kill()) await once(chromium, "exit");
-  rmSync(profile, { recursive: true, force: true, maxRetries: 10 });
+  // Closing the pipe lets it stop its helpers first, which would otherwise go on writing.
+  chromium.stdio[3].end();
+  await stopped;
+  await rm(profile, { recursive: true, force: true, maxRetries: 10 });
 }
