@@ -10,7 +10,7 @@ import { createServer } from "node:http";
 import { tmpdir } from "node:os";
 import { extname, join } from "node:path";
 
-const { SITE, PORT, CHROME_PATH, PDF_FOLDER } = process.env;
+const { SITE, CHROME_PATH, PDF_FOLDER, STET_NO_BROWSER_SANDBOX } = process.env;
 const types = { ".html": "text/html", ".js": "text/javascript", ".css": "text/css" };
 
 const server = createServer((request, response) => {
@@ -19,13 +19,16 @@ const server = createServer((request, response) => {
     response.writeHead(error ? 404 : 200, { "content-type": types[extname(file)] ?? "text/plain" });
     response.end(body);
   });
-}).listen(PORT, "127.0.0.1");
+}).listen(0, "127.0.0.1");
+await once(server, "listening");
+const address = `http://127.0.0.1:${server.address().port}/`;
 
-// It opens only our own site, and its sandbox can't start in a container.
+// It goes without its sandbox only where the page tests have been told to.
+const sandbox = STET_NO_BROWSER_SANDBOX === "1" ? ["--no-sandbox"] : [];
 const profile = mkdtempSync(join(tmpdir(), "sheets-"));
 const chromium = spawn(
   CHROME_PATH ?? "chromium",
-  ["--headless", "--no-sandbox", "--remote-debugging-pipe", `--user-data-dir=${profile}`],
+  ["--headless", ...sandbox, "--remote-debugging-pipe", `--user-data-dir=${profile}`],
   { stdio: ["ignore", "ignore", "ignore", "pipe", "pipe"], timeout: 120_000 },
 );
 
@@ -53,9 +56,10 @@ async function evaluate(expression) {
   return (await send("Runtime.evaluate", { expression, returnByValue: true })).result.value;
 }
 
+// There may be no page to ask while one is loading.
 async function until(expression) {
   for (let tries = 0; tries < 600; tries++) {
-    if (await evaluate(expression)) return;
+    if (await evaluate(expression).catch(() => false)) return;
     await new Promise((resolve) => setTimeout(resolve, 50));
   }
   assert.fail(`never true: ${expression}`);
@@ -94,7 +98,7 @@ const room = (name, length, width) => ({ name, use: "standing", length, width })
 const times = (count, make) => Array.from({ length: count }, (_, index) => make(index));
 
 try {
-  const { targetId } = await send("Target.createTarget", { url: `http://127.0.0.1:${PORT}/` });
+  const { targetId } = await send("Target.createTarget", { url: address });
   ({ sessionId } = await send("Target.attachToTarget", { targetId, flatten: true }));
   await send("Emulation.setEmulatedMedia", { features: [{ name: "prefers-color-scheme", value: "dark" }] });
   await until(`Boolean(document.querySelector(".verdict"))`);
