@@ -126,53 +126,64 @@ These must always hold.
 These hold for every floor and code. Those about the limit and the door changes hold whenever the
 page gives an answer. The proofs end at the figures, and say nothing of how they're worded or drawn.
 
+They take the floor as it's recorded, so a space that's entered twice, a wrong answer about a doorway,
+or a file can still make one doorway count as two. A crowd is "safe" if it passes the five tests under
+The rules. Those limit the walk only to the nearest exit, with every door open, so any other route
+that's counted below may be of any length.
+
 **The limit.** [safety.stet](site/src/rules/safety.stet) defines a safe crowd, and
 [guarantees.stet](site/src/rules/guarantees.stet) has the brief's rules.
 
 - The rooms' limits are safe together, and no safe crowd is larger than the headcount limit.
-- Widening a door never lowers the limit. Nor does unlocking or exploring one, or placing one where
-  it had no spot.
+- Widening a door never lowers the headcount limit. Nor does unlocking one, or placing one where it
+  had no spot. A room's own share can still fall.
+- Nor does following an unexplored door to the outside, or to a space that's already recorded, if
+  it's a doorway of its own. If it turns out to be one that's already recorded, the worse of the two
+  sightings is kept, and the limit can fall. Following it to a new space isn't covered.
 - A locked or unexplored door carries nobody, and neither its width nor where it leads changes the
   limit. Nobody is allowed into a part of the floor with no usable door out.
 - Rooms whose only ways out are into one corridor, or one other room, hold no more between them than
   it carries.
 - Spaces whose routes all pass through one doorway never count as having two, and hold no more than
   the allowance between them.
-- Rooms that each hold more than the allowance can lose any one door, and the doors that are left are
-  wide enough for their people, all the way to the outside. That counts only those rooms' people.
+- Whichever door is lost, those that are left are wide enough, all the way to the outside, for the
+  rooms that each hold more than the allowance. That leaves out the people in the other rooms.
 
 **What was entered** ([fidelity.stet](site/src/rules/fidelity.stet),
 [routes.stet](site/src/rules/routes.stet)).
 
 - The allowance and both walking limits are the code's. A usable door joins the places that it was
   recorded between. Loads, and what each door and space carries, are as many whole people as the
-  code's figures allow, and a space's crossing is its diagonal, rounded up to 0.1 m.
+  code's figures allow.
 - A space's number of routes is the fewest doorways out of any set of spaces that it's in, and every
   set is considered.
 
 **The walks** ([walks.stet](site/src/rules/walks.stet),
 [real_walks.stet](site/src/rules/real_walks.stet)).
 
-- No walk or dead end is shorter than a real one in straight legs, wherever the unplaced doors are.
-  That's from any point in the room, to the half millimeter.
-- A leg to or from a door with no spot is the space's crossing. Each tile's walk is the shortest of
-  those that take no more doors than the floor has, and the room's is the longest of its tiles'.
-  That the tiles and the legs are no larger than the rules say is only tested.
+- From any point in a room, there's a route in straight legs that's no longer than the walk that's
+  reported, wherever the unplaced doors really are. The same goes for a dead end.
+- A leg to or from a door with no spot is the space's diagonal, rounded up to 0.1 m. Each tile takes
+  its shortest walk, and the room's is the longest of those. That the tiles and the other legs are no
+  larger than the rules say is only tested.
 
 **Getting out** ([routing.stet](site/src/rules/routing.stet)).
 
 - A safe crowd can be sent outside, in whole people, with no door or space over its capacity.
   With every door open nobody is left behind, and whichever door is lost, at most the allowance are.
-- Neither that routing nor a drill sends more people through a space than its shorter side carries,
-  whatever its use.
+- Neither that routing nor the one on the map sends more people through a space than its shorter side
+  carries, whatever its use.
 
 **The bottleneck** ([causes.stet](site/src/rules/causes.stet)).
 
-- The cause that's named applies to each of its rooms. If it's a squeeze, those rooms are as full as
-  their ways out allow, and the doors and spaces that are named are exactly those ways.
-- Any safe crowd leaves at least as many places empty there as it's said to keep out. The one that
-  keeps out most comes first, and together they add up to all the empty places.
-- That doesn't say that mending it alone would raise the limit, since another may be just as tight.
+- Each room that isn't full is put down to a cause that does apply to it. If that's too few or too
+  narrow ways out, the rooms behind them are as full as they allow, and the doors and spaces that are
+  named are exactly those ways.
+- A cause is said to keep out the empty places in the rooms that were put down to it. Any safe crowd
+  leaves at least that many empty behind it, and the figures add up to all the empty places.
+- The cause with the largest figure is shown as the bottleneck. It isn't proved to be what sets the
+  headcount limit. A room may have several causes and is put down to only one, so mending the
+  bottleneck may let in nobody more, even where mending another cause would.
 
 **The cautions** ([cautions.stet](site/src/rules/cautions.stet),
 [close_doors.stet](site/src/rules/close_doors.stet)).
@@ -190,6 +201,7 @@ page gives an answer. The proofs end at the figures, and say nothing of how they
   coming back through that room.
 - A room that may hold 0 lists no doors. Any other lists just its ways out, as the caution has them,
   in letter order.
+- That isn't every door that the figures depend on. A corridor's exit, for one, is on no notice.
 
 **The door changes** ([advice.stet](site/src/rules/advice.stet)).
 
@@ -205,7 +217,6 @@ page gives an answer. The proofs end at the figures, and say nothing of how they
   Only an answer to "Is it one that you've already recorded?" can, or a door change that adds an
   exit. A door that's said to be the same is kept once, at the narrower width, and locked if either
   sighting was.
-- The page takes the inspector's word for that answer.
 
 **Spots** ([floor.stet](site/src/rules/floor.stet), [interview.stet](site/src/rules/interview.stet)).
 
@@ -214,8 +225,8 @@ page gives an answer. The proofs end at the figures, and say nothing of how they
   elsewhere on the map forgets just its far one.
 - A doorway that's seen twice keeps the spots of both sightings, and the earlier one's if they clash.
 
-**The search** ends, within its steps. A step is one use of the simplex method. That's a count, and
-not a time.
+**The search** for the limit ends within its 500 steps, and so do those for the door changes. That
+doesn't say how long a step takes, or that an answer is found.
 
 ## What's checked on every call
 
