@@ -76,3 +76,67 @@ crowds, and doors have no spots unless one is given.
 
 Two other known gaps did no harm. A floor that uses up the search's steps gets no limit and no
 notices, and the page says so. A name of 300 characters, from a file, takes a second sheet.
+
+## 2027-01-09, a second review, at 27be3d9
+
+The code is as it was above, so those four bugs are still open. I drove the built page in Chromium,
+and looked where that review didn't.
+
+- It left the largest crowd and the walks to the proofs. I checked about 2,600 random floors, of up
+  to 7 spaces and mostly with spots, against a separate exhaustive model: the limit, walks, dead
+  ends, both cautions and the best change's gain. None differed.
+- About 1,200 floors were each recorded in two orders. The limit was the same, and no room's share
+  moved by more than 4.
+- About 3,800 random steps went through the interview, the dialogs, the code, trials, Undo and Redo.
+  None panicked, and after each the page matched a fresh load of what it had saved.
+- I also tried touch and double taps, widths from 320 px, sorting each column, a frozen tab, a saved
+  floor that was cut short, saving and opening under odd names, printing from a phone and in dark
+  mode, and notices at the edge of each size of type. Nothing was lost.
+
+### Bugs
+
+Both are small, and change no limit.
+
+1. **A plan's caption shows the sides the wrong way round, after a name that reads right to left.**
+   - Input: a room of 16 by 6 m named "אולם", with a door at top 14. Look at "Where the doors are".
+   - Right: the name, and then "16.0 × 6.0 m", as for any other room. The length is the top wall,
+     which the spots are measured along.
+   - Seen, from left to right: "6.0 × 16.0", the name, and then "m" by itself.
+2. **The map cuts short names that would fit, if they aren't in Latin letters.**
+   - Input: three rooms named "Аудитория 1", "Аудитория 2" and "Lecture theatre 1".
+   - Right: all three in full. The first two have 11 characters, and the third has 17.
+   - Seen: the third is in full, and the first two both read "Аудитори…", with room to spare. The map
+     doesn't tell them apart.
+
+### For the owner to decide
+
+Each follows from README.md, and may be deliberate, but could hurt someone. Rooms are standing
+crowds, the code is the sample, and doors have no spots, unless it says otherwise.
+
+- **The best door change can close a room, and doesn't say so.** Five spaces are in a row: West hall
+  (16 by 12 m), a lobby (4 by 3 m), Bar (10 by 8 m), another such lobby, and East hall (16 by 12 m).
+  Each hall has an exit of 1800 mm, and each lobby one of 900 mm. The doors between them are 1800,
+  900, 900 and 900 mm, and the last is G.
+  - The rooms may hold 254, 106 and 180. The best change is "Widen door G to 1800 mm", for +180.
+  - That gives 360, 0 and 360, and Bar, with two independent routes, is posted "Not to be occupied".
+    This isn't rounding, as in bug 2 above: the largest total leaves Bar empty.
+  - The second change, a new exit from West hall, also gains 180, and lets Bar hold 159.
+- **Two exits side by side in a corridor get no caution, and cancel its dead end.** A hall of 12 by
+  10 m opens at top 1 into a corridor of 30 by 1.5 m, at left 0.75. All doors are 1200 mm.
+  - With one exit, at right 0.75, the dead end is 44.9 m and the hall may hold 0. With another at
+    top 29, which is 1.3 m from the first, it may hold 60, who still walk 44.0 m with no choice.
+  - Give the hall two doors instead, at top 1 and 11, into the corridor's bottom 1 and 11. It may
+    hold 240, with "There are enough ways out for every room to be full". One fire takes both exits.
+- **A file's code comes in unannounced, and stays for later floors.** With the sample code open, open
+  a file whose code has 2.5 mm of door per person, and then the village hall. Its limit is 520, not
+  340, and Main hall's notice reads 480, not 315. Nothing says that the code has changed. Its figures
+  are only under "Sample code" and on the printed report, and no notice has them.
+- **A corridor counts however narrow it is.** A hall of 12 by 10 m has an exit, and a second by a
+  corridor of 6 by 0.5 m. All doors are 900 mm. It has two routes and may hold 100, with no caution.
+  With a corridor 3 m wide but a door of 740 mm into it, it has one route, and may hold 60.
+- **At the limit, the drill can leave people behind in a room that holds more than the allowance.**
+  Set the door width per person to 10 mm. Hall, of 12 by 10 m, has two doors of 900 mm into Side
+  room, which has tables, is 8 by 6 m, and has two exits of 750 mm. They may hold 75 and 17. Lose
+  exit C, and the map has Hall with "17 left behind", though the code editor says "Any larger
+  crowd has to get out whichever door is lost". It happened on about 1 random floor in 100, but only
+  once with the sample code.
