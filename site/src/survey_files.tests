@@ -1,4 +1,6 @@
 import test_tabs { BrowserTab, css, open_tab }
+import ./rules/code { Code }
+import ./rules/samples { Sample }
 import ./steps { advice, carry_out, limit, open_example, walks }
 
 with test_tabs
@@ -114,4 +116,53 @@ test "whatever replaces the survey, it asks just when the floor or the code woul
   has_lost_code = has_own_code and tab.value("Door width per person (mm)") != "8.0"
   expect warning.contains("one floor at a time") == has_own_floor
   expect warning.contains("its own code") == has_lost_code
+}
+
+const differs = "The code differs from the sample"
+
+fn open_the_cellar(tab: BrowserTab, code: Code) {
+  saved = json.encode(Survey(Sample.cellar.title, Sample.cellar.floor(), code))
+  tab.add_file("club.json", "application/json", saved.bytes)
+  tab.type(css("input[type=file]"), "club.json")
+}
+
+// What the open question says of each figure. Only those sentences have a colon.
+fn figures_asked_about(tab: BrowserTab) -> List<Text> {
+  question = tab.texts(css("dialog p")).join(" ")
+  question.split_text(". ")
+    .list()
+    .filter(sentence => sentence.has(':'))
+    .map(sentence => "{sentence}")
+}
+
+test "it asks before a file replaces the sample code, and then says that the code differs" {
+  tab = open_tab("/")
+  open_the_cellar(tab, Code { door_width_each: 2.5 })
+  expect figures_asked_about(tab) == ["Door width per person: 5.0 mm now, 2.5 mm in the file"]
+  tab.click("Cancel")
+  expect limit(tab) == "340" and tab.is_disabled("Undo") and not tab.is_visible(differs)
+
+  open_the_cellar(tab, Code { door_width_each: 2.5 })
+  tab.click("Replace")
+  open_example(tab, "Alder Green Village Hall")
+  expect limit(tab) == "520" and tab.has_text(css(".limit"), differs)
+  tab.click("Door notices")
+  expect tab.has_text(css(".notices > header"), differs)
+  expect tab.texts(css(".notice")).map(sheet => sheet.contains("differs")) == [false, false, false]
+
+  tab.click("Sample code")
+  tab.click("Restore the sample figures")
+  expect not tab.screen().contains(differs)
+  tab.click("Back to the report")
+  expect limit(tab) == "340" and not tab.screen().contains(differs)
+}
+
+test "a file with the sample's figures is asked about only once the code has been edited" {
+  tab = open_tab("/")
+  tab.add_file("old.json", "application/json", each(old_cellar, cellar_2))
+  tab.type(css("input[type=file]"), "old.json")
+  expect tab.count(css("dialog")) == 0 and limit(tab) == "60"
+  edit_the_code(tab)
+  tab.type(css("input[type=file]"), "old.json")
+  expect figures_asked_about(tab) == ["Door width per person: 8.0 mm now, 5.0 mm in the file"]
 }
