@@ -20,6 +20,8 @@ action with_floor(title: Text, floor: Floor) {
 }
 
 pub fn may_replace(next_code: Code) -> Bool {
+  claim if result and next_code != old inspection.code { dialog.confirm returned true }
+
   var losses = List<Text>()
   if not inspection.is_sample and not inspection.floor.spaces.is_empty() {
     losses.push("This browser keeps one floor at a time.")

@@ -1,7 +1,8 @@
-import test_tabs { BrowserTab, css, open_tab }
+import test_tabs { BrowserTab, css, open_tab, wait }
 import ./rules/code { Code }
+import ./rules/helpers { hall_of }
 import ./rules/samples { Sample }
-import ./steps { advice, carry_out, limit, open_example, walks }
+import ./steps { advice, carry_out, limit, open_example, tab_showing, walks }
 
 with test_tabs
 
@@ -165,4 +166,67 @@ test "a file with the sample's figures is asked about only once the code has bee
   edit_the_code(tab)
   tab.type(css("input[type=file]"), "old.json")
   expect figures_asked_about(tab) == ["Door width per person: 8.0 mm now, 5.0 mm in the file"]
+}
+
+// The editor's rows, such as ("Longest dead end", "18.0 m"). It has to be on the screen.
+fn figures_in_the_editor(tab: BrowserTab) -> List<(Text, Text)> {
+  tab.texts(css(".figure-row > span")).map(label => {
+    (name, unit) = label.cut_text(" (")
+    ("{name}", "{tab.value(label)} {(unit else panic("it has a unit")).replace(")", "")}")
+  })
+}
+
+// Says yes to each question. A figure may change only if the last one gave it, with both values.
+fn expect_only_agreed_changes(tab: BrowserTab, open_the_file: fn()) {
+  var before = figures_in_the_editor(tab), asked = List<Text>()
+  open_the_file()
+  while tab.count(css("dialog")) > 0 {
+    (before, asked) = (figures_in_the_editor(tab), figures_asked_about(tab))
+    wait(1s)
+    tab.click("Replace")
+  }
+
+  var changed = List<Text>()
+  for row, (name, figure) in figures_in_the_editor(tab) {
+    was = before[row].1
+    if figure != was { changed.push("{name}: {was} now, {figure} in the file") }
+  }
+
+  expect asked.size == changed.size
+  for row, change in changed { expect asked[row].ends_with(change) }
+}
+
+test "a file changes no figure unless that was agreed to, whatever another tab does meanwhile" {
+  set_time_limit(120s)
+  (sample, edited) = (Code {}, Code { corridor_width_each: 5.05, storage_area: 9 })
+  (open_code, brought) = (each(sample, edited), each(sample, edited))
+  meanwhile: Code? = each(none, sample, Code { longest_walk: 30 })
+
+  // The floor is the inspector's own, so there's a question even if the codes are the same.
+  floor = hall_of(:tables, 6, 5, 900, [])
+  tab = tab_showing(floor, code: open_code)
+  tab.click("Sample code")
+  expect_only_agreed_changes(tab, () => {
+    open_the_cellar(tab, brought)
+    if meanwhile is some(code) {
+      tab.store(:local, "survey", json.encode(Survey("Stored", copy floor, code)))
+    }
+  })
+
+  expect tab.is_visible(Sample.cellar.title) and tab.is_visible(differs) == (brought != sample)
+}
+
+test "any one figure of the editor's is enough to be asked about" {
+  set_time_limit(120s)
+  (tab, office) = (open_tab("/"), open_tab("/", browser: "office"))
+  for one in [tab, office] { one.click("Sample code") }
+  for row, label in office.texts(css(".figure-row > span")) {
+    office.type(label, if label.starts_with("Narrowest") { "800" } else { "7" })
+    office.press("enter")
+    office.click("Save to a file")
+    tab.add_file("{row}.json", "application/json", office.downloads()[row].body)
+    expect_only_agreed_changes(tab, () => tab.type(css("input[type=file]"), "{row}.json"))
+    expect figures_in_the_editor(tab) == figures_in_the_editor(office) and tab.is_visible(differs)
+    for one in [tab, office] { one.click("Undo") }
+  }
 }
