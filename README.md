@@ -94,7 +94,11 @@ The brief leaves some things open, and they were decided like this.
   run out, the page says so, and gives no limit or no door changes. With no limit, the map says that
   none was found, and shows every room empty.
 - A file brings its own code, and a new floor or an example keeps the one that's open. The page asks
-  before it replaces a floor or a code that isn't the sample.
+  before it replaces a floor that isn't an example, and before it opens a file whose code differs
+  from the open one. It then gives each figure that differs, with both values. If another tab changes
+  the code meanwhile, the file is weighed against that one, and it may ask again.
+- While the code isn't the sample, "The code differs from the sample" is shown with the limit, in
+  print too, and above the notices, but not on their sheets.
 - On a phone the map opens large enough to read, and is dragged to see the rest.
 - Printing resets the map to the whole floor, at the limit, with no door lost. The floor's name heads
   the first sheet. No row is split across sheets, and no figure is parted from its unit.
@@ -120,6 +124,7 @@ These must always hold.
 - A floor with no spots, however old its file, gets the figures that it did before there were spots.
 - The notices' figures add up to the floor's headcount limit.
 - Every door on a notice is usable, and reaches the outside without coming back through that room.
+- A file never changes the code unless the inspector agrees to it.
 
 ## What's proved
 
@@ -224,6 +229,10 @@ that's counted below may be of any length.
   refused. A resize forgets just those that are then beyond their walls, and pointing a door
   elsewhere on the map forgets just its far one.
 - A doorway that's seen twice keeps the spots of both sightings, and the earlier one's if they clash.
+
+**A file's code** ([starting_over.stet](site/src/starting_over.stet)). The check that's made before
+a survey is replaced passes a different code only after a yes. That opening a file heeds it, and what
+the question says, are only tested.
 
 **The search** for the limit ends within its 500 steps, and so do those for the door changes. That
 doesn't say how long a step takes, or that an answer is found.

@@ -23,6 +23,9 @@ html, body { background: var(--paper); }
 
 .page > .alert { margin-bottom: 0.75rem; }
 
+/* A question gives each of its points on a line of its own. */
+dialog p { white-space: pre-line; }
+
 .page > main {
   display: grid;
   grid-template-columns: 23rem minmax(0, 1fr);

@@ -89,7 +89,7 @@ pub view CodeEditor() {
         </Row>
       }
     </fieldset>
-    <button disabled={code == Code {}} on.click={amend(it => it = Code {})}>
+    <button disabled={inspection.has_sample_code} on.click={amend(it => it = Code {})}>
       "Restore the sample figures"
     </button>
   </div>

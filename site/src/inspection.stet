@@ -44,6 +44,7 @@ pub live suggestions: List<Suggestion>? = advice.suggestions(@shown_floor, @code
 pub live is_settled = @settled is not none
 pub live findings: Findings = @settled else Findings.with_nobody(@shown_floor, @code)
 pub live is_sample = Sample.all.any(sample => sample.floor() == @floor)
+pub live has_sample_code = @code == Code {}
 pub live was_unreadable = @store.is_unreadable
 pub live can_undo = @trial is not none or @history.can_undo()
 pub live can_redo = @history.can_redo()

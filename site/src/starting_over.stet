@@ -1,6 +1,7 @@
-// Replaces the survey that's open, asking first if that would lose someone's work.
+// Replaces the survey that's open, asking first if that would lose someone's work or change the code.
 import widgets/dialog
 import ./inspection
+import ./report/wording
 import ./rules/code { Code }
 import ./rules/floor { Floor }
 import ./rules/samples { Sample }
@@ -21,20 +22,22 @@ action with_floor(title: Text, floor: Floor) {
 
 pub fn may_replace(next_code: Code) -> Bool {
   claim if result and next_code != old inspection.code { dialog.confirm returned true }
+  claim result or dialog.confirm returned false
 
   var losses = List<Text>()
   if not inspection.is_sample and not inspection.floor.spaces.is_empty() {
     losses.push("This browser keeps one floor at a time.")
   }
 
-  if inspection.code != Code {} and inspection.code != next_code {
+  if inspection.code != next_code {
     losses.push("The file brings its own code, in place of the one that you have now.")
+    losses.append(wording.figures_that_differ(inspection.code, next_code))
   }
 
   if losses.is_empty() { return true }
   await dialog.confirm(
     "Replace “{inspection.current.title}”?",
-    detail: "{losses.join(" ")} Undo can bring it back until you close the page.",
+    detail: "{losses.join("\n")}\nUndo can bring it back until you close the page.",
     accept: "Replace",
   )
 }

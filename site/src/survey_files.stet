@@ -23,7 +23,12 @@ pub action open(file: File) {
     return
   }
 
-  if await starting_over.may_replace(opened.code) {
-    inspection.change(survey => survey = copy opened)
+  // If another tab changes the code while the question is open, it has to be asked again.
+  loop {
+    asked_about = copy inspection.code
+    if not await starting_over.may_replace(opened.code) { return }
+    if inspection.code == asked_about { break }
   }
+
+  inspection.change(survey => survey = copy opened)
 }

@@ -1,6 +1,7 @@
 // The door notices, which are shown in place of the report.
 import icons { Icon }
 import ../inspection
+import ../report/wording
 import ../rules/notices { Notice }
 import ./sheet { NoticeSheet }
 
@@ -46,6 +47,7 @@ pub view Notices() {
       <button class="primary" on.click={Window.print()}>
         <Icon name={icons.printer}/>"Print the notices"
       </button>
+      if not inspection.has_sample_code { <p class="alert warning">{wording.code_differs}</p> }
       if inspection.trial is not none {
         <p class="alert warning">
           "These are for the floor as found. They leave out the changes that are only being tried."

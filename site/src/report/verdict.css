@@ -49,6 +49,7 @@ p { font-size: 0.9rem; line-height: 1.4; }
 .limit h2 { color: inherit; }
 .figure { font-size: 3.6rem; font-weight: 800; line-height: 1.05; letter-spacing: -0.03em; white-space: nowrap; }
 .basis { font-size: 0.85rem; }
+.own-code { font-size: 0.85rem; font-weight: 700; }
 
 .bottleneck h2, .cautions h2 { color: var(--warning); }
 .bottleneck.is-clear h2, .changes h2 { color: var(--primary-text); }

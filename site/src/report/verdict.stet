@@ -81,6 +81,7 @@ view Limit() {
     </h2>
     <p class="figure">{@limit.with_commas()}</p>
     <p class="basis">"The floor area has room for {@full_house.with_commas()}"</p>
+    if not inspection.has_sample_code { <p class="own-code">{wording.code_differs}</p> }
   </article>
 }
 

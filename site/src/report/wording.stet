@@ -10,6 +10,8 @@ import ../rules/spots { Spot }
 
 pub const made_up_warning = "The sample code is made up. This page is no substitute for a real fire code or a fire risk assessment."
 
+pub const code_differs = "The code differs from the sample"
+
 pub fn people(count: Int) -> Text { "{count.with_commas()} {person_or_people(count)}" }
 
 pub fn person_or_people(count: Int) -> Str {
@@ -182,4 +184,34 @@ pub fn code_summary(code: Code) -> Text {
     + "A door counts from {code.narrowest_door} mm, and {people(code.single_exit_allowance)} may depend on one. "
     + "Walks may be {code.longest_walk} m, and dead ends {code.longest_dead_end} m. "
     + "Floor area per person: {listed(areas)}."
+}
+
+pub fn figures_that_differ(open: Code, in_file: Code) -> List<Text> {
+  var sentences = List<Text>()
+  theirs = named_figures(in_file)
+  for row, (name, now) in named_figures(open) {
+    if theirs[row].1 != now {
+      sentences.push("{name}: {now} now, {theirs[row].1} in the file.")
+    }
+  }
+
+  sentences
+}
+
+// They have the editor's names and order.
+fn named_figures(code: Code) -> List<(Text, Text)> {
+  var figures: List<(Text, Text)> = [
+    ("Door width per person", "{decimals(code.door_width_each)} mm"),
+    ("Corridor width per person", "{decimals(code.corridor_width_each)} mm"),
+    ("Narrowest door that counts", "{code.narrowest_door} mm"),
+    ("May depend on one doorway", people(code.single_exit_allowance)),
+    ("Longest walk to an exit", "{code.longest_walk} m"),
+    ("Longest dead end", "{code.longest_dead_end} m"),
+  ]
+  for use in Use.all {
+    area = code.area_each(use) else continue
+    figures.push(("Floor area per person, {use.label}", "{area} m²"))
+  }
+
+  figures
 }
