@@ -97,6 +97,47 @@ test "a room that may hold 0 has no figure and no doors" {
     == ["Hall", "Maximum 60 people", "Door A, to the outside"]
 }
 
+fn further_on(tab: BrowserTab) -> List<Text> { tab.texts(css(".notice .further-on")) }
+
+fn toggle_lock(tab: BrowserTab, door: Str) {
+  tab.click("Back to the report")
+  tab.click("Edit door {door}")
+  tab.click("Locked or blocked")
+  tab.click("Save")
+  tab.click("Door notices")
+}
+
+test "a notice gives the doors that are further on, on every route to the outside" {
+  tab = open_tab("/")
+  tab.click("Door notices")
+  from_the_passage = "Further on: doors A, B, C, D and H"
+  expect further_on(tab) == ["Further on: doors B and H", from_the_passage, from_the_passage]
+  toggle_lock(tab, "G")
+  expect further_on(tab) == [
+    "Further on: doors B, F, G and H",
+    "Further on: doors A, B, C, D, F, G and H",
+    from_the_passage,
+  ]
+  tab.click("Undo")
+  open_example(tab, "Chapel Street Studios")
+  expect further_on(tab) == List.filled(2, "Further on: doors C and G")
+}
+
+test "the exit of a store with no notice is on the hall's, and with none further on there's no line" {
+  tab = tab_showing(
+    floor_of(
+      [(:standing, 12, 10), (:storage, 3, 2)],
+      [(0, :outside, 900), (0, :space(1), 900), (1, :outside, 900)],
+    )
+  )
+  expect after_showing(tab)
+    == ["Space 0", "Maximum 180 people", "Door A, to the outside", "Door B, to Space 1"]
+  expect further_on(tab) == ["Further on: door C"]
+  toggle_lock(tab, "C")
+  expect posted(tab) == ["Space 0", "Maximum 60 people", "Door A, to the outside"]
+  expect not tab.screen().contains("Further on")
+}
+
 test "locked exits are left out" {
   exits = ["A", "B", "C", "D", "E", "F"].map(letter => "Door {letter}, to the outside")
   expect after_showing(tab_showing(sports_hall())) == ["Hall", "Maximum 1,760 people"] + exits
