@@ -5,10 +5,13 @@ import ./fidelity { is_usable }
 import ./findings { Findings }
 import ./floor { Door, Floor }
 import ./network { Network }
+import ./route_doors { is_on_a_route }
 import ./safety { is_safe }
 
 // A room that may hold nobody lists no doors.
 pub data Notice { room: Int, allowed: Int, ways_out: List<Door> }
+
+fn Notice.names(self, door: Door) -> Bool { @ways_out.has(door) }
 
 // The doors are just the room's ways out, as the caution about close doors has them, in letter
 // order.
@@ -68,6 +71,20 @@ fn doors_out(floor: Floor, network: Network, room: Int) -> List<Door> {
 pub proof fn the_figures_add_up_to_the_limit(floor: Floor, code: Code) {
   claim if Findings.of(floor, code) returns findings {
     of_floor(floor, findings).sum(notice => notice.allowed) == findings.limit
+  }
+}
+
+pub proof fn no_door_of_a_route_is_left_off(floor: Floor, code: Code) {
+  claim if Findings.of(floor, code) returns findings {
+    every room in 0..floor.spaces.size {
+      if findings.allowed[room] > 0 {
+        any notice in of_floor(floor, findings) {
+          notice.room == room and every index, door in floor.doors {
+            if is_on_a_route(Network.of(floor, code), room, index) { notice.names(door) }
+          }
+        }
+      }
+    }
   }
 }
 

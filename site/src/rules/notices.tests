@@ -76,3 +76,15 @@ test "the notices are those of a slow model, and nobody is told to stay with no 
   expect notices == expected and notices.sum(notice => notice.allowed) == findings.limit
   expect notices.all(notice => notice.ways_out.is_empty() == (notice.allowed == 0))
 }
+
+test "locking every door that's on no notice leaves the limit as it was" (sketch: Sketch) {
+  var floor = sketch.floor()
+  notices = notices_of(floor)
+  for index, door in copy floor.doors {
+    if not notices.any(notice => notice.names(door)) {
+      floor.set_door(index, Door { ..door, is_locked: true })
+    }
+  }
+
+  expect Findings.of(floor, Code {}).limit == notices.sum(notice => notice.allowed)
+}
