@@ -105,6 +105,9 @@ The brief leaves some things open, and they were decided like this.
 - Each room whose area has room for anyone gets a door notice, in the order recorded. It has the
   floor's name and the room's, what the room may hold, its ways out in letter order, and the warning
   that the code is made up. A room that may hold 0 reads "Not to be occupied", and lists no doors.
+- Under its ways out, a notice has a line such as "Further on: doors B and H". That gives, in letter
+  order, every other door on any route of usable doors from the room to the outside that enters no
+  space twice. It's left out if there's none.
 - The notices are shown in place of the report, and follow the floor and the code. Printing then
   gives only them, from any button or the browser's menu, one to an A4 sheet, in black on white. A
   long list of doors gets smaller type. Showing them saves nothing, and is no step for Undo.
@@ -124,6 +127,7 @@ These must always hold.
 - A floor with no spots, however old its file, gets the figures that it did before there were spots.
 - The notices' figures add up to the floor's headcount limit.
 - Every door on a notice is usable, and reaches the outside without coming back through that room.
+- A room that may hold anyone has every door of its routes to the outside on its notice.
 - A file never changes the code unless the inspector agrees to it.
 
 ## What's proved
@@ -198,15 +202,17 @@ that's counted below may be of any length.
 - It gets one about close doors just when the rule above says so, and the figure is the longest leg
   between two of its ways out.
 
-**The door notices** ([notices.stet](site/src/rules/notices.stet)).
+**The door notices** ([notices.stet](site/src/rules/notices.stet),
+[route_doors.stet](site/src/rules/route_doors.stet)).
 
 - There's one for each space whose area has room for anyone, in the order recorded, with what it may
   hold. The figures add up to the headcount limit.
-- Every door on one is usable, and begins a route of usable doors that reaches the outside without
+- Each way out on one is usable, and begins a route of usable doors that reaches the outside without
   coming back through that room.
 - A room that may hold 0 lists no doors. Any other lists just its ways out, as the caution has them,
   in letter order.
-- That isn't every door that the figures depend on. A corridor's exit, for one, is on no notice.
+- Its doors further on are just the others on its routes to the outside, in letter order. A route has
+  only usable doors, and enters no space twice, so it never comes back through the room.
 
 **The door changes** ([advice.stet](site/src/rules/advice.stet)).
 
@@ -263,7 +269,7 @@ leave as few behind as any routing could.
 - That a tried change is never saved or shown as found, on a notice or elsewhere. The compiler checks
   only that "Try it" itself stores nothing.
 - When there are notices, that a room which may hold anyone has a door on its notice, and that no
-  door is listed twice.
+  door is listed twice. That locking every door that's on no notice leaves the limit as it was.
 - All that's worded and drawn, how a typed figure is read, and saving, files and Undo. That includes
   opening what an earlier version saved.
 - The printed report: what's on it, and that it fits the width of A4. Where the sheets break has no

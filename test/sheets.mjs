@@ -123,6 +123,14 @@ try {
     [{ from: 1, to: "outside" }, ...times(25, () => ({ from: 0, to: { space: 1 } }))],
   );
   await expectNotices("largest", 12);
+
+  // The first room has 5 ways out, into the second, whose 21 exits are further on.
+  await open(
+    "M".repeat(60),
+    times(2, (index) => room("W".repeat(39) + index, 5, 4)),
+    times(26, (index) => (index < 5 ? { from: 0, to: { space: 1 } } : { from: 1, to: "outside" })),
+  );
+  await expectNotices("21 further on", 2);
 } finally {
   server.close();
   server.closeAllConnections();

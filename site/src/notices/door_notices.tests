@@ -33,7 +33,7 @@ test "each room's notice is shown in place of the report, and that saves nothing
   report = tab.screen()
   expect after_showing(tab) == village_hall and tab.is_focused(css(".notices h2"))
   expect tab.texts(css(".notice"))[2]
-    == "Alder Green Village Hall Kitchen Maximum 2 people Keep unlocked and clear: Door F, to Side passage The sample code is made up. This page is no substitute for a real fire code or a fire risk assessment."
+    == "Alder Green Village Hall Kitchen Maximum 2 people Keep unlocked and clear: Door F, to Side passage Further on: doors A, B, C, D and H The sample code is made up. This page is no substitute for a real fire code or a fire risk assessment."
   expect not tab.is_visible(css(".verdict, .map, .schedule"))
   tab.click("Back to the report")
   expect tab.screen() == report and has_only_the_report(tab) and tab.is_focused("Door notices")

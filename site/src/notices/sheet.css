@@ -24,6 +24,7 @@ h3 { font-size: 1.75rem; font-weight: 800; }
 .ways-out { padding-top: 0.75rem; border-top: 2px solid; text-align: start; }
 h4 { padding-bottom: 0.25em; font-size: 1.1rem; font-weight: 800; }
 ul { padding: 0; list-style: none; }
+.further-on { font-weight: 700; text-align: start; }
 
 .notice > small { margin-top: auto; font-size: 0.75rem; }
 
@@ -41,5 +42,6 @@ ul { padding: 0; list-style: none; }
   .in-two_columns { columns: 2; column-gap: 4mm; font-size: 14pt; }
   .in-medium { font-size: 14pt; }
   .in-small { font-size: 9pt; }
+  .further-on { font-size: 14pt; }
   .notice > small { font-size: 9pt; }
 }

@@ -24,6 +24,9 @@ pub view NoticeSheet(notice: Notice, floor: Floor, title: Str) {
     } else {
       <Maximum allowed={notice.allowed}/>
       <WaysOut lines={notice.ways_out.map(door => wording.way_out(door, notice.room, floor))}/>
+      if not notice.further_on.is_empty() {
+        <p class="further-on">{wording.further_on(notice.further_on)}</p>
+      }
     }
     <small>{wording.made_up_warning}</small>
   </article>

@@ -49,13 +49,13 @@ test "the figure's type is over 4 cm high" {
   expect tab.bounding_boxes(css(".maximum strong")).count(box => box.height > 160.0) == 3
 }
 
-// The room's ways out all lead to one corridor, which has an exit.
+// The room's ways out all lead to one corridor, and all of the floor's other doors are its exits.
 fn tab_with_ways_out(doors: Int, corridor_name: Text) -> BrowserTab {
   var floor = Floor()
   room = floor.add_space(Space { name: "W".repeat(40), use: :standing, length: 5, width: 4 })
   corridor = floor.add_space(Space { name: corridor_name, use: :corridor, length: 3, width: 2 })
   for _ in 0..doors { floor.add_door(room, :space(corridor), 900) }
-  floor.add_door(corridor, :outside, 900)
+  while floor.can_add_door() { floor.add_door(corridor, :outside, 900) }
   tab = open_tab("/")
   tab.store(:local, "survey", json.encode(Survey("W".repeat(60), floor, Code {})))
   tab.click("Door notices")
@@ -70,7 +70,8 @@ test "a notice fits its sheet and a phone, with the longest names and the widest
   tab.resize(390, 800)
   expect not tab.overflows_horizontally(css("html, .notice"))
   print(tab)
-  expect tab.texts(css(".notice li")).size == doors and fits_a_sheet(tab)
+  expect tab.texts(css(".notice li")).size == doors and tab.has_text(css(".further-on"), "Z")
+  expect fits_a_sheet(tab)
 }
 
 test "so does the largest figure, with 26 exits" {

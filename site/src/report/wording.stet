@@ -60,6 +60,10 @@ pub fn way_out(door: Door, room: Int, floor: Floor) -> Text {
   "Door {door.name()}, to {beyond}"
 }
 
+pub fn further_on(doors: [Door]) -> Text {
+  "Further on: {if doors.size == 1 { "door" } else { "doors" }} {listed(doors.map(door => door.name()))}"
+}
+
 pub fn lost_spots(doors: [Door], space: Space) -> Text {
   names = listed(doors.map(door => door.name()))
   if doors.size == 1 {

@@ -1,4 +1,4 @@
-// What's posted at each room's door: how many it may hold, and its ways out.
+// What's posted at each room's door: how many it may hold, its ways out, and the doors beyond them.
 import ./close_doors { can_avoid, is_way_out_of }
 import ./code { Code }
 import ./fidelity { is_usable }
@@ -9,9 +9,9 @@ import ./route_doors { is_on_a_route }
 import ./safety { is_safe }
 
 // A room that may hold nobody lists no doors.
-pub data Notice { room: Int, allowed: Int, ways_out: List<Door> }
+pub data Notice { room: Int, allowed: Int, ways_out: List<Door>, further_on: List<Door> }
 
-fn Notice.names(self, door: Door) -> Bool { @ways_out.has(door) }
+fn Notice.names(self, door: Door) -> Bool { @ways_out.has(door) or @further_on.has(door) }
 
 // The doors are just the room's ways out, as the caution about close doors has them, in letter
 // order.
@@ -20,15 +20,36 @@ spec fn are_the_ways_out(floor: Floor, network: Network, room: Int, doors: [Door
     doors.has(door) == any index, link in network.links {
       floor.doors.get(index) == door and is_way_out_of(network, room, link)
     }
-  }) and every at in 1..doors.size { doors[at - 1].letter <= doors[at].letter }
+  }) and is_in_letter_order(doors)
+}
+
+// Those further on are just the other doors of the room's routes, in letter order.
+spec fn are_further_on(
+  floor: Floor,
+  network: Network,
+  room: Int,
+  ways_out: [Door],
+  doors: [Door],
+) -> Bool {
+  (every door: Door {
+    doors.has(door)
+      == (not ways_out.has(door) and any index in 0..floor.doors.size {
+        floor.doors[index] == door and is_on_a_route(network, room, index)
+      })
+  }) and is_in_letter_order(doors)
+}
+
+spec fn is_in_letter_order(doors: [Door]) -> Bool {
+  every at in 1..doors.size { doors[at - 1].letter <= doors[at].letter }
 }
 
 spec fn is_true_of(notice: Notice, floor: Floor, findings: Findings) -> Bool {
   findings.allowed.get(notice.room) == notice.allowed
     and if notice.allowed == 0 {
-      notice.ways_out.is_empty()
+      notice.ways_out.is_empty() and notice.further_on.is_empty()
     } else {
       are_the_ways_out(floor, findings.network, notice.room, notice.ways_out)
+        and are_further_on(floor, findings.network, notice.room, notice.ways_out, notice.further_on)
     }
 }
 
@@ -47,8 +68,13 @@ pub fn of_floor(floor: Floor, findings: Findings) -> List<Notice> {
   for room, allowed in findings.allowed {
     // A corridor has room for nobody.
     if findings.network.places[room].load == 0 { continue }
-    ways_out: List<Door> = if allowed == 0 { [] } else { doors_out(floor, findings.network, room) }
-    notices.push(Notice { room, allowed, ways_out })
+    var notice = Notice { room, allowed, ways_out: [], further_on: [] }
+    if allowed != 0 {
+      notice.ways_out = doors_out(floor, findings.network, room)
+      notice.further_on = doors_further_on(floor, findings.network, room, notice.ways_out)
+    }
+
+    notices.push(notice)
   }
 
   notices
@@ -63,6 +89,19 @@ fn doors_out(floor: Floor, network: Network, room: Int) -> List<Door> {
   var doors = List<Door>()
   for index, link in network.links {
     if link.beyond(room) is some(next) and is_clear[next] { doors.push(floor.doors[index]) }
+  }
+
+  doors.sorted_by(door => door.letter)
+}
+
+fn doors_further_on(floor: Floor, network: Network, room: Int, ways_out: [Door]) -> List<Door> {
+  proved require 0 <= room < network.places.size and network.links.size == floor.doors.size
+  claim are_further_on(floor, network, room, ways_out, result)
+
+  is_taken = route_doors.of_room(network, room)
+  var doors = List<Door>()
+  for index, door in floor.doors {
+    if is_taken[index] and not ways_out.has(door) { doors.push(door) }
   }
 
   doors.sorted_by(door => door.letter)

@@ -26,6 +26,19 @@ test "the doors are in letter order, even when a letter has been used again" {
   expect floor.doors[2].name() == "A" and in_brief(floor) == ["Space 0: 40 [ABC]"]
 }
 
+test "so are those further on, which leave out a loop that comes back to the same corridor" {
+  var floor = floor_of(
+    [(:standing, 5, 4), (:corridor, 3, 2), (:corridor, 3, 2)],
+    [
+      (1, :outside, 900), (0, :space(1), 900), (1, :outside, 900), (1, :space(2), 900),
+      (2, :space(1), 900),
+    ],
+  )
+  floor.remove_door(0)
+  floor.add_door(1, :outside, 900)
+  expect notices_of(floor)[0].further_on.map(door => door.name()) == ["A", "C"]
+}
+
 test "two doors into a room that has no other are no way out" {
   floor = floor_of(
     [(:standing, 5, 4), (:workplace, 3, 2)],
@@ -48,14 +61,20 @@ fn through(door: Door, space: Int) -> Beyond? {
   if door.to == :space(space) { Beyond.space(door.from) } else { none }
 }
 
-// It tries every route that enters no space twice.
-fn leads_out(floor: Floor, door: Door, from: Int, visited: List<Int>) -> Bool {
-  match through(door, from) {
-    some(:outside) => true
-    some(:space(next)) if not visited.has(next) =>
-      floor.doors.any(onward => leads_out(floor, onward, next, visited + [next]))
-    else => false
+// Every route from this space to the outside that enters no space twice.
+fn routes_from(floor: Floor, space: Int, visited: List<Int>) -> List<List<Door>> {
+  var routes = List<List<Door>>()
+  for door in floor.doors {
+    match through(door, space) {
+      some(:outside) => routes.push([door])
+      some(:space(next)) if not visited.has(next) => {
+        for rest in routes_from(floor, next, visited + [next]) { routes.push([door] + rest) }
+      }
+      else => {}
+    }
   }
+
+  routes
 }
 
 test "the notices are those of a slow model, and nobody is told to stay with no way out" (
@@ -68,8 +87,10 @@ test "the notices are those of a slow model, and nobody is told to stay with no 
     each_needs = Code {}.area_each(space.use) else continue
     if space.length.units * space.width.units < each_needs.units * 100 { continue }
     allowed = findings.allowed[room]
-    ways_out = floor.doors.filter(door => allowed > 0 and leads_out(floor, door, room, [room]))
-    expected.push(Notice { room, allowed, ways_out })
+    routes = routes_from(floor, room, [room]).filter(_ => allowed > 0)
+    ways_out = floor.doors.filter(door => routes.any(route => route[0] == door))
+    further_on = floor.doors.filter(door => routes.any(route => route[1..].has(door)))
+    expected.push(Notice { room, allowed, ways_out, further_on })
   }
 
   notices = of_floor(floor, findings)
