@@ -62,6 +62,45 @@ test "rooms that share a corridor share its capacity" {
   ]
 }
 
+fn rows(tab: BrowserTab) -> List<Text> {
+  tab.texts(css(".rooms tbody :is(strong, td:last-child > span)"))
+}
+
+test "the bottleneck counts the empty places of a room whose row has a tighter cause" {
+  tab = open_tab("/")
+  open_example(tab, "Chapel Street Studios")
+  tab.click("Edit door D")
+  tab.click("Locked or blocked")
+  tab.click("Save")
+  expect limit(tab) == "240"
+    and bottleneck(tab) == [
+      "The width of Long corridor",
+      "Everyone in Large studio and Small studio has to get out by Long corridor (240 people).",
+      "That keeps out 84 people.",
+    ]
+  expect rows(tab) == ["180", "The width of Long corridor", "60", "Only one way out, by door E"]
+  expect tab.texts(css(".space.pinch .name")) == ["Long corridor"]
+  expect tab.has_text(css(".rooms"), "Every route from Small studio goes that way")
+
+  tab.click("Edit Long corridor")
+  tab.type("Width (m)", "1.5")
+  tab.click("Save")
+  expect limit(tab) == "276" and bottleneck(tab)[0] == "Only one way out, by door E"
+  expect bottleneck(tab)[2] == "That keeps out 48 people."
+}
+
+test "it mentions the rest when some empty places aren't behind the bottleneck" {
+  tab = tab_showing(
+    floor_of(
+      [(:standing, 12, 10), (:standing, 8, 6), (:corridor, 6, 4)],
+      [(0, :space(2), 900), (1, :space(2), 900), (2, :outside, 1800), (2, :outside, 1800)],
+    )
+  )
+  expect limit(tab) == "120" and bottleneck(tab)[0] == "Only one way out, by door A"
+  expect bottleneck(tab)[2]
+    == "That keeps out 180 people. The rooms below show what keeps out the rest."
+}
+
 test "a store limits those who pass through it, as a corridor does" {
   tab = tab_showing(hall_and_passage(:storage, 0.9))
   expect limit(tab) == "180" and tab.texts(css(".space.pinch .name")) == ["Passage"]
