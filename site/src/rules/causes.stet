@@ -14,20 +14,28 @@ pub spec fn empty_places(network: Network, people: [Int], space: Int) -> Int {
   (network.places.get(space)?.load else 0) - (people.get(space) else 0)
 }
 
-// Its rooms are short of their loads by the number that it keeps out, and its cause applies to
-// each.
+// Its rooms are short of their loads, and its cause applies to each. It keeps out all the empty
+// places that count toward it, whatever the causes of the rooms that they're in.
 pub spec fn is_bottleneck(network: Network, allowed: [Int], bottleneck: Bottleneck) -> Bool {
   rooms = bottleneck.rooms
   not rooms.is_empty()
     and (every later in 0..rooms.size {
       every earlier in 0..later { rooms[earlier] < rooms[later] }
     })
-    and bottleneck.kept_out == rooms.sum(room => empty_places(network, allowed, room))
+    and bottleneck.kept_out == places_kept_empty(network, allowed, bottleneck)
     and every room in rooms {
       0 <= room < network.places.size
         and empty_places(network, allowed, room) > 0
         and holds_back(network, allowed, bottleneck.cause, room)
     }
+}
+
+// A room that's too far from an exit, or has no way out, counts toward no squeeze.
+pub spec fn places_kept_empty(network: Network, people: [Int], bottleneck: Bottleneck) -> Int {
+  range_list(0, network.places.size).sum(space => {
+    counts = bottleneck.cause is not :squeeze(_) or safety.is_near_enough(network, space)
+    if counts and bears_on(bottleneck, space) { empty_places(network, people, space) } else { 0 }
+  })
 }
 
 pub spec fn holds_back(network: Network, allowed: [Int], cause: findings.Cause, room: Int) -> Bool {

@@ -69,13 +69,15 @@ spec fn are_routes(network: Network, found: [Routes]) -> Bool {
     and every space in 0..found.size { found[space].are_those_of(network, space) }
 }
 
-// Each is rightly named, the worst is first, and between them they account for every empty place.
+// Each is rightly named, the worst is first, and every room that isn't full is put down to one.
 spec fn are_bottlenecks(network: Network, allowed: [Int], bottlenecks: [Bottleneck]) -> Bool {
   (every found in bottlenecks {
     is_bottleneck(network, allowed, found) and found.kept_out <= bottlenecks[0].kept_out
   })
-    and bottlenecks.sum(found => found.kept_out)
-      == range_list(0, allowed.size).sum(space => empty_places(network, allowed, space))
+    and every room in 0..allowed.size {
+      empty_places(network, allowed, room) == 0
+        or any found in bottlenecks { found.rooms.has(room) }
+    }
 }
 
 fn find_bottlenecks(network: Network, found: [Routes], allowed: List<Int>) -> List<Bottleneck> {

@@ -1,4 +1,5 @@
-import ./helpers { Sketch, floor_of }
+import ./floor { Door }
+import ./helpers { Sketch, floor_of, routes_from }
 
 fn bottlenecks_of(floor: Floor) -> List<Bottleneck> { Findings.of(floor, Code {}).bottlenecks }
 
@@ -43,14 +44,50 @@ test "each room gets its own reason, and the one that keeps most people out come
     == [(:long_dead_end, 400), (:no_way_out, 50), (:squeeze(single_exit), 40), (:long_walk, 20)]
 }
 
+fn empty_in(findings: Findings, room: Int) -> Int {
+  findings.full_house()[room] - findings.allowed[room]
+}
+
 test "the bottlenecks account for everyone who's kept out, and their ways add up" (sketch: Sketch) {
   findings = Findings.of(sketch.floor(), Code { door_width_each: each(5, 20) })
-  expect findings.limit + findings.bottlenecks.sum(found => found.kept_out)
+  listed = findings.bottlenecks.flat_map(found => copy found.rooms)
+  expect findings.limit + listed.sum(room => empty_in(findings, room))
     == findings.full_house().sum()
   for found in findings.bottlenecks {
     :squeeze(squeeze) = found.cause else continue
     expect squeeze.people == groups.count_inside(squeeze.rooms, findings.allowed)
     if squeeze.trial == :rationed { continue }
     expect squeeze.ways.sum(way => way.capacity(findings.network)) == squeeze.people
+  }
+}
+
+// Whether a route from the room takes one of the squeeze's ways, or the door that's lost.
+fn is_caught(squeeze: Squeeze, floor: Floor, room: Int, route: [Door]) -> Bool {
+  (squeeze.trial is :without(lost) and route.has(floor.doors[lost]))
+    or squeeze.ways.any(way => match way {
+      :door(door) => route.has(floor.doors[door])
+      :space(space) => space != room and route.any(door => door.touches(space))
+    })
+}
+
+// With no allowance, a room that has one door is closed, but may still be behind a wider cause.
+test "a squeeze keeps out the empty places of each room that has no way round it" (sketch: Sketch) {
+  floor = sketch.floor()
+  findings =
+    Findings.of(floor, each(Code {}, Code { single_exit_allowance: 0, corridor_width_each: 20 }))
+  squeezed = findings.bottlenecks
+    .filter(found => found.cause is :squeeze(_))
+    .flat_map(found => copy found.rooms)
+  for found in findings.bottlenecks {
+    behind = match found.cause {
+      :squeeze(squeeze) => squeezed.filter(
+        room => routes_from(floor, room, [room])
+          .all(route => is_caught(squeeze, floor, room, route))
+      )
+      else => copy found.rooms
+    }
+
+    expect found.kept_out == behind.sum(room => empty_in(findings, room))
+    expect found.kept_out <= findings.bottlenecks[0].kept_out
   }
 }

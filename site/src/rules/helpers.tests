@@ -138,3 +138,26 @@ pub fn largest_floor(seed: Int, door_count: Int) -> Floor {
 
   floor
 }
+
+// Where a usable door takes someone who's in this space, under the sample code.
+fn through(door: Door, space: Int) -> Beyond? {
+  if door.is_locked or door.width < 750 or door.to == :unexplored { return none }
+  if door.from == space { return door.to }
+  if door.to == :space(space) { Beyond.space(door.from) } else { none }
+}
+
+// Every route from this space to the outside that enters no space twice.
+pub fn routes_from(floor: Floor, space: Int, visited: List<Int>) -> List<List<Door>> {
+  var routes = List<List<Door>>()
+  for door in floor.doors {
+    match through(door, space) {
+      some(:outside) => routes.push([door])
+      some(:space(next)) if not visited.has(next) => {
+        for rest in routes_from(floor, next, visited + [next]) { routes.push([door] + rest) }
+      }
+      else => {}
+    }
+  }
+
+  routes
+}

@@ -1,6 +1,5 @@
 import ./code { Code }
-import ./floor { Beyond }
-import ./helpers { Sketch, floor_of }
+import ./helpers { Sketch, floor_of, routes_from }
 import ./samples { Sample }
 
 fn notices_of(floor: Floor) -> List<Notice> { of_floor(floor, Findings.of(floor, Code {})) }
@@ -52,29 +51,6 @@ test "a way out may pass through every other space" {
     floor_of([(:workplace, 3, 2)] + List.filled(11, (:corridor, 0.8, 0.8)), [(11, :outside, 900)])
   for space in 0..11 { floor.add_door(space, :space(space + 1), 900) }
   expect in_brief(floor) == ["Space 0: 1 [B]"]
-}
-
-// Where a usable door takes someone who's in this space.
-fn through(door: Door, space: Int) -> Beyond? {
-  if door.is_locked or door.width < 750 or door.to == :unexplored { return none }
-  if door.from == space { return door.to }
-  if door.to == :space(space) { Beyond.space(door.from) } else { none }
-}
-
-// Every route from this space to the outside that enters no space twice.
-fn routes_from(floor: Floor, space: Int, visited: List<Int>) -> List<List<Door>> {
-  var routes = List<List<Door>>()
-  for door in floor.doors {
-    match through(door, space) {
-      some(:outside) => routes.push([door])
-      some(:space(next)) if not visited.has(next) => {
-        for rest in routes_from(floor, next, visited + [next]) { routes.push([door] + rest) }
-      }
-      else => {}
-    }
-  }
-
-  routes
 }
 
 test "the notices are those of a slow model, and nobody is told to stay with no way out" (
