@@ -68,6 +68,15 @@ The brief leaves some things open, and they were decided like this.
   gets a caution if it may hold more than the allowance, and has two or more, all placed in it, with
   every pair less than half its diagonal apart. Both lengths are rounded as legs are, before halving.
   Neither caution changes the limit.
+- Each room that isn't full has one cause in its row. Of those causes, the Bottleneck is the one that
+  keeps out most, or the earliest room's in a tie. It counts the empty places in every room behind it,
+  even one whose row has a tighter cause. A room that's emptied by a walk, a dead end or having no way
+  out counts only toward that. Nor is a room behind a cause that its own allowance excuses it from.
+  "The rest" is mentioned only if some empty places aren't counted.
+- That rule can still miss what sets the limit. A cause that's in no row is never shown: if two rooms
+  each have one door into a corridor that they just fill, it names a door, though a second one would
+  let in nobody more. Nor is the figure what mending it would gain, since another cause may be as
+  tight, or nearly.
 - The door changes that it tries are unlocking a door, widening one by up to 900 mm, and adding one
   exit of 900 mm. It goes wider only if the code needs that for a door to count. It can't know
   which spaces have an outside wall. On a floor that has all of its 26 doors, it tries no new exit,
@@ -188,11 +197,12 @@ that's counted below may be of any length.
 - Each room that isn't full is put down to a cause that does apply to it. If that's too few or too
   narrow ways out, the rooms behind them are as full as they allow, and the doors and spaces that are
   named are exactly those ways.
-- A cause is said to keep out the empty places in the rooms that were put down to it. Any safe crowd
-  leaves at least that many empty behind it, and the figures add up to all the empty places.
+- A cause is said to keep out the empty places in the rooms that are counted as behind it, and any
+  safe crowd leaves at least that many empty there. Those are all the rooms that fill it, and no others
+  that could take one more person. Rooms that are too far from an exit count toward no door or width.
+  That it finds each closed room that has no way round it is only tested.
 - The cause with the largest figure is shown as the bottleneck. It isn't proved to be what sets the
-  headcount limit. A room may have several causes and is put down to only one, so mending the
-  bottleneck may let in nobody more, even where mending another cause would.
+  headcount limit, and The rules say what it can miss.
 
 **The cautions** ([cautions.stet](site/src/rules/cautions.stet),
 [close_doors.stet](site/src/rules/close_doors.stet)).
@@ -262,7 +272,7 @@ leave as few behind as any routing could.
   used to, from corner to corner.
 - That the interview otherwise records what was answered, and that removing a space keeps the spots
   in the others.
-- How the limit is shared among rooms, which bottleneck is named when several apply, the order of
+- How the limit is shared among rooms, which cause a room's row has when several apply, the order of
   the second and third door changes, which wall wins a tie, and that a door is widened no more than
   it takes.
 - That removing a locked or unexplored door changes nothing.

@@ -5,7 +5,7 @@ import ../rules/close_doors { CloseDoors }
 import ../rules/code { Code, Hundredths, Use }
 import ../rules/findings { Bottleneck, Findings, Squeeze, Way }
 import ../rules/floor { Door, Floor, Space }
-import ../rules/groups
+import ../rules/groups { Group }
 import ../rules/spots { Spot }
 
 pub const made_up_warning = "The sample code is made up. This page is no substitute for a real fire code or a fire risk assessment."
@@ -97,7 +97,7 @@ pub fn explanation(bottleneck: Bottleneck, floor: Floor, findings: Findings) -> 
     :no_way_out => "No route reaches the outside. Locked, unexplored and narrow doors don't count."
     :long_walk => "The nearest exit is {meters(routes.walk else panic("it has a route"))} away, and the code allows {meters(network.longest_walk)}.{placing_hint(floor, findings)}"
     :long_dead_end => "It's {meters(routes.dead_end else panic("it has a route"))} to an exit or a choice of routes, and the code allows {meters(network.longest_dead_end)}.{placing_hint(floor, findings)}"
-    :squeeze(squeeze) => squeeze_explanation(squeeze, floor, findings)
+    :squeeze(squeeze) => squeeze_explanation(squeeze, bottleneck.behind, floor, findings)
   }
 }
 
@@ -110,10 +110,9 @@ fn placing_hint(floor: Floor, findings: Findings) -> Text {
   ""
 }
 
-fn squeeze_explanation(squeeze: Squeeze, floor: Floor, findings: Findings) -> Text {
+fn squeeze_explanation(squeeze: Squeeze, behind: Group, floor: Floor, findings: Findings) -> Text {
   network = findings.network
-  rooms =
-    names_of(groups.members(squeeze.rooms).filter(space => network.places[space].load > 0), floor)
+  rooms = names_of(groups.members(behind).filter(space => network.places[space].load > 0), floor)
   ways = listed(squeeze.ways.map(way => "{way_name(way, floor)} ({people(way.capacity(network))})"))
   match squeeze.trial {
     :all_open => "Everyone in {rooms} has to get out by {ways}."

@@ -55,6 +55,26 @@ test "a hall with a room behind it is told its own limit, and the one that they 
   ]
 }
 
+// The corridor carries 200. Space 1 has one door, and Space 2 is 46 m from corner to corner.
+test "a closed room behind a full corridor counts toward it, unless a walk is what closed it" {
+  floor = floor_of(
+    [(:standing, 12, 9), (:seated, 9, 9), (:storage, 45, 9), (:corridor, 20, 1)],
+    [
+      (0, :space(3), 1200), (0, :space(3), 1200), (1, :space(3), 900), (2, :space(3), 900),
+      (3, :outside, 1500), (3, :outside, 1500),
+    ],
+  )
+
+  findings = Findings.of(floor, Code { single_exit_allowance: 0 })
+  expect findings.bottlenecks.map(found => (headline(found, floor), found.kept_out)) == [
+    ("The width of Space 3", 16 + 108),
+    ("Only one way out, by door C", 108),
+    ("The walk from Space 2", 13),
+  ]
+  expect explanation(findings.bottlenecks[0], floor, findings)
+    .starts_with("Everyone in Space 0 and Space 1 has")
+}
+
 test "a corridor isn't called a doorway" {
   floor = floor_of(
     [(:standing, 8, 8), (:corridor, 4, 0.5)],

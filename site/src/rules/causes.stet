@@ -22,20 +22,45 @@ pub spec fn is_bottleneck(network: Network, allowed: [Int], bottleneck: Bottlene
     and (every later in 0..rooms.size {
       every earlier in 0..later { rooms[earlier] < rooms[later] }
     })
+    and are_held_down(network, allowed, bottleneck)
     and bottleneck.kept_out == places_kept_empty(network, allowed, bottleneck)
     and every room in rooms {
       0 <= room < network.places.size
+        and has(bottleneck.behind, room)
         and empty_places(network, allowed, room) > 0
         and holds_back(network, allowed, bottleneck.cause, room)
     }
 }
 
-// A room that's too far from an exit, or has no way out, counts toward no squeeze.
+// Behind a squeeze are all of its rooms, and only such others as can't add one person to its
+// number. Any other cause has just its one room.
+spec fn are_held_down(network: Network, allowed: [Int], bottleneck: Bottleneck) -> Bool {
+  behind = bottleneck.behind
+  :squeeze(squeeze) = bottleneck.cause
+    else return every space in 0..16 { has(behind, space) == bottleneck.rooms.has(space) }
+  is_group(network, behind)
+    and groups.is_part(squeeze.rooms, behind)
+    and inside(behind, allowed) == squeeze.people
+    and not can_escape(network, behind, squeeze.people + 1)
+}
+
 pub spec fn places_kept_empty(network: Network, people: [Int], bottleneck: Bottleneck) -> Int {
-  range_list(0, network.places.size).sum(space => {
-    counts = bottleneck.cause is not :squeeze(_) or safety.is_near_enough(network, space)
-    if counts and bears_on(bottleneck, space) { empty_places(network, people, space) } else { 0 }
+  range_list(0, network.places.size).sum(space => if has(bottleneck.behind, space) {
+    counted_toward(network, people, bottleneck.cause, space)
+  } else {
+    0
   })
+}
+
+// A room that's too far from an exit, or has no way out, counts toward no squeeze.
+pub spec fn counted_toward(
+  network: Network,
+  people: [Int],
+  cause: findings.Cause,
+  space: Int,
+) -> Int {
+  if cause is :squeeze(_) and not safety.is_near_enough(network, space) { return 0 }
+  empty_places(network, people, space)
 }
 
 pub spec fn holds_back(network: Network, allowed: [Int], cause: findings.Cause, room: Int) -> Bool {
@@ -86,17 +111,8 @@ pub spec fn way_by(network: Network, group: Group, trial: Trial, door: Int) -> W
   }
 }
 
-// The spaces that a bottleneck bears on: those behind a squeeze, and otherwise just its rooms.
-pub spec fn bears_on(bottleneck: Bottleneck, space: Int) -> Bool {
-  if bottleneck.cause is :squeeze(squeeze) {
-    has(squeeze.rooms, space)
-  } else {
-    bottleneck.rooms.has(space)
-  }
-}
-
 // However else the people were shared out, a safe crowd would leave at least as many places empty
-// in those spaces as the bottleneck is said to keep out.
+// behind the bottleneck as it's said to keep out.
 pub proof fn a_bottleneck_holds_every_crowd_down(
   network: Network,
   allowed: [Int],
@@ -105,52 +121,18 @@ pub proof fn a_bottleneck_holds_every_crowd_down(
 ) {
   require is_safe(network, allowed) and is_bottleneck(network, allowed, bottleneck)
   require is_safe(network, other)
-  claim bottleneck.kept_out <= empty_behind(network, other, bottleneck, network.places.size)
+  claim bottleneck.kept_out <= places_kept_empty(network, other, bottleneck)
 
-  count = network.places.size
-  rooms_are_behind(network, allowed, bottleneck, bottleneck.rooms.size, count)
-  if bottleneck.cause is :squeeze(squeeze) {
-    prove can_leave(network, squeeze.rooms, squeeze.group, inside(squeeze.rooms, other))
-    prove empty_behind(network, other, bottleneck, count) + inside(squeeze.rooms, other)
-      == empty_behind(network, allowed, bottleneck, count) + inside(squeeze.rooms, allowed)
+  behind = bottleneck.behind
+  prove places_kept_empty(network, other, bottleneck) + inside(behind, other)
+    == places_kept_empty(network, allowed, bottleneck) + inside(behind, allowed)
+  if bottleneck.cause is :squeeze(_) {
+    prove can_escape(network, behind, inside(behind, other))
   } else {
     prove every room in bottleneck.rooms { other[room] == 0 } by {
       if bottleneck.cause == :no_way_out { a_room_with_no_route_is_empty(network, other, room) }
     }
   }
-}
-
-// The empty places in those of the first `count` spaces that the bottleneck bears on.
-pub spec fn empty_behind(
-  network: Network,
-  people: [Int],
-  bottleneck: Bottleneck,
-  count: Int,
-) -> Int {
-  range_list(0, count).sum(space => if bears_on(bottleneck, space) {
-    empty_places(network, people, space)
-  } else {
-    0
-  })
-}
-
-proof fn rooms_are_behind(
-  network: Network,
-  allowed: [Int],
-  bottleneck: Bottleneck,
-  taken: Int,
-  count: Int,
-) {
-  require is_safe(network, allowed) and is_bottleneck(network, allowed, bottleneck)
-  require 0 <= taken <= bottleneck.rooms.size and 0 <= count <= network.places.size
-  require taken == 0 or bottleneck.rooms[taken - 1] < count
-  decreases count
-  claim bottleneck.rooms[..taken].sum(room => empty_places(network, allowed, room))
-    <= empty_behind(network, allowed, bottleneck, count)
-
-  if count == 0 { return }
-  is_last = taken > 0 and bottleneck.rooms[taken - 1] == count - 1
-  rooms_are_behind(network, allowed, bottleneck, if is_last { taken - 1 } else { taken }, count - 1)
 }
 
 proof fn a_room_with_no_route_is_empty(network: Network, people: [Int], room: Int) {

@@ -3,7 +3,7 @@ import ./causes { empty_places, holds_back, is_bottleneck }
 import ./code { Code }
 import ./exits { Exits }
 import ./floor { Floor }
-import ./groups { Group, has, inside, is_part }
+import ./groups { Group, has, inside, is_part, only }
 import ./headcount
 import ./network { Network }
 import ./routes { Routes }
@@ -22,8 +22,10 @@ pub data Findings {
   bottlenecks: List<Bottleneck>,
 }
 
-// Something that keeps these rooms from holding all that their floor area could.
-pub data Bottleneck { cause: Cause, rooms: List<Int>, kept_out: Int }
+// Something that keeps these rooms from holding all that their floor area could. `rooms` are
+// those that are put down to it, and `behind` has all that it holds down, even with a tighter
+// cause.
+pub data Bottleneck { cause: Cause, rooms: List<Int>, behind: Group, kept_out: Int }
 
 pub type Cause = no_way_out | long_walk | long_dead_end | squeeze(Squeeze)
 
@@ -92,22 +94,66 @@ fn find_bottlenecks(network: Network, found: [Routes], allowed: List<Int>) -> Li
       is_bottleneck(network, allowed, done) and every other in done.rooms { other < room }
     }
 
-    invariant bottlenecks.sum(done => done.kept_out)
-      == range_list(0, room).sum(space => empty_places(network, allowed, space))
+    invariant every space in 0..room {
+      empty_places(network, allowed, space) == 0
+        or any done in bottlenecks { done.rooms.has(space) }
+    }
 
-    kept_out = place.load - allowed[room]
-    if kept_out == 0 { continue }
+    if allowed[room] == place.load { continue }
     cause = cause_for(network, allowed, room, found[room], full)
     if cause is :squeeze(_)
         and bottlenecks.find_where(other => other.cause == cause) is some(shared) {
       bottlenecks[shared].rooms.push(room)
-      bottlenecks[shared].kept_out += kept_out
     } else {
-      bottlenecks.push(Bottleneck { cause, rooms: [room], kept_out })
+      bottlenecks.push(Bottleneck.of(network, allowed, room, cause, found, full))
     }
   }
 
   bottlenecks.sorted_by(bottleneck => -bottleneck.kept_out)
+}
+
+// `room` is the first that's put down to the cause.
+fn Bottleneck.of(
+  network: Network,
+  allowed: [Int],
+  room: Int,
+  cause: Cause,
+  found: [Routes],
+  full: [Group],
+) -> Bottleneck {
+  proved require is_safe(network, allowed) and are_routes(network, found)
+  proved require 0 <= room < allowed.size and empty_places(network, allowed, room) > 0
+  proved require holds_back(network, allowed, cause, room)
+  proved require every group: Group { full.has(group) == is_full(network, allowed, group) }
+  claim is_bottleneck(network, allowed, result) and result.rooms == [room]
+
+  :squeeze(squeeze) = cause else {
+    kept_out = network.places[room].load - allowed[room]
+    return Bottleneck { cause, rooms: [room], behind: only(room), kept_out }
+  }
+
+  // A room that's emptied by a walk, a dead end or having no way out counts only toward that.
+  empty = List.filled_by(allowed.size, space => if found[space].are_short_enough(network) {
+    network.places[space].load - allowed[space]
+  } else {
+    0
+  })
+
+  prove every space in 0..allowed.size {
+    empty[space] == causes.counted_toward(network, allowed, cause, space)
+  }
+
+  behind = rooms_behind(network, allowed, empty, squeeze, full)
+  proof sum_same(
+    range_list(0, allowed.size),
+    space => if has(behind, space) { empty[space] } else { 0 },
+    space => if has(behind, space) {
+      causes.counted_toward(network, allowed, cause, space)
+    } else {
+      0
+    },
+  )
+  Bottleneck { cause, rooms: [room], behind, kept_out: groups.count_inside(behind, empty) }
 }
 
 spec fn is_full(network: Network, allowed: [Int], rooms: Group) -> Bool {
@@ -188,6 +234,48 @@ fn Squeeze.of(network: Network, rooms: Group, group: Group) -> Squeeze {
   }
 
   Squeeze { rooms, group, people, trial, ways: ways_out(network, group, trial) }
+}
+
+// A squeeze's own rooms are just enough to fill it, so they may leave out one that holds nobody.
+// That's behind it too, if it has no way round, and the squeeze leaves no place for it.
+fn rooms_behind(
+  network: Network,
+  allowed: [Int],
+  empty: [Int],
+  squeeze: Squeeze,
+  full: [Group],
+) -> Group {
+  proved require allowed.size == network.places.size and is_full(network, allowed, squeeze.rooms)
+  proved require every group: Group { full.has(group) == is_full(network, allowed, group) }
+  claim is_part(squeeze.rooms, result) and is_full(network, allowed, result)
+  claim inside(result, allowed) == inside(squeeze.rooms, allowed)
+
+  has_way_round = squeeze.places_with_a_way_round(network)
+  var behind = squeeze.rooms
+  for room, count in allowed {
+    is_closed = count == 0 and empty[room] > 0
+    if is_closed and not has_way_round[room] and full.has(behind | only(room)) {
+      behind |= only(room)
+    }
+  }
+
+  behind
+}
+
+// Whether each place reaches the outside by none of the squeeze's ways, and without its lost door.
+fn Squeeze.places_with_a_way_round(self, network: Network) -> List<Bool> {
+  var is_clear = List.filled_by(network.outside() + 1, place => place == network.outside())
+  for _ in network.places {
+    for door, link in network.links {
+      if @ways.has(:door(door)) or @trial == :without(door) { continue }
+      for place in [link.from, link.to] {
+        next = link.beyond(place) else continue
+        if is_clear[next] and not @ways.has(:space(next)) { is_clear[place] = true }
+      }
+    }
+  }
+
+  is_clear
 }
 
 fn ways_out(network: Network, group: Group, trial: Trial) -> List<Way> {

@@ -15,7 +15,7 @@ test "the bottleneck is the doors that are left after the worst loss" {
   }
 
   expect bottlenecks_of(floor)
-    == [Bottleneck { cause: :squeeze(squeeze), rooms: [0], kept_out: 140 }]
+    == [Bottleneck { cause: :squeeze(squeeze), rooms: [0], behind: 1, kept_out: 140 }]
 }
 
 test "rooms that share a narrow corridor have one bottleneck" {
@@ -30,7 +30,7 @@ test "rooms that share a narrow corridor have one bottleneck" {
   squeeze = Squeeze { rooms: 0b11, group: 0b11, people: 220, trial: :all_open, ways: [:space(2)] }
 
   expect bottlenecks_of(floor)
-    == [Bottleneck { cause: :squeeze(squeeze), rooms: [0, 1], kept_out: 180 }]
+    == [Bottleneck { cause: :squeeze(squeeze), rooms: [0, 1], behind: 0b11, kept_out: 180 }]
 }
 
 test "each room gets its own reason, and the one that keeps most people out comes first" {
