@@ -1,7 +1,8 @@
 import test_tabs { BrowserTab, css, open_tab, wait }
-import ../rules/floor { Space }
+import ../rules/floor { Floor, Side, Space }
 import ../rules/hard_floors
 import ../rules/helpers { floor_of, hall_of, sports_hall, sports_hall_with_two_unlocked, spot }
+import ../rules/samples { Sample }
 import ../steps { describe, limit, open_example, record_door, tab_showing }
 
 with test_tabs
@@ -136,6 +137,26 @@ test "the exit of a store with no notice is on the hall's, and with none further
   toggle_lock(tab, "C")
   expect posted(tab) == ["Space 0", "Maximum 60 people", "Door A, to the outside"]
   expect not tab.screen().contains("Further on")
+}
+
+// Its door of 900 mm is from the space with this number.
+fn with_an_office(take floor: Floor, from: Int, length: Side, width: Side) -> BrowserTab {
+  office = floor.add_space(Space { name: "Office", use: :workplace, length, width })
+  floor.add_door(from, :space(office), 900)
+  tab_showing(floor)
+}
+
+test "a small room isn't closed while the fullest can hand it a place" {
+  cellar = with_an_office(Sample.cellar.floor(), 1, 5, 4)
+  expect limit(cellar) == "60"
+  cellar.click("Door notices")
+  expect figures(cellar) == ["41", "18", "1"]
+  expect further_on(cellar)
+    == ["Further on: doors B and D", "Further on: doors A and B", "Further on: door B"]
+
+  hall = with_an_office(Sample.village_hall.floor(), 2, 3, 3)
+  hall.click("Door notices")
+  expect figures(hall) == ["314", "23", "2", "1"]
 }
 
 test "locked exits are left out" {

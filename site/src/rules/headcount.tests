@@ -45,6 +45,21 @@ test "an uneven split in one wing doesn't upset the shares in another" {
   expect crowd_of(floor)[4..] == [110, 110, 0]
 }
 
+test "a room stays closed if one person in it would cost a place in each of two halls" {
+  floor = floor_of(
+    [
+      (:standing, 16, 12), (:corridor, 4, 3), (:standing, 10, 8), (:corridor, 4, 3),
+      (:standing, 16, 12),
+    ],
+    [
+      (0, :outside, 1800), (0, :space(1), 1800), (1, :outside, 900), (1, :space(2), 900),
+      (4, :outside, 1800), (4, :space(3), 1800), (3, :outside, 900), (3, :space(2), 900),
+    ],
+  )
+
+  expect crowd_of(floor) == [360, 0, 0, 0, 360]
+}
+
 test "rooms behind one doorway share its allowance, however many doors lead to it" {
   floor = floor_of(
     [(:standing, 8, 5), (:standing, 8, 5), (:corridor, 4, 3)],
