@@ -1,4 +1,5 @@
-// Replaces the survey that's open, asking first if that would lose someone's work or change the code.
+// Replaces the survey that's open, asking first if that would lose someone's work or change the
+// code.
 import widgets/dialog
 import ./inspection
 import ./report/wording

@@ -95,7 +95,9 @@ view WorstBottleneck() {
       <p><Prose text={wording.explanation(worst, inspection.shown_floor, inspection.findings)}/></p>
       <p class="cost">
         <Prose text="That keeps out {wording.people(worst.kept_out)}."/>
-        if worst.kept_out < @full_house - inspection.findings.limit { " The rooms below show what keeps out the rest." }
+        if worst.kept_out < @full_house - inspection.findings.limit {
+          " The rooms below show what keeps out the rest."
+        }
       </p>
     } else if @full_house == 0 {
       <h3>"Nothing yet"</h3>
