@@ -45,6 +45,10 @@ pub fn Findings.of(floor: Floor, code: Code) -> Findings fails Unsettled {
   }
 
   claim if succeeds { is_limit(result.network, result.limit) }
+  claim if succeeds {
+    safety.closes_no_room_needlessly(result.network, result.allowed)
+  }
+
   claim if succeeds { are_routes(result.network, result.routes) }
   claim if succeeds {
     are_bottlenecks(result.network, result.allowed, result.bottlenecks)

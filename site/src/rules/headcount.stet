@@ -33,6 +33,7 @@ pub fn limit_within(floor: Floor, code: Code, edit steps_left: Size) -> Int fail
 // door turns out to be lost.
 pub fn largest_crowd(network: Network) -> List<Int> fails Unsettled {
   claim if succeeds { is_safe(network, result) and is_limit(network, result.sum()) }
+  claim if succeeds { safety.closes_no_room_needlessly(network, result) }
 
   // It gives up only when it has taken all of its steps.
   claim simplex.solve.calls.size <= most_steps

@@ -175,3 +175,21 @@ pub spec fn is_limit(network: Network, count: Int) -> Bool {
   holds_at_most(network, count)
     and any people: List<Int> { is_safe(network, people) and people.sum() == count }
 }
+
+// The same crowd, but with one of the giver's places handed to a room that had none.
+pub spec fn handed_over(people: [Int], giver: Int, taker: Int) -> List<Int> {
+  require 0 <= giver < people.size and 0 <= taker < people.size
+
+  people.with_item_at(giver, people[giver] - 1).with_item_at(taker, 1)
+}
+
+// No room is closed while one with two or more could safely hand it a place.
+pub spec fn closes_no_room_needlessly(network: Network, people: [Int]) -> Bool {
+  every taker in 0..people.size {
+    every giver in 0..people.size {
+      if people[taker] == 0 and people[giver] >= 2 {
+        not is_safe(network, handed_over(people, giver, taker))
+      }
+    }
+  }
+}
