@@ -37,8 +37,14 @@ The brief leaves some things open, and they were decided like this.
 
 - One set of room limits has to survive every loss. That's stricter than taking the worst loss by
   itself, which would let one room's spare exit count for another. Rooms that compete get shares in
-  proportion to their loads, as far as the doors allow and the limit doesn't fall. No room keeps a
-  place that could safely be handed to an emptier one.
+  proportion to their loads, as far as the doors allow and the limit doesn't fall. Shares are whole
+  people, so a room may keep a place that could safely go to an emptier one. A place is moved only
+  if the taker would then be less full, for its load, than the giver was.
+- After that, a room that would hold 0 gets one place, if a room with two or more can safely hand it
+  over. Of those that can, the fullest for its load gives it. Rooms take their turns, and win ties, in
+  the order recorded, and the turns go round until none gets a place. The limit and the other shares
+  stay as they are, and aren't evened out again. A room stays closed if one person in it would cost
+  two places elsewhere.
 - A door may have a spot in each space that it touches: a wall, and the distance along it to the
   door's middle. The top and bottom walls run along the length and are measured from the left, and
   the other two from the top. The page doesn't check that spaces fit together.
@@ -137,6 +143,7 @@ These must always hold.
 - The notices' figures add up to the floor's headcount limit.
 - Every door on a notice is usable, and reaches the outside without coming back through that room.
 - A room that may hold anyone has every door of its routes to the outside on its notice.
+- No room is closed while one with two or more could safely hand it a place.
 - A file never changes the code unless the inspector agrees to it.
 
 ## What's proved
@@ -153,6 +160,7 @@ that's counted below may be of any length.
 [guarantees.stet](site/src/rules/guarantees.stet) has the brief's rules.
 
 - The rooms' limits are safe together, and no safe crowd is larger than the headcount limit.
+- No room is closed while one with two or more could safely hand it a place.
 - Widening a door never lowers the headcount limit. Nor does unlocking one, or placing one where it
   had no spot. A room's own share can still fall.
 - Nor does following an unexplored door to the outside, or to a space that's already recorded, if
@@ -272,7 +280,7 @@ leave as few behind as any routing could.
   used to, from corner to corner.
 - That the interview otherwise records what was answered, and that removing a space keeps the spots
   in the others.
-- How the limit is shared among rooms, which cause a room's row has when several apply, the order of
+- How the limit is shared among rooms, which one gives a closed room its place, which cause a room's row has when several apply, the order of
   the second and third door changes, which wall wins a tie, and that a door is widened no more than
   it takes.
 - That removing a locked or unexplored door changes nothing.

@@ -4,6 +4,7 @@ import ./exits
 import ./floor { Floor }
 import ./groups { Cap, Group, inside, is_at_most, respects }
 import ./network { Network }
+import ./opening
 import ./routes
 import ./safety { all_can_escape, can_escape, is_group, is_limit, is_safe }
 import ./sharing { Unsettled }
@@ -26,7 +27,8 @@ pub fn limit_within(floor: Floor, code: Code, edit steps_left: Size) -> Int fail
   claim simplex.solve.calls.size <= old steps_left
   claim steps_left == old steps_left - simplex.solve.calls.size
 
-  crowd_within(Network.of(floor, code), edit steps_left).sum()
+  (caps, room) = what_is_safe(Network.of(floor, code))
+  sharing.fullest(caps, room, edit steps_left).sum()
 }
 
 // How many people to allow in each space. The one crowd passes every test, so it's safe whichever
@@ -40,22 +42,21 @@ pub fn largest_crowd(network: Network) -> List<Int> fails Unsettled {
   claim if fails { simplex.solve.calls.size == most_steps }
 
   var steps_left: Size = most_steps
-  crowd_within(network, edit steps_left)
+  (caps, room) = what_is_safe(network)
+  var people = sharing.fullest(caps, room, edit steps_left)
+  opening.closed_rooms(caps, room, edit people)
+  people
 }
 
-fn crowd_within(network: Network, edit steps_left: Size) -> List<Int> fails Unsettled {
-  claim if succeeds { is_safe(network, result) and is_limit(network, result.sum()) }
-  claim simplex.solve.calls.size <= old steps_left
-  claim steps_left == old steps_left - simplex.solve.calls.size
-  claim if fails { steps_left == 0 }
+// Between them, the caps and the room in each space say exactly what's safe.
+fn what_is_safe(network: Network) -> (List<Cap>, List<Int>) {
+  claim (every cap in result.0 { cap.most >= 0 }) and every most in result.1 { most >= 0 }
+  claim every people: List<Int> {
+    is_safe(network, people) == sharing.fits(result.0, result.1, people)
+  }
 
   room = room_for_people(network)
-  caps = caps_that_matter(network, room)
-
-  // Between them, the room and the caps say exactly what's safe.
-  prove every people: List<Int> { is_safe(network, people) == sharing.fits(caps, room, people) }
-
-  sharing.fullest(caps, room, edit steps_left)
+  (caps_that_matter(network, room), room)
 }
 
 // What each space could hold if its doors were wide enough.
