@@ -1,5 +1,6 @@
-import test_tabs { BrowserTab, open_tab }
-import ./steps { bottleneck, limit, open_example, question }
+import test_tabs { BrowserTab, css, open_tab }
+import ./rules/helpers { hall_of, spot }
+import ./steps { bottleneck, limit, open_example, question, tab_showing, walks }
 
 with test_tabs
 
@@ -63,4 +64,15 @@ test "a new floor shows its first question, and a look at the code keeps a half-
   tab.click("Walk-through")
   tab.type("Width (m)", "5")
   expect tab.is_visible("Its area has room for 60 people.")
+}
+
+// The hall is 18.9 m from corner to corner.
+test "the hint about walking gives the rule that the report follows" {
+  tab = tab_showing(hall_of(:tables, 16, 10, 900, [spot(:top, 8)]))
+  tab.click("Sample code")
+  expect walks(tab) == ["12.9 m"]
+  expect tab.has_text(
+    css(".code"),
+    "Walks go in straight legs, and from corner to corner only where a door isn't placed.",
+  )
 }
