@@ -222,3 +222,31 @@ test "a double click on Skip answers only that question" {
   tab.double_click("Skip")
   expect question(tab)[1] == "Where does door B lead?"
 }
+
+// The sentences on the screen that speak of corners.
+fn talk_of_corners(tab: BrowserTab) -> List<Text> {
+  tab.texts(css("p, small, li"))
+    .flat_map(text => text.split_text(". ").list().map(sentence => "{sentence}"))
+    .filter(sentence => sentence.contains("corner") or sentence.contains("diagonal"))
+}
+
+test "wherever the page says that a walk is from corner to corner, it's of a door with no spot" {
+  tab = hall_with_tables()
+  var said = talk_of_corners(tab)
+  for button in [
+    "Sample code",
+    "Edit door A",
+    "Cancel",
+    "Edit Hall",
+    "Save, and add a door here",
+    "Yes, measure it",
+  ] {
+    tab.click(button)
+    said.append(talk_of_corners(tab))
+  }
+
+  expect Set.of(said).size >= 2
+  expect said.filter(
+    sentence => not sentence.contains("no spot") and not sentence.contains("isn't placed")
+  ) == []
+}
