@@ -72,7 +72,7 @@ pub view CodeEditor() {
         />
       </Row>
       <small>
-        "Each space on the way is crossed from corner to corner. A dead end stops where there are two independent routes."
+        "Walks go in straight legs, and from corner to corner only where a door isn't placed. A dead end stops where there are two independent routes."
       </small>
     </fieldset>
     <fieldset>
