@@ -127,6 +127,25 @@ pub proof fn no_door_of_a_route_is_left_off(floor: Floor, code: Code) {
   }
 }
 
+// `of_floor` claims that each of its notices is true of the floor.
+pub proof fn every_door_further_on_is_usable(
+  floor: Floor,
+  code: Code,
+  findings: Findings,
+  notice: Notice,
+  door: Door,
+) {
+  require findings.network == Network.of(floor, code) and is_true_of(notice, floor, findings)
+  require notice.further_on.has(door)
+  claim floor.doors.has(door) and is_usable(door, code)
+
+  prove every index in 0..floor.doors.size {
+    if is_on_a_route(findings.network, notice.room, index) { is_usable(floor.doors[index], code) }
+  } by {
+    fidelity.a_door_is_as_recorded(floor, code, index)
+  }
+}
+
 // Whether this usable door of a space begins a route to the outside that never enters the room, and
 // takes at most this many more doors. It's defined from the floor alone, so that a slip in the
 // network shows up.
@@ -163,6 +182,12 @@ pub proof fn every_door_on_a_notice_leads_outside(floor: Floor, code: Code) {
   }
 
   network = Network.of(floor, code)
+  prove if Findings.of(floor, code) returns findings {
+    every notice in of_floor(floor, findings) {
+      notice.ways_out.is_empty() or are_the_ways_out(floor, network, notice.room, notice.ways_out)
+    }
+  }
+
   prove every room in 0..floor.spaces.size {
     every index, link in network.links {
       if is_way_out_of(network, room, link) {

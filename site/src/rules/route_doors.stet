@@ -7,6 +7,10 @@ pub spec data Route { doors: List<Int> }
 // Whether these usable doors, taken in turn, lead from a place to the outside, and never into a
 // space that has already been entered.
 pub spec fn is_route(network: Network, place: Int, entered: Group, doors: [Int]) -> Bool {
+  claim if result {
+    every door in doors { network.links.get(door) is some(link) and link.capacity > 0 }
+  }
+
   decreases doors.size
 
   if place == network.places.size { return doors.is_empty() }
