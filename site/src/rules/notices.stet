@@ -31,6 +31,7 @@ spec fn are_further_on(
   ways_out: [Door],
   doors: [Door],
 ) -> Bool {
+  opaque
   (every door: Door {
     doors.has(door)
       == (not ways_out.has(door) and any index in 0..floor.doors.size {
@@ -125,6 +126,16 @@ pub proof fn no_door_of_a_route_is_left_off(floor: Floor, code: Code) {
       }
     }
   }
+
+  prove if Findings.of(floor, code) returns findings {
+    every notice in of_floor(floor, findings) {
+      every index, door in floor.doors {
+        if notice.allowed > 0 and is_on_a_route(findings.network, notice.room, index) {
+          notice.names(door)
+        }
+      }
+    }
+  }
 }
 
 // `of_floor` claims that each of its notices is true of the floor.
@@ -172,27 +183,46 @@ spec fn leads_outside(
 
 pub proof fn every_door_on_a_notice_leads_outside(floor: Floor, code: Code) {
   claim if Findings.of(floor, code) returns findings {
-    every notice in of_floor(floor, findings) {
-      every door in notice.ways_out {
-        floor.doors.has(door)
-          and is_usable(door, code)
-          and leads_outside(floor, code, notice.room, notice.room, door, floor.spaces.size)
-      }
-    }
+    every notice in of_floor(floor, findings) { all_lead_outside(floor, code, notice) }
   }
 
-  network = Network.of(floor, code)
   prove if Findings.of(floor, code) returns findings {
     every notice in of_floor(floor, findings) {
-      notice.ways_out.is_empty() or are_the_ways_out(floor, network, notice.room, notice.ways_out)
+      notice.ways_out.is_empty()
+        or are_the_ways_out(floor, Network.of(floor, code), notice.room, notice.ways_out)
     }
   }
 
-  prove every room in 0..floor.spaces.size {
-    every index, link in network.links {
-      if is_way_out_of(network, room, link) {
-        leads_outside(floor, code, room, room, floor.doors[index], floor.spaces.size)
-      }
+  prove every notice: Notice {
+    if 0 <= notice.room < floor.spaces.size
+        and are_the_ways_out(floor, Network.of(floor, code), notice.room, notice.ways_out) {
+      all_lead_outside(floor, code, notice)
+    }
+  } by {
+    ways_out_lead_outside(floor, code, notice)
+  }
+}
+
+spec fn all_lead_outside(floor: Floor, code: Code, notice: Notice) -> Bool {
+  opaque
+  every door in notice.ways_out {
+    floor.doors.has(door)
+      and is_usable(door, code)
+      and leads_outside(floor, code, notice.room, notice.room, door, floor.spaces.size)
+  }
+}
+
+proof fn ways_out_lead_outside(floor: Floor, code: Code, notice: Notice) {
+  spec network = Network.of(floor, code)
+  spec room = notice.room
+
+  require 0 <= room < floor.spaces.size and are_the_ways_out(floor, network, room, notice.ways_out)
+
+  claim all_lead_outside(floor, code, notice)
+
+  prove every index, link in network.links {
+    if is_way_out_of(network, room, link) {
+      leads_outside(floor, code, room, room, floor.doors[index], floor.spaces.size)
     }
   } by {
     a_link_leads_as_its_door_does(floor, code, room, room, index, floor.spaces.size)

@@ -54,10 +54,7 @@ fn mark_routes(network: Network, place: Int, entered: Group, edit is_taken: List
 
   decreases Group.max_value() - entered
 
-  if place == network.outside() {
-    prove is_route(network, place, entered, Route { doors: [] }.doors)
-    return true
-  }
+  if place == network.outside() { return true }
 
   var has_route = false
   for first, link in network.links {
