@@ -1,7 +1,9 @@
 import test_tabs { BrowserTab, css, open_tab, wait }
 import ../rules/floor { Floor, Side, Space }
 import ../rules/hard_floors
-import ../rules/helpers { floor_of, hall_of, sports_hall, sports_hall_with_two_unlocked, spot }
+import ../rules/helpers {
+  floor_of, hall_of, ring_of_rooms, sports_hall, sports_hall_with_two_unlocked, spot,
+}
 import ../rules/samples { Sample }
 import ../steps { describe, limit, open_example, record_door, tab_showing }
 
@@ -244,4 +246,13 @@ test "a notice with 26 exits fits a phone" {
   tab = tab_showing(floor_of([(:standing, 30, 30)], List.filled(26, (0, :outside, 900))))
   tab.resize(390, 800)
   expect after_showing(tab).size == 28 and not tab.overflows_horizontally(css("html, .notice"))
+}
+
+test "the largest floor has its notices, even with thousands of routes from each room" {
+  set_time_limit(120s)
+  tab = tab_showing(ring_of_rooms())
+  tab.click("Door notices")
+  expect figures(tab) == List.filled(12, "1") and further_on(tab).size == 11
+  expect further_on(tab)[0]
+    == "Further on: doors A, B, G, H, I, J, K, L, M, N, O, P, Q, R, S, T, U, V, W, X, Y and Z"
 }
