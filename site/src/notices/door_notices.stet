@@ -7,20 +7,17 @@ import ./sheet { NoticeSheet }
 
 var is_asked_for = false
 
-// A notice is posted as fact, so it's never of a change that was only tried.
-live current: List<Notice> = match inspection.as_found {
-  some(findings) if inspection.current.question == :finished =>
-    notices.of_floor(inspection.floor, findings)
-  else => []
-}
+live are_any = inspection.current.question == :finished
+  and inspection.as_found is some(findings)
+  and findings.full_house().sum() > 0
 
-pub live are_shown = @is_asked_for and not @current.is_empty()
+pub live are_shown = @is_asked_for and @are_any
 
 // Once the report has come back, it stays.
 task forget_when_there_are_none {
-  restart on @current.is_empty()
+  restart on @are_any
 
-  if @current.is_empty() { @is_asked_for = false }
+  if not @are_any { @is_asked_for = false }
 }
 
 pub view NoticesButton() {
@@ -29,12 +26,18 @@ pub view NoticesButton() {
     Window.focus("door-notices")
   }
 
-  <button id="show-notices" class="ghost" disabled={@current.is_empty()} on.click={show()}>
+  <button id="show-notices" class="ghost" disabled={not @are_any} on.click={show()}>
     "Door notices"
   </button>
 }
 
 pub view Notices() {
+  // A notice is posted as fact, so it's never of a change that was only tried.
+  live current: List<Notice> = match inspection.as_found {
+    some(findings) => notices.of_floor(inspection.floor, findings)
+    none => []
+  }
+
   fn go_back() {
     @is_asked_for = false
     Window.focus("show-notices")
