@@ -70,6 +70,11 @@ test "it says which figures it was tested against, and leaves out the controls" 
   expect limit(tab) == "212"
     and tab.has_text(css(".print-only"), "Each person needs 8.0 mm of door")
   expect tab.has_text(css(".page > footer"), "no substitute for a real fire code")
+  expect tab.is_visible("The code differs from the sample")
+  tab.set_printing(false)
+  tab.click("Door notices")
+  print(tab)
+  expect tab.is_visible("Main hall") and not tab.is_visible("The code differs from the sample")
 }
 
 test "it shows the whole map at the limit, whatever drill was on the screen" {
