@@ -77,8 +77,8 @@ The brief leaves some things open, and they were decided like this.
 - Each room that isn't full has one cause in its row. Of those causes, the Bottleneck is the one that
   keeps out most, or the earliest room's in a tie. It counts the empty places in every room behind it,
   even one whose row has a tighter cause. A room that's emptied by a walk, a dead end or having no way
-  out counts only toward that. Nor is a room behind a cause that its own allowance excuses it from.
-  "The rest" is mentioned only if some empty places aren't counted.
+  out counts only toward that. A room that a cause doesn't hold down, thanks to its own allowance,
+  isn't behind it. "The rest" is mentioned only if some empty places aren't counted.
 - That rule can still miss what sets the limit. A cause that's in no row is never shown: if two rooms
   each have one door into a corridor that they just fill, it names a door, though a second one would
   let in nobody more. Nor is the figure what mending it would gain, since another cause may be as
@@ -139,7 +139,8 @@ These must always hold.
 - No walk is shorter than the real one in straight legs, from anywhere in the room, wherever its
   unplaced doors are.
 - Placing a door that had no spot never lowers the limit.
-- A floor with no spots, however old its file, gets the figures that it did before there were spots.
+- A floor with no spots, however old its file, gets the limit and the walks that it did before there
+  were spots. Its shares are the same too, but for a place that's handed to a closed room.
 - The notices' figures add up to the floor's headcount limit.
 - Every door on a notice is usable, and reaches the outside without coming back through that room.
 - A room that may hold anyone has every door of its routes to the outside on its notice.
@@ -206,9 +207,9 @@ that's counted below may be of any length.
   narrow ways out, the rooms behind them are as full as they allow, and the doors and spaces that are
   named are exactly those ways.
 - A cause is said to keep out the empty places in the rooms that are counted as behind it, and any
-  safe crowd leaves at least that many empty there. Those are all the rooms that fill it, and no others
-  that could take one more person. Rooms that are too far from an exit count toward no door or width.
-  That it finds each closed room that has no way round it is only tested.
+  safe crowd leaves at least that many empty there. They include all the rooms that fill it, and have
+  no place for one more person between them. A room that's too far from an exit counts toward no door
+  or width. That a closed room is counted just when it has no way round is only tested.
 - The cause with the largest figure is shown as the bottleneck. It isn't proved to be what sets the
   headcount limit, and The rules say what it can miss.
 
@@ -280,9 +281,9 @@ leave as few behind as any routing could.
   used to, from corner to corner.
 - That the interview otherwise records what was answered, and that removing a space keeps the spots
   in the others.
-- How the limit is shared among rooms, which one gives a closed room its place, which cause a room's row has when several apply, the order of
-  the second and third door changes, which wall wins a tie, and that a door is widened no more than
-  it takes.
+- How the limit is shared among rooms, which one gives a closed room its place, which cause a room's
+  row has when several apply, the order of the second and third door changes, which wall wins a tie,
+  and that a door is widened no more than it takes.
 - That removing a locked or unexplored door changes nothing.
 - That a tried change is never saved or shown as found, on a notice or elsewhere. The compiler checks
   only that "Try it" itself stores nothing.
@@ -300,7 +301,8 @@ leave as few behind as any routing could.
 
 - `site/src/rules` has no vars or views. `headcount.stet` turns a floor into caps on groups of
   spaces, and `sharing.stet` fills them by branch and cut. An unproved simplex method gives it
-  hints, which `ceiling.stet` and `cuts.stet` turn into proved bounds.
+  hints, which `ceiling.stet` and `cuts.stet` turn into proved bounds. `opening.stet` then hands
+  places to closed rooms.
 - `site/src/walk` is the interview, `map` is the diagram and its drill, `plans` draws each space,
   `report` is the findings, and `notices` shows and prints the door notices. `inspection.stet` holds
   the survey and the trial, and `figures.stet` reads what's typed.
