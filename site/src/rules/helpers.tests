@@ -164,7 +164,11 @@ pub fn routes_from(floor: Floor, space: Int, visited: List<Int>) -> List<List<Do
 
 // Twelve rooms in a ring, with two doors between each and the next. Each has thousands of routes.
 pub fn ring_of_rooms() -> Floor {
-  var floor = floor_of(List.filled(max_spaces, (:workplace, 3, 2)), [(0, :outside, 900), (0, :outside, 900)])
-  for door in 0..2 * max_spaces { floor.add_door(door / 2, :space((door / 2 + 1) % max_spaces), 900) }
+  var floor =
+    floor_of(List.filled(max_spaces, (:workplace, 3, 2)), [(0, :outside, 900), (0, :outside, 900)])
+  for door in 0..2 * max_spaces {
+    floor.add_door(door / 2, :space((door / 2 + 1) % max_spaces), 900)
+  }
+
   floor
 }

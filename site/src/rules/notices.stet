@@ -60,6 +60,12 @@ pub fn of_floor(floor: Floor, findings: Findings) -> List<Notice> {
   require findings.network.links.size == floor.doors.size
   claim result.map(notice => notice.room)
     == range_list(0, findings.allowed.size).filter(room => findings.network.places[room].load > 0)
+  claim every room, place in findings.network.places {
+    if place.load > 0 {
+      any notice in result { notice.room == room }
+    }
+  }
+
   claim every notice in result { is_true_of(notice, floor, findings) }
   claim if is_safe(findings.network, findings.allowed) {
     result.sum(notice => notice.allowed) == findings.allowed.sum()
@@ -114,25 +120,28 @@ pub proof fn the_figures_add_up_to_the_limit(floor: Floor, code: Code) {
   }
 }
 
+spec fn Notice.names_every_route(self, floor: Floor, network: Network) -> Bool {
+  opaque
+  every index, door in floor.doors {
+    if is_on_a_route(network, @room, index) { @names(door) }
+  }
+}
+
 pub proof fn no_door_of_a_route_is_left_off(floor: Floor, code: Code) {
   claim if Findings.of(floor, code) returns findings {
     every room in 0..floor.spaces.size {
       if findings.allowed[room] > 0 {
         any notice in of_floor(floor, findings) {
-          notice.room == room and every index, door in floor.doors {
-            if is_on_a_route(Network.of(floor, code), room, index) { notice.names(door) }
-          }
+          notice.room == room and notice.names_every_route(floor, Network.of(floor, code))
         }
       }
     }
   }
 
-  prove if Findings.of(floor, code) returns findings {
-    every notice in of_floor(floor, findings) {
-      every index, door in floor.doors {
-        if notice.allowed > 0 and is_on_a_route(findings.network, notice.room, index) {
-          notice.names(door)
-        }
+  prove every findings: Findings {
+    every notice: Notice {
+      if is_true_of(notice, floor, findings) and notice.allowed > 0 {
+        notice.names_every_route(floor, findings.network)
       }
     }
   }
