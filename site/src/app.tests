@@ -1,6 +1,6 @@
 import test_tabs { BrowserTab, css, open_tab, wait }
 import ./rules/code { Code }
-import ./rules/floor { Floor }
+import ./rules/floor { Floor, Space }
 import ./rules/hard_floors
 import ./rules/helpers { floor_of, hall_and_passage, largest_floor, school, with_spots }
 import ./rules/samples { Sample }
@@ -99,6 +99,21 @@ test "it mentions the rest when some empty places aren't behind the bottleneck" 
   expect limit(tab) == "120" and bottleneck(tab)[0] == "Only one way out, by door A"
   expect bottleneck(tab)[2]
     == "That keeps out 180 people. The rooms below show what keeps out the rest."
+}
+
+test "of two causes that keep out as many, the bottleneck is the earlier room's" {
+  var floor = Floor()
+  for name in ["Hall", "Annex"] {
+    floor.add_space(Space { name, use: :standing, length: 12, width: 10 })
+  }
+
+  // Door A is the annex's, so that the doors' order would give the other answer.
+  for room in [1, 0] { floor.add_door(room, :outside, 900) }
+  tab = tab_showing(floor)
+  expect limit(tab) == "120" and bottleneck(tab)[0] == "Only one way out, by door B"
+  expect bottleneck(tab)[2]
+    == "That keeps out 180 people. The rooms below show what keeps out the rest."
+  expect rows(tab) == ["60", "Only one way out, by door B", "60", "Only one way out, by door A"]
 }
 
 test "a store limits those who pass through it, as a corridor does" {

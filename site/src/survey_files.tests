@@ -75,6 +75,16 @@ test "a file that isn't a floor, or has a door from nowhere, changes nothing" {
   }
 }
 
+test "a file of 100,000 bytes opens, and one that's a byte longer is refused" {
+  (size, expected) = each((100_000, "60"), (100_001, "340"))
+  saved = json.encode(Survey(Sample.cellar.title, Sample.cellar.floor(), Code {}))
+  tab = open_tab("/")
+  tab.add_file("club.json", "application/json", (saved + " ".repeat(size - saved.size)).bytes)
+  tab.type(css("input[type=file]"), "club.json")
+  expect limit(tab) == expected
+  expect tab.is_visible("That file isn't a floor that was saved from this page.") == (size > 100_000)
+}
+
 fn with_a_file_to_open() -> BrowserTab {
   tab = open_tab("/")
   tab.click("Save to a file")
@@ -156,6 +166,22 @@ test "it asks before a file replaces the sample code, and then says that the cod
   expect not tab.screen().contains(differs)
   tab.click("Back to the report")
   expect limit(tab) == "340" and not tab.screen().contains(differs)
+}
+
+test "the question gives the floor, the code, each figure in the editor's order, and then Undo" {
+  tab = open_tab("/")
+  carry_out(tab, "Unlock door G")
+  open_the_cellar(tab, Code { single_exit_allowance: 1, longest_dead_end: 20.5, tables_area: 1.25 })
+  expect tab.texts(css("dialog p")) == [
+    [
+      "This browser keeps one floor at a time.",
+      "The file brings its own code, in place of the one that you have now.",
+      "May depend on one doorway: 60 people now, 1 person in the file.",
+      "Longest dead end: 18.0 m now, 20.5 m in the file.",
+      "Floor area per person, Tables: 1.50 m² now, 1.25 m² in the file.",
+      "Undo can bring it back until you close the page.",
+    ].join(" "),
+  ]
 }
 
 test "a file with the sample's figures is asked about only once the code has been edited" {

@@ -1,5 +1,7 @@
 import test_tabs { BrowserTab, css, open_tab, wait }
-import ../steps { describe, open_example, record_door }
+import ../rules/floor { Space }
+import ../rules/samples { Sample }
+import ../steps { describe, open_example, record_door, tab_showing }
 
 with test_tabs
 
@@ -41,6 +43,17 @@ test "it says why people in a dead end may be left behind at the limit" {
   expect outcome(tab)
     == "With door E lost, 317 of 340 people get out, leaving 23 behind. The code lets up to 60 depend on one doorway."
   expect tab.count(css(".dot.stranded")) == 8
+}
+
+test "a room that was handed its one place is in the drill too" {
+  var floor = Sample.cellar.floor()
+  office = floor.add_space(Space { name: "Office", use: :workplace, length: 5, width: 4 })
+  floor.add_door(1, :space(office), 900)
+  tab = tab_showing(floor)
+  expect tab.texts(css(".space:not(.corridor) .count")) == ["41 of 160", "18 of 70", "1 of 3"]
+  tab.click("Lose door F")
+  expect tab.texts(css(".space:not(.corridor) .count")) == ["41 of 160", "18 of 70", "1 left behind"]
+  expect outcome(tab).starts_with("With door F lost, 59 of 60 people get out")
 }
 
 test "each usable door is lost in turn, until one is picked" {

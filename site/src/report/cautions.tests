@@ -55,6 +55,19 @@ test "the first leg to an exit is from the room's middle" {
   expect limit(tab) == "480" and shown_cautions(tab).join("") == expected
 }
 
+test "a room may get both cautions, and the one about distant exits comes first" {
+  var floor = hall_and_corridor(150)
+  for door, at in [spot(:top, 10), spot(:top, 4), spot(:top, 7)] { floor.place_door(door, 0, at) }
+  tab = tab_showing(floor)
+  expect limit(tab) == "480"
+  expect tab.texts(css(".cautions :is(h2, li)")) == [
+    "Caution: distant exits",
+    "Hall may hold 480, but its exits within 45.0 m carry 180.",
+    "Caution: doors close together",
+    "Hall may hold 480, but its ways out are at most 6.0 m apart.",
+  ]
+}
+
 test "none of the examples has a caution" {
   tab = open_tab("/")
   open_example(tab, each(Sample.all).title)

@@ -1,5 +1,7 @@
 import test_tabs { BrowserTab, css, open_tab }
-import ../steps { open_example }
+import ../rules/floor { Space }
+import ../rules/helpers { hall_of }
+import ../steps { open_example, tab_showing }
 
 with test_tabs
 
@@ -39,6 +41,31 @@ test "what losing each door would do" {
     "4 left behind",
     "–",
     "40 left behind",
+  ]
+}
+
+test "the table and the map give one reason why a door isn't usable, and the interview its far side" {
+  var floor = hall_of(:standing, 12, 10, 900, [])
+  lobby = floor.add_space(Space { name: "Lobby", use: :corridor, length: 3, width: 2 })
+  floor.add_door(0, :outside, 700, is_locked: true)
+  floor.add_door(0, :unexplored, 700)
+  floor.add_door(0, :unexplored, 900, is_locked: true)
+  floor.add_door(0, :outside, 700)
+  floor.add_door(lobby, :space(0), 900, is_locked: true)
+  tab = tab_showing(floor)
+  reasons: List<Text> = ["locked", "unexplored", "locked", "too narrow", "locked"]
+  expect column_of(tab, ".doors", 3) == reasons and tab.texts(css(".door .traffic")) == reasons
+  expect column_of(tab, ".doors", 4) == List.filled(5, "–")
+  expect tab.count(css(".passage.shut")) == 5 and tab.count(css(".drill")) == 0
+
+  tab.click("Edit Hall")
+  tab.click("Save, and add a door here")
+  expect tab.texts(css(".known-doors li")) == [
+    "A 700 mm, to outside, locked",
+    "B 700 mm, unexplored",
+    "C 900 mm, unexplored",
+    "D 700 mm, to outside",
+    "E 900 mm, to Lobby, locked",
   ]
 }
 

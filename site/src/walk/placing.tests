@@ -119,6 +119,16 @@ test "a resize says which doors lost their spots, and one Undo brings them back"
   expect saved_floor(tab) == sports_hall()
 }
 
+test "a room whose only spot is lost is crossed from corner to corner, and has no plan" {
+  tab = tab_showing(hall_of(:tables, 16, 10, 900, [spot(:top, 12)]))
+  expect walks(tab) == ["15.7 m"] and limit(tab) == "60" and tab.count(css(".plans")) == 1
+  tab.click("Edit Hall")
+  tab.type("Length (m)", "11")
+  tab.click("Save")
+  expect tab.is_visible("Door A lost its spot in Hall, whose wall is now too short for it.")
+  expect walks(tab) == ["14.9 m"] and limit(tab) == "60" and tab.count(css(".plans")) == 0
+}
+
 fn walk_through_the_school(tab: BrowserTab, is_placing: Bool) {
   spots = [
     "Left 1.2", "Right 1.2", "Top 7", "Top 21", "Top 35", "Bottom 7", "Bottom 21", "Bottom 35",
