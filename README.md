@@ -301,7 +301,7 @@ leave as few behind as any routing could.
 
 - `site/src/rules` has no vars or views. `headcount.stet` turns a floor into caps on groups of
   spaces, and `sharing.stet` fills them by branch and cut. An unproved simplex method gives it
-  hints, which `ceiling.stet` and `cuts.stet` turn into proved bounds. `opening.stet` then hands
+  hints, which `ceiling.stet` and `cuts.stet` turn into proved bounds. `closed_rooms.stet` then hands
   places to closed rooms.
 - `site/src/walk` is the interview, `map` is the diagram and its drill, `plans` draws each space,
   `report` is the findings, and `notices` shows and prints the door notices. `inspection.stet` holds

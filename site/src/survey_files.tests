@@ -82,7 +82,8 @@ test "a file of 100,000 bytes opens, and one that's a byte longer is refused" {
   tab.add_file("club.json", "application/json", (saved + " ".repeat(size - saved.size)).bytes)
   tab.type(css("input[type=file]"), "club.json")
   expect limit(tab) == expected
-  expect tab.is_visible("That file isn't a floor that was saved from this page.") == (size > 100_000)
+  expect tab.is_visible("That file isn't a floor that was saved from this page.")
+    == (size > 100_000)
 }
 
 fn with_a_file_to_open() -> BrowserTab {

@@ -52,7 +52,8 @@ test "a room that was handed its one place is in the drill too" {
   tab = tab_showing(floor)
   expect tab.texts(css(".space:not(.corridor) .count")) == ["41 of 160", "18 of 70", "1 of 3"]
   tab.click("Lose door F")
-  expect tab.texts(css(".space:not(.corridor) .count")) == ["41 of 160", "18 of 70", "1 left behind"]
+  expect tab.texts(css(".space:not(.corridor) .count"))
+    == ["41 of 160", "18 of 70", "1 left behind"]
   expect outcome(tab).starts_with("With door F lost, 59 of 60 people get out")
 }
 

@@ -6,7 +6,7 @@ import ./diagram { Diagram }
 const widest_phone = 600
 const page_margins = 24
 const tallest_frame = 460
-const room_for_buttons = 64
+const height_of_buttons = 64
 
 var zoom = Zoom.new()
 var window_width = Window.size().0
@@ -14,12 +14,12 @@ var is_printing = false
 
 // The frame's width and height, which elsewhere than on a phone follow from the map's own.
 live frame: (Int, Int)? = if @window_width <= widest_phone and not @is_printing {
-  (@window_width - page_margins, min(diagram.plan.height + room_for_buttons, tallest_frame))
+  (@window_width - page_margins, min(diagram.plan.height + height_of_buttons, tallest_frame))
 } else {
   none
 }
 
-live opening_zoom = if @frame is some((width, height)) {
+live starting_zoom = if @frame is some((width, height)) {
   (across, down) = (F64(width) / F64(diagram.plan.width), F64(height) / F64(diagram.plan.height))
   Zoom.new(scale: 1.0 / min(across, down), x: min(across, 1.0) / 2.0, y: min(down, 1.0) / 2.0)
 } else {
@@ -27,12 +27,12 @@ live opening_zoom = if @frame is some((width, height)) {
 }
 
 // At this width the whole map fits that frame, even if it's tall.
-live whole_width = @frame.map(_ => F64(diagram.plan.width) / @opening_zoom.scale)
+live whole_width = @frame.map(_ => F64(diagram.plan.width) / @starting_zoom.scale)
 
 task open_readably {
-  restart on @opening_zoom
+  restart on @starting_zoom
 
-  @zoom = @opening_zoom
+  @zoom = @starting_zoom
 }
 
 task follow_the_window {
@@ -55,7 +55,7 @@ pub view Viewport() {
   <div style.height={if @frame is some((_, height)) { "{height}px" } else { "auto" }}>
     <Zoomable
       label="Map of the escape routes"
-      most={max(5.0, 2.0 * @opening_zoom.scale)}
+      most={max(5.0, 2.0 * @starting_zoom.scale)}
       fills={@frame is not none}
       zoom={edit @zoom}
     >

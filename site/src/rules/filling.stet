@@ -5,15 +5,15 @@ import ./groups { Cap }
 const max_rounds = 10_000
 
 // Keeps adding to whichever space is least full, so that those that share a cap get shares in
-// proportion to their sizes. It adds several people at a time while no cap is near.
-pub fn evenly(caps: [Cap], room: [Int]) -> List<Int> {
-  var crowd = Filling.of(caps, List.filled(room.size, 0))
-  var open = List.filled_by(room.size, space => space).filter(space => room[space] > 0)
+// proportion to their loads. It adds several people at a time while no cap is near.
+pub fn evenly(caps: [Cap], loads: [Int]) -> List<Int> {
+  var crowd = Filling.of(caps, List.filled(loads.size, 0))
+  var open = List.filled_by(loads.size, space => space).filter(space => loads[space] > 0)
   for _ in 0..max_rounds {
-    space = open.min_by(other => (crowd.people[other] + 1) * 1_000_000 / room[other]) else break
-    free = crowd.free_places(caps, space, room[space])
+    space = open.min_by(other => (crowd.people[other] + 1) * 1_000_000 / loads[other]) else break
+    free = crowd.free_places(caps, space, loads[space])
     if free > 0 {
-      crowd.add(caps, space, max(min(free / (2 * room.size), room[space] / 20), 1))
+      crowd.add(caps, space, max(min(free / (2 * loads.size), loads[space] / 20), 1))
     } else {
       open.retain(other => other != space)
     }
@@ -22,21 +22,21 @@ pub fn evenly(caps: [Cap], room: [Int]) -> List<Int> {
   crowd.people
 }
 
-// Adds to each space in turn as many as the caps let in.
-pub fn topped_up(caps: [Cap], room: [Int], take people: List<Int>) -> List<Int> {
+// Adds to each space in turn as many as the caps let in, up to its `high`.
+pub fn topped_up(caps: [Cap], high: [Int], take people: List<Int>) -> List<Int> {
   var crowd = Filling.of(caps, people)
-  for space, most in room { crowd.add(caps, space, crowd.free_places(caps, space, most)) }
+  for space, most in high { crowd.add(caps, space, crowd.free_places(caps, space, most)) }
   crowd.people
 }
 
 // Hands places from fuller spaces to emptier ones for as long as the caps allow. The total stays
 // the same.
-pub fn leveled(caps: [Cap], room: [Int], take people: List<Int>) -> List<Int> {
+pub fn leveled(caps: [Cap], loads: [Int], take people: List<Int>) -> List<Int> {
   var crowd = Filling.of(caps, people)
   for _ in 0..max_rounds {
     before = copy crowd.people
-    for giver in 0..room.size {
-      for taker in 0..room.size { crowd.hand_over(caps, room, giver, taker) }
+    for giver in 0..loads.size {
+      for taker in 0..loads.size { crowd.hand_over(caps, loads, giver, taker) }
     }
 
     if crowd.people == before { break }
@@ -69,11 +69,11 @@ fn Filling.add(edit self, caps: [Cap], space: Int, count: Int) {
 }
 
 // Moves as many as would leave the two spaces about as full as each other.
-fn Filling.hand_over(edit self, caps: [Cap], room: [Int], giver: Int, taker: Int) {
-  lead = @people[giver] * room[taker] - @people[taker] * room[giver]
-  if lead <= room[giver] { return }
+fn Filling.hand_over(edit self, caps: [Cap], loads: [Int], giver: Int, taker: Int) {
+  lead = @people[giver] * loads[taker] - @people[taker] * loads[giver]
+  if lead <= loads[giver] { return }
 
-  var count = max(lead / (room[giver] + room[taker]), 1)
+  var count = max(lead / (loads[giver] + loads[taker]), 1)
   for index, cap in caps {
     if groups.has(cap.group, taker) and not groups.has(cap.group, giver) {
       count = min(count, @slack[index])

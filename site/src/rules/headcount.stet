@@ -4,7 +4,7 @@ import ./exits
 import ./floor { Floor }
 import ./groups { Cap, Group, inside, is_at_most, respects }
 import ./network { Network }
-import ./opening
+import ./closed_rooms
 import ./routes
 import ./safety { all_can_escape, can_escape, is_group, is_limit, is_safe }
 import ./sharing { Unsettled }
@@ -27,8 +27,8 @@ pub fn limit_within(floor: Floor, code: Code, edit steps_left: Size) -> Int fail
   claim simplex.solve.calls.size <= old steps_left
   claim steps_left == old steps_left - simplex.solve.calls.size
 
-  (caps, room) = what_is_safe(Network.of(floor, code))
-  sharing.fullest(caps, room, edit steps_left).sum()
+  (caps, loads) = what_is_safe(Network.of(floor, code))
+  sharing.fullest(caps, loads, edit steps_left).sum()
 }
 
 // How many people to allow in each space. The one crowd passes every test, so it's safe whichever
@@ -42,25 +42,25 @@ pub fn largest_crowd(network: Network) -> List<Int> fails Unsettled {
   claim if fails { simplex.solve.calls.size == most_steps }
 
   var steps_left: Size = most_steps
-  (caps, room) = what_is_safe(network)
-  var people = sharing.fullest(caps, room, edit steps_left)
-  opening.closed_rooms(caps, room, edit people)
+  (caps, loads) = what_is_safe(network)
+  var people = sharing.fullest(caps, loads, edit steps_left)
+  closed_rooms.hand_over_places(caps, loads, edit people)
   people
 }
 
-// Between them, the caps and the room in each space say exactly what's safe.
+// Between them, the caps and the loads say exactly what's safe.
 fn what_is_safe(network: Network) -> (List<Cap>, List<Int>) {
   claim (every cap in result.0 { cap.most >= 0 }) and every most in result.1 { most >= 0 }
   claim every people: List<Int> {
     is_safe(network, people) == sharing.fits(result.0, result.1, people)
   }
 
-  room = room_for_people(network)
-  (caps_that_matter(network, room), room)
+  loads = loads_within_reach(network)
+  (caps_that_matter(network, loads), loads)
 }
 
-// What each space could hold if its doors were wide enough.
-fn room_for_people(network: Network) -> List<Int> {
+// What each space could hold if its doors were wide enough: its load, or none if it's too far away.
+fn loads_within_reach(network: Network) -> List<Int> {
   claim result.size == network.places.size
   claim every space in 0..result.size {
     result[space]
@@ -76,10 +76,12 @@ fn room_for_people(network: Network) -> List<Int> {
 }
 
 // A cap for each set of rooms that can't get everyone out when it's full.
-fn caps_that_matter(network: Network, room: [Int]) -> List<Cap> {
+fn caps_that_matter(network: Network, loads: [Int]) -> List<Cap> {
   claim every cap in result { cap.most >= 0 }
   claim every people: List<Int> {
-    if is_within_room(people, room) { respects(result, people) == all_can_escape(network, people) }
+    if is_within_loads(people, loads) {
+      respects(result, people) == all_can_escape(network, people)
+    }
   }
 
   most = exits.most_in_each(network)
@@ -87,15 +89,15 @@ fn caps_that_matter(network: Network, room: [Int]) -> List<Cap> {
   for group in reverse 0..network.group_count() {
     invariant every cap in caps { cap.group < most.size and cap.most == most[cap.group] }
     invariant every people: List<Int> {
-      if is_within_room(people, room) and respects(caps, people) {
+      if is_within_loads(people, loads) and respects(caps, people) {
         are_kept_above(most, people, group)
       }
     }
 
     spec before = caps
-    if matters(network, most, room, group) { caps.push(Cap { group, most: most[group] }) }
+    if matters(network, most, loads, group) { caps.push(Cap { group, most: most[group] }) }
     prove every people: List<Int> {
-      if is_within_room(people, room) and respects(caps, people) {
+      if is_within_loads(people, loads) and respects(caps, people) {
         are_kept_above(most, people, Int(group) - 1)
       }
     } by {
@@ -117,8 +119,8 @@ fn caps_that_matter(network: Network, room: [Int]) -> List<Cap> {
   caps
 }
 
-spec fn is_within_room(people: [Int], room: [Int]) -> Bool {
-  (every count in people { count >= 0 }) and is_at_most(people, room)
+spec fn is_within_loads(people: [Int], loads: [Int]) -> Bool {
+  (every count in people { count >= 0 }) and is_at_most(people, loads)
 }
 
 // No group with a higher number than this has more people than its most.
@@ -130,10 +132,10 @@ spec fn are_kept_above(most: [Int], people: [Int], number: Int) -> Bool {
 
 // A group needs no cap if a larger one may hold no more. Thousands can tie in that way, and the
 // simplex method would use up its pivots going from one to another.
-fn matters(network: Network, most: [Int], room: [Int], group: Group) -> Bool {
+fn matters(network: Network, most: [Int], loads: [Int], group: Group) -> Bool {
   proved require group < most.size == network.group_count()
   claim result or every people: List<Int> {
-    if is_within_room(people, room) and are_kept_above(most, people, group) {
+    if is_within_loads(people, loads) and are_kept_above(most, people, group) {
       inside(group, people) <= most[group]
     }
   }
@@ -143,5 +145,5 @@ fn matters(network: Network, most: [Int], room: [Int], group: Group) -> Bool {
     if larger != group and most[larger] <= most[group] { return false }
   }
 
-  most[group] < groups.count_inside(group, room)
+  most[group] < groups.count_inside(group, loads)
 }

@@ -2,8 +2,8 @@ import ./groups { Group }
 
 fn caps_of(pairs: [(Group, Int)]) -> List<Cap> { pairs.map(((group, most)) => Cap { group, most }) }
 
-fn shared(caps: [Cap], room: [Int], take steps: Size = 500) -> List<Int> {
-  fullest(caps, room, edit steps)
+fn shared(caps: [Cap], loads: [Int], take steps: Size = 500) -> List<Int> {
+  fullest(caps, loads, edit steps)
 }
 
 test "rooms that share a cap get shares in proportion to their sizes" {
@@ -26,15 +26,15 @@ test "with no spaces there's nobody" { expect shared([], []) == [] }
 type Few = Int where 0 <= it <= 5
 type FewSpaces = Group where it < 16
 
-test "it finds as many as trying every way does" (pairs: List<(FewSpaces, Few)>, room: [Few; 4]) {
+test "it finds as many as trying every way does" (pairs: List<(FewSpaces, Few)>, loads: [Few; 4]) {
   caps = pairs.map(((group, most)) => Cap { group, most })
   var most_found = 0
   for way in 0..6.pow(4) {
-    people = List.filled_by(4, space => min(way / 6.pow(space) % 6, room[space]))
+    people = List.filled_by(4, space => min(way / 6.pow(space) % 6, loads[space]))
     if groups.is_within(caps, people) { most_found = max(most_found, people.sum()) }
   }
 
-  expect shared(caps, room.map(most => Int(most))).sum() == most_found
+  expect shared(caps, loads.map(most => Int(most))).sum() == most_found
 }
 
 type Many = Int where 0 <= it <= 300
@@ -44,15 +44,15 @@ test "no place could be handed to a room that would still be the emptier of the 
   pairs: List<(SixSpaces, Many)>,
   sizes: [Many; 6],
 ) {
-  (caps, room) =
+  (caps, loads) =
     (caps_of(pairs.map(((group, most)) => (Group(group), Int(most)))), sizes.map(most => Int(most)))
-  people = shared(caps, room)
+  people = shared(caps, loads)
   for giver in 0..6 {
     for taker in 0..6 {
       var moved = copy people
       moved[giver] -= 1
       moved[taker] += 1
-      is_fairer = moved[taker] * room[giver] < people[giver] * room[taker]
+      is_fairer = moved[taker] * loads[giver] < people[giver] * loads[taker]
       expect not (is_fairer and groups.is_within(caps, moved))
     }
   }

@@ -4,12 +4,12 @@ import ./patches { Patch, tiles_across }
 import ./safety { can_walk, can_walk_by, can_walk_from }
 
 // A usable door of some place: where it is in that place, and how far is left to walk from there.
-data Opening { spot: Patch?, left: Int }
+data Waypoint { spot: Patch?, left: Int }
 
-// Each place's openings, but for those that lead to no goal within this many doors.
+// Each place's waypoints, but for those that lead to no goal within this many doors.
 pub type Walks {
   pub readonly goals: List<Bool>,
-  openings: List<List<Opening>>,
+  waypoints: List<List<Waypoint>>,
   pub readonly doors: Size,
 }
 
@@ -36,30 +36,32 @@ pub spec fn is_shortest_from(
   }
 }
 
-// Each place's openings give just the walks from it that take at most this many doors.
+// Each place's waypoints give just the walks from it that take at most this many doors.
 pub spec fn Walks.are_those_to(self, network: Network, goals: [Bool], doors: Int) -> Bool {
   @goals == goals
     and @doors == doors
     and goals.size == network.places.size + 1
-    and @openings.size == network.places.size
+    and @waypoints.size == network.places.size
     and every place in 0..network.places.size {
-      are_openings(network, goals, place, @openings[place], doors)
+      are_waypoints(network, goals, place, @waypoints[place], doors)
     }
 }
 
-spec fn are_openings(
+spec fn are_waypoints(
   network: Network,
   goals: [Bool],
   place: Int,
-  openings: [Opening],
+  waypoints: [Waypoint],
   doors: Int,
 ) -> Bool {
   here = network.places.get(place) else return false
-  (every opening in openings { opening.left >= 0 }) and every start: Patch? {
+  (every waypoint in waypoints { waypoint.left >= 0 }) and every start: Patch? {
     every distance: Int {
       goals.get(place) == true
         or can_walk_from(network, goals, place, start, distance, doors)
-          == any opening in openings { here.leg(start, opening.spot) + opening.left <= distance }
+          == any waypoint in waypoints {
+            here.leg(start, waypoint.spot) + waypoint.left <= distance
+          }
     }
   }
 }
@@ -69,56 +71,56 @@ pub fn Walks.to(network: Network, goals: List<Bool>) -> Walks {
   proved require goals.size == network.places.size + 1
   claim result.are_those_to(network, goals, network.links.size)
 
-  var walks = Walks { goals, openings: List.filled(network.places.size, []), doors: 0 }
+  var walks = Walks { goals, waypoints: List.filled(network.places.size, []), doors: 0 }
   for doors in 0..network.links.size {
     // So far, only the walks of up to this many doors have been found.
     invariant walks.are_those_to(network, goals, doors)
 
-    openings = List.filled_by(network.places.size, place => walks.openings_of(network, place))
-    walks = Walks { goals, openings, doors: doors + 1 }
+    waypoints = List.filled_by(network.places.size, place => walks.waypoints_of(network, place))
+    walks = Walks { goals, waypoints, doors: doors + 1 }
   }
 
   walks
 }
 
-fn Walks.openings_of(self, network: Network, place: Int) -> List<Opening> {
+fn Walks.waypoints_of(self, network: Network, place: Int) -> List<Waypoint> {
   proved require @are_those_to(network, @goals, @doors) and 0 <= place < network.places.size
-  claim are_openings(network, @goals, place, result, @doors + 1)
+  claim are_waypoints(network, @goals, place, result, @doors + 1)
 
-  var openings = List<Opening>()
+  var waypoints = List<Waypoint>()
   for door in 0..network.links.size {
-    invariant (every opening in openings { opening.left >= 0 }) and every start: Patch? {
+    invariant (every waypoint in waypoints { waypoint.left >= 0 }) and every start: Patch? {
       every distance: Int {
         (any done in 0..door {
           can_walk_by(network, @goals, place, start, done, distance, @doors + 1)
         })
-          == any opening in openings {
-            network.places[place].leg(start, opening.spot) + opening.left <= distance
+          == any waypoint in waypoints {
+            network.places[place].leg(start, waypoint.spot) + waypoint.left <= distance
           }
       }
     }
 
-    if @opening(network, place, door) is some(opening) { openings.push(opening) }
+    if @waypoint(network, place, door) is some(waypoint) { waypoints.push(waypoint) }
   }
 
-  openings
+  waypoints
 }
 
-fn Walks.opening(self, network: Network, place: Int, door: Int) -> Opening? {
+fn Walks.waypoint(self, network: Network, place: Int, door: Int) -> Waypoint? {
   proved require @are_those_to(network, @goals, @doors) and 0 <= place < network.places.size
   proved require 0 <= door < network.links.size
-  claim if result is some(opening) { opening.left >= 0 }
+  claim if result is some(waypoint) { waypoint.left >= 0 }
   claim every start: Patch? {
     every distance: Int {
       can_walk_by(network, @goals, place, start, door, distance, @doors + 1)
-        == (result is some(opening)
-          and network.places[place].leg(start, opening.spot) + opening.left <= distance)
+        == (result is some(waypoint)
+          and network.places[place].leg(start, waypoint.spot) + waypoint.left <= distance)
     }
   }
 
   link = network.links[door]
   beyond = try link.beyond(place)
-  Opening { spot: link.spot_in(place), left: try @from(network, beyond, link.spot_in(beyond)) }
+  Waypoint { spot: link.spot_in(place), left: try @from(network, beyond, link.spot_in(beyond)) }
 }
 
 // `start` is none for a door that has no spot in this place.
@@ -128,20 +130,20 @@ pub fn Walks.from(self, network: Network, place: Int, start: Patch?) -> Int? {
 
   if @goals[place] { return 0 }
   if place == network.outside() { return none }
-  shortest_by(@openings[place], network.places[place], start)
+  shortest_by(@waypoints[place], network.places[place], start)
 }
 
-fn shortest_by(openings: [Opening], here: Place, start: Patch?) -> Int? {
-  claim every opening in openings {
-    result is some(length) and length <= here.leg(start, opening.spot) + opening.left
+fn shortest_by(waypoints: [Waypoint], here: Place, start: Patch?) -> Int? {
+  claim every waypoint in waypoints {
+    result is some(length) and length <= here.leg(start, waypoint.spot) + waypoint.left
   }
 
   claim result is none
-    or any opening in openings { result == here.leg(start, opening.spot) + opening.left }
+    or any waypoint in waypoints { result == here.leg(start, waypoint.spot) + waypoint.left }
 
   var shortest: Int? = none
-  for opening in openings {
-    length = here.leg(start, opening.spot) + opening.left
+  for waypoint in waypoints {
+    length = here.leg(start, waypoint.spot) + waypoint.left
     if not is_within(shortest, length) { shortest = length }
   }
 

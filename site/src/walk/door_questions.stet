@@ -14,7 +14,7 @@ fn within(space: Int) -> Text { "In {inspection.floor.spaces[space].name}" }
 
 pub view MoreDoorsQuestion(space: Int) {
   live known = inspection.floor.doors.filter(door => door.touches(space))
-  live has_room = inspection.floor.can_add_door()
+  live can_add = inspection.floor.can_add_door()
 
   <Prompt place={within(space)}>
     if @known.is_empty() { "Is there a door here?" } else { "Is there another door here?" }
@@ -29,9 +29,9 @@ pub view MoreDoorsQuestion(space: Int) {
   <div class="choices">
     <Choice
       label="Yes, measure it"
-      hint={if @has_room { "" } else { "A floor can have {max_doors} doors at most" }}
+      hint={if @can_add { "" } else { "A floor can have {max_doors} doors at most" }}
       icon={icons.door_open}
-      disabled={not @has_room}
+      disabled={not @can_add}
       on.click={reply(:another_door)}
     />
     <Choice label="No more doors here" icon={icons.check} on.click={reply(:no_more_doors)}/>
@@ -77,7 +77,7 @@ pub view SpotQuestion() {
 }
 
 pub view DestinationQuestion(index: Int) {
-  live has_room = inspection.floor.can_add_space()
+  live can_add = inspection.floor.can_add_space()
 
   door = inspection.floor.doors.get(index) else return
 
@@ -92,14 +92,14 @@ pub view DestinationQuestion(index: Int) {
     <Choice
       label="Somewhere new"
       hint={
-        if @has_room {
+        if @can_add {
           "Walk through, and describe it"
         } else {
           "A floor can have {max_spaces} spaces at most"
         }
       }
       icon={icons.door_open}
-      disabled={not @has_room}
+      disabled={not @can_add}
       on.click={reply(:somewhere_new)}
     />
     for other, space in inspection.floor.spaces key other {
