@@ -7,7 +7,7 @@ import ./notices/door_notices { Notices }
 import ./plans/plan { Plans }
 import ./report/prose { Prose }
 import ./report/tables { DoorsTable, RoomsTable }
-import ./report/verdict { Cautions, NoVerdict, TrialNotice, Verdict }
+import ./report/verdict { Cautions, NoVerdict, TriedChanges, Verdict }
 import ./report/wording
 import ./sidebar { Sidebar }
 import ./toolbar { Toolbar }
@@ -28,7 +28,7 @@ view Page() {
       <div class="results" hidden={door_notices.are_shown}>
         <h2 class="print-only">{inspection.current.title}</h2>
         if inspection.is_settled { <Verdict/> } else { <NoVerdict/> }
-        <TrialNotice/>
+        <TriedChanges/>
         <Cautions/>
         <MapPanel/>
         if inspection.is_settled { <RoomsTable/><DoorsTable/> }

@@ -12,7 +12,7 @@ const dot_pitch = 11
 const dots_across = 12
 const longest_label = 17
 
-pub live plan = Layout.of(inspection.shown_floor)
+pub live floor_layout = Layout.of(inspection.shown_floor)
 
 live pinch_points: List<Way> = match inspection.findings.bottlenecks.first()?.cause {
   some(:squeeze(squeeze)) => squeeze.ways
@@ -23,14 +23,14 @@ pub view Diagram() {
   // The limit on its height keeps a small floor from being blown up to fill the panel.
   <svg
     class="diagram"
-    viewBox="0 0 {@plan.width} {@plan.height}"
-    style.max-height="min(72vh, {@plan.height * 5 / 4}px)"
+    viewBox="0 0 {@floor_layout.width} {@floor_layout.height}"
+    style.max-height="min(72vh, {@floor_layout.height * 5 / 4}px)"
     role="group"
     aria-label="Escape routes"
   >
-    for index, line in @plan.lines key index { <Passage index={index} line={line}/> }
-    for index, frame in @plan.frames key index { <SpaceBox index={index} frame={frame}/> }
-    for index, line in @plan.lines key index { <DoorBadge index={index} at={line.badge}/> }
+    for index, line in @floor_layout.lines key index { <Passage index={index} line={line}/> }
+    for index, frame in @floor_layout.frames key index { <SpaceBox index={index} frame={frame}/> }
+    for index, line in @floor_layout.lines key index { <DoorBadge index={index} at={line.badge}/> }
   </svg>
 }
 

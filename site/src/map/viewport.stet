@@ -14,20 +14,24 @@ var is_printing = false
 
 // The frame's width and height, which elsewhere than on a phone follow from the map's own.
 live frame: (Int, Int)? = if @window_width <= widest_phone and not @is_printing {
-  (@window_width - page_margins, min(diagram.plan.height + height_of_buttons, tallest_frame))
+  (
+    @window_width - page_margins,
+    min(diagram.floor_layout.height + height_of_buttons, tallest_frame),
+  )
 } else {
   none
 }
 
 live starting_zoom = if @frame is some((width, height)) {
-  (across, down) = (F64(width) / F64(diagram.plan.width), F64(height) / F64(diagram.plan.height))
+  (across, down) =
+    (F64(width) / F64(diagram.floor_layout.width), F64(height) / F64(diagram.floor_layout.height))
   Zoom.new(scale: 1.0 / min(across, down), x: min(across, 1.0) / 2.0, y: min(down, 1.0) / 2.0)
 } else {
   Zoom.new()
 }
 
 // At this width the whole map fits that frame, even if it's tall.
-live whole_width = @frame.map(_ => F64(diagram.plan.width) / @starting_zoom.scale)
+live whole_width = @frame.map(_ => F64(diagram.floor_layout.width) / @starting_zoom.scale)
 
 task open_readably {
   restart on @starting_zoom

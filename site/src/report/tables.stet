@@ -15,7 +15,7 @@ pub view RoomsTable() {
     column("routes", "Independent routes"),
     column("walk", "Walk to an exit"),
     column("load", "Has room for"),
-    // The headings are printed on every sheet, and the trial's notice only on the first.
+    // The headings are printed on every sheet, and the list of tried changes only on the first.
     column("allowed", if inspection.trial is none { "May hold" } else { "May hold if changed" }),
     column("limited_by", "Limited by", cell_class: "wrap"),
   ]

@@ -115,7 +115,7 @@ test "Undo drops a trial and no more, and Redo drops one too" {
   expect placard(tab) == ["Headcount limit", "460"] and tab.count(css(".door")) == 8
 }
 
-test "a double click on either of the notice's buttons does what one click does" {
+test "a double click on either of the trial's buttons does what one click does" {
   tab = with_both_tried()
   (button, expected) = each(("Put it back", "340"), ("It's been done", "520"))
   tab.double_click(button)

@@ -19,7 +19,7 @@ pub view Verdict() {
   </section>
 }
 
-pub view TrialNotice() {
+pub view TriedChanges() {
   if inspection.trial is some(trial) {
     <section class="trial" aria-label="Tried changes">
       <h2><Icon name={icons.flask_conical}/>"Only tried, and not yet done"</h2>

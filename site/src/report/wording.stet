@@ -81,7 +81,7 @@ pub fn headline(bottleneck: Bottleneck, floor: Floor) -> Text {
     :long_dead_end => "The dead end at {rooms}"
     :squeeze(squeeze) => {
       ways = listed(squeeze.ways.map(way => way_name(way, floor)))
-      match squeeze.trial {
+      match squeeze.scenario {
         :all_open => "The width of {ways}"
         :without(lost) => "Losing door {floor.doors[lost].name()}"
         :rationed if squeeze.ways is [:door(_)] => "Only one way out, by {ways}"
@@ -114,7 +114,7 @@ fn squeeze_explanation(squeeze: Squeeze, behind: Group, floor: Floor, findings: 
   network = findings.network
   rooms = names_of(groups.members(behind).filter(space => network.places[space].load > 0), floor)
   ways = listed(squeeze.ways.map(way => "{way_name(way, floor)} ({people(way.capacity(network))})"))
-  match squeeze.trial {
+  match squeeze.scenario {
     :all_open => "Everyone in {rooms} has to get out by {ways}."
     :without(_) => "Everyone in {rooms} then has to get out by {ways}."
     :rationed if squeeze.ways is [:door(_)] => "Every route from {rooms} goes that way, and only {people(network.allowance)} may depend on one doorway."
@@ -174,10 +174,10 @@ pub fn why_unusable(door: Door, code: Code) -> Text? {
 }
 
 pub fn drill_outcome(lost: Door?, crowd: Int, escaped: Int) -> Text {
-  trial = if lost is some(door) { "With door {door.name()} lost" } else { "With no door lost" }
+  loss = if lost is some(door) { "With door {door.name()} lost" } else { "With no door lost" }
   if crowd == 0 { return "Nobody can be let in yet." }
-  if escaped == crowd { return "{trial}, everyone gets out: {people(crowd)}." }
-  "{trial}, {escaped.with_commas()} of {people(crowd)} get out, leaving {(crowd - escaped).with_commas()} behind."
+  if escaped == crowd { return "{loss}, everyone gets out: {people(crowd)}." }
+  "{loss}, {escaped.with_commas()} of {people(crowd)} get out, leaving {(crowd - escaped).with_commas()} behind."
 }
 
 // For the printed report, which has to say what it was tested against.

@@ -120,9 +120,9 @@ pub fn suggestions(floor: Floor, code: Code) -> List<Suggestion> fails Unsettled
     return []
   }
 
-  trials = try_each(boldest_changes(floor, code), floor, code, edit steps_left)
-  best = most_helpful(trials, limit)
-  proof the_boldest_cannot_be_beaten(floor, code, trials, limit, best.first()?.limit else limit)
+  candidates = try_each(boldest_changes(floor, code), floor, code, edit steps_left)
+  best = most_helpful(candidates, limit)
+  proof the_boldest_cannot_be_beaten(floor, code, candidates, limit, best.first()?.limit else limit)
   trim_each(best, floor, code, edit steps_left)
 }
 
@@ -184,9 +184,9 @@ fn try_each(changes: [Change], floor: Floor, code: Code, edit steps_left: Size) 
   claim simplex.solve.calls.size <= old steps_left
   claim steps_left == old steps_left - simplex.solve.calls.size
 
-  var trials = List<Suggestion>()
-  for change in changes { trials.push(tried(change, floor, code, edit steps_left)) }
-  trials
+  var candidates = List<Suggestion>()
+  for change in changes { candidates.push(tried(change, floor, code, edit steps_left)) }
+  candidates
 }
 
 fn tried(change: Change, floor: Floor, code: Code, edit steps_left: Size) -> Suggestion
@@ -202,11 +202,11 @@ fn tried(change: Change, floor: Floor, code: Code, edit steps_left: Size) -> Sug
   }
 }
 
-fn most_helpful(trials: [Suggestion], limit: Int) -> List<Suggestion> {
-  claim every found in result { trials.has(found) and found.limit > limit }
-  claim every found in trials { found.limit <= (result.first()?.limit else limit) }
+fn most_helpful(candidates: [Suggestion], limit: Int) -> List<Suggestion> {
+  claim every found in result { candidates.has(found) and found.limit > limit }
+  claim every found in candidates { found.limit <= (result.first()?.limit else limit) }
 
-  var ranked = trials.filter(found => found.limit > limit)
+  var ranked = candidates.filter(found => found.limit > limit)
   ranked.sort_by(found => (-found.limit, found.change.effort()))
 
   // New exits would otherwise crowd out the other changes, so only the best is listed.

@@ -72,12 +72,12 @@ spec fn stand_in(change: Change, floor: Floor, code: Code) -> Change? {
 proof fn the_boldest_cannot_be_beaten(
   floor: Floor,
   code: Code,
-  trials: [Suggestion],
+  candidates: [Suggestion],
   limit: Int,
   most: Int,
 ) {
-  require are_boldest(floor, code, trials.map(found => found.change))
-  require every found in trials { found.is_true_of(floor, code) and found.limit <= most }
+  require are_boldest(floor, code, candidates.map(found => found.change))
+  require every found in candidates { found.is_true_of(floor, code) and found.limit <= most }
   require holds_at_most(Network.of(floor, code), limit) and limit <= most
   claim cannot_be_beaten(floor, code, most)
 
@@ -91,11 +91,11 @@ proof fn the_boldest_cannot_be_beaten(
     match stand_in(change, floor, code) {
       none => an_idle_change_is_no_better(floor, code, change, after)
       some(bolder) => {
-        prove change.is_no_bolder_than(bolder) and trials.map(found => found.change).has(bolder)
-        prove every found in trials {
+        prove change.is_no_bolder_than(bolder) and candidates.map(found => found.change).has(bolder)
+        prove every found in candidates {
           if found.change == bolder { holds_at_most(Network.of(after, code), most) }
         } by {
-          a_bolder_trial_answers_for_it(floor, code, change, after, found)
+          a_bolder_change_answers_for_it(floor, code, change, after, found)
         }
       }
     }
@@ -107,7 +107,7 @@ proof fn an_idle_change_is_no_better(floor: Floor, code: Code, change: Change, a
   claim guarantees.is_no_worse(Network.of(after, code), Network.of(floor, code))
 }
 
-proof fn a_bolder_trial_answers_for_it(
+proof fn a_bolder_change_answers_for_it(
   floor: Floor,
   code: Code,
   change: Change,

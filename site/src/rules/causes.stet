@@ -5,7 +5,7 @@ import ./groups { Group, has, inside }
 import ./guarantees
 import ./network { Network }
 import ./safety {
-  Trial, arriving, can_escape, can_leave, can_walk, has_routes, is_group, is_safe, is_small,
+  Scenario, arriving, can_escape, can_leave, can_walk, has_routes, is_group, is_safe, is_small,
   is_way_out, outflow,
 }
 
@@ -75,35 +75,36 @@ pub spec fn holds_back(network: Network, allowed: [Int], cause: findings.Cause, 
   }
 }
 
-// One more person in its rooms couldn't leave the group, and it's this trial, by these ways, that
-// sets the number.
+// One more person in its rooms couldn't leave the group, and it's this scenario, by these ways,
+// that sets the number.
 pub spec fn is_squeeze(network: Network, squeeze: Squeeze) -> Bool {
-  (rooms, group, people, trial) = (squeeze.rooms, squeeze.group, squeeze.people, squeeze.trial)
+  (rooms, group, people, scenario) =
+    (squeeze.rooms, squeeze.group, squeeze.people, squeeze.scenario)
   is_group(network, group)
     and groups.is_part(rooms, group)
     and not can_leave(network, rooms, group, people + 1)
-    and are_the_ways(network, group, trial, squeeze.ways)
-    and if trial == :rationed {
+    and are_the_ways(network, group, scenario, squeeze.ways)
+    and if scenario == :rationed {
       is_small(network, rooms, group, people) and not is_small(network, rooms, group, people + 1)
     } else {
-      people == outflow(network, group, trial)
+      people == outflow(network, group, scenario)
     }
 }
 
-// The list has every way out that's left in the trial, and nothing else.
-pub spec fn are_the_ways(network: Network, group: Group, trial: Trial, ways: [Way]) -> Bool {
+// The list has every way out that's left in the scenario, and nothing else.
+pub spec fn are_the_ways(network: Network, group: Group, scenario: Scenario, ways: [Way]) -> Bool {
   every way: Way {
     ways.has(way)
-      == any door in 0..network.links.size { way_by(network, group, trial, door) == way }
+      == any door in 0..network.links.size { way_by(network, group, scenario, door) == way }
   }
 }
 
 // A door stands for itself, unless the space beyond it carries fewer than arrive there.
-pub spec fn way_by(network: Network, group: Group, trial: Trial, door: Int) -> Way? {
+pub spec fn way_by(network: Network, group: Group, scenario: Scenario, door: Int) -> Way? {
   link = try network.links.get(door)
-  if not is_way_out(link, group) or trial == :without(door) { return none }
+  if not is_way_out(link, group) or scenario == :without(door) { return none }
   beyond = if has(group, link.from) { link.to } else { link.from }
-  count = arriving(network, group, beyond, trial)
+  count = arriving(network, group, beyond, scenario)
   if network.places.get(beyond)?.throughput is some(most) and most < count {
     Way.space(beyond)
   } else {

@@ -5,7 +5,7 @@ import ./exits
 import ./groups { Group }
 import ./network { Network }
 import ./routing { Routing, is_cleared, is_routing, may_strand }
-import ./safety { Trial, is_safe }
+import ./safety { Scenario, is_safe }
 
 // A door is split into lanes, each less inviting than the last, so that people spread over the
 // exits and don't all take the nearest. The cost is in decimeters of walking.
@@ -111,8 +111,8 @@ fn traffic(network: Network, through: [Int], space: Int) -> (Int, Int) {
 fn shortfall(network: Network, people: [Int], lost: Int?, group: Group) -> Int {
   claim result == routing.shortfall(network, people, lost, group)
 
-  trial: Trial = if lost is some(door) { :without(door) } else { :all_open }
-  groups.count_inside(group, people) - exits.getting_out(network, group, trial)
+  scenario: Scenario = if lost is some(door) { :without(door) } else { :all_open }
+  groups.count_inside(group, people) - exits.getting_out(network, group, scenario)
 }
 
 // A routing, and the group of spaces whose ways out are all full, which shows that none is better.

@@ -1,7 +1,7 @@
 // The ways out of a group of spaces, and how many people they allow it to hold.
 import ./groups { Group, has, is_least_around }
 import ./network { Link, Network }
-import ./safety { Trial, arriving, can_escape, can_leave, is_group, leads, outflow, passing }
+import ./safety { Scenario, arriving, can_escape, can_leave, is_group, leads, outflow, passing }
 
 pub data Exits {
   // How many people get out with every door open.
@@ -13,14 +13,14 @@ pub data Exits {
   rationed: Int,
 }
 
-spec fn Exits.worst_trial(self) -> Trial {
+spec fn Exits.worst_scenario(self) -> Scenario {
   if @worst_loss is some(door) { :without(door) } else { :all_open }
 }
 
 spec fn Exits.are_those_of(self, network: Network, group: Group) -> Bool {
   @all_open == outflow(network, group, :all_open)
     and @rationed == outflow(network, group, :rationed)
-    and @after_worst_loss == outflow(network, group, @worst_trial())
+    and @after_worst_loss == outflow(network, group, @worst_scenario())
     and 0 <= @after_worst_loss <= @all_open
     and (if @worst_loss is some(door) { 0 <= door < network.links.size })
     and every door in 0..network.links.size {
@@ -113,10 +113,10 @@ fn allowance_of(network: Network, rooms: Group) -> Int {
   total
 }
 
-pub fn getting_out(network: Network, group: Group, trial: Trial) -> Int {
-  claim result == outflow(network, group, trial)
+pub fn getting_out(network: Network, group: Group, scenario: Scenario) -> Int {
+  claim result == outflow(network, group, scenario)
 
-  total_passing(network, group, trial, arrivals_from(network, group, trial))
+  total_passing(network, group, scenario, arrivals_from(network, group, scenario))
 }
 
 // Where a door leads, if it's a way out of the group.
@@ -125,20 +125,20 @@ pub fn far_side(link: Link, group: Group) -> Int? {
   if has(group, link.from) { link.to } else { link.from }
 }
 
-spec fn are_arrivals(network: Network, group: Group, trial: Trial, arrivals: [Int]) -> Bool {
+spec fn are_arrivals(network: Network, group: Group, scenario: Scenario, arrivals: [Int]) -> Bool {
   arrivals.size == network.places.size + 1 and every place in 0..arrivals.size {
-    arrivals[place] == arriving(network, group, place, trial)
+    arrivals[place] == arriving(network, group, place, scenario)
   }
 }
 
 // How many people the group's doors let into each place, and last into the outside.
-pub fn arrivals_from(network: Network, group: Group, trial: Trial) -> List<Int> {
-  claim are_arrivals(network, group, trial, result)
+pub fn arrivals_from(network: Network, group: Group, scenario: Scenario) -> List<Int> {
+  claim are_arrivals(network, group, scenario, result)
 
   var arrivals = List.filled(network.places.size + 1, 0)
   for door, link in network.links {
     place = far_side(link, group) else continue
-    arrivals[place] += match trial {
+    arrivals[place] += match scenario {
       :without(lost) if lost == door => 0
       :rationed => min(link.capacity, network.allowance)
       else => link.capacity
@@ -148,13 +148,13 @@ pub fn arrivals_from(network: Network, group: Group, trial: Trial) -> List<Int> 
   arrivals
 }
 
-fn total_passing(network: Network, group: Group, trial: Trial, arrivals: [Int]) -> Int {
-  proved require are_arrivals(network, group, trial, arrivals)
-  claim result == outflow(network, group, trial)
+fn total_passing(network: Network, group: Group, scenario: Scenario, arrivals: [Int]) -> Int {
+  proved require are_arrivals(network, group, scenario, arrivals)
+  claim result == outflow(network, group, scenario)
 
   var total = 0
   for place, count in arrivals {
-    invariant total == range_list(0, place).sum(done => passing(network, group, done, trial))
+    invariant total == range_list(0, place).sum(done => passing(network, group, done, scenario))
 
     total += network.lets_through(place, count)
   }

@@ -7,7 +7,7 @@ import ./groups { Group, has, inside, is_part, only }
 import ./headcount
 import ./network { Network }
 import ./routes { Routes }
-import ./safety { Trial, can_escape, can_leave, is_group, is_limit, is_safe }
+import ./safety { Scenario, can_escape, can_leave, is_group, is_limit, is_safe }
 import ./sharing { Unsettled }
 import ./simplex
 import ./walks
@@ -30,8 +30,8 @@ pub data Bottleneck { cause: Cause, rooms: List<Int>, behind: Group, kept_out: I
 pub type Cause = no_way_out | long_walk | long_dead_end | squeeze(Squeeze)
 
 // Some or all of a group's rooms, which have as many people as the ways out of that group can take
-// in one of the trials.
-pub data Squeeze { rooms: Group, group: Group, people: Int, trial: Trial, ways: List<Way> }
+// in one of the scenarios.
+pub data Squeeze { rooms: Group, group: Group, people: Int, scenario: Scenario, ways: List<Way> }
 
 // A space stands in for the doors onto it, if it carries fewer than they do.
 pub type Way = door(Int) | space(Int)
@@ -231,13 +231,13 @@ fn Squeeze.of(network: Network, rooms: Group, group: Group) -> Squeeze {
 
   (found, people) = (Exits.of(network, group), exits.most_in(network, rooms, group))
   proof causes.nobody_is_a_small_crowd(network, rooms, group)
-  trial: Trial = match found.worst_loss {
+  scenario: Scenario = match found.worst_loss {
     _ if people == found.all_open => :all_open
     some(door) if people == found.after_worst_loss and people > 0 => :without(door)
     else => :rationed
   }
 
-  Squeeze { rooms, group, people, trial, ways: ways_out(network, group, trial) }
+  Squeeze { rooms, group, people, scenario, ways: ways_out(network, group, scenario) }
 }
 
 // A squeeze's own rooms are just enough to fill it, so they may leave out one that holds nobody.
@@ -271,7 +271,7 @@ fn Squeeze.places_with_a_way_round(self, network: Network) -> List<Bool> {
   var is_clear = List.filled_by(network.outside() + 1, place => place == network.outside())
   for _ in network.places {
     for door, link in network.links {
-      if @ways.has(:door(door)) or @trial == :without(door) { continue }
+      if @ways.has(:door(door)) or @scenario == :without(door) { continue }
       for place in [link.from, link.to] {
         next = link.beyond(place) else continue
         if is_clear[next] and not @ways.has(:space(next)) { is_clear[place] = true }
@@ -282,18 +282,18 @@ fn Squeeze.places_with_a_way_round(self, network: Network) -> List<Bool> {
   is_clear
 }
 
-fn ways_out(network: Network, group: Group, trial: Trial) -> List<Way> {
-  claim causes.are_the_ways(network, group, trial, result)
+fn ways_out(network: Network, group: Group, scenario: Scenario) -> List<Way> {
+  claim causes.are_the_ways(network, group, scenario, result)
 
-  arrivals = exits.arrivals_from(network, group, trial)
+  arrivals = exits.arrivals_from(network, group, scenario)
   var ways = List<Way>()
   for door, link in network.links {
     invariant every way: Way {
-      ways.has(way) == any done in 0..door { causes.way_by(network, group, trial, done) == way }
+      ways.has(way) == any done in 0..door { causes.way_by(network, group, scenario, done) == way }
     }
 
     place = exits.far_side(link, group) else continue
-    if link.capacity == 0 or trial == :without(door) { continue }
+    if link.capacity == 0 or scenario == :without(door) { continue }
     is_pinched = network.lets_through(place, arrivals[place]) < arrivals[place]
     way: Way = if is_pinched { :space(place) } else { :door(door) }
     if not ways.has(way) { ways.push(way) }

@@ -10,7 +10,7 @@ test "the bottleneck is the doors that are left after the worst loss" {
     rooms: 1,
     group: 1,
     people: 340,
-    trial: :without(1),
+    scenario: :without(1),
     ways: [:door(0), :door(2)],
   }
 
@@ -27,7 +27,13 @@ test "rooms that share a narrow corridor have one bottleneck" {
     ],
   )
 
-  squeeze = Squeeze { rooms: 0b11, group: 0b11, people: 220, trial: :all_open, ways: [:space(2)] }
+  squeeze = Squeeze {
+    rooms: 0b11,
+    group: 0b11,
+    people: 220,
+    scenario: :all_open,
+    ways: [:space(2)],
+  }
 
   expect bottlenecks_of(floor)
     == [Bottleneck { cause: :squeeze(squeeze), rooms: [0, 1], behind: 0b11, kept_out: 180 }]
@@ -39,7 +45,7 @@ test "each room gets its own reason, and the one that keeps most people out come
     [(0, :outside, 900), (2, :outside, 900), (3, :outside, 900), (3, :outside, 900)],
   )
 
-  single_exit = Squeeze { rooms: 1, group: 1, people: 60, trial: :rationed, ways: [:door(0)] }
+  single_exit = Squeeze { rooms: 1, group: 1, people: 60, scenario: :rationed, ways: [:door(0)] }
   expect bottlenecks_of(floor).map(found => (found.cause, found.kept_out))
     == [(:long_dead_end, 400), (:no_way_out, 50), (:squeeze(single_exit), 40), (:long_walk, 20)]
 }
@@ -56,14 +62,14 @@ test "the bottlenecks account for everyone who's kept out, and their ways add up
   for found in findings.bottlenecks {
     :squeeze(squeeze) = found.cause else continue
     expect squeeze.people == groups.count_inside(squeeze.rooms, findings.allowed)
-    if squeeze.trial == :rationed { continue }
+    if squeeze.scenario == :rationed { continue }
     expect squeeze.ways.sum(way => way.capacity(findings.network)) == squeeze.people
   }
 }
 
 // Whether a route from the room takes one of the squeeze's ways, or the door that's lost.
 fn is_caught(squeeze: Squeeze, floor: Floor, room: Int, route: [Door]) -> Bool {
-  (squeeze.trial is :without(lost) and route.has(floor.doors[lost]))
+  (squeeze.scenario is :without(lost) and route.has(floor.doors[lost]))
     or squeeze.ways.any(way => match way {
       :door(door) => route.has(floor.doors[door])
       :space(space) => space != room and route.any(door => door.touches(space))

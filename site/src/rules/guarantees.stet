@@ -6,7 +6,7 @@ import ./headcount { largest_crowd, limit }
 import ./network { Link, Network, a_floor_is_to_scale }
 import ./patches { Patch }
 import ./safety {
-  Trial, arriving, can_leave, can_walk, can_walk_by, can_walk_from, carried, has_two_routes,
+  Scenario, arriving, can_leave, can_walk, can_walk_by, can_walk_from, carried, has_two_routes,
   is_group, is_safe, is_way_out, leads, outflow, passing,
 }
 

@@ -40,23 +40,25 @@ pub proof fn stays_safe(narrow: Network, wide: Network, people: [Int]) {
   }
 
   prove every group: Group {
-    every trial: Trial { outflow(narrow, group, trial) <= outflow(wide, group, trial) }
+    every scenario: Scenario {
+      outflow(narrow, group, scenario) <= outflow(wide, group, scenario)
+    }
   } by {
-    outflow_grows(narrow, wide, group, trial)
+    outflow_grows(narrow, wide, group, scenario)
   }
 }
 
-proof fn outflow_grows(narrow: Network, wide: Network, group: Group, trial: Trial) {
+proof fn outflow_grows(narrow: Network, wide: Network, group: Group, scenario: Scenario) {
   require is_no_worse(narrow, wide)
-  claim outflow(narrow, group, trial) <= outflow(wide, group, trial)
+  claim outflow(narrow, group, scenario) <= outflow(wide, group, scenario)
 
   prove every place in 0..=narrow.places.size {
-    arriving(narrow, group, place, trial) <= arriving(wide, group, place, trial)
+    arriving(narrow, group, place, scenario) <= arriving(wide, group, place, scenario)
   } by {
     sum_le(
       range_list(0, narrow.links.size),
-      door => carried(narrow, group, place, trial, door),
-      door => carried(wide, group, place, trial, door),
+      door => carried(narrow, group, place, scenario, door),
+      door => carried(wide, group, place, scenario, door),
     )
   }
 }
@@ -184,14 +186,14 @@ proof fn no_leg_is_longer_than_the_crossing(
   }
 }
 
-pub proof fn nothing_flows(network: Network, group: Group, trial: Trial) {
+pub proof fn nothing_flows(network: Network, group: Group, scenario: Scenario) {
   require every door, link in network.links {
-    trial == :without(door) or not is_way_out(link, group)
+    scenario == :without(door) or not is_way_out(link, group)
   }
 
-  claim outflow(network, group, trial) == 0
+  claim outflow(network, group, scenario) == 0
 
-  prove every place in 0..=network.places.size { arriving(network, group, place, trial) == 0 }
+  prove every place in 0..=network.places.size { arriving(network, group, place, scenario) == 0 }
 }
 
 proof fn one_ration(network: Network, group: Group, doorway: Int) {

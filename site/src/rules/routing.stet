@@ -3,7 +3,7 @@
 import ./flows { Arc, Nodes, capacity_out, is_in, sent_from, waiting_in }
 import ./groups { Group, has, inside }
 import ./network { Link, Network }
-import ./safety { Trial, arriving, can_leave, carried, is_group, is_safe, outflow, passing }
+import ./safety { Scenario, arriving, can_leave, carried, is_group, is_safe, outflow, passing }
 
 part routing_lemmas
 
@@ -61,13 +61,13 @@ pub spec fn may_strand(network: Network, lost: Int?) -> Int {
   if lost is none { 0 } else { network.allowance }
 }
 
-pub spec fn trial_for(lost: Int?) -> Trial {
+pub spec fn scenario_for(lost: Int?) -> Scenario {
   if lost is some(door) { :without(door) } else { :all_open }
 }
 
 // How many more people a group has than can get out of it.
 pub spec fn shortfall(network: Network, people: [Int], lost: Int?, group: Group) -> Int {
-  inside(group, people) - outflow(network, group, trial_for(lost))
+  inside(group, people) - outflow(network, group, scenario_for(lost))
 }
 
 // With every door open, the whole of a safe crowd can be sent outside. Whichever door is lost, all
@@ -124,7 +124,7 @@ pub proof fn a_shortfall_is_stranded(
   more_go_out_than_come_back(network, routing.through, group)
   prove every place in places {
     received(network, routing.through, group, place)
-      <= passing(network, group, place, trial_for(lost))
+      <= passing(network, group, place, scenario_for(lost))
   } by {
     a_place_receives_what_passes(network, people, lost, routing, group, place)
   }

@@ -182,13 +182,13 @@ proof fn a_set_has_enough(network: Network, people: [Int], lost: Int?, arcs: [Ar
   a_set_has_its_group(people, set)
   capacity_by_kinds(network, people, lost, arcs, set)
   outflow_crosses_the_set(network, lost, set, group)
-  outflow_is_never_negative(network, group, trial_for(lost))
+  outflow_is_never_negative(network, group, scenario_for(lost))
 }
 
-proof fn outflow_is_never_negative(network: Network, group: Group, trial: Trial) {
-  claim outflow(network, group, trial) >= 0
+proof fn outflow_is_never_negative(network: Network, group: Group, scenario: Scenario) {
+  claim outflow(network, group, scenario) >= 0
 
-  prove every place in 0..=network.places.size { arriving(network, group, place, trial) >= 0 }
+  prove every place in 0..=network.places.size { arriving(network, group, place, scenario) >= 0 }
 }
 
 proof fn a_set_has_its_group(people: [Int], set: Nodes) {
@@ -254,13 +254,13 @@ spec fn escaping(
   if is_in(set, way_into(network, place)) {
     0
   } else {
-    carried(network, group, place, trial_for(lost), door)
+    carried(network, group, place, scenario_for(lost), door)
   }
 }
 
 proof fn outflow_crosses_the_set(network: Network, lost: Int?, set: Nodes, group: Group) {
   require not is_in(set, network.places.size) and group == spaces_in(set, network.places.size)
-  claim outflow(network, group, trial_for(lost))
+  claim outflow(network, group, scenario_for(lost))
     <= range_list(0, network.links.size)
         .sum(door => forward(network, lost, door).capacity_out_of(set))
       + range_list(0, network.links.size)
@@ -270,7 +270,7 @@ proof fn outflow_crosses_the_set(network: Network, lost: Int?, set: Nodes, group
 
   (doors, places) = (range_list(0, network.links.size), range_list(0, network.places.size + 1))
   prove every place in places {
-    passing(network, group, place, trial_for(lost))
+    passing(network, group, place, scenario_for(lost))
       <= doors.sum(door => escaping(network, lost, set, group, place, door))
         + crossing(network, place).capacity_out_of(set)
   }
@@ -290,7 +290,7 @@ proof fn outflow_crosses_the_set(network: Network, lost: Int?, set: Nodes, group
     )
   }
 
-  prove outflow(network, group, trial_for(lost))
+  prove outflow(network, group, scenario_for(lost))
     <= places.sum(place => doors.sum(door => escaping(network, lost, set, group, place, door)))
       + places.sum(place => crossing(network, place).capacity_out_of(set))
   prove doors.sum(door => places.sum(place => escaping(network, lost, set, group, place, door)))
@@ -646,7 +646,7 @@ proof fn a_place_receives_what_passes(
 ) {
   require is_routing(network, people, lost, routing) and 0 <= place <= people.size
   claim received(network, routing.through, group, place)
-    <= passing(network, group, place, trial_for(lost))
+    <= passing(network, group, place, scenario_for(lost))
 
   (doors, through) = (range_list(0, network.links.size), routing.through)
   sum_le(

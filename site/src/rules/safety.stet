@@ -4,8 +4,9 @@ import ./groups { Group, has, inside, is_part }
 import ./network { Link, Network }
 import ./patches { Patch }
 
-// In the trial that's `rationed`, every door is open, but takes no more people than the allowance.
-pub type Trial = all_open | without(door: Int) | rationed
+// How the doors stand when a crowd leaves. If they're `rationed`, every one is open, but takes no
+// more people than the allowance.
+pub type Scenario = all_open | without(door: Int) | rationed
 
 // Whether a door goes from within the group to a place that's not in it.
 pub spec fn leads(link: Link, group: Group, place: Int) -> Bool {
@@ -14,25 +15,31 @@ pub spec fn leads(link: Link, group: Group, place: Int) -> Bool {
 }
 
 // How many people one door takes from the group to a place.
-pub spec fn carried(network: Network, group: Group, place: Int, trial: Trial, door: Int) -> Int {
+pub spec fn carried(
+  network: Network,
+  group: Group,
+  place: Int,
+  scenario: Scenario,
+  door: Int,
+) -> Int {
   link = network.links.get(door) else return 0
-  if trial == :without(door) or not leads(link, group, place) { return 0 }
-  if trial == :rationed { min(link.capacity, network.allowance) } else { link.capacity }
+  if scenario == :without(door) or not leads(link, group, place) { return 0 }
+  if scenario == :rationed { min(link.capacity, network.allowance) } else { link.capacity }
 }
 
-pub spec fn arriving(network: Network, group: Group, place: Int, trial: Trial) -> Int {
-  range_list(0, network.links.size).sum(door => carried(network, group, place, trial, door))
+pub spec fn arriving(network: Network, group: Group, place: Int, scenario: Scenario) -> Int {
+  range_list(0, network.links.size).sum(door => carried(network, group, place, scenario, door))
 }
 
 // All the doors that open onto one space share its capacity. Only the outside has no limit.
-pub spec fn passing(network: Network, group: Group, place: Int, trial: Trial) -> Int {
-  count = arriving(network, group, place, trial)
+pub spec fn passing(network: Network, group: Group, place: Int, scenario: Scenario) -> Int {
+  count = arriving(network, group, place, scenario)
   if network.places.get(place)?.throughput is some(most) { min(count, most) } else { count }
 }
 
 // How many people can get out of the group.
-pub spec fn outflow(network: Network, group: Group, trial: Trial) -> Int {
-  range_list(0, network.places.size + 1).sum(place => passing(network, group, place, trial))
+pub spec fn outflow(network: Network, group: Group, scenario: Scenario) -> Int {
+  range_list(0, network.places.size + 1).sum(place => passing(network, group, place, scenario))
 }
 
 // The most people that these rooms can hold within the allowance for each.
