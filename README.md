@@ -213,7 +213,7 @@ that's counted below may be of any length.
 - The cause with the largest figure is shown as the bottleneck. It isn't proved to be what sets the
   headcount limit, and The rules say what it can miss.
 
-**The cautions** ([cautions.stet](site/src/rules/cautions.stet),
+**The cautions** ([distant_exits.stet](site/src/rules/distant_exits.stet),
 [close_doors.stet](site/src/rules/close_doors.stet)).
 
 - A room gets one about distant exits just when it may hold more than its near exits carry, and it

@@ -1,4 +1,4 @@
-import ../rules/helpers { Sketch, floor_of }
+import ../rules/helpers { GeneratedFloor, floor_of }
 
 fn is_on_wall(point: Point, frame: Frame) -> Bool {
   (point.x == frame.x or point.x == frame.x + box_width)
@@ -19,8 +19,10 @@ test "a corridor is as tall as the doors that lead off it" {
     == [Frame { x: 16, y: 22, height: 216 }, Frame { x: 282, y: 22, height: 140 }]
 }
 
-test "nothing overlaps, and each line joins the spaces that its door does" (sketch: Sketch) {
-  floor = sketch.floor()
+test "nothing overlaps, and each line joins the spaces that its door does" (
+  generated: GeneratedFloor,
+) {
+  floor = generated.floor()
   layout = Layout.of(floor)
   for index, frame in layout.frames {
     expect frame.x + box_width < layout.width and frame.y + frame.height < layout.height

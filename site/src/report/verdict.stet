@@ -2,8 +2,8 @@
 import icons { Icon }
 import ../inspection
 import ../rules/advice { Suggestion }
-import ../rules/cautions
 import ../rules/close_doors
+import ../rules/distant_exits
 import ../rules/floor { max_doors }
 import ./prose { Prose }
 import ./wording
@@ -40,8 +40,8 @@ pub view TriedChanges() {
 }
 
 pub view Cautions() {
-  live distant = cautions.of_crowd(inspection.findings.network, inspection.findings.allowed)
-    .map(found => wording.caution(found, inspection.shown_floor, inspection.code))
+  live distant = distant_exits.of_crowd(inspection.findings.network, inspection.findings.allowed)
+    .map(found => wording.exits_are_distant(found, inspection.shown_floor, inspection.code))
   live close = close_doors.of_crowd(inspection.findings.network, inspection.findings.allowed)
     .map(found => wording.ways_out_are_close(found, inspection.shown_floor))
 

@@ -1,8 +1,8 @@
 // Puts the findings into an inspector's words.
 import ../rules/advice { Change, one_leaf }
-import ../rules/cautions { Caution }
 import ../rules/close_doors { CloseDoors }
 import ../rules/code { Code, Hundredths, Use }
+import ../rules/distant_exits { DistantExits }
 import ../rules/findings { Bottleneck, Findings, Squeeze, Way }
 import ../rules/floor { Door, Floor, Space }
 import ../rules/groups { Group }
@@ -133,7 +133,7 @@ fn way_name(way: Way, floor: Floor) -> Text {
   }
 }
 
-pub fn caution(found: Caution, floor: Floor, code: Code) -> Text {
+pub fn exits_are_distant(found: DistantExits, floor: Floor, code: Code) -> Text {
   "{floor.spaces[found.room].name} may hold {found.allowed.with_commas()}, but its exits within {code.longest_walk} m carry {found.carried.with_commas()}."
 }
 

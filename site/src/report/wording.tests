@@ -1,6 +1,6 @@
 import ../rules/code { DoorWidth }
 import ../rules/floor { Beyond }
-import ../rules/helpers { Sketch, floor_of, hall_of, school, spot }
+import ../rules/helpers { GeneratedFloor, floor_of, hall_of, school, spot }
 
 fn told(floor: Floor, code: Code) -> List<Text> {
   findings = Findings.of(floor, code)
@@ -94,10 +94,10 @@ test "a code with no allowance still names the one way out" {
 }
 
 test "under any code, every bottleneck can be told, and a squeeze names a way out" (
-  sketch: Sketch,
+  generated: GeneratedFloor,
   code: Code,
 ) {
-  floor = sketch.floor()
+  floor = generated.floor()
   for varied in [
     code,
     Code { ..code, narrowest_door: 750, longest_walk: 500, longest_dead_end: 500 },

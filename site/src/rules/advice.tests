@@ -1,4 +1,4 @@
-import ./helpers { Sketch, floor_of, hall_of, spot, with_spots }
+import ./helpers { GeneratedFloor, floor_of, hall_of, spot, with_spots }
 
 test "a door is widened only as far as helps, and the widest door isn't worth widening" {
   floor = floor_of([(:standing, 20, 12)], [(0, :outside, 1420), (0, :outside, 900)])
@@ -27,9 +27,9 @@ test "a floor that's full needs no advice" {
 }
 
 test "each suggestion does what it says, and no door can do better than the first" (
-  sketch: Sketch,
+  generated: GeneratedFloor,
 ) {
-  (floor, code) = (sketch.floor(), Code { door_width_each: 12 })
+  (floor, code) = (generated.floor(), Code { door_width_each: 12 })
   found = suggestions(floor, code)
   for suggestion in found {
     expect headcount.limit(suggestion.change.made_to(copy floor), code) == suggestion.limit
@@ -45,8 +45,11 @@ test "each suggestion does what it says, and no door can do better than the firs
   }
 }
 
-test "under any code, a door is widened no more than it takes" (sketch: Sketch, code: Code) {
-  (floor, lenient) = (sketch.floor(), Code { ..code, longest_walk: 500, longest_dead_end: 500 })
+test "under any code, a door is widened no more than it takes" (
+  generated: GeneratedFloor,
+  code: Code,
+) {
+  (floor, lenient) = (generated.floor(), Code { ..code, longest_walk: 500, longest_dead_end: 500 })
   for found in suggestions(floor, lenient) {
     :widen(door, width) = found.change else continue
     narrower = Change.widen(door, max((width - 1).round_down(50), floor.doors[door].width))
@@ -87,11 +90,11 @@ test "a wall that raises the limit beats one that's farther away" {
 }
 
 test "no exit in the middle of any wall does better than the first change" (
-  sketch: Sketch,
+  generated: GeneratedFloor,
   seed: u16,
 ) {
   set_time_limit(120s)
-  (floor, code) = (with_spots(sketch.floor(), seed, 4), Code { longest_walk: 14 })
+  (floor, code) = (with_spots(generated.floor(), seed, 4), Code { longest_walk: 14 })
   best = suggestions(floor, code).first()?.limit else headcount.limit(floor, code)
   for index, space in floor.spaces {
     if not floor.doors.any(door => door.touches(index)) { continue }

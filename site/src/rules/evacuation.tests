@@ -1,7 +1,7 @@
 import ./code { Code }
 import ./floor { Door }
 import ./headcount { largest_crowd }
-import ./helpers { Sketch, floor_of, hall_and_passage }
+import ./helpers { GeneratedFloor, floor_of, hall_and_passage }
 import ./routes
 
 test "people take the doors that are left, and the rest are stranded" {
@@ -56,29 +56,31 @@ fn most_stranded(network: Network, people: [Int]) -> Int {
   most
 }
 
-test "at the limit all get out, and a lost door strands at most the allowance" (sketch: Sketch) {
+test "at the limit all get out, and a lost door strands at most the allowance" (
+  generated: GeneratedFloor,
+) {
   code = Code { door_width_each: each(5, 12, 30), corridor_width_each: 20 }
-  network = Network.of(sketch.floor(), code)
+  network = Network.of(generated.floor(), code)
   people = largest_crowd(network)
   expect Evacuation.of(network, people, none).escaped == people.sum()
   expect most_stranded(network, people) <= 60
 }
 
 test "the rooms that hold more than the allowance can be emptied, whichever door is lost" (
-  sketch: Sketch,
+  generated: GeneratedFloor,
 ) {
   code = Code { door_width_each: each(12, 20, 30), single_exit_allowance: each(30, 60) }
-  network = Network.of(sketch.floor(), code)
+  network = Network.of(generated.floor(), code)
   crowded = largest_crowd(network).map(count => if count > network.allowance { count } else { 0 })
   expect most_stranded(network, crowded) == 0
 }
 
 // This would panic if the flow calculation's answer ever failed its check.
 test "under any code, a full house can be drilled, and loses no fewer than the limit's crowd" (
-  sketch: Sketch,
+  generated: GeneratedFloor,
   code: Code,
 ) {
-  network = Network.of(sketch.floor(), Code {
+  network = Network.of(generated.floor(), Code {
     ..code,
     narrowest_door: 750,
     longest_walk: 500,
@@ -90,7 +92,9 @@ test "under any code, a full house can be drilled, and loses no fewer than the l
   expect most_stranded(network, network.places.map(place => Int(place.load))) >= at_the_limit
 }
 
-test "with no allowance nobody is stranded, but one more person would be" (sketch: Sketch) {
+test "with no allowance nobody is stranded, but one more person would be" (
+  generated: GeneratedFloor,
+) {
   code = Code {
     single_exit_allowance: 0,
     longest_walk: 500,
@@ -98,7 +102,7 @@ test "with no allowance nobody is stranded, but one more person would be" (sketc
     door_width_each: 13,
   }
 
-  network = Network.of(sketch.floor(), code)
+  network = Network.of(generated.floor(), code)
   people = largest_crowd(network)
   expect most_stranded(network, people) == 0
   for space, place in network.places {
@@ -110,11 +114,11 @@ test "with no allowance nobody is stranded, but one more person would be" (sketc
 }
 
 test "a space's independent routes are as many as can be walked with no door used twice" (
-  sketch: Sketch,
+  generated: GeneratedFloor,
 ) {
   // Under this code, each door carries six people.
-  var floor = sketch.floor()
-  for index, door in sketch.floor().doors { floor.set_door(index, Door { ..door, width: 300 }) }
+  var floor = generated.floor()
+  for index, door in generated.floor().doors { floor.set_door(index, Door { ..door, width: 300 }) }
   network =
     Network.of(floor, Code { narrowest_door: 300, door_width_each: 50, corridor_width_each: 1 })
   for space, found in routes.of_each_space(network) {

@@ -1,5 +1,5 @@
 import ./floor { Door }
-import ./helpers { Sketch, floor_of, routes_from }
+import ./helpers { GeneratedFloor, floor_of, routes_from }
 
 fn bottlenecks_of(floor: Floor) -> List<Bottleneck> { Findings.of(floor, Code {}).bottlenecks }
 
@@ -54,8 +54,10 @@ fn empty_in(findings: Findings, room: Int) -> Int {
   findings.full_house()[room] - findings.allowed[room]
 }
 
-test "the bottlenecks account for everyone who's kept out, and their ways add up" (sketch: Sketch) {
-  findings = Findings.of(sketch.floor(), Code { door_width_each: each(5, 20) })
+test "the bottlenecks account for everyone who's kept out, and their ways add up" (
+  generated: GeneratedFloor,
+) {
+  findings = Findings.of(generated.floor(), Code { door_width_each: each(5, 20) })
   listed = findings.bottlenecks.flat_map(found => copy found.rooms)
   expect findings.limit + listed.sum(room => empty_in(findings, room))
     == findings.full_house().sum()
@@ -77,8 +79,10 @@ fn is_caught(squeeze: Squeeze, floor: Floor, room: Int, route: [Door]) -> Bool {
 }
 
 // With no allowance, a room that has one door is closed, but may still be behind a wider cause.
-test "a squeeze keeps out the empty places of each room that has no way round it" (sketch: Sketch) {
-  floor = sketch.floor()
+test "a squeeze keeps out the empty places of each room that has no way round it" (
+  generated: GeneratedFloor,
+) {
+  floor = generated.floor()
   findings =
     Findings.of(floor, each(Code {}, Code { single_exit_allowance: 0, corridor_width_each: 20 }))
   squeezed = findings.bottlenecks

@@ -1,10 +1,10 @@
 // The headcount limit, which is the size of the largest crowd that's safe.
+import ./closed_rooms
 import ./code { Code }
 import ./exits
 import ./floor { Floor }
 import ./groups { Cap, Group, inside, is_at_most, respects }
 import ./network { Network }
-import ./closed_rooms
 import ./routes
 import ./safety { all_can_escape, can_escape, is_group, is_limit, is_safe }
 import ./sharing { Unsettled }

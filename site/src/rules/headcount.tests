@@ -1,7 +1,7 @@
 import ./code { Use }
 import ./floor { Side }
 import ./hard_floors
-import ./helpers { Sketch, floor_of, largest_floor }
+import ./helpers { GeneratedFloor, floor_of, largest_floor }
 
 fn crowd_of(floor: Floor) -> List<Int> { largest_crowd(Network.of(floor, Code {})) }
 
@@ -91,13 +91,13 @@ test "a floor with no spaces, or no doors, holds nobody" {
   expect limit(floor_of([(:standing, 5, 5)], []), Code {}) == 0
 }
 
-test "a locked or unexplored door is as good as a wall" (sketch: Sketch) {
-  var walled = sketch.floor()
-  for index, door in reverse sketch.floor().doors {
+test "a locked or unexplored door is as good as a wall" (generated: GeneratedFloor) {
+  var walled = generated.floor()
+  for index, door in reverse generated.floor().doors {
     if door.is_locked or door.to == :unexplored { walled.remove_door(index) }
   }
 
-  expect crowd_of(walled) == crowd_of(sketch.floor())
+  expect crowd_of(walled) == crowd_of(generated.floor())
 }
 
 test "separate rooms each have their own allowance, but one room can't claim two" {

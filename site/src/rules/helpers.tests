@@ -94,13 +94,13 @@ pub type SpaceNumber = Int where 0 <= it < 5
 pub type Steps = Int where 0 <= it < 10
 pub type DoorEnd = outside | also_outside | space(SpaceNumber) | unexplored
 
-pub data SketchedSpace { use: Use, length: Steps, width: Steps }
-pub data SketchedDoor { from: SpaceNumber, to: DoorEnd, width: Steps, lock: Steps }
+pub data GeneratedSpace { use: Use, length: Steps, width: Steps }
+pub data GeneratedDoor { from: SpaceNumber, to: DoorEnd, width: Steps, lock: Steps }
 
-// A generated floor, in which doors matter. Any `Floor` at all would nearly always hold nobody.
-pub data Sketch { spaces: [SketchedSpace; 5], doors: [SketchedDoor; 10] }
+// A floor in which doors matter. Any `Floor` at all would nearly always hold nobody.
+pub data GeneratedFloor { spaces: [GeneratedSpace; 5], doors: [GeneratedDoor; 10] }
 
-pub fn Sketch.floor(self) -> Floor {
+pub fn GeneratedFloor.floor(self) -> Floor {
   var floor = floor_of(@spaces.map(space => (space.use, side(space.length), side(space.width))), [])
   for index, door in @doors {
     from = (door.from + index) % 5

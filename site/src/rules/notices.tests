@@ -1,5 +1,5 @@
 import ./code { Code }
-import ./helpers { Sketch, floor_of, routes_from }
+import ./helpers { GeneratedFloor, floor_of, routes_from }
 import ./samples { Sample }
 
 fn notices_of(floor: Floor) -> List<Notice> { of_floor(floor, Findings.of(floor, Code {})) }
@@ -54,9 +54,9 @@ test "a way out may pass through every other space" {
 }
 
 test "the notices are those of a slow model, and nobody is told to stay with no way out" (
-  sketch: Sketch,
+  generated: GeneratedFloor,
 ) {
-  floor = sketch.floor()
+  floor = generated.floor()
   findings = Findings.of(floor, Code {})
   var expected = List<Notice>()
   for room, space in floor.spaces {
@@ -74,8 +74,10 @@ test "the notices are those of a slow model, and nobody is told to stay with no 
   expect notices.all(notice => notice.ways_out.is_empty() == (notice.allowed == 0))
 }
 
-test "locking every door that's on no notice leaves the limit as it was" (sketch: Sketch) {
-  var floor = sketch.floor()
+test "locking every door that's on no notice leaves the limit as it was" (
+  generated: GeneratedFloor,
+) {
+  var floor = generated.floor()
   notices = notices_of(floor)
   for index, door in copy floor.doors {
     if not notices.any(notice => notice.names(door)) {

@@ -1,7 +1,9 @@
 import ./code { Code }
 import ./floor { Door, Floor }
 import ./headcount
-import ./helpers { Sketch, floor_of, hall_of, largest_floor, school, sports_hall, spot, with_spots }
+import ./helpers {
+  GeneratedFloor, floor_of, hall_of, largest_floor, school, sports_hall, spot, with_spots,
+}
 import ./routes { Routes }
 
 fn routes_of(floor: Floor) -> List<Routes> { routes.of_each_space(Network.of(floor, Code {})) }
@@ -155,9 +157,9 @@ fn expect_the_models_walks(floor: Floor) {
   expect found.map(one => one.dead_end) == modeled_walks(floor, with_two_routes(found))
 }
 
-test "walks and dead ends are those of a slow model" (sketch: Sketch, seed: u16) {
+test "walks and dead ends are those of a slow model" (generated: GeneratedFloor, seed: u16) {
   set_time_limit(120s)
-  expect_the_models_walks(with_spots(sketch.floor(), seed, 2 + seed % 3))
+  expect_the_models_walks(with_spots(generated.floor(), seed, 2 + seed % 3))
 }
 
 test "so are those of the largest floors" {
@@ -166,13 +168,13 @@ test "so are those of the largest floors" {
 }
 
 test "no walk is shorter than a real one, wherever the unplaced doors are" (
-  sketch: Sketch,
+  generated: GeneratedFloor,
   seed: u16,
   across: u8,
   down: u8,
 ) {
   set_time_limit(120s)
-  recorded = with_spots(sketch.floor(), seed, seed % 5)
+  recorded = with_spots(generated.floor(), seed, seed % 5)
   (real, found) = (with_spots(copy recorded, Int(seed) + 1, 4), routes_of(recorded))
   choices = with_two_routes(found)
   (to_exits, to_choices) = (from_each_door(real, [], false), from_each_door(real, choices, false))
@@ -201,8 +203,10 @@ fn corner_to_corner(floor: Floor, space: Int, goals: [Int], crossed: List<Int>) 
   try (diagonal * 10.0).round().to_int() + try rests.min()
 }
 
-test "a floor with no spots is crossed from corner to corner, as it always was" (sketch: Sketch) {
-  floor = sketch.floor()
+test "a floor with no spots is crossed from corner to corner, as it always was" (
+  generated: GeneratedFloor,
+) {
+  floor = generated.floor()
   found = routes_of(floor)
   for space, one in found {
     expect one.walk == corner_to_corner(floor, space, [], [])

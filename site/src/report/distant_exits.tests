@@ -1,6 +1,6 @@
 import test_tabs { BrowserTab, css, open_tab }
-import ../rules/cautions { of_crowd }
 import ../rules/code { Code, Tenths }
+import ../rules/distant_exits { of_crowd }
 import ../rules/findings { Findings }
 import ../rules/floor { Floor, Side, Space }
 import ../rules/helpers { largest_floor, spot }
@@ -115,7 +115,8 @@ test "just those rooms get a caution that may hold more than their near exits ca
     (floor, code) = large_case(seed)
     findings = Findings.of(floor, code)
     found = of_crowd(findings.network, findings.allowed)
-    expect found.map(one => wording.caution(one, floor, code)) == expected_cautions(floor, code)
+    expect found.map(one => wording.exits_are_distant(one, floor, code))
+      == expected_cautions(floor, code)
     seen += found.size
   }
 

@@ -5,7 +5,7 @@ import ./safety { can_walk_from }
 import ./walks { Walks }
 
 // The room may hold `allowed`, but its near exits carry only `carried` between them.
-pub data Caution { room: Int, allowed: Int, carried: Int }
+pub data DistantExits { room: Int, allowed: Int, carried: Int }
 
 // Whether someone in the middle of a room could get outside by this door, within the longest walk.
 spec fn is_near_exit(network: Network, room: Int, door: Int) -> Bool {
@@ -30,7 +30,7 @@ spec fn near_capacity(network: Network, room: Int) -> Int {
   })
 }
 
-pub fn of_crowd(network: Network, allowed: [Int]) -> List<Caution> {
+pub fn of_crowd(network: Network, allowed: [Int]) -> List<DistantExits> {
   require allowed.size == network.places.size
   claim every room in 0..allowed.size {
     (any caution in result { caution.room == room })
@@ -43,10 +43,10 @@ pub fn of_crowd(network: Network, allowed: [Int]) -> List<Caution> {
   }
 
   carried = carried_nearby(network)
-  var found = List<Caution>()
+  var found = List<DistantExits>()
   for room, count in allowed {
     if count > carried[room] {
-      found.push(Caution { room, allowed: count, carried: carried[room] })
+      found.push(DistantExits { room, allowed: count, carried: carried[room] })
     }
   }
 
