@@ -222,7 +222,7 @@ that's counted below may be of any length.
   between two of its ways out.
 
 **The door notices** ([notices.stet](site/src/rules/notices.stet),
-[route_doors.stet](site/src/rules/route_doors.stet)).
+[ways_out.stet](site/src/rules/ways_out.stet)).
 
 - There's one for each space whose area has room for anyone, in the order recorded, with what it may
   hold. The figures add up to the headcount limit.

@@ -1,29 +1,10 @@
 // One fire could cut off all of a room's ways out, if they're close together. This finds the rooms
 // where that's so.
 import ./network { Link, Network }
+import ./ways_out { ways_out_of }
 
 // The room may hold `allowed`, but no two of its ways out are more than `apart` decimeters apart.
 pub data CloseDoors { room: Int, allowed: Int, apart: Int }
-
-// Whether someone in this place can get outside by this many doors, and never enter the room.
-pub spec fn can_avoid(network: Network, room: Int, place: Int, doors: Int) -> Bool {
-  decreases doors
-
-  if place == room { return false }
-  if place == network.places.size { return true }
-  doors > 0 and any link in network.links {
-    link.beyond(place) is some(next) and can_avoid(network, room, next, doors - 1)
-  }
-}
-
-// The shortest route never needs more doors than there are places.
-pub spec fn is_way_out_of(network: Network, room: Int, link: Link) -> Bool {
-  link.beyond(room) is some(next) and can_avoid(network, room, next, network.places.size)
-}
-
-spec fn ways_out_of(network: Network, room: Int) -> List<Link> {
-  network.links.filter(link => is_way_out_of(network, room, link))
-}
 
 spec fn leg_between(network: Network, room: Int, one: Link, other: Link) -> Int {
   place = network.places.get(room) else return 0
@@ -77,9 +58,7 @@ fn spread_if_close(network: Network, room: Int) -> Int? {
     is_farthest(network, room, ways_out_of(network, room), apart)
   }
 
-  is_clear = places_with_a_way_round(network, room)
-  ways = network.links.filter(link => link.beyond(room) is some(next) and is_clear[next])
-  prove ways == ways_out_of(network, room)
+  ways = ways_out.of_room(network, room).map(door => network.links[door])
   if ways.size < 2 or ways.any(way => way.spot_in(room) is none) { return none }
 
   apart = farthest_apart(network, room, ways)
@@ -93,30 +72,4 @@ fn farthest_apart(network: Network, room: Int, ways: [Link]) -> Int {
   place = network.places[room]
   legs = ways.flat_map(one => ways.map(other => place.leg(one.spot_in(room), other.spot_in(room))))
   legs.max() else panic("there's a way out")
-}
-
-// Whether each place reaches the outside without passing through the room.
-pub fn places_with_a_way_round(network: Network, room: Int) -> List<Bool> {
-  proved require 0 <= room < network.places.size
-  claim result.size == network.places.size + 1
-  claim every place in 0..result.size {
-    result[place] == can_avoid(network, room, place, network.places.size)
-  }
-
-  outside = network.outside()
-  var is_clear = List.filled_by(outside + 1, place => place == outside)
-  for doors in 0..outside {
-    invariant is_clear.size == outside + 1 and every place in 0..is_clear.size {
-      is_clear[place] == can_avoid(network, room, place, doors)
-    }
-
-    is_clear = List.filled_by(
-      outside + 1,
-      place => place == outside
-        or place != room
-          and network.links.any(link => link.beyond(place) is some(next) and is_clear[next]),
-    )
-  }
-
-  is_clear
 }

@@ -1,58 +1,16 @@
 // What's posted at each room's door: how many it may hold, its ways out, and the doors beyond them.
-import ./close_doors { can_avoid, is_way_out_of }
 import ./code { Code }
 import ./fidelity { is_usable }
 import ./findings { Findings }
 import ./floor { Door, Floor }
 import ./network { Network }
-import ./route_doors { is_on_a_route }
 import ./safety { is_safe }
+import ./ways_out { can_avoid, is_on_a_route, is_way_out_of }
+
+part notices_lemmas
 
 // A room that may hold nobody lists no doors.
 pub data Notice { room: Int, allowed: Int, ways_out: List<Door>, further_on: List<Door> }
-
-fn Notice.names(self, door: Door) -> Bool { @ways_out.has(door) or @further_on.has(door) }
-
-// The doors are just the room's ways out, as the caution about close doors has them, in letter
-// order.
-spec fn are_the_ways_out(floor: Floor, network: Network, room: Int, doors: [Door]) -> Bool {
-  (every door: Door {
-    doors.has(door) == any index, link in network.links {
-      floor.doors.get(index) == door and is_way_out_of(network, room, link)
-    }
-  }) and is_in_letter_order(doors)
-}
-
-// Those further on are just the other doors of the room's routes, in letter order.
-spec fn are_further_on(
-  floor: Floor,
-  network: Network,
-  room: Int,
-  ways_out: [Door],
-  doors: [Door],
-) -> Bool {
-  opaque
-  (every door: Door {
-    doors.has(door)
-      == (not ways_out.has(door) and any index in 0..floor.doors.size {
-        floor.doors[index] == door and is_on_a_route(network, room, index)
-      })
-  }) and is_in_letter_order(doors)
-}
-
-spec fn is_in_letter_order(doors: [Door]) -> Bool {
-  every at in 1..doors.size { doors[at - 1].letter <= doors[at].letter }
-}
-
-spec fn is_true_of(notice: Notice, floor: Floor, findings: Findings) -> Bool {
-  findings.allowed.get(notice.room) == notice.allowed
-    and if notice.allowed == 0 {
-      notice.ways_out.is_empty() and notice.further_on.is_empty()
-    } else {
-      are_the_ways_out(floor, findings.network, notice.room, notice.ways_out)
-        and are_further_on(floor, findings.network, notice.room, notice.ways_out, notice.further_on)
-    }
-}
 
 // `findings` are those of this floor.
 pub fn of_floor(floor: Floor, findings: Findings) -> List<Notice> {
@@ -92,26 +50,62 @@ fn doors_out(floor: Floor, network: Network, room: Int) -> List<Door> {
   proved require 0 <= room < network.places.size and network.links.size == floor.doors.size
   claim are_the_ways_out(floor, network, room, result)
 
-  is_clear = close_doors.places_with_a_way_round(network, room)
+  ways_out.of_room(network, room).map(door => floor.doors[door]).sorted_by(door => door.letter)
+}
+
+fn doors_further_on(floor: Floor, network: Network, room: Int, first: [Door]) -> List<Door> {
+  proved require 0 <= room < network.places.size and network.links.size == floor.doors.size
+  claim are_further_on(floor, network, room, first, result)
+
+  is_taken = ways_out.doors_on_routes(network, room)
   var doors = List<Door>()
-  for index, link in network.links {
-    if link.beyond(room) is some(next) and is_clear[next] { doors.push(floor.doors[index]) }
+  for index, door in floor.doors {
+    if is_taken[index] and not first.has(door) { doors.push(door) }
   }
 
   doors.sorted_by(door => door.letter)
 }
 
-fn doors_further_on(floor: Floor, network: Network, room: Int, ways_out: [Door]) -> List<Door> {
-  proved require 0 <= room < network.places.size and network.links.size == floor.doors.size
-  claim are_further_on(floor, network, room, ways_out, result)
+// The page runs none of the rest, which says what makes a notice true, and what follows from that.
 
-  is_taken = route_doors.of_room(network, room)
-  var doors = List<Door>()
-  for index, door in floor.doors {
-    if is_taken[index] and not ways_out.has(door) { doors.push(door) }
-  }
+// The doors are just the room's ways out, in letter order.
+spec fn are_the_ways_out(floor: Floor, network: Network, room: Int, doors: [Door]) -> Bool {
+  (every door: Door {
+    doors.has(door) == any index, link in network.links {
+      floor.doors.get(index) == door and is_way_out_of(network, room, link)
+    }
+  }) and is_in_letter_order(doors)
+}
 
-  doors.sorted_by(door => door.letter)
+// Those further on are just the other doors of the room's routes, in letter order.
+spec fn are_further_on(
+  floor: Floor,
+  network: Network,
+  room: Int,
+  ways_out: [Door],
+  doors: [Door],
+) -> Bool {
+  opaque
+  (every door: Door {
+    doors.has(door)
+      == (not ways_out.has(door) and any index in 0..floor.doors.size {
+        floor.doors[index] == door and is_on_a_route(network, room, index)
+      })
+  }) and is_in_letter_order(doors)
+}
+
+spec fn is_in_letter_order(doors: [Door]) -> Bool {
+  every at in 1..doors.size { doors[at - 1].letter <= doors[at].letter }
+}
+
+spec fn is_true_of(notice: Notice, floor: Floor, findings: Findings) -> Bool {
+  findings.allowed.get(notice.room) == notice.allowed
+    and if notice.allowed == 0 {
+      notice.ways_out.is_empty() and notice.further_on.is_empty()
+    } else {
+      are_the_ways_out(floor, findings.network, notice.room, notice.ways_out)
+        and are_further_on(floor, findings.network, notice.room, notice.ways_out, notice.further_on)
+    }
 }
 
 pub proof fn the_figures_add_up_to_the_limit(floor: Floor, code: Code) {
@@ -119,6 +113,8 @@ pub proof fn the_figures_add_up_to_the_limit(floor: Floor, code: Code) {
     of_floor(floor, findings).sum(notice => notice.allowed) == findings.limit
   }
 }
+
+fn Notice.names(self, door: Door) -> Bool { @ways_out.has(door) or @further_on.has(door) }
 
 spec fn Notice.names_every_route(self, floor: Floor, network: Network) -> Bool {
   opaque
@@ -218,52 +214,5 @@ spec fn all_lead_outside(floor: Floor, code: Code, notice: Notice) -> Bool {
     floor.doors.has(door)
       and is_usable(door, code)
       and leads_outside(floor, code, notice.room, notice.room, door, floor.spaces.size)
-  }
-}
-
-proof fn ways_out_lead_outside(floor: Floor, code: Code, notice: Notice) {
-  spec network = Network.of(floor, code)
-  spec room = notice.room
-
-  require 0 <= room < floor.spaces.size and are_the_ways_out(floor, network, room, notice.ways_out)
-
-  claim all_lead_outside(floor, code, notice)
-
-  prove every index, link in network.links {
-    if is_way_out_of(network, room, link) {
-      leads_outside(floor, code, room, room, floor.doors[index], floor.spaces.size)
-    }
-  } by {
-    a_link_leads_as_its_door_does(floor, code, room, room, index, floor.spaces.size)
-  }
-}
-
-proof fn a_link_leads_as_its_door_does(
-  floor: Floor,
-  code: Code,
-  room: Int,
-  space: Int,
-  index: Int,
-  more: Int,
-) {
-  spec network = Network.of(floor, code)
-
-  require 0 <= index < floor.doors.size and 0 <= space < floor.spaces.size
-  decreases more
-
-  claim if network.links[index].beyond(space) is some(next)
-      and can_avoid(network, room, next, more) {
-    leads_outside(floor, code, room, space, floor.doors[index], more)
-  }
-
-  fidelity.a_door_is_as_recorded(floor, code, index)
-  next = network.links[index].beyond(space) else return
-  if more <= 0 or next == floor.spaces.size { return }
-  prove every onward, link in network.links {
-    if link.beyond(next) is some(after) and can_avoid(network, room, after, more - 1) {
-      leads_outside(floor, code, room, next, floor.doors[onward], more - 1)
-    }
-  } by {
-    a_link_leads_as_its_door_does(floor, code, room, next, onward, more - 1)
   }
 }

@@ -66,7 +66,7 @@ fn independent_routes(network: Network) -> List<Int> {
       }
     }
 
-    counts = lowered(counts, group, ways_out(network, group))
+    counts = lowered(counts, group, count_ways_out(network, group))
   }
 
   counts
@@ -80,7 +80,7 @@ fn lowered(counts: [Int], group: Group, most: Int) -> List<Int> {
   })
 }
 
-fn ways_out(network: Network, group: Group) -> Int {
+fn count_ways_out(network: Network, group: Group) -> Int {
   claim result == network.links.count(link => is_way_out(link, group))
 
   network.links.count(link => link.capacity > 0 and has(group, link.from) != has(group, link.to))

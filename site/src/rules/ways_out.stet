@@ -1,6 +1,29 @@
-// The doors that a room's people may pass through, on their way to the outside.
+// A room's ways out, and the doors beyond them that its people may pass through. The door notices
+// give both, and the caution about close doors measures the first.
 import ./groups { Group, has, only }
-import ./network { Network }
+import ./network { Link, Network }
+
+part ways_out_lemmas
+
+// Whether someone in this place can get outside by this many doors, and never enter the room.
+pub spec fn can_avoid(network: Network, room: Int, place: Int, doors: Int) -> Bool {
+  decreases doors
+
+  if place == room { return false }
+  if place == network.places.size { return true }
+  doors > 0 and any link in network.links {
+    link.beyond(place) is some(next) and can_avoid(network, room, next, doors - 1)
+  }
+}
+
+// The shortest route never needs more doors than there are places.
+pub spec fn is_way_out_of(network: Network, room: Int, link: Link) -> Bool {
+  link.beyond(room) is some(next) and can_avoid(network, room, next, network.places.size)
+}
+
+pub spec fn ways_out_of(network: Network, room: Int) -> List<Link> {
+  network.links.filter(link => is_way_out_of(network, room, link))
+}
 
 pub spec data Route { doors: List<Int> }
 
@@ -29,8 +52,52 @@ pub spec fn is_on_a_route(network: Network, room: Int, door: Int) -> Bool {
   }
 }
 
-// A flag for each door.
-pub fn of_room(network: Network, room: Int) -> List<Bool> {
+// The numbers of its usable doors that reach the outside without coming back through it.
+pub fn of_room(network: Network, room: Int) -> List<Int> {
+  proved require 0 <= room < network.places.size
+  claim every door: Int {
+    result.has(door) == (network.links.get(door) is some(link) and is_way_out_of(network, room, link))
+  }
+
+  claim result.map(door => network.links[door]) == ways_out_of(network, room)
+
+  is_clear = places_that_can_avoid(network, room)
+  var doors = List<Int>()
+  for door, link in network.links {
+    if link.beyond(room) is some(next) and is_clear[next] { doors.push(door) }
+  }
+
+  doors
+}
+
+// Whether each place reaches the outside without passing through the room.
+fn places_that_can_avoid(network: Network, room: Int) -> List<Bool> {
+  proved require 0 <= room < network.places.size
+  claim result.size == network.places.size + 1
+  claim every place in 0..result.size {
+    result[place] == can_avoid(network, room, place, network.places.size)
+  }
+
+  outside = network.outside()
+  var is_clear = List.filled_by(outside + 1, place => place == outside)
+  for doors in 0..outside {
+    invariant is_clear.size == outside + 1 and every place in 0..is_clear.size {
+      is_clear[place] == can_avoid(network, room, place, doors)
+    }
+
+    is_clear = List.filled_by(
+      outside + 1,
+      place => place == outside
+        or place != room
+          and network.links.any(link => link.beyond(place) is some(next) and is_clear[next]),
+    )
+  }
+
+  is_clear
+}
+
+// Whether each door is on one of the room's routes to the outside, as its own ways out are.
+pub fn doors_on_routes(network: Network, room: Int) -> List<Bool> {
   proved require 0 <= room < network.places.size
   claim result.size == network.links.size
   claim every door in 0..result.size { result[door] == is_on_a_route(network, room, door) }
@@ -75,40 +142,4 @@ fn mark_routes(network: Network, place: Int, entered: Group, edit is_taken: List
   }
 
   has_route
-}
-
-spec fn begins_before(
-  network: Network,
-  place: Int,
-  entered: Group,
-  route: Route,
-  door: Int,
-) -> Bool {
-  is_route(network, place, entered, route.doors)
-    and route.doors.first() is some(first)
-    and first < door
-}
-
-// They're that door, and then any route from its far side.
-proof fn routes_that_begin_with(network: Network, place: Int, entered: Group, first: Int) {
-  require 0 <= place < network.places.size and 0 <= first < network.links.size
-  claim every route: Route {
-    rest = Route { doors: route.doors[min(1, route.doors.size)..] }
-    if is_route(network, place, entered, route.doors) and route.doors[0] == first {
-      network.links[first].beyond(place) is some(next)
-        and not has(entered, next)
-        and is_route(network, next, entered | only(next), rest.doors)
-        and every door: Int {
-          route.doors.has(door) == (door == first or rest.doors.has(door))
-        }
-    }
-  }
-
-  claim every rest: Route {
-    if network.links[first].beyond(place) is some(next)
-        and not has(entered, next)
-        and is_route(network, next, entered | only(next), rest.doors) {
-      begins_before(network, place, entered, Route { doors: [first] + rest.doors }, first + 1)
-    }
-  }
 }
