@@ -2,7 +2,7 @@
 import icons { Icon }
 import ../inspection
 import ../report/wording
-import ../rules/findings { Way }
+import ../rules/bottlenecks { Way }
 import ../rules/floor { Door, Space }
 import ../walk/corrections { Subject }
 import ./drill

@@ -1,8 +1,9 @@
 // The rows of the report's two tables.
 import fields
+import ../rules/bottlenecks { Bottleneck }
 import ../rules/code { Code, Tenths }
 import ../rules/evacuation { Evacuation }
-import ../rules/findings { Bottleneck, Findings }
+import ../rules/findings { Findings }
 import ../rules/floor { Floor }
 import ./wording
 

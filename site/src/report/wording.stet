@@ -1,9 +1,10 @@
 // Puts the findings into an inspector's words.
 import ../rules/advice { Change, one_leaf }
+import ../rules/bottlenecks { Bottleneck, Squeeze, Way }
 import ../rules/close_doors { CloseDoors }
 import ../rules/code { Code, Hundredths, Use }
 import ../rules/distant_exits { DistantExits }
-import ../rules/findings { Bottleneck, Findings, Squeeze, Way }
+import ../rules/findings { Findings }
 import ../rules/floor { Door, Floor, Space }
 import ../rules/groups { Group }
 import ../rules/spots { Spot }

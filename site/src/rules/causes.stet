@@ -1,6 +1,6 @@
 // What it means for a bottleneck to be rightly named, and the proof that one really holds the limit
 // down. None of this runs.
-import ./findings { Bottleneck, Squeeze, Way }
+import ./bottlenecks { Bottleneck, Cause, Squeeze, Way }
 import ./groups { Group, has, inside }
 import ./guarantees
 import ./network { Network }
@@ -12,6 +12,17 @@ import ./safety {
 // How many more a space's area has room for.
 pub spec fn empty_places(network: Network, people: [Int], space: Int) -> Int {
   (network.places.get(space)?.load else 0) - (people.get(space) else 0)
+}
+
+// Each is rightly named, the worst is first, and every room that isn't full is put down to one.
+pub spec fn are_bottlenecks(network: Network, allowed: [Int], bottlenecks: [Bottleneck]) -> Bool {
+  (every found in bottlenecks {
+    is_bottleneck(network, allowed, found) and found.kept_out <= bottlenecks[0].kept_out
+  })
+    and every room in 0..allowed.size {
+      empty_places(network, allowed, room) == 0
+        or any found in bottlenecks { found.rooms.has(room) }
+    }
 }
 
 // Its rooms are short of their loads, and its cause applies to each. It keeps out all the empty
@@ -53,17 +64,12 @@ pub spec fn places_kept_empty(network: Network, people: [Int], bottleneck: Bottl
 }
 
 // A room that's too far from an exit, or has no way out, counts toward no squeeze.
-pub spec fn counted_toward(
-  network: Network,
-  people: [Int],
-  cause: findings.Cause,
-  space: Int,
-) -> Int {
+pub spec fn counted_toward(network: Network, people: [Int], cause: Cause, space: Int) -> Int {
   if cause is :squeeze(_) and not safety.is_near_enough(network, space) { return 0 }
   empty_places(network, people, space)
 }
 
-pub spec fn holds_back(network: Network, allowed: [Int], cause: findings.Cause, room: Int) -> Bool {
+pub spec fn holds_back(network: Network, allowed: [Int], cause: Cause, room: Int) -> Bool {
   match cause {
     :no_way_out => not has_routes(network, room, 1)
     :long_walk => not can_walk(network, safety.the_outside(network), room, network.longest_walk)

@@ -19,6 +19,11 @@ pub spec fn Routes.are_those_of(self, network: Network, space: Int) -> Bool {
     and is_shortest(network, safety.ends_of_dead_ends(network), space, @dead_end)
 }
 
+pub spec fn are_routes(network: Network, found: [Routes]) -> Bool {
+  found.size == network.places.size
+    and every space in 0..found.size { found[space].are_those_of(network, space) }
+}
+
 pub spec fn is_most_routes(network: Network, space: Int, most: Int) -> Bool {
   most >= 0 and every count: Int { has_routes(network, space, count) == (count <= most) }
 }

@@ -56,7 +56,8 @@ pub spec fn is_on_a_route(network: Network, room: Int, door: Int) -> Bool {
 pub fn of_room(network: Network, room: Int) -> List<Int> {
   proved require 0 <= room < network.places.size
   claim every door: Int {
-    result.has(door) == (network.links.get(door) is some(link) and is_way_out_of(network, room, link))
+    result.has(door)
+      == (network.links.get(door) is some(link) and is_way_out_of(network, room, link))
   }
 
   claim result.map(door => network.links[door]) == ways_out_of(network, room)

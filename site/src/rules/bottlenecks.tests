@@ -1,4 +1,6 @@
-import ./floor { Door }
+import ./code { Code }
+import ./findings { Findings }
+import ./floor { Door, Floor }
 import ./helpers { GeneratedFloor, floor_of, routes_from }
 
 fn bottlenecks_of(floor: Floor) -> List<Bottleneck> { Findings.of(floor, Code {}).bottlenecks }
