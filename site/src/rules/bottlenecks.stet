@@ -1,5 +1,5 @@
 // Finds what keeps each room from being full. causes.stet says when a bottleneck is rightly named.
-import ./causes { are_bottlenecks, empty_places, holds_back, is_bottleneck }
+import ./causes { are_bottlenecks, counted_toward, empty_places, holds_back, is_bottleneck }
 import ./exits { Exits }
 import ./groups { Group, has, inside, is_part, only }
 import ./network { Network }
@@ -21,12 +21,20 @@ pub data Squeeze { rooms: Group, group: Group, people: Int, scenario: Scenario, 
 // A space stands in for the doors onto it, if it carries fewer than they do.
 pub type Way = door(Int) | space(Int)
 
+// The largest safe crowd, with all that it takes to say why it's no larger. `full` has the sets of
+// rooms that can't take one more person.
+type Crowd { network: Network, routes: List<Routes>, allowed: List<Int>, full: List<Group> }
+  claim is_safe(@network, @allowed) and safety.holds_at_most(@network, @allowed.sum())
+  claim are_routes(@network, @routes)
+  claim every group: Group { @full.has(group) == is_full(@network, @allowed, group) }
+
+// Each room that isn't full is put down to one cause, and rooms may share a squeeze.
 pub fn of_crowd(network: Network, found: [Routes], allowed: List<Int>) -> List<Bottleneck> {
   proved require is_safe(network, allowed) and safety.holds_at_most(network, allowed.sum())
   proved require are_routes(network, found)
   claim are_bottlenecks(network, allowed, result)
 
-  full = full_groups(network, allowed)
+  crowd = Crowd { network, routes: found, allowed, full: full_groups(network, allowed) }
   var bottlenecks = List<Bottleneck>()
   for room, place in network.places {
     invariant every done in bottlenecks {
@@ -39,60 +47,86 @@ pub fn of_crowd(network: Network, found: [Routes], allowed: List<Int>) -> List<B
     }
 
     if allowed[room] == place.load { continue }
-    cause = cause_for(network, allowed, room, found[room], full)
+    cause = crowd.cause_for(room)
     if cause is :squeeze(_)
         and bottlenecks.find_where(other => other.cause == cause) is some(shared) {
       bottlenecks[shared].rooms.push(room)
     } else {
-      bottlenecks.push(Bottleneck.of(network, allowed, room, cause, found, full))
+      bottlenecks.push(crowd.bottleneck(cause, room))
     }
   }
 
   bottlenecks.sorted_by(bottleneck => -bottleneck.kept_out)
 }
 
+fn Crowd.cause_for(self, room: Int) -> Cause {
+  proved require 0 <= room < @allowed.size and empty_places(@network, @allowed, room) > 0
+  claim holds_back(@network, @allowed, result, room)
+
+  found = @routes[room]
+  if found.count == 0 { return :no_way_out }
+  if not walks.is_within(found.walk, @network.longest_walk) { return :long_walk }
+  if not walks.is_within(found.dead_end, @network.longest_dead_end) { return :long_dead_end }
+
+  proof causes.a_short_room_is_in_a_full_group(@network, @allowed, room)
+
+  // So the panic below can't happen.
+  prove any group in @full { has(group, room) }
+
+  rooms = @full.first_where(group => groups.has(group, room))
+    else panic("the largest crowd would have had one more in this room")
+  group = tightest_group(@network, rooms, groups.count_inside(rooms, @allowed))
+  :squeeze(Squeeze.of(@network, rooms, group))
+}
+
 // `room` is the first that's put down to the cause.
-fn Bottleneck.of(
-  network: Network,
-  allowed: [Int],
-  room: Int,
-  cause: Cause,
-  found: [Routes],
-  full: [Group],
-) -> Bottleneck {
-  proved require is_safe(network, allowed) and are_routes(network, found)
-  proved require 0 <= room < allowed.size and empty_places(network, allowed, room) > 0
-  proved require holds_back(network, allowed, cause, room)
-  proved require every group: Group { full.has(group) == is_full(network, allowed, group) }
-  claim is_bottleneck(network, allowed, result) and result.rooms == [room]
+fn Crowd.bottleneck(self, cause: Cause, room: Int) -> Bottleneck {
+  proved require 0 <= room < @allowed.size and empty_places(@network, @allowed, room) > 0
+  proved require holds_back(@network, @allowed, cause, room)
+  claim is_bottleneck(@network, @allowed, result) and result.rooms == [room]
 
-  :squeeze(squeeze) = cause else {
-    kept_out = network.places[room].load - allowed[room]
-    return Bottleneck { cause, rooms: [room], behind: only(room), kept_out }
-  }
-
-  // A room that's emptied by a walk, a dead end or having no way out counts only toward that.
-  empty = List.filled_by(allowed.size, space => if found[space].are_short_enough(network) {
-    network.places[space].load - allowed[space]
-  } else {
-    0
-  })
-
-  prove every space in 0..allowed.size {
-    empty[space] == causes.counted_toward(network, allowed, cause, space)
-  }
-
-  behind = rooms_behind(network, allowed, empty, squeeze, full)
+  behind = if cause is :squeeze(squeeze) { @rooms_behind(squeeze) } else { only(room) }
+  counted = List.filled_by(@allowed.size, space => @places_counted(cause, space))
   proof sum_same(
-    range_list(0, allowed.size),
-    space => if has(behind, space) { empty[space] } else { 0 },
-    space => if has(behind, space) {
-      causes.counted_toward(network, allowed, cause, space)
-    } else {
-      0
-    },
+    range_list(0, @allowed.size),
+    space => if has(behind, space) { counted[space] } else { 0 },
+    space => if has(behind, space) { counted_toward(@network, @allowed, cause, space) } else { 0 },
   )
-  Bottleneck { cause, rooms: [room], behind, kept_out: groups.count_inside(behind, empty) }
+  Bottleneck { cause, rooms: [room], behind, kept_out: groups.count_inside(behind, counted) }
+}
+
+// A room that's emptied by a walk, a dead end or having no way out counts only toward that.
+fn Crowd.places_counted(self, cause: Cause, space: Int) -> Int {
+  proved require 0 <= space < @allowed.size
+  claim result == counted_toward(@network, @allowed, cause, space)
+
+  if cause is :squeeze(_) and not @routes[space].are_short_enough(@network) { return 0 }
+  @network.places[space].load - @allowed[space]
+}
+
+// Two kinds of room are behind a squeeze: those that fill it, and closed ones that have no way
+// round it, and for which it leaves no place.
+fn Crowd.rooms_behind(self, squeeze: Squeeze) -> Group {
+  proved require is_full(@network, @allowed, squeeze.rooms)
+  claim is_part(squeeze.rooms, result) and is_full(@network, @allowed, result)
+  claim inside(result, @allowed) == inside(squeeze.rooms, @allowed)
+
+  has_way_round = squeeze.places_with_a_way_round(@network)
+  var behind = squeeze.rooms
+  for room in 0..@allowed.size {
+    if @is_crowded_out(room) and not has_way_round[room] and @full.has(behind | only(room)) {
+      behind |= only(room)
+    }
+  }
+
+  behind
+}
+
+// Whether a room holds nobody, though its area and its walks would allow someone.
+fn Crowd.is_crowded_out(self, room: Int) -> Bool {
+  @allowed[room] == 0
+    and @network.places[room].load > 0
+    and @routes[room].are_short_enough(@network)
 }
 
 spec fn is_full(network: Network, allowed: [Int], rooms: Group) -> Bool {
@@ -116,34 +150,6 @@ fn full_groups(network: Network, allowed: [Int]) -> List<Group> {
   }
 
   full.sorted_by(group => (most[group] < exits.most_in(network, group, group), group.count_ones()))
-}
-
-fn cause_for(
-  network: Network,
-  allowed: List<Int>,
-  room: Int,
-  found: Routes,
-  full: [Group],
-) -> Cause {
-  proved require is_safe(network, allowed) and safety.holds_at_most(network, allowed.sum())
-  proved require 0 <= room < allowed.size and empty_places(network, allowed, room) > 0
-  proved require found.are_those_of(network, room)
-  proved require every group: Group { full.has(group) == is_full(network, allowed, group) }
-  claim holds_back(network, allowed, result, room)
-
-  if found.count == 0 { return :no_way_out }
-  if not walks.is_within(found.walk, network.longest_walk) { return :long_walk }
-  if not walks.is_within(found.dead_end, network.longest_dead_end) { return :long_dead_end }
-
-  proof causes.a_short_room_is_in_a_full_group(network, allowed, room)
-
-  // So the panic below can't happen.
-  prove any group in full { has(group, room) }
-
-  rooms = full.first_where(group => groups.has(group, room))
-    else panic("the largest crowd would have had one more in this room")
-  group = tightest_group(network, rooms, groups.count_inside(rooms, allowed))
-  :squeeze(Squeeze.of(network, rooms, group))
 }
 
 // The first group whose ways out hold these rooms to this many people.
@@ -172,33 +178,7 @@ fn Squeeze.of(network: Network, rooms: Group, group: Group) -> Squeeze {
     else => :rationed
   }
 
-  Squeeze { rooms, group, people, scenario, ways: ways_out(network, group, scenario) }
-}
-
-// A squeeze's own rooms are just enough to fill it, so they may leave out one that holds nobody.
-// That's behind it too, if it has no way round, and the squeeze leaves no place for it.
-fn rooms_behind(
-  network: Network,
-  allowed: [Int],
-  empty: [Int],
-  squeeze: Squeeze,
-  full: [Group],
-) -> Group {
-  proved require allowed.size == network.places.size and is_full(network, allowed, squeeze.rooms)
-  proved require every group: Group { full.has(group) == is_full(network, allowed, group) }
-  claim is_part(squeeze.rooms, result) and is_full(network, allowed, result)
-  claim inside(result, allowed) == inside(squeeze.rooms, allowed)
-
-  has_way_round = squeeze.places_with_a_way_round(network)
-  var behind = squeeze.rooms
-  for room, count in allowed {
-    is_closed = count == 0 and empty[room] > 0
-    if is_closed and not has_way_round[room] and full.has(behind | only(room)) {
-      behind |= only(room)
-    }
-  }
-
-  behind
+  Squeeze { rooms, group, people, scenario, ways: ways_from(network, group, scenario) }
 }
 
 // Whether each place reaches the outside by none of the squeeze's ways, and without its lost door.
@@ -217,7 +197,7 @@ fn Squeeze.places_with_a_way_round(self, network: Network) -> List<Bool> {
   is_clear
 }
 
-fn ways_out(network: Network, group: Group, scenario: Scenario) -> List<Way> {
+fn ways_from(network: Network, group: Group, scenario: Scenario) -> List<Way> {
   claim causes.are_the_ways(network, group, scenario, result)
 
   arrivals = exits.arrivals_from(network, group, scenario)
