@@ -1,4 +1,4 @@
-import ./helpers { GeneratedFloor, floor_of, hall_of, spot, with_spots }
+import ./helpers { GeneratedFloor, floor_of, hall_of, limit_of, spot, with_spots }
 
 test "a door is widened only as far as helps, and the widest door isn't worth widening" {
   floor = floor_of([(:standing, 20, 12)], [(0, :outside, 1420), (0, :outside, 900)])
@@ -32,15 +32,15 @@ test "each suggestion does what it says, and no door can do better than the firs
   (floor, code) = (generated.floor(), Code { door_width_each: 12 })
   found = suggestions(floor, code)
   for suggestion in found {
-    expect headcount.limit(suggestion.change.made_to(copy floor), code) == suggestion.limit
+    expect limit_of(suggestion.change.made_to(copy floor), code) == suggestion.limit
   }
 
-  best = found.first()?.limit else headcount.limit(floor, code)
+  best = found.first()?.limit else limit_of(floor, code)
   for index, door in floor.doors {
     for changed in [Door { ..door, is_locked: false }, Door { ..door, width: door.width + 900 }] {
       var other = copy floor
       other.set_door(index, changed)
-      expect headcount.limit(other, code) <= best
+      expect limit_of(other, code) <= best
     }
   }
 }
@@ -53,7 +53,7 @@ test "under any code, a door is widened no more than it takes" (
   for found in suggestions(floor, lenient) {
     :widen(door, width) = found.change else continue
     narrower = Change.widen(door, max((width - 1).round_down(50), floor.doors[door].width))
-    expect headcount.limit(narrower.made_to(copy floor), lenient) < found.limit
+    expect limit_of(narrower.made_to(copy floor), lenient) < found.limit
   }
 }
 
@@ -95,14 +95,14 @@ test "no exit in the middle of any wall does better than the first change" (
 ) {
   set_time_limit(120s)
   (floor, code) = (with_spots(generated.floor(), seed, 4), Code { longest_walk: 14 })
-  best = suggestions(floor, code).first()?.limit else headcount.limit(floor, code)
+  best = suggestions(floor, code).first()?.limit else limit_of(floor, code)
   for index, space in floor.spaces {
     if not floor.doors.any(door => door.touches(index)) { continue }
     for wall in Wall.all {
       var other = copy floor
       along = Hundredths.units(space.wall_length(wall).units / 2)
       other.add_door(index, :outside, 900, from_spot: spot(wall, along))
-      expect headcount.limit(other, code) <= best
+      expect limit_of(other, code) <= best
     }
   }
 }

@@ -1,8 +1,10 @@
 // The brief's rules, and the harms that must never happen, each proved for every floor and code.
+// `Findings.of` is what the page shows, and `largest_crowd` is what it allows in each room.
 import ./code { Code }
+import ./findings { Findings }
 import ./floor { Door, Floor }
 import ./groups { Group, has, inside }
-import ./headcount { largest_crowd, limit }
+import ./headcount { largest_crowd }
 import ./network { Link, Network, a_floor_is_to_scale }
 import ./patches { Patch }
 import ./safety {
@@ -27,8 +29,8 @@ spec fn is_opened_up(before: Floor, after: Floor) -> Bool {
 // Widening doors never lowers the limit, and nor does unlocking or exploring them.
 pub proof fn widening_never_lowers_the_limit(before: Floor, after: Floor, code: Code) {
   require is_opened_up(before, after)
-  claim if limit(before, code) returns was {
-    if limit(after, code) returns now { was <= now }
+  claim if Findings.of(before, code) returns was {
+    if Findings.of(after, code) returns now { was.limit <= now.limit }
   }
 
   (narrow, wide) = (Network.of(before, code), Network.of(after, code))
@@ -55,8 +57,8 @@ pub spec fn is_placed_further(before: Floor, after: Floor) -> Bool {
 
 pub proof fn placing_never_lowers_the_limit(before: Floor, after: Floor, code: Code) {
   require is_placed_further(before, after)
-  claim if limit(before, code) returns was {
-    if limit(after, code) returns now { was <= now }
+  claim if Findings.of(before, code) returns was {
+    if Findings.of(after, code) returns now { was.limit <= now.limit }
   }
 
   (vague, exact) = (Network.of(before, code), Network.of(after, code))
@@ -75,8 +77,8 @@ pub proof fn shut_doors_contribute_nothing(one: Floor, other: Floor, code: Code)
     door == other.doors[index] or is_shut(door) and is_shut(other.doors[index])
   }
 
-  claim if limit(one, code) returns first {
-    if limit(other, code) returns second { first == second }
+  claim if Findings.of(one, code) returns first {
+    if Findings.of(other, code) returns second { first.limit == second.limit }
   }
 
   widening_never_lowers_the_limit(one, other, code)

@@ -14,25 +14,8 @@ import ./simplex
 // that went on and on would freeze the page every time that it was opened.
 pub const most_steps = 500
 
-pub fn limit(floor: Floor, code: Code) -> Int fails Unsettled {
-  claim if succeeds { is_limit(Network.of(floor, code), result) }
-
-  var steps_left: Size = most_steps
-  limit_within(floor, code, edit steps_left)
-}
-
-// Several searches can share their steps.
-pub fn limit_within(floor: Floor, code: Code, edit steps_left: Size) -> Int fails Unsettled {
-  claim if succeeds { is_limit(Network.of(floor, code), result) }
-  claim simplex.solve.calls.size <= old steps_left
-  claim steps_left == old steps_left - simplex.solve.calls.size
-
-  (caps, loads) = what_is_safe(Network.of(floor, code))
-  sharing.fullest(caps, loads, edit steps_left).sum()
-}
-
-// How many people to allow in each space. The one crowd passes every test, so it's safe whichever
-// door turns out to be lost.
+// How many people to allow in each space, which add up to the limit that the page shows. The one
+// crowd passes every test, so it's safe whichever door turns out to be lost.
 pub fn largest_crowd(network: Network) -> List<Int> fails Unsettled {
   claim if succeeds { is_safe(network, result) and is_limit(network, result.sum()) }
   claim if succeeds { safety.closes_no_room_needlessly(network, result) }
@@ -42,21 +25,41 @@ pub fn largest_crowd(network: Network) -> List<Int> fails Unsettled {
   claim if fails { simplex.solve.calls.size == most_steps }
 
   var steps_left: Size = most_steps
-  (caps, loads) = what_is_safe(network)
-  var people = sharing.fullest(caps, loads, edit steps_left)
-  closed_rooms.hand_over_places(caps, loads, edit people)
-  people
+  var fullest = Fullest.of(network, edit steps_left)
+  closed_rooms.hand_over_places(fullest.caps, fullest.loads, edit fullest.people)
+  fullest.people
 }
 
-// Between them, the caps and the loads say exactly what's safe.
-fn what_is_safe(network: Network) -> (List<Cap>, List<Int>) {
-  claim (every cap in result.0 { cap.most >= 0 }) and every most in result.1 { most >= 0 }
-  claim every people: List<Int> {
-    is_safe(network, people) == sharing.fits(result.0, result.1, people)
+// The same limit without the shares, for trying door changes. Their searches share their steps.
+pub fn limit_within(floor: Floor, code: Code, edit steps_left: Size) -> Int fails Unsettled {
+  claim if succeeds { is_limit(Network.of(floor, code), result) }
+  claim simplex.solve.calls.size <= old steps_left
+  claim steps_left == old steps_left - simplex.solve.calls.size
+
+  Fullest.of(Network.of(floor, code), edit steps_left).people.sum()
+}
+
+// As many people as is safe. Between them, the caps and the loads say exactly what that is.
+data Fullest { people: List<Int>, caps: List<Cap>, loads: List<Int> }
+
+fn Fullest.of(network: Network, edit steps_left: Size) -> Fullest fails Unsettled {
+  claim if succeeds {
+    is_safe(network, result.people) and safety.holds_at_most(network, result.people.sum())
   }
 
+  claim if succeeds {
+    every people: List<Int> {
+      is_safe(network, people) == sharing.fits(result.caps, result.loads, people)
+    }
+  }
+
+  claim simplex.solve.calls.size <= old steps_left
+  claim steps_left == old steps_left - simplex.solve.calls.size
+  claim if fails { steps_left == 0 }
+
   loads = loads_within_reach(network)
-  (caps_that_matter(network, loads), loads)
+  caps = caps_that_matter(network, loads)
+  Fullest { people: sharing.fullest(caps, loads, edit steps_left), caps, loads }
 }
 
 // What each space could hold if its doors were wide enough: its load, or none if it's too far away.

@@ -1,7 +1,7 @@
 import ./code { Use }
 import ./floor { Side }
 import ./hard_floors
-import ./helpers { GeneratedFloor, floor_of, largest_floor }
+import ./helpers { GeneratedFloor, floor_of, largest_floor, limit_of }
 
 fn crowd_of(floor: Floor) -> List<Int> { largest_crowd(Network.of(floor, Code {})) }
 
@@ -81,14 +81,14 @@ test "each room keeps its own spare exit" {
 
 test "a walk may be just as long as the code allows, and no longer" {
   floor = floor_of([(:standing, 16, 12)], [(0, :outside, 900)])
-  expect limit(floor, Code { longest_dead_end: 20, longest_walk: 20 }) == 60
-  expect limit(floor, Code { longest_dead_end: 19.9, longest_walk: 20 }) == 0
-  expect limit(floor, Code { longest_dead_end: 20, longest_walk: 19.9 }) == 0
+  expect limit_of(floor, Code { longest_dead_end: 20, longest_walk: 20 }) == 60
+  expect limit_of(floor, Code { longest_dead_end: 19.9, longest_walk: 20 }) == 0
+  expect limit_of(floor, Code { longest_dead_end: 20, longest_walk: 19.9 }) == 0
 }
 
 test "a floor with no spaces, or no doors, holds nobody" {
-  expect limit(Floor(), Code {}) == 0
-  expect limit(floor_of([(:standing, 5, 5)], []), Code {}) == 0
+  expect limit_of(Floor(), Code {}) == 0
+  expect limit_of(floor_of([(:standing, 5, 5)], []), Code {}) == 0
 }
 
 test "a locked or unexplored door is as good as a wall" (generated: GeneratedFloor) {
@@ -103,8 +103,8 @@ test "a locked or unexplored door is as good as a wall" (generated: GeneratedFlo
 test "separate rooms each have their own allowance, but one room can't claim two" {
   narrow = Code { door_width_each: 10 }
   rooms: List<(Use, Side, Side)> = [(:standing, 10, 10), (:standing, 10, 10)]
-  expect limit(floor_of(rooms, [(0, :outside, 900), (1, :outside, 900)]), narrow) == 60 + 60
-  expect limit(floor_of(rooms, [(0, :outside, 900), (0, :outside, 900)]), narrow) == 90
+  expect limit_of(floor_of(rooms, [(0, :outside, 900), (1, :outside, 900)]), narrow) == 60 + 60
+  expect limit_of(floor_of(rooms, [(0, :outside, 900), (0, :outside, 900)]), narrow) == 90
 }
 
 // Each of the hall's exits carries 90. The back room is too long a dead end to hold anyone.
@@ -121,7 +121,7 @@ test "a hall can't borrow the allowance of the room behind it" {
 test "the largest floors are settled quickly, even with narrow doors" {
   for seed in 0..24 {
     code = Code { door_width_each: 23, single_exit_allowance: 49, longest_dead_end: 100 }
-    expect limit(largest_floor(seed, 14 + seed / 2), code) > 0
+    expect limit_of(largest_floor(seed, 14 + seed / 2), code) > 0
   }
 }
 
@@ -133,7 +133,7 @@ fn steps_for(floor: Floor, code: Code) -> Int {
 
 test "the floors that once took longest are settled in a few steps" {
   floors = [hard_floors.half_people(), hard_floors.empty_corridors()]
-  expect floors.map(((floor, code)) => limit(floor, code)) == [1249, 566]
+  expect floors.map(((floor, code)) => limit_of(floor, code)) == [1249, 566]
   expect floors.map(((floor, code)) => steps_for(floor, code)) == [3, 1]
 }
 

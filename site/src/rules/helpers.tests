@@ -1,6 +1,7 @@
 // Floors for the tests of the rules.
 import random
-import ./code { DoorWidth, Hundredths, Use }
+import ./code { Code, DoorWidth, Hundredths, Use }
+import ./findings { Findings }
 import ./floor { Beyond, Door, Floor, Side, Space, max_spaces }
 import ./spots { Along, Spot, Wall }
 
@@ -14,6 +15,9 @@ pub fn floor_of(spaces: [(Use, Side, Side)], doors: [(Int, Beyond, DoorWidth)]) 
   for (from, to, width) in doors { floor.add_door(from, to, width) }
   floor
 }
+
+// The limit that the page shows.
+pub fn limit_of(floor: Floor, code: Code) -> Int { Findings.of(floor, code).limit }
 
 // The hall has room for 480. Its only way out is through the passage, whose doors carry 360 each.
 pub fn hall_and_passage(use: Use, width: Side) -> Floor {

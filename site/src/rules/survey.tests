@@ -1,4 +1,4 @@
-import ./headcount
+import ./helpers { limit_of }
 import ./samples { Sample }
 import ./spots { Spot }
 
@@ -6,7 +6,7 @@ fn village_hall() -> Survey { Survey("Hall", Sample.village_hall.floor(), Code {
 
 // The hall loses its front doors, and is left with 180 and 160. The studios share a corridor of
 // 240. The club has one exit.
-expect Sample.all.map(sample => headcount.limit(sample.floor(), Code {})) == [340, 240, 60]
+expect Sample.all.map(sample => limit_of(sample.floor(), Code {})) == [340, 240, 60]
 
 test "removing the door that's being followed moves the interview on" {
   var survey = village_hall()

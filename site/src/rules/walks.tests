@@ -1,8 +1,7 @@
 import ./code { Code }
 import ./floor { Door, Floor }
-import ./headcount
 import ./helpers {
-  GeneratedFloor, floor_of, hall_of, largest_floor, school, sports_hall, spot, with_spots,
+  GeneratedFloor, floor_of, hall_of, largest_floor, limit_of, school, sports_hall, spot, with_spots,
 }
 import ./routes { Routes }
 
@@ -12,23 +11,23 @@ fn walks_of(floor: Floor) -> List<Int> { routes_of(floor).map(found => found.wal
 
 test "classrooms are measured along the corridor, to its nearer end" {
   expect walks_of(school())[1..] == [171, 310, 171, 171, 310, 171]
-  expect headcount.limit(school(), Code {}) == 168
+  expect limit_of(school(), Code {}) == 168
 }
 
 test "a leg to or from a door with no spot is the diagonal" {
   (space, walk, limit) = each((2, 318, 168), (0, 520, 140))
   var floor = school()
   floor.place_door(3, space, none)
-  expect walks_of(floor)[2] == walk and headcount.limit(floor, Code {}) == limit
+  expect walks_of(floor)[2] == walk and limit_of(floor, Code {}) == limit
 }
 
 test "each tile takes its own nearest exit" {
-  expect walks_of(sports_hall()) == [137] and headcount.limit(sports_hall(), Code {}) == 1760
+  expect walks_of(sports_hall()) == [137] and limit_of(sports_hall(), Code {}) == 1760
 }
 
 test "a dead end is measured from the farthest corner" {
   limits = [spot(:top, 1.04), spot(:top, 1.03)].map(
-    exit => headcount.limit(hall_of(:tables, 16, 10, 900, [exit]), Code {})
+    exit => limit_of(hall_of(:tables, 16, 10, 900, [exit]), Code {})
   )
   expect limits == [60, 0]
 }
