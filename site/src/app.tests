@@ -4,7 +4,9 @@ import ./rules/floor { Floor, Space }
 import ./rules/hard_floors
 import ./rules/helpers { floor_of, hall_and_passage, largest_floor, school, with_spots }
 import ./rules/samples { Sample }
-import ./steps { advice, bottleneck, carry_out, limit, open_example, tab_showing }
+import ./steps {
+  advice, bottleneck, carry_out, enter_figure, limit, open_example, tab_showing, toggle_lock,
+}
 
 with test_tabs
 
@@ -69,9 +71,7 @@ fn rows(tab: BrowserTab) -> List<Text> {
 test "the bottleneck counts the empty places of a room whose row has a tighter cause" {
   tab = open_tab("/")
   open_example(tab, "Chapel Street Studios")
-  tab.click("Edit door D")
-  tab.click("Locked or blocked")
-  tab.click("Save")
+  toggle_lock(tab, "D")
   expect limit(tab) == "240"
     and bottleneck(tab) == [
       "The width of Long corridor",
@@ -288,9 +288,7 @@ test "if the search gives up, the page gives no limit, and the floor can still b
   expect tab.has_text(css(".outcome"), "With no door lost")
 
   // The limit is then settled, but there aren't enough steps to try every door.
-  tab.click("Sample code")
-  tab.type("May depend on one doorway (people)", "713")
-  tab.press("enter")
+  enter_figure(tab, "May depend on one doorway (people)", "713")
   expect limit(tab) == "4,647" and tab.count(css(".results > .alert")) == 0
   expect tab.texts(css(".changes h3")) == ["Couldn't be worked out"]
 }

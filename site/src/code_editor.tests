@@ -1,17 +1,11 @@
 import test_tabs { BrowserTab, css, open_tab }
 import ./rules/helpers { hall_of, spot }
-import ./steps { bottleneck, limit, open_example, question, tab_showing, walks }
+import ./steps { bottleneck, enter_figure, limit, open_example, question, tab_showing, walks }
 
 with test_tabs
 
-fn enter(tab: BrowserTab, label: Str, figure: Str) {
-  tab.type(label, figure)
-  tab.press("enter")
-}
-
 test "each figure changes the limit, and the sample figures can be restored" {
   tab = open_tab("/")
-  tab.click("Sample code")
   cases = [
     // Doors C and H carry 112 and 100.
     ("Door width per person (mm)", "8", "212"),
@@ -27,7 +21,7 @@ test "each figure changes the limit, and the sample figures can be restored" {
   ]
 
   for (label, figure, expected) in cases {
-    enter(tab, label, figure)
+    enter_figure(tab, label, figure)
     expect limit(tab) == expected
     tab.click("Restore the sample figures")
     expect limit(tab) == "340"
@@ -36,8 +30,7 @@ test "each figure changes the limit, and the sample figures can be restored" {
 
 test "the code is kept for the next floor" {
   tab = open_tab("/")
-  tab.click("Sample code")
-  enter(tab, "Longest dead end (m)", "16.5")
+  enter_figure(tab, "Longest dead end (m)", "16.5")
   open_example(tab, "The Cellar Club")
   expect bottleneck(tab)[..2] == [
     "The dead end at Dance floor",
@@ -47,8 +40,7 @@ test "the code is kept for the next floor" {
 
 test "a figure that makes no sense changes nothing" {
   tab = open_tab("/")
-  tab.click("Sample code")
-  for figure in ["0", "", "lots", "-5"] { enter(tab, "Door width per person (mm)", figure) }
+  for figure in ["0", "", "lots", "-5"] { enter_figure(tab, "Door width per person (mm)", figure) }
   expect limit(tab) == "340" and tab.is_disabled("Undo")
 }
 
@@ -59,8 +51,7 @@ test "a new floor shows its first question, and a look at the code keeps a half-
   expect question(tab)[1] == "What's this space used for?"
   tab.click("Tables")
   tab.type("Length (m)", "12")
-  tab.click("Sample code")
-  enter(tab, "Tables (m²)", "1")
+  enter_figure(tab, "Tables (m²)", "1")
   tab.click("Walk-through")
   tab.type("Width (m)", "5")
   expect tab.is_visible("Its area has room for 60 people.")

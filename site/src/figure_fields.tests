@@ -1,6 +1,6 @@
 import test_tabs { BrowserTab, css, open_blank_tab, wait }
 import ./rules/helpers { hall_and_passage }
-import ./steps { limit, tab_showing }
+import ./steps { enter_figure, limit, tab_showing }
 
 with test_tabs
 
@@ -14,9 +14,7 @@ test "a side and a width per person take two decimals, and people round down" {
   tab = tab_showing(hall_and_passage(:corridor, 0.9))
   set_passage_width(tab, "1.05")
   expect limit(tab) == "210"
-  tab.click("Sample code")
-  tab.type("Corridor width per person (mm)", "5.08")
-  tab.press("enter")
+  enter_figure(tab, "Corridor width per person (mm)", "5.08")
   expect limit(tab) == "206"
   tab.reload()
   tab.set_printing(true)

@@ -1,32 +1,23 @@
 // The report that the inspector hands over.
-import json
 import test_tabs { BrowserTab, css, open_tab, wait }
-import ./rules/code { Code }
 import ./rules/floor { Space }
 import ./rules/helpers { floor_of, largest_floor }
 import ./rules/samples { Sample }
-import ./rules/survey { Survey }
-import ./steps { advice, bottleneck, describe, limit, record_door, tab_showing }
+import ./steps {
+  Paper, advice, bottleneck, describe, enter_figure, limit, print, record_door, tab_showing,
+}
 
 with test_tabs
-
-// A sheet of A4, less margins of a centimeter.
-const sheet_width = 718
-
-fn print(tab: BrowserTab) {
-  tab.resize(sheet_width, 1047)
-  tab.set_printing(true)
-}
 
 fn fits_the_sheet(tab: BrowserTab) -> Bool {
   not tab.overflows_horizontally(css("html, .verdict article, .schedule"))
     and tab.bounding_boxes(css("table, .diagram"))
-      .all(box => box.x >= 0.0 and box.x + box.width <= F64(sheet_width))
+      .all(box => box.x >= 0.0 and box.x + box.width <= F64(Paper.report.width))
 }
 
 test "the printout has the floor's name, the findings, and every room and door" {
   tab = open_tab("/")
-  print(tab)
+  print(tab, :report)
   expect tab.texts(css(".map h2, .limit h2")) == ["Headcount limit", "Alder Green Village Hall"]
   expect limit(tab) == "340" and bottleneck(tab)[0] == "Losing door A"
   expect advice(tab)[..2] == ["Add an exit of 900 mm to Main hall", "+180"]
@@ -45,16 +36,14 @@ test "the printout has the floor's name, the findings, and every room and door" 
 
 test "the floor's name comes before the findings, so that it's on the first sheet" {
   tab = open_tab("/")
-  print(tab)
+  print(tab, :report)
   name = tab.bounding_boxes(css("h2", text: "Alder Green Village Hall"))[0]
   expect name.y + name.height <= tab.bounding_box(css(".verdict")).y
 }
 
 test "it says which figures it was tested against, and leaves out the controls" {
   tab = open_tab("/")
-  tab.click("Sample code")
-  tab.type("Door width per person (mm)", "8")
-  tab.press("enter")
+  enter_figure(tab, "Door width per person (mm)", "8")
   controls = [
     ".sidebar",
     ".toolbar button",
@@ -65,7 +54,7 @@ test "it says which figures it was tested against, and leaves out the controls" 
   ]
   expect controls.all(control => tab.is_visible(css(control)))
     and not tab.is_visible(css(".print-only"))
-  print(tab)
+  print(tab, :report)
   expect not controls.any(control => tab.is_visible(css(control)))
   expect limit(tab) == "212"
     and tab.has_text(css(".print-only"), "Each person needs 8.0 mm of door")
@@ -73,7 +62,7 @@ test "it says which figures it was tested against, and leaves out the controls" 
   expect tab.is_visible("The code differs from the sample")
   tab.set_printing(false)
   tab.click("Door notices")
-  print(tab)
+  print(tab, :report)
   expect tab.is_visible("Main hall") and not tab.is_visible("The code differs from the sample")
 }
 
@@ -83,7 +72,7 @@ test "it shows the whole map at the limit, whatever drill was on the screen" {
     tab.click("Full house")
     tab.click("Each in turn")
     tab.click("Zoom in")
-    print(tab)
+    print(tab, :report)
     wait(3s)
     expect tab.texts(css(".outcome")) == ["With no door lost, everyone gets out: 340 people."]
     expect tab.texts(css(".space .count"))[0] == "315 of 480" and fits_the_sheet(tab)
@@ -104,7 +93,7 @@ test "a walk-through that isn't finished doesn't print as if it were" {
   tab.click("New floor")
   describe(tab, "Standing crowd", "", "10", "9.5")
   record_door(tab, "900", "Outside")
-  print(tab)
+  print(tab, :report)
   expect tab.texts(css(".limit h2, .limit .figure")) == ["Limit so far", "60"]
 }
 
@@ -114,9 +103,8 @@ test "the largest floor fits the sheet, even with the longest names" {
     floor.set_space(index, Space { ..space, name: "{"W".repeat(38)}{index}" })
   }
 
-  tab = open_tab("/")
-  tab.store(:local, "survey", json.encode(Survey("W".repeat(60), floor, Code {})))
-  print(tab)
+  tab = tab_showing(floor, title: "W".repeat(60))
+  print(tab, :report)
   expect tab.texts(css(".rooms tbody tr")).size == 12
     and tab.texts(css(".doors tbody tr")).size == 26
   expect fits_the_sheet(tab)
@@ -149,7 +137,7 @@ test "no figure can be parted from its unit" {
 
   tab = tab_showing(floor)
   if tab.count(css(".changes li")) > 0 { tab.click(css(".changes li:last-child button")) }
-  print(tab)
+  print(tab, :report)
 
   // The map's own labels are drawn, and can't wrap.
   printed = tab.texts(css(".results > :not(.map), .outcome, .page > footer"))

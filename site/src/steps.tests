@@ -5,10 +5,15 @@ import ./rules/code { Code }
 import ./rules/floor { Floor }
 import ./rules/survey { Survey }
 
-pub fn tab_showing(floor: Floor, code: Code = Code {}) -> BrowserTab {
+pub fn tab_showing(floor: Floor, code: Code = Code {}, title: Str = "Stored") -> BrowserTab {
   tab = open_tab("/")
-  tab.store(:local, "survey", json.encode(Survey("Stored", copy floor, code)))
+  store_floor(tab, floor, code: code, title: title)
   tab
+}
+
+// The page takes this for another tab's work.
+pub fn store_floor(tab: BrowserTab, floor: Floor, code: Code = Code {}, title: Str = "Stored") {
+  tab.store(:local, "survey", json.encode(Survey(title, copy floor, code)))
 }
 
 pub fn saved_floor(tab: BrowserTab) -> Floor {
@@ -25,6 +30,8 @@ pub fn advice(tab: BrowserTab) -> List<Text> {
   tab.texts(css(".changes .instruction, .changes .gain"))
 }
 
+pub fn shown_cautions(tab: BrowserTab) -> List<Text> { tab.texts(css(".cautions li")) }
+
 // Tries a door change, and records it.
 pub fn carry_out(tab: BrowserTab, instruction: Str) {
   tab.click("Try it: {instruction}")
@@ -34,6 +41,42 @@ pub fn carry_out(tab: BrowserTab, instruction: Str) {
 pub fn open_example(tab: BrowserTab, title: Str) {
   tab.click("Examples")
   tab.click(css("[role=menuitem]", text: title))
+}
+
+// Returns what's in the file.
+pub fn save_to_a_file(tab: BrowserTab) -> List<u8> {
+  tab.click("Save to a file")
+  (tab.downloads().last() else panic("nothing was downloaded")).body
+}
+
+pub fn open_file(tab: BrowserTab, contents: [u8]) {
+  tab.add_file("floor.json", "application/json", contents)
+  tab.type(css("input[type=file]"), "floor.json")
+}
+
+// Leaves the code's editor open.
+pub fn enter_figure(tab: BrowserTab, label: Str, figure: Str) {
+  tab.click("Sample code")
+  tab.type(label, figure)
+  tab.press("enter")
+}
+
+// Locks a door from the map, or unlocks one that's locked.
+pub fn toggle_lock(tab: BrowserTab, door: Str) {
+  tab.click("Edit door {door}")
+  tab.click("Locked or blocked")
+  tab.click("Save")
+}
+
+// A sheet of A4 in pixels, less margins of 10 mm for the report, and 12 mm for a notice.
+pub table Paper | width: Int | height: Int {
+  report        | 718        | 1047
+  notice        | 703        | 1031
+}
+
+pub fn print(tab: BrowserTab, paper: Paper) {
+  tab.resize(paper.width, paper.height)
+  tab.set_printing(true)
 }
 
 // Answers the two questions about a new space. `spot` is for the door that led there, if any did.

@@ -2,7 +2,10 @@ import test_tabs { BrowserTab, css, open_tab, wait }
 import ./rules/code { Code }
 import ./rules/helpers { hall_of }
 import ./rules/samples { Sample }
-import ./steps { advice, carry_out, limit, open_example, tab_showing, walks }
+import ./steps {
+  advice, carry_out, enter_figure, limit, open_example, open_file, save_to_a_file, store_floor,
+  tab_showing, walks,
+}
 
 with test_tabs
 
@@ -10,13 +13,11 @@ test "a saved floor opens again in another browser" {
   tab = open_tab("/")
   open_example(tab, "The Cellar Club")
   carry_out(tab, "Unlock door E")
-  tab.click("Save to a file")
-  saved = tab.downloads()[0]
-  expect saved.name == "The Cellar Club.json"
+  saved = save_to_a_file(tab)
+  expect tab.downloads()[0].name == "The Cellar Club.json"
 
   other = open_tab("/", browser: "office")
-  other.add_file("club.json", "application/json", saved.body)
-  other.type(css("input[type=file]"), "club.json")
+  open_file(other, saved)
   expect limit(other) == "230" and other.is_visible("The Cellar Club")
 }
 
@@ -51,8 +52,7 @@ test "a floor that an earlier version saved still opens, from a file or from the
   tab = open_tab("/")
   tab.click("New floor")
   if each("file", "browser") == "file" {
-    tab.add_file("old.json", "application/json", saved)
-    tab.type(css("input[type=file]"), "old.json")
+    open_file(tab, saved)
   } else {
     tab.store(:local, "survey", saved.utf8_lossy())
     tab.reload()
@@ -65,44 +65,35 @@ test "a floor that an earlier version saved still opens, from a file or from the
 
 test "a file that isn't a floor, or has a door from nowhere, changes nothing" {
   tab = open_tab("/")
-  tab.click("Save to a file")
-  damaged = tab.downloads()[0].body.replace(`"from":4`, `"from":9`)
-  for index, bytes in [damaged, "[1, 2]".bytes] {
-    tab.add_file("{index}.json", "application/json", bytes)
-    tab.type(css("input[type=file]"), "{index}.json")
+  damaged = save_to_a_file(tab).replace(`"from":4`, `"from":9`)
+  for bytes in [damaged, "[1, 2]".bytes] {
+    open_file(tab, bytes)
     expect tab.count(css(".toast[data-kind=error]")) > 0
     expect limit(tab) == "340" and tab.is_disabled("Undo")
   }
 }
 
+fn cellar_file(code: Code) -> Text {
+  json.encode(Survey(Sample.cellar.title, Sample.cellar.floor(), code))
+}
+
 test "a file of 100,000 bytes opens, and one that's a byte longer is refused" {
   (size, expected) = each((100_000, "60"), (100_001, "340"))
-  saved = json.encode(Survey(Sample.cellar.title, Sample.cellar.floor(), Code {}))
+  saved = cellar_file(Code {})
   tab = open_tab("/")
-  tab.add_file("club.json", "application/json", (saved + " ".repeat(size - saved.size)).bytes)
-  tab.type(css("input[type=file]"), "club.json")
+  open_file(tab, (saved + " ".repeat(size - saved.size)).bytes)
   expect limit(tab) == expected
   expect tab.is_visible("That file isn't a floor that was saved from this page.")
     == (size > 100_000)
 }
 
-fn with_a_file_to_open() -> BrowserTab {
-  tab = open_tab("/")
-  tab.click("Save to a file")
-  tab.add_file("hall.json", "application/json", tab.downloads()[0].body)
-  tab
-}
-
-fn edit_the_code(tab: BrowserTab) {
-  tab.click("Sample code")
-  tab.type("Door width per person (mm)", "8")
-  tab.press("enter")
-}
+fn edit_the_code(tab: BrowserTab) { enter_figure(tab, "Door width per person (mm)", "8") }
 
 test "it asks before a file replaces a code that was edited" {
-  tab = with_a_file_to_open()
+  tab = open_tab("/")
+  saved = save_to_a_file(tab)
   edit_the_code(tab)
-  tab.type(css("input[type=file]"), "hall.json")
+  open_file(tab, saved)
   expect limit(tab) == "212" and tab.has_text(css("dialog"), "its own code")
   tab.click("Replace")
   expect limit(tab) == "340"
@@ -112,11 +103,12 @@ test "whatever replaces the survey, it asks just when the floor or the code woul
   set_time_limit(120s)
   (has_own_floor, has_own_code) = (each(false, true), each(false, true))
   way = each("file", "example", "new floor")
-  tab = with_a_file_to_open()
+  tab = open_tab("/")
+  saved = save_to_a_file(tab)
   if has_own_floor { carry_out(tab, "Unlock door G") }
   if has_own_code { edit_the_code(tab) }
   match way {
-    "file" => tab.type(css("input[type=file]"), "hall.json")
+    "file" => open_file(tab, saved)
     "example" => open_example(tab, "The Cellar Club")
     else => tab.click("New floor")
   }
@@ -132,11 +124,7 @@ test "whatever replaces the survey, it asks just when the floor or the code woul
 
 const differs = "The code differs from the sample"
 
-fn open_the_cellar(tab: BrowserTab, code: Code) {
-  saved = json.encode(Survey(Sample.cellar.title, Sample.cellar.floor(), code))
-  tab.add_file("club.json", "application/json", saved.bytes)
-  tab.type(css("input[type=file]"), "club.json")
-}
+fn open_the_cellar(tab: BrowserTab, code: Code) { open_file(tab, cellar_file(code).bytes) }
 
 // What the open question says of each figure. Only those sentences have a colon.
 fn figures_asked_about(tab: BrowserTab) -> List<Text> {
@@ -187,11 +175,11 @@ test "the question gives the floor, the code, each figure in the editor's order,
 
 test "a file with the sample's figures is asked about only once the code has been edited" {
   tab = open_tab("/")
-  tab.add_file("old.json", "application/json", each(old_cellar, cellar_2))
-  tab.type(css("input[type=file]"), "old.json")
+  saved = each(old_cellar, cellar_2)
+  open_file(tab, saved)
   expect tab.count(css("dialog")) == 0 and limit(tab) == "60"
   edit_the_code(tab)
-  tab.type(css("input[type=file]"), "old.json")
+  open_file(tab, saved)
   expect figures_asked_about(tab) == ["Door width per person: 8.0 mm now, 5.0 mm in the file"]
 }
 
@@ -235,9 +223,7 @@ test "a file changes no figure unless that was agreed to, whatever another tab d
   tab.click("Sample code")
   expect_only_agreed_changes(tab, () => {
     open_the_cellar(tab, brought)
-    if meanwhile is some(code) {
-      tab.store(:local, "survey", json.encode(Survey("Stored", copy floor, code)))
-    }
+    if meanwhile is some(code) { store_floor(tab, floor, code: code) }
   })
 
   expect tab.is_visible(Sample.cellar.title) and tab.is_visible(differs) == (brought != sample)
@@ -247,12 +233,10 @@ test "any one figure of the editor's is enough to be asked about" {
   set_time_limit(120s)
   (tab, office) = (open_tab("/"), open_tab("/", browser: "office"))
   for one in [tab, office] { one.click("Sample code") }
-  for row, label in office.texts(css(".figure-row > span")) {
-    office.type(label, if label.starts_with("Narrowest") { "800" } else { "7" })
-    office.press("enter")
-    office.click("Save to a file")
-    tab.add_file("{row}.json", "application/json", office.downloads()[row].body)
-    expect_only_agreed_changes(tab, () => tab.type(css("input[type=file]"), "{row}.json"))
+  for label in office.texts(css(".figure-row > span")) {
+    enter_figure(office, label, if label.starts_with("Narrowest") { "800" } else { "7" })
+    saved = save_to_a_file(office)
+    expect_only_agreed_changes(tab, () => open_file(tab, saved))
     expect figures_in_the_editor(tab) == figures_in_the_editor(office) and tab.is_visible(differs)
     for one in [tab, office] { one.click("Undo") }
   }

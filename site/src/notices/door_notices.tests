@@ -5,7 +5,9 @@ import ../rules/helpers {
   floor_of, hall_of, ring_of_rooms, sports_hall, sports_hall_with_two_unlocked, spot,
 }
 import ../rules/samples { Sample }
-import ../steps { describe, limit, open_example, record_door, tab_showing }
+import ../steps {
+  describe, enter_figure, limit, open_example, record_door, tab_showing, toggle_lock,
+}
 
 with test_tabs
 
@@ -45,9 +47,7 @@ test "each room's notice is shown in place of the report, and that saves nothing
 
 test "they follow a change to the floor, and Undo" {
   tab = open_tab("/")
-  tab.click("Edit door G")
-  tab.click("Locked or blocked")
-  tab.click("Save")
+  toggle_lock(tab, "G")
   expect after_showing(tab)[8..]
     == ["Kitchen", "Maximum 4 people", "Door F, to Side passage", "Door G, to the outside"]
   expect figures(tab) == ["420", "36", "4"]
@@ -58,9 +58,7 @@ test "they follow a change to the floor, and Undo" {
 test "they follow the code, and what's done in another tab" {
   (tab, other) = (open_tab("/"), open_tab("/"))
   tab.click("Door notices")
-  tab.click("Sample code")
-  tab.type("Narrowest door that counts (mm)", "801")
-  tab.press("enter")
+  enter_figure(tab, "Narrowest door that counts (mm)", "801")
   expect posted(tab)[2..4] == ["Door A, to Foyer", "Door C, to the outside"]
   expect posted(tab)[4] == "Meeting room" and posted(tab).last() == "Not to be occupied"
   expect has_only_the_report(other)
@@ -102,11 +100,9 @@ test "a room that may hold 0 has no figure and no doors" {
 
 fn further_on(tab: BrowserTab) -> List<Text> { tab.texts(css(".notice .further-on")) }
 
-fn toggle_lock(tab: BrowserTab, door: Str) {
+fn toggle_lock_and_return(tab: BrowserTab, door: Str) {
   tab.click("Back to the report")
-  tab.click("Edit door {door}")
-  tab.click("Locked or blocked")
-  tab.click("Save")
+  toggle_lock(tab, door)
   tab.click("Door notices")
 }
 
@@ -115,7 +111,7 @@ test "a notice gives the doors that are further on, on every route to the outsid
   tab.click("Door notices")
   from_the_passage = "Further on: doors A, B, C, D and H"
   expect further_on(tab) == ["Further on: doors B and H", from_the_passage, from_the_passage]
-  toggle_lock(tab, "G")
+  toggle_lock_and_return(tab, "G")
   expect further_on(tab) == [
     "Further on: doors B, F, G and H",
     "Further on: doors A, B, C, D, F, G and H",
@@ -136,7 +132,7 @@ test "the exit of a store with no notice is on the hall's, and with none further
   expect after_showing(tab)
     == ["Space 0", "Maximum 180 people", "Door A, to the outside", "Door B, to Space 1"]
   expect further_on(tab) == ["Further on: door C"]
-  toggle_lock(tab, "C")
+  toggle_lock_and_return(tab, "C")
   expect posted(tab) == ["Space 0", "Maximum 60 people", "Door A, to the outside"]
   expect not tab.screen().contains("Further on")
 }
@@ -184,9 +180,7 @@ test "a new floor brings the report back, and there are none until it's done and
 test "the report comes back if the code leaves room for nobody" {
   tab = tab_showing(floor_of([(:workplace, 3, 2)], [(0, :outside, 900)]))
   expect after_showing(tab)[1] == "Maximum 1 person"
-  tab.click("Sample code")
-  tab.type("Workplace (m²)", "6.01")
-  tab.press("enter")
+  enter_figure(tab, "Workplace (m²)", "6.01")
   expect has_only_the_report(tab) and tab.is_disabled("Door notices")
   tab.click("Undo")
   expect has_only_the_report(tab) and tab.is_enabled("Door notices")
@@ -197,9 +191,7 @@ test "or if no limit is found" {
   (floor, code) = hard_floors.tangle(714)
   tab = tab_showing(floor, code: code)
   expect not after_showing(tab).is_empty()
-  tab.click("Sample code")
-  tab.type("May depend on one doorway (people)", "717")
-  tab.press("enter")
+  enter_figure(tab, "May depend on one doorway (people)", "717")
   expect has_only_the_report(tab) and tab.is_disabled("Door notices")
 }
 

@@ -1,25 +1,14 @@
 // The notices on paper. A page test can't see the sheets or the colors, so test/sheets.mjs does.
-import json
 import test_tabs { BrowserTab, css, open_tab }
 import ../rules/code { Code }
 import ../rules/floor { Floor, Space }
-import ../rules/survey { Survey }
-import ../steps { tab_showing }
+import ../steps { Paper, print, tab_showing }
 
 with test_tabs
 
-// A sheet of A4, less margins of 12 mm.
-const sheet_width = 703
-const sheet_height = 1031
-
-fn print(tab: BrowserTab) {
-  tab.resize(sheet_width, sheet_height)
-  tab.set_printing(true)
-}
-
 fn fits_a_sheet(tab: BrowserTab) -> Bool {
   not tab.overflows_horizontally(css("html, .notice, .maximum, .notice ul"))
-    and tab.bounding_boxes(css(".notice")).all(box => box.height <= F64(sheet_height))
+    and tab.bounding_boxes(css(".notice")).all(box => box.height <= F64(Paper.notice.height))
 }
 
 test "while they're shown only the notices print, and afterward the report prints as before" {
@@ -27,25 +16,25 @@ test "while they're shown only the notices print, and afterward the report print
   tab.store(:local, "survey", "not a survey")
   tab.reload()
   if each(false, true) { tab.click("Try it: Unlock door G") }
-  print(tab)
+  print(tab, :notice)
   report = tab.screen()
   tab.set_printing(false)
   tab.click("Door notices")
   tab.click("Print the notices")
   expect tab.is_visible("Print") and not tab.is_visible("Print the report")
-  print(tab)
+  print(tab, :notice)
   expect tab.texts(css(".notice")).size == 3 and fits_a_sheet(tab)
   expect tab.texts(css("body")) == [tab.texts(css(".notice")).join(" ")]
   tab.set_printing(false)
   tab.click("Back to the report")
-  print(tab)
+  print(tab, :notice)
   expect tab.screen() == report and tab.count(css(".notice")) == 0
 }
 
 test "the figure's type is over 4 cm high" {
   tab = open_tab("/")
   tab.click("Door notices")
-  print(tab)
+  print(tab, :notice)
   expect tab.bounding_boxes(css(".maximum strong")).count(box => box.height > 160.0) == 3
 }
 
@@ -56,8 +45,7 @@ fn tab_with_ways_out(doors: Int, corridor_name: Text) -> BrowserTab {
   corridor = floor.add_space(Space { name: corridor_name, use: :corridor, length: 3, width: 2 })
   for _ in 0..doors { floor.add_door(room, :space(corridor), 900) }
   while floor.can_add_door() { floor.add_door(corridor, :outside, 900) }
-  tab = open_tab("/")
-  tab.store(:local, "survey", json.encode(Survey("W".repeat(60), floor, Code {})))
+  tab = tab_showing(floor, title: "W".repeat(60))
   tab.click("Door notices")
   tab
 }
@@ -69,7 +57,7 @@ test "a notice fits its sheet and a phone, with the longest names and the widest
   tab = tab_with_ways_out(doors, "W".repeat(letters))
   tab.resize(390, 800)
   expect not tab.overflows_horizontally(css("html, .notice"))
-  print(tab)
+  print(tab, :notice)
   expect tab.texts(css(".notice li")).size == doors and tab.has_text(css(".further-on"), "Z")
   expect fits_a_sheet(tab)
 }
@@ -81,7 +69,7 @@ test "so does the largest figure, with 26 exits" {
   code = Code { standing_area: 0.2, door_width_each: 1, longest_walk: 500 }
   tab = tab_showing(floor, code: code)
   tab.click("Door notices")
-  print(tab)
+  print(tab, :notice)
   expect tab.texts(css(".maximum")) == ["Maximum 150,000 people"]
   expect tab.texts(css(".notice li")).size == 26 and fits_a_sheet(tab)
 }

@@ -2,7 +2,7 @@ import test_tabs { BrowserTab, css, open_tab }
 import ../rules/code { Code }
 import ../rules/floor { Door }
 import ../rules/helpers { hall_of, school, sports_hall_with_two_unlocked, spot }
-import ../steps { tab_showing }
+import ../steps { print, tab_showing }
 
 with test_tabs
 
@@ -10,8 +10,7 @@ fn captions(tab: BrowserTab) -> List<Text> { tab.texts(css(".plans figcaption"))
 
 test "the printout has a plan of each space with a placed door" {
   tab = tab_showing(school())
-  tab.resize(718, 1047)
-  tab.set_printing(true)
+  print(tab, :report)
   expect captions(tab)
     == ["Corridor 42.0 × 2.4 m"] + List.filled_by(6, index => "Class {index + 1} 8.0 × 7.0 m")
   expect tab.texts(css(".plan text")).join("") == "ABCDEFGH" + "CDEFGH"

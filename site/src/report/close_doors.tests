@@ -5,12 +5,10 @@ import ../rules/findings { Findings }
 import ../rules/floor { Door, Floor, Space }
 import ../rules/helpers { hall_of, sports_hall, spot }
 import ../rules/spots { Along }
-import ../steps { limit, tab_showing, walks }
+import ../steps { limit, shown_cautions, tab_showing, walks }
 import ./wording
 
 with test_tabs
-
-fn shown_cautions(tab: BrowserTab) -> List<Text> { tab.texts(css(".cautions li")) }
 
 fn told(floor: Floor, code: Code = Code {}) -> List<Text> {
   findings = Findings.of(floor, code)

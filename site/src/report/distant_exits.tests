@@ -6,12 +6,10 @@ import ../rules/floor { Floor, Side, Space }
 import ../rules/helpers { largest_floor, spot }
 import ../rules/network { Network }
 import ../rules/samples { Sample }
-import ../steps { limit, open_example, tab_showing }
+import ../steps { limit, open_example, shown_cautions, tab_showing }
 import ./wording
 
 with test_tabs
-
-fn shown_cautions(tab: BrowserTab) -> List<Text> { tab.texts(css(".cautions li")) }
 
 // The hall is 23.4 m across, and its own exit carries 180.
 fn hall_and_corridor(length: Side) -> Floor {

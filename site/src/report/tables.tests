@@ -1,7 +1,7 @@
 import test_tabs { BrowserTab, css, open_tab }
 import ../rules/floor { Space }
 import ../rules/helpers { hall_of }
-import ../steps { open_example, tab_showing }
+import ../steps { open_example, tab_showing, toggle_lock }
 
 with test_tabs
 
@@ -86,9 +86,7 @@ test "a new floor has nothing to list" {
 
 test "a room that's held back by something of its own says what" {
   tab = open_tab("/")
-  tab.click("Door F")
-  tab.click("Locked or blocked")
-  tab.click("Save")
+  toggle_lock(tab, "F")
   expect tab.texts(css(".rooms tbody tr:nth-child(3) td:nth-child(6) :is(span, small)"))
     .has("No route reaches the outside. Locked, unexplored and narrow doors don't count.")
 }

@@ -3,7 +3,8 @@ import test_tabs { BrowserTab, css, open_tab }
 import ../rules/helpers { hall_of, spot }
 import ../rules/survey { Survey }
 import ../steps {
-  advice, carry_out, describe, open_example, record_door, saved_floor, tab_showing, walks,
+  advice, carry_out, describe, enter_figure, open_example, record_door, save_to_a_file, saved_floor,
+  tab_showing, walks,
 }
 
 with test_tabs
@@ -40,8 +41,7 @@ test "tries add up, and the screen and the printout list them with the limit as 
 
 test "a file and another tab have the floor as found" {
   tab = with_both_tried()
-  tab.click("Save to a file")
-  doors = json.decode<Survey>(tab.downloads()[0].text()).floor.doors
+  doors = json.decode<Survey>(save_to_a_file(tab).utf8_lossy()).floor.doors
   expect doors.size == 8 and doors[6].is_locked
   expect is_as_found(open_tab("/")) and placard(tab) == ["Limit if changed", "520"]
 }
@@ -154,11 +154,7 @@ fn take_step(tab: BrowserTab, step: Step) {
       tab.click("Edit door F")
       tab.click("Remove")
     }
-    :edit_code => {
-      tab.click("Sample code")
-      tab.type("Door width per person (mm)", "6")
-      tab.press("enter")
-    }
+    :edit_code => { enter_figure(tab, "Door width per person (mm)", "6") }
     :open_example => open_example(tab, "Alder Green Village Hall")
     :reload => tab.reload()
   }

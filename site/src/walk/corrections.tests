@@ -1,5 +1,5 @@
 import test_tabs { BrowserTab, css, open_tab }
-import ../steps { describe, limit, question, record_door }
+import ../steps { describe, limit, question, record_door, toggle_lock }
 
 with test_tabs
 
@@ -17,9 +17,7 @@ test "widening a door on the map raises the limit, and narrowing it too far make
 
 test "a door can be unlocked, and pointed somewhere else" {
   tab = open_tab("/")
-  tab.click("Edit door G")
-  tab.click("Locked or blocked")
-  tab.click("Save")
+  toggle_lock(tab, "G")
   expect limit(tab) == "460"
   tab.click("Edit door G")
   tab.type("Leads to", "Meeting room")

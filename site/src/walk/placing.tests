@@ -1,8 +1,8 @@
 import test_tabs { BrowserTab, css, open_tab }
 import ../rules/helpers { hall_of, school, sports_hall, spot }
 import ../steps {
-  answer_spot, bottleneck, describe, enter_spot, limit, question, record_door, saved_floor,
-  tab_showing, walks,
+  answer_spot, bottleneck, describe, enter_spot, limit, open_file, question, record_door,
+  save_to_a_file, saved_floor, tab_showing, walks,
 }
 
 with test_tabs
@@ -164,10 +164,9 @@ test "the interview places each door, and a reload and a file keep the spots" {
   walk_through_the_school(tab, true)
   expect saved_floor(tab) == school()
   tab.reload()
-  tab.click("Save to a file")
+  saved = save_to_a_file(tab)
   other = open_tab("/", browser: "office")
-  other.add_file("school.json", "application/json", tab.downloads()[0].body)
-  other.type(css("input[type=file]"), "school.json")
+  open_file(other, saved)
   for one in [tab, other] {
     expect limit(one) == "168" and one.count(css(".plans .plan")) == 7
     expect walks(one) == ["17.1 m", "31.0 m", "17.1 m", "17.1 m", "31.0 m", "17.1 m"]
