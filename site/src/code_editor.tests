@@ -1,4 +1,4 @@
-import test_tabs { BrowserTab, css, open_tab }
+import test_tabs { css, open_tab }
 import ./rules/helpers { hall_of, spot }
 import ./steps { bottleneck, enter_figure, limit, open_example, question, tab_showing, walks }
 

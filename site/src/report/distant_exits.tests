@@ -1,4 +1,4 @@
-import test_tabs { BrowserTab, css, open_tab }
+import test_tabs { css, open_tab }
 import ../rules/code { Code, Tenths }
 import ../rules/distant_exits { of_crowd }
 import ../rules/findings { Findings }
@@ -12,7 +12,7 @@ import ./wording
 with test_tabs
 
 // The hall is 23.4 m across, and its own exit carries 180.
-fn hall_and_corridor(length: Side) -> Floor {
+fn hall_with_distant_exits(length: Side) -> Floor {
   var floor = Floor()
   hall = floor.add_space(Space { name: "Hall", use: :standing, length: 20, width: 12 })
   corridor = floor.add_space(Space { name: "Corridor", use: :corridor, length, width: 3 })
@@ -23,7 +23,7 @@ fn hall_and_corridor(length: Side) -> Floor {
 }
 
 test "a room that relies on distant exits keeps its limit, with a caution on screen and in print" {
-  tab = tab_showing(hall_and_corridor(150))
+  tab = tab_showing(hall_with_distant_exits(150))
   for is_printing in [false, true] {
     tab.set_printing(is_printing)
     expect limit(tab) == "480"
@@ -32,7 +32,7 @@ test "a room that relies on distant exits keeps its limit, with a caution on scr
 }
 
 test "an exit at 45.1 m is distant, and one at 45.0 m is near" {
-  tab = tab_showing(hall_and_corridor(21.4))
+  tab = tab_showing(hall_with_distant_exits(21.4))
   expect shown_cautions(tab) == ["Hall may hold 480, but its exits within 45.0 m carry 180."]
   tab.click("Edit Corridor")
   tab.type("Length (m)", "21.3")
@@ -45,7 +45,7 @@ test "the first leg to an exit is from the room's middle" {
     (spot(:top, 35), ""),
     (spot(:top, 35.01), "Hall may hold 480, but its exits within 45.0 m carry 180."),
   )
-  var floor = hall_and_corridor(150)
+  var floor = hall_with_distant_exits(150)
   floor.place_door(1, 0, spot(:right, 6))
   floor.place_door(1, 1, spot(:top, 0))
   floor.place_door(3, 1, along)
@@ -54,7 +54,7 @@ test "the first leg to an exit is from the room's middle" {
 }
 
 test "a room may get both cautions, and the one about distant exits comes first" {
-  var floor = hall_and_corridor(150)
+  var floor = hall_with_distant_exits(150)
   for door, at in [spot(:top, 10), spot(:top, 4), spot(:top, 7)] { floor.place_door(door, 0, at) }
   tab = tab_showing(floor)
   expect limit(tab) == "480"

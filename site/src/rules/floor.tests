@@ -41,7 +41,7 @@ test "a floor reads back from JSON, unless a door leads nowhere or has another's
 
 // Door A is at right 1 in West and left 2 in Middle, and door C at top 5 in Middle and bottom 3 in
 // East.
-fn with_spots() -> Floor {
+fn three_with_placed_doors() -> Floor {
   var floor = three_in_a_row()
   floor.place_door(0, 0, Spot { wall: :right, along: 1 })
   floor.place_door(0, 1, Spot { wall: :left, along: 2 })
@@ -68,15 +68,15 @@ test "removing a space forgets the spots in it, and keeps those on the other sid
     (1, "A West right 1.00, C East bottom 3.00"),
     (2, "A West right 1.00, A Middle left 2.00, C Middle top 5.00"),
   )
-  var floor = with_spots()
+  var floor = three_with_placed_doors()
   floor.remove_space(removed)
   expect spots_of(floor).join(", ") == left
 }
 
 test "a resize forgets just the spots that are beyond their walls" {
-  var floor = with_spots()
+  var floor = three_with_placed_doors()
   floor.set_space(1, Space { ..floor.spaces[1], width: 2 })
-  expect floor.doors == with_spots().doors
+  expect floor.doors == three_with_placed_doors().doors
   floor.set_space(1, Space { ..floor.spaces[1], length: 4.99 })
   expect spots_of(floor) == ["A West right 1.00", "A Middle left 2.00", "C East bottom 3.00"]
   floor.set_space(1, Space { ..floor.spaces[1], length: 5, width: 1.99 })
@@ -84,8 +84,8 @@ test "a resize forgets just the spots that are beyond their walls" {
 }
 
 test "spots read back from JSON, unless one is beyond its wall or in no space" {
-  text = json.encode(with_spots())
-  expect json.try_decode<Floor>(text) == with_spots()
+  text = json.encode(three_with_placed_doors())
+  expect json.try_decode<Floor>(text) == three_with_placed_doors()
   expect json.try_decode<Floor>(text.replace(`"along":5.00`, `"along":5.01`)) is none
   expect json.try_decode<Floor>(text.replace(`{"space":2}`, `"outside"`)) is none
 }

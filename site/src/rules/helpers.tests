@@ -3,6 +3,8 @@ import random
 import ./code { Code, DoorWidth, Hundredths, Use }
 import ./findings { Findings }
 import ./floor { Beyond, Door, Floor, Side, Space, max_spaces }
+import ./network { Network }
+import ./routes { Routes }
 import ./spots { Along, Spot, Wall }
 
 // Under the sample code, a door carries a fifth of its width in millimeters.
@@ -18,6 +20,8 @@ pub fn floor_of(spaces: [(Use, Side, Side)], doors: [(Int, Beyond, DoorWidth)]) 
 
 // The limit that the page shows.
 pub fn limit_of(floor: Floor, code: Code) -> Int { Findings.of(floor, code).limit }
+
+pub fn routes_of(floor: Floor) -> List<Routes> { routes.of_each_space(Network.of(floor, Code {})) }
 
 // The hall has room for 480. Its only way out is through the passage, whose doors carry 360 each.
 pub fn hall_and_passage(use: Use, width: Side) -> Floor {

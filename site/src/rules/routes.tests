@@ -1,8 +1,4 @@
-import ./code { Code }
-import ./floor { Floor }
-import ./helpers { floor_of }
-
-fn routes_of(floor: Floor) -> List<Routes> { of_each_space(Network.of(floor, Code {})) }
+import ./helpers { floor_of, routes_of }
 
 test "two doors that lead on to one doorway are one route" {
   floor = floor_of(

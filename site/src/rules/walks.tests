@@ -1,11 +1,10 @@
 import ./code { Code }
 import ./floor { Door, Floor }
 import ./helpers {
-  GeneratedFloor, floor_of, hall_of, largest_floor, limit_of, school, sports_hall, spot, with_spots,
+  GeneratedFloor, floor_of, hall_of, largest_floor, limit_of, routes_of, school, sports_hall, spot,
+  with_spots,
 }
 import ./routes { Routes }
-
-fn routes_of(floor: Floor) -> List<Routes> { routes.of_each_space(Network.of(floor, Code {})) }
 
 fn walks_of(floor: Floor) -> List<Int> { routes_of(floor).map(found => found.walk else -1) }
 
