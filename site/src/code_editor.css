@@ -4,4 +4,4 @@ legend { margin-bottom: 0.3rem; padding: 0; color: var(--primary-text); font: va
 small { color: var(--muted-foreground); line-height: 1.35; }
 .figure-row { display: flex; align-items: center; justify-content: space-between; gap: 0.5rem; font-weight: 400; }
 .figure-row small { display: inline; }
-.figure-row :global(input) { flex: none; width: 4.75rem; min-width: 0; text-align: end; }
+.figure-row input { flex: none; width: 4.75rem; min-width: 0; text-align: end; }

@@ -42,6 +42,7 @@ test "a figure that makes no sense changes nothing" {
   tab = open_tab("/")
   for figure in ["0", "", "lots", "-5"] { enter_figure(tab, "Door width per person (mm)", figure) }
   expect limit(tab) == "340" and tab.is_disabled("Undo")
+  expect tab.value("Door width per person (mm)") == "5.0"
 }
 
 test "a new floor shows its first question, and a look at the code keeps a half-typed answer" {

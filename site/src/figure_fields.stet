@@ -1,9 +1,8 @@
-// The fields that take a figure. Each says what's allowed when it refuses one.
-import widgets/toasts
+// A form's field for a figure, which says what's allowed when it refuses one.
 import ./figures { Kind }
 
-// For a form, whose figure is none for as long as the text isn't one. The form may refuse
-// one too, if its limit depends on another field.
+// The figure is none for as long as the text isn't one. The form may refuse one too, if its limit
+// depends on another field.
 pub view FormFigure<T: Copy + Owned + Equal>(
   label: Str,
   kind: Kind<T>,
@@ -48,17 +47,4 @@ pub view FormFigure<T: Copy + Owned + Equal>(
       </small>
     }
   </div>
-}
-
-// For a figure that takes effect as soon as it's entered. One that's refused is put back.
-pub view LiveFigure<T: Copy + Owned>(kind: Kind<T>, figure: T, on.enter: T, ...input) {
-  fn enter(typed: Str) {
-    if kind.read(typed) is some(entered) {
-      on.enter(entered)
-    } else {
-      toasts.show("“{typed}” wasn't taken. {kind.allowed}", kind: :error, duration: 10s)
-    }
-  }
-
-  <input value={kind.text(figure)} on.change={enter(value)} .../>
 }

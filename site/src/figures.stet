@@ -7,41 +7,49 @@ import ./rules/floor { Side }
 import ./rules/spots { Along }
 
 // `parse` is given ASCII digits. `allowed` is what to say if it returns none.
-pub data Kind<T> { parse: fn(Str) -> T?, text: fn(T) -> Text, allowed: Text }
+pub data Kind<T> { parse: fn(Str) -> T?, text: fn(T) -> Text, unit: Text, has_decimals: Bool = true, allowed: Text }
 
 pub const side = Kind<Side> {
   parse: parse_side,
   text: wording.decimals,
+  unit: "m",
   allowed: "Give a length from 0.5 to 200 m, with two decimals at most.",
 }
 
 pub const width_each = Kind<WidthEach> {
   parse: parse_width_each,
   text: wording.decimals,
+  unit: "mm",
   allowed: "Give a width from 1 to 50 mm, with two decimals at most.",
 }
 
 pub const density = Kind<Density> {
   parse: parse_density,
   text: plainly,
+  unit: "m²",
   allowed: "Give an area from 0.2 to 100 m², with two decimals at most.",
 }
 
 pub const distance = Kind<Distance> {
   parse: parse_distance,
   text: plainly,
+  unit: "m",
   allowed: "Give a distance from 1 to 500 m, with one decimal at most.",
 }
 
 pub const door_width = Kind<DoorWidth> {
   parse: parse_door_width,
   text: plainly,
+  unit: "mm",
+  has_decimals: false,
   allowed: "Give a width from 300 to 6000 mm, in whole millimeters.",
 }
 
 pub const allowance = Kind<Allowance> {
   parse: parse_allowance,
   text: plainly,
+  unit: "people",
+  has_decimals: false,
   allowed: "Give a whole number from 0 to 1000.",
 }
 
@@ -50,6 +58,7 @@ pub fn along(wall_length: Side) -> Kind<Along> {
   Kind<Along> {
     parse: parse_along,
     text: wording.decimals,
+    unit: "m",
     allowed: "Give a distance from 0 to {wording.decimals(wall_length)} m, with two decimals at most.",
   }
 }

@@ -1,8 +1,8 @@
 // Replaces the survey that's open, asking first if that would lose someone's work or change the
 // code.
 import widgets/dialog
+import ./code_figures
 import ./inspection
-import ./report/wording
 import ./rules/code { Code }
 import ./rules/floor { Floor }
 import ./rules/samples { Sample }
@@ -32,7 +32,7 @@ pub fn may_replace(next_code: Code) -> Bool {
 
   if inspection.code != next_code {
     losses.push("The file brings its own code, in place of the one that you have now.")
-    losses.append(wording.figures_that_differ(inspection.code, next_code))
+    losses.append(figures_that_differ(inspection.code, next_code))
   }
 
   if losses.is_empty() { return true }
@@ -41,4 +41,16 @@ pub fn may_replace(next_code: Code) -> Bool {
     detail: "{losses.join("\n")}\nUndo can bring it back until you close the page.",
     accept: "Replace",
   )
+}
+
+fn figures_that_differ(open: Code, in_file: Code) -> List<Text> {
+  var sentences = List<Text>()
+  theirs = code_figures.of_code(in_file)
+  for row, now in code_figures.of_code(open) {
+    if theirs[row].amount != now.amount {
+      sentences.push("{now.name}: {now.amount} now, {theirs[row].amount} in the file.")
+    }
+  }
+
+  sentences
 }

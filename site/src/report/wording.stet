@@ -189,33 +189,3 @@ pub fn code_summary(code: Code) -> Text {
     + "Walks may be {code.longest_walk} m, and dead ends {code.longest_dead_end} m. "
     + "Floor area per person: {listed(areas)}."
 }
-
-pub fn figures_that_differ(open: Code, in_file: Code) -> List<Text> {
-  var sentences = List<Text>()
-  theirs = named_figures(in_file)
-  for row, (name, now) in named_figures(open) {
-    if theirs[row].1 != now {
-      sentences.push("{name}: {now} now, {theirs[row].1} in the file.")
-    }
-  }
-
-  sentences
-}
-
-// They have the editor's names and order.
-fn named_figures(code: Code) -> List<(Text, Text)> {
-  var figures: List<(Text, Text)> = [
-    ("Door width per person", "{decimals(code.door_width_each)} mm"),
-    ("Corridor width per person", "{decimals(code.corridor_width_each)} mm"),
-    ("Narrowest door that counts", "{code.narrowest_door} mm"),
-    ("May depend on one doorway", people(code.single_exit_allowance)),
-    ("Longest walk to an exit", "{code.longest_walk} m"),
-    ("Longest dead end", "{code.longest_dead_end} m"),
-  ]
-  for use in Use.all {
-    area = code.area_each(use) else continue
-    figures.push(("Floor area per person, {use.label}", "{area} m²"))
-  }
-
-  figures
-}

@@ -115,8 +115,3 @@ test "the summary of the code has each of its figures" {
   expect code_summary(code)
     == "Each person needs 5.0 mm of door and 4.0 mm of corridor. A door counts from 750 mm, and 49 people may depend on one. Walks may be 45.0 m, and dead ends 18.0 m. Floor area per person: standing crowd 0.50 m², rows of chairs 0.75 m², tables 1.50 m², classroom 2.00 m², workplace 6.00 m² and storage 30.00 m²."
 }
-
-test "two codes have a figure that differs unless they're the same" (one: Code, other: Code) {
-  expect figures_that_differ(one, other).is_empty() == (one == other)
-  expect figures_that_differ(one, one).is_empty()
-}
