@@ -21,7 +21,19 @@ action with_floor(title: Text, floor: Floor) {
   if floor.spaces.is_empty() { Window.focus("question") }
 }
 
-pub fn may_replace(next_code: Code) -> Bool {
+// A file brings its own code, so that it shows the limit that it was saved with.
+pub fn with_survey(opened: Survey) {
+  // If another tab changes the code while the question is open, it has to be asked again.
+  loop {
+    asked_about = copy inspection.code
+    if not await may_replace(opened.code) { return }
+    if inspection.code == asked_about { break }
+  }
+
+  inspection.change(survey => survey = copy opened)
+}
+
+fn may_replace(next_code: Code) -> Bool {
   claim if result and next_code != old inspection.code { dialog.confirm returned true }
   claim result or dialog.confirm returned false
 

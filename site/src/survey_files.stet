@@ -13,7 +13,6 @@ pub fn save() {
   Files.download(File([json.encode(inspection.current)], "{inspection.current.title}.json"))
 }
 
-// The file brings its own code, so that it shows the limit that it was saved with.
 pub action open(file: File) {
   queue if running
 
@@ -23,12 +22,5 @@ pub action open(file: File) {
     return
   }
 
-  // If another tab changes the code while the question is open, it has to be asked again.
-  loop {
-    asked_about = copy inspection.code
-    if not await starting_over.may_replace(opened.code) { return }
-    if inspection.code == asked_about { break }
-  }
-
-  inspection.change(survey => survey = copy opened)
+  await starting_over.with_survey(opened)
 }
