@@ -46,10 +46,9 @@ pub fn Layout.of(floor: Floor) -> Layout {
   }
 }
 
-// The space on a door's other side, as seen from this one.
+// The space that a door joins this one to, if it does.
 fn neighbor(door: Door, space: Int) -> Int? {
-  :space(other) = door.to else return none
-  if door.from == space { other } else if other == space { door.from } else { none }
+  if door.touches(space) and door.far_side(space) is :space(other) { other } else { none }
 }
 
 // A breadth-first search, so a door never joins spaces that are more than one column apart.

@@ -5,7 +5,7 @@ import ../rules/close_doors { CloseDoors }
 import ../rules/code { Code, Hundredths, Use }
 import ../rules/distant_exits { DistantExits }
 import ../rules/findings { Findings }
-import ../rules/floor { Door, Floor, Space }
+import ../rules/floor { Beyond, Door, Floor, Space }
 import ../rules/groups { Group }
 import ../rules/spots { Spot }
 
@@ -37,8 +37,8 @@ pub fn listed(items: [Text]) -> Text {
   if items.size == 1 { last } else { "{items[..items.size - 1].join(", ")} and {last}" }
 }
 
-pub fn destination(door: Door, floor: Floor) -> Text {
-  match door.to {
+pub fn destination(beyond: Beyond, floor: Floor) -> Text {
+  match beyond {
     :outside => "outside"
     :unexplored => "unexplored"
     :space(space) => floor.spaces[space].name
@@ -46,19 +46,12 @@ pub fn destination(door: Door, floor: Floor) -> Text {
 }
 
 pub fn route(door: Door, floor: Floor) -> Text {
-  "{floor.spaces[door.from].name} → {destination(door, floor)}"
+  "{floor.spaces[door.from].name} → {destination(door.to, floor)}"
 }
 
-// The door may have been recorded from its other side.
 pub fn way_out(door: Door, room: Int, floor: Floor) -> Text {
-  if door.to == :outside { return "Door {door.name()}, to the outside" }
-  beyond = if door.from == room {
-    destination(door, floor)
-  } else {
-    copy floor.spaces[door.from].name
-  }
-
-  "Door {door.name()}, to {beyond}"
+  beyond = door.far_side(room)
+  "Door {door.name()}, to {if beyond == :outside { "the " } else { "" }}{destination(beyond, floor)}"
 }
 
 pub fn further_on(doors: [Door]) -> Text {

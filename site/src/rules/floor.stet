@@ -75,6 +75,13 @@ pub fn Door.name(self) -> Text { "{Char(u8('A') + u8(@letter))}" }
 
 pub fn Door.touches(self, space: Int) -> Bool { @from == space or @to == :space(space) }
 
+// Where it leads from one of its spaces, whichever side it was recorded from.
+pub fn Door.far_side(self, space: Int) -> Beyond {
+  require @touches(space)
+
+  if @from == space { @to } else { :space(@from) }
+}
+
 pub fn Door.spot_in(self, space: Int) -> Spot? {
   if @from == space { @from_spot } else if @to == :space(space) { @to_spot } else { none }
 }
@@ -171,17 +178,21 @@ pub fn Floor.unused_name(self, name: Str, ignoring: Int? = none) -> Text {
 // A spot that's now beyond its wall is forgotten.
 pub fn Floor.set_space(edit self, index: Int, take space: Space) {
   claim @doors.size == old @doors.size and every number, door in old @doors {
-    is_beyond = door.spot_in(index) is some(spot) and not @spaces[index].has(spot)
-    @doors[number] == if is_beyond { door.placed(index, none) } else { door }
+    is_off_its_wall = door.spot_in(index) is some(spot) and not @spaces[index].has(spot)
+    @doors[number] == if is_off_its_wall { door.placed(index, none) } else { door }
   }
 
-  @doors =
-    @doors.map(door => if door.is_beyond(index, space) { door.placed(index, none) } else { door })
+  @doors = @doors.map(door => if door.would_lose_its_spot(index, space) {
+    door.placed(index, none)
+  } else {
+    door
+  })
+
   @spaces[index] = space
 }
 
 // Whether its spot in a space would be beyond its wall, if that space were like this.
-pub fn Door.is_beyond(self, index: Int, space: Space) -> Bool {
+pub fn Door.would_lose_its_spot(self, index: Int, space: Space) -> Bool {
   @spot_in(index) is some(spot) and not space.has(spot)
 }
 

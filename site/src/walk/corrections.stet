@@ -57,7 +57,7 @@ view SpaceDialog(index: Int, space: Space) {
       width: @width else return,
     }
 
-    displaced = inspection.floor.doors.filter(door => door.is_beyond(index, corrected))
+    displaced = inspection.floor.doors.filter(door => door.would_lose_its_spot(index, corrected))
     inspection.change(survey => survey.correct_space(index, corrected))
     close()
     if not displaced.is_empty() {

@@ -40,12 +40,7 @@ pub view MoreDoorsQuestion(space: Int) {
 
 fn as_seen_from(space: Int, door: Door) -> Text {
   if door.to == :unexplored { return "unexplored" }
-  other = if door.from == space {
-    wording.destination(door, inspection.floor)
-  } else {
-    copy inspection.floor.spaces[door.from].name
-  }
-
+  other = wording.destination(door.far_side(space), inspection.floor)
   if door.is_locked { "to {other}, locked" } else { "to {other}" }
 }
 
