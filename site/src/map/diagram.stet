@@ -1,9 +1,8 @@
 // Draws the floor's spaces and doors, with the drill's crowd moving through them.
 import icons { Icon }
 import ../inspection
-import ../report/wording
 import ../rules/bottlenecks { Way }
-import ../rules/floor { Door, Space }
+import ../rules/floor { Door }
 import ../walk/corrections { Subject }
 import ./drill
 import ./layout { Frame, Layout, Line, Point, box_width, sign_width }
@@ -126,7 +125,7 @@ view Passage(index: Int, line: Line) {
 
   <g
     class="passage"
-    class.shut={capacity == 0}
+    class.shut={not door.is_usable(inspection.code)}
     class.lost={drill.lost == index}
     class.pinch={@pinch_points.has(:door(index))}
   >
@@ -182,7 +181,7 @@ view DoorBadge(index: Int, at: Point) {
 
 fn traffic(door: Door, index: Int) -> Text {
   if drill.lost == index { return "lost" }
-  if wording.why_unusable(door, inspection.code) is some(reason) { return reason }
+  if door.obstacle(inspection.code) is some(obstacle) { return obstacle.label }
   capacity = inspection.findings.network.links[index].capacity
   "{drill.outcome.through[index].abs()} of {capacity}"
 }

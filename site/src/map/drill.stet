@@ -13,7 +13,7 @@ var lost_letter: Letter? = none
 // The doors that people could use, which are the ones worth losing.
 pub live usable_doors = List
   .filled_by(inspection.shown_floor.doors.size, door => door)
-  .filter(door => inspection.findings.network.links[door].capacity > 0)
+  .filter(door => inspection.shown_floor.doors[door].is_usable(inspection.code))
 
 pub live lost =
   @usable_doors.first_where(door => @lost_letter == inspection.shown_floor.doors[door].letter)

@@ -37,7 +37,7 @@ pub view Plan(
           mark={mark}
           is_chosen={chosen == mark.door.letter}
           is_tried={tried.has(mark.door.letter)}
-          is_unusable={wording.why_unusable(mark.door, inspection.code) is not none}
+          is_unusable={not mark.door.is_usable(inspection.code)}
         />
       }
     </svg>
@@ -47,7 +47,7 @@ pub view Plan(
           <b>{mark.door.name()}</b>
           " "
           <Prose text={wording.position(mark.spot)}/>
-          if wording.why_unusable(mark.door, inspection.code) is some(reason) { " ({reason})" }
+          if mark.door.obstacle(inspection.code) is some(obstacle) { " ({obstacle.label})" }
           if tried.has(mark.door.letter) { " " <span class="tried">"(tried)"</span> }
         </li>
       }

@@ -29,14 +29,14 @@ pub data DoorRow {
   route: Text,
   width: Int,
   capacity: Int,
-  problem: Text?,
+  obstacle: Text?,
   left_at_limit: Int?,
   left_when_full: Int?,
 }
 
 pub DoorRow is fields.Fields
 
-pub fn rooms(floor: Floor, findings: Findings) -> List<RoomRow> {
+pub fn rooms(floor: Floor, code: Code, findings: Findings) -> List<RoomRow> {
   var rows = List<RoomRow>()
   for index, space in floor.spaces {
     if space.use == :corridor { continue }
@@ -52,7 +52,7 @@ pub fn rooms(floor: Floor, findings: Findings) -> List<RoomRow> {
       limited_by: bottleneck.map(found => wording.headline(found, floor)) else "Its floor area",
       explanation: match bottleneck {
         some(found) if found != findings.bottlenecks[0] =>
-          wording.explanation(found, floor, findings)
+          wording.explanation(found, floor, code, findings)
         else => none
       },
     })
@@ -64,20 +64,20 @@ pub fn rooms(floor: Floor, findings: Findings) -> List<RoomRow> {
 pub fn doors(floor: Floor, code: Code, findings: Findings) -> List<DoorRow> {
   List.filled_by(floor.doors.size, index => {
     door = floor.doors[index]
+    is_usable = door.is_usable(code)
     DoorRow {
       index,
       name: door.name(),
       route: wording.route(door, floor),
       width: door.width,
       capacity: findings.network.links[index].capacity,
-      problem: wording.why_unusable(door, code),
-      left_at_limit: left_behind(findings, findings.allowed, index),
-      left_when_full: left_behind(findings, findings.full_house(), index),
+      obstacle: door.obstacle(code)?.label,
+      left_at_limit: if is_usable { left_behind(findings, findings.allowed, index) } else { none },
+      left_when_full: if is_usable { left_behind(findings, findings.full_house(), index) } else { none },
     }
   })
 }
 
-fn left_behind(findings: Findings, crowd: [Int], lost: Int) -> Int? {
-  if findings.network.links[lost].capacity == 0 { return none }
+fn left_behind(findings: Findings, crowd: [Int], lost: Int) -> Int {
   Evacuation.of(findings.network, crowd, lost).stranded.sum()
 }

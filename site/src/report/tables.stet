@@ -19,7 +19,7 @@ pub view RoomsTable() {
     column("allowed", if inspection.trial is none { "May hold" } else { "May hold if changed" }),
     column("limited_by", "Limited by", cell_class: "wrap"),
   ]
-  live rows = schedules.rooms(inspection.shown_floor, inspection.findings)
+  live rows = schedules.rooms(inspection.shown_floor, inspection.code, inspection.findings)
   live table =
     data_table.table(@rows, row => "{row.index}", @columns, @query, on.query: @query = value)
 
@@ -83,8 +83,8 @@ view DoorCell(row: DoorRow, field: Text) {
       <small>{row.route}</small>
     }
     "width" => <Prose text="{row.width} mm"/>
-    "capacity" => if row.problem is some(problem) {
-      <span class="badge">{problem}</span>
+    "capacity" => if row.obstacle is some(obstacle) {
+      <span class="badge">{obstacle}</span>
     } else {
       "{row.capacity.with_commas()}"
     }

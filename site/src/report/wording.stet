@@ -85,23 +85,19 @@ pub fn headline(bottleneck: Bottleneck, floor: Floor) -> Text {
   }
 }
 
-pub fn explanation(bottleneck: Bottleneck, floor: Floor, findings: Findings) -> Text {
+pub fn explanation(bottleneck: Bottleneck, floor: Floor, code: Code, findings: Findings) -> Text {
   (routes, network) = (findings.routes[bottleneck.rooms[0]], findings.network)
   match bottleneck.cause {
     :no_way_out => "No route reaches the outside. Locked, unexplored and narrow doors don't count."
-    :long_walk => "The nearest exit is {meters(routes.walk else panic("it has a route"))} away, and the code allows {meters(network.longest_walk)}.{placing_hint(floor, findings)}"
-    :long_dead_end => "It's {meters(routes.dead_end else panic("it has a route"))} to an exit or a choice of routes, and the code allows {meters(network.longest_dead_end)}.{placing_hint(floor, findings)}"
+    :long_walk => "The nearest exit is {meters(routes.walk else panic("it has a route"))} away, and the code allows {meters(network.longest_walk)}.{placing_hint(floor, code)}"
+    :long_dead_end => "It's {meters(routes.dead_end else panic("it has a route"))} to an exit or a choice of routes, and the code allows {meters(network.longest_dead_end)}.{placing_hint(floor, code)}"
     :squeeze(squeeze) => squeeze_explanation(squeeze, bottleneck.behind, floor, findings)
   }
 }
 
-fn placing_hint(floor: Floor, findings: Findings) -> Text {
-  for index, door in floor.doors {
-    is_usable = findings.network.links[index].capacity > 0
-    if is_usable and door.lacks_a_spot() { return " Placing the doors may shorten this." }
-  }
-
-  ""
+fn placing_hint(floor: Floor, code: Code) -> Str {
+  may_help = floor.doors.any(door => door.is_usable(code) and door.lacks_a_spot())
+  if may_help { " Placing the doors may shorten this." } else { "" }
 }
 
 fn squeeze_explanation(squeeze: Squeeze, behind: Group, floor: Floor, findings: Findings) -> Text {
@@ -159,12 +155,6 @@ pub fn fruitless_changes(floor: Floor) -> Text {
   }
 
   "It wouldn't help to {tried}. It may take a bigger change, two at once, or a wider corridor or room."
-}
-
-pub fn why_unusable(door: Door, code: Code) -> Text? {
-  if door.is_locked { return "locked" }
-  if door.to == :unexplored { return "unexplored" }
-  if door.width < code.narrowest_door { "too narrow" } else { none }
 }
 
 pub fn drill_outcome(lost: Door?, crowd: Int, escaped: Int) -> Text {

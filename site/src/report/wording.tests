@@ -5,7 +5,7 @@ import ../rules/helpers { GeneratedFloor, floor_of, hall_of, school, spot }
 fn told(floor: Floor, code: Code) -> List<Text> {
   findings = Findings.of(floor, code)
   findings.bottlenecks.map(
-    found => "{headline(found, floor)}. {explanation(found, floor, findings)}"
+    found => "{headline(found, floor)}. {explanation(found, floor, code, findings)}"
   )
 }
 
@@ -65,13 +65,14 @@ test "a closed room behind a full corridor counts toward it, unless a walk is wh
     ],
   )
 
-  findings = Findings.of(floor, Code { single_exit_allowance: 0 })
+  code = Code { single_exit_allowance: 0 }
+  findings = Findings.of(floor, code)
   expect findings.bottlenecks.map(found => (headline(found, floor), found.kept_out)) == [
     ("The width of Space 3", 16 + 108),
     ("Only one way out, by door C", 108),
     ("The walk from Space 2", 13),
   ]
-  expect explanation(findings.bottlenecks[0], floor, findings)
+  expect explanation(findings.bottlenecks[0], floor, code, findings)
     .starts_with("Everyone in Space 0 and Space 1 has")
 }
 

@@ -38,6 +38,7 @@ pub proof fn a_door_is_as_recorded(floor: Floor, code: Code, index: Int) {
   claim if door.to is :space(other) { link.to == other }
   claim if door.to == :outside { link.to == floor.spaces.size }
   claim (link.capacity > 0) == is_usable(door, code)
+  claim door.is_usable(code) == is_usable(door, code)
   claim if is_usable(door, code) {
     is_all_that_fit(link.capacity, code.door_width_each.units, door.width * 100)
   }

@@ -1,6 +1,6 @@
 // A floor as the inspector has recorded it: its rooms and corridors, and the doors between them.
 import json { Json }
-import ./code { DoorWidth, Hundredths, Tenths, Use, in_hundredths }
+import ./code { Code, DoorWidth, Hundredths, Tenths, Use, in_hundredths }
 import ./spots { Spot, Wall }
 
 // The headcount tries every group of spaces, so each extra space doubles its work.
@@ -113,6 +113,24 @@ pub fn Door.fits(self, space_count: Int) -> Bool {
   if @to is :space(other) and (other == @from or not 0 <= other < space_count) { return false }
   0 <= @from < space_count
 }
+
+// Why a door counts for nothing.
+pub table Obstacle | label: Str {
+  locked           | "locked"
+  unexplored       | "unexplored"
+  too_narrow       | "too narrow"
+}
+
+// The first that applies. A form may not know yet where its door leads, or how wide it is.
+pub fn Obstacle.of(is_locked: Bool, to: Beyond?, width: DoorWidth?, code: Code) -> Obstacle? {
+  if is_locked { return :locked }
+  if to == :unexplored { return :unexplored }
+  if width is some(measured) and measured < code.narrowest_door { :too_narrow } else { none }
+}
+
+pub fn Door.obstacle(self, code: Code) -> Obstacle? { Obstacle.of(@is_locked, @to, @width, code) }
+
+pub fn Door.is_usable(self, code: Code) -> Bool { @obstacle(code) is none }
 
 pub type Floor { pub readonly spaces: List<Space> = [], pub readonly doors: List<Door> = [] }
   claim @spaces.size <= max_spaces and @doors.size <= max_doors

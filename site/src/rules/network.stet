@@ -156,21 +156,19 @@ fn link_for(door: Door, spaces: [Space], code: Code) -> Link {
 }
 
 pub fn door_capacity(door: Door, code: Code) -> People {
-  claim if door.is_locked or door.to == :unexplored { result == 0 }
-
-  if door.is_locked or door.to == :unexplored { 0 } else { width_capacity(door.width, code) }
-}
-
-// As many whole people as each get the code's width.
-pub fn width_capacity(width: DoorWidth, code: Code) -> People {
-  spec each = code.door_width_each.units
-  claim if width < code.narrowest_door {
+  claim if door.is_locked or door.to == :unexplored or door.width < code.narrowest_door {
     result == 0
-  } else {
-    result * each <= width * 100 < (result + 1) * each
   }
 
-  if width < code.narrowest_door { 0 } else { width * 100 / code.door_width_each.units }
+  if door.is_usable(code) { width_capacity(door.width, code) } else { 0 }
+}
+
+// As many whole people as each get the code's width, in a door that's usable.
+pub fn width_capacity(width: DoorWidth, code: Code) -> People {
+  spec each = code.door_width_each.units
+  claim result * each <= width * 100 < (result + 1) * each
+
+  width * 100 / code.door_width_each.units
 }
 
 test "loads and capacities round down, and walks round up" {
@@ -182,7 +180,8 @@ test "loads and capacities round down, and walks round up" {
   fine = Space { name: "", use: :standing, length: 4, width: 3.01 }
   expect place_for(fine, code) is Place { load: 24, throughput: 602, crossing: 51, .. }
   expect width_capacity(900, Code { door_width_each: 5.08 }) == 177
-  expect [749, 750, 904].map(width => Int(width_capacity(width, code))) == [0, 150, 180]
+  exits = [749, 750, 904].map(width => Door { letter: 0, from: 0, to: :outside, width })
+  expect exits.map(exit => Int(door_capacity(exit, code))) == [0, 150, 180]
 }
 
 test "any space has a place, under any code" (space: Space, code: Code) {

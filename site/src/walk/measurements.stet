@@ -5,7 +5,7 @@ import ../figures
 import ../inspection
 import ../report/wording
 import ../rules/code { DoorWidth, Use }
-import ../rules/floor { Side, Space }
+import ../rules/floor { Obstacle, Side, Space }
 import ../rules/network
 
 const usual_widths: List<DoorWidth> = [750, 900, 1200, 1500, 1800]
@@ -55,14 +55,13 @@ pub view DoorFields(edit width: DoorWidth?, edit is_locked: Bool) {
   <p class="preview">"Double doors are one doorway, so measure across both leaves."</p>
   <label><input type="checkbox" role="switch" checked={edit @is_locked}/>"Locked or blocked"</label>
   <p class="preview">
-    if @is_locked {
+    obstacle = Obstacle.of(@is_locked, none, @width, inspection.code)
+    if obstacle == :locked {
       "A locked door counts for nothing."
+    } else if obstacle == :too_narrow {
+      "A door under {inspection.code.narrowest_door} mm counts for nothing."
     } else if @width is some(width) {
-      if width < inspection.code.narrowest_door {
-        "A door under {inspection.code.narrowest_door} mm counts for nothing."
-      } else {
-        "It carries {wording.people(network.width_capacity(width, inspection.code))}."
-      }
+      "It carries {wording.people(network.width_capacity(width, inspection.code))}."
     } else {
       "Measure the opening with the door wide open."
     }

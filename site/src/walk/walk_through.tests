@@ -54,6 +54,22 @@ test "a locked door counts for nothing" {
     and tab.texts(css(".known-doors li")) == ["A 1200 mm, to outside, locked"]
 }
 
+test "a door's form says what it carries, or why it counts for nothing" {
+  tab = in_a_hall()
+  tab.click("Yes, measure it")
+  for (width, if_unlocked) in [
+    ("", "Measure the opening with the door wide open."),
+    ("749", "A door under 750 mm counts for nothing."),
+    ("750", "It carries 150 people."),
+  ] {
+    tab.type("Clear width (mm)", width)
+    for expected in [if_unlocked, "A locked door counts for nothing."] {
+      expect tab.texts(css(".question .preview")).last() == expected
+      tab.click("Locked or blocked")
+    }
+  }
+}
+
 test "a doorway that's met again from its other side isn't a second route" {
   tab = in_a_hall()
   record_door(tab, "900", "Somewhere new")
