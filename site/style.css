@@ -45,6 +45,31 @@ dialog p { white-space: pre-line; }
 .results { display: grid; grid-template-columns: minmax(0, 1fr); gap: 0.75rem; }
 .results[hidden] { display: none; }
 
+/* Each of the three answers, the tried changes and each caution. */
+.report-card {
+  display: flex;
+  flex-direction: column;
+  gap: 0.3rem;
+  min-width: 0;
+  padding: 0.9rem 1.1rem;
+  border: 1px solid var(--border);
+  border-radius: var(--panel-radius);
+  background: var(--card);
+  overflow-wrap: anywhere;
+}
+
+.report-card h2 {
+  display: flex;
+  align-items: center;
+  gap: 0.4rem;
+  font: var(--eyebrow);
+  letter-spacing: 0.08em;
+  text-transform: uppercase;
+}
+
+.report-card ul { margin: 0; padding-inline-start: 1.2rem; font-size: 0.95rem; }
+.report-card ul li { margin: 0; }
+
 .page > footer { margin-top: 1.5rem; color: var(--muted-foreground); font-size: 0.85rem; text-align: center; }
 
 .toolbar { display: flex; flex-wrap: wrap; align-items: center; gap: 0.5rem; padding: 0.75rem 0; }

@@ -5,9 +5,11 @@ import ./inspection
 import ./map/panel { MapPanel }
 import ./notices/door_notices { Notices }
 import ./plans/plan { Plans }
+import ./report/cautions { Cautions }
 import ./report/prose { Prose }
 import ./report/tables { DoorsTable, RoomsTable }
-import ./report/verdict { Cautions, NoVerdict, TriedChanges, Verdict }
+import ./report/trial { TriedChanges }
+import ./report/verdict { NoVerdict, Verdict }
 import ./report/wording
 import ./sidebar { Sidebar }
 import ./toolbar { Toolbar }

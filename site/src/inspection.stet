@@ -41,6 +41,7 @@ pub live as_found = findings_of(@floor, @code)
 live settled = if @trial is some(trial) { findings_of(trial.floor, @code) } else { @as_found }
 pub live suggestions: List<Suggestion>? = advice.suggestions(@shown_floor, @code) catch _ { none }
 
+pub live is_finished = @current.question == :finished
 pub live is_settled = @settled is not none
 pub live findings: Findings = @settled else Findings.with_nobody(@shown_floor, @code)
 pub live is_sample = Sample.all.any(sample => sample.floor() == @floor)

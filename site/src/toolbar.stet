@@ -39,7 +39,7 @@ pub view Toolbar() {
       <Tool
         label={if door_notices.are_shown { "Print" } else { "Print the report" }}
         icon={icons.printer}
-        on.click={print_report()}
+        on.click={print_what_is_shown()}
       />
     </div>
     <div class="actions">
@@ -59,8 +59,9 @@ pub view Toolbar() {
   </header>
 }
 
-// The page can't be drawn again once it has asked to print, so the map is reset first.
-action print_report() {
+// That's the report, or the door notices. The page can't be drawn again once it has asked to print,
+// so the map is reset first.
+action print_what_is_shown() {
   skip if running
 
   panel.reset_for_printing()

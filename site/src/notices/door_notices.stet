@@ -7,7 +7,7 @@ import ./sheet { NoticeSheet }
 
 var is_asked_for = false
 
-live are_any = inspection.current.question == :finished
+live are_any = inspection.is_finished
   and inspection.as_found is some(findings)
   and findings.full_house().sum() > 0
 

@@ -1,14 +1,12 @@
-// The three answers: the limit, the bottleneck and the best door change.
+// The three answers, which are the limit, the bottleneck and the best door change, or why there are
+// none.
 import icons { Icon }
 import ../inspection
 import ../rules/advice { Suggestion }
-import ../rules/close_doors
-import ../rules/distant_exits
 import ../rules/floor { max_doors }
 import ./prose { Prose }
 import ./wording
 
-live is_finished = inspection.current.question == :finished
 live full_house = inspection.findings.full_house().sum()
 
 pub view Verdict() {
@@ -17,47 +15,6 @@ pub view Verdict() {
     <WorstBottleneck/>
     <BestChanges/>
   </section>
-}
-
-pub view TriedChanges() {
-  if inspection.trial is some(trial) {
-    <section class="trial" aria-label="Tried changes">
-      <h2><Icon name={icons.flask_conical}/>"Only tried, and not yet done"</h2>
-      <ul>
-        for index, change in trial.changes key index {
-          <li><Prose text={wording.instruction(change, trial.floor)}/></li>
-        }
-      </ul>
-      <footer>
-        <p>
-          "As found, the limit{if @is_finished { "" } else { " so far" }} is {trial.limit_as_found.with_commas()}."
-        </p>
-        <button class="small" on.click={inspection.drop_trial()}>"Put it back"</button>
-        <button class="small" on.click={inspection.record_trial()}>"It's been done"</button>
-      </footer>
-    </section>
-  }
-}
-
-pub view Cautions() {
-  live distant = distant_exits.of_crowd(inspection.findings.network, inspection.findings.allowed)
-    .map(found => wording.exits_are_distant(found, inspection.shown_floor, inspection.code))
-  live close = close_doors.of_crowd(inspection.findings.network, inspection.findings.allowed)
-    .map(found => wording.ways_out_are_close(found, inspection.shown_floor))
-
-  <CautionList subject="distant exits" sentences={@distant}/>
-  <CautionList subject="doors close together" sentences={@close}/>
-}
-
-view CautionList(subject: Str, sentences: List<Text>) {
-  if not sentences.is_empty() {
-    <section class="cautions" aria-label="Cautions: {subject}">
-      <h2><Icon name={icons.triangle_alert}/>"Caution: {subject}"</h2>
-      <ul>
-        for index, sentence in sentences key index { <li><Prose text={sentence}/></li> }
-      </ul>
-    </section>
-  }
 }
 
 pub view NoVerdict() {
@@ -69,11 +26,11 @@ pub view NoVerdict() {
 view Limit() {
   live limit = inspection.findings.limit
 
-  <article class="limit" class.is-tried={inspection.trial is not none} role="status">
+  <article class="limit report-card" class.is-tried={inspection.trial is not none} role="status">
     <h2>
       if inspection.trial is not none {
         "Limit if changed"
-      } else if @is_finished {
+      } else if inspection.is_finished {
         "Headcount limit"
       } else {
         "Limit so far"
@@ -88,7 +45,7 @@ view Limit() {
 view WorstBottleneck() {
   live bottlenecks = inspection.findings.bottlenecks
 
-  <article class="bottleneck" class.is-clear={@bottlenecks.is_empty()}>
+  <article class="bottleneck report-card" class.is-clear={@bottlenecks.is_empty()}>
     <h2><Icon name={icons.hourglass}/>"Bottleneck"</h2>
     if @bottlenecks.first() is some(worst) {
       <h3>{wording.headline(worst, inspection.shown_floor)}</h3>
@@ -110,7 +67,7 @@ view WorstBottleneck() {
 }
 
 view BestChanges() {
-  <article class="changes">
+  <article class="changes report-card">
     <h2><Icon name={icons.wrench}/>"Best door change"</h2>
     if inspection.suggestions is none {
       <h3>"Couldn't be worked out"</h3>

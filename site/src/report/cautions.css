@@ -1,0 +1,2 @@
+.cautions { border-color: var(--warning); }
+h2 { color: var(--warning); }
