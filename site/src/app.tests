@@ -1,7 +1,7 @@
 // The page as a whole. Each subject has its own tests, and steps.tests has what they share.
 import test_tabs { css, open_tab }
 import ./rules/helpers { school }
-import ./steps { advice, bottleneck, limit, tab_showing }
+import ./steps { advice, bottleneck, describe, limit, record_door, tab_showing }
 
 with test_tabs
 
@@ -23,6 +23,24 @@ test "the first screen has a limit, its bottleneck and the changes that would he
     "Widen door C to 1500 mm",
     "+120",
   ]
+}
+
+test "README.md's walk-through runs as it's shown" {
+  tab = open_tab("/")
+  tab.click("Start a walk-through")
+  describe(tab, "Standing crowd", "Hall", "12", "10")
+  record_door(tab, "1200", "Outside")
+  record_door(tab, "900", "Somewhere new")
+  describe(tab, "Corridor", "Lobby", "4", "2")
+  record_door(tab, "1200", "Outside")
+  for _ in 0..2 { tab.click("No more doors here") }
+  expect tab.texts(css(".limit > *"))
+    == ["Headcount limit", "180", "The floor area has room for 240"]
+  expect bottleneck(tab)[..2]
+    == ["Losing door A", "Everyone in Hall then has to get out by door B (180 people)."]
+  expect advice(tab)[..2] == ["Widen door B to 1200 mm", "+60"]
+  tab.click("Try it: Widen door B to 1200 mm")
+  expect limit(tab) == "240"
 }
 
 test "it fits a phone" {
