@@ -7,7 +7,13 @@ import ./rules/floor { Side }
 import ./rules/spots { Along }
 
 // `parse` is given ASCII digits. `allowed` is what to say if it returns none.
-pub data Kind<T> { parse: fn(Str) -> T?, text: fn(T) -> Text, unit: Text, has_decimals: Bool = true, allowed: Text }
+pub data Kind<T> {
+  parse: fn(Str) -> T?,
+  text: fn(T) -> Text,
+  unit: Text,
+  has_decimals: Bool = true,
+  allowed: Text,
+}
 
 pub const side = Kind<Side> {
   parse: parse_side,

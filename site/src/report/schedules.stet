@@ -73,7 +73,11 @@ pub fn doors(floor: Floor, code: Code, findings: Findings) -> List<DoorRow> {
       capacity: findings.network.links[index].capacity,
       obstacle: door.obstacle(code)?.label,
       left_at_limit: if is_usable { left_behind(findings, findings.allowed, index) } else { none },
-      left_when_full: if is_usable { left_behind(findings, findings.full_house(), index) } else { none },
+      left_when_full: if is_usable {
+        left_behind(findings, findings.full_house(), index)
+      } else {
+        none
+      },
     }
   })
 }

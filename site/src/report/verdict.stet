@@ -49,7 +49,13 @@ view WorstBottleneck() {
     <h2><Icon name={icons.hourglass}/>"Bottleneck"</h2>
     if @bottlenecks.first() is some(worst) {
       <h3>{wording.headline(worst, inspection.shown_floor)}</h3>
-      <p><Prose text={wording.explanation(worst, inspection.shown_floor, inspection.code, inspection.findings)}/></p>
+      <p>
+        <Prose
+          text={wording.explanation(
+            worst, inspection.shown_floor, inspection.code, inspection.findings,
+          )}
+        />
+      </p>
       <p class="cost">
         <Prose text="That keeps out {wording.people(worst.kept_out)}."/>
         if worst.kept_out < @full_house - inspection.findings.limit {
